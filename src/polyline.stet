@@ -1,0 +1,46 @@
+// The first ticks of a curve, stored as the corners where its slope changes. A long straight run
+// costs no more than a short one.
+
+import ./overflow { Overflow, narrow }
+
+// From this tick until the next corner, the work grows by `slope` in each tick.
+pub data Corner { tick: Int, work: Int, slope: Int }
+
+// The work at some tick, and a slope that holds for at least the next `ticks` ticks.
+pub data Stretch { work: i128, slope: Int, ticks: Int }
+
+// It rises from `base` at tick 0 to `top` at tick `end`. No two corners in a row have the same
+// slope, so polylines that have the same heights are equal.
+pub type Polyline {
+  pub readonly corners: List<Corner>,
+  pub readonly base: Int,
+  pub readonly end: Int,
+  pub readonly top: Int,
+}
+
+pub fn Polyline.starting_at(base: Int) -> Polyline {
+  require base >= 0
+
+  Polyline { corners: [], base, end: 0, top: base }
+}
+
+// Adds `ticks` ticks, each with `slope` work.
+pub fn Polyline.extend(edit self, ticks: Int, slope: Int) fails Overflow {
+  require ticks >= 0, slope >= 0
+
+  if ticks == 0 { return }
+  end = narrow(i128(@end) + ticks)
+  top = narrow(@top + i128(slope) * ticks)
+  if @corners.last()?.slope != slope { @corners.push(Corner { tick: @end, work: @top, slope }) }
+  (@end, @top) = (end, top)
+}
+
+pub fn Polyline.stretch_at(self, tick: Int) -> Stretch {
+  require 0 <= tick < @end
+
+  next = @corners.partition_point(corner => corner.tick <= tick)
+  corner = @corners[next - 1]
+  until = if next < @corners.size { @corners[next].tick } else { @end }
+  work = corner.work + i128(corner.slope) * (tick - corner.tick)
+  Stretch { work, slope: corner.slope, ticks: until - tick }
+}
