@@ -1,0 +1,67 @@
+// Arrival and service curves, which give the exact worst-case delay and backlog of anything that
+// flows through a chain of servers.
+
+pub module
+
+import ./src/invalid { check_count, check_period }
+import ./src/overflow { narrow }
+import ./src/polyline { Polyline }
+import ./src/rate { in_lowest_terms }
+import ./src/repeating { Repeating }
+
+pub type Invalid = invalid.Invalid
+pub type Overflow = overflow.Overflow
+pub type Rate = rate.Rate
+
+// The most work that can arrive, or the least that a stage will serve, in each number of ticks. It
+// begins at 0, never falls, and eventually repeats.
+pub type Curve { shape: Repeating }
+
+// Some ticks in a row that each add the same work.
+pub data Run { ticks: Int, work_per_tick: Int }
+
+// Makes a curve from its totals for 0, 1, 2 and more ticks. After the last total, the growth of the
+// last `period` ticks repeats, so [0, 5, 5, 6] with a period of 2 goes on 6, 7, 7, 8.
+pub fn Curve.from_totals(totals: [Int], period: Int) -> Curve fails Invalid | Overflow {
+  check_period(period)
+  if totals.first() != 0 { fail Invalid.not_from_zero }
+  if period >= totals.size { fail Invalid.period_too_long(period) }
+
+  var line = Polyline.starting_at(0)
+  for tick in 1..totals.size {
+    if totals[tick] < line.top { fail Invalid.falls_at(tick) }
+    line.extend(1, totals[tick] - line.top)
+  }
+
+  Curve.of(Repeating(line, period))
+}
+
+// Makes a curve that grows by the runs of `opening` once, and then by those of `cycle` forever.
+pub fn Curve.from_runs(opening: [Run], cycle: [Run]) -> Curve fails Invalid | Overflow {
+  var line = Polyline.starting_at(0)
+  add_runs(edit line, opening)
+  start = line.end
+  add_runs(edit line, cycle)
+  period = line.end - start
+  check_period(period)
+  Curve.of(Repeating(line, period))
+}
+
+fn add_runs(edit line: Polyline, runs: [Run]) {
+  for run in runs {
+    check_count(run.ticks)
+    check_count(run.work_per_tick)
+    line.extend(run.ticks, run.work_per_tick)
+  }
+}
+
+fn Curve.of(take shape: Repeating) -> Curve { Curve { shape } }
+
+// Returns the work in this many ticks.
+pub fn Curve.at(self, ticks: Int) -> Int fails Invalid | Overflow {
+  check_count(ticks)
+  narrow(@shape.at(ticks))
+}
+
+// Returns how fast the curve grows in the long run.
+pub fn Curve.rate(self) -> Rate { in_lowest_terms(@shape.gain, @shape.period) }

@@ -1,0 +1,27 @@
+import ./invalid { Invalid, check_count, check_period }
+
+// An exact rate: `work` in every `ticks` ticks. It's kept in lowest terms, so that `==` compares
+// rates and not how they were written.
+pub type Rate { pub readonly work: Int, pub readonly ticks: Int }
+
+Rate is Equal
+
+Rate is Shown {
+  fn text(self) -> Text {
+    if @ticks == 1 { "{@work} per tick" } else { "{@work} per {@ticks} ticks" }
+  }
+}
+
+// Rate(5) is 5 in each tick, and Rate(2, per: 3) is 2 in every 3 ticks.
+pub fn Rate.new(work: Int, per: Int = 1) -> Rate fails Invalid {
+  check_count(work)
+  check_period(per)
+  in_lowest_terms(work, per)
+}
+
+pub fn in_lowest_terms(work: Int, ticks: Int) -> Rate {
+  require work >= 0, ticks >= 1
+
+  divisor = work.gcd(ticks)
+  Rate { work: work / divisor, ticks: ticks / divisor }
+}

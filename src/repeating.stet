@@ -1,0 +1,38 @@
+// A curve over all ticks: a polyline whose last stretch of ticks repeats forever. Unlike the
+// package's Curve, it may begin above 0, as the partial results of a convolution do.
+
+import ./polyline { Polyline, Stretch }
+
+// From tick `start` on, every `period` ticks add `gain` work. The line ends after the first period.
+pub type Repeating {
+  pub readonly line: Polyline,
+  pub readonly start: Int,
+  pub readonly period: Int,
+  pub readonly gain: Int,
+}
+
+// Repeats the last `period` ticks of the line.
+pub fn Repeating.new(take line: Polyline, period: Int) -> Repeating {
+  require 1 <= period <= line.end
+
+  start = line.end - period
+  gain = Int(line.top - line.stretch_at(start).work)
+  Repeating { line, start, period, gain }
+}
+
+// An i128 holds the work at any tick that an Int can count, so reading never fails.
+pub fn Repeating.at(self, tick: Int) -> i128 { @stretch_at(tick).work }
+
+pub fn Repeating.stretch_at(self, tick: Int) -> Stretch {
+  require tick >= 0
+
+  if tick < @start { return @line.stretch_at(tick) }
+  laps = (tick - @start) / @period
+  first = @line.stretch_at(tick - laps * @period)
+  ticks = if @has_straight_tail() { Int.max_value() } else { first.ticks }
+  Stretch { work: first.work + i128(laps) * @gain, slope: first.slope, ticks }
+}
+
+fn Repeating.has_straight_tail(self) -> Bool {
+  @line.corners[@line.corners.size - 1].tick <= @start
+}

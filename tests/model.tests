@@ -1,0 +1,51 @@
+// A plain model of a curve, as a list with a total for every tick. It shares no code with the
+// package.
+
+import minplus { Curve, Run }
+
+type Length = Int where 1 <= it <= 4
+type Slope = Int where 0 <= it <= 4
+
+// A small curve for tests to generate, as runs of a length and a slope. Its cycle is `last`
+// followed by `more`, and so is never empty.
+pub data Sketch { opening: FewRuns, last: (Length, Slope), more: FewRuns }
+
+type FewRuns = List<(Length, Slope)> where it.size <= 3
+
+fn Sketch.cycle(self) -> List<(Length, Slope)> {
+  var cycle: List<(Length, Slope)> = [@last]
+  cycle.extend(@more)
+  cycle
+}
+
+pub fn Sketch.curve(self) -> Curve { Curve.from_runs(as_runs(@opening), as_runs(@cycle())) }
+
+fn as_runs(runs: [(Length, Slope)]) -> List<Run> {
+  runs.map(((ticks, work_per_tick)) => Run { ticks, work_per_tick })
+}
+
+fn steps_of(runs: [(Length, Slope)]) -> List<Int> {
+  runs.flat_map(((ticks, slope)) => List<Int>.filled(ticks, slope))
+}
+
+pub fn Sketch.start(self) -> Int { steps_of(@opening).size }
+pub fn Sketch.period(self) -> Int { steps_of(@cycle()).size }
+pub fn Sketch.gain(self) -> Int { steps_of(@cycle()).sum() }
+
+// The totals for 0 to `last` ticks.
+pub fn Sketch.totals(self, last: Int) -> List<Int> {
+  var steps = steps_of(@opening)
+  cycle = steps_of(@cycle())
+  while steps.size < last { steps.extend(cycle) }
+
+  var totals: List<Int> = [0]
+  for tick in 0..last { totals.push(totals[tick] + steps[tick]) }
+  totals
+}
+
+// What the package says that a curve's totals are, for 0 to `last` ticks.
+pub fn totals_of(curve: Curve, last: Int) -> List<Int> {
+  var totals = List<Int>()
+  for tick in 0..=last { totals.push(curve.at(tick)) }
+  totals
+}
