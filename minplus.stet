@@ -8,14 +8,28 @@ import ./src/overflow { narrow }
 import ./src/polyline { Polyline }
 import ./src/rate { in_lowest_terms }
 import ./src/repeating { Repeating }
+import ./src/shortest { shortest_form }
 
 pub type Invalid = invalid.Invalid
 pub type Overflow = overflow.Overflow
 pub type Rate = rate.Rate
 
 // The most work that can arrive, or the least that a stage will serve, in each number of ticks. It
-// begins at 0, never falls, and eventually repeats.
+// begins at 0, never falls, and eventually repeats. Two curves are `==` if they agree at every
+// tick, however they were made.
 pub type Curve { shape: Repeating }
+
+Curve is Equal
+
+// Shows the curve's runs as ticks x work per tick, as in "1x5, then 1x0 1x1 repeating".
+Curve is Shown {
+  fn text(self) -> Text {
+    cycle = "{runs_text(@cycle())} repeating"
+    if @shape.start == 0 { cycle } else { "{runs_text(@opening())}, then {cycle}" }
+  }
+}
+
+fn runs_text(runs: [Run]) -> Text { runs.map(run => "{run.ticks}x{run.work_per_tick}").join(" ") }
 
 // Some ticks in a row that each add the same work.
 pub data Run { ticks: Int, work_per_tick: Int }
@@ -55,7 +69,7 @@ fn add_runs(edit line: Polyline, runs: [Run]) {
   }
 }
 
-fn Curve.of(take shape: Repeating) -> Curve { Curve { shape } }
+fn Curve.of(shape: Repeating) -> Curve fails Overflow { Curve { shape: shortest_form(shape) } }
 
 // Returns the work in this many ticks.
 pub fn Curve.at(self, ticks: Int) -> Int fails Invalid | Overflow {
@@ -65,3 +79,21 @@ pub fn Curve.at(self, ticks: Int) -> Int fails Invalid | Overflow {
 
 // Returns how fast the curve grows in the long run.
 pub fn Curve.rate(self) -> Rate { in_lowest_terms(@shape.gain, @shape.period) }
+
+// Returns the runs that come before the curve repeats, in as few ticks as there can be.
+pub fn Curve.opening(self) -> List<Run> { @runs(0, @shape.start) }
+
+// Returns the shortest cycle of runs that repeats after the opening.
+pub fn Curve.cycle(self) -> List<Run> { @runs(@shape.start, @shape.line.end) }
+
+fn Curve.runs(self, start: Int, end: Int) -> List<Run> {
+  var runs = List<Run>(), tick = start
+  while tick < end {
+    stretch = @shape.stretch_at(tick)
+    ticks = min(stretch.ticks, end - tick)
+    runs.push(Run { ticks, work_per_tick: stretch.slope })
+    tick += ticks
+  }
+
+  runs
+}

@@ -1,6 +1,7 @@
 // A curve over all ticks: a polyline whose last stretch of ticks repeats forever. Unlike the
 // package's Curve, it may begin above 0, as the partial results of a convolution do.
 
+import ./overflow { Overflow }
 import ./polyline { Polyline, Stretch }
 
 // From tick `start` on, every `period` ticks add `gain` work. The line ends after the first period.
@@ -33,6 +34,16 @@ pub fn Repeating.stretch_at(self, tick: Int) -> Stretch {
   Stretch { work: first.work + i128(laps) * @gain, slope: first.slope, ticks }
 }
 
-fn Repeating.has_straight_tail(self) -> Bool {
+pub fn Repeating.has_straight_tail(self) -> Bool {
   @line.corners[@line.corners.size - 1].tick <= @start
+}
+
+// Extends a line up to tick `end` with this curve's slopes, `delay` ticks after the curve has them.
+pub fn Repeating.copy_onto(self, edit line: Polyline, end: Int, delay: Int = 0) fails Overflow {
+  require 0 <= delay <= line.end <= end
+
+  while line.end < end {
+    stretch = @stretch_at(line.end - delay)
+    line.extend(min(stretch.ticks, end - line.end), stretch.slope)
+  }
 }
