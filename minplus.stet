@@ -9,6 +9,7 @@ import ./src/polyline { Polyline }
 import ./src/rate { in_lowest_terms }
 import ./src/repeating { Repeating }
 import ./src/shortest { shortest_form }
+import ./src/steady { add_period }
 
 pub type Invalid = invalid.Invalid
 pub type Overflow = overflow.Overflow
@@ -67,6 +68,43 @@ fn add_runs(edit line: Polyline, runs: [Run]) {
     check_count(run.work_per_tick)
     line.extend(run.ticks, run.work_per_tick)
   }
+}
+
+// Arrivals of `burst` at once, on top of a steady rate: burst + rate * t, for t from 1. Part of a
+// unit rounds up, so that the curve never understates what arrives.
+pub fn Curve.token_bucket(burst: Int, rate: Rate) -> Curve fails Invalid | Overflow {
+  check_count(burst)
+
+  var line = Polyline.starting_at(0)
+  first = i128(rate.work) + rate.ticks - 1
+  line.extend(1, narrow(burst + first / rate.ticks))
+  add_period(edit line, rate, carry: Int(first % rate.ticks))
+  Curve.of(Repeating(line, rate.ticks))
+}
+
+// Service that waits for `latency` ticks, and then keeps a steady rate: rate * (t - latency). Part
+// of a unit rounds down, so that the curve never overstates what's served.
+pub fn Curve.rate_latency(rate: Rate, latency: Int) -> Curve fails Invalid | Overflow {
+  check_count(latency)
+
+  var line = Polyline.starting_at(0)
+  line.extend(latency, 0)
+  add_period(edit line, rate, carry: 0)
+  Curve.of(Repeating(line, rate.ticks))
+}
+
+// Arrivals of `size` at once, at least `period` ticks apart. A batch may come in the first tick.
+pub fn Curve.batch_arrivals(size: Int, period: Int) -> Curve fails Invalid | Overflow {
+  check_period(period)
+  batch = Run { ticks: 1, work_per_tick: size }
+  Curve.from_runs([], [batch, Run { ticks: period - 1, work_per_tick: 0 }])
+}
+
+// Service of `size` at once, every `period` ticks. The last batch may just have been missed.
+pub fn Curve.batch_service(size: Int, period: Int) -> Curve fails Invalid | Overflow {
+  check_period(period)
+  batch = Run { ticks: 1, work_per_tick: size }
+  Curve.from_runs([], [Run { ticks: period - 1, work_per_tick: 0 }, batch])
 }
 
 fn Curve.of(shape: Repeating) -> Curve fails Overflow { Curve { shape: shortest_form(shape) } }
