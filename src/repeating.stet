@@ -47,3 +47,14 @@ pub fn Repeating.copy_onto(self, edit line: Polyline, end: Int, delay: Int = 0) 
     line.extend(min(stretch.ticks, end - line.end), stretch.slope)
   }
 }
+
+// Whether this curve grows faster than the other in the long run.
+pub fn Repeating.outpaces(self, other: Repeating) -> Bool {
+  i128(@gain) * other.period > i128(other.gain) * @period
+}
+
+// Returns the fewest ticks that make whole periods of both curves.
+pub fn Repeating.common_period(self, other: Repeating) -> i128 {
+  if @period == other.period { return @period }
+  i128(@period / @period.gcd(other.period)) * other.period
+}

@@ -1,0 +1,86 @@
+// Finds where one curve first rises above another, or shows that it never does. This is the one
+// place that decides how far into two infinite tails it's enough to look.
+
+import ./overflow { Overflow, narrow }
+import ./repeating { Repeating }
+
+// Returns the first tick, at or after `from`, at which f is more than `margin` above g.
+pub fn first_above(f: Repeating, g: Repeating, from: Int, margin: Int = 0) -> Int? fails Overflow {
+  require from >= 0, margin >= 0
+
+  // A crossing is usually near, so look there before working out how far away it could be.
+  settled = max(from, max(f.start, g.start))
+  near = narrow(i128(settled) + max(f.period, g.period))
+  if search(f, g, margin, from, near) is some(tick) { return tick }
+
+  if f.outpaces(g) {
+    tick = search(f, g, margin, near, Int.max_value()) else fail Overflow {}
+    return tick
+  }
+
+  // After one common period, the gap only does again what it has done, or falls lower.
+  lap_end = settled + f.common_period(g)
+  if lap_end <= near { return none }
+  last = min(lap_end, parting_tick(f, g, margin) else lap_end)
+  if last <= near { none } else { search(f, g, margin, near, narrow(last)) }
+}
+
+// Returns the first tick in from..=last at which f is more than `margin` above g.
+fn search(f: Repeating, g: Repeating, margin: Int, from: Int, last: Int) -> Int? {
+  require 0 <= from <= last
+
+  var tick = from, leap: i128 = 0
+  loop {
+    low = f.stretch_at(tick)
+    high = g.stretch_at(tick)
+    room = high.work + margin - low.work
+    if room < 0 { return tick }
+    if tick == last { return none }
+
+    ticks = min(min(low.ticks, high.ticks), last - tick)
+    closing = low.slope - high.slope
+    if i128(closing) * ticks > room { return tick + Int(room / closing) + 1 }
+
+    // Neither curve falls, so if f is still under today's g at some later tick, then no corner
+    // before that one matters. Leaps grow while that works, and shrink when it doesn't.
+    far = tick + Int(min(leap, last - tick))
+    if far > tick + ticks and f.at(far) <= high.work + margin {
+      leap = 2 * i128(far - tick)
+      tick = far
+    } else {
+      leap = max(leap / 2, 4 * i128(ticks))
+      tick += ticks
+    }
+  }
+}
+
+// Each tail stays in a band around the straight line of its rate. Returns a tick from which all of
+// f's band is under g's, given that f doesn't outpace g. It's none if no such tick can be found.
+fn parting_tick(f: Repeating, g: Repeating, margin: Int) -> i128? {
+  f_top = try band(f).top.checked_mul(g.period)
+  g_bottom = try (band(g).bottom + i128(margin) * g.period).checked_mul(f.period)
+  if f_top <= g_bottom { return 0 }
+
+  lead = try f_top.checked_sub(g_bottom)
+  loss = i128(g.gain) * f.period - i128(f.gain) * g.period
+  if loss > 0 { (lead - 1) / loss + 1 } else { none }
+}
+
+// The least and the most that `work * period - tick * gain` comes to in a curve's tail.
+data Band { bottom: i128, top: i128 }
+
+fn band(curve: Repeating) -> Band {
+  first = offset(curve, curve.start)
+  var bottom = first, top = first, tick = curve.start
+  while tick < curve.line.end {
+    tick += min(curve.stretch_at(tick).ticks, curve.line.end - tick)
+    here = offset(curve, tick)
+    (bottom, top) = (min(bottom, here), max(top, here))
+  }
+
+  Band { bottom, top }
+}
+
+fn offset(curve: Repeating, tick: Int) -> i128 {
+  curve.at(tick) * curve.period - i128(tick) * curve.gain
+}
