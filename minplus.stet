@@ -3,6 +3,7 @@
 
 pub module
 
+import ./src/gaps { Gap, widest }
 import ./src/invalid { check_count, check_period }
 import ./src/overflow { narrow }
 import ./src/polyline { Polyline }
@@ -134,4 +135,36 @@ fn Curve.runs(self, start: Int, end: Int) -> List<Run> {
   }
 
   runs
+}
+
+// A worst case, in ticks for a delay and in work for a backlog.
+pub type Bound = at_most(Int) | unbounded(Rates)
+
+// The long-run rates of the two curves that had no bound.
+pub data Rates { arrivals: Rate, service: Rate }
+
+Bound is Shown {
+  fn text(self) -> Text {
+    match self {
+      :at_most(amount) => "at most {amount}"
+      :unbounded(rates) => "unbounded (arrivals {rates.arrivals}, service {rates.service})"
+    }
+  }
+}
+
+// Returns the most work that can be waiting or in service at once, which is the buffer to build.
+pub fn backlog_bound(arrivals: Curve, service: Curve) -> Bound fails Overflow {
+  bound(:backlog, arrivals, service)
+}
+
+// Returns the most ticks that work can take to get through, if it's served in order.
+pub fn delay_bound(arrivals: Curve, service: Curve) -> Bound fails Overflow {
+  bound(:delay, arrivals, service)
+}
+
+fn bound(gap: Gap, arrivals: Curve, service: Curve) -> Bound fails Overflow {
+  match widest(gap, arrivals.shape, service.shape) {
+    some(amount) => :at_most(amount)
+    none => :unbounded(Rates { arrivals: arrivals.rate(), service: service.rate() })
+  }
 }

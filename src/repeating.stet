@@ -1,7 +1,7 @@
 // A curve over all ticks: a polyline whose last stretch of ticks repeats forever. Unlike the
 // package's Curve, it may begin above 0, as the partial results of a convolution do.
 
-import ./overflow { Overflow }
+import ./overflow { Overflow, narrow }
 import ./polyline { Polyline, Stretch }
 
 // From tick `start` on, every `period` ticks add `gain` work. The line ends after the first period.
@@ -46,6 +46,16 @@ pub fn Repeating.copy_onto(self, edit line: Polyline, end: Int, delay: Int = 0) 
     stretch = @stretch_at(line.end - delay)
     line.extend(min(stretch.ticks, end - line.end), stretch.slope)
   }
+}
+
+// Returns this curve moved `ticks` later and `work` higher. It's flat until it begins.
+pub fn Repeating.shifted(self, ticks: Int, work: Int) -> Repeating fails Overflow {
+  require ticks >= 0, work >= 0
+
+  var line = Polyline.starting_at(narrow(i128(@line.base) + work))
+  line.extend(ticks, 0)
+  @copy_onto(edit line, narrow(i128(@line.end) + ticks), delay: ticks)
+  Repeating(line, @period)
 }
 
 // Whether this curve grows faster than the other in the long run.

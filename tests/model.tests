@@ -49,3 +49,16 @@ pub fn totals_of(curve: Curve, last: Int) -> List<Int> {
   for tick in 0..=last { totals.push(curve.at(tick)) }
   totals
 }
+
+// Generated sketches seldom level off or share a rate, and most of these do.
+pub fn awkward_sketches() -> List<Sketch> {
+  openings: List<FewRuns> = [[], [(2, 4)], [(3, 0), (1, 4)]]
+  openings.flat_map(opening => [
+    Sketch { opening, last: (1, 0), more: [] },
+    Sketch { opening, last: (1, 1), more: [] },
+    Sketch { opening, last: (1, 2), more: [(1, 0)] },
+    Sketch { opening, last: (2, 0), more: [(1, 3)] },
+    Sketch { opening, last: (1, 4), more: [(3, 0), (1, 1)] },
+    Sketch { opening, last: (1, 1), more: [(2, 0)] },
+  ])
+}
