@@ -6,6 +6,7 @@ pub module
 import ./src/gaps { Gap, widest }
 import ./src/invalid { check_count, check_period }
 import ./src/overflow { narrow }
+import ./src/pointwise { minimum, sum }
 import ./src/polyline { Polyline }
 import ./src/rate { in_lowest_terms }
 import ./src/repeating { Repeating }
@@ -135,6 +136,14 @@ fn Curve.runs(self, start: Int, end: Int) -> List<Run> {
   }
 
   runs
+}
+
+// Returns the sum at each tick, such as the arrivals of two flows together.
+pub fn Curve.plus(self, other: Curve) -> Curve fails Overflow { Curve.of(sum(@shape, other.shape)) }
+
+// Returns the lower value at each tick, such as the arrivals of a flow that keeps to both curves.
+pub fn Curve.min(self, other: Curve) -> Curve fails Overflow {
+  Curve.of(minimum(@shape, other.shape))
 }
 
 // A worst case, in ticks for a delay and in work for a backlog.

@@ -62,3 +62,9 @@ pub fn awkward_sketches() -> List<Sketch> {
     Sketch { opening, last: (1, 1), more: [(2, 0)] },
   ])
 }
+
+// How far to compare a result with the model: past its own first two periods, and past the point
+// where the sketches that it came from would have shown that it repeats too soon.
+pub fn horizon(result: Curve) -> Int {
+  600 + result.opening().sum(run => run.ticks) + 2 * result.cycle().sum(run => run.ticks)
+}
