@@ -11,6 +11,7 @@ import ./src/polyline { Polyline }
 import ./src/rate { in_lowest_terms }
 import ./src/repeating { Repeating }
 import ./src/shortest { shortest_form }
+import ./src/spare { best_lead }
 import ./src/steady { add_period }
 
 pub type Invalid = invalid.Invalid
@@ -144,6 +145,16 @@ pub fn Curve.plus(self, other: Curve) -> Curve fails Overflow { Curve.of(sum(@sh
 // Returns the lower value at each tick, such as the arrivals of a flow that keeps to both curves.
 pub fn Curve.min(self, other: Curve) -> Curve fails Overflow {
   Curve.of(minimum(@shape, other.shape))
+}
+
+// Returns the service that a shared stage has left for others, even if `traffic` always goes first.
+// If that traffic keeps up with the stage, the result levels off, and its rate is 0.
+//
+// The stage has to serve at least `service` in every stretch of ticks in which it has work waiting.
+// A chain needn't do that even if its stages do, so call this for each stage, and chain the
+// results.
+pub fn leftover(service: Curve, traffic: Curve) -> Curve fails Overflow {
+  Curve.of(best_lead(service.shape, traffic.shape))
 }
 
 // A worst case, in ticks for a delay and in work for a backlog.
