@@ -3,6 +3,7 @@
 
 pub module
 
+import ./src/convolution { convolution }
 import ./src/gaps { Gap, widest }
 import ./src/invalid { check_count, check_period }
 import ./src/overflow { narrow }
@@ -145,6 +146,20 @@ pub fn Curve.plus(self, other: Curve) -> Curve fails Overflow { Curve.of(sum(@sh
 // Returns the lower value at each tick, such as the arrivals of a flow that keeps to both curves.
 pub fn Curve.min(self, other: Curve) -> Curve fails Overflow {
   Curve.of(minimum(@shape, other.shape))
+}
+
+// Returns the min-plus convolution: for each number of ticks, the cheapest way to split them
+// between the two curves. For two stages in a row, that's the service of both together.
+pub fn Curve.convolve(self, other: Curve) -> Curve fails Overflow {
+  Curve.of(convolution(@shape, other.shape))
+}
+
+// Returns the service of some stages in a row, which doesn't depend on their order.
+pub fn chain(stages: [Curve]) -> Curve fails Invalid | Overflow {
+  // No stages would serve any amount at once, and no curve of whole numbers says that.
+  var joined = stages.first() else fail Invalid.no_stages
+  for stage in stages[1..] { joined = joined.convolve(stage) }
+  joined
 }
 
 // Returns the service that a shared stage has left for others, even if `traffic` always goes first.

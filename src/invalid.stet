@@ -1,10 +1,11 @@
-// Why the numbers that a caller gave don't describe a curve or a rate.
+// Why the numbers that a caller gave don't describe a curve, a rate or a chain.
 pub type Invalid =
   | negative(Int)
   | empty_period
   | period_too_long(Int)
   | not_from_zero
   | falls_at(Int)
+  | no_stages
 
 Invalid is Shown {
   fn text(self) -> Text {
@@ -14,6 +15,7 @@ Invalid is Shown {
       :period_too_long(period) => "the totals don't cover a whole period of {period} ticks"
       :not_from_zero => "the totals have to begin with 0, which is the work in no ticks"
       :falls_at(tick) => "the total for {tick} ticks is less than the one before it"
+      :no_stages => "a chain needs at least one stage"
     }
   }
 }

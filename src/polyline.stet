@@ -38,9 +38,16 @@ pub fn Polyline.extend(edit self, ticks: Int, slope: Int) fails Overflow {
 pub fn Polyline.stretch_at(self, tick: Int) -> Stretch {
   require 0 <= tick < @end
 
-  next = @corners.partition_point(corner => corner.tick <= tick)
-  corner = @corners[next - 1]
-  until = if next < @corners.size { @corners[next].tick } else { @end }
+  index = @corner_before(tick)
+  corner = @corners[index]
+  until = if index + 1 < @corners.size { @corners[index + 1].tick } else { @end }
   work = corner.work + i128(corner.slope) * (tick - corner.tick)
   Stretch { work, slope: corner.slope, ticks: until - tick }
+}
+
+// Returns the index of the last corner that's at or before a tick.
+pub fn Polyline.corner_before(self, tick: Int) -> Int {
+  require 0 <= tick < @end
+
+  @corners.partition_point(corner => corner.tick <= tick) - 1
 }
