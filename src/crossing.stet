@@ -4,6 +4,9 @@
 import ./overflow { Overflow, narrow }
 import ./repeating { Repeating }
 
+// Trying a leap takes a binary search, which costs about as much as this many steps.
+const leap_cost = 16
+
 // Returns the first tick, at or after `from`, at which f is more than `margin` above g.
 pub fn first_above(f: Repeating, g: Repeating, from: Int, margin: Int = 0) -> Int? fails Overflow {
   require from >= 0, margin >= 0
@@ -29,10 +32,10 @@ pub fn first_above(f: Repeating, g: Repeating, from: Int, margin: Int = 0) -> In
 fn search(f: Repeating, g: Repeating, margin: Int, from: Int, last: Int) -> Int? {
   require 0 <= from <= last
 
-  var tick = from, leap: i128 = 0
+  var tick = from, leap: i128 = 0, f_hint: Size = 0, g_hint: Size = 0
   loop {
-    low = f.stretch_at(tick)
-    high = g.stretch_at(tick)
+    low = f.stretch_near(tick, edit f_hint)
+    high = g.stretch_near(tick, edit g_hint)
     room = high.work + margin - low.work
     if room < 0 { return tick }
     if tick == last { return none }
@@ -44,11 +47,12 @@ fn search(f: Repeating, g: Repeating, margin: Int, from: Int, last: Int) -> Int?
     // Neither curve falls, so if f is still under today's g at some later tick, then no corner
     // before that one matters. Leaps grow while that works, and shrink when it doesn't.
     far = tick + Int(min(leap, last - tick))
-    if far > tick + ticks and f.at(far) <= high.work + margin {
+    is_worth_trying = far - tick > leap_cost * i128(ticks)
+    if is_worth_trying and f.at(far) <= high.work + margin {
       leap = 2 * i128(far - tick)
       tick = far
     } else {
-      leap = max(leap / 2, 4 * i128(ticks))
+      leap = if is_worth_trying { leap / 2 } else { i128(far - tick) + ticks }
       tick += ticks
     }
   }
@@ -70,17 +74,15 @@ fn parting_tick(f: Repeating, g: Repeating, margin: Int) -> i128? {
 data Band { bottom: i128, top: i128 }
 
 fn band(curve: Repeating) -> Band {
-  first = offset(curve, curve.start)
-  var bottom = first, top = first, tick = curve.start
+  first = curve.at(curve.start) * curve.period - i128(curve.start) * curve.gain
+  var bottom = first, top = first, tick = curve.start, hint: Size = 0
   while tick < curve.line.end {
-    tick += min(curve.stretch_at(tick).ticks, curve.line.end - tick)
-    here = offset(curve, tick)
-    (bottom, top) = (min(bottom, here), max(top, here))
+    stretch = curve.line.stretch_near(tick, edit hint)
+    tick += stretch.ticks
+    work = stretch.work + i128(stretch.slope) * stretch.ticks
+    offset = work * curve.period - i128(tick) * curve.gain
+    (bottom, top) = (min(bottom, offset), max(top, offset))
   }
 
   Band { bottom, top }
-}
-
-fn offset(curve: Repeating, tick: Int) -> i128 {
-  curve.at(tick) * curve.period - i128(tick) * curve.gain
 }

@@ -9,9 +9,10 @@ pub fn sum(f: Repeating, g: Repeating) -> Repeating fails Overflow {
   period = narrow(f.common_period(g))
   end = narrow(i128(max(f.start, g.start)) + period)
   var line = Polyline.starting_at(narrow(f.at(0) + g.at(0)))
+  var f_hint: Size = 0, g_hint: Size = 0
   while line.end < end {
-    a = f.stretch_at(line.end)
-    b = g.stretch_at(line.end)
+    a = f.stretch_near(line.end, edit f_hint)
+    b = g.stretch_near(line.end, edit g_hint)
     line.extend(min(min(a.ticks, b.ticks), end - line.end), narrow(i128(a.slope) + b.slope))
   }
 

@@ -36,18 +36,35 @@ pub fn Polyline.extend(edit self, ticks: Int, slope: Int) fails Overflow {
 }
 
 pub fn Polyline.stretch_at(self, tick: Int) -> Stretch {
+  var hint: Size = 0
+  @stretch_near(tick, edit hint)
+}
+
+// `hint` remembers a corner from one call to the next, so that a sweep seldom has to search. Any
+// hint gives the same answer.
+pub inline fn Polyline.stretch_near(self, tick: Int, edit hint: Size) -> Stretch {
   require 0 <= tick < @end
 
-  index = @corner_before(tick)
-  corner = @corners[index]
-  until = if index + 1 < @corners.size { @corners[index + 1].tick } else { @end }
+  if not @is_in_run(tick, hint) {
+    hint = if @is_in_run(tick, hint + 1) { hint + 1 } else { @corner_before(tick) }
+  }
+
+  corner = @corners[hint]
   work = corner.work + i128(corner.slope) * (tick - corner.tick)
-  Stretch { work, slope: corner.slope, ticks: until - tick }
+  Stretch { work, slope: corner.slope, ticks: @run_end(hint) - tick }
 }
 
 // Returns the index of the last corner that's at or before a tick.
-pub fn Polyline.corner_before(self, tick: Int) -> Int {
+pub fn Polyline.corner_before(self, tick: Int) -> Size {
   require 0 <= tick < @end
 
   @corners.partition_point(corner => corner.tick <= tick) - 1
+}
+
+fn Polyline.is_in_run(self, tick: Int, index: Int) -> Bool {
+  0 <= index < @corners.size and @corners[index].tick <= tick < @run_end(index)
+}
+
+fn Polyline.run_end(self, index: Size) -> Int {
+  if index + 1 < @corners.size { @corners[index + 1].tick } else { @end }
 }

@@ -31,3 +31,11 @@ test "a run that overflows is refused, and changes nothing" {
   expect line.extend(Int.max_value(), 0) fails Overflow {}
   expect line == before
 }
+
+test "a hint doesn't change the answer" (runs: List<(Few, Few)>, hint: Size) {
+  var line = Polyline.starting_at(0), kept = hint
+  for (ticks, slope) in runs { line.extend(ticks, slope) }
+  for tick in reverse 0..line.end {
+    expect line.stretch_near(tick, edit kept) == line.stretch_at(tick)
+  }
+}

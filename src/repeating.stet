@@ -25,12 +25,17 @@ pub fn Repeating.new(take line: Polyline, period: Int) -> Repeating {
 pub fn Repeating.at(self, tick: Int) -> i128 { @stretch_at(tick).work }
 
 pub fn Repeating.stretch_at(self, tick: Int) -> Stretch {
+  var hint: Size = 0
+  @stretch_near(tick, edit hint)
+}
+
+// The same, for a sweep that keeps a hint of where it last read.
+pub inline fn Repeating.stretch_near(self, tick: Int, edit hint: Size) -> Stretch {
   require tick >= 0
 
-  if tick < @start { return @line.stretch_at(tick) }
-  laps = (tick - @start) / @period
-  first = @line.stretch_at(tick - laps * @period)
-  ticks = if @has_straight_tail() { Int.max_value() } else { first.ticks }
+  laps = if tick < @line.end { 0 } else { (tick - @start) / @period }
+  first = @line.stretch_near(tick - laps * @period, edit hint)
+  ticks = if tick >= @start and @has_straight_tail() { Int.max_value() } else { first.ticks }
   Stretch { work: first.work + i128(laps) * @gain, slope: first.slope, ticks }
 }
 
@@ -42,8 +47,9 @@ pub fn Repeating.has_straight_tail(self) -> Bool {
 pub fn Repeating.copy_onto(self, edit line: Polyline, end: Int, delay: Int = 0) fails Overflow {
   require 0 <= delay <= line.end <= end
 
+  var hint: Size = 0
   while line.end < end {
-    stretch = @stretch_at(line.end - delay)
+    stretch = @stretch_near(line.end - delay, edit hint)
     line.extend(min(stretch.ticks, end - line.end), stretch.slope)
   }
 }

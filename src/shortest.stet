@@ -33,10 +33,10 @@ fn shortest_period(curve: Repeating) -> Int fails Overflow {
 fn repeats_from(curve: Repeating, period: Int) -> Int fails Overflow {
   require period >= 1
 
-  var tick = 0, start = 0
+  var tick = 0, start = 0, hint: Size = 0, later_hint: Size = 0
   while tick < curve.line.end {
-    now = curve.stretch_at(tick)
-    later = curve.stretch_at(narrow(i128(tick) + period))
+    now = curve.stretch_near(tick, edit hint)
+    later = curve.stretch_near(narrow(i128(tick) + period), edit later_hint)
     tick += min(min(now.ticks, later.ticks), curve.line.end - tick)
     if now.slope != later.slope { start = tick }
   }
