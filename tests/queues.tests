@@ -1,0 +1,89 @@
+// Runs real queues tick by tick, to check the bounds against what they're for, and not against
+// their formulas.
+
+import minplus { Bound, Curve, Rate, backlog_bound, chain, delay_bound, leftover }
+import ./model { Sketch, totals_of }
+
+const ticks = 60
+
+type Wishes = List<Wish> where it.size >= 1
+type Wish = Int where 0 <= it <= 9
+
+// The running total of a source that sends as much of each wish as its curve allows.
+fn source(limits: [Int], wishes: [Wish]) -> List<Int> {
+  var sent: List<Int> = [0]
+  for now in 1..=ticks {
+    var total = sent[now - 1] + wishes[now % wishes.size]
+    for since in 0..now { total = min(total, sent[since] + limits[now - since]) }
+    sent.push(total)
+  }
+
+  sent
+}
+
+// The running total out of a stage that does the least that its curve allows.
+fn laziest_stage(promise: [Int], arrived: [Int]) -> List<Int> {
+  List.filled_by(arrived.size, now => {
+    var total = arrived[now]
+    for since in 0..now { total = min(total, arrived[since] + promise[now - since]) }
+    total
+  })
+}
+
+fn most_waiting(arrived: [Int], left: [Int]) -> Int {
+  var most = 0
+  for now, total in arrived { most = max(most, total - left[now]) }
+  most
+}
+
+// Work that's still inside at the end has waited until then, at least.
+fn longest_wait(arrived: [Int], left: [Int]) -> Int {
+  var longest = 0
+  for now, total in arrived {
+    while now + longest < left.size and left[now + longest] < total { longest += 1 }
+  }
+
+  longest
+}
+
+fn allows(bound: Bound, seen: Int) -> Bool {
+  match bound {
+    :at_most(amount) => seen <= amount
+    :unbounded(_) => true
+  }
+}
+
+test "no traffic passes a chain's bounds" (flow: Sketch, a: Sketch, b: Sketch, wishes: Wishes) {
+  arrived = source(flow.totals(ticks), wishes)
+  left = laziest_stage(b.totals(ticks), laziest_stage(a.totals(ticks), arrived))
+  service = chain([a.curve(), b.curve()])
+  expect allows(backlog_bound(flow.curve(), service), most_waiting(arrived, left))
+  expect allows(delay_bound(flow.curve(), service), longest_wait(arrived, left))
+}
+
+test "a greedy source and lazy stages reach the bounds" {
+  flow = Curve.token_bucket(each(0, 7), Rate(each(1, 2), per: 3))
+  stages = [Curve.batch_service(each(4, 5), period: 6), Curve.rate_latency(Rate(3, per: 4), 2)]
+  arrived = source(totals_of(flow, ticks), [9])
+  var left = copy arrived
+  for stage in stages { left = laziest_stage(totals_of(stage, ticks), left) }
+  expect backlog_bound(flow, chain(stages)) == :at_most(most_waiting(arrived, left))
+  expect delay_bound(flow, chain(stages)) == :at_most(longest_wait(arrived, left))
+}
+
+test "traffic that goes second gets its leftover" (urgent: Sketch, wishes: Wishes, bulk: Wishes) {
+  // The link can send 5 in every second tick, and always sends the urgent traffic first.
+  urgent_in = source(urgent.totals(ticks), wishes)
+  var bulk_in: List<Int> = [0], bulk_out: List<Int> = [0], urgent_out = 0
+  for now in 1..=ticks {
+    bulk_in.push(bulk_in[now - 1] + bulk[now % bulk.size])
+    room = if now % 2 == 0 { 5 } else { 0 }
+    used = min(room, urgent_in[now] - urgent_out)
+    urgent_out += used
+    bulk_out.push(min(bulk_in[now], bulk_out[now - 1] + room - used))
+  }
+
+  promise = leftover(Curve.batch_service(5, period: 2), urgent.curve())
+  least = laziest_stage(totals_of(promise, ticks), bulk_in)
+  for now in 0..=ticks { expect bulk_out[now] >= least[now] }
+}
