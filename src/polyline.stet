@@ -1,6 +1,8 @@
 // The first ticks of a curve, stored as the corners where its slope changes. A long straight run
 // costs no more than a short one.
 
+part proofs/polyline
+
 import ./overflow { Overflow, narrow }
 
 // From this tick until the next corner, the work grows by `slope` in each tick.
@@ -17,9 +19,37 @@ pub type Polyline {
   pub readonly end: Int,
   pub readonly top: Int,
 }
+  claim 0 <= @base <= @top and @end >= 0
+  claim leads_to(@corners, @base, @end, @top)
+
+// The height at tick t, which is what the claims of other modules are about.
+pub spec fn Polyline.value(self, t: Int) -> Int {
+  opaque
+
+  claim if t <= 0 { result == @base } by { starts_at_base(@corners, @base, @end, @top, t) }
+  claim if t == @end { result == @top }
+
+  height(@corners, @base, t)
+}
+
+spec fn height(corners: [Corner], base: Int, t: Int) -> Int {
+  last = corners.last() else return base
+  if t >= last.tick { return last.work + last.slope * (t - last.tick) }
+  height(corners[..corners.size - 1], base, t)
+}
+
+// The corners join up, and rise from `base` at tick 0 to `top` at tick `end`.
+spec fn leads_to(corners: [Corner], base: Int, end: Int, top: Int) -> Bool {
+  last = corners.last() else return end == 0 and top == base
+  last.slope >= 0
+    and 0 <= last.tick < end
+    and top == last.work + last.slope * (end - last.tick)
+    and leads_to(corners[..corners.size - 1], base, last.tick, last.work)
+}
 
 pub fn Polyline.starting_at(base: Int) -> Polyline {
   require base >= 0
+  claim result.base == base and result.end == 0 and result.top == base
 
   Polyline { corners: [], base, end: 0, top: base }
 }
@@ -27,6 +57,15 @@ pub fn Polyline.starting_at(base: Int) -> Polyline {
 // Adds `ticks` ticks, each with `slope` work.
 pub fn Polyline.extend(edit self, ticks: Int, slope: Int) fails Overflow {
   require ticks >= 0, slope >= 0
+  claim if succeeds { @base == old @base and @end == old @end + ticks }
+  claim if succeeds { @top == old @top + slope * ticks }
+  claim if succeeds {
+    every t in 0..=old @end { @value(t) == (old self).value(t) }
+  }
+
+  claim if succeeds {
+    every t in old @end..=@end { @value(t) == old @top + slope * (t - old @end) }
+  }
 
   if ticks == 0 { return }
   end = narrow(i128(@end) + ticks)
@@ -36,6 +75,9 @@ pub fn Polyline.extend(edit self, ticks: Int, slope: Int) fails Overflow {
 }
 
 pub fn Polyline.stretch_at(self, tick: Int) -> Stretch {
+  require 0 <= tick < @end
+  claim @has_stretch(tick, result)
+
   var hint: Size = 0
   @stretch_near(tick, edit hint)
 }
@@ -44,27 +86,41 @@ pub fn Polyline.stretch_at(self, tick: Int) -> Stretch {
 // hint gives the same answer.
 pub inline fn Polyline.stretch_near(self, tick: Int, edit hint: Size) -> Stretch {
   require 0 <= tick < @end
+  claim @has_stretch(tick, result)
 
   if not @is_in_run(tick, hint) {
     hint = if @is_in_run(tick, hint + 1) { hint + 1 } else { @corner_before(tick) }
   }
 
+  proof run_is_straight(self, hint)
   corner = @corners[hint]
   work = corner.work + i128(corner.slope) * (tick - corner.tick)
   Stretch { work, slope: corner.slope, ticks: @run_end(hint) - tick }
 }
 
+pub spec fn Polyline.has_stretch(self, tick: Int, stretch: Stretch) -> Bool {
+  stretch.slope >= 0
+    and 1 <= stretch.ticks <= @end - tick
+    and stretch.work == @value(tick)
+    and every t in tick..=tick + stretch.ticks {
+      @value(t) == stretch.work + stretch.slope * (t - tick)
+    }
+}
+
 // Returns the index of the last corner that's at or before a tick.
 pub fn Polyline.corner_before(self, tick: Int) -> Size {
   require 0 <= tick < @end
+  claim @is_in_run(tick, result)
 
+  prove @corners.size > 0
+  proof run_is_straight(self, 0)
   @corners.partition_point(corner => corner.tick <= tick) - 1
 }
 
-fn Polyline.is_in_run(self, tick: Int, index: Int) -> Bool {
+pub fn Polyline.is_in_run(self, tick: Int, index: Int) -> Bool {
   0 <= index < @corners.size and @corners[index].tick <= tick < @run_end(index)
 }
 
-fn Polyline.run_end(self, index: Size) -> Int {
+pub fn Polyline.run_end(self, index: Size) -> Int {
   if index + 1 < @corners.size { @corners[index + 1].tick } else { @end }
 }

@@ -1,6 +1,8 @@
 // A curve over all ticks: a polyline whose last stretch of ticks repeats forever. Unlike the
 // package's Curve, it may begin above 0, as the partial results of a convolution do.
 
+part proofs/repeating
+
 import ./overflow { Overflow, narrow }
 import ./polyline { Polyline, Stretch }
 
@@ -11,20 +13,54 @@ pub type Repeating {
   pub readonly period: Int,
   pub readonly gain: Int,
 }
+  claim @start >= 0 and @period >= 1 and @start + @period == @line.end
+  claim @gain >= 0 and @gain == @line.top - @line.value(@start)
+
+// Any tick at all. A claim about every Int would stop at 2^63, and a tail doesn't.
+pub spec data Tick { n: Int }
+
+// The work at tick t. Before tick 0, it's the same as at 0.
+pub spec fn Repeating.value(self, t: Int) -> Int {
+  opaque
+
+  decreases max(t, 0)
+  claim if t <= @line.end { result == @line.value(t) }
+
+  if t <= @line.end { @line.value(t) } else { @value(t - @period) + @gain }
+}
+
+pub spec fn Repeating.has_stretch(self, tick: Int, stretch: Stretch) -> Bool {
+  stretch.slope >= 0
+    and stretch.ticks >= 1
+    and stretch.work == @value(tick)
+    and every t in tick..=tick + stretch.ticks {
+      @value(t) == stretch.work + stretch.slope * (t - tick)
+    }
+}
 
 // Repeats the last `period` ticks of the line.
 pub fn Repeating.new(take line: Polyline, period: Int) -> Repeating {
   require 1 <= period <= line.end
+  claim result.line == old line and result.period == period
 
   start = line.end - period
+  proof polyline.line_never_falls(line, start, line.end)
   gain = Int(line.top - line.stretch_at(start).work)
   Repeating { line, start, period, gain }
 }
 
 // An i128 holds the work at any tick that an Int can count, so reading never fails.
-pub fn Repeating.at(self, tick: Int) -> i128 { @stretch_at(tick).work }
+pub fn Repeating.at(self, tick: Int) -> i128 {
+  require tick >= 0
+  claim result == @value(tick)
+
+  @stretch_at(tick).work
+}
 
 pub fn Repeating.stretch_at(self, tick: Int) -> Stretch {
+  require tick >= 0
+  claim @has_stretch(tick, result)
+
   var hint: Size = 0
   @stretch_near(tick, edit hint)
 }
@@ -32,10 +68,18 @@ pub fn Repeating.stretch_at(self, tick: Int) -> Stretch {
 // The same, for a sweep that keeps a hint of where it last read.
 pub inline fn Repeating.stretch_near(self, tick: Int, edit hint: Size) -> Stretch {
   require tick >= 0
+  claim @has_stretch(tick, result)
 
   laps = if tick < @line.end { 0 } else { (tick - @start) / @period }
   first = @line.stretch_near(tick - laps * @period, edit hint)
   ticks = if tick >= @start and @has_straight_tail() { Int.max_value() } else { first.ticks }
+  proof stretch_comes_again(self, tick - laps * @period, first, laps, tick)
+  prove if tick >= @start and @has_straight_tail() {
+    every t in tick..=tick + ticks { @value(t) == @value(tick) + first.slope * (t - tick) }
+  } by {
+    tail_is_straight(self, tick, first.slope, ticks)
+  }
+
   Stretch { work: first.work + i128(laps) * @gain, slope: first.slope, ticks }
 }
 
@@ -47,8 +91,23 @@ pub fn Repeating.has_straight_tail(self) -> Bool {
 pub fn Repeating.copy_onto(self, edit line: Polyline, end: Int, delay: Int = 0) fails Overflow {
   require 0 <= delay <= line.end <= end
 
+  spec lift = old line.top - @value(old line.end - delay)
+  claim if succeeds { line.end == end and line.base == old line.base }
+  claim if succeeds {
+    every t in 0..=old line.end { line.value(t) == (old line).value(t) }
+  }
+
+  claim if succeeds {
+    every t in old line.end..=end { line.value(t) == @value(t - delay) + lift }
+  }
+
   var hint: Size = 0
   while line.end < end {
+    invariant old line.end <= line.end <= end and line.base == old line.base
+    invariant line.top == @value(line.end - delay) + lift
+    invariant every t in 0..=old line.end { line.value(t) == (old line).value(t) }
+    invariant every t in old line.end..=line.end { line.value(t) == @value(t - delay) + lift }
+
     stretch = @stretch_near(line.end - delay, edit hint)
     line.extend(min(stretch.ticks, end - line.end), stretch.slope)
   }
@@ -57,6 +116,11 @@ pub fn Repeating.copy_onto(self, edit line: Polyline, end: Int, delay: Int = 0) 
 // Returns this curve moved `ticks` later and `work` higher. It's flat until it begins.
 pub fn Repeating.shifted(self, ticks: Int, work: Int) -> Repeating fails Overflow {
   require ticks >= 0, work >= 0
+  claim if succeeds {
+    every t: Tick { result.value(t.n) == @value(t.n - ticks) + work }
+  } by {
+    follows_forever(result, self, 0, ticks, work)
+  }
 
   var line = Polyline.starting_at(narrow(i128(@line.base) + work))
   line.extend(ticks, 0)
@@ -66,11 +130,38 @@ pub fn Repeating.shifted(self, ticks: Int, work: Int) -> Repeating fails Overflo
 
 // Whether this curve grows faster than the other in the long run.
 pub fn Repeating.outpaces(self, other: Repeating) -> Bool {
+  claim result == @is_faster(other)
+
   i128(@gain) * other.period > i128(other.gain) * @period
 }
 
 // Returns the fewest ticks that make whole periods of both curves.
 pub fn Repeating.common_period(self, other: Repeating) -> i128 {
+  claim @has_period(result) and other.has_period(result)
+
+  proof least_common_multiple(@period, other.period, @period.gcd(other.period))
   if @period == other.period { return @period }
   i128(@period / @period.gcd(other.period)) * other.period
+}
+
+pub spec fn Repeating.is_faster(self, other: Repeating) -> Bool {
+  opaque
+
+  @gain * other.period > other.gain * @period
+}
+
+// These ticks are a whole number of periods.
+pub spec fn Repeating.has_period(self, ticks: Int) -> Bool {
+  opaque
+
+  claim if result { ticks >= @period }
+
+  ticks >= 1 and ticks % @period == 0
+}
+
+// The work that some whole periods add.
+pub spec fn Repeating.gain_in(self, ticks: Int) -> Int {
+  opaque
+
+  ticks / @period * @gain
 }

@@ -1,0 +1,70 @@
+part of polyline
+
+proof fn starts_at_base(corners: [Corner], base: Int, end: Int, top: Int, t: Int) {
+  require leads_to(corners, base, end, top), t <= 0
+  claim height(corners, base, t) == base
+
+  if corners.last() is some(last) {
+    starts_at_base(corners[..corners.size - 1], base, last.tick, last.work, t)
+  }
+}
+
+pub proof fn run_is_straight(line: Polyline, index: Int) {
+  require 0 <= index < line.corners.size
+
+  spec corner = line.corners[index]
+  claim corner.slope >= 0 and 0 <= corner.tick < line.run_end(index) <= line.end
+  claim if index == 0 { corner.tick == 0 }
+  claim every t in corner.tick..=line.run_end(index) {
+    line.value(t) == corner.work + corner.slope * (t - corner.tick)
+  }
+
+  corner_fits(line.corners, line.base, line.end, line.top, index)
+}
+
+proof fn corner_fits(corners: [Corner], base: Int, end: Int, top: Int, index: Int) {
+  require leads_to(corners, base, end, top), 0 <= index < corners.size
+
+  spec corner = corners[index]
+  spec until = if index + 1 < corners.size { corners[index + 1].tick } else { end }
+  claim corner.slope >= 0 and 0 <= corner.tick < until <= end
+  claim if index == 0 { corner.tick == 0 }
+  claim every t in corner.tick..=until {
+    height(corners, base, t) == corner.work + corner.slope * (t - corner.tick)
+  }
+
+  last = corners[corners.size - 1]
+  if index < corners.size - 1 {
+    corner_fits(corners[..corners.size - 1], base, last.tick, last.work, index)
+  }
+}
+
+pub proof fn corners_are_in_order(line: Polyline, first: Int, last: Int) {
+  require 0 <= first < last < line.corners.size
+  claim line.run_end(first) <= line.corners[last].tick
+  decreases last
+
+  run_is_straight(line, last - 1)
+  if first < last - 1 { corners_are_in_order(line, first, last - 1) }
+}
+
+pub proof fn line_never_falls(line: Polyline, a: Int, b: Int) {
+  require a <= b
+  claim line.value(a) <= line.value(b)
+
+  height_never_falls(line.corners, line.base, line.end, line.top, a, b)
+}
+
+proof fn height_never_falls(corners: [Corner], base: Int, end: Int, top: Int, a: Int, b: Int) {
+  require leads_to(corners, base, end, top), a <= b
+  claim height(corners, base, a) <= height(corners, base, b)
+
+  if corners.last() is some(last) {
+    earlier = corners[..corners.size - 1]
+    if b < last.tick {
+      height_never_falls(earlier, base, last.tick, last.work, a, b)
+    } else if a < last.tick {
+      height_never_falls(earlier, base, last.tick, last.work, a, last.tick)
+    }
+  }
+}

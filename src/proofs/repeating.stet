@@ -1,0 +1,150 @@
+part of repeating
+
+pub proof fn one_lap(f: Repeating, t: Int) {
+  require t >= f.start
+  claim f.value(t + f.period) == f.value(t) + f.gain
+}
+
+pub proof fn many_laps(f: Repeating, t: Int, laps: Int) {
+  require t >= f.start, laps >= 0
+  claim f.value(t + laps * f.period) == f.value(t) + laps * f.gain
+  decreases laps
+
+  if laps > 0 {
+    many_laps(f, t + f.period, laps - 1)
+    one_lap(f, t)
+  }
+}
+
+pub proof fn whole_laps(f: Repeating, t: Int, ticks: Int) {
+  require t >= f.start, f.has_period(ticks)
+  claim f.value(t + ticks) == f.value(t) + f.gain_in(ticks)
+
+  prove ticks / f.period * f.period == ticks
+
+  many_laps(f, t, ticks / f.period)
+}
+
+pub proof fn slower_gains_less(f: Repeating, g: Repeating, ticks: Int) {
+  require f.has_period(ticks), g.has_period(ticks)
+  claim f.is_faster(g) == (f.gain_in(ticks) > g.gain_in(ticks))
+
+  prove ticks / f.period * f.period == ticks
+  prove ticks / g.period * g.period == ticks
+
+  cross_multiply(f.gain, f.period, ticks / f.period, g.gain, g.period, ticks / g.period)
+}
+
+proof fn cross_multiply(c: Int, p: Int, m: Int, d: Int, q: Int, n: Int) {
+  require p >= 1, q >= 1, m >= 1, m * p == n * q
+  claim (c * q > d * p) == (m * c > n * d)
+
+  multiply_both_sides(m * p, n * q, d)
+  if c * q > d * p {
+    mul_monotonic(d * p + 1, c * q, m)
+    if m * c <= n * d { mul_monotonic(m * c, n * d, q) }
+  } else {
+    mul_monotonic(c * q, d * p, m)
+    if m * c > n * d { mul_monotonic(n * d + 1, m * c, q) }
+  }
+}
+
+proof fn least_common_multiple(p: Int, q: Int, divisor: Int) {
+  require p >= 1, q >= 1, divisor >= 1, p % divisor == 0, q % divisor == 0
+
+  spec multiple = p / divisor * q
+  claim multiple >= 1 and multiple % p == 0 and multiple % q == 0
+
+  prove p / divisor * divisor == p and q / divisor * divisor == q
+  multiply_both_sides(p / divisor * divisor, p, q / divisor)
+  multiply_both_sides(q / divisor * divisor, q, p / divisor)
+  prove multiple == q / divisor * p
+}
+
+pub proof fn never_falls(f: Repeating, a: Int, b: Int) {
+  require a <= b
+  claim f.value(a) <= f.value(b)
+  decreases (max(b, 0), b - a)
+
+  if b <= f.line.end {
+    polyline.line_never_falls(f.line, a, b)
+  } else if a >= f.line.end {
+    never_falls(f, a - f.period, b - f.period)
+    one_lap(f, a - f.period)
+    one_lap(f, b - f.period)
+  } else {
+    never_falls(f, a, f.line.end)
+    never_falls(f, f.line.end, b)
+  }
+}
+
+proof fn stretch_comes_again(f: Repeating, from: Int, stretch: Stretch, laps: Int, tick: Int) {
+  require f.line.has_stretch(from, stretch), laps >= 0, laps == 0 or from >= f.start
+  require tick == from + laps * f.period
+  claim f.value(tick) == stretch.work + laps * f.gain
+  claim every t in tick..=tick + stretch.ticks {
+    f.value(t) == stretch.work + laps * f.gain + stretch.slope * (t - tick)
+  } by {
+    if laps > 0 { many_laps(f, from + (t - tick), laps) }
+    prove f.line.value(from + (t - tick)) == stretch.work + stretch.slope * (t - tick)
+  }
+
+  if laps > 0 { many_laps(f, from, laps) }
+}
+
+proof fn tail_is_straight(f: Repeating, tick: Int, slope: Int, ticks: Int) {
+  require f.has_straight_tail(), tick >= f.start, f.value(tick + 1) == f.value(tick) + slope
+  claim every t in tick..=tick + ticks { f.value(t) == f.value(tick) + slope * (t - tick) } by {
+    follows_last_corner(f, tick)
+    follows_last_corner(f, tick + 1)
+    follows_last_corner(f, t)
+    prove slope == f.line.corners[f.line.corners.size - 1].slope
+  }
+}
+
+proof fn follows_last_corner(f: Repeating, t: Int) {
+  require f.has_straight_tail(), t >= f.start
+
+  spec last = f.line.corners[f.line.corners.size - 1]
+  claim f.value(t) == last.work + last.slope * (t - last.tick)
+
+  decreases t
+
+  polyline.run_is_straight(f.line, f.line.corners.size - 1)
+  if t > f.line.end {
+    follows_last_corner(f, t - f.period)
+    one_lap(f, t - f.period)
+    prove f.line.value(f.line.end) == last.work + last.slope * (f.line.end - last.tick)
+    prove f.line.value(f.start) == last.work + last.slope * (f.start - last.tick)
+    multiply_both_sides(f.line.end, f.start + f.period, last.slope)
+    prove f.gain == last.slope * f.period
+  }
+}
+
+// A copy that matches a curve for one period of its tail matches it from then on.
+pub proof fn follows_forever(clone: Repeating, f: Repeating, from: Int, delay: Int, lift: Int) {
+  require clone.period == f.period, clone.start >= from, clone.start - delay >= f.start
+  require every t in from..=clone.line.end { clone.line.value(t) == f.value(t - delay) + lift }
+  claim every t: Tick {
+    if t.n >= from { clone.value(t.n) == f.value(t.n - delay) + lift }
+  } by {
+    follows_at(clone, f, from, delay, lift, t.n)
+  }
+}
+
+proof fn follows_at(clone: Repeating, f: Repeating, from: Int, delay: Int, lift: Int, tick: Int) {
+  require clone.period == f.period, clone.start >= from, clone.start - delay >= f.start
+  require every t in from..=clone.line.end { clone.line.value(t) == f.value(t - delay) + lift }
+  require tick >= from
+  claim clone.value(tick) == f.value(tick - delay) + lift
+  decreases tick - from
+
+  if tick > clone.line.end {
+    follows_at(clone, f, from, delay, lift, tick - f.period)
+    one_lap(f, clone.start - delay)
+    prove clone.line.value(clone.line.end) == f.value(clone.line.end - delay) + lift
+    prove clone.gain == f.gain
+    one_lap(clone, tick - f.period)
+    one_lap(f, tick - delay - f.period)
+  }
+}
