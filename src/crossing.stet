@@ -1,15 +1,37 @@
 // Finds where one curve first rises above another, or shows that it never does. This is the one
 // place that decides how far into two infinite tails it's enough to look.
 
+part proofs/crossing
+
 import ./overflow { Overflow, narrow }
-import ./repeating { Repeating }
+import ./polyline { Stretch }
+import ./repeating { Repeating, Tick }
 
 // Trying a leap takes a binary search, which costs about as much as this many steps.
 const leap_cost = 16
 
+// f is at most `margin` above g, at each tick in from..to.
+pub spec fn stays_under(f: Repeating, g: Repeating, margin: Int, from: Int, to: Int) -> Bool {
+  every t in from..to { f.value(t) <= g.value(t) + margin }
+}
+
+// The same, from one tick on forever.
+pub spec fn always_under(f: Repeating, g: Repeating, margin: Int, from: Int) -> Bool {
+  every t: Tick {
+    if t.n >= from { f.value(t.n) <= g.value(t.n) + margin }
+  }
+}
+
 // Returns the first tick, at or after `from`, at which f is more than `margin` above g.
 pub fn first_above(f: Repeating, g: Repeating, from: Int, margin: Int = 0) -> Int? fails Overflow {
   require from >= 0, margin >= 0
+  claim if succeeds and result is some(tick) {
+    tick >= from
+      and f.value(tick) > g.value(tick) + margin
+      and stays_under(f, g, margin, from, tick)
+  }
+
+  claim if succeeds and result is none { always_under(f, g, margin, from) }
 
   // A crossing is usually near, so look there before working out how far away it could be.
   settled = max(from, max(f.start, g.start))
@@ -23,6 +45,7 @@ pub fn first_above(f: Repeating, g: Repeating, from: Int, margin: Int = 0) -> In
 
   // After one common period, the gap only does again what it has done, or falls lower.
   lap_end = settled + f.common_period(g)
+  proof one_lap_is_enough(f, g, margin, from, settled, lap_end)
   if lap_end <= near { return none }
   last = min(lap_end, parting_tick(f, g, margin) else lap_end)
   if last <= near { none } else { search(f, g, margin, near, narrow(last)) }
@@ -31,9 +54,19 @@ pub fn first_above(f: Repeating, g: Repeating, from: Int, margin: Int = 0) -> In
 // Returns the first tick in from..=last at which f is more than `margin` above g.
 fn search(f: Repeating, g: Repeating, margin: Int, from: Int, last: Int) -> Int? {
   require 0 <= from <= last
+  claim if result is some(tick) {
+    tick >= from
+      and f.value(tick) > g.value(tick) + margin
+      and stays_under(f, g, margin, from, tick)
+  }
+
+  claim if result is none { stays_under(f, g, margin, from, last + 1) }
 
   var tick = from, leap: i128 = 0, f_hint: Size = 0, g_hint: Size = 0
   loop {
+    invariant from <= tick <= last and leap >= 0 and stays_under(f, g, margin, from, tick)
+    decreases last - tick
+
     low = f.stretch_near(tick, edit f_hint)
     high = g.stretch_near(tick, edit g_hint)
     room = high.work + margin - low.work
@@ -42,6 +75,7 @@ fn search(f: Repeating, g: Repeating, margin: Int, from: Int, last: Int) -> Int?
 
     ticks = min(min(low.ticks, high.ticks), last - tick)
     closing = low.slope - high.slope
+    proof lines_cross(f, g, margin, tick, low, high, ticks)
     if i128(closing) * ticks > room { return tick + Int(room / closing) + 1 }
 
     // Neither curve falls, so if f is still under today's g at some later tick, then no corner
@@ -49,6 +83,7 @@ fn search(f: Repeating, g: Repeating, margin: Int, from: Int, last: Int) -> Int?
     far = tick + Int(min(leap, last - tick))
     is_worth_trying = far - tick > leap_cost * i128(ticks)
     if is_worth_trying and f.at(far) <= high.work + margin {
+      proof leap_is_safe(f, g, margin, tick, far)
       leap = 2 * i128(far - tick)
       tick = far
     } else {
@@ -61,28 +96,42 @@ fn search(f: Repeating, g: Repeating, margin: Int, from: Int, last: Int) -> Int?
 // Each tail stays in a band around the straight line of its rate. Returns a tick from which all of
 // f's band is under g's, given that f doesn't outpace g. It's none if no such tick can be found.
 fn parting_tick(f: Repeating, g: Repeating, margin: Int) -> i128? {
-  f_top = try band(f).top.checked_mul(g.period)
-  g_bottom = try (band(g).bottom + i128(margin) * g.period).checked_mul(f.period)
-  if f_top <= g_bottom { return 0 }
+  proved require not f.is_faster(g)
+  claim if result is some(tick) { always_under(f, g, margin, max(tick, max(f.start, g.start))) }
 
+  (f_band, g_band) = (band(f), band(g))
+  f_top = try f_band.top.checked_mul(g.period)
+  g_bottom = try (g_band.bottom + i128(margin) * g.period).checked_mul(f.period)
   lead = try f_top.checked_sub(g_bottom)
   loss = i128(g.gain) * f.period - i128(f.gain) * g.period
-  if loss > 0 { (lead - 1) / loss + 1 } else { none }
+  if lead > 0 and loss == 0 { return none }
+
+  tick = if lead > 0 { (lead - 1) / loss + 1 } else { 0 }
+  prove loss >= 0 and tick * loss >= lead
+  proof bands_part(f, g, margin, f_band, g_band, tick)
+  tick
 }
 
 // The least and the most that `work * period - tick * gain` comes to in a curve's tail.
 data Band { bottom: i128, top: i128 }
 
 fn band(curve: Repeating) -> Band {
+  claim is_in_band(curve, result)
+
   first = curve.at(curve.start) * curve.period - i128(curve.start) * curve.gain
   var bottom = first, top = first, tick = curve.start, hint: Size = 0
   while tick < curve.line.end {
+    invariant curve.start <= tick <= curve.line.end
+    invariant every t in curve.start..=tick { bottom <= offset_at(curve, t) <= top }
+
     stretch = curve.line.stretch_near(tick, edit hint)
+    proof offset_is_straight(curve, tick, stretch)
     tick += stretch.ticks
     work = stretch.work + i128(stretch.slope) * stretch.ticks
     offset = work * curve.period - i128(tick) * curve.gain
     (bottom, top) = (min(bottom, offset), max(top, offset))
   }
 
+  proof band_holds_forever(curve, Band { bottom, top })
   Band { bottom, top }
 }

@@ -1,35 +1,82 @@
 // The widest gaps between arrivals and service. The backlog is how far the service has to be raised
 // to cover the arrivals, and the delay is how far the arrivals have to be put off to fit under it.
 
-import ./crossing { first_above }
+part proofs/gaps
+
+import ./crossing { always_under, first_above }
 import ./overflow { Overflow, narrow }
-import ./repeating { Repeating }
+import ./repeating { Repeating, Tick }
 
 pub type Gap = backlog | delay
 
+// At every tick, no more than `amount` is waiting, or all that has come is served `amount` later.
+pub spec fn is_enough(gap: Gap, arrivals: Repeating, service: Repeating, amount: Int) -> Bool {
+  match gap {
+    :backlog => keeps_up(arrivals, service, 0, amount)
+    :delay => keeps_up(arrivals, service, amount, 0)
+  }
+}
+
+pub spec fn keeps_up(arrivals: Repeating, service: Repeating, ticks: Int, work: Int) -> Bool {
+  every t: Tick {
+    if t.n >= 0 { arrivals.value(t.n) <= service.value(t.n + ticks) + work }
+  }
+}
+
 // Returns the least amount that covers the gap at every tick, or none if no amount does.
 pub fn widest(gap: Gap, arrivals: Repeating, service: Repeating) -> Int? fails Overflow {
+  require arrivals.line.base == 0
+  claim if arrivals.is_faster(service) { succeeds and result is none }
+  claim if succeeds and result is some(amount) {
+    amount >= 0
+      and is_enough(gap, arrivals, service, amount)
+      and every less in 0..amount { not is_enough(gap, arrivals, service, less) }
+  }
+
+  claim if succeeds and result is none {
+    every amount: Tick {
+      if amount.n >= 0 { not is_enough(gap, arrivals, service, amount.n) }
+    }
+  }
+
+  proof nothing_is_enough(gap, arrivals, service)
   if arrivals.outpaces(service) { return none }
   if gap is :delay and service.gain == 0 and arrivals.line.top > service.line.top { return none }
 
   var too_little = -1, enough = 0
   while not covers(gap, arrivals, service, enough) {
+    invariant -1 <= too_little < enough
+    invariant too_little == -1 or not is_enough(gap, arrivals, service, too_little)
+    decreases Int.max_value() - enough
+
     (too_little, enough) = (enough, narrow(2 * i128(enough) + 1))
   }
 
   while too_little + 1 < enough {
+    invariant -1 <= too_little < enough and is_enough(gap, arrivals, service, enough)
+    invariant too_little == -1 or not is_enough(gap, arrivals, service, too_little)
+
     middle = too_little + (enough - too_little) / 2
     if covers(gap, arrivals, service, middle) { enough = middle } else { too_little = middle }
+  }
+
+  prove every less in 0..enough { not is_enough(gap, arrivals, service, less) } by {
+    more_is_enough_too(gap, arrivals, service, less, too_little)
   }
 
   enough
 }
 
 fn covers(gap: Gap, arrivals: Repeating, service: Repeating, amount: Int) -> Bool fails Overflow {
-  require amount >= 0
+  require amount >= 0, arrivals.line.base == 0
+  claim if succeeds { result == is_enough(gap, arrivals, service, amount) }
 
   match gap {
     :backlog => first_above(arrivals, service, 0, margin: amount) is none
-    :delay => first_above(arrivals.shifted(amount, 0), service, 0) is none
+    :delay => {
+      delayed = arrivals.shifted(amount, 0)
+      proof delaying_is_waiting(arrivals, delayed, service, amount)
+      first_above(delayed, service, 0) is none
+    }
   }
 }

@@ -1,16 +1,27 @@
 // The sum and the minimum of two curves, tick by tick.
 
+part proofs/pointwise
+
 import ./crossing { first_above }
 import ./overflow { Overflow, narrow }
 import ./polyline { Polyline }
-import ./repeating { Repeating }
+import ./repeating { Repeating, Tick }
 
 pub fn sum(f: Repeating, g: Repeating) -> Repeating fails Overflow {
+  claim if succeeds {
+    every t: Tick { result.value(t.n) == f.value(t.n) + g.value(t.n) }
+  } by {
+    sum_repeats(result, f, g, t.n)
+  }
+
   period = narrow(f.common_period(g))
   end = narrow(i128(max(f.start, g.start)) + period)
   var line = Polyline.starting_at(narrow(f.at(0) + g.at(0)))
   var f_hint: Size = 0, g_hint: Size = 0
   while line.end < end {
+    invariant line.end <= end
+    invariant every t in 0..=line.end { line.value(t) == f.value(t) + g.value(t) }
+
     a = f.stretch_near(line.end, edit f_hint)
     b = g.stretch_near(line.end, edit g_hint)
     line.extend(min(min(a.ticks, b.ticks), end - line.end), narrow(i128(a.slope) + b.slope))
@@ -22,11 +33,18 @@ pub fn sum(f: Repeating, g: Repeating) -> Repeating fails Overflow {
 // Copies whichever curve is lower, from one crossing to the next. Either the crossings end, and the
 // tail is the lower curve's, or the rates are equal, and the crossings repeat.
 pub fn minimum(f: Repeating, g: Repeating) -> Repeating fails Overflow {
+  claim if succeeds {
+    every t: Tick { result.value(t.n) == min(f.value(t.n), g.value(t.n)) }
+  }
+
   have_same_rate = not f.outpaces(g) and not g.outpaces(f)
   period = f.common_period(g)
   var line = Polyline.starting_at(min(f.line.base, g.line.base))
   var is_f_lower = f.line.base <= g.line.base
   while not (have_same_rate and line.end - period >= max(f.start, g.start)) {
+    invariant every t in 0..=line.end { line.value(t) == min(f.value(t), g.value(t)) }
+    invariant line.top == if is_f_lower { f.value(line.end) } else { g.value(line.end) }
+
     low = if is_f_lower { f } else { g }
     high = if is_f_lower { g } else { f }
     crossing = first_above(low, high, line.end) else return with_tail_of(low, line)
@@ -35,11 +53,27 @@ pub fn minimum(f: Repeating, g: Repeating) -> Repeating fails Overflow {
     is_f_lower = not is_f_lower
   }
 
-  Repeating(line, Int(period))
+  lower = Repeating(line, Int(period))
+  prove every t: Tick { lower.value(t.n) == min(f.value(t.n), g.value(t.n)) } by {
+    minimum_repeats(lower, f, g, t.n)
+  }
+
+  lower
 }
 
 // Returns the line, followed by all of the curve that comes after it.
 fn with_tail_of(curve: Repeating, take line: Polyline) -> Repeating fails Overflow {
+  proved require line.top == curve.value(line.end)
+  claim if succeeds {
+    every t: Tick {
+      result.value(t.n)
+        == if t.n <= old line.end { (old line).value(t.n) } else { curve.value(t.n) }
+    }
+  }
+
+  spec from = line.end
   curve.copy_onto(edit line, narrow(i128(max(line.end, curve.start)) + curve.period))
-  Repeating(line, curve.period)
+  joined = Repeating(line, curve.period)
+  proof repeating.follows_forever(joined, curve, from, 0, 0)
+  joined
 }

@@ -1,0 +1,187 @@
+part of crossing
+
+proof fn lines_cross(
+  f: Repeating,
+  g: Repeating,
+  margin: Int,
+  tick: Int,
+  low: Stretch,
+  high: Stretch,
+  ticks: Int,
+) {
+  require f.has_stretch(tick, low), g.has_stretch(tick, high)
+  require 1 <= ticks <= min(low.ticks, high.ticks), low.work <= high.work + margin
+
+  spec room = high.work + margin - low.work
+  spec closing = low.slope - high.slope
+  claim if closing * ticks <= room { stays_under(f, g, margin, tick, tick + ticks) }
+  claim if closing * ticks > room {
+    closing > 0
+      and 0 <= room / closing < ticks
+      and stays_under(f, g, margin, tick, tick + room / closing + 1)
+      and f.value(tick + room / closing + 1) > g.value(tick + room / closing + 1) + margin
+  }
+
+  prove every t in tick..=tick + ticks {
+    g.value(t) + margin - f.value(t) == room - closing * (t - tick)
+  }
+
+  if closing * ticks > room {
+    prove closing > 0
+    prove room / closing * closing <= room < room / closing * closing + closing
+    prove room / closing < ticks
+    prove every t in tick..tick + room / closing + 1 { f.value(t) <= g.value(t) + margin } by {
+      mul_monotonic(t - tick, room / closing, closing)
+    }
+  } else {
+    prove every t in tick..tick + ticks { f.value(t) <= g.value(t) + margin } by {
+      if closing >= 0 { mul_monotonic(t - tick, ticks, closing) }
+    }
+  }
+}
+
+proof fn leap_is_safe(f: Repeating, g: Repeating, margin: Int, from: Int, to: Int) {
+  require f.value(to) <= g.value(from) + margin
+  claim stays_under(f, g, margin, from, to)
+
+  prove every t in from..to { f.value(t) <= g.value(t) + margin } by {
+    repeating.never_falls(f, t, to)
+    repeating.never_falls(g, from, t)
+  }
+}
+
+proof fn one_lap_is_enough(
+  f: Repeating,
+  g: Repeating,
+  margin: Int,
+  from: Int,
+  settled: Int,
+  end: Int,
+) {
+  require not f.is_faster(g), settled >= max(from, max(f.start, g.start))
+  require f.has_period(end - settled), g.has_period(end - settled)
+  claim if stays_under(f, g, margin, from, end) { always_under(f, g, margin, from) }
+
+  if stays_under(f, g, margin, from, end) {
+    prove every t: Tick {
+      if t.n >= settled { f.value(t.n) <= g.value(t.n) + margin }
+    } by {
+      under_after_laps(f, g, margin, settled, end - settled, t.n)
+    }
+  }
+}
+
+proof fn under_after_laps(f: Repeating, g: Repeating, margin: Int, settled: Int, lap: Int, t: Int) {
+  require not f.is_faster(g), t >= settled >= max(f.start, g.start)
+  require f.has_period(lap), g.has_period(lap), stays_under(f, g, margin, settled, settled + lap)
+  claim f.value(t) <= g.value(t) + margin
+  decreases t
+
+  if t >= settled + lap {
+    under_after_laps(f, g, margin, settled, lap, t - lap)
+    repeating.whole_laps(f, t - lap, lap)
+    repeating.whole_laps(g, t - lap, lap)
+    repeating.slower_gains_less(f, g, lap)
+  }
+}
+
+spec fn offset_at(curve: Repeating, t: Int) -> Int {
+  curve.value(t) * curve.period - t * curve.gain
+}
+
+spec fn is_in_band(curve: Repeating, band: Band) -> Bool {
+  every t: Tick {
+    if t.n >= curve.start { band.bottom <= offset_at(curve, t.n) <= band.top }
+  }
+}
+
+// Along a straight run, the offset lies between those of its two ends.
+proof fn offset_is_straight(curve: Repeating, tick: Int, stretch: Stretch) {
+  require curve.line.has_stretch(tick, stretch)
+
+  spec end = tick + stretch.ticks
+  spec (first, last) = (offset_at(curve, tick), offset_at(curve, end))
+  claim last == (stretch.work + stretch.slope * stretch.ticks) * curve.period - end * curve.gain
+  claim every t in tick..=end { min(first, last) <= offset_at(curve, t) <= max(first, last) } by {
+    offset_moves(curve, tick, stretch.slope, t - tick)
+    offset_moves(curve, tick, stretch.slope, stretch.ticks)
+    lies_between(stretch.slope * curve.period - curve.gain, t - tick, stretch.ticks)
+  }
+
+  multiply_both_sides(curve.value(end), stretch.work + stretch.slope * stretch.ticks, curve.period)
+}
+
+proof fn offset_moves(curve: Repeating, tick: Int, slope: Int, ticks: Int) {
+  require curve.value(tick + ticks) == curve.value(tick) + slope * ticks
+  claim offset_at(curve, tick + ticks)
+    == offset_at(curve, tick) + (slope * curve.period - curve.gain) * ticks
+
+  multiply_both_sides(curve.value(tick + ticks), curve.value(tick) + slope * ticks, curve.period)
+}
+
+proof fn lies_between(slope: Int, some_ticks: Int, all_ticks: Int) {
+  require 0 <= some_ticks <= all_ticks
+  claim min(0, slope * all_ticks) <= slope * some_ticks <= max(0, slope * all_ticks)
+}
+
+proof fn band_holds_forever(curve: Repeating, band: Band) {
+  require every t in curve.start..=curve.line.end { band.bottom <= offset_at(curve, t) <= band.top }
+  claim is_in_band(curve, band)
+
+  prove every t: Tick {
+    if t.n >= curve.start { band.bottom <= offset_at(curve, t.n) <= band.top }
+  } by {
+    band_holds_at(curve, band, t.n)
+  }
+}
+
+proof fn band_holds_at(curve: Repeating, band: Band, tick: Int) {
+  require every t in curve.start..=curve.line.end { band.bottom <= offset_at(curve, t) <= band.top }
+  require tick >= curve.start
+  claim band.bottom <= offset_at(curve, tick) <= band.top
+  decreases tick
+
+  if tick > curve.line.end {
+    band_holds_at(curve, band, tick - curve.period)
+    repeating.one_lap(curve, tick - curve.period)
+    multiply_both_sides(
+      curve.value(tick),
+      curve.value(tick - curve.period) + curve.gain,
+      curve.period,
+    )
+    prove offset_at(curve, tick) == offset_at(curve, tick - curve.period)
+  }
+}
+
+proof fn bands_part(
+  f: Repeating,
+  g: Repeating,
+  margin: Int,
+  f_band: Band,
+  g_band: Band,
+  tick: Int,
+) {
+  spec from = max(tick, max(f.start, g.start))
+  spec loss = g.gain * f.period - f.gain * g.period
+
+  require is_in_band(f, f_band), is_in_band(g, g_band), loss >= 0
+  require tick * loss >= f_band.top * g.period - (g_band.bottom + margin * g.period) * f.period
+
+  claim always_under(f, g, margin, from)
+
+  prove every t: Tick {
+    if t.n >= from { f.value(t.n) <= g.value(t.n) + margin }
+  } by {
+    mul_monotonic(tick, t.n, loss)
+    mul_monotonic(offset_at(f, t.n), f_band.top, g.period)
+    mul_monotonic(g_band.bottom, offset_at(g, t.n), f.period)
+    cancel_periods(f.value(t.n), g.value(t.n) + margin, f.period, g.period)
+  }
+}
+
+proof fn cancel_periods(a: Int, b: Int, p: Int, q: Int) {
+  require p >= 1, q >= 1, a * p * q <= b * p * q
+  claim a <= b
+
+  if a > b { mul_monotonic(b + 1, a, p * q) }
+}

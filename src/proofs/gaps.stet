@@ -1,0 +1,94 @@
+part of gaps
+
+proof fn more_is_enough_too(
+  gap: Gap,
+  arrivals: Repeating,
+  service: Repeating,
+  less: Int,
+  more: Int,
+) {
+  require less <= more
+  claim if is_enough(gap, arrivals, service, less) { is_enough(gap, arrivals, service, more) }
+
+  prove every t: Tick { service.value(t.n + less) <= service.value(t.n + more) } by {
+    repeating.never_falls(service, t.n + less, t.n + more)
+  }
+}
+
+proof fn delaying_is_waiting(
+  arrivals: Repeating,
+  delayed: Repeating,
+  service: Repeating,
+  ticks: Int,
+) {
+  require ticks >= 0, arrivals.line.base == 0
+  require every t: Tick { delayed.value(t.n) == arrivals.value(t.n - ticks) }
+  claim always_under(delayed, service, 0, 0) == keeps_up(arrivals, service, ticks, 0)
+
+  if always_under(delayed, service, 0, 0) {
+    prove every t: Tick {
+      if t.n >= 0 { arrivals.value(t.n) <= service.value(t.n + ticks) }
+    } by {
+      prove delayed.value(t.n + ticks) == arrivals.value(t.n)
+    }
+  }
+
+  if keeps_up(arrivals, service, ticks, 0) {
+    prove every t: Tick {
+      if t.n >= 0 { delayed.value(t.n) <= service.value(t.n) }
+    } by {
+      repeating.never_falls(service, 0, t.n)
+      prove delayed.value(t.n) == arrivals.value(t.n - ticks)
+    }
+  }
+}
+
+proof fn nothing_is_enough(gap: Gap, arrivals: Repeating, service: Repeating) {
+  spec stops_short = gap is :delay and service.gain == 0 and arrivals.line.top > service.line.top
+  claim if arrivals.is_faster(service) or stops_short {
+    every amount: Tick {
+      if amount.n >= 0 { not is_enough(gap, arrivals, service, amount.n) }
+    }
+  }
+
+  spec start = max(arrivals.start, service.start)
+  if arrivals.is_faster(service) {
+    prove every amount: Tick {
+      if amount.n >= 0 { not is_enough(gap, arrivals, service, amount.n) }
+    } by {
+      overtakes(arrivals, service, amount.n, 0, start)
+      overtakes(arrivals, service, 0, amount.n, start)
+    }
+  } else if stops_short {
+    prove every amount: Tick {
+      if amount.n >= 0 { not keeps_up(arrivals, service, amount.n, 0) }
+    } by {
+      stays_level(service, arrivals.line.end + amount.n)
+      prove arrivals.value(arrivals.line.end) == arrivals.line.top
+    }
+  }
+}
+
+// The faster curve gains at least 1 in each common period, so no head start lasts.
+proof fn overtakes(arrivals: Repeating, service: Repeating, ticks: Int, work: Int, t: Int) {
+  require arrivals.is_faster(service), ticks >= 0, t >= max(arrivals.start, service.start)
+  claim not keeps_up(arrivals, service, ticks, work)
+  decreases max(service.value(t + ticks) + work - arrivals.value(t) + 1, 0)
+
+  spec lap = arrivals.period * service.period
+  if arrivals.value(t) <= service.value(t + ticks) + work {
+    prove arrivals.has_period(lap) and service.has_period(lap)
+    repeating.whole_laps(arrivals, t, lap)
+    repeating.whole_laps(service, t + ticks, lap)
+    repeating.slower_gains_less(arrivals, service, lap)
+    overtakes(arrivals, service, ticks, work, t + lap)
+  }
+}
+
+proof fn stays_level(curve: Repeating, t: Int) {
+  require curve.gain == 0, t >= 0
+  claim curve.value(t) <= curve.line.top
+
+  repeating.many_laps(curve, curve.line.end, t)
+  repeating.never_falls(curve, t, curve.line.end + t * curve.period)
+}

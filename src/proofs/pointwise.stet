@@ -1,0 +1,51 @@
+part of pointwise
+
+// The result's period is one of both curves, in both of their tails.
+spec fn laps_both(joined: Repeating, f: Repeating, g: Repeating) -> Bool {
+  f.has_period(joined.period)
+    and g.has_period(joined.period)
+    and joined.start >= max(f.start, g.start)
+}
+
+proof fn lap_of_all(joined: Repeating, f: Repeating, g: Repeating, t: Int) {
+  require laps_both(joined, f, g), t >= joined.start
+  claim joined.value(t + joined.period) == joined.value(t) + joined.gain
+  claim f.value(t + joined.period) == f.value(t) + f.gain_in(joined.period)
+  claim g.value(t + joined.period) == g.value(t) + g.gain_in(joined.period)
+
+  repeating.one_lap(joined, t)
+  repeating.whole_laps(f, t, joined.period)
+  repeating.whole_laps(g, t, joined.period)
+}
+
+proof fn sum_repeats(both: Repeating, f: Repeating, g: Repeating, tick: Int) {
+  require laps_both(both, f, g)
+  require every t in 0..=both.line.end { both.line.value(t) == f.value(t) + g.value(t) }
+  claim both.value(tick) == f.value(tick) + g.value(tick)
+  decreases max(tick, 0)
+
+  prove both.value(0) == f.value(0) + g.value(0)
+
+  if tick > both.line.end {
+    sum_repeats(both, f, g, tick - both.period)
+    lap_of_all(both, f, g, both.start)
+    lap_of_all(both, f, g, tick - both.period)
+  }
+}
+
+proof fn minimum_repeats(lower: Repeating, f: Repeating, g: Repeating, tick: Int) {
+  require laps_both(lower, f, g), not f.is_faster(g), not g.is_faster(f)
+  require every t in 0..=lower.line.end { lower.line.value(t) == min(f.value(t), g.value(t)) }
+  claim lower.value(tick) == min(f.value(tick), g.value(tick))
+  decreases max(tick, 0)
+
+  prove lower.value(0) == min(f.value(0), g.value(0))
+
+  if tick > lower.line.end {
+    minimum_repeats(lower, f, g, tick - lower.period)
+    repeating.slower_gains_less(f, g, lower.period)
+    repeating.slower_gains_less(g, f, lower.period)
+    lap_of_all(lower, f, g, lower.start)
+    lap_of_all(lower, f, g, tick - lower.period)
+  }
+}
