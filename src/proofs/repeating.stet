@@ -102,7 +102,7 @@ proof fn tail_is_straight(f: Repeating, tick: Int, slope: Int, ticks: Int) {
   }
 }
 
-proof fn follows_last_corner(f: Repeating, t: Int) {
+pub proof fn follows_last_corner(f: Repeating, t: Int) {
   require f.has_straight_tail(), t >= f.start
 
   spec last = f.line.corners[f.line.corners.size - 1]

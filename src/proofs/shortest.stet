@@ -1,0 +1,106 @@
+part of shortest
+
+spec fn growth(curve: Repeating, period: Int, t: Int) -> Int {
+  opaque
+
+  curve.value(t + period) - curve.value(t)
+}
+
+// Each stretch of `period` ticks that begins in from..=to adds the same work.
+spec fn cycles_in(curve: Repeating, period: Int, from: Int, to: Int) -> Bool {
+  every t in from..=to { growth(curve, period, t) == growth(curve, period, to) }
+}
+
+spec fn cycles_from(curve: Repeating, period: Int, from: Int) -> Bool {
+  every t: Tick {
+    if t.n >= from {
+      growth(curve, period, t.n) == growth(curve, period, curve.line.end)
+    }
+  }
+}
+
+proof fn known_cycles(curve: Repeating) {
+  claim cycles_from(curve, curve.period, curve.start)
+  claim if curve.has_straight_tail() { cycles_from(curve, 1, curve.start) }
+
+  prove every t: Tick {
+    if t.n >= curve.start { growth(curve, curve.period, t.n) == curve.gain }
+  } by {
+    repeating.one_lap(curve, t.n)
+  }
+
+  if curve.has_straight_tail() {
+    slope = curve.line.corners[curve.line.corners.size - 1].slope
+    prove every t: Tick {
+      if t.n >= curve.start { growth(curve, 1, t.n) == slope }
+    } by {
+      repeating.follows_last_corner(curve, t.n)
+      repeating.follows_last_corner(curve, t.n + 1)
+    }
+  }
+}
+
+proof fn same_slopes_cycle(curve: Repeating, period: Int, tick: Int, now: Stretch, later: Stretch) {
+  require curve.has_stretch(tick, now), curve.has_stretch(tick + period, later)
+  claim if now.slope == later.slope {
+    every t in tick..=tick + min(now.ticks, later.ticks) {
+      growth(curve, period, t) == growth(curve, period, tick)
+    }
+  }
+
+  if now.slope == later.slope {
+    prove every t in tick..=tick + min(now.ticks, later.ticks) {
+      growth(curve, period, t) == later.work - now.work
+    } by {
+      prove curve.value(t + period) == later.work + later.slope * (t - tick)
+      multiply_both_sides(now.slope, later.slope, t - tick)
+    }
+  }
+}
+
+proof fn one_lap_shows_a_cycle(curve: Repeating, period: Int) {
+  require period >= 1, cycles_in(curve, period, curve.start, curve.line.end)
+  claim cycles_from(curve, period, curve.start)
+
+  prove every t: Tick {
+    if t.n >= curve.start {
+      growth(curve, period, t.n) == growth(curve, period, curve.line.end)
+    }
+  } by {
+    growth_repeats(curve, period, t.n)
+  }
+}
+
+proof fn growth_repeats(curve: Repeating, period: Int, t: Int) {
+  require period >= 1, cycles_in(curve, period, curve.start, curve.line.end), t >= curve.start
+  claim growth(curve, period, t) == growth(curve, period, curve.line.end)
+  decreases t
+
+  if t > curve.line.end {
+    growth_repeats(curve, period, t - curve.period)
+    repeating.one_lap(curve, t - curve.period)
+    repeating.one_lap(curve, t - curve.period + period)
+    prove growth(curve, period, t) == growth(curve, period, t - curve.period)
+  }
+}
+
+proof fn cycle_starts_earlier(curve: Repeating, period: Int, start: Int) {
+  require cycles_from(curve, period, curve.start), cycles_in(curve, period, start, curve.line.end)
+  claim cycles_from(curve, period, start)
+}
+
+proof fn shorter_is_the_same(shorter: Repeating, curve: Repeating, tick: Int) {
+  require cycles_from(curve, shorter.period, shorter.start)
+  require every t in 0..=shorter.line.end { shorter.line.value(t) == curve.value(t) }
+  claim shorter.value(tick) == curve.value(tick)
+  decreases max(tick, 0)
+
+  prove shorter.value(0) == curve.value(0)
+
+  if tick > shorter.line.end {
+    shorter_is_the_same(shorter, curve, tick - shorter.period)
+    repeating.one_lap(shorter, tick - shorter.period)
+    prove growth(curve, shorter.period, shorter.start) == shorter.gain
+    prove growth(curve, shorter.period, tick - shorter.period) == shorter.gain
+  }
+}
