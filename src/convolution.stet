@@ -4,12 +4,48 @@
 // minimum for a range of splits is called a window here. Where f is straight, or repeats, the next
 // window is a shifted copy of the last, so that n splits take only log n minimums.
 
-import ./crossing { first_above }
+part proofs/convolution
+
+import ./crossing { always_under, first_above }
 import ./overflow { Overflow, narrow }
 import ./pointwise { minimum }
-import ./repeating { Repeating }
+import ./polyline
+import ./repeating { Repeating, Tick }
+
+// What t ticks come to when f gets s of them, and g gets the rest.
+pub spec fn cost(f: Repeating, g: Repeating, t: Int, s: Int) -> Int { f.value(s) + g.value(t - s) }
+
+// A split in from..to that costs no more than any other there.
+pub spec fn best_split(f: Repeating, g: Repeating, t: Int, from: Int, to: Int) -> Int {
+  opaque
+
+  decreases max(to - from, 0)
+  claim if from < to { from <= result < to }
+  claim every s in from..to { cost(f, g, t, result) <= cost(f, g, t, s) }
+
+  if to <= from + 1 { return from }
+  earlier = best_split(f, g, t, from, to - 1)
+  if cost(f, g, t, earlier) <= cost(f, g, t, to - 1) { earlier } else { to - 1 }
+}
+
+pub spec fn least_cost(f: Repeating, g: Repeating, t: Int, from: Int, to: Int) -> Int {
+  cost(f, g, t, best_split(f, g, t, from, to))
+}
+
+pub spec fn is_convolution(joined: Repeating, f: Repeating, g: Repeating) -> Bool {
+  every t: Tick {
+    if t.n >= 0 { joined.value(t.n) == least_cost(f, g, t.n, 0, t.n + 1) }
+  }
+}
+
+spec fn is_window(curve: Repeating, f: Repeating, g: Repeating, from: Int, to: Int) -> Bool {
+  every t: Tick { curve.value(t.n) == least_cost(f, g, t.n, from, to) }
+}
 
 pub fn convolution(f: Repeating, g: Repeating) -> Repeating fails Overflow {
+  claim if succeeds { is_convolution(result, f, g) } by { either_way_round(result, f, g) }
+
+  prove not (f.is_faster(g) and g.is_faster(f))
   if f.outpaces(g) { convolve_by_rate(f, g) } else { convolve_by_rate(g, f) }
 }
 
@@ -17,46 +53,87 @@ pub fn convolution(f: Repeating, g: Repeating) -> Repeating fails Overflow {
 // slow one. So some cheapest split either gives the fast curve less than its opening and a common
 // period, or gives the slow curve less than its opening.
 fn convolve_by_rate(fast: Repeating, slow: Repeating) -> Repeating fails Overflow {
+  proved require not slow.is_faster(fast)
+  claim if succeeds { is_convolution(result, fast, slow) }
+
   first_lap = window(fast, slow, fast.start, fast.line.end)
-  laps = Int(fast.common_period(slow) / fast.period)
+  period = fast.common_period(slow)
+  laps = Int(period / fast.period)
   var best = repeated(first_lap, laps, fast.period, fast.gain)
+  proof laps_make_a_window(best, first_lap, fast, slow, laps, period)
   if fast.start > 0 { best = minimum(best, window(fast, slow, 0, fast.start)) }
   if slow.start > 0 { best = minimum(best, window(slow, fast, 0, slow.start)) }
+  prove every t: Tick {
+    if t.n >= 0 { best.value(t.n) == least_cost(fast, slow, t.n, 0, t.n + 1) }
+  } by {
+    windows_are_enough(fast, slow, period, t.n)
+  }
+
   best
 }
 
 // Returns the cheapest of the splits that give f at least `from` ticks, and fewer than `to`.
+// allow(deep-input): each call has half the corners, so the depth is the log of their number.
 fn window(f: Repeating, g: Repeating, from: Int, to: Int) -> Repeating fails Overflow {
   require 0 <= from < to <= f.line.end
   decreases to - from
+  claim terminates
+  claim if succeeds { is_window(result, f, g, from, to) }
 
   first = f.line.corner_before(from)
   last = f.line.corner_before(to - 1)
   if first == last {
-    stretch = f.line.stretch_at(from)
-    return repeated(g.shifted(from, Int(stretch.work)), to - from, 1, stretch.slope)
+    corner = f.line.corners[first]
+    one_split = g.shifted(from, Int(f.at(from)))
+    all_splits = repeated(one_split, to - from, 1, corner.slope)
+    proof run_makes_a_window(all_splits, one_split, f, g, first, from, to)
+    return all_splits
   }
 
   // Merging halves keeps most of the minimums short.
   middle = f.line.corners[(first + last + 1) / 2].tick
+  proof middle_is_inside(f, from, to, first, last, (first + last + 1) / 2)
+  prove every t: Tick {
+    least_cost(f, g, t.n, from, to)
+      == min(least_cost(f, g, t.n, from, middle), least_cost(f, g, t.n, middle, to))
+  } by {
+    windows_join(f, g, t.n, from, middle, to)
+  }
+
   minimum(window(f, g, from, middle), window(f, g, middle, to))
 }
 
 // Returns the minimum of `count` copies of a curve, each of which is `ticks` later and `work`
 // higher than the one before it.
-fn repeated(take curve: Repeating, count: Int, ticks: Int, work: Int) -> Repeating fails Overflow {
+fn repeated(curve: Repeating, count: Int, ticks: Int, work: Int) -> Repeating fails Overflow {
   require count >= 1, ticks >= 1, work >= 0
+  claim if succeeds { is_lowest(result, curve, count, ticks, work) }
 
   // A curve never falls, so if the copies don't rise, the last of them is the lowest.
-  if work == 0 { return curve.shifted(narrow(i128(count - 1) * ticks), 0) }
+  if work == 0 {
+    proof last_copy_is_lowest(curve, count, ticks)
+    return curve.shifted(narrow(i128(count - 1) * ticks), 0)
+  }
 
   var best = curve, done = 1
   while done < count {
+    invariant 1 <= done <= count and is_lowest(best, curve, done, ticks, work)
+
     more = min(done, count - done)
     later = best.shifted(narrow(i128(more) * ticks), narrow(i128(more) * work))
 
     // If these copies lower nothing, then neither will any that come after them.
-    if first_above(best, later, 0) is none { break }
+    if first_above(best, later, 0) is none {
+      proof no_later_copy_is_lower(best, later, curve, done, more, count, ticks, work)
+      return best
+    }
+
+    prove every t: Tick {
+      lowest(curve, done + more, ticks, work, t.n) == min(best.value(t.n), later.value(t.n))
+    } by {
+      copies_join(curve, done, more, ticks, work, t.n)
+    }
+
     best = minimum(best, later)
     done += more
   }

@@ -1,0 +1,315 @@
+part of convolution
+
+// The least that any of the first `count` copies of a curve comes to at tick t.
+spec fn lowest(curve: Repeating, count: Int, ticks: Int, work: Int, t: Int) -> Int {
+  decreases max(count, 0)
+
+  if count <= 1 { return curve.value(t) }
+  min(curve.value(t), work + lowest(curve, count - 1, ticks, work, t - ticks))
+}
+
+spec fn is_lowest(best: Repeating, curve: Repeating, count: Int, ticks: Int, work: Int) -> Bool {
+  every t: Tick { best.value(t.n) == lowest(curve, count, ticks, work, t.n) }
+}
+
+// The first `done` copies and the same again, `more` copies later, make up `done + more` of them.
+proof fn copies_join(curve: Repeating, done: Int, more: Int, ticks: Int, work: Int, t: Int) {
+  require 1 <= more <= done
+  claim lowest(curve, done + more, ticks, work, t) == min(
+    lowest(curve, done, ticks, work, t),
+    more * work + lowest(curve, done, ticks, work, t - more * ticks),
+  )
+
+  copies_split(curve, more, done, ticks, work, t)
+  if more < done {
+    copies_split(curve, more, done - more, ticks, work, t)
+    copies_split(curve, done, more, ticks, work, t)
+  }
+}
+
+proof fn copies_split(curve: Repeating, first: Int, rest: Int, ticks: Int, work: Int, t: Int) {
+  require first >= 1, rest >= 1
+  claim lowest(curve, first + rest, ticks, work, t) == min(
+    lowest(curve, first, ticks, work, t),
+    first * work + lowest(curve, rest, ticks, work, t - first * ticks),
+  )
+  decreases first
+
+  if first > 1 { copies_split(curve, first - 1, rest, ticks, work, t - ticks) }
+}
+
+proof fn last_copy_is_lowest(curve: Repeating, count: Int, ticks: Int) {
+  require count >= 1, ticks >= 1
+  claim every t: Tick {
+    lowest(curve, count, ticks, 0, t.n) == curve.value(t.n - (count - 1) * ticks)
+  } by {
+    last_copy_is_lowest_at(curve, count, ticks, t.n)
+  }
+}
+
+proof fn last_copy_is_lowest_at(curve: Repeating, count: Int, ticks: Int, t: Int) {
+  require count >= 1, ticks >= 1
+  claim lowest(curve, count, ticks, 0, t) == curve.value(t - (count - 1) * ticks)
+  decreases count
+
+  if count > 1 {
+    last_copy_is_lowest_at(curve, count - 1, ticks, t - ticks)
+    repeating.never_falls(curve, t - (count - 1) * ticks, t)
+  }
+}
+
+proof fn no_later_copy_is_lower(
+  best: Repeating,
+  later: Repeating,
+  curve: Repeating,
+  done: Int,
+  more: Int,
+  count: Int,
+  ticks: Int,
+  work: Int,
+) {
+  require 1 <= more <= done <= count, ticks >= 1, is_lowest(best, curve, done, ticks, work)
+  require every t: Tick {
+    later.value(t.n) == best.value(t.n - more * ticks) + more * work
+  }
+
+  require always_under(best, later, 0, 0)
+  claim is_lowest(best, curve, count, ticks, work)
+
+  prove best.value(0) <= later.value(0)
+  prove every t: Tick { best.value(t.n) <= later.value(t.n) }
+  prove every t: Tick { best.value(t.n) == lowest(curve, count, ticks, work, t.n) } by {
+    best_is_under_all(best, later, curve, done, more, count, ticks, work, t.n)
+    if done < count { copies_split(curve, done, count - done, ticks, work, t.n) }
+  }
+}
+
+proof fn best_is_under_all(
+  best: Repeating,
+  later: Repeating,
+  curve: Repeating,
+  done: Int,
+  more: Int,
+  count: Int,
+  ticks: Int,
+  work: Int,
+  tick: Int,
+) {
+  require 1 <= more <= done, count >= 1, is_lowest(best, curve, done, ticks, work)
+  require every t: Tick {
+    later.value(t.n) == best.value(t.n - more * ticks) + more * work
+  }
+
+  require every t: Tick { best.value(t.n) <= later.value(t.n) }
+  claim best.value(tick) <= lowest(curve, count, ticks, work, tick)
+  decreases count
+
+  prove best.value(tick) == lowest(curve, done, ticks, work, tick)
+
+  if count < done {
+    copies_split(curve, count, done - count, ticks, work, tick)
+  } else if count > done {
+    copies_split(curve, more, count - more, ticks, work, tick)
+    if more < done { copies_split(curve, more, done - more, ticks, work, tick) }
+    best_is_under_all(
+      best,
+      later,
+      curve,
+      done,
+      more,
+      count - more,
+      ticks,
+      work,
+      tick - more * ticks,
+    )
+    prove later.value(tick) == best.value(tick - more * ticks) + more * work
+  }
+}
+
+proof fn windows_join(f: Repeating, g: Repeating, t: Int, from: Int, middle: Int, to: Int) {
+  require from < middle < to
+  claim least_cost(f, g, t, from, to)
+    == min(least_cost(f, g, t, from, middle), least_cost(f, g, t, middle, to))
+}
+
+// Over from..to, f grows by `work` in every `ticks` ticks.
+spec fn is_even(f: Repeating, from: Int, to: Int, ticks: Int, work: Int) -> Bool {
+  every s in from..to - ticks { f.value(s + ticks) == f.value(s) + work }
+}
+
+proof fn window_moves(
+  f: Repeating,
+  g: Repeating,
+  t: Int,
+  from: Int,
+  to: Int,
+  ticks: Int,
+  work: Int,
+) {
+  require from + ticks < to, is_even(f, from, to, ticks, work)
+  claim least_cost(f, g, t, from + ticks, to)
+    == work + least_cost(f, g, t - ticks, from, to - ticks)
+
+  early = best_split(f, g, t - ticks, from, to - ticks)
+  late = best_split(f, g, t, from + ticks, to)
+  prove cost(f, g, t, early + ticks) == work + cost(f, g, t - ticks, early)
+  prove f.value(late - ticks + ticks) == f.value(late - ticks) + work
+  prove cost(f, g, t, late) == work + cost(f, g, t - ticks, late - ticks)
+}
+
+proof fn copies_make_a_window(
+  first: Repeating,
+  f: Repeating,
+  g: Repeating,
+  from: Int,
+  to: Int,
+  count: Int,
+  ticks: Int,
+  work: Int,
+  t: Int,
+) {
+  require count >= 1, ticks >= 1, to == from + count * ticks
+  require is_window(first, f, g, from, from + ticks), is_even(f, from, to, ticks, work)
+  claim lowest(first, count, ticks, work, t) == least_cost(f, g, t, from, to)
+  decreases count
+
+  prove first.value(t) == least_cost(f, g, t, from, from + ticks)
+
+  if count > 1 {
+    prove from + ticks < to
+    copies_make_a_window(first, f, g, from, to - ticks, count - 1, ticks, work, t - ticks)
+    window_moves(f, g, t, from, to, ticks, work)
+    windows_join(f, g, t, from, from + ticks, to)
+  }
+}
+
+proof fn run_makes_a_window(
+  all: Repeating,
+  one: Repeating,
+  f: Repeating,
+  g: Repeating,
+  index: Int,
+  from: Int,
+  to: Int,
+) {
+  require from < to, f.line.is_in_run(from, index), f.line.is_in_run(to - 1, index)
+  require every t: Tick { one.value(t.n) == g.value(t.n - from) + f.value(from) }
+  require is_lowest(all, one, to - from, 1, f.line.corners[index].slope)
+  claim is_window(all, f, g, from, to)
+
+  corner = f.line.corners[index]
+  polyline.run_is_straight(f.line, index)
+  prove every s in from..to - 1 { f.value(s + 1) == f.value(s) + corner.slope } by {
+    prove f.value(s) == corner.work + corner.slope * (s - corner.tick)
+    prove f.value(s + 1) == corner.work + corner.slope * (s + 1 - corner.tick)
+  }
+
+  prove is_window(one, f, g, from, from + 1)
+  prove every t: Tick { all.value(t.n) == least_cost(f, g, t.n, from, to) } by {
+    copies_make_a_window(one, f, g, from, to, to - from, 1, corner.slope, t.n)
+  }
+}
+
+proof fn laps_make_a_window(
+  all: Repeating,
+  one: Repeating,
+  f: Repeating,
+  g: Repeating,
+  laps: Int,
+  period: Int,
+) {
+  require f.has_period(period), laps == period / f.period, is_window(one, f, g, f.start, f.line.end)
+  require is_lowest(all, one, laps, f.period, f.gain)
+  claim is_window(all, f, g, f.start, f.start + period)
+
+  prove laps >= 1 and period == laps * f.period
+  prove every s in f.start..f.start + period { f.value(s + f.period) == f.value(s) + f.gain } by {
+    repeating.one_lap(f, s)
+  }
+
+  prove every t: Tick {
+    all.value(t.n) == least_cost(f, g, t.n, f.start, f.start + period)
+  } by {
+    copies_make_a_window(one, f, g, f.start, f.start + period, laps, f.period, f.gain, t.n)
+  }
+}
+
+proof fn middle_is_inside(f: Repeating, from: Int, to: Int, first: Int, last: Int, middle: Int) {
+  require from < to, f.line.is_in_run(from, first), f.line.is_in_run(to - 1, last), first != last
+  require middle == (first + last + 1) / 2
+  claim first < middle <= last and from < f.line.corners[middle].tick < to
+
+  if last < first { polyline.corners_are_in_order(f.line, last, first) }
+  polyline.corners_are_in_order(f.line, first, middle)
+  polyline.run_is_straight(f.line, middle)
+  if middle < last { polyline.corners_are_in_order(f.line, middle, last) }
+}
+
+// Giving f more than all the ticks is never cheaper than giving it all of them.
+proof fn no_split_is_cheaper(f: Repeating, g: Repeating, t: Int, s: Int) {
+  require t >= 0, s >= 0
+  claim least_cost(f, g, t, 0, t + 1) <= cost(f, g, t, s)
+
+  if s > t {
+    repeating.never_falls(f, t, s)
+    prove cost(f, g, t, t) <= cost(f, g, t, s)
+  }
+}
+
+proof fn costs_commute(f: Repeating, g: Repeating, t: Int) {
+  require t >= 0
+  claim least_cost(f, g, t, 0, t + 1) == least_cost(g, f, t, 0, t + 1)
+
+  (a, b) = (best_split(f, g, t, 0, t + 1), best_split(g, f, t, 0, t + 1))
+  prove cost(f, g, t, a) == cost(g, f, t, t - a) and cost(g, f, t, b) == cost(f, g, t, t - b)
+}
+
+proof fn either_way_round(joined: Repeating, f: Repeating, g: Repeating) {
+  claim if is_convolution(joined, g, f) { is_convolution(joined, f, g) }
+
+  prove every t: Tick {
+    if t.n >= 0 {
+      least_cost(f, g, t.n, 0, t.n + 1) == least_cost(g, f, t.n, 0, t.n + 1)
+    }
+  } by {
+    costs_commute(f, g, t.n)
+  }
+}
+
+// The cheapest split in the three windows that are worked out.
+spec fn least_in_windows(fast: Repeating, slow: Repeating, period: Int, t: Int) -> Int {
+  laps = least_cost(fast, slow, t, fast.start, fast.start + period)
+  either = if fast.start > 0 { min(laps, least_cost(fast, slow, t, 0, fast.start)) } else { laps }
+  if slow.start > 0 { min(either, least_cost(slow, fast, t, 0, slow.start)) } else { either }
+}
+
+proof fn windows_are_enough(fast: Repeating, slow: Repeating, period: Int, t: Int) {
+  require not slow.is_faster(fast), fast.has_period(period), slow.has_period(period), t >= 0
+  claim least_in_windows(fast, slow, period, t) == least_cost(fast, slow, t, 0, t + 1)
+
+  split_moves_into_a_window(fast, slow, period, t, best_split(fast, slow, t, 0, t + 1))
+  costs_commute(fast, slow, t)
+  no_split_is_cheaper(fast, slow, t, best_split(fast, slow, t, fast.start, fast.start + period))
+  if fast.start > 0 {
+    no_split_is_cheaper(fast, slow, t, best_split(fast, slow, t, 0, fast.start))
+  }
+
+  if slow.start > 0 {
+    no_split_is_cheaper(slow, fast, t, best_split(slow, fast, t, 0, slow.start))
+  }
+}
+
+proof fn split_moves_into_a_window(fast: Repeating, slow: Repeating, period: Int, t: Int, s: Int) {
+  require not slow.is_faster(fast), fast.has_period(period), slow.has_period(period), 0 <= s <= t
+  claim least_in_windows(fast, slow, period, t) <= cost(fast, slow, t, s)
+  decreases s
+
+  if t - s < slow.start {
+    prove cost(fast, slow, t, s) == cost(slow, fast, t, t - s)
+  } else if s >= fast.start + period {
+    split_moves_into_a_window(fast, slow, period, t, s - period)
+    repeating.whole_laps(fast, s - period, period)
+    repeating.whole_laps(slow, t - s, period)
+    repeating.slower_gains_less(slow, fast, period)
+  }
+}
