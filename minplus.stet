@@ -3,14 +3,16 @@
 
 pub module
 
-import ./src/convolution { convolution }
+part src/proofs/minplus
+
+import ./src/convolution as splits { convolution }
 import ./src/gaps { Gap, widest }
 import ./src/invalid { check_count, check_period }
 import ./src/overflow { narrow }
 import ./src/pointwise { minimum, sum }
 import ./src/polyline { Polyline }
 import ./src/rate { in_lowest_terms }
-import ./src/repeating { Repeating }
+import ./src/repeating { Repeating, Tick }
 import ./src/shortest { shortest_form }
 import ./src/spare { best_lead }
 import ./src/steady { add_period }
@@ -23,6 +25,7 @@ pub type Rate = rate.Rate
 // begins at 0, never falls, and eventually repeats. Two curves are `==` if they agree at every
 // tick, however they were made.
 pub type Curve { shape: Repeating }
+  claim @shape.line.base == 0
 
 Curve is Equal
 
@@ -111,16 +114,30 @@ pub fn Curve.batch_service(size: Int, period: Int) -> Curve fails Invalid | Over
   Curve.from_runs([], [Run { ticks: period - 1, work_per_tick: 0 }, batch])
 }
 
-fn Curve.of(shape: Repeating) -> Curve fails Overflow { Curve { shape: shortest_form(shape) } }
+fn Curve.of(shape: Repeating) -> Curve fails Overflow {
+  proved require shape.value(0) == 0
+  claim if succeeds {
+    every t: Tick { result.value(t.n) == shape.value(t.n) }
+  }
+
+  Curve { shape: shortest_form(shape) }
+}
 
 // Returns the work in this many ticks.
 pub fn Curve.at(self, ticks: Int) -> Int fails Invalid | Overflow {
+  claim succeeds == (ticks >= 0 and @value(ticks) <= Int.max_value())
+  claim if succeeds { result == @value(ticks) }
+
   check_count(ticks)
   narrow(@shape.at(ticks))
 }
 
 // Returns how fast the curve grows in the long run.
-pub fn Curve.rate(self) -> Rate { in_lowest_terms(@shape.gain, @shape.period) }
+pub fn Curve.rate(self) -> Rate {
+  claim result.work * @shape.period == @shape.gain * result.ticks
+
+  in_lowest_terms(@shape.gain, @shape.period)
+}
 
 // Returns the runs that come before the curve repeats, in as few ticks as there can be.
 pub fn Curve.opening(self) -> List<Run> { @runs(0, @shape.start) }
@@ -141,24 +158,48 @@ fn Curve.runs(self, start: Int, end: Int) -> List<Run> {
 }
 
 // Returns the sum at each tick, such as the arrivals of two flows together.
-pub fn Curve.plus(self, other: Curve) -> Curve fails Overflow { Curve.of(sum(@shape, other.shape)) }
+pub fn Curve.plus(self, other: Curve) -> Curve fails Overflow {
+  claim if succeeds {
+    every t: Tick { result.value(t.n) == @value(t.n) + other.value(t.n) }
+  }
+
+  Curve.of(sum(@shape, other.shape))
+}
 
 // Returns the lower value at each tick, such as the arrivals of a flow that keeps to both curves.
 pub fn Curve.min(self, other: Curve) -> Curve fails Overflow {
+  claim if succeeds {
+    every t: Tick { result.value(t.n) == min(@value(t.n), other.value(t.n)) }
+  }
+
   Curve.of(minimum(@shape, other.shape))
 }
 
 // Returns the min-plus convolution: for each number of ticks, the cheapest way to split them
 // between the two curves. For two stages in a row, that's the service of both together.
 pub fn Curve.convolve(self, other: Curve) -> Curve fails Overflow {
-  Curve.of(convolution(@shape, other.shape))
+  claim if succeeds { is_cheapest_split(result, self, other) }
+
+  joined = Curve.of(convolution(@shape, other.shape))
+  proof least_cost_is_cheapest(joined, self, other)
+  joined
 }
 
 // Returns the service of some stages in a row, which doesn't depend on their order.
 pub fn chain(stages: [Curve]) -> Curve fails Invalid | Overflow {
+  claim if succeeds { is_cheapest_sharing(result, stages) }
+
   // No stages would serve any amount at once, and no curve of whole numbers says that.
   var joined = stages.first() else fail Invalid.no_stages
-  for stage in stages[1..] { joined = joined.convolve(stage) }
+  proof one_stage(stages[..1])
+  for next in 1..stages.size {
+    invariant is_cheapest_sharing(joined, stages[..next])
+
+    longer = joined.convolve(stages[next])
+    proof one_more_stage(longer, joined, stages[..next], stages[..next + 1])
+    joined = longer
+  }
+
   joined
 }
 
@@ -169,6 +210,8 @@ pub fn chain(stages: [Curve]) -> Curve fails Invalid | Overflow {
 // A chain needn't do that even if its stages do, so call this for each stage, and chain the
 // results.
 pub fn leftover(service: Curve, traffic: Curve) -> Curve fails Overflow {
+  claim if succeeds { is_best_lead(result, service, traffic) }
+
   Curve.of(best_lead(service.shape, traffic.shape))
 }
 
@@ -189,17 +232,109 @@ Bound is Shown {
 
 // Returns the most work that can be waiting or in service at once, which is the buffer to build.
 pub fn backlog_bound(arrivals: Curve, service: Curve) -> Bound fails Overflow {
+  claim if outpaces(arrivals, service) { succeeds and result is :unbounded(_) }
+  claim if succeeds {
+    match result {
+      :at_most(work) => work >= 0
+        and keeps_up(arrivals, service, 0, work)
+        and every less in 0..work { not keeps_up(arrivals, service, 0, less) }
+      :unbounded(rates) => rates.arrivals == arrivals.rate()
+        and rates.service == service.rate()
+        and every work: Tick { work.n < 0 or not keeps_up(arrivals, service, 0, work.n) }
+    }
+  }
+
   bound(:backlog, arrivals, service)
 }
 
 // Returns the most ticks that work can take to get through, if it's served in order.
 pub fn delay_bound(arrivals: Curve, service: Curve) -> Bound fails Overflow {
+  claim if outpaces(arrivals, service) { succeeds and result is :unbounded(_) }
+  claim if succeeds {
+    match result {
+      :at_most(ticks) => ticks >= 0
+        and keeps_up(arrivals, service, ticks, 0)
+        and every fewer in 0..ticks { not keeps_up(arrivals, service, fewer, 0) }
+      :unbounded(rates) => rates.arrivals == arrivals.rate()
+        and rates.service == service.rate()
+        and every ticks: Tick { ticks.n < 0 or not keeps_up(arrivals, service, ticks.n, 0) }
+    }
+  }
+
   bound(:delay, arrivals, service)
 }
 
 fn bound(gap: Gap, arrivals: Curve, service: Curve) -> Bound fails Overflow {
+  proof rates_compare(arrivals, service, arrivals.rate(), service.rate())
   match widest(gap, arrivals.shape, service.shape) {
     some(amount) => :at_most(amount)
     none => :unbounded(Rates { arrivals: arrivals.rate(), service: service.rate() })
   }
+}
+
+// The claims above are written in terms of these definitions, which are never compiled.
+
+// The work in t ticks, with no limit on the size of either. `at` returns it if it fits in an Int.
+pub spec fn Curve.value(self, t: Int) -> Int { @shape.value(t) }
+
+// No way to split any number of ticks between f and g costs less than `joined`, and one costs that.
+pub spec fn is_cheapest_split(joined: Curve, f: Curve, g: Curve) -> Bool {
+  every t: Tick {
+    if t.n >= 0 {
+      (every s in 0..=t.n { joined.value(t.n) <= f.value(s) + g.value(t.n - s) })
+        and any s in 0..=t.n { joined.value(t.n) == f.value(s) + g.value(t.n - s) }
+    }
+  }
+}
+
+// A number of ticks for each stage of a chain.
+pub spec data Shares { ticks: List<Int> }
+
+// The same as is_cheapest_split, for any number of stages.
+pub spec fn is_cheapest_sharing(joined: Curve, stages: [Curve]) -> Bool {
+  (every shares: Shares {
+    if is_sharing(shares.ticks, stages) {
+      joined.value(shares.ticks.sum()) <= total_cost(shares.ticks, stages)
+    }
+  })
+    and every t: Tick {
+      if t.n >= 0 {
+        any shares: Shares {
+          is_sharing(shares.ticks, stages)
+            and shares.ticks.sum() == t.n
+            and joined.value(t.n) == total_cost(shares.ticks, stages)
+        }
+      }
+    }
+}
+
+pub spec fn is_sharing(shares: [Int], stages: [Curve]) -> Bool {
+  shares.size == stages.size and every share in shares { share >= 0 }
+}
+
+pub spec fn total_cost(shares: [Int], stages: [Curve]) -> Int {
+  stage = stages.last() else return 0
+  share = shares.last() else return 0
+  total_cost(shares[..shares.size - 1], stages[..stages.size - 1]) + stage.value(share)
+}
+
+// At each tick, `left` is the most by which the service has led the traffic so far.
+pub spec fn is_best_lead(left: Curve, service: Curve, traffic: Curve) -> Bool {
+  every t: Tick {
+    if t.n >= 0 {
+      (every s in 0..=t.n { left.value(t.n) >= service.value(s) - traffic.value(s) })
+        and any s in 0..=t.n { left.value(t.n) == service.value(s) - traffic.value(s) }
+    }
+  }
+}
+
+// All but `work` of what has arrived by any tick has been served `ticks` later.
+pub spec fn keeps_up(arrivals: Curve, service: Curve, ticks: Int, work: Int) -> Bool {
+  every t: Tick {
+    if t.n >= 0 { arrivals.value(t.n) <= service.value(t.n + ticks) + work }
+  }
+}
+
+pub spec fn outpaces(arrivals: Curve, service: Curve) -> Bool {
+  arrivals.rate().work * service.rate().ticks > service.rate().work * arrivals.rate().ticks
 }

@@ -3,6 +3,7 @@ import ./invalid { Invalid, check_count, check_period }
 // An exact rate: `work` in every `ticks` ticks. It's kept in lowest terms, so that `==` compares
 // rates and not how they were written.
 pub type Rate { pub readonly work: Int, pub readonly ticks: Int }
+  claim @work >= 0 and @ticks >= 1
 
 Rate is Equal
 
@@ -14,6 +15,9 @@ Rate is Shown {
 
 // Rate(5) is 5 in each tick, and Rate(2, per: 3) is 2 in every 3 ticks.
 pub fn Rate.new(work: Int, per: Int = 1) -> Rate fails Invalid {
+  claim succeeds == (work >= 0 and per >= 1)
+  claim if succeeds { result.work * per == work * result.ticks }
+
   check_count(work)
   check_period(per)
   in_lowest_terms(work, per)
@@ -21,7 +25,10 @@ pub fn Rate.new(work: Int, per: Int = 1) -> Rate fails Invalid {
 
 pub fn in_lowest_terms(work: Int, ticks: Int) -> Rate {
   require work >= 0, ticks >= 1
+  claim result.work * ticks == work * result.ticks
 
   divisor = work.gcd(ticks)
+  proof multiply_both_sides(work / divisor * divisor, work, ticks / divisor)
+  proof multiply_both_sides(ticks / divisor * divisor, ticks, work / divisor)
   Rate { work: work / divisor, ticks: ticks / divisor }
 }

@@ -1,0 +1,109 @@
+part of minplus
+
+proof fn least_cost_is_cheapest(joined: Curve, f: Curve, g: Curve) {
+  require splits.is_convolution(joined.shape, f.shape, g.shape)
+  claim is_cheapest_split(joined, f, g)
+
+  prove every t: Tick {
+    if t.n >= 0 {
+      every s in 0..=t.n { joined.value(t.n) <= f.value(s) + g.value(t.n - s) }
+    }
+  } by {
+    prove every s in 0..=t.n { joined.value(t.n) <= splits.cost(f.shape, g.shape, t.n, s) }
+  }
+}
+
+proof fn one_stage(stages: [Curve]) {
+  require stages.size == 1
+  claim is_cheapest_sharing(stages[0], stages)
+
+  prove every t: Tick {
+    if t.n >= 0 { has_sharing(stages[0], stages, t.n) }
+  } by {
+    sharing_is_found(stages[0], stages, t.n, Shares { ticks: [t.n] })
+  }
+}
+
+spec fn has_sharing(joined: Curve, stages: [Curve], t: Int) -> Bool {
+  any shares: Shares {
+    is_sharing(shares.ticks, stages)
+      and shares.ticks.sum() == t
+      and joined.value(t) == total_cost(shares.ticks, stages)
+  }
+}
+
+proof fn sharing_is_found(joined: Curve, stages: [Curve], t: Int, shares: Shares) {
+  require is_sharing(shares.ticks, stages), shares.ticks.sum() == t
+  require joined.value(t) == total_cost(shares.ticks, stages)
+  claim has_sharing(joined, stages, t)
+}
+
+proof fn one_more_stage(longer: Curve, joined: Curve, before: [Curve], stages: [Curve]) {
+  require stages.size >= 1, before == stages[..stages.size - 1]
+  require is_cheapest_sharing(joined, before),
+    is_cheapest_split(longer, joined, stages[stages.size - 1])
+  claim is_cheapest_sharing(longer, stages)
+
+  last = stages[stages.size - 1]
+  prove every shares: Shares {
+    if is_sharing(shares.ticks, stages) {
+      longer.value(shares.ticks.sum()) <= total_cost(shares.ticks, stages)
+    }
+  } by {
+    earlier = Shares { ticks: shares.ticks[..stages.size - 1] }
+    prove is_sharing(earlier.ticks, before)
+    prove joined.value(earlier.ticks.sum()) <= total_cost(earlier.ticks, before)
+    prove shares.ticks.sum() == earlier.ticks.sum() + shares.ticks[stages.size - 1]
+    split_costs_no_less(longer, joined, last, earlier.ticks.sum(), shares.ticks[stages.size - 1])
+  }
+
+  prove every t: Tick {
+    if t.n >= 0 { has_sharing(longer, stages, t.n) }
+  } by {
+    s = cheapest_split(longer, joined, last, t.n)
+    prove has_sharing(joined, before, s)
+    prove every shares: Shares {
+      if is_sharing(shares.ticks, before)
+          and shares.ticks.sum() == s
+          and joined.value(s) == total_cost(shares.ticks, before) {
+        has_sharing(longer, stages, t.n)
+      }
+    } by {
+      sharing_is_found(longer, stages, t.n, Shares { ticks: shares.ticks + [t.n - s] })
+    }
+  }
+}
+
+internal proof fn split_costs_no_less(joined: Curve, f: Curve, g: Curve, a: Int, b: Int) {
+  require is_cheapest_split(joined, f, g), a >= 0, b >= 0
+  claim joined.value(a + b) <= f.value(a) + g.value(b)
+}
+
+// The ticks that f gets in a cheapest split of t.
+internal spec fn cheapest_split(joined: Curve, f: Curve, g: Curve, t: Int) -> Int {
+  claim if t >= 0 and is_cheapest_split(joined, f, g) {
+    0 <= result <= t and joined.value(t) == f.value(result) + g.value(t - result)
+  } by {
+    prove every s in 0..=t {
+      f.value(result) + g.value(t - result) <= splits.cost(f.shape, g.shape, t, s)
+    }
+  }
+
+  splits.best_split(f.shape, g.shape, t, 0, t + 1)
+}
+
+proof fn rates_compare(f: Curve, g: Curve, a: Rate, b: Rate) {
+  require a.work * f.shape.period == f.shape.gain * a.ticks
+  require b.work * g.shape.period == g.shape.gain * b.ticks
+  claim if a.work * b.ticks > b.work * a.ticks { f.shape.is_faster(g.shape) }
+
+  (p, q) = (f.shape.period, g.shape.period)
+  if a.work * b.ticks > b.work * a.ticks {
+    mul_monotonic(b.work * a.ticks + 1, a.work * b.ticks, p * q)
+    multiply_both_sides(a.work * p, f.shape.gain * a.ticks, q * b.ticks)
+    multiply_both_sides(b.work * q, g.shape.gain * b.ticks, p * a.ticks)
+    if f.shape.gain * q <= g.shape.gain * p {
+      mul_monotonic(f.shape.gain * q, g.shape.gain * p, a.ticks * b.ticks)
+    }
+  }
+}
