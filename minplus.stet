@@ -45,17 +45,40 @@ pub data Run { ticks: Int, work_per_tick: Int }
 // Makes a curve from its totals for 0, 1, 2 and more ticks. After the last total, the growth of the
 // last `period` ticks repeats, so [0, 5, 5, 6] with a period of 2 goes on 6, 7, 7, 8.
 pub fn Curve.from_totals(totals: [Int], period: Int) -> Curve fails Invalid | Overflow {
+  claim if succeeds {
+    every t, total in totals { result.value(t) == total }
+  }
+
+  claim if succeeds {
+    every t: Tick {
+      if t.n >= totals.size {
+        result.value(t.n) - result.value(t.n - period)
+          == totals[totals.size - 1] - totals[totals.size - 1 - period]
+      }
+    }
+  }
+
   check_period(period)
   if totals.first() != 0 { fail Invalid.not_from_zero }
   if period >= totals.size { fail Invalid.period_too_long(period) }
 
   var line = Polyline.starting_at(0)
   for tick in 1..totals.size {
+    invariant line.end == tick - 1 and line.base == 0
+    invariant every t in 0..tick { line.value(t) == totals[t] }
+
     if totals[tick] < line.top { fail Invalid.falls_at(tick) }
     line.extend(1, totals[tick] - line.top)
   }
 
-  Curve.of(Repeating(line, period))
+  shape = Repeating(line, period)
+  prove every t: Tick {
+    if t.n >= totals.size { shape.value(t.n) == shape.value(t.n - period) + shape.gain }
+  } by {
+    repeating.one_lap(shape, t.n - period)
+  }
+
+  Curve.of(shape)
 }
 
 // Makes a curve that grows by the runs of `opening` once, and then by those of `cycle` forever.
@@ -80,24 +103,59 @@ fn add_runs(edit line: Polyline, runs: [Run]) {
 // Arrivals of `burst` at once, on top of a steady rate: burst + rate * t, for t from 1. Part of a
 // unit rounds up, so that the curve never understates what arrives.
 pub fn Curve.token_bucket(burst: Int, rate: Rate) -> Curve fails Invalid | Overflow {
+  claim if succeeds {
+    every t: Tick {
+      if t.n >= 1 {
+        result.value(t.n) == burst + (rate.work * t.n + rate.ticks - 1) / rate.ticks
+      }
+    }
+  }
+
   check_count(burst)
 
   var line = Polyline.starting_at(0)
   first = i128(rate.work) + rate.ticks - 1
   line.extend(1, narrow(burst + first / rate.ticks))
   add_period(edit line, rate, carry: Int(first % rate.ticks))
-  Curve.of(Repeating(line, rate.ticks))
+  shape = Repeating(line, rate.ticks)
+  prove every t: Tick {
+    if t.n >= 1 {
+      shape.value(t.n) == burst + (rate.work * t.n + rate.ticks - 1) / rate.ticks
+    }
+  } by {
+    steady.tail_is_steady(shape, rate, first % rate.ticks, burst + first / rate.ticks, t.n)
+    prove steady.is_steady(shape.value(t.n) - burst, rate, rate.ticks - 1, t.n)
+    steady.rounds_down(shape.value(t.n) - burst, rate, rate.ticks - 1, t.n)
+  }
+
+  Curve.of(shape)
 }
 
 // Service that waits for `latency` ticks, and then keeps a steady rate: rate * (t - latency). Part
 // of a unit rounds down, so that the curve never overstates what's served.
 pub fn Curve.rate_latency(rate: Rate, latency: Int) -> Curve fails Invalid | Overflow {
+  claim if succeeds {
+    every t: Tick {
+      result.value(t.n) == rate.work * max(t.n - latency, 0) / rate.ticks
+    }
+  }
+
   check_count(latency)
 
   var line = Polyline.starting_at(0)
   line.extend(latency, 0)
   add_period(edit line, rate, carry: 0)
-  Curve.of(Repeating(line, rate.ticks))
+  shape = Repeating(line, rate.ticks)
+  prove every t: Tick {
+    shape.value(t.n) == rate.work * max(t.n - latency, 0) / rate.ticks
+  } by {
+    if t.n >= latency {
+      steady.tail_is_steady(shape, rate, 0, 0, t.n)
+      steady.rounds_down(shape.value(t.n), rate, 0, t.n - latency)
+    }
+  }
+
+  Curve.of(shape)
 }
 
 // Arrivals of `size` at once, at least `period` ticks apart. A batch may come in the first tick.

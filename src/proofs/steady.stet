@@ -1,0 +1,76 @@
+part of steady
+
+proof fn run_is_steady(
+  before: Polyline,
+  line: Polyline,
+  rate: Rate,
+  carry: Int,
+  start: Int,
+  floor: Int,
+  carried: Int,
+  slope: Int,
+  change: Int,
+  lasts: Int,
+) {
+  require 0 <= carried < rate.ticks, 0 <= carried + change * lasts < rate.ticks
+  require carried == carry + rate.work * (before.end - start) - (before.top - floor) * rate.ticks
+  require change == rate.work - slope * rate.ticks, before.end <= line.end <= before.end + lasts
+  require every t in before.end..=line.end {
+    line.value(t) == before.top + slope * (t - before.end)
+  }
+
+  claim every t in before.end..=line.end {
+    is_steady(line.value(t) - floor, rate, carry, t - start)
+  } by {
+    carry_moves(rate, before.top - floor, line.value(t) - floor, slope, change, t - before.end)
+    carry_stays_in_range(carried, change, t - before.end, lasts, rate.ticks)
+  }
+
+  claim carried + change * (line.end - before.end)
+    == carry + rate.work * (line.end - start) - (line.top - floor) * rate.ticks
+  claim 0 <= carried + change * (line.end - before.end) < rate.ticks
+
+  prove line.value(line.end) == before.top + slope * (line.end - before.end)
+
+  carry_moves(rate, before.top - floor, line.top - floor, slope, change, line.end - before.end)
+  carry_stays_in_range(carried, change, line.end - before.end, lasts, rate.ticks)
+}
+
+proof fn carry_moves(rate: Rate, before: Int, after: Int, slope: Int, change: Int, ticks: Int) {
+  require after == before + slope * ticks, change == rate.work - slope * rate.ticks
+  claim change * ticks == rate.work * ticks - (after - before) * rate.ticks
+
+  multiply_both_sides(after, before + slope * ticks, rate.ticks)
+  multiply_both_sides(change, rate.work - slope * rate.ticks, ticks)
+}
+
+proof fn carry_stays_in_range(carried: Int, change: Int, ticks: Int, lasts: Int, limit: Int) {
+  require 0 <= ticks <= lasts, 0 <= carried < limit, 0 <= carried + change * lasts < limit
+  claim 0 <= carried + change * ticks < limit
+}
+
+// A tail that keeps the rate for one period keeps it forever.
+pub proof fn tail_is_steady(curve: Repeating, rate: Rate, carry: Int, floor: Int, tick: Int) {
+  require curve.period == rate.ticks, 0 <= carry < rate.ticks, tick >= curve.start
+  require every t in curve.start..=curve.line.end {
+    is_steady(curve.line.value(t) - floor, rate, carry, t - curve.start)
+  }
+
+  claim is_steady(curve.value(tick) - floor, rate, carry, tick - curve.start)
+  decreases tick
+
+  if tick > curve.line.end {
+    tail_is_steady(curve, rate, carry, floor, tick - curve.period)
+    repeating.one_lap(curve, tick - curve.period)
+    prove is_steady(curve.line.value(curve.start) - floor, rate, carry, 0)
+    prove curve.line.value(curve.start) == floor
+    prove is_steady(curve.line.top - floor, rate, carry, rate.ticks)
+    prove curve.gain == rate.work
+    multiply_both_sides(curve.value(tick), curve.value(tick - curve.period) + rate.work, rate.ticks)
+  }
+}
+
+pub proof fn rounds_down(work: Int, rate: Rate, carry: Int, t: Int) {
+  require is_steady(work, rate, carry, t), carry >= 0, t >= 0
+  claim work == (rate.work * t + carry) / rate.ticks
+}
