@@ -1,5 +1,13 @@
 part of minplus
 
+// A curve begins at 0, and never falls.
+pub proof fn never_falls(curve: Curve, a: Int, b: Int) {
+  require a <= b
+  claim curve.value(0) == 0 and curve.value(a) <= curve.value(b)
+
+  repeating.never_falls(curve.shape, a, b)
+}
+
 proof fn least_cost_is_cheapest(joined: Curve, f: Curve, g: Curve) {
   require splits.is_convolution(joined.shape, f.shape, g.shape)
   claim is_cheapest_split(joined, f, g)
