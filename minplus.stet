@@ -3,6 +3,9 @@
 
 pub module
 
+// A number from a caller is refused or overflows, and never crashes the program.
+must only panic explicitly
+
 part src/proofs/minplus
 
 import ./src/convolution as splits { convolution }
@@ -204,8 +207,12 @@ pub fn Curve.opening(self) -> List<Run> { @runs(0, @shape.start) }
 pub fn Curve.cycle(self) -> List<Run> { @runs(@shape.start, @shape.line.end) }
 
 fn Curve.runs(self, start: Int, end: Int) -> List<Run> {
+  require start >= 0
+
   var runs = List<Run>(), tick = start
   while tick < end {
+    invariant tick >= 0
+
     stretch = @shape.stretch_at(tick)
     ticks = min(stretch.ticks, end - tick)
     runs.push(Run { ticks, work_per_tick: stretch.slope })

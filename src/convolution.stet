@@ -84,6 +84,8 @@ fn window(f: Repeating, g: Repeating, from: Int, to: Int) -> Repeating fails Ove
   last = f.line.corner_before(to - 1)
   if first == last {
     corner = f.line.corners[first]
+    proof polyline.run_is_straight(f.line, first)
+    proof polyline.stays_in_range(f.line, from)
     one_split = g.shifted(from, Int(f.at(from)))
     all_splits = repeated(one_split, to - from, 1, corner.slope)
     proof run_makes_a_window(all_splits, one_split, f, g, first, from, to)

@@ -116,18 +116,21 @@ fn parting_tick(f: Repeating, g: Repeating, margin: Int) -> i128? {
 data Band { bottom: i128, top: i128 }
 
 fn band(curve: Repeating) -> Band {
-  claim is_in_band(curve, result)
+  claim is_in_band(curve, result) and -(1 << 126) < result.bottom < 1 << 126
 
+  proof polyline.stays_in_range(curve.line, curve.start)
   first = curve.at(curve.start) * curve.period - i128(curve.start) * curve.gain
   var bottom = first, top = first, tick = curve.start, hint: Size = 0
   while tick < curve.line.end {
-    invariant curve.start <= tick <= curve.line.end
+    invariant curve.start <= tick <= curve.line.end and -(1 << 126) < bottom < 1 << 126
     invariant every t in curve.start..=tick { bottom <= offset_at(curve, t) <= top }
 
     stretch = curve.line.stretch_near(tick, edit hint)
     proof offset_is_straight(curve, tick, stretch)
     tick += stretch.ticks
     work = stretch.work + i128(stretch.slope) * stretch.ticks
+    proof polyline.stays_in_range(curve.line, tick)
+    prove 0 <= work <= curve.line.top
     offset = work * curve.period - i128(tick) * curve.gain
     (bottom, top) = (min(bottom, offset), max(top, offset))
   }

@@ -49,6 +49,7 @@ pub fn minimum(f: Repeating, g: Repeating) -> Repeating fails Overflow {
     high = if is_f_lower { g } else { f }
     crossing = first_above(low, high, line.end) else return with_tail_of(low, line)
     low.copy_onto(edit line, crossing - 1)
+    proof repeating.never_falls(high, crossing - 1, crossing)
     line.extend(1, narrow(high.at(crossing) - line.top))
     is_f_lower = not is_f_lower
   }

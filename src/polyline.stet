@@ -93,13 +93,15 @@ pub inline fn Polyline.stretch_near(self, tick: Int, edit hint: Size) -> Stretch
   }
 
   proof run_is_straight(self, hint)
+  proof stays_in_range(self, tick)
   corner = @corners[hint]
   work = corner.work + i128(corner.slope) * (tick - corner.tick)
   Stretch { work, slope: corner.slope, ticks: @run_end(hint) - tick }
 }
 
 pub spec fn Polyline.has_stretch(self, tick: Int, stretch: Stretch) -> Bool {
-  stretch.slope >= 0
+  0 <= stretch.work <= @top
+    and stretch.slope >= 0
     and 1 <= stretch.ticks <= @end - tick
     and stretch.work == @value(tick)
     and every t in tick..=tick + stretch.ticks {
@@ -110,17 +112,21 @@ pub spec fn Polyline.has_stretch(self, tick: Int, stretch: Stretch) -> Bool {
 // Returns the index of the last corner that's at or before a tick.
 pub fn Polyline.corner_before(self, tick: Int) -> Size {
   require 0 <= tick < @end
-  claim @is_in_run(tick, result)
+  claim @run_has(result, tick)
 
   prove @corners.size > 0
   proof run_is_straight(self, 0)
   @corners.partition_point(corner => corner.tick <= tick) - 1
 }
 
-pub fn Polyline.is_in_run(self, tick: Int, index: Int) -> Bool {
+fn Polyline.is_in_run(self, tick: Int, index: Int) -> Bool {
   0 <= index < @corners.size and @corners[index].tick <= tick < @run_end(index)
 }
 
 pub fn Polyline.run_end(self, index: Size) -> Int {
   if index + 1 < @corners.size { @corners[index + 1].tick } else { @end }
+}
+
+pub spec fn Polyline.run_has(self, index: Int, t: Int) -> Bool {
+  0 <= index < @corners.size and @corners[index].tick <= t < @run_end(index)
 }

@@ -30,7 +30,8 @@ pub spec fn Repeating.value(self, t: Int) -> Int {
 }
 
 pub spec fn Repeating.has_stretch(self, tick: Int, stretch: Stretch) -> Bool {
-  stretch.slope >= 0
+  0 <= stretch.work <= 1 << 126
+    and stretch.slope >= 0
     and stretch.ticks >= 1
     and stretch.work == @value(tick)
     and every t in tick..=tick + stretch.ticks {
@@ -44,7 +45,7 @@ pub fn Repeating.new(take line: Polyline, period: Int) -> Repeating {
   claim result.line == old line and result.period == period
 
   start = line.end - period
-  proof polyline.line_never_falls(line, start, line.end)
+  proof polyline.stays_in_range(line, start)
   gain = Int(line.top - line.stretch_at(start).work)
   Repeating { line, start, period, gain }
 }
@@ -52,7 +53,7 @@ pub fn Repeating.new(take line: Polyline, period: Int) -> Repeating {
 // An i128 holds the work at any tick that an Int can count, so reading never fails.
 pub fn Repeating.at(self, tick: Int) -> i128 {
   require tick >= 0
-  claim result == @value(tick)
+  claim result == @value(tick) and 0 <= result <= 1 << 126
 
   @stretch_at(tick).work
 }

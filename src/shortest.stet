@@ -32,10 +32,11 @@ fn shortest_period(curve: Repeating) -> Int fails Overflow {
 
   var period = curve.period, untried = curve.period.gcd(curve.gain)
   for copies in 2..=curve.line.corners.size {
-    invariant period >= 1 and cycles_from(curve, period, curve.start)
+    invariant 1 <= untried <= period and cycles_from(curve, period, curve.start)
 
     while untried % copies == 0 {
-      invariant period >= 1 and cycles_from(curve, period, curve.start)
+      invariant 1 <= untried <= period and cycles_from(curve, period, curve.start)
+      decreases untried
 
       untried /= copies
       shorter = period / copies

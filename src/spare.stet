@@ -84,5 +84,7 @@ pub fn best_lead(service: Repeating, traffic: Repeating) -> Repeating fails Over
 }
 
 fn lead(service: Repeating, traffic: Repeating, tick: Int) -> i128 {
+  require tick >= 0
+
   service.at(tick) - traffic.at(tick)
 }

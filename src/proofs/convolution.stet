@@ -192,7 +192,7 @@ proof fn run_makes_a_window(
   from: Int,
   to: Int,
 ) {
-  require from < to, f.line.is_in_run(from, index), f.line.is_in_run(to - 1, index)
+  require from < to, f.line.run_has(index, from), f.line.run_has(index, to - 1)
   require every t: Tick { one.value(t.n) == g.value(t.n - from) + f.value(from) }
   require is_lowest(all, one, to - from, 1, f.line.corners[index].slope)
   claim is_window(all, f, g, from, to)
@@ -235,7 +235,7 @@ proof fn laps_make_a_window(
 }
 
 proof fn middle_is_inside(f: Repeating, from: Int, to: Int, first: Int, last: Int, middle: Int) {
-  require from < to, f.line.is_in_run(from, first), f.line.is_in_run(to - 1, last), first != last
+  require from < to, f.line.run_has(first, from), f.line.run_has(last, to - 1), first != last
   require middle == (first + last + 1) / 2
   claim first < middle <= last and from < f.line.corners[middle].tick < to
 

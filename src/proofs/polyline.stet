@@ -68,3 +68,11 @@ proof fn height_never_falls(corners: [Corner], base: Int, end: Int, top: Int, a:
     }
   }
 }
+
+pub proof fn stays_in_range(line: Polyline, t: Int) {
+  require 0 <= t <= line.end
+  claim line.base <= line.value(t) <= line.top
+
+  line_never_falls(line, 0, t)
+  line_never_falls(line, t, line.end)
+}
