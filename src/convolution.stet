@@ -73,7 +73,6 @@ fn convolve_by_rate(fast: Repeating, slow: Repeating) -> Repeating fails Overflo
 }
 
 // Returns the cheapest of the splits that give f at least `from` ticks, and fewer than `to`.
-// allow(deep-input): each call has half the corners, so the depth is the log of their number.
 fn window(f: Repeating, g: Repeating, from: Int, to: Int) -> Repeating fails Overflow {
   require 0 <= from < to <= f.line.end
   decreases to - from
@@ -102,6 +101,7 @@ fn window(f: Repeating, g: Repeating, from: Int, to: Int) -> Repeating fails Ove
     windows_join(f, g, t.n, from, middle, to)
   }
 
+  // allow(deep-input): each call has half the corners, so the depth is the log of their number.
   minimum(window(f, g, from, middle), window(f, g, middle, to))
 }
 

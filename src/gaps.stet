@@ -26,6 +26,7 @@ pub spec fn keeps_up(arrivals: Repeating, service: Repeating, ticks: Int, work: 
 // Returns the least amount that covers the gap at every tick, or none if no amount does.
 pub fn widest(gap: Gap, arrivals: Repeating, service: Repeating) -> Int? fails Overflow {
   require arrivals.line.base == 0
+  claim terminates
   claim if arrivals.is_faster(service) { succeeds and result is none }
   claim if succeeds and result is some(amount) {
     amount >= 0

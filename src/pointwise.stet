@@ -14,11 +14,14 @@ pub fn sum(f: Repeating, g: Repeating) -> Repeating fails Overflow {
     sum_repeats(result, f, g, t.n)
   }
 
+  claim terminates
+
   period = narrow(f.common_period(g))
   end = narrow(i128(max(f.start, g.start)) + period)
   var line = Polyline.starting_at(narrow(f.at(0) + g.at(0)))
   var f_hint: Size = 0, g_hint: Size = 0
   while line.end < end {
+    decreases end - line.end
     invariant line.end <= end
     invariant every t in 0..=line.end { line.value(t) == f.value(t) + g.value(t) }
 
@@ -37,11 +40,14 @@ pub fn minimum(f: Repeating, g: Repeating) -> Repeating fails Overflow {
     every t: Tick { result.value(t.n) == min(f.value(t.n), g.value(t.n)) }
   }
 
+  claim terminates
+
   have_same_rate = not f.outpaces(g) and not g.outpaces(f)
   period = f.common_period(g)
   var line = Polyline.starting_at(min(f.line.base, g.line.base))
   var is_f_lower = f.line.base <= g.line.base
   while not (have_same_rate and line.end - period >= max(f.start, g.start)) {
+    decreases Int.max_value() - line.end
     invariant every t in 0..=line.end { line.value(t) == min(f.value(t), g.value(t)) }
     invariant line.top == if is_f_lower { f.value(line.end) } else { g.value(line.end) }
 

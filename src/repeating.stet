@@ -92,6 +92,8 @@ pub fn Repeating.has_straight_tail(self) -> Bool {
 pub fn Repeating.copy_onto(self, edit line: Polyline, end: Int, delay: Int = 0) fails Overflow {
   require 0 <= delay <= line.end <= end
 
+  claim terminates
+
   spec lift = old line.top - @value(old line.end - delay)
   claim if succeeds { line.end == end and line.base == old line.base }
   claim if succeeds {
@@ -104,6 +106,7 @@ pub fn Repeating.copy_onto(self, edit line: Polyline, end: Int, delay: Int = 0) 
 
   var hint: Size = 0
   while line.end < end {
+    decreases end - line.end
     invariant old line.end <= line.end <= end and line.base == old line.base
     invariant line.top == @value(line.end - delay) + lift
     invariant every t in 0..=old line.end { line.value(t) == (old line).value(t) }

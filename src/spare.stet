@@ -27,6 +27,7 @@ pub spec fn lead_at(service: Repeating, traffic: Repeating, t: Int) -> Int {
 // The result is level until the lead sets a new record, and then follows the lead while that grows.
 pub fn best_lead(service: Repeating, traffic: Repeating) -> Repeating fails Overflow {
   require service.line.base == 0, traffic.line.base == 0
+  claim terminates
   claim if succeeds {
     every t: Tick {
       if t.n >= 0 { result.value(t.n) == record(service, traffic, t.n) }
@@ -37,6 +38,7 @@ pub fn best_lead(service: Repeating, traffic: Repeating) -> Repeating fails Over
   period = service.common_period(traffic)
   var line = Polyline.starting_at(0)
   while first_above(service, traffic, line.end, margin: line.top) is some(rise) {
+    decreases Int.max_value() - line.end
     invariant holds_records(line, service, traffic)
 
     proof record_stands(service, traffic, line.end, rise)

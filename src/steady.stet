@@ -17,6 +17,7 @@ pub spec fn is_steady(work: Int, rate: Rate, carry: Int, t: Int) -> Bool {
 // goes a run at a time, so 1 per billion ticks is as quick as 1 per 2.
 pub fn add_period(edit line: Polyline, rate: Rate, carry: Int) fails Overflow {
   require 0 <= carry < rate.ticks
+  claim terminates
 
   spec start = old line.end
   spec floor = old line.top
