@@ -121,16 +121,7 @@ pub fn Curve.token_bucket(burst: Int, rate: Rate) -> Curve fails Invalid | Overf
   line.extend(1, narrow(burst + first / rate.ticks))
   add_period(edit line, rate, carry: Int(first % rate.ticks))
   shape = Repeating(line, rate.ticks)
-  prove every t: Tick {
-    if t.n >= 1 {
-      shape.value(t.n) == burst + (rate.work * t.n + rate.ticks - 1) / rate.ticks
-    }
-  } by {
-    steady.tail_is_steady(shape, rate, first % rate.ticks, burst + first / rate.ticks, t.n)
-    prove steady.is_steady(shape.value(t.n) - burst, rate, rate.ticks - 1, t.n)
-    steady.rounds_down(shape.value(t.n) - burst, rate, rate.ticks - 1, t.n)
-  }
-
+  proof bucket_is_steady(shape, burst, rate, first)
   Curve.of(shape)
 }
 
@@ -149,15 +140,7 @@ pub fn Curve.rate_latency(rate: Rate, latency: Int) -> Curve fails Invalid | Ove
   line.extend(latency, 0)
   add_period(edit line, rate, carry: 0)
   shape = Repeating(line, rate.ticks)
-  prove every t: Tick {
-    shape.value(t.n) == rate.work * max(t.n - latency, 0) / rate.ticks
-  } by {
-    if t.n >= latency {
-      steady.tail_is_steady(shape, rate, 0, 0, t.n)
-      steady.rounds_down(shape.value(t.n), rate, 0, t.n - latency)
-    }
-  }
-
+  proof server_is_steady(shape, rate)
   Curve.of(shape)
 }
 

@@ -115,3 +115,39 @@ proof fn rates_compare(f: Curve, g: Curve, a: Rate, b: Rate) {
     }
   }
 }
+
+proof fn bucket_is_steady(shape: Repeating, burst: Int, rate: Rate, first: Int) {
+  spec floor = burst + first / rate.ticks
+
+  require first == rate.work + rate.ticks - 1, shape.start == 1, shape.period == rate.ticks
+  require every t in 1..=shape.line.end {
+    steady.is_steady(shape.line.value(t) - floor, rate, first % rate.ticks, t - 1)
+  }
+
+  claim every t: Tick {
+    if t.n >= 1 {
+      shape.value(t.n) == burst + (rate.work * t.n + rate.ticks - 1) / rate.ticks
+    }
+  } by {
+    steady.tail_is_steady(shape, rate, first % rate.ticks, floor, t.n)
+    prove steady.is_steady(shape.value(t.n) - burst, rate, rate.ticks - 1, t.n)
+    steady.rounds_down(shape.value(t.n) - burst, rate, rate.ticks - 1, t.n)
+  }
+}
+
+proof fn server_is_steady(shape: Repeating, rate: Rate) {
+  require shape.period == rate.ticks, every t in 0..=shape.start { shape.line.value(t) == 0 }
+  require every t in shape.start..=shape.line.end {
+    steady.is_steady(shape.line.value(t), rate, 0, t - shape.start)
+  }
+
+  claim every t: Tick {
+    shape.value(t.n) == rate.work * max(t.n - shape.start, 0) / rate.ticks
+  } by {
+    prove shape.line.value(0) == 0
+    if t.n >= shape.start {
+      steady.tail_is_steady(shape, rate, 0, 0, t.n)
+      steady.rounds_down(shape.value(t.n), rate, 0, t.n - shape.start)
+    }
+  }
+}
