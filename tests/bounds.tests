@@ -1,4 +1,4 @@
-import minplus { Bound, Curve, Overflow, Rate, Rates, backlog_bound, delay_bound }
+import minplus { Bound, Curve, Overflow, Rate, Rates, backlog_bound, chain, delay_bound }
 import ./model { Sketch, awkward_sketches }
 
 test "a token bucket at a rate-latency server has the textbook's bounds" {
@@ -84,4 +84,17 @@ test "an unbounded answer shows both rates" {
   bound = delay_bound(Curve.token_bucket(0, Rate(3)), Curve.rate_latency(Rate(5, per: 2), 0))
   expect "{bound}" == "unbounded (arrivals 3 per tick, service 5 per 2 ticks)"
   expect "{Bound.at_most(7)}" == "at most 7"
+}
+
+type Large = Int where 1 <= it <= 1_000_000_000
+
+// The proofs would allow an Overflow here, so this is what shows that large curves get an answer.
+test "large numbers give the textbook's bounds" (burst: Large, a: Large, b: Large, latency: Large) {
+  (inflow, outflow) = (Int(min(a, b)), Int(max(a, b)))
+  arrivals = Curve.token_bucket(burst, Rate(inflow))
+  service =
+    chain([Curve.rate_latency(Rate(outflow), latency), Curve.rate_latency(Rate(2 * outflow), 5)])
+  expect backlog_bound(arrivals, service) == :at_most(burst + inflow * (latency + 5))
+  expect delay_bound(arrivals, service)
+    == :at_most(latency + 5 + (burst + inflow).ceil_div(outflow) - 1)
 }
