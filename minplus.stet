@@ -74,14 +74,7 @@ pub fn Curve.from_totals(totals: [Int], period: Int) -> Curve fails Invalid | Ov
     line.extend(1, totals[tick] - line.top)
   }
 
-  shape = Repeating(line, period)
-  prove every t: Tick {
-    if t.n >= totals.size { shape.value(t.n) == shape.value(t.n - period) + shape.gain }
-  } by {
-    repeating.one_lap(shape, t.n - period)
-  }
-
-  Curve.of(shape)
+  Curve.of(Repeating(line, period))
 }
 
 // Makes a curve that grows by the runs of `opening` once, and then by those of `cycle` forever.
@@ -194,8 +187,6 @@ fn Curve.runs(self, start: Int, end: Int) -> List<Run> {
 
   var runs = List<Run>(), tick = start
   while tick < end {
-    invariant tick >= 0
-
     stretch = @shape.stretch_at(tick)
     ticks = min(stretch.ticks, end - tick)
     runs.push(Run { ticks, work_per_tick: stretch.slope })
@@ -228,9 +219,7 @@ pub fn Curve.min(self, other: Curve) -> Curve fails Overflow {
 pub fn Curve.convolve(self, other: Curve) -> Curve fails Overflow {
   claim if succeeds { is_cheapest_split(result, self, other) }
 
-  joined = Curve.of(convolution(@shape, other.shape))
-  proof least_cost_is_cheapest(joined, self, other)
-  joined
+  Curve.of(convolution(@shape, other.shape))
 }
 
 // Returns the service of some stages in a row, which doesn't depend on their order.
@@ -241,6 +230,7 @@ pub fn chain(stages: [Curve]) -> Curve fails Invalid | Overflow {
   var joined = stages.first() else fail Invalid.no_stages
   proof one_stage(stages[..1])
   for next in 1..stages.size {
+    // The stages before `next` have been joined.
     invariant is_cheapest_sharing(joined, stages[..next])
 
     longer = joined.convolve(stages[next])

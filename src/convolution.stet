@@ -43,9 +43,8 @@ spec fn is_window(curve: Repeating, f: Repeating, g: Repeating, from: Int, to: I
 }
 
 pub fn convolution(f: Repeating, g: Repeating) -> Repeating fails Overflow {
-  claim if succeeds { is_convolution(result, f, g) } by { either_way_round(result, f, g) }
+  claim if succeeds { is_convolution(result, f, g) }
 
-  prove not (f.is_faster(g) and g.is_faster(f))
   if f.outpaces(g) { convolve_by_rate(f, g) } else { convolve_by_rate(g, f) }
 }
 
@@ -119,6 +118,7 @@ fn repeated(curve: Repeating, count: Int, ticks: Int, work: Int) -> Repeating fa
 
   var best = curve, done = 1
   while done < count {
+    // `best` is the minimum of the first `done` copies.
     invariant 1 <= done <= count and is_lowest(best, curve, done, ticks, work)
 
     more = min(done, count - done)

@@ -107,7 +107,6 @@ fn parting_tick(f: Repeating, g: Repeating, margin: Int) -> i128? {
   if lead > 0 and loss == 0 { return none }
 
   tick = if lead > 0 { (lead - 1) / loss + 1 } else { 0 }
-  prove loss >= 0 and tick * loss >= lead
   proof bands_part(f, g, margin, f_band, g_band, tick)
   tick
 }

@@ -46,14 +46,13 @@ pub fn widest(gap: Gap, arrivals: Repeating, service: Repeating) -> Int? fails O
 
   var too_little = -1, enough = 0
   while not covers(gap, arrivals, service, enough) {
-    invariant -1 <= too_little < enough
-    invariant too_little == -1 or not is_enough(gap, arrivals, service, too_little)
     decreases Int.max_value() - enough
 
     (too_little, enough) = (enough, narrow(2 * i128(enough) + 1))
   }
 
   while too_little + 1 < enough {
+    // The answer is above `too_little`, and at most `enough`.
     invariant -1 <= too_little < enough and is_enough(gap, arrivals, service, enough)
     invariant too_little == -1 or not is_enough(gap, arrivals, service, too_little)
 

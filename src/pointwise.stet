@@ -22,7 +22,6 @@ pub fn sum(f: Repeating, g: Repeating) -> Repeating fails Overflow {
   var f_hint: Size = 0, g_hint: Size = 0
   while line.end < end {
     decreases end - line.end
-    invariant line.end <= end
     invariant every t in 0..=line.end { line.value(t) == f.value(t) + g.value(t) }
 
     a = f.stretch_near(line.end, edit f_hint)

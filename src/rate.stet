@@ -28,7 +28,5 @@ pub fn in_lowest_terms(work: Int, ticks: Int) -> Rate {
   claim result.work * ticks == work * result.ticks
 
   divisor = work.gcd(ticks)
-  proof multiply_both_sides(work / divisor * divisor, work, ticks / divisor)
-  proof multiply_both_sides(ticks / divisor * divisor, ticks, work / divisor)
   Rate { work: work / divisor, ticks: ticks / divisor }
 }

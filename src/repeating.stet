@@ -45,7 +45,6 @@ pub fn Repeating.new(take line: Polyline, period: Int) -> Repeating {
   claim result.line == old line and result.period == period
 
   start = line.end - period
-  proof polyline.stays_in_range(line, start)
   gain = Int(line.top - line.stretch_at(start).work)
   Repeating { line, start, period, gain }
 }
@@ -108,9 +107,6 @@ pub fn Repeating.copy_onto(self, edit line: Polyline, end: Int, delay: Int = 0) 
   while line.end < end {
     decreases end - line.end
     invariant old line.end <= line.end <= end and line.base == old line.base
-    invariant line.top == @value(line.end - delay) + lift
-    invariant every t in 0..=old line.end { line.value(t) == (old line).value(t) }
-    invariant every t in old line.end..=line.end { line.value(t) == @value(t - delay) + lift }
 
     stretch = @stretch_near(line.end - delay, edit hint)
     line.extend(min(stretch.ticks, end - line.end), stretch.slope)
@@ -143,7 +139,6 @@ pub fn Repeating.outpaces(self, other: Repeating) -> Bool {
 pub fn Repeating.common_period(self, other: Repeating) -> i128 {
   claim @has_period(result) and other.has_period(result)
 
-  proof least_common_multiple(@period, other.period, @period.gcd(other.period))
   if @period == other.period { return @period }
   i128(@period / @period.gcd(other.period)) * other.period
 }

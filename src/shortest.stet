@@ -16,7 +16,6 @@ pub fn shortest_form(curve: Repeating) -> Repeating fails Overflow {
 
   period = shortest_period(curve)
   start = repeats_from(curve, period)
-  proof cycle_starts_earlier(curve, period, start)
   var line = Polyline.starting_at(curve.line.base)
   curve.copy_onto(edit line, narrow(i128(start) + period))
   Repeating(line, period)
@@ -27,7 +26,6 @@ pub fn shortest_form(curve: Repeating) -> Repeating fails Overflow {
 fn shortest_period(curve: Repeating) -> Int fails Overflow {
   claim if succeeds { result >= 1 and cycles_from(curve, result, curve.start) }
 
-  proof known_cycles(curve)
   if curve.has_straight_tail() { return 1 }
 
   var period = curve.period, untried = curve.period.gcd(curve.gain)
@@ -35,7 +33,6 @@ fn shortest_period(curve: Repeating) -> Int fails Overflow {
     invariant 1 <= untried <= period and cycles_from(curve, period, curve.start)
 
     while untried % copies == 0 {
-      invariant 1 <= untried <= period and cycles_from(curve, period, curve.start)
       decreases untried
 
       untried /= copies
@@ -59,6 +56,7 @@ fn repeats_from(curve: Repeating, period: Int) -> Int fails Overflow {
 
   var tick = 0, start = 0, hint: Size = 0, later_hint: Size = 0
   while tick < curve.line.end {
+    // No slope has differed since `start`.
     invariant 0 <= start <= tick <= curve.line.end and cycles_in(curve, period, start, tick)
 
     now = curve.stretch_near(tick, edit hint)

@@ -39,14 +39,10 @@ pub fn add_period(edit line: Polyline, rate: Rate, carry: Int) fails Overflow {
   var carried = carry, left = rate.ticks
   while left > 0 {
     invariant left >= 0 and line.end == start + rate.ticks - left and line.base == old line.base
-    invariant 0 <= carried < rate.ticks
-    invariant carried == carry + rate.work * (line.end - start) - (line.top - floor) * rate.ticks
-    invariant every t in 0..=start { line.value(t) == (old line).value(t) }
-    invariant every t in start..=line.end {
-      is_steady(line.value(t) - floor, rate, carry, t - start)
-    }
-
     decreases left
+
+    // What's carried is the work that's due and not yet added, in parts of 1 / rate.ticks.
+    invariant carried == carry + rate.work * (line.end - start) - (line.top - floor) * rate.ticks
 
     // A run lasts until one more tick would take what's carried outside 0..rate.ticks.
     (slope, change, lasts) = if fraction == 0 {
@@ -58,8 +54,6 @@ pub fn add_period(edit line: Polyline, rate: Rate, carry: Int) fails Overflow {
     }
 
     ticks = min(lasts, left)
-    prove change == rate.work - slope * rate.ticks
-    prove lasts >= 1 and 0 <= carried + change * lasts < rate.ticks
     spec before = line
     line.extend(ticks, slope)
     proof run_is_steady(before, line, rate, carry, start, floor, carried, slope, change, lasts)

@@ -21,10 +21,6 @@ proof fn copies_join(curve: Repeating, done: Int, more: Int, ticks: Int, work: I
   )
 
   copies_split(curve, more, done, ticks, work, t)
-  if more < done {
-    copies_split(curve, more, done - more, ticks, work, t)
-    copies_split(curve, done, more, ticks, work, t)
-  }
 }
 
 proof fn copies_split(curve: Repeating, first: Int, rest: Int, ticks: Int, work: Int, t: Int) {
@@ -77,7 +73,6 @@ proof fn no_later_copy_is_lower(
   claim is_lowest(best, curve, count, ticks, work)
 
   prove best.value(0) <= later.value(0)
-  prove every t: Tick { best.value(t.n) <= later.value(t.n) }
   prove every t: Tick { best.value(t.n) == lowest(curve, count, ticks, work, t.n) } by {
     best_is_under_all(best, later, curve, done, more, count, ticks, work, t.n)
     if done < count { copies_split(curve, done, count - done, ticks, work, t.n) }
@@ -104,8 +99,6 @@ proof fn best_is_under_all(
   claim best.value(tick) <= lowest(curve, count, ticks, work, tick)
   decreases count
 
-  prove best.value(tick) == lowest(curve, done, ticks, work, tick)
-
   if count < done {
     copies_split(curve, count, done - count, ticks, work, tick)
   } else if count > done {
@@ -122,7 +115,6 @@ proof fn best_is_under_all(
       work,
       tick - more * ticks,
     )
-    prove later.value(tick) == best.value(tick - more * ticks) + more * work
   }
 }
 
@@ -149,12 +141,6 @@ proof fn window_moves(
   require from + ticks < to, is_even(f, from, to, ticks, work)
   claim least_cost(f, g, t, from + ticks, to)
     == work + least_cost(f, g, t - ticks, from, to - ticks)
-
-  early = best_split(f, g, t - ticks, from, to - ticks)
-  late = best_split(f, g, t, from + ticks, to)
-  prove cost(f, g, t, early + ticks) == work + cost(f, g, t - ticks, early)
-  prove f.value(late - ticks + ticks) == f.value(late - ticks) + work
-  prove cost(f, g, t, late) == work + cost(f, g, t - ticks, late - ticks)
 }
 
 proof fn copies_make_a_window(
@@ -173,13 +159,9 @@ proof fn copies_make_a_window(
   claim lowest(first, count, ticks, work, t) == least_cost(f, g, t, from, to)
   decreases count
 
-  prove first.value(t) == least_cost(f, g, t, from, from + ticks)
-
   if count > 1 {
-    prove from + ticks < to
     copies_make_a_window(first, f, g, from, to - ticks, count - 1, ticks, work, t - ticks)
     window_moves(f, g, t, from, to, ticks, work)
-    windows_join(f, g, t, from, from + ticks, to)
   }
 }
 
@@ -199,12 +181,7 @@ proof fn run_makes_a_window(
 
   corner = f.line.corners[index]
   polyline.run_is_straight(f.line, index)
-  prove every s in from..to - 1 { f.value(s + 1) == f.value(s) + corner.slope } by {
-    prove f.value(s) == corner.work + corner.slope * (s - corner.tick)
-    prove f.value(s + 1) == corner.work + corner.slope * (s + 1 - corner.tick)
-  }
 
-  prove is_window(one, f, g, from, from + 1)
   prove every t: Tick { all.value(t.n) == least_cost(f, g, t.n, from, to) } by {
     copies_make_a_window(one, f, g, from, to, to - from, 1, corner.slope, t.n)
   }
@@ -221,11 +198,6 @@ proof fn laps_make_a_window(
   require f.has_period(period), laps == period / f.period, is_window(one, f, g, f.start, f.line.end)
   require is_lowest(all, one, laps, f.period, f.gain)
   claim is_window(all, f, g, f.start, f.start + period)
-
-  prove laps >= 1 and period == laps * f.period
-  prove every s in f.start..f.start + period { f.value(s + f.period) == f.value(s) + f.gain } by {
-    repeating.one_lap(f, s)
-  }
 
   prove every t: Tick {
     all.value(t.n) == least_cost(f, g, t.n, f.start, f.start + period)
@@ -250,30 +222,12 @@ proof fn no_split_is_cheaper(f: Repeating, g: Repeating, t: Int, s: Int) {
   require t >= 0, s >= 0
   claim least_cost(f, g, t, 0, t + 1) <= cost(f, g, t, s)
 
-  if s > t {
-    repeating.never_falls(f, t, s)
-    prove cost(f, g, t, t) <= cost(f, g, t, s)
-  }
+  if s > t { repeating.never_falls(f, t, s) }
 }
 
 proof fn costs_commute(f: Repeating, g: Repeating, t: Int) {
   require t >= 0
   claim least_cost(f, g, t, 0, t + 1) == least_cost(g, f, t, 0, t + 1)
-
-  (a, b) = (best_split(f, g, t, 0, t + 1), best_split(g, f, t, 0, t + 1))
-  prove cost(f, g, t, a) == cost(g, f, t, t - a) and cost(g, f, t, b) == cost(f, g, t, t - b)
-}
-
-proof fn either_way_round(joined: Repeating, f: Repeating, g: Repeating) {
-  claim if is_convolution(joined, g, f) { is_convolution(joined, f, g) }
-
-  prove every t: Tick {
-    if t.n >= 0 {
-      least_cost(f, g, t.n, 0, t.n + 1) == least_cost(g, f, t.n, 0, t.n + 1)
-    }
-  } by {
-    costs_commute(f, g, t.n)
-  }
 }
 
 // The cheapest split in the three windows that are worked out.
@@ -290,13 +244,6 @@ proof fn windows_are_enough(fast: Repeating, slow: Repeating, period: Int, t: In
   split_moves_into_a_window(fast, slow, period, t, best_split(fast, slow, t, 0, t + 1))
   costs_commute(fast, slow, t)
   no_split_is_cheaper(fast, slow, t, best_split(fast, slow, t, fast.start, fast.start + period))
-  if fast.start > 0 {
-    no_split_is_cheaper(fast, slow, t, best_split(fast, slow, t, 0, fast.start))
-  }
-
-  if slow.start > 0 {
-    no_split_is_cheaper(slow, fast, t, best_split(slow, fast, t, 0, slow.start))
-  }
 }
 
 proof fn split_moves_into_a_window(fast: Repeating, slow: Repeating, period: Int, t: Int, s: Int) {
@@ -304,12 +251,9 @@ proof fn split_moves_into_a_window(fast: Repeating, slow: Repeating, period: Int
   claim least_in_windows(fast, slow, period, t) <= cost(fast, slow, t, s)
   decreases s
 
-  if t - s < slow.start {
-    prove cost(fast, slow, t, s) == cost(slow, fast, t, t - s)
-  } else if s >= fast.start + period {
+  if t - s >= slow.start and s >= fast.start + period {
     split_moves_into_a_window(fast, slow, period, t, s - period)
     repeating.whole_laps(fast, s - period, period)
-    repeating.whole_laps(slow, t - s, period)
     repeating.slower_gains_less(slow, fast, period)
   }
 }

@@ -21,23 +21,6 @@ proof fn lines_cross(
       and stays_under(f, g, margin, tick, tick + room / closing + 1)
       and f.value(tick + room / closing + 1) > g.value(tick + room / closing + 1) + margin
   }
-
-  prove every t in tick..=tick + ticks {
-    g.value(t) + margin - f.value(t) == room - closing * (t - tick)
-  }
-
-  if closing * ticks > room {
-    prove closing > 0
-    prove room / closing * closing <= room < room / closing * closing + closing
-    prove room / closing < ticks
-    prove every t in tick..tick + room / closing + 1 { f.value(t) <= g.value(t) + margin } by {
-      mul_monotonic(t - tick, room / closing, closing)
-    }
-  } else {
-    prove every t in tick..tick + ticks { f.value(t) <= g.value(t) + margin } by {
-      if closing >= 0 { mul_monotonic(t - tick, ticks, closing) }
-    }
-  }
 }
 
 proof fn leap_is_safe(f: Repeating, g: Repeating, margin: Int, from: Int, to: Int) {
@@ -80,7 +63,6 @@ proof fn under_after_laps(f: Repeating, g: Repeating, margin: Int, settled: Int,
   if t >= settled + lap {
     under_after_laps(f, g, margin, settled, lap, t - lap)
     repeating.whole_laps(f, t - lap, lap)
-    repeating.whole_laps(g, t - lap, lap)
     repeating.slower_gains_less(f, g, lap)
   }
 }
@@ -105,23 +87,13 @@ proof fn offset_is_straight(curve: Repeating, tick: Int, stretch: Stretch) {
   claim every t in tick..=end { min(first, last) <= offset_at(curve, t) <= max(first, last) } by {
     offset_moves(curve, tick, stretch.slope, t - tick)
     offset_moves(curve, tick, stretch.slope, stretch.ticks)
-    lies_between(stretch.slope * curve.period - curve.gain, t - tick, stretch.ticks)
   }
-
-  multiply_both_sides(curve.value(end), stretch.work + stretch.slope * stretch.ticks, curve.period)
 }
 
 proof fn offset_moves(curve: Repeating, tick: Int, slope: Int, ticks: Int) {
   require curve.value(tick + ticks) == curve.value(tick) + slope * ticks
   claim offset_at(curve, tick + ticks)
     == offset_at(curve, tick) + (slope * curve.period - curve.gain) * ticks
-
-  multiply_both_sides(curve.value(tick + ticks), curve.value(tick) + slope * ticks, curve.period)
-}
-
-proof fn lies_between(slope: Int, some_ticks: Int, all_ticks: Int) {
-  require 0 <= some_ticks <= all_ticks
-  claim min(0, slope * all_ticks) <= slope * some_ticks <= max(0, slope * all_ticks)
 }
 
 proof fn band_holds_forever(curve: Repeating, band: Band) {
@@ -141,16 +113,7 @@ proof fn band_holds_at(curve: Repeating, band: Band, tick: Int) {
   claim band.bottom <= offset_at(curve, tick) <= band.top
   decreases tick
 
-  if tick > curve.line.end {
-    band_holds_at(curve, band, tick - curve.period)
-    repeating.one_lap(curve, tick - curve.period)
-    multiply_both_sides(
-      curve.value(tick),
-      curve.value(tick - curve.period) + curve.gain,
-      curve.period,
-    )
-    prove offset_at(curve, tick) == offset_at(curve, tick - curve.period)
-  }
+  if tick > curve.line.end { band_holds_at(curve, band, tick - curve.period) }
 }
 
 proof fn bands_part(
@@ -172,16 +135,7 @@ proof fn bands_part(
   prove every t: Tick {
     if t.n >= from { f.value(t.n) <= g.value(t.n) + margin }
   } by {
-    mul_monotonic(tick, t.n, loss)
     mul_monotonic(offset_at(f, t.n), f_band.top, g.period)
     mul_monotonic(g_band.bottom, offset_at(g, t.n), f.period)
-    cancel_periods(f.value(t.n), g.value(t.n) + margin, f.period, g.period)
   }
-}
-
-proof fn cancel_periods(a: Int, b: Int, p: Int, q: Int) {
-  require p >= 1, q >= 1, a * p * q <= b * p * q
-  claim a <= b
-
-  if a > b { mul_monotonic(b + 1, a, p * q) }
 }

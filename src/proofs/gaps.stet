@@ -25,20 +25,11 @@ proof fn delaying_is_waiting(
   require every t: Tick { delayed.value(t.n) == arrivals.value(t.n - ticks) }
   claim always_under(delayed, service, 0, 0) == keeps_up(arrivals, service, ticks, 0)
 
-  if always_under(delayed, service, 0, 0) {
-    prove every t: Tick {
-      if t.n >= 0 { arrivals.value(t.n) <= service.value(t.n + ticks) }
-    } by {
-      prove delayed.value(t.n + ticks) == arrivals.value(t.n)
-    }
-  }
-
   if keeps_up(arrivals, service, ticks, 0) {
     prove every t: Tick {
       if t.n >= 0 { delayed.value(t.n) <= service.value(t.n) }
     } by {
       repeating.never_falls(service, 0, t.n)
-      prove delayed.value(t.n) == arrivals.value(t.n - ticks)
     }
   }
 }
@@ -64,7 +55,6 @@ proof fn nothing_is_enough(gap: Gap, arrivals: Repeating, service: Repeating) {
       if amount.n >= 0 { not keeps_up(arrivals, service, amount.n, 0) }
     } by {
       stays_level(service, arrivals.line.end + amount.n)
-      prove arrivals.value(arrivals.line.end) == arrivals.line.top
     }
   }
 }
@@ -77,9 +67,7 @@ proof fn overtakes(arrivals: Repeating, service: Repeating, ticks: Int, work: In
 
   spec lap = arrivals.period * service.period
   if arrivals.value(t) <= service.value(t + ticks) + work {
-    prove arrivals.has_period(lap) and service.has_period(lap)
     repeating.whole_laps(arrivals, t, lap)
-    repeating.whole_laps(service, t + ticks, lap)
     repeating.slower_gains_less(arrivals, service, lap)
     overtakes(arrivals, service, ticks, work, t + lap)
   }

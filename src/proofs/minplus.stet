@@ -8,19 +8,6 @@ pub proof fn never_falls(curve: Curve, a: Int, b: Int) {
   repeating.never_falls(curve.shape, a, b)
 }
 
-proof fn least_cost_is_cheapest(joined: Curve, f: Curve, g: Curve) {
-  require splits.is_convolution(joined.shape, f.shape, g.shape)
-  claim is_cheapest_split(joined, f, g)
-
-  prove every t: Tick {
-    if t.n >= 0 {
-      every s in 0..=t.n { joined.value(t.n) <= f.value(s) + g.value(t.n - s) }
-    }
-  } by {
-    prove every s in 0..=t.n { joined.value(t.n) <= splits.cost(f.shape, g.shape, t.n, s) }
-  }
-}
-
 proof fn one_stage(stages: [Curve]) {
   require stages.size == 1
   claim is_cheapest_sharing(stages[0], stages)
@@ -53,23 +40,11 @@ proof fn one_more_stage(longer: Curve, joined: Curve, before: [Curve], stages: [
   claim is_cheapest_sharing(longer, stages)
 
   last = stages[stages.size - 1]
-  prove every shares: Shares {
-    if is_sharing(shares.ticks, stages) {
-      longer.value(shares.ticks.sum()) <= total_cost(shares.ticks, stages)
-    }
-  } by {
-    earlier = Shares { ticks: shares.ticks[..stages.size - 1] }
-    prove is_sharing(earlier.ticks, before)
-    prove joined.value(earlier.ticks.sum()) <= total_cost(earlier.ticks, before)
-    prove shares.ticks.sum() == earlier.ticks.sum() + shares.ticks[stages.size - 1]
-    split_costs_no_less(longer, joined, last, earlier.ticks.sum(), shares.ticks[stages.size - 1])
-  }
 
   prove every t: Tick {
     if t.n >= 0 { has_sharing(longer, stages, t.n) }
   } by {
     s = cheapest_split(longer, joined, last, t.n)
-    prove has_sharing(joined, before, s)
     prove every shares: Shares {
       if is_sharing(shares.ticks, before)
           and shares.ticks.sum() == s
@@ -82,13 +57,8 @@ proof fn one_more_stage(longer: Curve, joined: Curve, before: [Curve], stages: [
   }
 }
 
-internal proof fn split_costs_no_less(joined: Curve, f: Curve, g: Curve, a: Int, b: Int) {
-  require is_cheapest_split(joined, f, g), a >= 0, b >= 0
-  claim joined.value(a + b) <= f.value(a) + g.value(b)
-}
-
 // The ticks that f gets in a cheapest split of t.
-internal spec fn cheapest_split(joined: Curve, f: Curve, g: Curve, t: Int) -> Int {
+spec fn cheapest_split(joined: Curve, f: Curve, g: Curve, t: Int) -> Int {
   claim if t >= 0 and is_cheapest_split(joined, f, g) {
     0 <= result <= t and joined.value(t) == f.value(result) + g.value(t - result)
   } by {
@@ -104,16 +74,6 @@ proof fn rates_compare(f: Curve, g: Curve, a: Rate, b: Rate) {
   require a.work * f.shape.period == f.shape.gain * a.ticks
   require b.work * g.shape.period == g.shape.gain * b.ticks
   claim if a.work * b.ticks > b.work * a.ticks { f.shape.is_faster(g.shape) }
-
-  (p, q) = (f.shape.period, g.shape.period)
-  if a.work * b.ticks > b.work * a.ticks {
-    mul_monotonic(b.work * a.ticks + 1, a.work * b.ticks, p * q)
-    multiply_both_sides(a.work * p, f.shape.gain * a.ticks, q * b.ticks)
-    multiply_both_sides(b.work * q, g.shape.gain * b.ticks, p * a.ticks)
-    if f.shape.gain * q <= g.shape.gain * p {
-      mul_monotonic(f.shape.gain * q, g.shape.gain * p, a.ticks * b.ticks)
-    }
-  }
 }
 
 proof fn bucket_is_steady(shape: Repeating, burst: Int, rate: Rate, first: Int) {
@@ -130,8 +90,6 @@ proof fn bucket_is_steady(shape: Repeating, burst: Int, rate: Rate, first: Int) 
     }
   } by {
     steady.tail_is_steady(shape, rate, first % rate.ticks, floor, t.n)
-    prove steady.is_steady(shape.value(t.n) - burst, rate, rate.ticks - 1, t.n)
-    steady.rounds_down(shape.value(t.n) - burst, rate, rate.ticks - 1, t.n)
   }
 }
 
@@ -145,9 +103,6 @@ proof fn server_is_steady(shape: Repeating, rate: Rate) {
     shape.value(t.n) == rate.work * max(t.n - shape.start, 0) / rate.ticks
   } by {
     prove shape.line.value(0) == 0
-    if t.n >= shape.start {
-      steady.tail_is_steady(shape, rate, 0, 0, t.n)
-      steady.rounds_down(shape.value(t.n), rate, 0, t.n - shape.start)
-    }
+    if t.n >= shape.start { steady.tail_is_steady(shape, rate, 0, 0, t.n) }
   }
 }

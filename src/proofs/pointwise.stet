@@ -13,9 +13,7 @@ proof fn lap_of_all(joined: Repeating, f: Repeating, g: Repeating, t: Int) {
   claim f.value(t + joined.period) == f.value(t) + f.gain_in(joined.period)
   claim g.value(t + joined.period) == g.value(t) + g.gain_in(joined.period)
 
-  repeating.one_lap(joined, t)
   repeating.whole_laps(f, t, joined.period)
-  repeating.whole_laps(g, t, joined.period)
 }
 
 proof fn sum_repeats(both: Repeating, f: Repeating, g: Repeating, tick: Int) {

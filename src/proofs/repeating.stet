@@ -10,17 +10,12 @@ pub proof fn many_laps(f: Repeating, t: Int, laps: Int) {
   claim f.value(t + laps * f.period) == f.value(t) + laps * f.gain
   decreases laps
 
-  if laps > 0 {
-    many_laps(f, t + f.period, laps - 1)
-    one_lap(f, t)
-  }
+  if laps > 0 { many_laps(f, t + f.period, laps - 1) }
 }
 
 pub proof fn whole_laps(f: Repeating, t: Int, ticks: Int) {
   require t >= f.start, f.has_period(ticks)
   claim f.value(t + ticks) == f.value(t) + f.gain_in(ticks)
-
-  prove ticks / f.period * f.period == ticks
 
   many_laps(f, t, ticks / f.period)
 }
@@ -29,36 +24,12 @@ pub proof fn slower_gains_less(f: Repeating, g: Repeating, ticks: Int) {
   require f.has_period(ticks), g.has_period(ticks)
   claim f.is_faster(g) == (f.gain_in(ticks) > g.gain_in(ticks))
 
-  prove ticks / f.period * f.period == ticks
-  prove ticks / g.period * g.period == ticks
-
   cross_multiply(f.gain, f.period, ticks / f.period, g.gain, g.period, ticks / g.period)
 }
 
 proof fn cross_multiply(c: Int, p: Int, m: Int, d: Int, q: Int, n: Int) {
   require p >= 1, q >= 1, m >= 1, m * p == n * q
   claim (c * q > d * p) == (m * c > n * d)
-
-  multiply_both_sides(m * p, n * q, d)
-  if c * q > d * p {
-    mul_monotonic(d * p + 1, c * q, m)
-    if m * c <= n * d { mul_monotonic(m * c, n * d, q) }
-  } else {
-    mul_monotonic(c * q, d * p, m)
-    if m * c > n * d { mul_monotonic(n * d + 1, m * c, q) }
-  }
-}
-
-proof fn least_common_multiple(p: Int, q: Int, divisor: Int) {
-  require p >= 1, q >= 1, divisor >= 1, p % divisor == 0, q % divisor == 0
-
-  spec multiple = p / divisor * q
-  claim multiple >= 1 and multiple % p == 0 and multiple % q == 0
-
-  prove p / divisor * divisor == p and q / divisor * divisor == q
-  multiply_both_sides(p / divisor * divisor, p, q / divisor)
-  multiply_both_sides(q / divisor * divisor, q, p / divisor)
-  prove multiple == q / divisor * p
 }
 
 pub proof fn never_falls(f: Repeating, a: Int, b: Int) {
@@ -70,8 +41,6 @@ pub proof fn never_falls(f: Repeating, a: Int, b: Int) {
     polyline.line_never_falls(f.line, a, b)
   } else if a >= f.line.end {
     never_falls(f, a - f.period, b - f.period)
-    one_lap(f, a - f.period)
-    one_lap(f, b - f.period)
   } else {
     never_falls(f, a, f.line.end)
     never_falls(f, f.line.end, b)
@@ -86,7 +55,6 @@ proof fn stretch_comes_again(f: Repeating, from: Int, stretch: Stretch, laps: In
     f.value(t) == stretch.work + laps * f.gain + stretch.slope * (t - tick)
   } by {
     if laps > 0 { many_laps(f, from + (t - tick), laps) }
-    prove f.line.value(from + (t - tick)) == stretch.work + stretch.slope * (t - tick)
   }
 
   if laps > 0 { many_laps(f, from, laps) }
@@ -96,13 +64,10 @@ proof fn tail_is_straight(f: Repeating, tick: Int, slope: Int, ticks: Int) {
   require f.has_straight_tail(), tick >= f.start, f.value(tick + 1) == f.value(tick) + slope
   claim every t in tick..=tick + ticks { f.value(t) == f.value(tick) + slope * (t - tick) } by {
     follows_last_corner(f, tick)
-    follows_last_corner(f, tick + 1)
-    follows_last_corner(f, t)
-    prove slope == f.line.corners[f.line.corners.size - 1].slope
   }
 }
 
-pub proof fn follows_last_corner(f: Repeating, t: Int) {
+proof fn follows_last_corner(f: Repeating, t: Int) {
   require f.has_straight_tail(), t >= f.start
 
   spec last = f.line.corners[f.line.corners.size - 1]
@@ -110,15 +75,7 @@ pub proof fn follows_last_corner(f: Repeating, t: Int) {
 
   decreases t
 
-  polyline.run_is_straight(f.line, f.line.corners.size - 1)
-  if t > f.line.end {
-    follows_last_corner(f, t - f.period)
-    one_lap(f, t - f.period)
-    prove f.line.value(f.line.end) == last.work + last.slope * (f.line.end - last.tick)
-    prove f.line.value(f.start) == last.work + last.slope * (f.start - last.tick)
-    multiply_both_sides(f.line.end, f.start + f.period, last.slope)
-    prove f.gain == last.slope * f.period
-  }
+  if t > f.line.end { follows_last_corner(f, t - f.period) }
 }
 
 // A copy that matches a curve for one period of its tail matches it from then on.
@@ -139,12 +96,5 @@ proof fn follows_at(clone: Repeating, f: Repeating, from: Int, delay: Int, lift:
   claim clone.value(tick) == f.value(tick - delay) + lift
   decreases tick - from
 
-  if tick > clone.line.end {
-    follows_at(clone, f, from, delay, lift, tick - f.period)
-    one_lap(f, clone.start - delay)
-    prove clone.line.value(clone.line.end) == f.value(clone.line.end - delay) + lift
-    prove clone.gain == f.gain
-    one_lap(clone, tick - f.period)
-    one_lap(f, tick - delay - f.period)
-  }
+  if tick > clone.line.end { follows_at(clone, f, from, delay, lift, tick - f.period) }
 }

@@ -19,41 +19,11 @@ spec fn cycles_from(curve: Repeating, period: Int, from: Int) -> Bool {
   }
 }
 
-proof fn known_cycles(curve: Repeating) {
-  claim cycles_from(curve, curve.period, curve.start)
-  claim if curve.has_straight_tail() { cycles_from(curve, 1, curve.start) }
-
-  prove every t: Tick {
-    if t.n >= curve.start { growth(curve, curve.period, t.n) == curve.gain }
-  } by {
-    repeating.one_lap(curve, t.n)
-  }
-
-  if curve.has_straight_tail() {
-    slope = curve.line.corners[curve.line.corners.size - 1].slope
-    prove every t: Tick {
-      if t.n >= curve.start { growth(curve, 1, t.n) == slope }
-    } by {
-      repeating.follows_last_corner(curve, t.n)
-      repeating.follows_last_corner(curve, t.n + 1)
-    }
-  }
-}
-
 proof fn same_slopes_cycle(curve: Repeating, period: Int, tick: Int, now: Stretch, later: Stretch) {
   require curve.has_stretch(tick, now), curve.has_stretch(tick + period, later)
   claim if now.slope == later.slope {
     every t in tick..=tick + min(now.ticks, later.ticks) {
       growth(curve, period, t) == growth(curve, period, tick)
-    }
-  }
-
-  if now.slope == later.slope {
-    prove every t in tick..=tick + min(now.ticks, later.ticks) {
-      growth(curve, period, t) == later.work - now.work
-    } by {
-      prove curve.value(t + period) == later.work + later.slope * (t - tick)
-      multiply_both_sides(now.slope, later.slope, t - tick)
     }
   }
 }
@@ -76,17 +46,7 @@ proof fn growth_repeats(curve: Repeating, period: Int, t: Int) {
   claim growth(curve, period, t) == growth(curve, period, curve.line.end)
   decreases t
 
-  if t > curve.line.end {
-    growth_repeats(curve, period, t - curve.period)
-    repeating.one_lap(curve, t - curve.period)
-    repeating.one_lap(curve, t - curve.period + period)
-    prove growth(curve, period, t) == growth(curve, period, t - curve.period)
-  }
-}
-
-proof fn cycle_starts_earlier(curve: Repeating, period: Int, start: Int) {
-  require cycles_from(curve, period, curve.start), cycles_in(curve, period, start, curve.line.end)
-  claim cycles_from(curve, period, start)
+  if t > curve.line.end { growth_repeats(curve, period, t - curve.period) }
 }
 
 proof fn shorter_is_the_same(shorter: Repeating, curve: Repeating, tick: Int) {
@@ -97,10 +57,5 @@ proof fn shorter_is_the_same(shorter: Repeating, curve: Repeating, tick: Int) {
 
   prove shorter.value(0) == curve.value(0)
 
-  if tick > shorter.line.end {
-    shorter_is_the_same(shorter, curve, tick - shorter.period)
-    repeating.one_lap(shorter, tick - shorter.period)
-    prove growth(curve, shorter.period, shorter.start) == shorter.gain
-    prove growth(curve, shorter.period, tick - shorter.period) == shorter.gain
-  }
+  if tick > shorter.line.end { shorter_is_the_same(shorter, curve, tick - shorter.period) }
 }

@@ -36,10 +36,6 @@ proof fn record_follows_lead(
 
   if ticks > 0 {
     record_follows_lead(service, traffic, from, served, taken, ticks - 1)
-    prove lead_at(service, traffic, from + ticks)
-      == lead_at(service, traffic, from) + (served.slope - taken.slope) * ticks
-    prove record(service, traffic, from + ticks - 1)
-      == lead_at(service, traffic, from) + (served.slope - taken.slope) * (ticks - 1)
   }
 }
 
@@ -57,8 +53,6 @@ proof fn records_repeat(left: Repeating, service: Repeating, traffic: Repeating,
     records_repeat(left, service, traffic, t - 1)
     records_repeat(left, service, traffic, earlier)
     records_repeat(left, service, traffic, earlier - 1)
-    repeating.one_lap(left, earlier)
-    repeating.one_lap(left, earlier - 1)
     repeating.whole_laps(service, left.start, left.period)
     repeating.whole_laps(traffic, left.start, left.period)
     repeating.whole_laps(service, earlier, left.period)
@@ -73,8 +67,5 @@ proof fn last_record_stands(left: Repeating, service: Repeating, traffic: Repeat
   claim if t >= left.start { left.value(t) == left.line.top }
   decreases t
 
-  if t > left.line.end {
-    last_record_stands(left, service, traffic, t - 1)
-    repeating.one_lap(left, t - 1)
-  }
+  if t > left.line.end { last_record_stands(left, service, traffic, t - 1) }
 }

@@ -22,26 +22,12 @@ proof fn run_is_steady(
   claim every t in before.end..=line.end {
     is_steady(line.value(t) - floor, rate, carry, t - start)
   } by {
-    carry_moves(rate, before.top - floor, line.value(t) - floor, slope, change, t - before.end)
     carry_stays_in_range(carried, change, t - before.end, lasts, rate.ticks)
   }
 
   claim carried + change * (line.end - before.end)
     == carry + rate.work * (line.end - start) - (line.top - floor) * rate.ticks
   claim 0 <= carried + change * (line.end - before.end) < rate.ticks
-
-  prove line.value(line.end) == before.top + slope * (line.end - before.end)
-
-  carry_moves(rate, before.top - floor, line.top - floor, slope, change, line.end - before.end)
-  carry_stays_in_range(carried, change, line.end - before.end, lasts, rate.ticks)
-}
-
-proof fn carry_moves(rate: Rate, before: Int, after: Int, slope: Int, change: Int, ticks: Int) {
-  require after == before + slope * ticks, change == rate.work - slope * rate.ticks
-  claim change * ticks == rate.work * ticks - (after - before) * rate.ticks
-
-  multiply_both_sides(after, before + slope * ticks, rate.ticks)
-  multiply_both_sides(change, rate.work - slope * rate.ticks, ticks)
 }
 
 proof fn carry_stays_in_range(carried: Int, change: Int, ticks: Int, lasts: Int, limit: Int) {
@@ -61,12 +47,7 @@ pub proof fn tail_is_steady(curve: Repeating, rate: Rate, carry: Int, floor: Int
 
   if tick > curve.line.end {
     tail_is_steady(curve, rate, carry, floor, tick - curve.period)
-    repeating.one_lap(curve, tick - curve.period)
-    prove is_steady(curve.line.value(curve.start) - floor, rate, carry, 0)
-    prove curve.line.value(curve.start) == floor
     prove is_steady(curve.line.top - floor, rate, carry, rate.ticks)
-    prove curve.gain == rate.work
-    multiply_both_sides(curve.value(tick), curve.value(tick - curve.period) + rate.work, rate.ticks)
   }
 }
 
