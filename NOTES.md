@@ -16,3 +16,4 @@
 ## Other rules
 - Time is counted in whole ticks, and work is measured between them. Work that's served in the tick in which it arrives has no delay and needs no buffer.
 - A delay bound assumes that a flow's own work is served in the order in which it arrived.
+- A chain of no stages is refused, since it would serve any amount at once, and no curve of whole numbers says that.
