@@ -30,7 +30,7 @@ pub spec fn Repeating.value(self, t: Int) -> Int {
 }
 
 pub spec fn Repeating.has_stretch(self, tick: Int, stretch: Stretch) -> Bool {
-  0 <= stretch.work <= 1 << 126
+  0 <= stretch.work <= (tick + 1) * Int.max_value()
     and stretch.slope >= 0
     and stretch.ticks >= 1
     and stretch.work == @value(tick)
@@ -65,16 +65,20 @@ pub fn Repeating.stretch_at(self, tick: Int) -> Stretch {
   @stretch_near(tick, edit hint)
 }
 
-// The same, for a sweep that keeps a hint of where it last read.
-pub inline fn Repeating.stretch_near(self, tick: Int, edit hint: Size) -> Stretch {
-  require tick >= 0
-  claim @has_stretch(tick, result)
+// The same, for a sweep that keeps a hint of where it last read. It reads `ahead` ticks after
+// `from`, even if that's beyond the last Int.
+pub inline fn Repeating.stretch_near(self, from: Int, edit hint: Size, ahead: Int = 0) -> Stretch {
+  require from >= 0, ahead >= 0
+  claim @has_stretch(from + ahead, result)
 
-  laps = if tick < @line.end { 0 } else { (tick - @start) / @period }
-  first = @line.stretch_near(tick - laps * @period, edit hint)
-  ticks = if tick >= @start and @has_straight_tail() { Int.max_value() } else { first.ticks }
-  proof stretch_comes_again(self, tick - laps * @period, first, laps, tick)
-  prove if tick >= @start and @has_straight_tail() {
+  tick = u64(from) + u64(ahead)
+  laps = if tick < u64(@line.end) { u64(0) } else { (tick - u64(@start)) / u64(@period) }
+  in_line = Int(tick - laps * u64(@period))
+  first = @line.stretch_near(in_line, edit hint)
+  is_endless = in_line >= @start and @has_straight_tail()
+  ticks = if is_endless { Int.max_value() } else { first.ticks }
+  proof stretch_comes_again(self, in_line, first, laps, tick)
+  prove if is_endless {
     every t in tick..=tick + ticks { @value(t) == @value(tick) + first.slope * (t - tick) }
   } by {
     tail_is_straight(self, tick, first.slope, ticks)

@@ -23,8 +23,8 @@ pub fn shortest_form(curve: Repeating) -> Repeating fails Overflow {
 
 // If a cycle is some number of copies of a shorter one, that number divides both its ticks and its
 // work. Each copy has a corner too, unless the tail is straight.
-fn shortest_period(curve: Repeating) -> Int fails Overflow {
-  claim if succeeds { result >= 1 and cycles_from(curve, result, curve.start) }
+fn shortest_period(curve: Repeating) -> Int {
+  claim result >= 1 and cycles_from(curve, result, curve.start)
 
   if curve.has_straight_tail() { return 1 }
 
@@ -48,11 +48,9 @@ fn shortest_period(curve: Repeating) -> Int fails Overflow {
 }
 
 // Returns the first tick from which each slope of the stored line comes again `period` ticks later.
-fn repeats_from(curve: Repeating, period: Int) -> Int fails Overflow {
+fn repeats_from(curve: Repeating, period: Int) -> Int {
   require period >= 1
-  claim if succeeds {
-    0 <= result <= curve.line.end and cycles_in(curve, period, result, curve.line.end)
-  }
+  claim 0 <= result <= curve.line.end and cycles_in(curve, period, result, curve.line.end)
 
   var tick = 0, start = 0, hint: Size = 0, later_hint: Size = 0
   while tick < curve.line.end {
@@ -60,7 +58,7 @@ fn repeats_from(curve: Repeating, period: Int) -> Int fails Overflow {
     invariant 0 <= start <= tick <= curve.line.end and cycles_in(curve, period, start, tick)
 
     now = curve.stretch_near(tick, edit hint)
-    later = curve.stretch_near(narrow(i128(tick) + period), edit later_hint)
+    later = curve.stretch_near(tick, edit later_hint, ahead: period)
     proof same_slopes_cycle(curve, period, tick, now, later)
     tick += min(min(now.ticks, later.ticks), curve.line.end - tick)
     if now.slope != later.slope { start = tick }

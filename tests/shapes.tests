@@ -35,3 +35,12 @@ test "shapes refuse numbers that make no curve" {
   expect Curve.batch_arrivals(-2, period: 3) fails Invalid.negative(-2)
   expect Curve.batch_service(2, period: 0) fails Invalid.empty_period
 }
+
+test "a period can be as long as the largest Int" {
+  period = each((1 << 62) + 1, Int.max_value())
+  service = Curve.batch_service(1, period)
+  expect service.at(period - 1) == 0 and service.at(period) == 1
+  expect service.rate() == Rate(1, per: period)
+  expect Curve.rate_latency(Rate(1, per: period), latency: 0) == service
+  expect Curve.batch_arrivals(Int.max_value(), period).at(period) == Int.max_value()
+}
