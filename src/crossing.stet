@@ -10,72 +10,81 @@ import ./repeating { Repeating, Tick }
 // Trying a leap takes a binary search, which costs about as much as this many steps.
 const leap_cost = 16
 
-// f is at most `margin` above g, at each tick in from..to.
-pub spec fn stays_under(f: Repeating, g: Repeating, margin: Int, from: Int, to: Int) -> Bool {
-  every t in from..to { f.value(t) <= g.value(t) + margin }
+// f is at most `margin` above what g comes to `wait` ticks later, at each tick in from..to.
+pub spec fn stays_under(
+  f: Repeating,
+  g: Repeating,
+  margin: Int,
+  wait: Int,
+  from: Int,
+  to: Int,
+) -> Bool {
+  every t in from..to { f.value(t) <= g.value(t + wait) + margin }
 }
 
 // The same, from one tick on forever.
-pub spec fn always_under(f: Repeating, g: Repeating, margin: Int, from: Int) -> Bool {
+pub spec fn always_under(f: Repeating, g: Repeating, margin: Int, wait: Int, from: Int) -> Bool {
   every t: Tick {
-    if t.n >= from { f.value(t.n) <= g.value(t.n) + margin }
+    if t.n >= from { f.value(t.n) <= g.value(t.n + wait) + margin }
   }
 }
 
-// Returns the first tick, at or after `from`, at which f is more than `margin` above g.
-pub fn first_above(f: Repeating, g: Repeating, from: Int, margin: Int = 0) -> Int? fails Overflow {
-  require from >= 0, margin >= 0
+// Returns the first tick, at or after `from`, at which f is more than `margin` above what g comes
+// to `wait` ticks later.
+pub fn first_above(f: Repeating, g: Repeating, from: Int, margin: Int = 0, wait: Int = 0) -> Int?
+    fails Overflow {
+  require from >= 0, margin >= 0, wait >= 0
   claim if succeeds and result is some(tick) {
     tick >= from
-      and f.value(tick) > g.value(tick) + margin
-      and stays_under(f, g, margin, from, tick)
+      and f.value(tick) > g.value(tick + wait) + margin
+      and stays_under(f, g, margin, wait, from, tick)
   }
 
-  claim if succeeds and result is none { always_under(f, g, margin, from) }
+  claim if succeeds and result is none { always_under(f, g, margin, wait, from) }
 
   // A crossing is usually near, so look there before working out how far away it could be.
-  settled = max(from, max(f.start, g.start))
-  near = narrow(i128(settled) + max(f.period, g.period))
-  if search(f, g, margin, from, near) is some(tick) { return tick }
+  settled = max(from, max(f.start, g.start - wait))
+  near = settled + min(max(f.period, g.period), Int.max_value() - settled)
+  if search(f, g, margin, wait, from, near) is some(tick) { return tick }
 
   if f.outpaces(g) {
-    tick = search(f, g, margin, near, Int.max_value()) else fail Overflow {}
+    tick = search(f, g, margin, wait, near, Int.max_value()) else fail Overflow {}
     return tick
   }
 
   // After one common period, the gap only does again what it has done, or falls lower.
   lap_end = settled + f.common_period(g)
-  proof one_lap_is_enough(f, g, margin, from, settled, lap_end)
+  proof one_lap_is_enough(f, g, margin, wait, from, settled, lap_end)
   if lap_end <= near { return none }
-  last = min(lap_end, parting_tick(f, g, margin) else lap_end)
-  if last <= near { none } else { search(f, g, margin, near, narrow(last)) }
+  last = min(lap_end, parting_tick(f, g, margin, wait) else lap_end)
+  if last <= near { none } else { search(f, g, margin, wait, near, narrow(last)) }
 }
 
-// Returns the first tick in from..=last at which f is more than `margin` above g.
-fn search(f: Repeating, g: Repeating, margin: Int, from: Int, last: Int) -> Int? {
-  require 0 <= from <= last
+// The same as first_above, for the ticks in from..=last.
+fn search(f: Repeating, g: Repeating, margin: Int, wait: Int, from: Int, last: Int) -> Int? {
+  require 0 <= from <= last, wait >= 0
   claim if result is some(tick) {
     tick >= from
-      and f.value(tick) > g.value(tick) + margin
-      and stays_under(f, g, margin, from, tick)
+      and f.value(tick) > g.value(tick + wait) + margin
+      and stays_under(f, g, margin, wait, from, tick)
   }
 
-  claim if result is none { stays_under(f, g, margin, from, last + 1) }
+  claim if result is none { stays_under(f, g, margin, wait, from, last + 1) }
 
   var tick = from, leap: i128 = 0, f_hint: Size = 0, g_hint: Size = 0
   loop {
-    invariant from <= tick <= last and leap >= 0 and stays_under(f, g, margin, from, tick)
+    invariant from <= tick <= last and leap >= 0 and stays_under(f, g, margin, wait, from, tick)
     decreases last - tick
 
     low = f.stretch_near(tick, edit f_hint)
-    high = g.stretch_near(tick, edit g_hint)
+    high = g.stretch_near(tick, edit g_hint, ahead: wait)
     room = high.work + margin - low.work
     if room < 0 { return tick }
     if tick == last { return none }
 
     ticks = min(min(low.ticks, high.ticks), last - tick)
     closing = low.slope - high.slope
-    proof lines_cross(f, g, margin, tick, low, high, ticks)
+    proof lines_cross(f, g, margin, wait, tick, low, high, ticks)
     if i128(closing) * ticks > room { return tick + Int(room / closing) + 1 }
 
     // Neither curve falls, so if f is still under today's g at some later tick, then no corner
@@ -83,7 +92,7 @@ fn search(f: Repeating, g: Repeating, margin: Int, from: Int, last: Int) -> Int?
     far = tick + Int(min(leap, last - tick))
     is_worth_trying = far - tick > leap_cost * i128(ticks)
     if is_worth_trying and f.at(far) <= high.work + margin {
-      proof leap_is_safe(f, g, margin, tick, far)
+      proof leap_is_safe(f, g, margin, wait, tick, far)
       leap = 2 * i128(far - tick)
       tick = far
     } else {
@@ -95,19 +104,21 @@ fn search(f: Repeating, g: Repeating, margin: Int, from: Int, last: Int) -> Int?
 
 // Each tail stays in a band around the straight line of its rate. Returns a tick from which all of
 // f's band is under g's, given that f doesn't outpace g. It's none if no such tick can be found.
-fn parting_tick(f: Repeating, g: Repeating, margin: Int) -> i128? {
+fn parting_tick(f: Repeating, g: Repeating, margin: Int, wait: Int) -> i128? {
   proved require not f.is_faster(g)
-  claim if result is some(tick) { always_under(f, g, margin, max(tick, max(f.start, g.start))) }
+  claim if result is some(tick) {
+    always_under(f, g, margin, wait, max(tick, max(f.start, g.start - wait)))
+  }
 
   (f_band, g_band) = (band(f), band(g))
   f_top = try f_band.top.checked_mul(g.period)
-  g_bottom = try (g_band.bottom + i128(margin) * g.period).checked_mul(f.period)
-  lead = try f_top.checked_sub(g_bottom)
+  lifted = try (g_band.bottom + i128(margin) * g.period).checked_add(i128(wait) * g.gain)
+  lead = try f_top.checked_sub(try lifted.checked_mul(f.period))
   loss = i128(g.gain) * f.period - i128(f.gain) * g.period
   if lead > 0 and loss == 0 { return none }
 
   tick = if lead > 0 { (lead - 1) / loss + 1 } else { 0 }
-  proof bands_part(f, g, margin, f_band, g_band, tick)
+  proof bands_part(f, g, margin, wait, f_band, g_band, tick)
   tick
 }
 

@@ -14,17 +14,18 @@ fn curve_of(runs: [(Int, Int)], period: Int) -> Repeating {
 test "it finds the tick that a scan finds" (a: Runs, b: Runs, from: Small, margin: Small) {
   f = curve_of(a.map(((ticks, slope)) => (Int(ticks), Int(slope))), each(3, 7))
   g = curve_of(b.map(((ticks, slope)) => (Int(ticks), Int(slope))), each(3, 5))
+  wait = each(0, 2, 19)
 
   // A faster tail gains at least 1 in every 35 ticks, and begins less than 200 behind.
   var scanned: Int? = none
   for tick in Int(from)..7000 {
-    if f.at(tick) > g.at(tick) + margin {
+    if f.at(tick) > g.at(tick + wait) + margin {
       scanned = tick
       break
     }
   }
 
-  expect first_above(f, g, from, margin) == scanned
+  expect first_above(f, g, from, margin, wait) == scanned
 }
 
 test "a crossing a trillion periods away is found" {

@@ -1,9 +1,9 @@
 // The widest gaps between arrivals and service. The backlog is how far the service has to be raised
-// to cover the arrivals, and the delay is how far the arrivals have to be put off to fit under it.
+// to cover the arrivals, and the delay is how far it has to be brought forward.
 
 part proofs/gaps
 
-import ./crossing { always_under, first_above }
+import ./crossing { first_above }
 import ./overflow { Overflow, narrow }
 import ./repeating { Repeating, Tick }
 
@@ -25,7 +25,6 @@ pub spec fn keeps_up(arrivals: Repeating, service: Repeating, ticks: Int, work: 
 
 // Returns the least amount that covers the gap at every tick, or none if no amount does.
 pub fn widest(gap: Gap, arrivals: Repeating, service: Repeating) -> Int? fails Overflow {
-  require arrivals.line.base == 0
   claim terminates
   claim if arrivals.is_faster(service) { succeeds and result is none }
   claim if succeeds and result is some(amount) {
@@ -68,15 +67,11 @@ pub fn widest(gap: Gap, arrivals: Repeating, service: Repeating) -> Int? fails O
 }
 
 fn covers(gap: Gap, arrivals: Repeating, service: Repeating, amount: Int) -> Bool fails Overflow {
-  require amount >= 0, arrivals.line.base == 0
+  require amount >= 0
   claim if succeeds { result == is_enough(gap, arrivals, service, amount) }
 
   match gap {
     :backlog => first_above(arrivals, service, 0, margin: amount) is none
-    :delay => {
-      delayed = arrivals.shifted(amount, 0)
-      proof delaying_is_waiting(arrivals, delayed, service, amount)
-      first_above(delayed, service, 0) is none
-    }
+    :delay => first_above(arrivals, service, 0, wait: amount) is none
   }
 }

@@ -80,6 +80,23 @@ test "a bound that doesn't fit in an Int overflows" {
   expect backlog_bound(Curve.token_bucket(0, Rate(1 << 40)), late) fails Overflow {}
 }
 
+test "a delay can be as long as the largest Int" {
+  burst = each((1 << 62) + 1, Int.max_value())
+  arrivals = Curve.token_bucket(burst, Rate(0))
+  expect delay_bound(arrivals, Curve.rate_latency(Rate(1), 0)) == :at_most(burst - 1)
+  expect delay_bound(arrivals, Curve.rate_latency(Rate(1), 1)) == :at_most(burst)
+}
+
+test "a delay that's one more than the largest Int overflows" {
+  arrivals = Curve.token_bucket(Int.max_value(), Rate(0))
+  expect delay_bound(arrivals, Curve.rate_latency(Rate(1), 2)) fails Overflow {}
+}
+
+test "a delay fits even if the work that arrives during it doesn't" {
+  service = Curve.rate_latency(Rate(1 << 61), latency: Int.max_value() - 1)
+  expect delay_bound(Curve.token_bucket(0, Rate(1 << 61)), service) == :at_most(Int.max_value() - 1)
+}
+
 test "an unbounded answer shows both rates" {
   bound = delay_bound(Curve.token_bucket(0, Rate(3)), Curve.rate_latency(Rate(5, per: 2), 0))
   expect "{bound}" == "unbounded (arrivals 3 per tick, service 5 per 2 ticks)"

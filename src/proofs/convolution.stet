@@ -69,7 +69,7 @@ proof fn no_later_copy_is_lower(
     later.value(t.n) == best.value(t.n - more * ticks) + more * work
   }
 
-  require always_under(best, later, 0, 0)
+  require always_under(best, later, 0, 0, 0)
   claim is_lowest(best, curve, count, ticks, work)
 
   prove best.value(0) <= later.value(0)

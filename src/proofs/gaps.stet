@@ -15,25 +15,6 @@ proof fn more_is_enough_too(
   }
 }
 
-proof fn delaying_is_waiting(
-  arrivals: Repeating,
-  delayed: Repeating,
-  service: Repeating,
-  ticks: Int,
-) {
-  require ticks >= 0, arrivals.line.base == 0
-  require every t: Tick { delayed.value(t.n) == arrivals.value(t.n - ticks) }
-  claim always_under(delayed, service, 0, 0) == keeps_up(arrivals, service, ticks, 0)
-
-  if keeps_up(arrivals, service, ticks, 0) {
-    prove every t: Tick {
-      if t.n >= 0 { delayed.value(t.n) <= service.value(t.n) }
-    } by {
-      repeating.never_falls(service, 0, t.n)
-    }
-  }
-}
-
 proof fn nothing_is_enough(gap: Gap, arrivals: Repeating, service: Repeating) {
   spec stops_short = gap is :delay and service.gain == 0 and arrivals.line.top > service.line.top
   claim if arrivals.is_faster(service) or stops_short {

@@ -5,7 +5,7 @@ spec fn holds_records(line: Polyline, service: Repeating, traffic: Repeating) ->
 }
 
 proof fn record_stands(service: Repeating, traffic: Repeating, from: Int, to: Int) {
-  require 0 <= from < to, stays_under(service, traffic, record(service, traffic, from), from, to)
+  require 0 <= from < to, stays_under(service, traffic, record(service, traffic, from), 0, from, to)
   claim every t in from..to {
     record(service, traffic, t) == record(service, traffic, from)
   }
@@ -62,7 +62,7 @@ proof fn records_repeat(left: Repeating, service: Repeating, traffic: Repeating,
 
 proof fn last_record_stands(left: Repeating, service: Repeating, traffic: Repeating, t: Int) {
   require holds_records(left.line, service, traffic), t >= 0, left.period == 1, left.gain == 0
-  require always_under(service, traffic, left.line.top, left.start)
+  require always_under(service, traffic, left.line.top, 0, left.start)
   claim left.value(t) == record(service, traffic, t)
   claim if t >= left.start { left.value(t) == left.line.top }
   decreases t
