@@ -1,5 +1,5 @@
 import minplus { Bound, Curve, Overflow, Rate, Rates, backlog_bound, chain, delay_bound }
-import ./model { Sketch, awkward_sketches }
+import ./model { Magnitude, Sketch, awkward_sketches }
 
 test "a token bucket at a rate-latency server has the textbook's bounds" {
   arrivals = Curve.token_bucket(100, Rate(2))
@@ -105,7 +105,6 @@ test "an unbounded answer shows both rates" {
 
 type Large = Int where 1 <= it <= 1_000_000_000
 
-// The proofs would allow an Overflow here, so this is what shows that large curves get an answer.
 test "large numbers give the textbook's bounds" (burst: Large, a: Large, b: Large, latency: Large) {
   (inflow, outflow) = (Int(min(a, b)), Int(max(a, b)))
   arrivals = Curve.token_bucket(burst, Rate(inflow))
@@ -114,4 +113,42 @@ test "large numbers give the textbook's bounds" (burst: Large, a: Large, b: Larg
   expect backlog_bound(arrivals, service) == :at_most(burst + inflow * (latency + 5))
   expect delay_bound(arrivals, service)
     == :at_most(latency + 5 + (burst + inflow).ceil_div(outflow) - 1)
+}
+
+type Per = Int where 1 <= it <= 12
+
+data Shape { amount: Magnitude, work: Magnitude, per: Per }
+
+test "numbers of any size give the bounds that fit, at fractional rates too" (a: Shape, s: Shape) {
+  (burst, latency) = (a.amount.under(62), s.amount.under(62))
+  rates = [Rate(a.work.under(61), a.per), Rate(s.work.under(61), s.per)]
+  is_in_order = i128(rates[0].work) * rates[1].ticks <= i128(rates[1].work) * rates[0].ticks
+  inflow = rates[if is_in_order { 0 } else { 1 }]
+  outflow = rates[each(0, 1)]
+
+  // The worst cases come within a common period of when each curve begins to rise.
+  var backlog: i128 = 0, delay: i128 = 0
+  for t in 1..=inflow.ticks * outflow.ticks {
+    served = i128(outflow.work) * (t - 1) / outflow.ticks
+    backlog = max(backlog, bucket_at(burst, inflow, latency + t - 1) - served)
+    needed = bucket_at(burst, inflow, t) * outflow.ticks
+    delay = max(delay, latency + (needed + outflow.work - 1) / outflow.work - t)
+  }
+
+  (arrivals, service) = (Curve.token_bucket(burst, inflow), Curve.rate_latency(outflow, latency))
+  if Int.of(backlog) is some(work) {
+    expect backlog_bound(arrivals, service) == :at_most(work)
+  } else {
+    expect backlog_bound(arrivals, service) fails Overflow {}
+  }
+
+  if Int.of(delay) is some(ticks) {
+    expect delay_bound(arrivals, service) == :at_most(ticks)
+  } else {
+    expect delay_bound(arrivals, service) fails Overflow {}
+  }
+}
+
+fn bucket_at(burst: Int, rate: Rate, t: Int) -> i128 {
+  burst + (i128(rate.work) * t + rate.ticks - 1) / rate.ticks
 }

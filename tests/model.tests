@@ -68,3 +68,14 @@ pub fn awkward_sketches() -> List<Sketch> {
 pub fn horizon(result: Curve) -> Int {
   600 + result.opening().sum(run => run.ticks) + 2 * result.cycle().sum(run => run.ticks)
 }
+
+// A number whose size in bits is drawn too, since a drawn Int is usually small or at a limit.
+pub data Magnitude { bits: Bits, rest: u64 }
+
+type Bits = Int where 0 <= it <= 62
+
+// The number is at least 1, and under 2^limit. A small draw gives a number near that limit.
+pub fn Magnitude.under(self, limit: Int) -> Int {
+  least = 1 << (limit - 1 - @bits % limit)
+  least + Int(@rest % u64(least))
+}
