@@ -271,6 +271,10 @@ Bound is Shown {
 // Returns the most work that can be waiting or in service at once, which is the buffer to build.
 pub fn backlog_bound(arrivals: Curve, service: Curve) -> Bound fails Overflow {
   claim if outpaces(arrivals, service) { succeeds and result is :unbounded(_) }
+  claim if have_short_lap(arrivals, service) and keeps_up(arrivals, service, 0, Int.max_value()) {
+    succeeds
+  }
+
   claim if succeeds {
     match result {
       :at_most(work) => work >= 0
@@ -288,6 +292,10 @@ pub fn backlog_bound(arrivals: Curve, service: Curve) -> Bound fails Overflow {
 // Returns the most ticks that work can take to get through, if it's served in order.
 pub fn delay_bound(arrivals: Curve, service: Curve) -> Bound fails Overflow {
   claim if outpaces(arrivals, service) { succeeds and result is :unbounded(_) }
+  claim if have_short_lap(arrivals, service) and keeps_up(arrivals, service, Int.max_value(), 0) {
+    succeeds
+  }
+
   claim if succeeds {
     match result {
       :at_most(ticks) => ticks >= 0
@@ -375,4 +383,10 @@ pub spec fn keeps_up(arrivals: Curve, service: Curve, ticks: Int, work: Int) -> 
 
 pub spec fn outpaces(arrivals: Curve, service: Curve) -> Bool {
   arrivals.rate().work * service.rate().ticks > service.rate().work * arrivals.rate().ticks
+}
+
+// The longer of the two openings, and then the least common multiple of the two periods, take no
+// more ticks than an Int can count.
+pub spec fn have_short_lap(f: Curve, g: Curve) -> Bool {
+  f.shape.lap_end(g.shape) <= Int.max_value()
 }

@@ -41,6 +41,7 @@ pub fn first_above(f: Repeating, g: Repeating, from: Int, margin: Int = 0, wait:
   }
 
   claim if succeeds and result is none { always_under(f, g, margin, wait, from) }
+  claim if fails and from == 0 { f.is_faster(g) or f.lap_end(g) > Int.max_value() }
 
   // A crossing is usually near, so look there before working out how far away it could be.
   settled = max(from, max(f.start, g.start - wait))

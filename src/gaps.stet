@@ -4,7 +4,7 @@
 part proofs/gaps
 
 import ./crossing { first_above }
-import ./overflow { Overflow, narrow }
+import ./overflow { Overflow }
 import ./repeating { Repeating, Tick }
 
 pub type Gap = backlog | delay
@@ -27,6 +27,11 @@ pub spec fn keeps_up(arrivals: Repeating, service: Repeating, ticks: Int, work: 
 pub fn widest(gap: Gap, arrivals: Repeating, service: Repeating) -> Int? fails Overflow {
   claim terminates
   claim if arrivals.is_faster(service) { succeeds and result is none }
+  claim if fails {
+    arrivals.lap_end(service) > Int.max_value()
+      or not is_enough(gap, arrivals, service, Int.max_value())
+  }
+
   claim if succeeds and result is some(amount) {
     amount >= 0
       and is_enough(gap, arrivals, service, amount)
@@ -47,7 +52,8 @@ pub fn widest(gap: Gap, arrivals: Repeating, service: Repeating) -> Int? fails O
   while not covers(gap, arrivals, service, enough) {
     decreases Int.max_value() - enough
 
-    (too_little, enough) = (enough, narrow(2 * i128(enough) + 1))
+    if enough == Int.max_value() { fail Overflow {} }
+    (too_little, enough) = (enough, enough + min(enough + 1, Int.max_value() - enough))
   }
 
   while too_little + 1 < enough {
@@ -69,6 +75,9 @@ pub fn widest(gap: Gap, arrivals: Repeating, service: Repeating) -> Int? fails O
 fn covers(gap: Gap, arrivals: Repeating, service: Repeating, amount: Int) -> Bool fails Overflow {
   require amount >= 0
   claim if succeeds { result == is_enough(gap, arrivals, service, amount) }
+  claim if fails {
+    arrivals.is_faster(service) or arrivals.lap_end(service) > Int.max_value()
+  }
 
   match gap {
     :backlog => first_above(arrivals, service, 0, margin: amount) is none

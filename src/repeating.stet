@@ -142,9 +142,21 @@ pub fn Repeating.outpaces(self, other: Repeating) -> Bool {
 // Returns the fewest ticks that make whole periods of both curves.
 pub fn Repeating.common_period(self, other: Repeating) -> i128 {
   claim @has_period(result) and other.has_period(result)
+  claim result == least_multiple(@period, other.period)
 
   if @period == other.period { return @period }
   i128(@period / @period.gcd(other.period)) * other.period
+}
+
+// The tick by which both curves have been through their openings, and then a common period.
+pub spec fn Repeating.lap_end(self, other: Repeating) -> Int {
+  max(@start, other.start) + least_multiple(@period, other.period)
+}
+
+spec fn least_multiple(a: Int, b: Int) -> Int {
+  opaque
+
+  if 1 <= a <= Int.max_value() and 1 <= b <= Int.max_value() { a / a.gcd(b) * b } else { 0 }
 }
 
 pub spec fn Repeating.is_faster(self, other: Repeating) -> Bool {
