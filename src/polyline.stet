@@ -38,10 +38,11 @@ spec fn height(corners: [Corner], base: Int, t: Int) -> Int {
   height(corners[..corners.size - 1], base, t)
 }
 
-// The corners join up, and rise from `base` at tick 0 to `top` at tick `end`.
+// The corners each bend, join up, and rise from `base` at tick 0 to `top` at tick `end`.
 spec fn leads_to(corners: [Corner], base: Int, end: Int, top: Int) -> Bool {
   last = corners.last() else return end == 0 and top == base
   last.slope >= 0
+    and (corners.size == 1 or corners[corners.size - 2].slope != last.slope)
     and 0 <= last.tick < end
     and top == last.work + last.slope * (end - last.tick)
     and leads_to(corners[..corners.size - 1], base, last.tick, last.work)

@@ -1,22 +1,8 @@
 part of shortest
 
-spec fn growth(curve: Repeating, period: Int, t: Int) -> Int {
-  opaque
-
-  curve.value(t + period) - curve.value(t)
-}
-
 // Each stretch of `period` ticks that begins in from..=to adds the same work.
 spec fn cycles_in(curve: Repeating, period: Int, from: Int, to: Int) -> Bool {
   every t in from..=to { growth(curve, period, t) == growth(curve, period, to) }
-}
-
-spec fn cycles_from(curve: Repeating, period: Int, from: Int) -> Bool {
-  every t: Tick {
-    if t.n >= from {
-      growth(curve, period, t.n) == growth(curve, period, curve.line.end)
-    }
-  }
 }
 
 proof fn same_slopes_cycle(curve: Repeating, period: Int, tick: Int, now: Stretch, later: Stretch) {
@@ -26,6 +12,9 @@ proof fn same_slopes_cycle(curve: Repeating, period: Int, tick: Int, now: Stretc
       growth(curve, period, t) == growth(curve, period, tick)
     }
   }
+
+  spec end = tick + min(now.ticks, later.ticks)
+  claim if now.slope != later.slope { growth(curve, period, end - 1) != growth(curve, period, end) }
 }
 
 proof fn one_lap_shows_a_cycle(curve: Repeating, period: Int) {
@@ -58,4 +47,115 @@ proof fn shorter_is_the_same(shorter: Repeating, curve: Repeating, tick: Int) {
   prove shorter.value(0) == curve.value(0)
 
   if tick > shorter.line.end { shorter_is_the_same(shorter, curve, tick - shorter.period) }
+}
+
+// If a curve repeats with two periods, each holds from where the other begins.
+proof fn cycle_reaches_back(curve: Repeating, period: Int, from: Int, other: Int, earlier: Int) {
+  require period >= 1, other >= 1
+  require cycles_from(curve, period, from), cycles_from(curve, other, earlier)
+  claim cycles_from(curve, period, earlier)
+
+  growth_reaches_back(curve, period, from, other, earlier, earlier)
+  prove every t: Tick {
+    if t.n >= earlier { growth(curve, period, t.n) == growth(curve, period, from) }
+  } by {
+    growth_reaches_back(curve, period, from, other, earlier, t.n)
+  }
+}
+
+proof fn growth_reaches_back(
+  curve: Repeating,
+  period: Int,
+  from: Int,
+  other: Int,
+  earlier: Int,
+  tick: Int,
+) {
+  require period >= 1, other >= 1, tick >= earlier
+  require cycles_from(curve, period, from), cycles_from(curve, other, earlier)
+  claim growth(curve, period, tick) == growth(curve, period, from)
+  decreases max(from - tick, 0)
+
+  if tick < from {
+    growth_reaches_back(curve, period, from, other, earlier, tick + other)
+    prove growth(curve, other, tick + period) == growth(curve, other, tick)
+  }
+}
+
+pub proof fn own_period_cycles(curve: Repeating) {
+  claim cycles_from(curve, curve.period, curve.start)
+  claim growth(curve, curve.period, curve.start) == curve.gain
+
+  repeating.one_lap(curve, curve.start)
+  prove every t: Tick {
+    if t.n >= curve.start { growth(curve, curve.period, t.n) == curve.gain }
+  } by {
+    repeating.one_lap(curve, t.n)
+  }
+}
+
+proof fn least_start(curve: Repeating, period: Int, start: Int) {
+  require 0 <= start <= curve.line.end, cycles_from(curve, period, curve.start)
+  require cycles_in(curve, period, start, curve.line.end)
+  require start == 0 or growth(curve, period, start - 1) != growth(curve, period, start)
+  claim start <= curve.start and cycles_from(curve, period, start)
+}
+
+spec fn agree(f: Repeating, g: Repeating) -> Bool {
+  every t: Tick {
+    if t.n >= 0 { f.value(t.n) == g.value(t.n) }
+  }
+}
+
+proof fn cycle_is_shared(f: Repeating, g: Repeating, period: Int, from: Int) {
+  require agree(f, g), period >= 1, from >= 0, cycles_from(f, period, from)
+  claim cycles_from(g, period, from)
+
+  prove every t: Tick {
+    if t.n >= from { growth(g, period, t.n) == growth(g, period, from) }
+  } by {
+    prove growth(f, period, t.n) == growth(f, period, from)
+  }
+}
+
+proof fn nothing_is_shorter(shorter: Repeating, curve: Repeating) {
+  spec (start, period) = (shorter.start, shorter.period)
+
+  require agree(shorter, curve), period == least_period(curve)
+  require start == 0 or growth(curve, period, start - 1) != growth(curve, period, start)
+
+  claim is_shortest(shorter)
+
+  prove every other: Cycle {
+    if other.start >= 0 and other.period >= 1 and cycles_from(shorter, other.period, other.start) {
+      other.start >= start and other.period >= period
+    }
+  } by {
+    cycle_is_shared(shorter, curve, other.period, other.start)
+    cycle_reaches_back(curve, other.period, other.start, period, curve.start)
+    cycle_reaches_back(curve, period, curve.start, other.period, other.start)
+  }
+}
+
+pub proof fn is_no_longer(curve: Repeating, other: Cycle) {
+  require is_shortest(curve), other.start >= 0, other.period >= 1
+  require cycles_from(curve, other.period, other.start)
+  claim curve.start <= other.start and curve.period <= other.period
+}
+
+pub proof fn shortest_is_unique(f: Repeating, g: Repeating) {
+  require is_shortest(f), is_shortest(g), agree(f, g)
+  claim f == g
+
+  own_period_cycles(f)
+  own_period_cycles(g)
+  cycle_is_shared(f, g, f.period, f.start)
+  cycle_is_shared(g, f, g.period, g.start)
+  is_no_longer(f, Cycle { start: g.start, period: g.period })
+  is_no_longer(g, Cycle { start: f.start, period: f.period })
+  prove every t in 0..=f.line.end { f.line.value(t) == g.line.value(t) } by {
+    prove f.value(t) == g.value(t)
+  }
+
+  polyline.same_heights_are_equal(f.line, g.line)
 }

@@ -1,0 +1,244 @@
+// Why `shortest_period` finds the least period. Every period is some number of copies of that one,
+// and the search takes each prime factor out of that number.
+
+part of shortest
+
+spec fn least_period(curve: Repeating) -> Int {
+  opaque
+
+  claim 1 <= result <= curve.period and cycles_from(curve, result, curve.start) by {
+    own_period_cycles(curve)
+  }
+
+  claim every shorter in 1..result { not cycles_from(curve, shorter, curve.start) }
+
+  least_period_from(curve, 1)
+}
+
+spec fn least_period_from(curve: Repeating, period: Int) -> Int {
+  decreases max(curve.period - period, 0)
+  claim period <= result <= max(period, curve.period)
+  claim result >= curve.period or cycles_from(curve, result, curve.start)
+  claim every shorter in period..result { not cycles_from(curve, shorter, curve.start) }
+
+  if period >= curve.period or cycles_from(curve, period, curve.start) { return period }
+  least_period_from(curve, period + 1)
+}
+
+proof fn periods_add(curve: Repeating, a: Int, b: Int) {
+  require a >= 1, b >= 1, cycles_from(curve, a, curve.start)
+  claim cycles_from(curve, a + b, curve.start) == cycles_from(curve, b, curve.start)
+  claim growth(curve, a + b, curve.start)
+    == growth(curve, a, curve.start) + growth(curve, b, curve.start)
+
+  prove every t: Tick {
+    if t.n >= curve.start {
+      growth(curve, a + b, t.n) == growth(curve, a, curve.start) + growth(curve, b, t.n)
+    }
+  } by {
+    prove growth(curve, a, t.n + b) == growth(curve, a, curve.start)
+  }
+
+  prove growth(curve, a, curve.start + b) == growth(curve, a, curve.start)
+}
+
+proof fn periods_are_multiples(curve: Repeating, period: Int) {
+  spec least = least_period(curve)
+
+  require period >= 1
+
+  claim cycles_from(curve, period, curve.start) == divides(least, period)
+
+  decreases period
+
+  divisors.is_multiple(least, 1, least)
+  if period > least {
+    periods_are_multiples(curve, period - least)
+    periods_add(curve, least, period - least)
+    divisors.divides_sum(least, least, period - least)
+  } else if divides(least, period) {
+    divisors.is_exact(least, period)
+  }
+}
+
+proof fn copies_add_up(curve: Repeating, period: Int, copies: Int) {
+  require period >= 1, copies >= 1, cycles_from(curve, period, curve.start)
+  claim growth(curve, copies * period, curve.start) == copies * growth(curve, period, curve.start)
+  decreases copies
+
+  if copies > 1 {
+    copies_add_up(curve, period, copies - 1)
+    periods_add(curve, period, (copies - 1) * period)
+  }
+}
+
+proof fn straight_tail_has_period_one(curve: Repeating) {
+  claim curve.has_straight_tail() == (least_period(curve) == 1)
+
+  index = curve.line.corners.size - 1
+  last = curve.line.corners[index]
+  polyline.last_corner_bends(curve.line)
+  if curve.has_straight_tail() {
+    own_period_cycles(curve)
+    straight_lap_is_endless(curve, curve.period, curve.start, index)
+  } else {
+    prove growth(curve, 1, last.tick - 1) != growth(curve, 1, last.tick)
+    prove not cycles_from(curve, 1, curve.start)
+  }
+}
+
+// If one run covers a whole period of the tail, then the tail is straight.
+proof fn straight_lap_is_endless(curve: Repeating, period: Int, from: Int, index: Int) {
+  require period >= 1, from >= curve.start, cycles_from(curve, period, curve.start)
+  require curve.line.run_has(index, from), from + period <= curve.line.run_end(index)
+  claim cycles_from(curve, 1, curve.start)
+
+  slope = curve.line.corners[index].slope
+  polyline.run_is_straight(curve.line, index)
+  prove every t in from..from + period { growth(curve, 1, t) == slope } by {
+    prove curve.line.value(t + 1) == curve.line.value(t) + slope
+  }
+
+  prove every t: Tick {
+    if t.n >= from { growth(curve, 1, t.n) == slope }
+  } by {
+    slope_repeats(curve, period, from, slope, t.n)
+  }
+
+  cycle_reaches_back(curve, 1, from, period, curve.start)
+}
+
+proof fn slope_repeats(curve: Repeating, period: Int, from: Int, slope: Int, tick: Int) {
+  require period >= 1, tick >= from >= curve.start, cycles_from(curve, period, curve.start)
+  require every t in from..from + period { growth(curve, 1, t) == slope }
+  claim growth(curve, 1, tick) == slope
+  decreases tick - from
+
+  if tick >= from + period {
+    slope_repeats(curve, period, from, slope, tick - period)
+    prove growth(curve, period, tick - period + 1) == growth(curve, period, tick - period)
+  }
+}
+
+proof fn each_copy_has_a_corner(curve: Repeating, copies: Int, index: Int) {
+  spec least = least_period(curve)
+
+  require least > 1, 0 <= index < curve.line.corners.size
+  require curve.start + copies * least <= curve.line.run_end(index)
+
+  claim copies <= index
+
+  decreases index
+
+  polyline.run_is_straight(curve.line, index)
+  from = curve.start + (copies - 1) * least
+  if copies >= 1 {
+    if curve.line.corners[index].tick <= from {
+      straight_lap_is_endless(curve, least, from, index)
+    } else {
+      each_copy_has_a_corner(curve, copies - 1, index - 1)
+    }
+  }
+}
+
+// `period` is some copies of the least period, and their number divides `untried`.
+spec fn is_narrowed(curve: Repeating, period: Int, untried: Int) -> Bool {
+  1 <= untried <= period <= curve.period
+    and divides(least_period(curve), period)
+    and divides(period / least_period(curve), untried)
+    and divides(untried, period)
+}
+
+spec fn has_no_factor_under(number: Int, limit: Int) -> Bool {
+  every factor in 2..limit { not divides(factor, number) }
+}
+
+proof fn copies_divide_both(curve: Repeating, common: Int) {
+  require common == curve.period.gcd(curve.gain)
+  claim is_narrowed(curve, curve.period, common)
+
+  least = least_period(curve)
+  own_period_cycles(curve)
+  periods_are_multiples(curve, curve.period)
+  divisors.is_exact(least, curve.period)
+  copies = curve.period / least
+  copies_add_up(curve, least, copies)
+  divisors.is_multiple(copies, least, curve.period)
+  divisors.is_multiple(copies, growth(curve, least, curve.start), curve.gain)
+  divisors.gcd_is_greatest(curve.period, curve.gain, copies)
+  divisors.is_exact(common, curve.period)
+}
+
+proof fn one_factor_is_tried(curve: Repeating, period: Int, untried: Int, factor: Int) {
+  require is_narrowed(curve, period, untried), has_no_factor_under(untried, factor)
+  require factor >= 2, untried % factor == 0
+
+  spec (shorter, rest) = (period / factor, untried / factor)
+  claim shorter >= 1 and rest < untried and has_no_factor_under(rest, factor)
+  claim if cycles_from(curve, shorter, curve.start) {
+    is_narrowed(curve, shorter, rest)
+  } else {
+    is_narrowed(curve, period, rest)
+  }
+
+  least = least_period(curve)
+  divisors.is_exact(least, period)
+  prove divides(factor, untried)
+  divisors.is_exact(factor, untried)
+  divisors.is_multiple(rest, factor, untried)
+  prove every d in 2..factor { not divides(d, rest) } by {
+    if divides(d, rest) { divisors.passes_on(d, rest, untried) }
+  }
+
+  divisors.quotients_divide(factor, untried, period)
+  divisors.is_exact(rest, shorter)
+  periods_are_multiples(curve, shorter)
+  divisors.passes_on(rest, untried, period)
+  factor_leaves_copies(least, period / least, period, untried, factor)
+}
+
+// The factor is prime, so either it divides the number of copies, or they don't need it.
+proof fn factor_leaves_copies(least: Int, copies: Int, period: Int, untried: Int, factor: Int) {
+  require least >= 1, copies >= 1, untried >= 1, factor >= 2, period == copies * least
+  require divides(copies, untried), divides(factor, untried), divides(factor, period)
+  require has_no_factor_under(untried, factor)
+
+  spec (shorter, rest) = (period / factor, untried / factor)
+  claim if divides(least, shorter) { divides(shorter / least, rest) } else { divides(copies, rest) }
+
+  divisors.is_exact(factor, period)
+  if divides(least, shorter) {
+    divisors.is_exact(least, shorter)
+    divisors.is_multiple(factor, shorter / least, copies)
+    divisors.quotients_divide(factor, copies, untried)
+  } else if divides(factor, copies) {
+    divisors.is_exact(factor, copies)
+    divisors.is_multiple(least, copies / factor, shorter)
+  } else {
+    prove every d in 2..=max(factor, copies) {
+      not (divides(d, factor) and divides(d, copies))
+    } by {
+      if divides(d, factor) {
+        divisors.is_exact(d, factor)
+        divisors.passes_on(d, factor, untried)
+      }
+    }
+
+    divisors.is_exact(factor, untried)
+    divisors.is_multiple(copies, rest, copies * rest)
+    divisors.coprimes_cancel(copies, factor, copies, rest)
+  }
+}
+
+proof fn no_copies_are_left(curve: Repeating, period: Int, untried: Int) {
+  spec least = least_period(curve)
+
+  require least > 1, is_narrowed(curve, period, untried)
+  require has_no_factor_under(untried, curve.line.corners.size + 1)
+
+  claim period == least
+
+  divisors.is_exact(least, period)
+  each_copy_has_a_corner(curve, period / least, curve.line.corners.size - 1)
+  prove period / least == 1
+}
