@@ -16,7 +16,7 @@ import ./src/pointwise { minimum, sum }
 import ./src/polyline { Polyline }
 import ./src/rate { in_lowest_terms }
 import ./src/repeating { Repeating, Tick }
-import ./src/shortest { shortest_form }
+import ./src/shortest { is_shortest, shortest_form }
 import ./src/spare { best_lead }
 import ./src/steady { add_period }
 
@@ -28,7 +28,7 @@ pub type Rate = rate.Rate
 // begins at 0, never falls, and eventually repeats. Two curves are `==` if they agree at every
 // tick, however they were made.
 pub type Curve { shape: Repeating }
-  claim @shape.line.base == 0
+  claim @shape.line.base == 0 and is_shortest(@shape)
 
 Curve is Equal
 
@@ -322,6 +322,12 @@ fn bound(gap: Gap, arrivals: Curve, service: Curve) -> Bound fails Overflow {
 
 // The work in t ticks, with no limit on the size of either. `at` returns it if it fits in an Int.
 pub spec fn Curve.value(self, t: Int) -> Int { @shape.value(t) }
+
+pub spec fn agree(f: Curve, g: Curve) -> Bool {
+  every t: Tick {
+    if t.n >= 0 { f.value(t.n) == g.value(t.n) }
+  }
+}
 
 // No way to split any number of ticks between f and g costs less than `joined`, and one costs that.
 pub spec fn is_cheapest_split(joined: Curve, f: Curve, g: Curve) -> Bool {

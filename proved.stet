@@ -1,22 +1,23 @@
 // Laws about several calls, and about real queues. This file is only here for its proofs, and the
 // package's users can't import it.
 
-import ./minplus { Curve, backlog_bound, delay_bound, leftover }
+part src/proofs/proved
+
+import ./minplus {
+  Curve, Shares, backlog_bound, chain, delay_bound, equal_just_when_they_agree, is_cheapest_sharing,
+  is_cheapest_split, is_sharing, leftover, no_sharing_is_cheaper, total_cost,
+}
 import ./src/repeating { Tick }
 
-spec fn agree(f: Curve, g: Curve) -> Bool {
-  every t: Tick {
-    if t.n >= 0 { f.value(t.n) == g.value(t.n) }
-  }
-}
-
 pub proof fn order_is_ignored(a: Curve, b: Curve) {
-  claim if a.convolve(b) returns ab and b.convolve(a) returns ba { agree(ab, ba) }
+  claim if a.convolve(b) returns ab and b.convolve(a) returns ba { ab == ba }
+
+  if a.convolve(b) returns ab and b.convolve(a) returns ba { equal_just_when_they_agree(ab, ba) }
 }
 
 pub proof fn grouping_is_ignored(a: Curve, b: Curve, c: Curve) {
   claim if a.convolve(b) returns ab and b.convolve(c) returns bc {
-    if ab.convolve(c) returns left and a.convolve(bc) returns right { agree(left, right) }
+    if ab.convolve(c) returns left and a.convolve(bc) returns right { left == right }
   }
 
   if a.convolve(b) returns ab and b.convolve(c) returns bc {
@@ -28,6 +29,35 @@ pub proof fn grouping_is_ignored(a: Curve, b: Curve, c: Curve) {
       prove every t: Tick {
         if t.n >= 0 { left.value(t.n) <= right.value(t.n) }
       }
+
+      equal_just_when_they_agree(left, right)
+    }
+  }
+}
+
+pub proof fn chains_ignore_order(stages: [Curve], shuffled: [Curve]) {
+  require is_permutation(stages, shuffled)
+  claim if chain(stages) returns a and chain(shuffled) returns b { a == b }
+
+  if chain(stages) returns a and chain(shuffled) returns b {
+    shuffled_is_no_dearer(a, b, stages, shuffled)
+    shuffled_is_no_dearer(b, a, shuffled, stages)
+    equal_just_when_they_agree(a, b)
+  }
+}
+
+// With the law above, this lets any of a chain's stages be replaced by their own chain.
+pub proof fn chains_ignore_grouping(front: [Curve], back: [Curve], all: [Curve]) {
+  require all == front + back
+  claim if chain(front) returns a and chain(back) returns b {
+    if chain([a, b]) returns grouped and chain(all) returns whole { grouped == whole }
+  }
+
+  if chain(front) returns a and chain(back) returns b {
+    if chain([a, b]) returns grouped and chain(all) returns whole {
+      whole_is_no_dearer(whole, grouped, a, b, front, back)
+      grouped_is_no_dearer(whole, grouped, a, b, front, back)
+      equal_just_when_they_agree(grouped, whole)
     }
   }
 }

@@ -8,6 +8,18 @@ pub proof fn never_falls(curve: Curve, a: Int, b: Int) {
   repeating.never_falls(curve.shape, a, b)
 }
 
+pub proof fn equal_just_when_they_agree(f: Curve, g: Curve) {
+  claim (f == g) == agree(f, g)
+
+  if agree(f, g) { shortest.shortest_is_unique(f.shape, g.shape) }
+}
+
+// No way to share the ticks costs less than `joined` comes to.
+pub proof fn no_sharing_is_cheaper(joined: Curve, stages: [Curve], shares: Shares) {
+  require is_cheapest_sharing(joined, stages), is_sharing(shares.ticks, stages)
+  claim joined.value(shares.ticks.sum()) <= total_cost(shares.ticks, stages)
+}
+
 proof fn one_stage(stages: [Curve]) {
   require stages.size == 1
   claim is_cheapest_sharing(stages[0], stages)
