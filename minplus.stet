@@ -6,7 +6,7 @@ pub module
 // A number from a caller is refused or overflows, and never crashes the program.
 must only panic explicitly
 
-part src/proofs/minplus
+part src/proofs/minplus, src/proofs/runs
 
 import ./src/convolution as splits { convolution }
 import ./src/gaps { Gap, widest }
@@ -79,17 +79,39 @@ pub fn Curve.from_totals(totals: [Int], period: Int) -> Curve fails Invalid | Ov
 
 // Makes a curve that grows by the runs of `opening` once, and then by those of `cycle` forever.
 pub fn Curve.from_runs(opening: [Run], cycle: [Run]) -> Curve fails Invalid | Overflow {
+  claim succeeds
+    == (are_counts(opening)
+      and are_counts(cycle)
+      and ticks_in(cycle) >= 1
+      and ticks_in(opening) + ticks_in(cycle) <= Int.max_value()
+      and work_in(opening) + work_in(cycle) <= Int.max_value())
+
+  claim if succeeds { is_made_of(result, opening, cycle) }
+
+  proof runs_add_up(opening, 0)
+  proof runs_add_up(cycle, 0)
   var line = Polyline.starting_at(0)
   add_runs(edit line, opening)
   start = line.end
   add_runs(edit line, cycle)
   period = line.end - start
   check_period(period)
-  Curve.of(Repeating(line, period))
+  shape = Repeating(line, period)
+  proof runs_repeat(shape, opening, cycle)
+  Curve.of(shape)
 }
 
 fn add_runs(edit line: Polyline, runs: [Run]) {
-  for run in runs {
+  claim succeeds
+    == (are_counts(runs)
+      and max(old line.end + ticks_in(runs), old line.top + work_in(runs)) <= Int.max_value())
+
+  claim if succeeds { has_added(line, old line, runs) }
+
+  for done, run in runs {
+    invariant are_counts(runs[..done]) and has_added(line, old line, runs[..done])
+
+    proof one_more_run(runs, done)
     check_count(run.ticks)
     check_count(run.work_per_tick)
     line.extend(run.ticks, run.work_per_tick)
@@ -139,23 +161,39 @@ pub fn Curve.rate_latency(rate: Rate, latency: Int) -> Curve fails Invalid | Ove
 
 // Arrivals of `size` at once, at least `period` ticks apart. A batch may come in the first tick.
 pub fn Curve.batch_arrivals(size: Int, period: Int) -> Curve fails Invalid | Overflow {
+  claim succeeds == (size >= 0 and period >= 1)
+  claim if succeeds {
+    every t: Tick {
+      if t.n >= 0 { result.value(t.n) == size * ((t.n + period - 1) / period) }
+    }
+  }
+
   check_period(period)
   batch = Run { ticks: 1, work_per_tick: size }
-  Curve.from_runs([], [batch, Run { ticks: period - 1, work_per_tick: 0 }])
+  cycle = [batch, Run { ticks: period - 1, work_per_tick: 0 }]
+  proof batch_comes_first(cycle, size, period)
+  Curve.from_runs([], cycle)
 }
 
 // Service of `size` at once, every `period` ticks. The last batch may just have been missed.
 pub fn Curve.batch_service(size: Int, period: Int) -> Curve fails Invalid | Overflow {
+  claim succeeds == (size >= 0 and period >= 1)
+  claim if succeeds {
+    every t: Tick {
+      if t.n >= 0 { result.value(t.n) == size * (t.n / period) }
+    }
+  }
+
   check_period(period)
   batch = Run { ticks: 1, work_per_tick: size }
-  Curve.from_runs([], [Run { ticks: period - 1, work_per_tick: 0 }, batch])
+  cycle = [Run { ticks: period - 1, work_per_tick: 0 }, batch]
+  proof batch_comes_last(cycle, size, period)
+  Curve.from_runs([], cycle)
 }
 
 fn Curve.of(shape: Repeating) -> Curve fails Overflow {
   proved require shape.value(0) == 0
-  claim if succeeds {
-    every t: Tick { result.value(t.n) == shape.value(t.n) }
-  }
+  claim succeeds and every t: Tick { result.value(t.n) == shape.value(t.n) }
 
   Curve { shape: shortest_form(shape) }
 }
@@ -326,6 +364,33 @@ pub spec fn Curve.value(self, t: Int) -> Int { @shape.value(t) }
 pub spec fn agree(f: Curve, g: Curve) -> Bool {
   every t: Tick {
     if t.n >= 0 { f.value(t.n) == g.value(t.n) }
+  }
+}
+
+pub spec fn are_counts(runs: [Run]) -> Bool {
+  every run in runs { run.ticks >= 0 and run.work_per_tick >= 0 }
+}
+
+pub spec fn ticks_in(runs: [Run]) -> Int { runs.sum(run => run.ticks) }
+
+pub spec fn work_in(runs: [Run]) -> Int { runs.sum(run => run.ticks * run.work_per_tick) }
+
+// The work of the runs' first t ticks, or of all of them if they have fewer.
+pub spec fn work_by(runs: [Run], t: Int) -> Int {
+  last = runs.last() else return 0
+  earlier = runs[..runs.size - 1]
+  work_by(earlier, t) + last.work_per_tick * max(min(t - ticks_in(earlier), last.ticks), 0)
+}
+
+// The work of t ticks that go through the opening once, and then through the cycle again and again.
+pub spec fn work_of(opening: [Run], cycle: [Run], t: Int) -> Int {
+  (past, period) = (max(t - ticks_in(opening), 0), max(ticks_in(cycle), 1))
+  work_by(opening, t) + past / period * work_in(cycle) + work_by(cycle, past % period)
+}
+
+pub spec fn is_made_of(curve: Curve, opening: [Run], cycle: [Run]) -> Bool {
+  every t: Tick {
+    if t.n >= 0 { curve.value(t.n) == work_of(opening, cycle, t.n) }
   }
 }
 

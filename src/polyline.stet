@@ -58,6 +58,7 @@ pub fn Polyline.starting_at(base: Int) -> Polyline {
 // Adds `ticks` ticks, each with `slope` work.
 pub fn Polyline.extend(edit self, ticks: Int, slope: Int) fails Overflow {
   require ticks >= 0, slope >= 0
+  claim succeeds == (max(old @end + ticks, old @top + slope * ticks) <= Int.max_value())
   claim if succeeds { @base == old @base and @end == old @end + ticks }
   claim if succeeds { @top == old @top + slope * ticks }
   claim if succeeds {

@@ -98,6 +98,7 @@ pub fn Repeating.copy_onto(self, edit line: Polyline, end: Int, delay: Int = 0) 
   claim terminates
 
   spec lift = old line.top - @value(old line.end - delay)
+  claim succeeds == (@value(end - delay) + lift <= Int.max_value())
   claim if succeeds { line.end == end and line.base == old line.base }
   claim if succeeds {
     every t in 0..=old line.end { line.value(t) == (old line).value(t) }
@@ -113,7 +114,9 @@ pub fn Repeating.copy_onto(self, edit line: Polyline, end: Int, delay: Int = 0) 
     invariant old line.end <= line.end <= end and line.base == old line.base
 
     stretch = @stretch_near(line.end - delay, edit hint)
-    line.extend(min(stretch.ticks, end - line.end), stretch.slope)
+    ticks = min(stretch.ticks, end - line.end)
+    proof never_falls(self, line.end + ticks - delay, end - delay)
+    line.extend(ticks, stretch.slope)
   }
 }
 

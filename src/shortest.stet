@@ -4,7 +4,7 @@
 part proofs/shortest, proofs/least_period
 
 import ./divisors { are_coprime, divides }
-import ./overflow { Overflow, narrow }
+import ./overflow { Overflow }
 import ./polyline { Polyline, Stretch }
 import ./repeating { Repeating, Tick }
 
@@ -35,17 +35,16 @@ pub spec fn is_shortest(curve: Repeating) -> Bool {
 }
 
 pub fn shortest_form(curve: Repeating) -> Repeating fails Overflow {
-  claim if succeeds { is_shortest(result) }
-  claim if succeeds {
-    every t: Tick { result.value(t.n) == curve.value(t.n) }
-  }
+  claim succeeds and is_shortest(result)
+  claim succeeds and every t: Tick { result.value(t.n) == curve.value(t.n) }
 
   period = shortest_period(curve)
   start = repeats_from(curve, period)
-  var line = Polyline.starting_at(curve.line.base)
-  curve.copy_onto(edit line, narrow(i128(start) + period))
-  shorter = Repeating(line, period)
   proof least_start(curve, period, start)
+  proof repeating.never_falls(curve, start + period, curve.line.end)
+  var line = Polyline.starting_at(curve.line.base)
+  curve.copy_onto(edit line, start + period)
+  shorter = Repeating(line, period)
   prove every t: Tick { shorter.value(t.n) == curve.value(t.n) } by {
     shorter_is_the_same(shorter, curve, t.n)
   }
