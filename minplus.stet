@@ -48,6 +48,11 @@ pub data Run { ticks: Int, work_per_tick: Int }
 // Makes a curve from its totals for 0, 1, 2 and more ticks. After the last total, the growth of the
 // last `period` ticks repeats, so [0, 5, 5, 6] with a period of 2 goes on 6, 7, 7, 8.
 pub fn Curve.from_totals(totals: [Int], period: Int) -> Curve fails Invalid | Overflow {
+  claim succeeds
+    == (1 <= period < totals.size
+      and totals[0] == 0
+      and every t in 1..totals.size { totals[t - 1] <= totals[t] })
+
   claim if succeeds {
     every t, total in totals { result.value(t) == total }
   }
@@ -69,6 +74,7 @@ pub fn Curve.from_totals(totals: [Int], period: Int) -> Curve fails Invalid | Ov
   for tick in 1..totals.size {
     invariant line.end == tick - 1 and line.base == 0
     invariant every t in 0..tick { line.value(t) == totals[t] }
+    invariant every t in 1..tick { totals[t - 1] <= totals[t] }
 
     if totals[tick] < line.top { fail Invalid.falls_at(tick) }
     line.extend(1, totals[tick] - line.top)
@@ -121,6 +127,8 @@ fn add_runs(edit line: Polyline, runs: [Run]) {
 // Arrivals of `burst` at once, on top of a steady rate: burst + rate * t, for t from 1. Part of a
 // unit rounds up, so that the curve never understates what arrives.
 pub fn Curve.token_bucket(burst: Int, rate: Rate) -> Curve fails Invalid | Overflow {
+  spec first_total = burst + (rate.work + rate.ticks - 1) / rate.ticks
+  claim succeeds == (burst >= 0 and max(1 + rate.ticks, first_total + rate.work) <= Int.max_value())
   claim if succeeds {
     every t: Tick {
       if t.n >= 1 {
@@ -143,6 +151,7 @@ pub fn Curve.token_bucket(burst: Int, rate: Rate) -> Curve fails Invalid | Overf
 // Service that waits for `latency` ticks, and then keeps a steady rate: rate * (t - latency). Part
 // of a unit rounds down, so that the curve never overstates what's served.
 pub fn Curve.rate_latency(rate: Rate, latency: Int) -> Curve fails Invalid | Overflow {
+  claim succeeds == (0 <= latency <= Int.max_value() - rate.ticks)
   claim if succeeds {
     every t: Tick {
       result.value(t.n) == rate.work * max(t.n - latency, 0) / rate.ticks
@@ -236,6 +245,8 @@ fn Curve.runs(self, start: Int, end: Int) -> List<Run> {
 
 // Returns the sum at each tick, such as the arrivals of two flows together.
 pub fn Curve.plus(self, other: Curve) -> Curve fails Overflow {
+  spec last = lap_end(self, other)
+  claim succeeds == (max(last, @value(last) + other.value(last)) <= Int.max_value())
   claim if succeeds {
     every t: Tick { result.value(t.n) == @value(t.n) + other.value(t.n) }
   }
@@ -309,7 +320,8 @@ Bound is Shown {
 // Returns the most work that can be waiting or in service at once, which is the buffer to build.
 pub fn backlog_bound(arrivals: Curve, service: Curve) -> Bound fails Overflow {
   claim if outpaces(arrivals, service) { succeeds and result is :unbounded(_) }
-  claim if have_short_lap(arrivals, service) and keeps_up(arrivals, service, 0, Int.max_value()) {
+  claim if lap_end(arrivals, service) <= Int.max_value()
+      and keeps_up(arrivals, service, 0, Int.max_value()) {
     succeeds
   }
 
@@ -330,7 +342,8 @@ pub fn backlog_bound(arrivals: Curve, service: Curve) -> Bound fails Overflow {
 // Returns the most ticks that work can take to get through, if it's served in order.
 pub fn delay_bound(arrivals: Curve, service: Curve) -> Bound fails Overflow {
   claim if outpaces(arrivals, service) { succeeds and result is :unbounded(_) }
-  claim if have_short_lap(arrivals, service) and keeps_up(arrivals, service, Int.max_value(), 0) {
+  claim if lap_end(arrivals, service) <= Int.max_value()
+      and keeps_up(arrivals, service, Int.max_value(), 0) {
     succeeds
   }
 
@@ -456,8 +469,5 @@ pub spec fn outpaces(arrivals: Curve, service: Curve) -> Bool {
   arrivals.rate().work * service.rate().ticks > service.rate().work * arrivals.rate().ticks
 }
 
-// The longer of the two openings, and then the least common multiple of the two periods, take no
-// more ticks than an Int can count.
-pub spec fn have_short_lap(f: Curve, g: Curve) -> Bool {
-  f.shape.lap_end(g.shape) <= Int.max_value()
-}
+// The ticks in the longer of the two openings, plus the least common multiple of the two periods.
+pub spec fn lap_end(f: Curve, g: Curve) -> Int { f.shape.lap_end(g.shape) }

@@ -14,10 +14,13 @@ pub fn sum(f: Repeating, g: Repeating) -> Repeating fails Overflow {
     sum_repeats(result, f, g, t.n)
   }
 
+  spec last = f.lap_end(g)
+  claim succeeds == (max(last, f.value(last) + g.value(last)) <= Int.max_value())
   claim terminates
 
   period = narrow(f.common_period(g))
   end = narrow(i128(max(f.start, g.start)) + period)
+  proof sum_never_falls(f, g, 0, end)
   var line = Polyline.starting_at(narrow(f.at(0) + g.at(0)))
   var f_hint: Size = 0, g_hint: Size = 0
   while line.end < end {
@@ -26,7 +29,10 @@ pub fn sum(f: Repeating, g: Repeating) -> Repeating fails Overflow {
 
     a = f.stretch_near(line.end, edit f_hint)
     b = g.stretch_near(line.end, edit g_hint)
-    line.extend(min(min(a.ticks, b.ticks), end - line.end), narrow(i128(a.slope) + b.slope))
+    ticks = min(min(a.ticks, b.ticks), end - line.end)
+    proof sum_never_falls(f, g, line.end + 1, end)
+    proof sum_never_falls(f, g, line.end + ticks, end)
+    line.extend(ticks, narrow(i128(a.slope) + b.slope))
   }
 
   Repeating(line, period)

@@ -21,6 +21,7 @@ pub fn add_period(edit line: Polyline, rate: Rate, carry: Int) fails Overflow {
 
   spec start = old line.end
   spec floor = old line.top
+  claim succeeds == (max(start + rate.ticks, floor + rate.work) <= Int.max_value())
   claim if succeeds {
     line.end == start + rate.ticks and line.base == old line.base
   }
@@ -55,6 +56,7 @@ pub fn add_period(edit line: Polyline, rate: Rate, carry: Int) fails Overflow {
 
     ticks = min(lasts, left)
     spec before = line
+    proof run_stays_in_period(rate, carry, line.top - floor, line.end - start, slope, change, ticks)
     line.extend(ticks, slope)
     proof run_is_steady(before, line, rate, carry, start, floor, carried, slope, change, lasts)
     carried += change * ticks

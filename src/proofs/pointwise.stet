@@ -16,6 +16,14 @@ proof fn lap_of_all(joined: Repeating, f: Repeating, g: Repeating, t: Int) {
   repeating.whole_laps(f, t, joined.period)
 }
 
+proof fn sum_never_falls(f: Repeating, g: Repeating, a: Int, b: Int) {
+  require a <= b
+  claim f.value(a) + g.value(a) <= f.value(b) + g.value(b)
+
+  repeating.never_falls(f, a, b)
+  repeating.never_falls(g, a, b)
+}
+
 proof fn sum_repeats(both: Repeating, f: Repeating, g: Repeating, tick: Int) {
   require laps_both(both, f, g)
   require every t in 0..=both.line.end { both.line.value(t) == f.value(t) + g.value(t) }

@@ -30,6 +30,23 @@ proof fn run_is_steady(
   claim 0 <= carried + change * (line.end - before.end) < rate.ticks
 }
 
+// A run never adds more than what's left of the period's work.
+proof fn run_stays_in_period(
+  rate: Rate,
+  carry: Int,
+  added: Int,
+  done: Int,
+  slope: Int,
+  change: Int,
+  ticks: Int,
+) {
+  require carry < rate.ticks, done + ticks <= rate.ticks, change == rate.work - slope * rate.ticks
+  require carry + rate.work * done - added * rate.ticks + change * ticks >= 0
+  claim added + slope * ticks <= rate.work
+
+  mul_monotonic(done + ticks, rate.ticks, rate.work)
+}
+
 proof fn carry_stays_in_range(carried: Int, change: Int, ticks: Int, lasts: Int, limit: Int) {
   require 0 <= ticks <= lasts, 0 <= carried < limit, 0 <= carried + change * lasts < limit
   claim 0 <= carried + change * ticks < limit
