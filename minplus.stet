@@ -93,6 +93,9 @@ pub fn Curve.from_runs(opening: [Run], cycle: [Run]) -> Curve fails Invalid | Ov
       and work_in(opening) + work_in(cycle) <= Int.max_value())
 
   claim if succeeds { is_made_of(result, opening, cycle) }
+  claim if succeeds {
+    result.start() <= ticks_in(opening) and result.period() <= ticks_in(cycle)
+  }
 
   proof runs_add_up(opening, 0)
   proof runs_add_up(cycle, 0)
@@ -203,6 +206,7 @@ pub fn Curve.batch_service(size: Int, period: Int) -> Curve fails Invalid | Over
 fn Curve.of(shape: Repeating) -> Curve fails Overflow {
   proved require shape.value(0) == 0
   claim succeeds and every t: Tick { result.value(t.n) == shape.value(t.n) }
+  claim succeeds and result.start() <= shape.start and result.period() <= shape.period
 
   Curve { shape: shortest_form(shape) }
 }
@@ -224,19 +228,31 @@ pub fn Curve.rate(self) -> Rate {
 }
 
 // Returns the runs that come before the curve repeats, in as few ticks as there can be.
-pub fn Curve.opening(self) -> List<Run> { @runs(0, @shape.start) }
+pub fn Curve.opening(self) -> List<Run> {
+  claim @has_runs(result, 0, @start())
+
+  @runs(0, @shape.start)
+}
 
 // Returns the shortest cycle of runs that repeats after the opening.
-pub fn Curve.cycle(self) -> List<Run> { @runs(@shape.start, @shape.line.end) }
+pub fn Curve.cycle(self) -> List<Run> {
+  claim @has_runs(result, @start(), @start() + @period())
+
+  @runs(@shape.start, @shape.line.end)
+}
 
 fn Curve.runs(self, start: Int, end: Int) -> List<Run> {
-  require start >= 0
+  require 0 <= start <= end
+  claim @has_runs(result, start, end)
 
   var runs = List<Run>(), tick = start
   while tick < end {
+    invariant start <= tick <= end and @has_runs(runs, start, tick)
+
     stretch = @shape.stretch_at(tick)
     ticks = min(stretch.ticks, end - tick)
     runs.push(Run { ticks, work_per_tick: stretch.slope })
+    proof one_more_run(runs, runs.size - 1)
     tick += ticks
   }
 
@@ -373,6 +389,18 @@ fn bound(gap: Gap, arrivals: Curve, service: Curve) -> Bound fails Overflow {
 
 // The work in t ticks, with no limit on the size of either. `at` returns it if it fits in an Int.
 pub spec fn Curve.value(self, t: Int) -> Int { @shape.value(t) }
+
+// The ticks before the curve repeats, and those of its cycle.
+pub spec fn Curve.start(self) -> Int { @shape.start }
+pub spec fn Curve.period(self) -> Int { @shape.period }
+
+// The runs are how the curve grows from one tick to another.
+pub spec fn Curve.has_runs(self, runs: [Run], from: Int, to: Int) -> Bool {
+  are_counts(runs)
+    and ticks_in(runs) == to - from
+    and work_in(runs) == @value(to) - @value(from)
+    and every t in from..=to { @value(t) == @value(from) + work_by(runs, t - from) }
+}
 
 pub spec fn agree(f: Curve, g: Curve) -> Bool {
   every t: Tick {

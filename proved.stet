@@ -4,10 +4,39 @@
 part src/proofs/proved
 
 import ./minplus {
-  Curve, Shares, backlog_bound, chain, delay_bound, equal_just_when_they_agree, is_cheapest_sharing,
-  is_cheapest_split, is_sharing, leftover, no_sharing_is_cheaper, total_cost,
+  Curve, Rate, Run, Shares, ticks_in, work_in, backlog_bound, chain, delay_bound,
+  equal_just_when_they_agree, is_cheapest_sharing, is_cheapest_split, is_sharing, leftover,
+  no_sharing_is_cheaper, total_cost,
 }
+import ./src/rate { fewest_ticks }
 import ./src/repeating { Tick }
+
+pub proof fn opening_and_cycle_make_the_curve(curve: Curve) {
+  claim if curve.opening() returns opening and curve.cycle() returns cycle {
+    Curve.from_runs(opening, cycle) == curve
+      and curve.rate().work * ticks_in(cycle) == work_in(cycle) * curve.rate().ticks
+  }
+
+  if curve.opening() returns opening and curve.cycle() returns cycle {
+    minplus.runs_make_the_curve(curve, opening, cycle)
+    if Curve.from_runs(opening, cycle) returns again { equal_just_when_they_agree(again, curve) }
+  }
+}
+
+pub proof fn no_runs_are_shorter(opening: [Run], cycle: [Run]) {
+  claim if Curve.from_runs(opening, cycle) returns curve {
+    ticks_in(curve.opening()) <= ticks_in(opening) and ticks_in(curve.cycle()) <= ticks_in(cycle)
+  }
+}
+
+pub proof fn equal_rates_are_equal(a: Rate, b: Rate) {
+  claim (a == b) == (a.work * b.ticks == b.work * a.ticks)
+
+  if a.work * b.ticks == b.work * a.ticks {
+    fewest_ticks(a, b)
+    fewest_ticks(b, a)
+  }
+}
 
 pub proof fn order_is_ignored(a: Curve, b: Curve) {
   claim if a.convolve(b) returns ab and b.convolve(a) returns ba { ab == ba }

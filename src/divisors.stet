@@ -7,6 +7,8 @@ pub spec fn divides(divisor: Int, number: Int) -> Bool {
 }
 
 pub spec fn are_coprime(a: Int, b: Int) -> Bool {
+  opaque
+
   every d in 2..=max(a, b) { not (divides(d, a) and divides(d, b)) }
 }
 
@@ -57,11 +59,12 @@ pub proof fn quotients_divide(factor: Int, a: Int, b: Int) {
 }
 
 pub proof fn gcd_is_greatest(a: Int, b: Int, divisor: Int) {
-  require 1 <= a <= Int.max_value(), 0 <= b <= Int.max_value()
+  require 0 <= a <= Int.max_value(), 0 <= b <= Int.max_value(), a + b >= 1
   claim divides(a.gcd(b), a) and divides(a.gcd(b), b)
   claim if divides(divisor, a) and divides(divisor, b) { divides(divisor, a.gcd(b)) }
 
   if divides(divisor, a) { is_exact(divisor, a) }
+  if divides(divisor, b) { is_exact(divisor, b) }
 }
 
 // Euclid's lemma, by his algorithm: it takes a and b down to 1 and 0.

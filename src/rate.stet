@@ -1,9 +1,12 @@
+part proofs/rate
+
+import ./divisors { are_coprime, divides }
 import ./invalid { Invalid, check_count, check_period }
 
 // An exact rate: `work` in every `ticks` ticks. It's kept in lowest terms, so that `==` compares
 // rates and not how they were written.
 pub type Rate { pub readonly work: Int, pub readonly ticks: Int }
-  claim @work >= 0 and @ticks >= 1
+  claim @work >= 0 and @ticks >= 1 and are_coprime(@work, @ticks)
 
 Rate is Equal
 
@@ -28,5 +31,6 @@ pub fn in_lowest_terms(work: Int, ticks: Int) -> Rate {
   claim result.work * ticks == work * result.ticks
 
   divisor = work.gcd(ticks)
+  proof quotients_are_coprime(work, ticks, divisor)
   Rate { work: work / divisor, ticks: ticks / divisor }
 }

@@ -36,6 +36,7 @@ pub spec fn is_shortest(curve: Repeating) -> Bool {
 
 pub fn shortest_form(curve: Repeating) -> Repeating fails Overflow {
   claim succeeds and is_shortest(result)
+  claim succeeds and result.start <= curve.start and result.period <= curve.period
   claim succeeds and every t: Tick { result.value(t.n) == curve.value(t.n) }
 
   period = shortest_period(curve)

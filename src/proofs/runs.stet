@@ -42,7 +42,7 @@ proof fn one_more_run(runs: [Run], done: Int) {
   runs_add_up(runs[done + 1..], 0)
 }
 
-spec fn has_runs(shape: Repeating, opening: [Run], cycle: [Run]) -> Bool {
+spec fn starts_with_runs(shape: Repeating, opening: [Run], cycle: [Run]) -> Bool {
   are_counts(opening)
     and are_counts(cycle)
     and shape.start == ticks_in(opening)
@@ -54,7 +54,7 @@ spec fn has_runs(shape: Repeating, opening: [Run], cycle: [Run]) -> Bool {
 }
 
 proof fn runs_repeat(shape: Repeating, opening: [Run], cycle: [Run]) {
-  require has_runs(shape, opening, cycle)
+  require starts_with_runs(shape, opening, cycle)
   claim every t: Tick {
     if t.n >= 0 { shape.value(t.n) == work_of(opening, cycle, t.n) }
   } by {
@@ -63,7 +63,7 @@ proof fn runs_repeat(shape: Repeating, opening: [Run], cycle: [Run]) {
 }
 
 proof fn runs_repeat_at(shape: Repeating, opening: [Run], cycle: [Run], tick: Int) {
-  require has_runs(shape, opening, cycle), tick >= 0
+  require starts_with_runs(shape, opening, cycle), tick >= 0
   claim shape.value(tick) == work_of(opening, cycle, tick)
 
   runs_add_up(cycle, 0)
@@ -75,6 +75,19 @@ proof fn runs_repeat_at(shape: Repeating, opening: [Run], cycle: [Run], tick: In
     prove shape.gain == work_in(cycle)
     repeating.many_laps(shape, shape.start + rest, laps)
   }
+}
+
+pub proof fn runs_make_the_curve(curve: Curve, opening: [Run], cycle: [Run]) {
+  require curve.has_runs(opening, 0, curve.start())
+  require curve.has_runs(cycle, curve.start(), curve.start() + curve.period())
+  claim is_made_of(curve, opening, cycle) and ticks_in(cycle) >= 1
+  claim ticks_in(opening) + ticks_in(cycle) <= Int.max_value()
+  claim work_in(opening) + work_in(cycle) <= Int.max_value()
+  claim curve.rate().work * ticks_in(cycle) == work_in(cycle) * curve.rate().ticks
+
+  prove work_in(cycle) == curve.shape.gain
+
+  runs_repeat(curve.shape, opening, cycle)
 }
 
 proof fn two_runs(runs: [Run], t: Int) {
