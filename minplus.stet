@@ -289,7 +289,7 @@ pub fn Curve.convolve(self, other: Curve) -> Curve fails Overflow {
 
 // Returns the service of some stages in a row, which doesn't depend on their order.
 pub fn chain(stages: [Curve]) -> Curve fails Invalid | Overflow {
-  claim if succeeds { is_cheapest_sharing(result, stages) }
+  claim if succeeds { stages.size >= 1 and is_cheapest_sharing(result, stages) }
 
   // No stages would serve any amount at once, and no curve of whole numbers says that.
   var joined = stages.first() else fail Invalid.no_stages

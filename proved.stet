@@ -4,7 +4,7 @@
 part src/proofs/proved
 
 import ./minplus {
-  Curve, Rate, Run, Shares, ticks_in, work_in, backlog_bound, chain, delay_bound,
+  Curve, Rate, Run, Shares, is_best_lead, ticks_in, work_in, backlog_bound, chain, delay_bound,
   equal_just_when_they_agree, is_cheapest_sharing, is_cheapest_split, is_sharing, leftover,
   no_sharing_is_cheaper, total_cost,
 }
@@ -161,5 +161,96 @@ pub proof fn others_get_the_leftover(service: Curve, traffic: Curve, first: [Int
 
   claim if leftover(service, traffic) returns left {
     every now in 0..rest.size { rest[now] >= left.value(now) }
+  }
+}
+
+// `totals` has a list for the way in, and then one for the way out of each stage.
+pub proof fn stages_serve_their_chain(stages: [Curve], totals: [List<Int>]) {
+  require totals.size == stages.size + 1
+  require every at, stage in stages { serves(totals[at], totals[at + 1], stage) }
+  claim if chain(stages) returns line { serves(totals[0], totals[stages.size], line) }
+
+  if chain(stages) returns line { sharing_serves(line, stages, totals) }
+}
+
+// A stage that our flow shares with other traffic: its curve, that traffic's curve, and that
+// traffic's totals in and out.
+pub spec data Shared { service: Curve, traffic: Curve, arrived: List<Int>, left: List<Int> }
+
+// The stage begins empty, and never puts out more than has come in, or takes any back.
+spec fn passes(arrived: [Int], left: [Int]) -> Bool {
+  left.size == arrived.size
+    and (left.size == 0 or left[0] == arrived[0])
+    and every now in 0..left.size {
+      left[now] <= arrived[now] and every since in 0..now { left[since] <= left[now] }
+    }
+}
+
+// The other traffic keeps to its curve, and the stage serves its own in every stretch of ticks that
+// each end with work waiting. Nothing is said about which flow it serves.
+spec fn is_shared(stage: Shared, arrived: [Int], left: [Int]) -> Bool {
+  stage.arrived.size == arrived.size
+    and passes(arrived, left)
+    and passes(stage.arrived, stage.left)
+    and keeps_to(stage.arrived, stage.traffic)
+    and every now in 0..left.size {
+      every since in 0..=now {
+        if every t in since + 1..=now { left[t] + stage.left[t] < arrived[t] + stage.arrived[t] } {
+          left[now] - left[since] + stage.left[now] - stage.left[since]
+            >= stage.service.value(now - since)
+        }
+      }
+    }
+}
+
+pub proof fn a_shared_stage_serves_its_leftover(stage: Shared, arrived: [Int], left: [Int]) {
+  require is_shared(stage, arrived, left)
+  claim if leftover(stage.service, stage.traffic) returns spare { serves(arrived, left, spare) }
+
+  if leftover(stage.service, stage.traffic) returns spare {
+    best_lead_serves(stage, arrived, left, spare)
+  }
+}
+
+// The package's whole job: take the leftover of each shared stage, chain the stages, and ask for
+// the bounds. `shared` says which stages are shared. Each of the others just has to keep its curve.
+pub proof fn a_line_keeps_its_bounds(
+  arrivals: Curve,
+  stages: [Curve],
+  shared: [Shared?],
+  totals: [List<Int>],
+) {
+  require shared.size == stages.size, totals.size == stages.size + 1, keeps_to(totals[0], arrivals)
+  require every entry in shared {
+    if entry is some(link) { leftover(link.service, link.traffic) returns _ }
+  }
+
+  require every at, stage in stages {
+    match shared[at] {
+      some(link) => is_shared(link, totals[at], totals[at + 1])
+        and leftover(link.service, link.traffic) == stage
+      none => serves(totals[at], totals[at + 1], stage)
+    }
+  }
+
+  spec arrived = totals[0]
+  spec left = totals[stages.size]
+  claim if chain(stages) returns line and backlog_bound(arrivals, line) returns :at_most(room) {
+    left.size == arrived.size and every now in 0..arrived.size { arrived[now] - left[now] <= room }
+  }
+
+  claim if chain(stages) returns line and delay_bound(arrivals, line) returns :at_most(delay) {
+    left.size == arrived.size
+      and every now in 0..arrived.size - delay { left[now + delay] >= arrived[now] }
+  }
+
+  prove every at, stage in stages { serves(totals[at], totals[at + 1], stage) } by {
+    if shared[at] is some(link) { best_lead_serves(link, totals[at], totals[at + 1], stage) }
+  }
+
+  stages_serve_their_chain(stages, totals)
+  if chain(stages) returns line {
+    no_buffer_overflows(arrivals, line, arrived, left)
+    nothing_is_late(arrivals, line, arrived, left)
   }
 }

@@ -87,3 +87,76 @@ test "traffic that goes second gets its leftover" (urgent: Sketch, wishes: Wishe
   least = laziest_stage(totals_of(promise, ticks), bulk_in)
   for now in 0..=ticks { expect bulk_out[now] >= least[now] }
 }
+
+data Totals { ours: List<Int>, theirs: List<Int> }
+
+// The totals out of a shared stage that does the least that its curve allows in each busy stretch.
+// In each tick, `turns` says how much of our work goes ahead of theirs.
+fn laziest_shared_stage(promise: [Int], arrived: Totals, turns: [Wish]) -> Totals {
+  var left = Totals { ours: [0], theirs: [0] }, idle_at = 0
+  for now in 1..=ticks {
+    done = left.ours[now - 1] + left.theirs[now - 1]
+    var due = done
+    for since in idle_at..now {
+      due = max(due, left.ours[since] + left.theirs[since] + promise[now - since])
+    }
+
+    ours_waiting = arrived.ours[now] - left.ours[now - 1]
+    theirs_waiting = arrived.theirs[now] - left.theirs[now - 1]
+    room = min(due - done, ours_waiting + theirs_waiting)
+    ours = max(min(min(Int(turns[now % turns.size]), ours_waiting), room), room - theirs_waiting)
+    left.ours.push(left.ours[now - 1] + ours)
+    left.theirs.push(left.theirs[now - 1] + room - ours)
+    if room == ours_waiting + theirs_waiting { idle_at = now }
+  }
+
+  left
+}
+
+// A stage of a line, which has other traffic too if it's shared.
+data Stage { service: Sketch, other: Other? }
+
+data Other { traffic: Sketch, wishes: Wishes, turns: Wishes }
+
+type Line = List<Stage> where 1 <= it.size <= 3
+
+test "no traffic passes the bounds of a line with shared stages" (
+  flow: Sketch,
+  wishes: Wishes,
+  line: Line,
+) {
+  arrived = source(flow.totals(ticks), wishes)
+  var left = copy arrived, curves = List<Curve>()
+  for stage in line {
+    // The stages are made faster than the flows, or most lines would have no bound.
+    promise = stage.service.totals(ticks).map(total => 3 * total)
+    service = stage.service.curve().plus(stage.service.curve()).plus(stage.service.curve())
+    if stage.other is some(other) {
+      both = Totals { ours: left, theirs: source(other.traffic.totals(ticks), other.wishes) }
+      left = laziest_shared_stage(promise, both, other.turns).ours
+      curves.push(leftover(service, other.traffic.curve()))
+    } else {
+      left = laziest_stage(promise, left)
+      curves.push(service)
+    }
+  }
+
+  joined = chain(curves)
+  least = laziest_stage(totals_of(joined, ticks), arrived)
+  for now in 0..=ticks { expect left[now] >= least[now] }
+  expect allows(backlog_bound(flow.curve(), joined), most_waiting(arrived, left))
+  expect allows(delay_bound(flow.curve(), joined), longest_wait(arrived, left))
+}
+
+test "greedy sources reach the bounds of a shared stage and a stage after it" {
+  flow = Curve.token_bucket(each(0, 4), Rate(1, per: each(2, 3)))
+  traffic = Curve.token_bucket(each(0, 5), Rate(1))
+  (link, lift) = (Curve.rate_latency(Rate(each(2, 3)), 2), Curve.batch_service(4, each(3, 5)))
+  arrived = source(totals_of(flow, ticks), [9])
+  both = Totals { ours: arrived, theirs: source(totals_of(traffic, ticks), [9]) }
+  between = laziest_shared_stage(totals_of(link, ticks), both, turns: [0]).ours
+  left = laziest_stage(totals_of(lift, ticks), between)
+  line = chain([leftover(link, traffic), lift])
+  expect backlog_bound(flow, line) == :at_most(most_waiting(arrived, left))
+  expect delay_bound(flow, line) == :at_most(longest_wait(arrived, left))
+}
