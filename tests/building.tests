@@ -47,3 +47,14 @@ test "a rate is kept in lowest terms" {
   expect Rate(1, per: 0) fails Invalid.empty_period
   expect Rate(-1) fails Invalid.negative(-1)
 }
+
+test "a failure says what was wrong" {
+  expect "{Invalid.negative(-2)}" == "-2 is negative, but it counts ticks or work"
+  expect "{Invalid.empty_period}" == "a period has to last at least one tick"
+  expect "{Invalid.period_too_long(4)}" == "the totals don't cover a whole period of 4 ticks"
+  expect "{Invalid.not_from_zero}"
+    == "the totals have to begin with 0, which is the work in no ticks"
+  expect "{Invalid.falls_at(3)}" == "the total for 3 ticks is less than the one before it"
+  expect "{Invalid.no_stages}" == "a chain needs at least one stage"
+  expect "{Overflow {}}" == "the answer needs a count of ticks or work beyond 2^63 - 1"
+}
