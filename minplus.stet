@@ -74,7 +74,6 @@ pub fn Curve.from_totals(totals: [Int], period: Int) -> Curve fails Invalid | Ov
   for tick in 1..totals.size {
     invariant line.end == tick - 1 and line.base == 0
     invariant every t in 0..tick { line.value(t) == totals[t] }
-    invariant every t in 1..tick { totals[t - 1] <= totals[t] }
 
     if totals[tick] < line.top { fail Invalid.falls_at(tick) }
     line.extend(1, totals[tick] - line.top)
@@ -97,8 +96,6 @@ pub fn Curve.from_runs(opening: [Run], cycle: [Run]) -> Curve fails Invalid | Ov
     result.start() <= ticks_in(opening) and result.period() <= ticks_in(cycle)
   }
 
-  proof runs_add_up(opening, 0)
-  proof runs_add_up(cycle, 0)
   var line = Polyline.starting_at(0)
   add_runs(edit line, opening)
   start = line.end
@@ -199,7 +196,6 @@ pub fn Curve.batch_service(size: Int, period: Int) -> Curve fails Invalid | Over
   check_period(period)
   batch = Run { ticks: 1, work_per_tick: size }
   cycle = [Run { ticks: period - 1, work_per_tick: 0 }, batch]
-  proof batch_comes_last(cycle, size, period)
   Curve.from_runs([], cycle)
 }
 
@@ -378,7 +374,6 @@ pub fn delay_bound(arrivals: Curve, service: Curve) -> Bound fails Overflow {
 }
 
 fn bound(gap: Gap, arrivals: Curve, service: Curve) -> Bound fails Overflow {
-  proof rates_compare(arrivals, service, arrivals.rate(), service.rate())
   match widest(gap, arrivals.shape, service.shape) {
     some(amount) => :at_most(amount)
     none => :unbounded(Rates { arrivals: arrivals.rate(), service: service.rate() })

@@ -133,6 +133,7 @@ fn band(curve: Repeating) -> Band {
   first = curve.at(curve.start) * curve.period - i128(curve.start) * curve.gain
   var bottom = first, top = first, tick = curve.start, hint: Size = 0
   while tick < curve.line.end {
+    // The band holds the part of the first period that has been passed.
     invariant curve.start <= tick <= curve.line.end and -(1 << 126) < bottom < 1 << 126
     invariant every t in curve.start..=tick { bottom <= offset_at(curve, t) <= top }
 
@@ -140,8 +141,6 @@ fn band(curve: Repeating) -> Band {
     proof offset_is_straight(curve, tick, stretch)
     tick += stretch.ticks
     work = stretch.work + i128(stretch.slope) * stretch.ticks
-    proof polyline.stays_in_range(curve.line, tick)
-    prove 0 <= work <= curve.line.top
     offset = work * curve.period - i128(tick) * curve.gain
     (bottom, top) = (min(bottom, offset), max(top, offset))
   }

@@ -15,56 +15,22 @@ pub spec fn are_coprime(a: Int, b: Int) -> Bool {
 pub proof fn is_multiple(divisor: Int, times: Int, number: Int) {
   require divisor >= 1, times >= 0, number == times * divisor
   claim divides(divisor, number) and number / divisor == times
-
-  division_is_unique(number, divisor, times, 0)
-}
-
-pub proof fn is_exact(divisor: Int, number: Int) {
-  require divides(divisor, number)
-  claim divisor >= 1 and number / divisor >= 0 and number == number / divisor * divisor
-  claim number == 0 or (divisor <= number and number / divisor >= 1)
-}
-
-pub proof fn passes_on(a: Int, b: Int, c: Int) {
-  require divides(a, b), divides(b, c)
-  claim divides(a, c)
-
-  is_exact(a, b)
-  is_exact(b, c)
-  is_multiple(a, (c / b) * (b / a), c)
 }
 
 pub proof fn divides_sum(divisor: Int, a: Int, b: Int) {
   require divides(divisor, a), b >= 0
   claim divides(divisor, a + b) == divides(divisor, b)
-
-  is_exact(divisor, a)
-  if divides(divisor, b) {
-    is_exact(divisor, b)
-    is_multiple(divisor, a / divisor + b / divisor, a + b)
-  } else if divides(divisor, a + b) {
-    is_exact(divisor, a + b)
-    is_multiple(divisor, (a + b) / divisor - a / divisor, b)
-  }
 }
 
 pub proof fn quotients_divide(factor: Int, a: Int, b: Int) {
   require divides(factor, a), divides(a, b)
   claim divides(factor, b) and divides(a / factor, b / factor)
-
-  is_exact(factor, a)
-  is_exact(a, b)
-  is_multiple(factor, (b / a) * (a / factor), b)
-  is_multiple(a / factor, b / a, b / factor)
 }
 
 pub proof fn gcd_is_greatest(a: Int, b: Int, divisor: Int) {
   require 0 <= a <= Int.max_value(), 0 <= b <= Int.max_value(), a + b >= 1
   claim divides(a.gcd(b), a) and divides(a.gcd(b), b)
   claim if divides(divisor, a) and divides(divisor, b) { divides(divisor, a.gcd(b)) }
-
-  if divides(divisor, a) { is_exact(divisor, a) }
-  if divides(divisor, b) { is_exact(divisor, b) }
 }
 
 // Euclid's lemma, by his algorithm: it takes a and b down to 1 and 0.
@@ -77,14 +43,11 @@ pub proof fn coprimes_cancel(divisor: Int, a: Int, b: Int, c: Int) {
   (low, high) = (min(a, b), max(a, b))
   if low == 0 {
     is_multiple(high, 1, high)
-    is_multiple(high, 0, 0)
-    prove high == 1
   } else {
     prove every d in 2..=high { not (divides(d, low) and divides(d, high - low)) } by {
       if divides(d, low) { divides_sum(d, low, high - low) }
     }
 
-    divides_sum(divisor, low * c, (high - low) * c)
     coprimes_cancel(divisor, low, high - low, c)
   }
 }

@@ -30,7 +30,6 @@ pub fn sum(f: Repeating, g: Repeating) -> Repeating fails Overflow {
     a = f.stretch_near(line.end, edit f_hint)
     b = g.stretch_near(line.end, edit g_hint)
     ticks = min(min(a.ticks, b.ticks), end - line.end)
-    proof sum_never_falls(f, g, line.end + 1, end)
     proof sum_never_falls(f, g, line.end + ticks, end)
     line.extend(ticks, narrow(i128(a.slope) + b.slope))
   }

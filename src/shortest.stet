@@ -41,7 +41,8 @@ pub fn shortest_form(curve: Repeating) -> Repeating fails Overflow {
 
   period = shortest_period(curve)
   start = repeats_from(curve, period)
-  proof least_start(curve, period, start)
+
+  // Neither is longer than the curve's own, so the copy can't overflow.
   proof repeating.never_falls(curve, start + period, curve.line.end)
   var line = Polyline.starting_at(curve.line.base)
   curve.copy_onto(edit line, start + period)
@@ -58,6 +59,7 @@ pub fn shortest_form(curve: Repeating) -> Repeating fails Overflow {
 // work. Each copy has a corner too, unless the tail is straight.
 fn shortest_period(curve: Repeating) -> Int {
   claim result == least_period(curve)
+  claim terminates
 
   proof straight_tail_has_period_one(curve)
   if curve.has_straight_tail() { return 1 }
@@ -101,6 +103,8 @@ fn repeats_from(curve: Repeating, period: Int) -> Int {
   while tick < curve.line.end {
     // No slope has differed since `start`.
     invariant 0 <= start <= tick <= curve.line.end and cycles_in(curve, period, start, tick)
+
+    // The one just before it did, so no earlier start would do.
     invariant start == 0 or growth(curve, period, start - 1) != growth(curve, period, start)
 
     now = curve.stretch_near(tick, edit hint)

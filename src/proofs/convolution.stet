@@ -129,20 +129,6 @@ spec fn is_even(f: Repeating, from: Int, to: Int, ticks: Int, work: Int) -> Bool
   every s in from..to - ticks { f.value(s + ticks) == f.value(s) + work }
 }
 
-proof fn window_moves(
-  f: Repeating,
-  g: Repeating,
-  t: Int,
-  from: Int,
-  to: Int,
-  ticks: Int,
-  work: Int,
-) {
-  require from + ticks < to, is_even(f, from, to, ticks, work)
-  claim least_cost(f, g, t, from + ticks, to)
-    == work + least_cost(f, g, t - ticks, from, to - ticks)
-}
-
 proof fn copies_make_a_window(
   first: Repeating,
   f: Repeating,
@@ -161,7 +147,6 @@ proof fn copies_make_a_window(
 
   if count > 1 {
     copies_make_a_window(first, f, g, from, to - ticks, count - 1, ticks, work, t - ticks)
-    window_moves(f, g, t, from, to, ticks, work)
   }
 }
 

@@ -75,7 +75,6 @@ proof fn under_after_laps(
   if t >= settled + lap {
     under_after_laps(f, g, margin, wait, settled, lap, t - lap)
     repeating.whole_laps(f, t - lap, lap)
-    repeating.whole_laps(g, t + wait - lap, lap)
     repeating.slower_gains_less(f, g, lap)
   }
 }
@@ -99,7 +98,6 @@ proof fn offset_is_straight(curve: Repeating, tick: Int, stretch: Stretch) {
   claim last == (stretch.work + stretch.slope * stretch.ticks) * curve.period - end * curve.gain
   claim every t in tick..=end { min(first, last) <= offset_at(curve, t) <= max(first, last) } by {
     offset_moves(curve, tick, stretch.slope, t - tick)
-    offset_moves(curve, tick, stretch.slope, stretch.ticks)
   }
 }
 

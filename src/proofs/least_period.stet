@@ -30,16 +30,6 @@ proof fn periods_add(curve: Repeating, a: Int, b: Int) {
   claim cycles_from(curve, a + b, curve.start) == cycles_from(curve, b, curve.start)
   claim growth(curve, a + b, curve.start)
     == growth(curve, a, curve.start) + growth(curve, b, curve.start)
-
-  prove every t: Tick {
-    if t.n >= curve.start {
-      growth(curve, a + b, t.n) == growth(curve, a, curve.start) + growth(curve, b, t.n)
-    }
-  } by {
-    prove growth(curve, a, t.n + b) == growth(curve, a, curve.start)
-  }
-
-  prove growth(curve, a, curve.start + b) == growth(curve, a, curve.start)
 }
 
 proof fn periods_are_multiples(curve: Repeating, period: Int) {
@@ -51,13 +41,9 @@ proof fn periods_are_multiples(curve: Repeating, period: Int) {
 
   decreases period
 
-  divisors.is_multiple(least, 1, least)
   if period > least {
     periods_are_multiples(curve, period - least)
     periods_add(curve, least, period - least)
-    divisors.divides_sum(least, least, period - least)
-  } else if divides(least, period) {
-    divisors.is_exact(least, period)
   }
 }
 
@@ -66,10 +52,7 @@ proof fn copies_add_up(curve: Repeating, period: Int, copies: Int) {
   claim growth(curve, copies * period, curve.start) == copies * growth(curve, period, curve.start)
   decreases copies
 
-  if copies > 1 {
-    copies_add_up(curve, period, copies - 1)
-    periods_add(curve, period, (copies - 1) * period)
-  }
+  if copies > 1 { copies_add_up(curve, period, copies - 1) }
 }
 
 proof fn straight_tail_has_period_one(curve: Repeating) {
@@ -77,13 +60,10 @@ proof fn straight_tail_has_period_one(curve: Repeating) {
 
   index = curve.line.corners.size - 1
   last = curve.line.corners[index]
-  polyline.last_corner_bends(curve.line)
   if curve.has_straight_tail() {
-    own_period_cycles(curve)
     straight_lap_is_endless(curve, curve.period, curve.start, index)
   } else {
     prove growth(curve, 1, last.tick - 1) != growth(curve, 1, last.tick)
-    prove not cycles_from(curve, 1, curve.start)
   }
 }
 
@@ -95,9 +75,6 @@ proof fn straight_lap_is_endless(curve: Repeating, period: Int, from: Int, index
 
   slope = curve.line.corners[index].slope
   polyline.run_is_straight(curve.line, index)
-  prove every t in from..from + period { growth(curve, 1, t) == slope } by {
-    prove curve.line.value(t + 1) == curve.line.value(t) + slope
-  }
 
   prove every t: Tick {
     if t.n >= from { growth(curve, 1, t.n) == slope }
@@ -114,10 +91,7 @@ proof fn slope_repeats(curve: Repeating, period: Int, from: Int, slope: Int, tic
   claim growth(curve, 1, tick) == slope
   decreases tick - from
 
-  if tick >= from + period {
-    slope_repeats(curve, period, from, slope, tick - period)
-    prove growth(curve, period, tick - period + 1) == growth(curve, period, tick - period)
-  }
+  if tick >= from + period { slope_repeats(curve, period, from, slope, tick - period) }
 }
 
 proof fn each_copy_has_a_corner(curve: Repeating, copies: Int, index: Int) {
@@ -160,13 +134,9 @@ proof fn copies_divide_both(curve: Repeating, common: Int) {
   least = least_period(curve)
   own_period_cycles(curve)
   periods_are_multiples(curve, curve.period)
-  divisors.is_exact(least, curve.period)
   copies = curve.period / least
   copies_add_up(curve, least, copies)
   divisors.is_multiple(copies, least, curve.period)
-  divisors.is_multiple(copies, growth(curve, least, curve.start), curve.gain)
-  divisors.gcd_is_greatest(curve.period, curve.gain, copies)
-  divisors.is_exact(common, curve.period)
 }
 
 proof fn one_factor_is_tried(curve: Repeating, period: Int, untried: Int, factor: Int) {
@@ -182,18 +152,10 @@ proof fn one_factor_is_tried(curve: Repeating, period: Int, untried: Int, factor
   }
 
   least = least_period(curve)
-  divisors.is_exact(least, period)
-  prove divides(factor, untried)
-  divisors.is_exact(factor, untried)
   divisors.is_multiple(rest, factor, untried)
-  prove every d in 2..factor { not divides(d, rest) } by {
-    if divides(d, rest) { divisors.passes_on(d, rest, untried) }
-  }
 
   divisors.quotients_divide(factor, untried, period)
-  divisors.is_exact(rest, shorter)
   periods_are_multiples(curve, shorter)
-  divisors.passes_on(rest, untried, period)
   factor_leaves_copies(least, period / least, period, untried, factor)
 }
 
@@ -206,26 +168,12 @@ proof fn factor_leaves_copies(least: Int, copies: Int, period: Int, untried: Int
   spec (shorter, rest) = (period / factor, untried / factor)
   claim if divides(least, shorter) { divides(shorter / least, rest) } else { divides(copies, rest) }
 
-  divisors.is_exact(factor, period)
   if divides(least, shorter) {
-    divisors.is_exact(least, shorter)
     divisors.is_multiple(factor, shorter / least, copies)
     divisors.quotients_divide(factor, copies, untried)
   } else if divides(factor, copies) {
-    divisors.is_exact(factor, copies)
     divisors.is_multiple(least, copies / factor, shorter)
   } else {
-    prove every d in 2..=max(factor, copies) {
-      not (divides(d, factor) and divides(d, copies))
-    } by {
-      if divides(d, factor) {
-        divisors.is_exact(d, factor)
-        divisors.passes_on(d, factor, untried)
-      }
-    }
-
-    divisors.is_exact(factor, untried)
-    divisors.is_multiple(copies, rest, copies * rest)
     divisors.coprimes_cancel(copies, factor, copies, rest)
   }
 }
@@ -238,7 +186,5 @@ proof fn no_copies_are_left(curve: Repeating, period: Int, untried: Int) {
 
   claim period == least
 
-  divisors.is_exact(least, period)
   each_copy_has_a_corner(curve, period / least, curve.line.corners.size - 1)
-  prove period / least == 1
 }

@@ -82,12 +82,6 @@ spec fn cheapest_split(joined: Curve, f: Curve, g: Curve, t: Int) -> Int {
   splits.best_split(f.shape, g.shape, t, 0, t + 1)
 }
 
-proof fn rates_compare(f: Curve, g: Curve, a: Rate, b: Rate) {
-  require a.work * f.shape.period == f.shape.gain * a.ticks
-  require b.work * g.shape.period == g.shape.gain * b.ticks
-  claim if a.work * b.ticks > b.work * a.ticks { f.shape.is_faster(g.shape) }
-}
-
 proof fn bucket_is_steady(shape: Repeating, burst: Int, rate: Rate, first: Int) {
   spec floor = burst + first / rate.ticks
 

@@ -35,7 +35,6 @@ proof fn sum_repeats(both: Repeating, f: Repeating, g: Repeating, tick: Int) {
   if tick > both.line.end {
     sum_repeats(both, f, g, tick - both.period)
     lap_of_all(both, f, g, both.start)
-    lap_of_all(both, f, g, tick - both.period)
   }
 }
 

@@ -77,23 +77,11 @@ pub proof fn stays_in_range(line: Polyline, t: Int) {
   line_never_falls(line, t, line.end)
 }
 
-pub proof fn last_corner_bends(line: Polyline) {
-  require line.end >= 1
-
-  spec t = line.corners[line.corners.size - 1].tick
-  claim 0 <= t < line.end
-  claim t == 0 or line.value(t + 1) - line.value(t) != line.value(t) - line.value(t - 1)
-
-  bends_at_last(line.corners, line.base, line.end, line.top)
-}
-
 proof fn bends_at_last(corners: [Corner], base: Int, end: Int, top: Int) {
   require corners.size >= 1, leads_to(corners, base, end, top)
 
   spec last = corners[corners.size - 1]
   claim last.tick == 0 or height(corners, base, last.tick - 1) != last.work - last.slope
-
-  if corners.size >= 2 { corner_fits(corners, base, end, top, corners.size - 2) }
 }
 
 pub proof fn same_heights_are_equal(a: Polyline, b: Polyline) {
@@ -101,9 +89,6 @@ pub proof fn same_heights_are_equal(a: Polyline, b: Polyline) {
   claim a == b
 
   prove a.value(0) == b.value(0) and a.value(a.end) == b.value(a.end)
-  prove every t in 0..=a.end { height(a.corners, a.base, t) == height(b.corners, a.base, t) } by {
-    prove a.value(t) == b.value(t)
-  }
 
   same_corners(a.corners, b.corners, a.base, a.end, a.top)
 }
@@ -116,22 +101,13 @@ proof fn same_corners(a: [Corner], b: [Corner], base: Int, end: Int, top: Int) {
 
   if a.last() is some(x) and b.last() is some(y) {
     prove height(a, base, end - 1) == height(b, base, end - 1)
-    prove x.slope == y.slope
 
     // If one's last corner came later, it would bend there and the other wouldn't.
     bends_at_last(a, base, end, top)
     bends_at_last(b, base, end, top)
-    later = max(x.tick, y.tick)
-    prove later == 0 or height(a, base, later - 1) == height(b, base, later - 1)
-    prove x.tick == y.tick
-    prove x == y
 
     (before_a, before_b) = (a[..a.size - 1], b[..b.size - 1])
-    prove every t in 0..=x.tick { height(before_a, base, t) == height(before_b, base, t) } by {
-      prove height(a, base, t) == height(b, base, t)
-    }
 
     same_corners(before_a, before_b, base, x.tick, x.work)
-    prove a == before_a + [x] and b == before_b + [y]
   }
 }

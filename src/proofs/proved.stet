@@ -6,18 +6,6 @@ spec fn is_under(f: Curve, g: Curve) -> Bool {
   }
 }
 
-// A curve is under a chain's if it's under what each way of sharing the ticks costs.
-proof fn under_all_sharings(f: Curve, joined: Curve, stages: [Curve]) {
-  require is_cheapest_sharing(joined, stages)
-  require every shares: Shares {
-    if is_sharing(shares.ticks, stages) {
-      f.value(shares.ticks.sum()) <= total_cost(shares.ticks, stages)
-    }
-  }
-
-  claim is_under(f, joined)
-}
-
 proof fn costs_add(a: [Int], front: [Curve], b: [Int], back: [Curve]) {
   require a.size == front.size, b.size == back.size
   claim total_cost(a + b, front + back) == total_cost(a, front) + total_cost(b, back)
@@ -26,18 +14,7 @@ proof fn costs_add(a: [Int], front: [Curve], b: [Int], back: [Curve]) {
   if b.size > 0 {
     last = b.size - 1
     costs_add(a, front, b[..last], back[..last])
-    prove (a + b)[..a.size + last] == a + b[..last]
-    prove (front + back)[..a.size + last] == front + back[..last]
   }
-}
-
-proof fn costs_split(shares: [Int], stages: [Curve], at: Int) {
-  require shares.size == stages.size, 0 <= at <= stages.size
-  claim total_cost(shares, stages)
-    == total_cost(shares[..at], stages[..at]) + total_cost(shares[at..], stages[at..])
-
-  costs_add(shares[..at], stages[..at], shares[at..], stages[at..])
-  prove shares == shares[..at] + shares[at..] and stages == stages[..at] + stages[at..]
 }
 
 // The same shares, for the same stages in another order.
@@ -60,13 +37,10 @@ proof fn reordering_keeps_cost(shares: [Int], stages: [Curve], shuffled: [Curve]
   decreases shuffled.size
 
   if shuffled.last() is some(stage) {
-    prove stages.has(stage)
     if stages.find(stage) is some(at) {
       rest = shuffled[..shuffled.size - 1]
-      prove is_permutation(stages.without(at), rest)
       reordering_keeps_cost(shares.without(at), stages.without(at), rest)
       cost_without(shares, stages, at)
-      prove moved[..rest.size] == reordered(shares.without(at), stages.without(at), rest)
     }
   }
 }
@@ -75,10 +49,6 @@ proof fn cost_without(shares: [Int], stages: [Curve], at: Int) {
   require shares.size == stages.size, 0 <= at < stages.size
   claim total_cost(shares, stages)
     == total_cost(shares.without(at), stages.without(at)) + stages[at].value(shares[at])
-
-  costs_split(shares, stages, at + 1)
-  costs_add(shares[..at], stages[..at], shares[at + 1..], stages[at + 1..])
-  prove shares[..at + 1][..at] == shares[..at] and stages[..at + 1][..at] == stages[..at]
 }
 
 proof fn shuffled_is_no_dearer(a: Curve, b: Curve, stages: [Curve], shuffled: [Curve]) {
@@ -92,10 +62,7 @@ proof fn shuffled_is_no_dearer(a: Curve, b: Curve, stages: [Curve], shuffled: [C
     }
   } by {
     reordering_keeps_cost(shares.ticks, stages, shuffled)
-    no_sharing_is_cheaper(b, shuffled, Shares { ticks: reordered(shares.ticks, stages, shuffled) })
   }
-
-  under_all_sharings(b, a, stages)
 }
 
 spec fn are_groups(
@@ -135,15 +102,10 @@ proof fn grouped_is_no_dearer(
     }
   } by {
     (first, second) = (shares.ticks[..front.size], shares.ticks[front.size..])
-    prove shares.ticks == first + second
     costs_add(first, front, second, back)
     no_sharing_is_cheaper(a, front, Shares { ticks: first })
-    no_sharing_is_cheaper(b, back, Shares { ticks: second })
-    pair_costs([first.sum(), second.sum()], a, b)
     no_sharing_is_cheaper(grouped, [a, b], Shares { ticks: [first.sum(), second.sum()] })
   }
-
-  under_all_sharings(grouped, whole, front + back)
 }
 
 proof fn whole_is_no_dearer(
@@ -173,8 +135,6 @@ proof fn whole_is_no_dearer(
       Tick { n: shares.ticks[1] },
     )
   }
-
-  under_all_sharings(whole, grouped, [a, b])
 }
 
 proof fn whole_is_under_split(
@@ -199,7 +159,6 @@ proof fn whole_is_under_split(
     }
   } by {
     costs_add(first.ticks, front, second.ticks, back)
-    no_sharing_is_cheaper(whole, front + back, Shares { ticks: first.ticks + second.ticks })
   }
 }
 
@@ -208,21 +167,11 @@ proof fn sharing_serves(line: Curve, stages: [Curve], totals: [List<Int>]) {
   require every at, stage in stages { serves(totals[at], totals[at + 1], stage) }
   claim serves(totals[0], totals[stages.size], line)
 
-  sizes_match(stages, totals, stages.size)
   prove every now in 0..totals[0].size {
     has_served(totals[0], totals[stages.size][now], line, now)
   } by {
     traces_back(line, stages, totals, stages.size, now, now, Shares { ticks: [] })
   }
-}
-
-proof fn sizes_match(stages: [Curve], totals: [List<Int>], count: Int) {
-  require totals.size == stages.size + 1, 0 <= count <= stages.size
-  require every at, stage in stages { serves(totals[at], totals[at + 1], stage) }
-  claim totals[count].size == totals[0].size
-  decreases count
-
-  if count > 0 { sizes_match(stages, totals, count - 1) }
 }
 
 // What has left by `now` is traced back a stage at a time, to what had reached stage `at` by tick
@@ -244,18 +193,13 @@ proof fn traces_back(
   claim has_served(totals[0], totals[stages.size][now], line, now)
   decreases at
 
-  if at == 0 {
-    prove stages[at..] == stages
-    no_sharing_is_cheaper(line, stages, shares)
-  } else {
-    prove serves(totals[at - 1], totals[at], stages[at - 1])
+  if at > 0 {
     prove every since in 0..=then {
       if totals[at][then] >= totals[at - 1][since] + stages[at - 1].value(then - since) {
         has_served(totals[0], totals[stages.size][now], line, now)
       }
     } by {
       costs_add([then - since], [stages[at - 1]], shares.ticks, stages[at..])
-      prove stages[at - 1..] == [stages[at - 1]] + stages[at..]
       more = Shares { ticks: [then - since] + shares.ticks }
       traces_back(line, stages, totals, at - 1, since, now, more)
     }
@@ -295,10 +239,6 @@ proof fn served_since_idle(
     } by {
       then = since + s
       prove stage.arrived[then] - stage.arrived[since] <= stage.traffic.value(s)
-      prove left[then] - left[since] + stage.left[then] - stage.left[since]
-        >= stage.service.value(s)
     }
-
-    prove left[now] >= arrived[since] + spare.value(now - since)
   }
 }

@@ -1,10 +1,5 @@
 part of repeating
 
-pub proof fn one_lap(f: Repeating, t: Int) {
-  require t >= f.start
-  claim f.value(t + f.period) == f.value(t) + f.gain
-}
-
 pub proof fn many_laps(f: Repeating, t: Int, laps: Int) {
   require t >= f.start, laps >= 0
   claim f.value(t + laps * f.period) == f.value(t) + laps * f.gain

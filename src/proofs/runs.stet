@@ -37,9 +37,6 @@ proof fn one_more_run(runs: [Run], done: Int) {
   } by {
     runs_add_up(before, t)
   }
-
-  prove after[..done] == before
-  runs_add_up(runs[done + 1..], 0)
 }
 
 spec fn starts_with_runs(shape: Repeating, opening: [Run], cycle: [Run]) -> Bool {
@@ -71,8 +68,6 @@ proof fn runs_repeat_at(shape: Repeating, opening: [Run], cycle: [Run], tick: In
     (laps, rest) = ((tick - shape.start) / shape.period, (tick - shape.start) % shape.period)
     runs_add_up(opening, tick)
     runs_add_up(cycle, shape.period)
-    prove shape.value(shape.line.end) == shape.value(shape.start) + work_in(cycle)
-    prove shape.gain == work_in(cycle)
     repeating.many_laps(shape, shape.start + rest, laps)
   }
 }
@@ -84,8 +79,6 @@ pub proof fn runs_make_the_curve(curve: Curve, opening: [Run], cycle: [Run]) {
   claim ticks_in(opening) + ticks_in(cycle) <= Int.max_value()
   claim work_in(opening) + work_in(cycle) <= Int.max_value()
   claim curve.rate().work * ticks_in(cycle) == work_in(cycle) * curve.rate().ticks
-
-  prove work_in(cycle) == curve.shape.gain
 
   runs_repeat(curve.shape, opening, cycle)
 }
@@ -111,22 +104,7 @@ proof fn batch_comes_first(cycle: [Run], size: Int, period: Int) {
       work_of([], cycle, t.n) == size * ((t.n + period - 1) / period)
     }
   } by {
-    two_runs(cycle, t.n % period)
     prove (t.n + period - 1) / period == t.n / period + min(t.n % period, 1)
-  }
-
-  two_runs(cycle, 0)
-}
-
-proof fn batch_comes_last(cycle: [Run], size: Int, period: Int) {
-  require cycle.size == 2, period >= 1
-  require cycle[0].ticks == period - 1, cycle[0].work_per_tick == 0
-  require cycle[1].ticks == 1, cycle[1].work_per_tick == size
-  claim ticks_in(cycle) == period and work_in(cycle) == size
-  claim every t: Tick {
-    if t.n >= 0 { work_of([], cycle, t.n) == size * (t.n / period) }
-  } by {
-    two_runs(cycle, t.n % period)
   }
 
   two_runs(cycle, 0)

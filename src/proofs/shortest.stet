@@ -44,8 +44,6 @@ proof fn shorter_is_the_same(shorter: Repeating, curve: Repeating, tick: Int) {
   claim shorter.value(tick) == curve.value(tick)
   decreases max(tick, 0)
 
-  prove shorter.value(0) == curve.value(0)
-
   if tick > shorter.line.end { shorter_is_the_same(shorter, curve, tick - shorter.period) }
 }
 
@@ -55,7 +53,6 @@ proof fn cycle_reaches_back(curve: Repeating, period: Int, from: Int, other: Int
   require cycles_from(curve, period, from), cycles_from(curve, other, earlier)
   claim cycles_from(curve, period, earlier)
 
-  growth_reaches_back(curve, period, from, other, earlier, earlier)
   prove every t: Tick {
     if t.n >= earlier { growth(curve, period, t.n) == growth(curve, period, from) }
   } by {
@@ -78,27 +75,12 @@ proof fn growth_reaches_back(
 
   if tick < from {
     growth_reaches_back(curve, period, from, other, earlier, tick + other)
-    prove growth(curve, other, tick + period) == growth(curve, other, tick)
   }
 }
 
 pub proof fn own_period_cycles(curve: Repeating) {
   claim cycles_from(curve, curve.period, curve.start)
   claim growth(curve, curve.period, curve.start) == curve.gain
-
-  repeating.one_lap(curve, curve.start)
-  prove every t: Tick {
-    if t.n >= curve.start { growth(curve, curve.period, t.n) == curve.gain }
-  } by {
-    repeating.one_lap(curve, t.n)
-  }
-}
-
-proof fn least_start(curve: Repeating, period: Int, start: Int) {
-  require 0 <= start <= curve.line.end, cycles_from(curve, period, curve.start)
-  require cycles_in(curve, period, start, curve.line.end)
-  require start == 0 or growth(curve, period, start - 1) != growth(curve, period, start)
-  claim start <= curve.start and cycles_from(curve, period, start)
 }
 
 spec fn agree(f: Repeating, g: Repeating) -> Bool {
@@ -110,12 +92,6 @@ spec fn agree(f: Repeating, g: Repeating) -> Bool {
 proof fn cycle_is_shared(f: Repeating, g: Repeating, period: Int, from: Int) {
   require agree(f, g), period >= 1, from >= 0, cycles_from(f, period, from)
   claim cycles_from(g, period, from)
-
-  prove every t: Tick {
-    if t.n >= from { growth(g, period, t.n) == growth(g, period, from) }
-  } by {
-    prove growth(f, period, t.n) == growth(f, period, from)
-  }
 }
 
 proof fn nothing_is_shorter(shorter: Repeating, curve: Repeating) {
@@ -133,7 +109,6 @@ proof fn nothing_is_shorter(shorter: Repeating, curve: Repeating) {
   } by {
     cycle_is_shared(shorter, curve, other.period, other.start)
     cycle_reaches_back(curve, other.period, other.start, period, curve.start)
-    cycle_reaches_back(curve, period, curve.start, other.period, other.start)
   }
 }
 

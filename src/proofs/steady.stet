@@ -21,8 +21,6 @@ proof fn run_is_steady(
 
   claim every t in before.end..=line.end {
     is_steady(line.value(t) - floor, rate, carry, t - start)
-  } by {
-    carry_stays_in_range(carried, change, t - before.end, lasts, rate.ticks)
   }
 
   claim carried + change * (line.end - before.end)
@@ -43,13 +41,6 @@ proof fn run_stays_in_period(
   require carry < rate.ticks, done + ticks <= rate.ticks, change == rate.work - slope * rate.ticks
   require carry + rate.work * done - added * rate.ticks + change * ticks >= 0
   claim added + slope * ticks <= rate.work
-
-  mul_monotonic(done + ticks, rate.ticks, rate.work)
-}
-
-proof fn carry_stays_in_range(carried: Int, change: Int, ticks: Int, lasts: Int, limit: Int) {
-  require 0 <= ticks <= lasts, 0 <= carried < limit, 0 <= carried + change * lasts < limit
-  claim 0 <= carried + change * ticks < limit
 }
 
 // A tail that keeps the rate for one period keeps it forever.
@@ -66,9 +57,4 @@ pub proof fn tail_is_steady(curve: Repeating, rate: Rate, carry: Int, floor: Int
     tail_is_steady(curve, rate, carry, floor, tick - curve.period)
     prove is_steady(curve.line.top - floor, rate, carry, rate.ticks)
   }
-}
-
-pub proof fn rounds_down(work: Int, rate: Rate, carry: Int, t: Int) {
-  require is_steady(work, rate, carry, t), carry >= 0, t >= 0
-  claim work == (rate.work * t + carry) / rate.ticks
 }
