@@ -46,3 +46,11 @@ test "a crossing beyond the last Int overflows, and isn't taken for never" {
   flat = curve_of([(1, 0)], 1)
   expect first_above(slow, flat, 0, margin: Int.max_value()) fails Overflow {}
 }
+
+// The sums here are the largest that a search can make, and only just fit in an i128.
+test "the steepest curve can be read at the last Int, with the longest wait" {
+  most = Int.max_value()
+  steepest = curve_of([(1, most)], 1)
+  expect first_above(steepest, steepest, most, margin: most, wait: most) is none
+  expect first_above(steepest, curve_of([(1, 0)], 1), most, margin: most, wait: most) == most
+}
