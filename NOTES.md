@@ -16,4 +16,5 @@
 ## Other rules
 - Time is counted in whole ticks, and work is measured between them. Work that's served in the tick in which it arrives has no delay and needs no buffer.
 - A delay bound assumes that a flow's own work is served in the order in which it arrived.
+- The other traffic at a shared stage is described as it reaches that stage, and not as it left its source.
 - A chain of no stages is refused, since it would serve any amount at once, and no curve of whole numbers says that.

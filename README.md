@@ -51,10 +51,21 @@ demo/main.stet is the same line as a program to start from.
 | `a.plus(b)`, `a.min(b)` | The arrivals of two flows together, or of one that keeps to two limits |
 | `at(ticks)`, `rate()`, `opening()`, `cycle()`, `==`, `"{curve}"` | A curve's work, its long-run rate, its runs, whether two agree at every tick, and its text |
 
-A curve begins at 0 and never falls. Numbers that don't make one fail with `Invalid`. A call fails with `Overflow` if its answer, or a step on the way, needs a count of ticks or work beyond 2^63 − 1.
+A curve begins at 0 and never falls. Numbers that don't make one fail with `Invalid`. A call fails with `Overflow` if its answer, or a step on the way, needs a count of ticks or work beyond 2^63 − 1. Below, a number *fits* if it's no more than that, and the *lap* of two curves is the longer opening plus the least common multiple of their periods.
+
+| Call | When it gives `Overflow` |
+|-|-|
+| `from_totals`, the batch curves | Never |
+| `from_runs` | Just when the ticks or the work of all its runs don't fit |
+| `token_bucket` | Just when `1 + rate.ticks`, or the work in that many ticks, doesn't fit |
+| `rate_latency` | Just when `latency + rate.ticks` doesn't fit |
+| `at` | Just when the answer doesn't fit |
+| `plus` | Just when the lap, or the sum at its end, doesn't fit |
+| The bounds | When the bound doesn't fit. If the lap doesn't fit, they may even though the bound does |
+| `min`, `convolve`, `chain`, `leftover` | When the result's opening and cycle don't fit. Near the limit they may even though those do, and a chain may in one order and not in another |
 
 ## Cost
-A curve is stored as runs of one slope, at 24 bytes each, so a latency or a burst of a trillion costs little more than one of ten. Bounds for curves of a million runs took under 0.1 s, and chaining two of 3,000 runs took 1 s. That grows with the product of their sizes.
+A curve is stored as runs of one slope, at 24 bytes each, so a latency or a burst of a trillion usually costs little more than one of ten. Bounds for curves of a million runs took under 0.1 s, and chaining two of 3,000 runs took 1 s. That grows with the product of their sizes. Where a long run keeps level with the other curve's cycle, as a flow at 1 per tick does with batches of 2 every 2 ticks, each of those cycles is visited: a backlog bound took 3 s for a run of 100 million ticks.
 
 An exact result can have far more runs than its inputs. A sum or a leftover may repeat only after the least common multiple of the two periods, and a chain of stages with equal or close rates may take that long to settle. Batch services of 1,009 per 1,009 ticks and 1,013 per 1,013 chain to half a million runs, and periods near 100,000 would need billions. Bounds need no more memory than their curves, but if the two rates are equal, they may have to visit each run of that common period. The package sets no limit, so a result of billions of runs uses up the memory. Choose ticks so that the periods are small or share factors, and limit work on curves from outside:
 
@@ -64,18 +75,24 @@ joined = tasks.isolated(limits: limits, () => a.convolve(b))
 ```
 
 ## What's proved
-These hold at every tick, however far into the tails, whenever a call gives an answer.
+These hold at every tick, however far into the tails, whenever the calls give an answer. The laws about several calls are in proved.stet.
+- **No buffer overflows, and nothing is late, on a line of any length.** Take the `leftover` of each shared stage, `chain` the stages, and the bounds hold for the real line, whichever flow each shared stage serves first. That takes these as given:
+  - Your flow and each unshared stage keep to their curves, and your flow's own work stays in order.
+  - A shared stage begins empty, and serves its curve in every stretch of ticks in which it has work waiting.
+  - The other traffic keeps to its curve *as it reaches that stage*. An earlier stage may have bunched it up.
 - **A bound is exact.** It covers the gap between the two curves, and no smaller number does. The answer is unbounded only if no number would do, and it then has both curves' rates. If arrivals outpace service, it's always unbounded, and never an `Overflow`.
-- **No buffer overflows, and nothing is late,** for any traffic and stage that keep to their curves. Two such stages in a row keep to their convolution (proved.stet).
-- **A convolution or a chain is the cheapest way to split the ticks between its stages.** Swapping two stages, or regrouping three, gives the same work at every tick.
-- **The leftover is the most by which the service has led the traffic so far,** and a busy stage serves at least that much of the rest.
-- Sums, minimums and `at` are exact, and `from_totals`, `token_bucket` and `rate_latency` make the curves in the table.
+- **A convolution or a chain is the cheapest way to split the ticks between its stages.** The same stages in any order give curves that are `==`, and so does chaining the chains of two parts of a line.
+- **The leftover is the most by which the service has led the traffic so far.**
+- **Two curves are `==` just when they agree at every tick,** and two rates just when they're the same fraction.
+- **Each way to make a curve makes the one in the table,** and sums, minimums and `at` are exact. `opening` and `cycle` make the curve again, no runs that make it take fewer ticks, and `rate` is the cycle's.
+- **Good input gets an answer** from each way to make a curve, from `at` and from `plus`, except as the table of overflows says. A bound that fits is given, if the lap fits too.
 
-The compiler also proves that every index and conversion is in range. A few 128-bit sums and the depth of one recursion are checked at run time.
+The compiler also proves that every index and conversion is in range. A few 128-bit sums and the depth of one recursion are checked at run time. Nothing is proved about time or memory.
 
 ## What's only tested
-- That calls give an answer, and don't refuse good input or report `Overflow` needlessly. The proofs would allow that.
-- That curves which agree at every tick are `==`, and that `opening` and `cycle` are the shortest runs that make the curve.
-- `from_runs`, the two batch curves, that rates are in lowest terms, and all text.
+- That `min`, `convolve`, `chain` and `leftover` give an answer, since their proofs would allow an `Overflow` on any input. They're tried on small curves, on those curves with ticks and work magnified by up to 2^40 (2^32 for three stages), and on a few others. Nothing checks how near the limit they can go.
+- That a delay is unbounded, and not an `Overflow`, when both curves level off and the service stops short.
+- That some real traffic reaches a bound, for a few token buckets. It needn't for every curve (NOTES.md).
+- Which failure bad input gets, and all text.
 
-The tests compare the operations with plain lists, and the bounds with queues that run tick by tick. test/large.stet does a million ticks. NOTES.md has the package's rules, and the questions that SPEC.md leaves open.
+The tests compare the operations with plain lists, and the bounds with lines of shared and unshared stages that run tick by tick. test/large.stet does a million ticks. NOTES.md has the package's rules, and the questions that SPEC.md leaves open.

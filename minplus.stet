@@ -307,7 +307,7 @@ pub fn chain(stages: [Curve]) -> Curve fails Invalid | Overflow {
 //
 // The stage has to serve at least `service` in every stretch of ticks in which it has work waiting.
 // A chain needn't do that even if its stages do, so call this for each stage, and chain the
-// results.
+// results. `traffic` is the curve of the other traffic as it reaches this stage.
 pub fn leftover(service: Curve, traffic: Curve) -> Curve fails Overflow {
   claim if succeeds { is_best_lead(result, service, traffic) }
 
