@@ -141,6 +141,10 @@ fn band(curve: Repeating) -> Band {
     proof offset_is_straight(curve, tick, stretch)
     tick += stretch.ticks
     work = stretch.work + i128(stretch.slope) * stretch.ticks
+
+    // The work fits in an Int, so the offset can't pass 2^126.
+    proof polyline.stays_in_range(curve.line, tick)
+    prove 0 <= work <= curve.line.top
     offset = work * curve.period - i128(tick) * curve.gain
     (bottom, top) = (min(bottom, offset), max(top, offset))
   }

@@ -113,6 +113,9 @@ pub fn Repeating.copy_onto(self, edit line: Polyline, end: Int, delay: Int = 0) 
     decreases end - line.end
     invariant old line.end <= line.end <= end and line.base == old line.base
 
+    // The line stays the same height above the curve.
+    invariant line.top == @value(line.end - delay) + lift
+
     stretch = @stretch_near(line.end - delay, edit hint)
     ticks = min(stretch.ticks, end - line.end)
     proof never_falls(self, line.end + ticks - delay, end - delay)

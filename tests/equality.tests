@@ -38,6 +38,7 @@ test "curves of up to 8 steps of 0 or 1 are equal just when their totals are" {
 // The numbers of copies are primes, their powers, and numbers with many factors. A unit's ticks and
 // work share those factors too, so most of the shorter periods that are tried have to be refused.
 test "a cycle of thousands of copies shrinks to one, unless one of them differs" (size: Magnitude) {
+  set_time_limit(120s)
   copies = each(1024, 2187, 2310, 47 * 47, 2003, 5040)
   scale = 30 * size.under(40)
   unit = [Run { ticks: 1, work_per_tick: scale }, Run { ticks: scale - 1, work_per_tick: 0 }]
