@@ -1,0 +1,26 @@
+// Small curves whose answers lie billions of cycles away, where a visit to each would take hours.
+
+import minplus { Curve, Rate, backlog_bound, delay_bound, leftover }
+
+const trillion = 1_000_000_000_000
+
+test "a long transfer can keep level with a service's batches" {
+  transfer = Curve.token_bucket(0, Rate(1)).min(Curve.token_bucket(trillion, Rate(0)))
+  service = Curve.batch_service(2, period: 2)
+  expect backlog_bound(transfer, service) == :at_most(1)
+  expect delay_bound(transfer, service) == :at_most(1)
+  expect transfer.min(Curve.batch_arrivals(2, period: 2)) == transfer
+}
+
+test "a link that's almost full clears a burst in the end" {
+  link = Curve.batch_service(2_000_000_001, period: 2)
+  left = leftover(link, Curve.token_bucket(1_000_000_000, Rate(1_000_000_000)))
+  expect left == Curve.rate_latency(Rate(1, per: 2), latency: 2_000_000_000)
+}
+
+test "a service that's faster by a hair has its worst case at the start" {
+  // A tick is a nanosecond. The 6 that can come at once have been served after 6 periods.
+  arrivals = Curve.token_bucket(5, Rate(1, per: 1_000_000_007))
+  service = Curve.rate_latency(Rate(1, per: 1_000_000_001), latency: 10)
+  expect delay_bound(arrivals, service) == :at_most(10 + 6 * 1_000_000_001 - 1)
+}
