@@ -54,3 +54,57 @@ test "the steepest curve can be read at the last Int, with the longest wait" {
   expect first_above(steepest, steepest, most, margin: most, wait: most) is none
   expect first_above(steepest, curve_of([(1, 0)], 1), most, margin: most, wait: most) == most
 }
+
+type Bits = Int where 0 <= it <= 30
+
+// A curve that repeats these runs, with a steady rate added. Each slope is multiplied by the
+// period, so that the curve's rate is a whole number, and a straight run can keep level with it.
+fn cycling(runs: Runs, steady: Int) -> Repeating {
+  period = runs.sum(((ticks, _)) => Int(ticks))
+  curve_of(runs.map(((ticks, slope)) => (Int(ticks), steady + slope * period)), period)
+}
+
+// What first_above should give, if up to tick `last` the gap changes by the same amount in every
+// `lap` ticks. Each tick of the first lap then has a first lap in which it's above.
+fn solved(f: Repeating, g: Repeating, margin: Int, wait: Int, lap: Int, last: Int) -> Int? {
+  var crossings = List<i128>()
+  for tick in 0..lap {
+    room = g.at(tick + wait) + margin - f.at(tick)
+    closing = room - (g.at(tick + lap + wait) + margin - f.at(tick + lap))
+    if room < 0 {
+      crossings.push(tick)
+    } else if closing > 0 {
+      crossings.push(tick + (room / closing + 1) * lap)
+    }
+  }
+
+  crossings.filter(tick => tick <= last).min().map(tick => Int(tick))
+}
+
+test "a long run beside a cycle is passed quickly, at any margin" (runs: Runs, bits: Bits) {
+  (steady, ticks) = (1 << bits, 1 << (54 - bits))
+  cycle = cycling(runs, steady)
+  slope = cycle.gain / cycle.period + each(-1, 0, 1)
+  wait = each(0, 5)
+
+  // After the run, one of these levels off and the other climbs away.
+  under = curve_of([(ticks, slope), (1, 0)], 1)
+  over = curve_of([(ticks + wait, slope), (1, steady + 64)], 1)
+  for (f, g) in [(under, cycle), (cycle, over)] {
+    // The widest gap of the first lap is the margin at which the curves only just touch.
+    widest = List.filled_by(cycle.period, t => Int(f.at(t) - g.at(t + wait))).max() else 0
+    for spare in [-1, 0, 1, ticks / 3] {
+      margin = max(widest + spare, 0)
+      expect first_above(f, g, 0, margin, wait) == solved(f, g, margin, wait, cycle.period, ticks)
+    }
+  }
+}
+
+test "so is the way to where two cycles of close rates cross" (a: Runs, b: Runs, bits: Bits) {
+  steady = 256 + (1 << bits)
+  g = cycling(b, steady)
+  f = cycling(a, g.gain / g.period + 1 - cycling(a, 0).gain / cycling(a, 0).period)
+  (margin, wait) = ((1 << 50) + bits, each(0, 5))
+  expected = solved(f, g, margin, wait, f.period * g.period, Int.max_value())
+  expect first_above(f, g, 0, margin, wait) == expected
+}

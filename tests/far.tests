@@ -1,6 +1,7 @@
 // Small curves whose answers lie billions of cycles away, where a visit to each would take hours.
 
 import minplus { Curve, Rate, backlog_bound, delay_bound, leftover }
+import ./model { Magnitude }
 
 const trillion = 1_000_000_000_000
 
@@ -23,4 +24,12 @@ test "a service that's faster by a hair has its worst case at the start" {
   arrivals = Curve.token_bucket(5, Rate(1, per: 1_000_000_007))
   service = Curve.rate_latency(Rate(1, per: 1_000_000_001), latency: 10)
   expect delay_bound(arrivals, service) == :at_most(10 + 6 * 1_000_000_001 - 1)
+}
+
+test "so does any such service" (period: Magnitude, hair: u8, burst: u8, latency: Magnitude) {
+  (per, wait) = (period.under(31), latency.under(40))
+  arrivals = Curve.token_bucket(burst, Rate(1, per + hair))
+  service = Curve.rate_latency(Rate(1, per), wait)
+  expect delay_bound(arrivals, service) == :at_most(wait + (Int(burst) + 1) * per - 1)
+  expect backlog_bound(arrivals, service) == :at_most(burst + (wait + per - 1).ceil_div(per + hair))
 }
