@@ -65,7 +65,7 @@ A curve begins at 0 and never falls. Numbers that don't make one fail with `Inva
 | `min`, `convolve`, `chain`, `leftover` | When the result's opening and cycle don't fit. Near the limit they may even though those do, and a chain may in one order and not in another |
 
 ## Cost
-A curve is stored as runs of one slope, at 24 bytes each, so a latency or a burst of a trillion usually costs little more than one of ten. Bounds for curves of a million runs took under 0.1 s, and chaining two of 3,000 runs took 1 s. That grows with the product of their sizes. Where a long run keeps level with the other curve's cycle, as a flow at 1 per tick does with batches of 2 every 2 ticks, each of those cycles is visited: a backlog bound took 3 s for a run of 100 million ticks.
+A curve is stored as runs of one slope, at 24 bytes each, so a latency or a burst of a trillion usually costs little more than one of ten. Bounds for curves of a million runs took under 0.1 s, and chaining two of 3,000 runs took 1 s. That grows with the product of their sizes.
 
 An exact result can have far more runs than its inputs. A sum or a leftover may repeat only after the least common multiple of the two periods, and a chain of stages with equal or close rates may take that long to settle. Batch services of 1,009 per 1,009 ticks and 1,013 per 1,013 chain to half a million runs, and periods near 100,000 would need billions. Bounds need no more memory than their curves, but if the two rates are equal, they may have to visit each run of that common period. The package sets no limit, so a result of billions of runs uses up the memory. Choose ticks so that the periods are small or share factors, and limit work on curves from outside:
 

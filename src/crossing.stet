@@ -3,9 +3,11 @@
 
 part proofs/crossing
 
+import ./band { Band }
 import ./overflow { Overflow, narrow }
 import ./polyline { Stretch }
 import ./repeating { Repeating, Tick }
+import ./slant { Slant, clears, is_clear_at }
 
 // Trying a leap takes a binary search, which costs about as much as this many steps.
 const leap_cost = 16
@@ -63,7 +65,7 @@ pub fn first_above(f: Repeating, g: Repeating, from: Int, margin: Int = 0, wait:
 
 // The same as first_above, for the ticks in from..=last.
 fn search(f: Repeating, g: Repeating, margin: Int, wait: Int, from: Int, last: Int) -> Int? {
-  require 0 <= from <= last, wait >= 0
+  require 0 <= from <= last, margin >= 0, wait >= 0
   claim if result is some(tick) {
     tick >= from
       and f.value(tick) > g.value(tick + wait) + margin
@@ -88,12 +90,10 @@ fn search(f: Repeating, g: Repeating, margin: Int, wait: Int, from: Int, last: I
     proof lines_cross(f, g, margin, wait, tick, low, high, ticks)
     if i128(closing) * ticks > room { return tick + Int(room / closing) + 1 }
 
-    // Neither curve falls, so if f is still under today's g at some later tick, then no corner
-    // before that one matters. Leaps grow while that works, and shrink when it doesn't.
+    // Leaps over many corners grow while they work, and shrink when they don't.
     far = tick + Int(min(leap, last - tick))
     is_worth_trying = far - tick > leap_cost * i128(ticks)
-    if is_worth_trying and f.at(far) <= high.work + margin {
-      proof leap_is_safe(f, g, margin, wait, tick, far)
+    if is_worth_trying and can_leap(f, g, margin, wait, tick, far, low, high) {
       leap = 2 * i128(far - tick)
       tick = far
     } else {
@@ -101,6 +101,36 @@ fn search(f: Repeating, g: Repeating, margin: Int, wait: Int, from: Int, last: I
       tick += ticks
     }
   }
+}
+
+// Whether it's plain that f stays under g from one tick to another, given their stretches at the
+// first. It doesn't look at the corners in between.
+fn can_leap(
+  f: Repeating,
+  g: Repeating,
+  margin: Int,
+  wait: Int,
+  from: Int,
+  to: Int,
+  low: Stretch,
+  high: Stretch,
+) -> Bool {
+  require 0 <= from <= to, margin >= 0, wait >= 0
+  proved require f.has_stretch(from, low) and g.has_stretch(from + wait, high)
+  claim if result { stays_under(f, g, margin, wait, from, to) }
+
+  // Neither curve falls, so it's enough that f ends under where g begins.
+  if f.at(to) <= high.work + margin {
+    proof leap_is_safe(f, g, margin, wait, from, to)
+    return true
+  }
+
+  // Curves that stay close need a line each, which is a straight run or the edge of a tail's band.
+  over_f = slant.over(f, low, from, to - from) else return false
+  under_g = slant.under(g, high, from, to - from, ahead: wait) else return false
+  proof slants_keep_apart(f, g, over_f, under_g, margin, wait, from, to)
+  is_clear_at(over_f, under_g, margin, wait, to)
+    and is_clear_at(over_f, under_g, margin, wait, from)
 }
 
 // Each tail stays in a band around the straight line of its rate. Returns a tick from which all of
@@ -111,7 +141,8 @@ fn parting_tick(f: Repeating, g: Repeating, margin: Int, wait: Int) -> i128? {
     always_under(f, g, margin, wait, max(tick, max(f.start, g.start - wait)))
   }
 
-  (f_band, g_band) = (band(f), band(g))
+  (f_band, g_band) = (f.band, g.band)
+  proof band.band_is_in_range(g_band, g.line, g.period, g.gain)
   f_top = try f_band.top.checked_mul(g.period)
   lifted = try (g_band.bottom + i128(margin) * g.period).checked_add(i128(wait) * g.gain)
   lead = try f_top.checked_sub(try lifted.checked_mul(f.period))
@@ -121,34 +152,4 @@ fn parting_tick(f: Repeating, g: Repeating, margin: Int, wait: Int) -> i128? {
   tick = if lead > 0 { (lead - 1) / loss + 1 } else { 0 }
   proof bands_part(f, g, margin, wait, f_band, g_band, tick)
   tick
-}
-
-// The least and the most that `work * period - tick * gain` comes to in a curve's tail.
-data Band { bottom: i128, top: i128 }
-
-fn band(curve: Repeating) -> Band {
-  claim is_in_band(curve, result) and -(1 << 126) < result.bottom < 1 << 126
-
-  proof polyline.stays_in_range(curve.line, curve.start)
-  first = curve.at(curve.start) * curve.period - i128(curve.start) * curve.gain
-  var bottom = first, top = first, tick = curve.start, hint: Size = 0
-  while tick < curve.line.end {
-    // The band holds the part of the first period that has been passed.
-    invariant curve.start <= tick <= curve.line.end and -(1 << 126) < bottom < 1 << 126
-    invariant every t in curve.start..=tick { bottom <= offset_at(curve, t) <= top }
-
-    stretch = curve.line.stretch_near(tick, edit hint)
-    proof offset_is_straight(curve, tick, stretch)
-    tick += stretch.ticks
-    work = stretch.work + i128(stretch.slope) * stretch.ticks
-
-    // The work fits in an Int, so the offset can't pass 2^126.
-    proof polyline.stays_in_range(curve.line, tick)
-    prove 0 <= work <= curve.line.top
-    offset = work * curve.period - i128(tick) * curve.gain
-    (bottom, top) = (min(bottom, offset), max(top, offset))
-  }
-
-  proof band_holds_forever(curve, Band { bottom, top })
-  Band { bottom, top }
 }

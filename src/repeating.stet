@@ -3,6 +3,7 @@
 
 part proofs/repeating
 
+import ./band { Band, band_of, is_band }
 import ./overflow { Overflow, narrow }
 import ./polyline { Polyline, Stretch }
 
@@ -12,9 +13,11 @@ pub type Repeating {
   pub readonly start: Int,
   pub readonly period: Int,
   pub readonly gain: Int,
+  pub readonly band: Band,
 }
   claim @start >= 0 and @period >= 1 and @start + @period == @line.end
   claim @gain >= 0 and @gain == @line.top - @line.value(@start)
+  claim is_band(@band, @line, @period, @gain)
 
 // Any tick at all. A claim about every Int would stop at 2^63, and a tail doesn't.
 pub spec data Tick { n: Int }
@@ -46,7 +49,7 @@ pub fn Repeating.new(take line: Polyline, period: Int) -> Repeating {
 
   start = line.end - period
   gain = Int(line.top - line.stretch_at(start).work)
-  Repeating { line, start, period, gain }
+  Repeating { band: band_of(line, period, gain), line, start, period, gain }
 }
 
 // An i128 holds the work at any tick that an Int can count, so reading never fails.

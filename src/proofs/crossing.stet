@@ -34,6 +34,29 @@ proof fn leap_is_safe(f: Repeating, g: Repeating, margin: Int, wait: Int, from: 
   }
 }
 
+proof fn slants_keep_apart(
+  f: Repeating,
+  g: Repeating,
+  low: Slant,
+  high: Slant,
+  margin: Int,
+  wait: Int,
+  from: Int,
+  to: Int,
+) {
+  require every t in from..=to { low.is_over(f, t) and high.is_under(g, t + wait) }
+  claim if clears(low, high, margin, wait, from) and clears(low, high, margin, wait, to) {
+    stays_under(f, g, margin, wait, from, to)
+  }
+
+  if clears(low, high, margin, wait, from) and clears(low, high, margin, wait, to) {
+    prove every t in from..to { f.value(t) <= g.value(t + wait) + margin } by {
+      slant.clear_between(low, high, margin, wait, from, to, t)
+      slant.curves_are_clear(f, g, low, high, margin, wait, t)
+    }
+  }
+}
+
 proof fn one_lap_is_enough(
   f: Repeating,
   g: Repeating,
@@ -79,54 +102,6 @@ proof fn under_after_laps(
   }
 }
 
-spec fn offset_at(curve: Repeating, t: Int) -> Int {
-  curve.value(t) * curve.period - t * curve.gain
-}
-
-spec fn is_in_band(curve: Repeating, band: Band) -> Bool {
-  every t: Tick {
-    if t.n >= curve.start { band.bottom <= offset_at(curve, t.n) <= band.top }
-  }
-}
-
-// Along a straight run, the offset lies between those of its two ends.
-proof fn offset_is_straight(curve: Repeating, tick: Int, stretch: Stretch) {
-  require curve.line.has_stretch(tick, stretch)
-
-  spec end = tick + stretch.ticks
-  spec (first, last) = (offset_at(curve, tick), offset_at(curve, end))
-  claim last == (stretch.work + stretch.slope * stretch.ticks) * curve.period - end * curve.gain
-  claim every t in tick..=end { min(first, last) <= offset_at(curve, t) <= max(first, last) } by {
-    offset_moves(curve, tick, stretch.slope, t - tick)
-  }
-}
-
-proof fn offset_moves(curve: Repeating, tick: Int, slope: Int, ticks: Int) {
-  require curve.value(tick + ticks) == curve.value(tick) + slope * ticks
-  claim offset_at(curve, tick + ticks)
-    == offset_at(curve, tick) + (slope * curve.period - curve.gain) * ticks
-}
-
-proof fn band_holds_forever(curve: Repeating, band: Band) {
-  require every t in curve.start..=curve.line.end { band.bottom <= offset_at(curve, t) <= band.top }
-  claim is_in_band(curve, band)
-
-  prove every t: Tick {
-    if t.n >= curve.start { band.bottom <= offset_at(curve, t.n) <= band.top }
-  } by {
-    band_holds_at(curve, band, t.n)
-  }
-}
-
-proof fn band_holds_at(curve: Repeating, band: Band, tick: Int) {
-  require every t in curve.start..=curve.line.end { band.bottom <= offset_at(curve, t) <= band.top }
-  require tick >= curve.start
-  claim band.bottom <= offset_at(curve, tick) <= band.top
-  decreases tick
-
-  if tick > curve.line.end { band_holds_at(curve, band, tick - curve.period) }
-}
-
 proof fn bands_part(
   f: Repeating,
   g: Repeating,
@@ -140,7 +115,7 @@ proof fn bands_part(
   spec loss = g.gain * f.period - f.gain * g.period
   spec lifted = g_band.bottom + margin * g.period + wait * g.gain
 
-  require is_in_band(f, f_band), is_in_band(g, g_band), loss >= 0
+  require f_band == f.band, g_band == g.band, loss >= 0
   require tick * loss >= f_band.top * g.period - lifted * f.period
 
   claim always_under(f, g, margin, wait, from)
@@ -148,7 +123,9 @@ proof fn bands_part(
   prove every t: Tick {
     if t.n >= from { f.value(t.n) <= g.value(t.n + wait) + margin }
   } by {
-    mul_monotonic(offset_at(f, t.n), f_band.top, g.period)
-    mul_monotonic(g_band.bottom, offset_at(g, t.n + wait), f.period)
+    slant.band_holds_at(f, t.n)
+    slant.band_holds_at(g, t.n + wait)
+    mul_monotonic(slant.offset_at(f, t.n), f_band.top, g.period)
+    mul_monotonic(g_band.bottom, slant.offset_at(g, t.n + wait), f.period)
   }
 }

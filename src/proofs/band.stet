@@ -1,0 +1,37 @@
+part of band
+
+// Along a straight run, the offset lies between those of its two ends.
+proof fn offset_is_straight(line: Polyline, period: Int, gain: Int, tick: Int, stretch: Stretch) {
+  require line.has_stretch(tick, stretch)
+
+  spec end = tick + stretch.ticks
+  spec (first, last) = (offset_at(line, period, gain, tick), offset_at(line, period, gain, end))
+  claim last == (stretch.work + stretch.slope * stretch.ticks) * period - end * gain
+  claim every t in tick..=end {
+    min(first, last) <= offset_at(line, period, gain, t) <= max(first, last)
+  } by {
+    offset_moves(line, period, gain, tick, stretch.slope, t - tick)
+  }
+}
+
+proof fn offset_moves(line: Polyline, period: Int, gain: Int, tick: Int, slope: Int, ticks: Int) {
+  require line.value(tick + ticks) == line.value(tick) + slope * ticks
+  claim offset_at(line, period, gain, tick + ticks)
+    == offset_at(line, period, gain, tick) + (slope * period - gain) * ticks
+}
+
+pub proof fn band_is_unique(a: Band, b: Band, line: Polyline, period: Int, gain: Int) {
+  require is_band(a, line, period, gain), is_band(b, line, period, gain)
+  claim a == b
+}
+
+pub proof fn band_is_in_range(band: Band, line: Polyline, period: Int, gain: Int) {
+  require 1 <= period <= line.end, 0 <= gain <= Int.max_value(), is_band(band, line, period, gain)
+  claim -(1 << 126) < band.bottom <= band.top <= Int.max_value() * period
+
+  prove every t in 0..=line.end {
+    -(1 << 126) < offset_at(line, period, gain, t) <= Int.max_value() * period
+  } by {
+    polyline.stays_in_range(line, t)
+  }
+}

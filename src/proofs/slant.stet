@@ -1,0 +1,53 @@
+part of slant
+
+pub spec fn offset_at(curve: Repeating, t: Int) -> Int {
+  curve.value(t) * curve.period - t * curve.gain
+}
+
+pub proof fn band_holds_at(curve: Repeating, tick: Int) {
+  require tick >= curve.start
+  claim curve.band.bottom <= offset_at(curve, tick) <= curve.band.top
+  claim curve.band.top + curve.gain * tick <= (tick + 1) * Int.max_value() * curve.period
+  decreases tick
+
+  band.band_is_in_range(curve.band, curve.line, curve.period, curve.gain)
+  if tick > curve.line.end { band_holds_at(curve, tick - curve.period) }
+}
+
+proof fn whole_part_is_in_range(slant: Slant, t: Int) {
+  require t >= 0, slant.is_in_range(t)
+  claim slant.whole + (slant.carry + t * slant.gain) / slant.period <= (t + 1) * Int.max_value()
+}
+
+// Two lines that are clear at both ends of a range are clear all through it.
+pub proof fn clear_between(
+  low: Slant,
+  high: Slant,
+  margin: Int,
+  wait: Int,
+  from: Int,
+  to: Int,
+  t: Int,
+) {
+  require from <= t <= to
+  require clears(low, high, margin, wait, from), clears(low, high, margin, wait, to)
+  claim clears(low, high, margin, wait, t) by {
+    cases low.gain * high.period <= high.gain * low.period
+  }
+}
+
+pub proof fn curves_are_clear(
+  f: Repeating,
+  g: Repeating,
+  low: Slant,
+  high: Slant,
+  margin: Int,
+  wait: Int,
+  t: Int,
+) {
+  require low.is_over(f, t), high.is_under(g, t + wait), clears(low, high, margin, wait, t)
+  claim f.value(t) <= g.value(t + wait) + margin
+
+  mul_monotonic(f.value(t) * low.period, low.scaled(t), high.period)
+  mul_monotonic(high.scaled(t + wait), g.value(t + wait) * high.period, low.period)
+}
