@@ -1,6 +1,6 @@
 // Small curves whose answers lie billions of cycles away, where a visit to each would take hours.
 
-import minplus { Curve, Rate, backlog_bound, delay_bound, leftover }
+import minplus { Curve, Rate, Run, backlog_bound, delay_bound, leftover }
 import ./model { Magnitude }
 
 const trillion = 1_000_000_000_000
@@ -32,4 +32,22 @@ test "so does any such service" (period: Magnitude, hair: u8, burst: u8, latency
   service = Curve.rate_latency(Rate(1, per), wait)
   expect delay_bound(arrivals, service) == :at_most(wait + (Int(burst) + 1) * per - 1)
   expect backlog_bound(arrivals, service) == :at_most(burst + (wait + per - 1).ceil_div(per + hair))
+}
+
+test "long periods that share no factor have bounds, if the service pulls away" {
+  // A tick is a nanosecond, so each period is under 3 hours.
+  period = 10 * trillion
+  arrivals = Curve.batch_arrivals(10 * trillion, period + 1)
+  service = Curve.batch_service(20 * trillion, period - 1)
+  expect backlog_bound(arrivals, service) == :at_most(10 * trillion)
+  expect delay_bound(arrivals, service) == :at_most(period - 2)
+}
+
+test "they have a minimum, a chain and a leftover too" {
+  slow = Curve.batch_service(10 * trillion, period: 10 * trillion + 1)
+  fast = Curve.batch_service(40 * trillion, period: 10 * trillion - 1)
+  expect slow.min(fast) == slow
+  expect slow.convolve(fast)
+    == Curve.from_runs([Run { ticks: 10 * trillion - 2, work_per_tick: 0 }], slow.cycle())
+  expect leftover(slow, fast) == Curve.rate_latency(Rate(0), latency: 0)
 }
