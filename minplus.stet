@@ -332,7 +332,7 @@ Bound is Shown {
 // Returns the most work that can be waiting or in service at once, which is the buffer to build.
 pub fn backlog_bound(arrivals: Curve, service: Curve) -> Bound fails Overflow {
   claim if outpaces(arrivals, service) { succeeds and result is :unbounded(_) }
-  claim if lap_end(arrivals, service) <= Int.max_value()
+  claim if settles(arrivals, service)
       and keeps_up(arrivals, service, 0, Int.max_value()) {
     succeeds
   }
@@ -354,7 +354,7 @@ pub fn backlog_bound(arrivals: Curve, service: Curve) -> Bound fails Overflow {
 // Returns the most ticks that work can take to get through, if it's served in order.
 pub fn delay_bound(arrivals: Curve, service: Curve) -> Bound fails Overflow {
   claim if outpaces(arrivals, service) { succeeds and result is :unbounded(_) }
-  claim if lap_end(arrivals, service) <= Int.max_value()
+  claim if settles(arrivals, service)
       and keeps_up(arrivals, service, Int.max_value(), 0) {
     succeeds
   }
@@ -388,6 +388,8 @@ pub spec fn Curve.value(self, t: Int) -> Int { @shape.value(t) }
 // The ticks before the curve repeats, and those of its cycle.
 pub spec fn Curve.start(self) -> Int { @shape.start }
 pub spec fn Curve.period(self) -> Int { @shape.period }
+
+pub spec fn Curve.cycle_work(self) -> Int { @value(@start() + @period()) - @value(@start()) }
 
 // The runs are how the curve grows from one tick to another.
 pub spec fn Curve.has_runs(self, runs: [Run], from: Int, to: Int) -> Bool {
@@ -490,6 +492,14 @@ pub spec fn keeps_up(arrivals: Curve, service: Curve, ticks: Int, work: Int) -> 
 
 pub spec fn outpaces(arrivals: Curve, service: Curve) -> Bool {
   arrivals.rate().work * service.rate().ticks > service.rate().work * arrivals.rate().ticks
+}
+
+// The worst case comes within the ticks that an Int can count. Either the curves have begun to
+// repeat together by then, or the service leads by the work of both their cycles.
+pub spec fn settles(arrivals: Curve, service: Curve) -> Bool {
+  last = Int.max_value()
+  lap_end(arrivals, service) <= last
+    or service.value(last) - arrivals.value(last) >= arrivals.cycle_work() + service.cycle_work()
 }
 
 // The ticks in the longer of the two openings, plus the least common multiple of the two periods.

@@ -31,6 +31,12 @@ pub spec fn always_under(f: Repeating, g: Repeating, margin: Int, wait: Int, fro
   }
 }
 
+// By the last Int, the curves repeat together, or g leads by the work of both their cycles.
+pub spec fn settles(f: Repeating, g: Repeating) -> Bool {
+  last = Int.max_value()
+  f.lap_end(g) <= last or g.value(last) - f.value(last) >= f.gain + g.gain
+}
+
 // Returns the first tick, at or after `from`, at which f is more than `margin` above what g comes
 // to `wait` ticks later.
 pub fn first_above(f: Repeating, g: Repeating, from: Int, margin: Int = 0, wait: Int = 0) -> Int?
@@ -43,7 +49,7 @@ pub fn first_above(f: Repeating, g: Repeating, from: Int, margin: Int = 0, wait:
   }
 
   claim if succeeds and result is none { always_under(f, g, margin, wait, from) }
-  claim if fails and from == 0 { f.is_faster(g) or f.lap_end(g) > Int.max_value() }
+  claim if fails and from == 0 { f.is_faster(g) or not settles(f, g) }
 
   // A crossing is usually near, so look there before working out how far away it could be.
   settled = max(from, max(f.start, g.start - wait))

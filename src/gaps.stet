@@ -3,7 +3,7 @@
 
 part proofs/gaps
 
-import ./crossing { first_above }
+import ./crossing { first_above, settles }
 import ./overflow { Overflow }
 import ./repeating { Repeating, Tick }
 
@@ -28,7 +28,7 @@ pub fn widest(gap: Gap, arrivals: Repeating, service: Repeating) -> Int? fails O
   claim terminates
   claim if arrivals.is_faster(service) { succeeds and result is none }
   claim if fails {
-    arrivals.lap_end(service) > Int.max_value()
+    not settles(arrivals, service)
       or not is_enough(gap, arrivals, service, Int.max_value())
   }
 
@@ -76,7 +76,7 @@ fn covers(gap: Gap, arrivals: Repeating, service: Repeating, amount: Int) -> Boo
   require amount >= 0
   claim if succeeds { result == is_enough(gap, arrivals, service, amount) }
   claim if fails {
-    arrivals.is_faster(service) or arrivals.lap_end(service) > Int.max_value()
+    arrivals.is_faster(service) or not settles(arrivals, service)
   }
 
   match gap {

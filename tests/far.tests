@@ -51,3 +51,16 @@ test "they have a minimum, a chain and a leftover too" {
     == Curve.from_runs([Run { ticks: 10 * trillion - 2, work_per_tick: 0 }], slow.cycle())
   expect leftover(slow, fast) == Curve.rate_latency(Rate(0), latency: 0)
 }
+
+// The larger batch holds twice all the smaller ones of its period, so it's never behind them.
+test "so do batches of any size, at any two periods" (work: Magnitude, a: Magnitude, b: Magnitude) {
+  (period, other_period) = (a.under(58), b.under(58))
+  batches = other_period.ceil_div(period)
+  size = work.under(58).ceil_div(batches)
+  slow = Curve.batch_arrivals(size, period)
+  fast = Curve.batch_arrivals(2 * batches * size, other_period)
+  expect backlog_bound(slow, fast) == :at_most(0) and delay_bound(slow, fast) == :at_most(0)
+  expect slow.min(fast) == slow and fast.min(slow) == slow
+  expect slow.convolve(fast) == slow and fast.convolve(slow) == slow
+  expect leftover(slow, fast) == Curve.rate_latency(Rate(0), latency: 0)
+}
