@@ -332,8 +332,7 @@ Bound is Shown {
 // Returns the most work that can be waiting or in service at once, which is the buffer to build.
 pub fn backlog_bound(arrivals: Curve, service: Curve) -> Bound fails Overflow {
   claim if outpaces(arrivals, service) { succeeds and result is :unbounded(_) }
-  claim if settles(arrivals, service)
-      and keeps_up(arrivals, service, 0, Int.max_value()) {
+  claim if settles(arrivals, service) and keeps_up(arrivals, service, 0, Int.max_value()) {
     succeeds
   }
 
@@ -354,8 +353,7 @@ pub fn backlog_bound(arrivals: Curve, service: Curve) -> Bound fails Overflow {
 // Returns the most ticks that work can take to get through, if it's served in order.
 pub fn delay_bound(arrivals: Curve, service: Curve) -> Bound fails Overflow {
   claim if outpaces(arrivals, service) { succeeds and result is :unbounded(_) }
-  claim if settles(arrivals, service)
-      and keeps_up(arrivals, service, Int.max_value(), 0) {
+  claim if settles(arrivals, service) and keeps_up(arrivals, service, Int.max_value(), 0) {
     succeeds
   }
 

@@ -3,11 +3,10 @@
 
 part proofs/crossing
 
-import ./band { Band }
-import ./overflow { Overflow, narrow }
+import ./overflow { Overflow }
 import ./polyline { Stretch }
 import ./repeating { Repeating, Tick }
-import ./slant { Slant, clears, is_clear_at }
+import ./slant { Slant, ceiling, clears, floor, is_clear_at }
 
 // Trying a leap takes a binary search, which costs about as much as this many steps.
 const leap_cost = 16
@@ -65,8 +64,8 @@ pub fn first_above(f: Repeating, g: Repeating, from: Int, margin: Int = 0, wait:
   lap_end = settled + f.common_period(g)
   proof one_lap_is_enough(f, g, margin, wait, from, settled, lap_end)
   if lap_end <= near { return none }
-  last = min(lap_end, parting_tick(f, g, margin, wait) else lap_end)
-  if last <= near { none } else { search(f, g, margin, wait, near, narrow(last)) }
+  if lap_end > Int.max_value() and not have_parted(f, g, margin, wait) { fail Overflow {} }
+  search(f, g, margin, wait, near, Int(min(lap_end, Int.max_value())))
 }
 
 // The same as first_above, for the ticks in from..=last.
@@ -139,23 +138,15 @@ fn can_leap(
     and is_clear_at(over_f, under_g, margin, wait, from)
 }
 
-// Each tail stays in a band around the straight line of its rate. Returns a tick from which all of
-// f's band is under g's, given that f doesn't outpace g. It's none if no such tick can be found.
-fn parting_tick(f: Repeating, g: Repeating, margin: Int, wait: Int) -> i128? {
+// Whether f's band has fallen under g's by the last Int, given that f doesn't outpace g.
+fn have_parted(f: Repeating, g: Repeating, margin: Int, wait: Int) -> Bool {
+  require margin >= 0, wait >= 0
   proved require not f.is_faster(g)
-  claim if result is some(tick) {
-    always_under(f, g, margin, wait, max(tick, max(f.start, g.start - wait)))
-  }
+  claim if result { always_under(f, g, margin, wait, Int.max_value()) }
+  claim if g.value(Int.max_value()) - f.value(Int.max_value()) >= f.gain + g.gain { result }
 
-  (f_band, g_band) = (f.band, g.band)
-  proof band.band_is_in_range(g_band, g.line, g.period, g.gain)
-  f_top = try f_band.top.checked_mul(g.period)
-  lifted = try (g_band.bottom + i128(margin) * g.period).checked_add(i128(wait) * g.gain)
-  lead = try f_top.checked_sub(try lifted.checked_mul(f.period))
-  loss = i128(g.gain) * f.period - i128(f.gain) * g.period
-  if lead > 0 and loss == 0 { return none }
-
-  tick = if lead > 0 { (lead - 1) / loss + 1 } else { 0 }
-  proof bands_part(f, g, margin, wait, f_band, g_band, tick)
-  tick
+  (over_f, under_g) = (ceiling(f), floor(g))
+  proof parted_for_good(f, g, over_f, under_g, margin, wait, Int.max_value())
+  proof a_lead_is_clear(f, g, over_f, under_g, margin, wait, Int.max_value())
+  is_clear_at(over_f, under_g, margin, wait, Int.max_value())
 }

@@ -28,8 +28,7 @@ pub fn widest(gap: Gap, arrivals: Repeating, service: Repeating) -> Int? fails O
   claim terminates
   claim if arrivals.is_faster(service) { succeeds and result is none }
   claim if fails {
-    not settles(arrivals, service)
-      or not is_enough(gap, arrivals, service, Int.max_value())
+    not settles(arrivals, service) or not is_enough(gap, arrivals, service, Int.max_value())
   }
 
   claim if succeeds and result is some(amount) {

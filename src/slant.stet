@@ -27,6 +27,28 @@ pub spec fn Slant.is_in_range(self, t: Int) -> Bool {
   @scaled(t) <= (t + 1) * Int.max_value() * @period
 }
 
+// It has the curve's rate, and is never further from its tail than the work of one cycle.
+spec fn Slant.follows(self, curve: Repeating) -> Bool {
+  @gain == curve.gain and @period == curve.period and every t: Tick {
+    if t.n >= curve.start {
+      @is_in_range(t.n)
+        and -@gain * @period <= @scaled(t.n) - curve.value(t.n) * @period <= @gain * @period
+    }
+  }
+}
+
+pub spec fn Slant.is_ceiling_of(self, curve: Repeating) -> Bool {
+  @follows(curve) and every t: Tick {
+    if t.n >= curve.start { @is_over(curve, t.n) }
+  }
+}
+
+pub spec fn Slant.is_floor_of(self, curve: Repeating) -> Bool {
+  @follows(curve) and every t: Tick {
+    if t.n >= curve.start { @is_under(curve, t.n) }
+  }
+}
+
 // Returns a line that's over a curve for `ticks` ticks, given its stretch at the first of them.
 // There's none if the curve bends in its opening.
 pub fn over(curve: Repeating, stretch: Stretch, from: Int, ticks: Int) -> Slant? {
@@ -63,24 +85,20 @@ fn along(stretch: Stretch, from: Int, ahead: Int = 0) -> Slant {
 
 // Returns the lowest line of the curve's rate that's over all of its tail.
 pub fn ceiling(curve: Repeating) -> Slant {
-  claim every t: Tick {
-    if t.n >= curve.start { result.is_over(curve, t.n) and result.is_in_range(t.n) }
-  } by {
-    band_holds_at(curve, t.n)
-  }
+  claim result.is_ceiling_of(curve)
 
-  edge(curve, curve.band.top)
+  line = edge(curve, curve.band.top)
+  proof edge_follows_tail(curve, line)
+  line
 }
 
 // Returns the highest one that's under it.
 pub fn floor(curve: Repeating) -> Slant {
-  claim every t: Tick {
-    if t.n >= curve.start { result.is_under(curve, t.n) and result.is_in_range(t.n) }
-  } by {
-    band_holds_at(curve, t.n)
-  }
+  claim result.is_floor_of(curve)
 
-  edge(curve, curve.band.bottom)
+  line = edge(curve, curve.band.bottom)
+  proof edge_follows_tail(curve, line)
+  line
 }
 
 fn edge(curve: Repeating, offset: i128) -> Slant {

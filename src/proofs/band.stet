@@ -27,11 +27,41 @@ pub proof fn band_is_unique(a: Band, b: Band, line: Polyline, period: Int, gain:
 
 pub proof fn band_is_in_range(band: Band, line: Polyline, period: Int, gain: Int) {
   require 1 <= period <= line.end, 0 <= gain <= Int.max_value(), is_band(band, line, period, gain)
-  claim -(1 << 126) < band.bottom <= band.top <= Int.max_value() * period
+  claim band.top <= Int.max_value() * period
 
   prove every t in 0..=line.end {
-    -(1 << 126) < offset_at(line, period, gain, t) <= Int.max_value() * period
+    offset_at(line, period, gain, t) <= Int.max_value() * period
   } by {
     polyline.stays_in_range(line, t)
   }
+}
+
+pub proof fn band_is_narrow(band: Band, line: Polyline, period: Int, gain: Int) {
+  spec start = line.end - period
+
+  require 1 <= period <= line.end, gain == line.top - line.value(start)
+  require is_band(band, line, period, gain)
+
+  claim band.top - band.bottom <= gain * period
+
+  prove every a in start..=line.end {
+    every b in start..=line.end {
+      offset_at(line, period, gain, a) - offset_at(line, period, gain, b) <= gain * period
+    }
+  } by {
+    offsets_are_close(line, period, gain, a, b)
+  }
+}
+
+proof fn offsets_are_close(line: Polyline, period: Int, gain: Int, a: Int, b: Int) {
+  spec start = line.end - period
+
+  require 1 <= period <= line.end, gain == line.top - line.value(start)
+  require start <= a <= line.end, start <= b <= line.end
+
+  claim offset_at(line, period, gain, a) - offset_at(line, period, gain, b) <= gain * period
+
+  polyline.line_never_falls(line, start, min(a, b))
+  polyline.line_never_falls(line, min(a, b), max(a, b))
+  polyline.line_never_falls(line, max(a, b), line.end)
 }

@@ -102,30 +102,46 @@ proof fn under_after_laps(
   }
 }
 
-proof fn bands_part(
+proof fn parted_for_good(
   f: Repeating,
   g: Repeating,
+  low: Slant,
+  high: Slant,
   margin: Int,
   wait: Int,
-  f_band: Band,
-  g_band: Band,
+  from: Int,
+) {
+  require not f.is_faster(g), from >= max(f.start, g.start), wait >= 0
+  require low.is_ceiling_of(f), high.is_floor_of(g)
+  claim if clears(low, high, margin, wait, from) { always_under(f, g, margin, wait, from) }
+
+  if clears(low, high, margin, wait, from) {
+    prove every t: Tick {
+      if t.n >= from { f.value(t.n) <= g.value(t.n + wait) + margin }
+    } by {
+      mul_monotonic(f.gain * g.period, g.gain * f.period, t.n - from)
+      prove clears(low, high, margin, wait, t.n)
+      slant.curves_are_clear(f, g, low, high, margin, wait, t.n)
+    }
+  }
+}
+
+proof fn a_lead_is_clear(
+  f: Repeating,
+  g: Repeating,
+  low: Slant,
+  high: Slant,
+  margin: Int,
+  wait: Int,
   tick: Int,
 ) {
-  spec from = max(tick, max(f.start, g.start - wait))
-  spec loss = g.gain * f.period - f.gain * g.period
-  spec lifted = g_band.bottom + margin * g.period + wait * g.gain
-
-  require f_band == f.band, g_band == g.band, loss >= 0
-  require tick * loss >= f_band.top * g.period - lifted * f.period
-
-  claim always_under(f, g, margin, wait, from)
-
-  prove every t: Tick {
-    if t.n >= from { f.value(t.n) <= g.value(t.n + wait) + margin }
-  } by {
-    slant.band_holds_at(f, t.n)
-    slant.band_holds_at(g, t.n + wait)
-    mul_monotonic(slant.offset_at(f, t.n), f_band.top, g.period)
-    mul_monotonic(g_band.bottom, slant.offset_at(g, t.n + wait), f.period)
+  require tick >= max(f.start, g.start), margin >= 0, wait >= 0
+  require low.is_ceiling_of(f), high.is_floor_of(g)
+  claim if g.value(tick) - f.value(tick) >= f.gain + g.gain {
+    clears(low, high, margin, wait, tick)
   }
+
+  repeating.never_falls(g, tick, tick + wait)
+  mul_monotonic(low.scaled(tick), (f.value(tick) + f.gain) * f.period, g.period)
+  mul_monotonic((g.value(tick + wait) - g.gain) * g.period, high.scaled(tick + wait), f.period)
 }

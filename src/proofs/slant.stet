@@ -1,10 +1,10 @@
 part of slant
 
-pub spec fn offset_at(curve: Repeating, t: Int) -> Int {
+spec fn offset_at(curve: Repeating, t: Int) -> Int {
   curve.value(t) * curve.period - t * curve.gain
 }
 
-pub proof fn band_holds_at(curve: Repeating, tick: Int) {
+proof fn band_holds_at(curve: Repeating, tick: Int) {
   require tick >= curve.start
   claim curve.band.bottom <= offset_at(curve, tick) <= curve.band.top
   claim curve.band.top + curve.gain * tick <= (tick + 1) * Int.max_value() * curve.period
@@ -12,6 +12,22 @@ pub proof fn band_holds_at(curve: Repeating, tick: Int) {
 
   band.band_is_in_range(curve.band, curve.line, curve.period, curve.gain)
   if tick > curve.line.end { band_holds_at(curve, tick - curve.period) }
+}
+
+proof fn edge_follows_tail(curve: Repeating, line: Slant) {
+  require line.gain == curve.gain, line.period == curve.period
+  claim if line.scaled(0) == curve.band.top { line.is_ceiling_of(curve) }
+  claim if line.scaled(0) == curve.band.bottom { line.is_floor_of(curve) }
+
+  band.band_is_narrow(curve.band, curve.line, curve.period, curve.gain)
+  prove every t: Tick {
+    if t.n >= curve.start {
+      curve.band.bottom <= offset_at(curve, t.n) <= curve.band.top
+        and curve.band.top + curve.gain * t.n <= (t.n + 1) * Int.max_value() * curve.period
+    }
+  } by {
+    band_holds_at(curve, t.n)
+  }
 }
 
 proof fn whole_part_is_in_range(slant: Slant, t: Int) {
