@@ -80,7 +80,7 @@ These hold at every tick, however far into the tails, whenever the calls give an
   - Your flow and each unshared stage keep to their curves, and your flow's own work stays in order.
   - A shared stage begins empty, and serves its curve in every stretch of ticks in which it has work waiting.
   - The other traffic keeps to its curve *as it reaches that stage*. An earlier stage may have bunched it up.
-- **A bound is exact.** It covers the gap between the two curves, and no smaller number does. The answer is unbounded only if no number would do, and it then has both curves' rates. If arrivals outpace service, it's always unbounded, and never an `Overflow`.
+- **A bound is exact.** It covers the gap between the two curves, and no smaller number does. The answer is unbounded, with both curves' rates, just when no number would do, and is then never an `Overflow`. That's always so if arrivals outpace service.
 - **A convolution or a chain is the cheapest way to split the ticks between its stages.** The same stages in any order give curves that are `==`, and so does chaining the chains of two parts of a line.
 - **The leftover is the most by which the service has led the traffic so far.**
 - **Two curves are `==` just when they agree at every tick,** and two rates just when they're the same fraction.
@@ -91,7 +91,6 @@ The compiler also proves that every index and conversion is in range. A few 128-
 
 ## What's only tested
 - That `min`, `convolve`, `chain` and `leftover` give an answer, since their proofs would allow an `Overflow` on any input. They're tried on small curves, on those curves with ticks and work magnified by up to 2^40 (2^32 for three stages), and on a few others. Nothing checks how near the limit they can go.
-- That a delay is unbounded, and not an `Overflow`, when both curves level off and the service stops short.
 - That some real traffic reaches a bound, for a few token buckets. It needn't for every curve (NOTES.md).
 - Which failure bad input gets, and all text.
 

@@ -336,6 +336,10 @@ pub fn backlog_bound(arrivals: Curve, service: Curve) -> Bound fails Overflow {
     succeeds
   }
 
+  claim if fails {
+    any work: Tick { work.n >= 0 and keeps_up(arrivals, service, 0, work.n) }
+  }
+
   claim if succeeds {
     match result {
       :at_most(work) => work >= 0
@@ -355,6 +359,10 @@ pub fn delay_bound(arrivals: Curve, service: Curve) -> Bound fails Overflow {
   claim if outpaces(arrivals, service) { succeeds and result is :unbounded(_) }
   claim if settles(arrivals, service) and keeps_up(arrivals, service, Int.max_value(), 0) {
     succeeds
+  }
+
+  claim if fails {
+    any ticks: Tick { ticks.n >= 0 and keeps_up(arrivals, service, ticks.n, 0) }
   }
 
   claim if succeeds {

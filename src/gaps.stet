@@ -23,6 +23,12 @@ pub spec fn keeps_up(arrivals: Repeating, service: Repeating, ticks: Int, work: 
   }
 }
 
+pub spec fn is_bounded(gap: Gap, arrivals: Repeating, service: Repeating) -> Bool {
+  any amount: Tick {
+    amount.n >= 0 and is_enough(gap, arrivals, service, amount.n)
+  }
+}
+
 // Returns the least amount that covers the gap at every tick, or none if no amount does.
 pub fn widest(gap: Gap, arrivals: Repeating, service: Repeating) -> Int? fails Overflow {
   claim terminates
@@ -30,6 +36,8 @@ pub fn widest(gap: Gap, arrivals: Repeating, service: Repeating) -> Int? fails O
   claim if fails {
     not settles(arrivals, service) or not is_enough(gap, arrivals, service, Int.max_value())
   }
+
+  claim if fails { is_bounded(gap, arrivals, service) }
 
   claim if succeeds and result is some(amount) {
     amount >= 0
@@ -47,6 +55,7 @@ pub fn widest(gap: Gap, arrivals: Repeating, service: Repeating) -> Int? fails O
   if arrivals.outpaces(service) { return none }
   if gap is :delay and service.gain == 0 and arrivals.line.top > service.line.top { return none }
 
+  proof something_is_enough(gap, arrivals, service)
   var too_little = -1, enough = 0
   while not covers(gap, arrivals, service, enough) {
     decreases Int.max_value() - enough

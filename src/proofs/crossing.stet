@@ -57,7 +57,7 @@ proof fn slants_keep_apart(
   }
 }
 
-proof fn one_lap_is_enough(
+pub proof fn one_lap_is_enough(
   f: Repeating,
   g: Repeating,
   margin: Int,
