@@ -70,8 +70,8 @@ fn two_jagged_stages() {
 fn too_many_runs() {
   (a, b) = (Curve.batch_service(100_003, 100_003), Curve.batch_service(99_991, 99_991))
   limits = tasks.Limits { cpu: :total(30s), memory: 64 << 20 }
-  _ = tasks.isolated(limits: limits, () => a.convolve(b)) catch tasks.StopReport(_) {
-    return check("a caller's memory limit stops a huge convolution", true)
+  _ = tasks.isolated(limits: limits, () => a.convolve(b)) catch tasks.StopReport(stop) {
+    return check("a caller's memory limit stops a huge convolution", stop.reason is :memory)
   }
 
   fail Wrong { what: "a curve of billions of runs fitted in 64 MB" }
