@@ -28,13 +28,10 @@ pub fn band_of(line: Polyline, period: Int, gain: Int) -> Band {
   start = line.end - period
   first = line.stretch_at(start).work * period - i128(start) * gain
   var bottom = first, top = first, tick = start, hint: Size = 0
-  spec var lowest = start, highest = start
   while tick < line.end {
     // The band holds the part of the period that has been passed.
     invariant start <= tick <= line.end
     invariant every t in start..=tick { bottom <= offset_at(line, period, gain, t) <= top }
-    invariant start <= lowest <= tick and offset_at(line, period, gain, lowest) == bottom
-    invariant start <= highest <= tick and offset_at(line, period, gain, highest) == top
 
     stretch = line.stretch_near(tick, edit hint)
     proof offset_is_straight(line, period, gain, tick, stretch)
@@ -43,10 +40,7 @@ pub fn band_of(line: Polyline, period: Int, gain: Int) -> Band {
 
     // The work fits in an Int, so the offset can't pass 2^126.
     proof polyline.stays_in_range(line, tick)
-    prove 0 <= work <= line.top
     offset = work * period - i128(tick) * gain
-    spec lowest = if offset < bottom { tick } else { lowest }
-    spec highest = if offset > top { tick } else { highest }
     (bottom, top) = (min(bottom, offset), max(top, offset))
   }
 

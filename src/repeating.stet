@@ -114,6 +114,8 @@ pub fn Repeating.copy_onto(self, edit line: Polyline, end: Int, delay: Int = 0) 
   var hint: Size = 0
   while line.end < end {
     decreases end - line.end
+
+    // The line only grows.
     invariant old line.end <= line.end <= end and line.base == old line.base
 
     // The line stays the same height above the curve.

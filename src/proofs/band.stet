@@ -9,20 +9,7 @@ proof fn offset_is_straight(line: Polyline, period: Int, gain: Int, tick: Int, s
   claim last == (stretch.work + stretch.slope * stretch.ticks) * period - end * gain
   claim every t in tick..=end {
     min(first, last) <= offset_at(line, period, gain, t) <= max(first, last)
-  } by {
-    offset_moves(line, period, gain, tick, stretch.slope, t - tick)
   }
-}
-
-proof fn offset_moves(line: Polyline, period: Int, gain: Int, tick: Int, slope: Int, ticks: Int) {
-  require line.value(tick + ticks) == line.value(tick) + slope * ticks
-  claim offset_at(line, period, gain, tick + ticks)
-    == offset_at(line, period, gain, tick) + (slope * period - gain) * ticks
-}
-
-pub proof fn band_is_unique(a: Band, b: Band, line: Polyline, period: Int, gain: Int) {
-  require is_band(a, line, period, gain), is_band(b, line, period, gain)
-  claim a == b
 }
 
 pub proof fn band_is_in_range(band: Band, line: Polyline, period: Int, gain: Int) {

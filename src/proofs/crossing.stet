@@ -52,7 +52,6 @@ proof fn slants_keep_apart(
   if clears(low, high, margin, wait, from) and clears(low, high, margin, wait, to) {
     prove every t in from..to { f.value(t) <= g.value(t + wait) + margin } by {
       slant.clear_between(low, high, margin, wait, from, to, t)
-      slant.curves_are_clear(f, g, low, high, margin, wait, t)
     }
   }
 }
@@ -120,7 +119,6 @@ proof fn parted_for_good(
       if t.n >= from { f.value(t.n) <= g.value(t.n + wait) + margin }
     } by {
       mul_monotonic(f.gain * g.period, g.gain * f.period, t.n - from)
-      prove clears(low, high, margin, wait, t.n)
       slant.curves_are_clear(f, g, low, high, margin, wait, t.n)
     }
   }

@@ -107,6 +107,7 @@ proof fn nothing_is_shorter(shorter: Repeating, curve: Repeating) {
       other.start >= start and other.period >= period
     }
   } by {
+    // The two agree, so any cycle of the shorter one is the curve's too.
     cycle_is_shared(shorter, curve, other.period, other.start)
     cycle_reaches_back(curve, other.period, other.start, period, curve.start)
   }

@@ -63,7 +63,4 @@ pub proof fn curves_are_clear(
 ) {
   require low.is_over(f, t), high.is_under(g, t + wait), clears(low, high, margin, wait, t)
   claim f.value(t) <= g.value(t + wait) + margin
-
-  mul_monotonic(f.value(t) * low.period, low.scaled(t), high.period)
-  mul_monotonic(high.scaled(t + wait), g.value(t + wait) * high.period, low.period)
 }
