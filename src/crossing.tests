@@ -53,6 +53,7 @@ test "the steepest curve can be read at the last Int, with the longest wait" {
   steepest = curve_of([(1, most)], 1)
   expect first_above(steepest, steepest, most, margin: most, wait: most) is none
   expect first_above(steepest, curve_of([(1, 0)], 1), most, margin: most, wait: most) == most
+  expect have_parted(steepest, steepest, margin: most, wait: most)
 }
 
 type Bits = Int where 0 <= it <= 30
