@@ -51,7 +51,7 @@ demo/main.stet is the same line as a program to start from.
 | `a.plus(b)`, `a.min(b)` | The arrivals of two flows together, or of one that keeps to two limits |
 | `at(ticks)`, `rate()`, `opening()`, `cycle()`, `==`, `"{curve}"` | A curve's work, its long-run rate, its runs, whether two agree at every tick, and its text |
 
-A curve begins at 0 and never falls. Numbers that don't make one fail with `Invalid`. A call fails with `Overflow` if its answer, or a step on the way, needs a count of ticks or work beyond 2^63 − 1. Below, a number *fits* if it's no more than that, and the *lap* of two curves is the longer opening plus the least common multiple of their periods.
+A curve begins at 0 and never falls. Numbers that don't make one fail with `Invalid`. A call fails with `Overflow` if its answer, or a step on the way, needs a count of ticks or work beyond 2^63 − 1. Below, a number *fits* if it's no more than that, and the *lap* of two curves is the longer opening plus the least common multiple of their periods. A service *pulls away* if, by tick 2^63 − 1, it leads the arrivals by the work of both their cycles.
 
 | Call | When it gives `Overflow` |
 |-|-|
@@ -61,13 +61,19 @@ A curve begins at 0 and never falls. Numbers that don't make one fail with `Inva
 | `rate_latency` | Just when `latency + rate.ticks` doesn't fit |
 | `at` | Just when the answer doesn't fit |
 | `plus` | Just when the lap, or the sum at its end, doesn't fit |
-| The bounds | When the bound doesn't fit. If the lap doesn't fit, they may even though the bound does |
-| `min`, `convolve`, `chain`, `leftover` | When the result's opening and cycle don't fit. Near the limit they may even though those do, and a chain may in one order and not in another |
+| The bounds | When the bound doesn't fit. If the lap doesn't fit and the service doesn't pull away, they may even though the bound does |
+| `min`, `convolve`, `chain`, `leftover` | When the result's opening and cycle don't fit. They may even though those do, if the lap or the work in it is near the limit or past it. So a chain may in one order and not in another |
 
 ## Cost
 A curve is stored as runs of one slope, at 24 bytes each, so a latency or a burst of a trillion usually costs little more than one of ten. Bounds for curves of a million runs took under 0.1 s, and chaining two of 3,000 runs took 1 s. That grows with the product of their sizes.
 
-An exact result can have far more runs than its inputs. A sum or a leftover may repeat only after the least common multiple of the two periods, and a chain of stages with equal or close rates may take that long to settle. Batch services of 1,009 per 1,009 ticks and 1,013 per 1,013 chain to half a million runs, and periods near 100,000 would need billions. Bounds need no more memory than their curves, but if the two rates are equal, they may have to visit each run of that common period. The package sets no limit, so a result of billions of runs uses up the memory. Choose ticks so that the periods are small or share factors, and limit work on curves from outside:
+Small numbers can still ask for a lot of time or memory:
+- **A rate with many digits.** Whole units aside, a in b ticks takes about 2 × min(a, b − a) runs, so `Rate(333_333_333, per: 1_000_000_000)` needs 16 GB, where `Rate(1, per: 3)` takes two runs. Round arrivals up and service down, and the bounds stay safe.
+- **A large result.** A sum or a leftover may repeat only after the least common multiple of the two periods, and a chain of stages with equal or close rates may take that long to settle. Batch services of 1,009 per 1,009 ticks and 1,013 per 1,013 chain to half a million runs, and periods near 100,000 would need billions.
+- **A large step on the way to a chain.** Where a large batch meets a stage with a short cycle, such as 3 per 2 ticks, there can be a run for each cycle that the batch takes, even if the result has only a few.
+- **Equal or very close rates, at long periods.** Bounds need no more memory than their curves, but may then have to visit each run of the lap, and so may a minimum or a leftover. A bound for batches of 1,000,003 and 999,983 took 0.1 s, and that grows in step with the periods.
+
+The package sets no limit, so billions of runs use up the memory. Choose ticks so that the periods are small or share factors, and limit work on curves from outside:
 
 ```stet
 limits = tasks.Limits { cpu: :total(30s), memory: 64 << 20 }
@@ -85,12 +91,13 @@ These hold at every tick, however far into the tails, whenever the calls give an
 - **The leftover is the most by which the service has led the traffic so far.**
 - **Two curves are `==` just when they agree at every tick,** and two rates just when they're the same fraction.
 - **Each way to make a curve makes the one in the table,** and sums, minimums and `at` are exact. `opening` and `cycle` make the curve again, no runs that make it take fewer ticks, and `rate` is the cycle's.
-- **Good input gets an answer** from each way to make a curve, from `at` and from `plus`, except as the table of overflows says. A bound that fits is given, if the lap fits too.
+- **Good input gets an answer** from each way to make a curve, from `at` and from `plus`, except as the table of overflows says. A bound that fits is given, if the lap fits too or the service pulls away.
 
 The compiler also proves that every index and conversion is in range. A few 128-bit sums and the depth of one recursion are checked at run time. Nothing is proved about time or memory.
 
 ## What's only tested
-- That `min`, `convolve`, `chain` and `leftover` give an answer, since their proofs would allow an `Overflow` on any input. They're tried on small curves, on those curves with ticks and work magnified by up to 2^40 (2^32 for three stages), and on a few others. Nothing checks how near the limit they can go.
+- That `min`, `convolve`, `chain` and `leftover` give an answer, since their proofs would allow an `Overflow` on any input. They're tried on small curves, on those curves with ticks and work magnified by up to 2^40 (2^32 for three stages), on batches at unrelated periods up to 2^58, and on a few others. Nothing checks how near the limit they can go.
+- That a long run beside a cycle, or two cycles that close slowly, are passed without a visit to each cycle.
 - That some real traffic reaches a bound, for a few token buckets. It needn't for every curve (NOTES.md).
 - Which failure bad input gets, and all text.
 
