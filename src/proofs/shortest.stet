@@ -110,6 +110,10 @@ proof fn nothing_is_shorter(shorter: Repeating, curve: Repeating) {
     // The two agree, so any cycle of the shorter one is the curve's too.
     cycle_is_shared(shorter, curve, other.period, other.start)
     cycle_reaches_back(curve, other.period, other.start, period, curve.start)
+
+    // The shortest period holds from wherever the other cycle begins, and it doesn't before
+    // `start`.
+    cycle_reaches_back(curve, period, curve.start, other.period, other.start)
   }
 }
 
