@@ -37,10 +37,10 @@ pub spec fn settles(f: Repeating, g: Repeating) -> Bool {
 }
 
 // Returns the first tick, at or after `from`, at which f is more than `margin` above what g comes
-// to `wait` ticks later.
+// to `wait` ticks later. The margin may be negative.
 pub fn first_above(f: Repeating, g: Repeating, from: Int, margin: Int = 0, wait: Int = 0) -> Int?
     fails Overflow {
-  require from >= 0, margin >= 0, wait >= 0
+  require from >= 0, wait >= 0
   claim if succeeds and result is some(tick) {
     tick >= from
       and f.value(tick) > g.value(tick + wait) + margin
@@ -48,7 +48,7 @@ pub fn first_above(f: Repeating, g: Repeating, from: Int, margin: Int = 0, wait:
   }
 
   claim if succeeds and result is none { always_under(f, g, margin, wait, from) }
-  claim if fails and from == 0 { f.is_faster(g) or not settles(f, g) }
+  claim if fails and from == 0 and margin >= 0 { f.is_faster(g) or not settles(f, g) }
 
   // A crossing is usually near, so look there before working out how far away it could be.
   settled = max(from, max(f.start, g.start - wait))
@@ -70,7 +70,7 @@ pub fn first_above(f: Repeating, g: Repeating, from: Int, margin: Int = 0, wait:
 
 // The same as first_above, for the ticks in from..=last.
 fn search(f: Repeating, g: Repeating, margin: Int, wait: Int, from: Int, last: Int) -> Int? {
-  require 0 <= from <= last, margin >= 0, wait >= 0
+  require 0 <= from <= last, wait >= 0
   claim if result is some(tick) {
     tick >= from
       and f.value(tick) > g.value(tick + wait) + margin
@@ -120,7 +120,7 @@ fn can_leap(
   low: Stretch,
   high: Stretch,
 ) -> Bool {
-  require 0 <= from <= to, margin >= 0, wait >= 0
+  require 0 <= from <= to, wait >= 0
   proved require f.has_stretch(from, low) and g.has_stretch(from + wait, high)
   claim if result { stays_under(f, g, margin, wait, from, to) }
 
@@ -140,10 +140,12 @@ fn can_leap(
 
 // Whether f's band has fallen under g's by the last Int, given that f doesn't outpace g.
 fn have_parted(f: Repeating, g: Repeating, margin: Int, wait: Int) -> Bool {
-  require margin >= 0, wait >= 0
+  require wait >= 0
   proved require not f.is_faster(g)
   claim if result { always_under(f, g, margin, wait, Int.max_value()) }
-  claim if g.value(Int.max_value()) - f.value(Int.max_value()) >= f.gain + g.gain { result }
+  claim if margin >= 0 and g.value(Int.max_value()) - f.value(Int.max_value()) >= f.gain + g.gain {
+    result
+  }
 
   (over_f, under_g) = (ceiling(f), floor(g))
   proof parted_for_good(f, g, over_f, under_g, margin, wait, Int.max_value())

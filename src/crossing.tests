@@ -4,6 +4,7 @@ type Length = Int where 1 <= it <= 4
 type Slope = Int where 0 <= it <= 4
 type Runs = List<(Length, Slope)> where 1 <= it.size <= 4
 type Small = Int where 0 <= it <= 20
+type Margin = Int where -20 <= it <= 20
 
 fn curve_of(runs: [(Int, Int)], period: Int) -> Repeating {
   var line = Polyline.starting_at(0)
@@ -11,7 +12,7 @@ fn curve_of(runs: [(Int, Int)], period: Int) -> Repeating {
   Repeating(line, min(period, line.end))
 }
 
-test "it finds the tick that a scan finds" (a: Runs, b: Runs, from: Small, margin: Small) {
+test "it finds the tick that a scan finds" (a: Runs, b: Runs, from: Small, margin: Margin) {
   f = curve_of(a.map(((ticks, slope)) => (Int(ticks), Int(slope))), each(3, 7))
   g = curve_of(b.map(((ticks, slope)) => (Int(ticks), Int(slope))), each(3, 5))
   wait = each(0, 2, 19)
@@ -54,6 +55,8 @@ test "the steepest curve can be read at the last Int, with the longest wait" {
   expect first_above(steepest, steepest, most, margin: most, wait: most) is none
   expect first_above(steepest, curve_of([(1, 0)], 1), most, margin: most, wait: most) == most
   expect have_parted(steepest, steepest, margin: most, wait: most)
+  expect first_above(steepest, steepest, most, margin: Int.min_value(), wait: most) is none
+  expect first_above(steepest, steepest, most, margin: Int.min_value()) == most
 }
 
 type Bits = Int where 0 <= it <= 30

@@ -117,7 +117,7 @@ pub spec fn clears(low: Slant, high: Slant, margin: Int, wait: Int, t: Int) -> B
 
 // The products in `clears` can pass an i128, so this compares whole parts, and then fractions.
 pub fn is_clear_at(low: Slant, high: Slant, margin: Int, wait: Int, tick: Int) -> Bool {
-  require margin >= 0, wait >= 0, tick >= 0
+  require wait >= 0, tick >= 0
   proved require low.is_in_range(tick) and high.is_in_range(tick + wait)
   claim result == clears(low, high, margin, wait, tick)
 

@@ -133,9 +133,9 @@ proof fn a_lead_is_clear(
   wait: Int,
   tick: Int,
 ) {
-  require tick >= max(f.start, g.start), margin >= 0, wait >= 0
+  require tick >= max(f.start, g.start), wait >= 0
   require low.is_ceiling_of(f), high.is_floor_of(g)
-  claim if g.value(tick) - f.value(tick) >= f.gain + g.gain {
+  claim if margin >= 0 and g.value(tick) - f.value(tick) >= f.gain + g.gain {
     clears(low, high, margin, wait, tick)
   }
 
