@@ -9,6 +9,7 @@ must only panic explicitly
 part src/proofs/minplus, src/proofs/runs
 
 import ./src/convolution as splits { convolution }
+import ./src/deconvolution as waits { deconvolution }
 import ./src/gaps { Gap, widest }
 import ./src/invalid { check_count, check_period }
 import ./src/overflow { narrow }
@@ -324,9 +325,13 @@ Bound is Shown {
   fn text(self) -> Text {
     match self {
       :at_most(amount) => "at most {amount}"
-      :unbounded(rates) => "unbounded (arrivals {rates.arrivals}, service {rates.service})"
+      :unbounded(rates) => unbounded_text(rates)
     }
   }
+}
+
+fn unbounded_text(rates: Rates) -> Text {
+  "unbounded (arrivals {rates.arrivals}, service {rates.service})"
 }
 
 // Returns the most work that can be waiting or in service at once, which is the buffer to build.
@@ -384,6 +389,32 @@ fn bound(gap: Gap, arrivals: Curve, service: Curve) -> Bound fails Overflow {
     some(amount) => :at_most(amount)
     none => :unbounded(Rates { arrivals: arrivals.rate(), service: service.rate() })
   }
+}
+
+// A flow past its source. It has no curve once it has outpaced a service, since it could then bring
+// any amount at once.
+pub type Traffic = curve(Curve) | unbounded(Rates)
+
+Traffic is Shown {
+  fn text(self) -> Text {
+    match self {
+      :curve(curve) => "{curve}"
+      :unbounded(rates) => unbounded_text(rates)
+    }
+  }
+}
+
+// Returns the most work that can leave a stage in each number of ticks. That's what arrives at the
+// next stage, and it's more bunched up than what arrived at this one.
+pub fn departures(arrivals: Curve, service: Curve) -> Traffic fails Overflow {
+  claim if outpaces(arrivals, service) { succeeds }
+  claim if succeeds { are_departures(result, arrivals, service) }
+
+  if arrivals.shape.outpaces(service.shape) {
+    return :unbounded(Rates { arrivals: arrivals.rate(), service: service.rate() })
+  }
+
+  :curve(Curve.of(deconvolution(arrivals.shape, service.shape)))
 }
 
 // The claims above are written in terms of these definitions, which are never compiled.
@@ -485,6 +516,31 @@ pub spec fn is_best_lead(left: Curve, service: Curve, traffic: Curve) -> Bool {
     if t.n >= 0 {
       (every s in 0..=t.n { left.value(t.n) >= service.value(s) - traffic.value(s) })
         and any s in 0..=t.n { left.value(t.n) == service.value(s) - traffic.value(s) }
+    }
+  }
+}
+
+pub spec fn are_departures(left: Traffic, arrivals: Curve, service: Curve) -> Bool {
+  match left {
+    :curve(curve) => not outpaces(arrivals, service) and is_worst_wait(curve, arrivals, service)
+    :unbounded(rates) => outpaces(arrivals, service)
+      and rates.arrivals == arrivals.rate()
+      and rates.service == service.rate()
+  }
+}
+
+// From tick 1 on, `left` is the greatest that arrivals(t + u) - service(u) comes to, for any u.
+pub spec fn is_worst_wait(left: Curve, arrivals: Curve, service: Curve) -> Bool {
+  left.value(0) == 0 and every t: Tick {
+    if t.n >= 1 {
+      (every u: Tick {
+        if u.n >= 0 {
+          left.value(t.n) >= arrivals.value(t.n + u.n) - service.value(u.n)
+        }
+      })
+        and any u: Tick {
+          u.n >= 0 and left.value(t.n) == arrivals.value(t.n + u.n) - service.value(u.n)
+        }
     }
   }
 }

@@ -1,4 +1,4 @@
-// The sum and the minimum of two curves, tick by tick.
+// The sum, the minimum and the maximum of two curves, tick by tick.
 
 part proofs/pointwise
 
@@ -73,7 +73,7 @@ pub fn minimum(f: Repeating, g: Repeating) -> Repeating fails Overflow {
 }
 
 // Returns the line, followed by all of the curve that comes after it.
-fn with_tail_of(curve: Repeating, take line: Polyline) -> Repeating fails Overflow {
+pub fn with_tail_of(curve: Repeating, take line: Polyline) -> Repeating fails Overflow {
   proved require line.top == curve.value(line.end)
   claim if succeeds {
     every t: Tick {
@@ -87,4 +87,36 @@ fn with_tail_of(curve: Repeating, take line: Polyline) -> Repeating fails Overfl
   joined = Repeating(line, curve.period)
   proof repeating.follows_forever(joined, curve, from, 0, 0)
   joined
+}
+
+// Returns the higher of f and of g moved up by `lift`, which may be negative. The two have the same
+// period and gain, so the result repeats as soon as they both do, or sooner.
+pub fn maximum(f: Repeating, g: Repeating, lift: Int) -> Repeating fails Overflow {
+  proved require f.is_in_step(g)
+  claim if succeeds { result.is_in_step(f) and is_higher_of(result, f, g, lift) }
+  claim terminates
+
+  drop = narrow(-i128(lift))
+  end = max(f.line.end, g.line.end)
+  var line = Polyline.starting_at(narrow(max(f.at(0), g.at(0) + lift)))
+  var is_f_higher = line.base == f.line.base
+  loop {
+    high = if is_f_higher { f } else { g }
+    low = if is_f_higher { g } else { f }
+    crossing = first_above(low, high, line.end, margin: if is_f_higher { drop } else { lift })
+    if crossing is some(tick) and tick <= end {
+      high.copy_onto(edit line, tick - 1)
+      line.extend(1, narrow(max(f.at(tick), g.at(tick) + lift) - line.top))
+      is_f_higher = not is_f_higher
+    } else {
+      // If `high` stays on top for good, the other's opening doesn't matter, however long it is.
+      last = if crossing is none { i128(max(line.end, high.start)) + f.period } else { end }
+      high.copy_onto(edit line, Int(min(last, end)))
+      return Repeating(line, f.period)
+    }
+  }
+}
+
+pub spec fn is_higher_of(higher: Repeating, f: Repeating, g: Repeating, lift: Int) -> Bool {
+  every t: Tick { higher.value(t.n) == max(f.value(t.n), g.value(t.n) + lift) }
 }

@@ -143,6 +143,30 @@ pub fn Repeating.shifted(self, ticks: Int, work: Int) -> Repeating fails Overflo
   Repeating(line, @period)
 }
 
+// Returns what's left of this curve after some ticks, moved down to begin at 0.
+pub fn Repeating.after(self, ticks: Int) -> Repeating fails Overflow {
+  require ticks >= 0
+  claim if succeeds { result.is_in_step(self) }
+  claim if succeeds {
+    every t: Tick {
+      if t.n >= 0 { result.value(t.n) == @value(ticks + t.n) - @value(ticks) }
+    }
+  }
+
+  end = max(@start - ticks, 0) + @period
+  var line = Polyline.starting_at(0), hint: Size = 0
+  while line.end < end {
+    stretch = @stretch_near(line.end, edit hint, ahead: ticks)
+    line.extend(min(stretch.ticks, end - line.end), stretch.slope)
+  }
+
+  Repeating(line, @period)
+}
+
+pub spec fn Repeating.is_in_step(self, other: Repeating) -> Bool {
+  @period == other.period and @gain == other.gain
+}
+
 // Whether this curve grows faster than the other in the long run.
 pub fn Repeating.outpaces(self, other: Repeating) -> Bool {
   claim result == @is_faster(other)

@@ -1,6 +1,6 @@
 // Small curves whose answers lie billions of cycles away, where a visit to each would take hours.
 
-import minplus { Curve, Rate, Run, backlog_bound, delay_bound, leftover }
+import minplus { Curve, Rate, Run, backlog_bound, delay_bound, departures, leftover }
 import ./model { Magnitude }
 
 const trillion = 1_000_000_000_000
@@ -63,4 +63,48 @@ test "so do batches of any size, at any two periods" (work: Magnitude, a: Magnit
   expect slow.min(fast) == slow and fast.min(slow) == slow
   expect slow.convolve(fast) == slow and fast.convolve(slow) == slow
   expect leftover(slow, fast) == Curve.rate_latency(Rate(0), latency: 0)
+}
+
+test "a long transfer leaves a stage without a visit to each cycle" {
+  transfer = Curve.token_bucket(0, Rate(1)).min(Curve.token_bucket(trillion, Rate(0)))
+  expect departures(transfer, Curve.batch_service(2, period: 2))
+    == :curve(Curve.token_bucket(1, Rate(1)).min(Curve.token_bucket(trillion, Rate(0))))
+}
+
+test "so does a flow whose peak is above the stage's rate for a long time" {
+  // The peak of 2 a tick ends after 4 trillion ticks, and its queue then leaves at 1 a tick.
+  peaked = Curve.token_bucket(0, Rate(2)).min(Curve.token_bucket(7 * trillion, Rate(1, per: 4)))
+  draining = Curve.token_bucket(4 * trillion + 20, Rate(1))
+  expect departures(peaked, Curve.rate_latency(Rate(1), latency: 20))
+    == :curve(draining.min(Curve.token_bucket(7 * trillion + 5, Rate(1, per: 4))))
+
+  // Behind a latency that outlasts the peak, the stage's short cycle makes no difference.
+  expect departures(peaked, Curve.rate_latency(Rate(3, per: 2), latency: 8 * trillion))
+    == :curve(Curve.token_bucket(9 * trillion, Rate(1, per: 4)))
+}
+
+test "departures have their worst case a trillion cycles into the service's tail" {
+  transfer = Curve.token_bucket(0, Rate(3)).min(Curve.token_bucket(3 * trillion, Rate(0)))
+  expect departures(transfer, Curve.rate_latency(Rate(1), latency: 0)) == :curve(
+    Curve.token_bucket(2 * trillion, Rate(1)).min(Curve.token_bucket(3 * trillion, Rate(0)))
+  )
+}
+
+test "any service that's faster by a hair only delays" (period: Magnitude, hair: u8, late: u8) {
+  // A unit may wait for the latency and then for all but one tick of a period.
+  per = period.under(40)
+  arrivals = Curve.token_bucket(5, Rate(1, per + hair))
+  left = departures(arrivals, Curve.rate_latency(Rate(1, per), late))
+  :curve(curve) = left else panic("the service is faster")
+  for t in [1, 2, 3, per, per + hair, per + hair + 1, 7 * per] {
+    expect curve.at(t) == arrivals.at(t + late + per - 1)
+  }
+}
+
+test "batches at any two periods leave as they came" (work: Magnitude, a: Magnitude, b: Magnitude) {
+  (period, other_period) = (a.under(58), b.under(58))
+  batches = other_period.ceil_div(period)
+  size = work.under(58).ceil_div(batches)
+  slow = Curve.batch_arrivals(size, period)
+  expect departures(slow, Curve.batch_arrivals(2 * batches * size, other_period)) == :curve(slow)
 }

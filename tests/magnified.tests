@@ -2,7 +2,9 @@
 // lasts many and each unit of work is many, and each answer is then magnified in the same way. The
 // other tests check the small answers against plain lists.
 
-import minplus { Bound, Curve, Overflow, Rates, Run, backlog_bound, chain, delay_bound, leftover }
+import minplus {
+  Bound, Curve, Overflow, Rates, Run, backlog_bound, chain, delay_bound, departures, leftover,
+}
 import ./model { Magnitude, Sketch, awkward_sketches }
 
 data Scale { ticks: Int, work: Int }
@@ -63,6 +65,10 @@ fn check_curves(f: Curve, g: Curve, scale: Scale) {
   expect a.min(b) == scale.of(f.min(g))
   expect a.convolve(b) == scale.of(f.convolve(g))
   expect leftover(a, b) == scale.of(leftover(f, g))
+  expect departures(a, b) == match departures(f, g) {
+    :curve(left) => :curve(scale.of(left))
+    :unbounded(_) => :unbounded(Rates { arrivals: a.rate(), service: b.rate() })
+  }
 }
 
 fn check_bounds(arrivals: Curve, service: Curve, scale: Scale) {
