@@ -12,11 +12,13 @@ import ./src/convolution as splits { convolution }
 import ./src/deconvolution as waits { deconvolution }
 import ./src/gaps { Gap, widest }
 import ./src/invalid { check_count, check_period }
+import ./src/network
 import ./src/overflow { narrow }
 import ./src/pointwise { minimum, sum }
 import ./src/polyline { Polyline }
 import ./src/rate { in_lowest_terms }
 import ./src/repeating { Repeating, Tick }
+import ./src/routes
 import ./src/shortest { is_shortest, shortest_form }
 import ./src/spare { best_lead }
 import ./src/steady { add_period }
@@ -24,6 +26,14 @@ import ./src/steady { add_period }
 pub type Invalid = invalid.Invalid
 pub type Overflow = overflow.Overflow
 pub type Rate = rate.Rate
+
+// `Network(stages, flows)` follows flows through stages that they share.
+pub type Network = network.Network
+pub type Stage = routes.Stage
+pub type Flow = routes.Flow
+pub type StageBounds = network.StageBounds
+pub type InvalidNetwork = routes.InvalidNetwork
+pub type UnknownStage = routes.UnknownStage
 
 // The most work that can arrive, or the least that a stage will serve, in each number of ticks. It
 // begins at 0, never falls, and eventually repeats. Two curves are `==` if they agree at every

@@ -2,6 +2,7 @@ part proofs/rate
 
 import ./divisors { are_coprime, divides }
 import ./invalid { Invalid, check_count, check_period }
+import ./overflow { Overflow, narrow }
 
 // An exact rate: `work` in every `ticks` ticks. It's kept in lowest terms, so that `==` compares
 // rates and not how they were written.
@@ -33,4 +34,12 @@ pub fn in_lowest_terms(work: Int, ticks: Int) -> Rate {
   divisor = work.gcd(ticks)
   proof quotients_are_coprime(work, ticks, divisor)
   Rate { work: work / divisor, ticks: ticks / divisor }
+}
+
+// Common factors are taken out first, so it only overflows if the sum's lowest terms don't fit.
+pub fn sum_of(a: Rate, b: Rate) -> Rate fails Overflow {
+  common = a.ticks.gcd(b.ticks)
+  work = i128(a.work) * (b.ticks / common) + i128(b.work) * (a.ticks / common)
+  divisor = common.gcd(Int(work % common))
+  in_lowest_terms(narrow(work / divisor), narrow(i128(a.ticks / common) * (b.ticks / divisor)))
 }

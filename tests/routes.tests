@@ -1,0 +1,86 @@
+import minplus { Curve, Flow, InvalidNetwork, Network, Overflow, Rate, Stage, UnknownStage }
+
+fn stages(names: [Str]) -> List<Stage> {
+  names.map(name => Stage { name, service: Curve.rate_latency(Rate(1), latency: 1) })
+}
+
+fn flow(name: Str, route: Str, rate: Rate = Rate(1, per: 9)) -> Flow {
+  Flow {
+    name,
+    arrivals: Curve.token_bucket(1, rate),
+    route: route.words().map(stage => Text(stage)),
+  }
+}
+
+fn refusal(names: [Str], flows: [Flow]) -> InvalidNetwork? {
+  _ = Network(stages(names), flows) catch InvalidNetwork(why) { return why }
+  none
+}
+
+const abcd = ["A", "B", "C", "D"]
+
+test "routes that together lead back to a stage are refused, naming one on the loop" {
+  ring = [flow("x", "A B"), flow("y", "B C"), flow("z", "C A D")]
+  why = refusal(each(abcd, ["D", "C", "B", "A"]), ring)
+  expect why is some(:loop_through("A" | "B" | "C"))
+  expect refusal(abcd, [flow("x", "A B C D"), flow("y", "C B")]) is some(:loop_through("B" | "C"))
+}
+
+test "so is one route that comes back" {
+  expect refusal(abcd, [flow("x", "A B A")]) is some(:loop_through("A" | "B"))
+  expect refusal(abcd, [flow("x", "A A")]) == :loop_through("A")
+}
+
+test "routes that part and meet again aren't a loop" {
+  expect refusal(abcd, [flow("x", "D B A"), flow("y", "D C A"), flow("z", "C B")]) is none
+}
+
+test "bad names and routes are refused, saying which" {
+  expect refusal(abcd, [flow("x", "A E")]) == :unknown_stage(UnknownStage { flow: "x", stage: "E" })
+  expect refusal(abcd, [flow("x", "A"), flow("y", "")]) == :empty_route("y")
+  expect refusal(["B", "A", "C", "A"], []) == :repeated_stage("A")
+  expect refusal(abcd, [flow("y", "A"), flow("x", "A"), flow("x", "B")]) == :repeated_flow("x")
+  expect refusal(["A", "a"], [flow("A", "A a")]) is none
+}
+
+test "a refusal reads as a sentence" {
+  reasons: List<InvalidNetwork> = [
+    :repeated_stage("A"),
+    :repeated_flow("x"),
+    :empty_route("x"),
+    :unknown_stage(UnknownStage { flow: "x", stage: "E" }),
+    :loop_through("A"),
+  ]
+
+  expect reasons.map(why => "{why}") == [
+    "two stages are called A",
+    "two flows are called x",
+    "flow x has an empty route",
+    "flow x takes stage E, which isn't listed",
+    "the routes lead from stage A back to itself",
+  ]
+}
+
+test "a stage is overloaded only if its flows' rates add up to more than its own" {
+  flows = [
+    flow("x", "A B C", Rate(1, per: 6)),
+    flow("y", "A B", Rate(5, per: 6)),
+    flow("z", "B", Rate(1, per: 10)),
+  ]
+
+  network = Network(stages(abcd), flows)
+  expect network.stages.map(stage => stage.load)
+    == [Rate(1), Rate(11, per: 10), Rate(1, per: 6), Rate(0)]
+  expect network.overloaded().map(stage => (stage.name, stage.load, stage.rate))
+    == [("B", Rate(11, per: 10), Rate(1))]
+  expect network.stage("C")?.load == Rate(1, per: 6) and network.stage("E") is none
+}
+
+test "a load that's too large is reported" {
+  (slow, slower) = (Rate(1, per: 4_000_000_007), Rate(1, per: 4_000_000_009))
+  expect Network(stages(abcd), [flow("x", "A", slow), flow("y", "A", slower)]) fails Overflow {}
+
+  // The product of these periods doesn't fit either, but their sum's does.
+  network = Network(stages(abcd), [flow("x", "A", slow), flow("y", "A", slow)])
+  expect network.stage("A")?.load == Rate(2, per: 4_000_000_007)
+}
