@@ -19,6 +19,7 @@ import ./src/polyline { Polyline }
 import ./src/rate { in_lowest_terms }
 import ./src/repeating { Repeating, Tick }
 import ./src/routes
+import ./src/sharing
 import ./src/shortest { is_shortest, shortest_form }
 import ./src/spare { best_lead }
 import ./src/steady { add_period }
@@ -31,6 +32,8 @@ pub type Rate = rate.Rate
 pub type Network = network.Network
 pub type Stage = routes.Stage
 pub type Flow = routes.Flow
+pub type Hop = sharing.Hop
+pub type FlowBounds = network.FlowBounds
 pub type StageBounds = network.StageBounds
 pub type InvalidNetwork = routes.InvalidNetwork
 pub type UnknownStage = routes.UnknownStage
@@ -208,6 +211,15 @@ pub fn Curve.batch_service(size: Int, period: Int) -> Curve fails Invalid | Over
   batch = Run { ticks: 1, work_per_tick: size }
   cycle = [Run { ticks: period - 1, work_per_tick: 0 }, batch]
   Curve.from_runs([], cycle)
+}
+
+// No work in any number of ticks.
+internal fn Curve.zero() -> Curve fails Overflow {
+  claim succeeds and every t: Tick { result.value(t.n) == 0 }
+
+  var line = Polyline.starting_at(0)
+  line.extend(1, 0)
+  Curve.of(Repeating(line, 1))
 }
 
 fn Curve.of(shape: Repeating) -> Curve fails Overflow {

@@ -1,0 +1,143 @@
+import minplus { Bound, Curve, Flow, Network, Overflow, Rate, Rates, Stage, Traffic }
+
+fn server(name: Str, rate: Int, latency: Int) -> Stage {
+  Stage { name, service: Curve.rate_latency(Rate(rate), latency) }
+}
+
+fn flow(name: Str, arrivals: Curve, route: Str) -> Flow {
+  Flow { name, arrivals, route: route.words().map(stage => Text(stage)) }
+}
+
+fn bucket(burst: Int, work: Int, per: Int = 1) -> Curve {
+  Curve.token_bucket(burst, Rate(work, per))
+}
+
+fn rates(arrivals: Int, service: Int) -> Rates {
+  Rates { arrivals: Rate(arrivals), service: Rate(service) }
+}
+
+fn at_most(amounts: [Int]) -> List<Bound> { amounts.map(amount => Bound.at_most(amount)) }
+
+fn bounds_of(network: Network, name: Str) -> List<Bound> {
+  found = network.flow(name) else panic("the flow is listed")
+  [found.backlog, found.delay]
+}
+
+fn buffers_of(network: Network, names: Str) -> List<Bound> {
+  names.words().map(name => network.stage(name)?.buffer else panic("the stage is listed"))
+}
+
+test "a flow that an earlier stage has bunched up holds the others up for longer" {
+  stages = [
+    Stage { name: "sorter", service: Curve.batch_service(40, period: 120) },
+    server("scanner", 1, latency: 2),
+    server("belt", 2, latency: 45),
+    Stage { name: "lift", service: Curve.batch_service(12, period: 20) },
+  ]
+
+  network = Network(stages, [
+    flow("express", bucket(5, 1, per: 4), "sorter scanner"),
+    flow("vans", Curve.batch_arrivals(30, period: 60), "scanner belt lift"),
+  ])
+
+  express = network.flow("express") else panic("it's listed")
+  expect express.at("sorter")?.arrivals == :curve(bucket(5, 1, per: 4))
+  expect express.at("sorter")?.service == stages[0].service
+  expect express.at("scanner")?.arrivals is some(:curve(c)) and c.at(1) == 35 and c.at(2) == 36
+  expect express.at("belt") is none and network.flow("belt") is none
+  expect bounds_of(network, "express") == at_most([43, 156])
+  expect bounds_of(network, "vans") == at_most([84, 160])
+  expect buffers_of(network, "sorter scanner belt lift") == at_most([35, 66, 70, 84])
+  expect network.overloaded().is_empty()
+}
+
+test "flows that part and meet again have the same numbers in either order" {
+  stages = [
+    server("A", 3, latency: 2),
+    server("B", 4, latency: 1),
+    Stage { name: "C", service: Curve.batch_service(10, period: 2) },
+    server("D", 1, latency: 0),
+  ]
+
+  flows = [
+    flow("x", bucket(4, 1), "A B C"),
+    flow("y", Curve.batch_arrivals(6, period: 6), "A C"),
+    flow("z", bucket(2, 1, per: 2), "B C"),
+  ]
+
+  for network in [Network(stages, flows), Network(stages.reversed(), flows.reversed())] {
+    expect bounds_of(network, "x") == at_most([12, 11])
+    expect bounds_of(network, "y") == at_most([12, 12])
+    expect bounds_of(network, "z") == at_most([7, 11])
+    expect buffers_of(network, "A B C D") == at_most([12, 12, 25, 0])
+    expect network.flow("x")?.departures == :curve(bucket(12, 1))
+  }
+}
+
+fn overloaded_network() -> Network {
+  stages = [server("A", 1, 0), server("B", 10, 1), server("C", 10, 1), server("D", 2, 3)]
+  Network(stages, [
+    flow("x", bucket(1, 2), "A B"),
+    flow("y", bucket(3, 1), "D B C"),
+    flow("z", bucket(7, 0), "C"),
+    flow("w", bucket(2, 1, per: 2), "D"),
+  ])
+}
+
+test "an overload spreads along the routes, and no further" {
+  network = overloaded_network()
+  expect network.overloaded().map(stage => (stage.name, stage.load, stage.rate))
+    == [("A", Rate(2), Rate(1))]
+
+  expect bounds_of(network, "x") == [:unbounded(rates(2, 1)), :unbounded(rates(2, 1))]
+  expect bounds_of(network, "y") == [:unbounded(rates(1, 0)), :unbounded(rates(1, 0))]
+  expect bounds_of(network, "z") == [:at_most(7), :unbounded(rates(0, 0))]
+  expect bounds_of(network, "w") == at_most([7, 11])
+  expect buffers_of(network, "A B C D")
+    == [:unbounded(rates(2, 1)), :unbounded(rates(3, 10)), :unbounded(rates(1, 10)), :at_most(10)]
+
+  expect network.stages.map(stage => stage.flows_with_no_curve.join(" ")) == ["", "x", "y", ""]
+  expect network.flow("y")?.at("B")?.service == bucket(0, 0)
+  expect network.flow("x")?.at("B")?.service.rate() == Rate(9)
+  expect network.flow("x")?.departures == :unbounded(rates(2, 1))
+  expect network.flow("z")?.departures == :curve(bucket(7, 0))
+}
+
+test "a stage that two flows reach with no curve adds up nobody's curves" {
+  // The sum of the batches would repeat only after more ticks than an Int can count.
+  (p, q) = (4_000_000_007, 4_000_000_009)
+  network = Network(
+    [server("A", 1, 0), server("B", 10, 1)],
+    [
+      flow("p", Curve.batch_arrivals(p, period: p), "B"),
+      flow("q", Curve.batch_arrivals(q, period: q), "B"),
+      flow("x", bucket(1, 1), "A B"),
+      flow("y", bucket(1, 1), "A B"),
+    ],
+  )
+
+  expect network.flows.all(found => found.at("B")?.service == bucket(0, 0))
+  expect buffers_of(network, "B") == [:unbounded(rates(4, 10))]
+}
+
+test "a flow crosses 40 stages, and meets others that have crossed up to three" {
+  stages = List.filled_by(40, at => server("{at + 1}", 10, latency: 2))
+  var flows = List<Flow>()
+  for first in 1..=37 {
+    route = "{first} {first + 1} {first + 2} {first + 3}"
+    for letter in ["a", "b", "c"] {
+      flows.push(flow("{first}{letter}", Curve.batch_arrivals(3, period: 20), route))
+    }
+  }
+
+  flows.push(flow("long", bucket(4, 1, per: 2), stages.map(stage => stage.name).join(" ")))
+  network = Network(stages, flows)
+  expect bounds_of(network, "long") == at_most([204, 402])
+  expect buffers_of(network, "1 20 37 40") == at_most([14, 136, 297, 255])
+}
+
+test "a curve that grows too large on its way is reported" {
+  stages = [server("A", 2, latency: 1 << 60), server("B", 2, latency: 1 << 60)]
+  expect Network(stages, [flow("x", bucket(1 << 62, 2), "A")]).flows[0].backlog == :at_most(3 << 61)
+  expect Network(stages, [flow("x", bucket(1 << 62, 2), "A B")]) fails Overflow {}
+}
