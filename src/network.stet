@@ -107,7 +107,32 @@ pub fn FlowBounds.at(self, stage: Str) -> read Hop? { @hops.first_where(hop => h
 
 // Returns the stages whose load is above their own rate.
 pub fn Network.overloaded(self) -> List<StageBounds> {
-  @stages.filter(stage => is_above(stage.load, stage.rate))
+  @stages.filter(stage => stage.is_overloaded())
 }
 
+pub fn StageBounds.is_overloaded(self) -> Bool { is_above(@load, @rate) }
+
 fn is_above(a: Rate, b: Rate) -> Bool { i128(a.work) * b.ticks > i128(b.work) * a.ticks }
+
+// The report has a line for each flow, and then one for each stage.
+Network is Shown {
+  fn text(self) -> Text {
+    (@flows.map(flow => "{flow}") + @stages.map(stage => "{stage}")).join("\n")
+  }
+}
+
+FlowBounds is Shown {
+  fn text(self) -> Text { "flow {@name}: backlog {@backlog}, delay {@delay}" }
+}
+
+StageBounds is Shown {
+  fn text(self) -> Text {
+    var line = "stage {@name}: buffer {@buffer}"
+    if @is_overloaded() { line.add(", overloaded with {@load} against {@rate}") }
+    if not @flows_with_no_curve.is_empty() {
+      line.add(", reached with no curve by {@flows_with_no_curve.join(", ")}")
+    }
+
+    line
+  }
+}

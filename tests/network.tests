@@ -103,6 +103,37 @@ test "an overload spreads along the routes, and no further" {
   expect network.flow("z")?.departures == :curve(bucket(7, 0))
 }
 
+test "the report has a line for each flow and each stage, in the order listed" {
+  expect "{overloaded_network()}".lines() == [
+    "flow x: backlog {unbounded(2, 1)}, delay {unbounded(2, 1)}",
+    "flow y: backlog {unbounded(1, 0)}, delay {unbounded(1, 0)}",
+    "flow z: backlog at most 7, delay {unbounded(0, 0)}",
+    "flow w: backlog at most 7, delay at most 11",
+    "stage A: buffer {unbounded(2, 1)}, overloaded with 2 per tick against 1 per tick",
+    "stage B: buffer {unbounded(3, 10)}, reached with no curve by x",
+    "stage C: buffer {unbounded(1, 10)}, reached with no curve by y",
+    "stage D: buffer at most 10",
+  ]
+}
+
+fn unbounded(arrivals: Int, service: Int) -> Text {
+  "unbounded (arrivals {arrivals} per tick, service {service} per tick)"
+}
+
+test "a stage can be overloaded, and also be reached by flows with no curve" {
+  flows = [flow("y", bucket(1, 1), "A B"), flow("x", bucket(1, 1), "A B")]
+  network = Network([server("B", 1, 0), server("A", 1, 0)], flows)
+  expect network.overloaded().map(stage => stage.name) == ["B", "A"]
+  expect "{network.stages[0]}"
+    == "stage B: buffer {unbounded(2, 1)}, overloaded with 2 per tick "
+      + "against 1 per tick, reached with no curve by y, x"
+}
+
+test "a network with no stages and no flows has nothing to report" {
+  network = Network([], [])
+  expect "{network}" == "" and network.overloaded().is_empty()
+}
+
 test "a stage that two flows reach with no curve adds up nobody's curves" {
   // The sum of the batches would repeat only after more ticks than an Int can count.
   (p, q) = (4_000_000_007, 4_000_000_009)
