@@ -1,7 +1,7 @@
 // A plain model of a curve, as a list with a total for every tick. It shares no code with the
 // package.
 
-import minplus { Curve, Run }
+import minplus { Curve, Flow, Run, Stage }
 
 type Length = Int where 1 <= it <= 4
 type Slope = Int where 0 <= it <= 4
@@ -78,4 +78,38 @@ type Bits = Int where 0 <= it <= 62
 pub fn Magnitude.under(self, limit: Int) -> Int {
   least = 1 << (limit - 1 - @bits % limit)
   least + Int(@rest % u64(least))
+}
+
+// A small network for tests to generate. Its stages are numbered in an order that routes follow.
+pub data NetworkSketch { stages: [(Sketch, Speed); 4], flows: FewFlows }
+
+pub data FlowSketch { arrivals: Sketch, stages: StageSet }
+
+type FewFlows = List<FlowSketch> where 2 <= it.size <= 4
+
+// A flow takes each stage whose bit is set.
+type StageSet = Int where 1 <= it <= 15
+
+// Stages are made faster than flows, or most networks would have no bounds.
+type Speed = Int where 0 <= it <= 5
+
+pub fn FlowSketch.route(self) -> List<Int> {
+  List.filled_by(4, stage => stage).filter(stage => (@stages >> stage) % 2 == 1)
+}
+
+pub fn NetworkSketch.stage_list(self) -> List<Stage> {
+  List.filled_by(4, at => {
+    (sketch, speed) = @stages[at]
+    var service = sketch.curve()
+    for _ in 0..5 - speed { service = service.plus(sketch.curve()) }
+    Stage { name: "s{at}", service }
+  })
+}
+
+pub fn NetworkSketch.flow_list(self) -> List<Flow> {
+  List.filled_by(@flows.size, at => Flow {
+    name: "f{at}",
+    arrivals: @flows[at].arrivals.curve(),
+    route: @flows[at].route().map(stage => "s{stage}"),
+  })
 }

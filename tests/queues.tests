@@ -1,8 +1,11 @@
 // Runs real queues tick by tick, to check the bounds against what they're for, and not against
 // their formulas.
 
-import minplus { Bound, Curve, Rate, backlog_bound, chain, delay_bound, leftover }
-import ./model { Sketch, totals_of }
+import minplus {
+  Bound, Curve, Flow, Network, Rate, Stage, Traffic, backlog_bound, chain, delay_bound, leftover,
+}
+import random
+import ./model { NetworkSketch, Sketch, totals_of }
 
 const ticks = 60
 
@@ -114,11 +117,11 @@ fn laziest_shared_stage(promise: [Int], arrived: Totals, turns: [Wish]) -> Total
 }
 
 // A stage of a line, which has other traffic too if it's shared.
-data Stage { service: Sketch, other: Other? }
+data LineStage { service: Sketch, other: Other? }
 
 data Other { traffic: Sketch, wishes: Wishes, turns: Wishes }
 
-type Line = List<Stage> where 1 <= it.size <= 3
+type Line = List<LineStage> where 1 <= it.size <= 3
 
 test "no traffic passes the bounds of a line with shared stages" (
   flow: Sketch,
@@ -159,4 +162,100 @@ test "greedy sources reach the bounds of a shared stage and a stage after it" {
   line = chain([leftover(link, traffic), lift])
   expect backlog_bound(flow, line) == :at_most(most_waiting(arrived, left))
   expect delay_bound(flow, line) == :at_most(longest_wait(arrived, left))
+}
+
+// Each flow's totals out of a stage that does the least that its curve allows in each busy stretch.
+// It serves the flows in some order of priority, which it changes now and then.
+fn laziest_stage_of_many(
+  promise: [Int],
+  arrived: [List<Int>],
+  edit rng: random.Rng,
+) -> List<List<Int>> {
+  var left = arrived.map(_ => List.filled(1, 0)), done: List<Int> = [0], idle_at = 0
+  var priority = List.filled_by(arrived.size, flow => flow)
+  for now in 1..=ticks {
+    var due = done[now - 1]
+    for since in idle_at..now { due = max(due, done[since] + promise[now - since]) }
+    if rng.below(8) == 0 { rng.shuffle(edit priority) }
+
+    var room = due - done[now - 1]
+    for flow in priority {
+      served = min(room, arrived[flow][now] - left[flow][now - 1])
+      left[flow].push(left[flow][now - 1] + served)
+      room -= served
+    }
+
+    done.push(due - room)
+    if done[now] == arrived.sum(totals => totals[now]) { idle_at = now }
+  }
+
+  left
+}
+
+fn keeps_to(totals: [Int], traffic: Traffic) -> Bool {
+  :curve(curve) = traffic else return true
+  limits = totals_of(curve, ticks)
+  every now in 0..=ticks {
+    every since in 0..now { totals[now] - totals[since] <= limits[now - since] }
+  }
+}
+
+fn added(lists: [List<Int>]) -> List<Int> {
+  List.filled_by(ticks + 1, now => lists.sum(totals => totals[now]))
+}
+
+// Runs the sources through the stages, which have to be listed in an order that the routes follow.
+fn check_network(stages: [Stage], flows: [Flow], sent: [List<Int>], edit rng: random.Rng) {
+  network = Network(stages, flows)
+  var totals = copy sent
+  for at, stage in stages {
+    here =
+      List.filled_by(flows.size, flow => flow).filter(flow => flows[flow].route.has(stage.name))
+    arrived = here.map(flow => totals[flow])
+    left = laziest_stage_of_many(totals_of(stage.service, ticks), arrived, edit rng)
+    expect allows(network.stages[at].buffer, most_waiting(added(arrived), added(left)))
+    for place, flow in here {
+      hop = network.flows[flow].at(stage.name) else panic("the stage is on its route")
+      expect keeps_to(arrived[place], hop.arrivals) and keeps_to(left[place], hop.departures)
+      totals[flow] = left[place]
+    }
+  }
+
+  for at, flow in network.flows {
+    expect allows(flow.backlog, most_waiting(sent[at], totals[at]))
+    expect allows(flow.delay, longest_wait(sent[at], totals[at]))
+  }
+}
+
+test "no traffic passes a curve or a bound of a network" (sketch: NetworkSketch, seed: u64) {
+  // Each source is quiet for a while, and then sends all that it may.
+  var rng = random.new(seed), sent = List<List<Int>>()
+  for flow in sketch.flows {
+    wishes = List<Wish>.filled(rng.below(12), 0) + List<Wish>.filled(1 + rng.below(ticks), 9)
+    sent.push(source(flow.arrivals.totals(ticks), wishes))
+  }
+
+  check_network(sketch.stage_list(), sketch.flow_list(), sent, edit rng)
+}
+
+test "a flow that has been bunched up delays another by more than its source's curve says" {
+  (express, parcels) = (Curve.token_bucket(1, Rate(1, per: 2)), Curve.batch_arrivals(2, period: 30))
+  (sorter, scanner) = (Curve.batch_service(12, period: 20), Curve.rate_latency(Rate(1), 0))
+
+  // The parcels come just as the sorter lets its first batch go, and are scanned last.
+  var rng = random.new(1)
+  sent = source(totals_of(express, ticks), [9])
+  bunched = laziest_stage_of_many(totals_of(sorter, ticks), [sent], edit rng)[0]
+  arrived = List.filled_by(ticks + 1, now => if now < 20 { 0 } else { 2 })
+  both = Totals { ours: arrived, theirs: bunched }
+  wait = longest_wait(arrived, laziest_shared_stage(totals_of(scanner, ticks), both, [0]).ours)
+  expect not allows(delay_bound(parcels, leftover(scanner, express)), wait)
+
+  stages = [Stage { name: "sorter", service: sorter }, Stage { name: "scanner", service: scanner }]
+  network = Network(stages, [
+    Flow { name: "express", arrivals: express, route: ["sorter", "scanner"] },
+    Flow { name: "parcels", arrivals: parcels, route: ["scanner"] },
+  ])
+
+  expect network.flows[1].delay is :at_most(delay) and wait <= delay
 }
