@@ -9,7 +9,7 @@ must only panic explicitly
 part src/proofs/minplus, src/proofs/runs
 
 import ./src/convolution as splits { convolution }
-import ./src/deconvolution as waits { deconvolution }
+import ./src/deconvolution { deconvolution }
 import ./src/gaps { Gap, widest }
 import ./src/invalid { check_count, check_period }
 import ./src/network

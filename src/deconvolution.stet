@@ -4,9 +4,12 @@
 // such copies. The maximum for a range of waits is called a window, as in convolution.stet. It's
 // stored less the lead that f has at its first wait, which keeps it small, and never negative.
 
+part proofs/deconvolution
+
+import ./convolution
 import ./crossing { first_above }
 import ./overflow { Overflow, narrow }
-import ./pointwise { maximum, with_tail_of }
+import ./pointwise { is_higher_of, maximum, with_tail_of }
 import ./polyline { Polyline }
 import ./repeating { Repeating, Tick }
 
@@ -34,9 +37,22 @@ pub fn deconvolution(f: Repeating, g: Repeating) -> Repeating fails Overflow {
 
   // These laps of g pass f's opening and then a common period, and longer waits only give less.
   laps = f.start + f.period
-  var best = repeated(window(f, g, g.start, g.line.end), laps, g.period, g.gain)
+  spec to = g.start + laps * g.period
+  first_lap = window(f, g, g.start, g.line.end)
+  var best = repeated(first_lap, laps, g.period, g.gain)
+  proof laps_make_a_window(best, first_lap, f, g, laps)
   if g.start > 0 {
-    best = maximum(window(f, g, 0, g.start), best, lead_gained(f, g, 0, g.start))
+    opening = window(f, g, 0, g.start)
+    both = maximum(opening, best, lead_gained(f, g, 0, g.start))
+    proof windows_join(both, opening, best, f, g, 0, g.start, to)
+    best = both
+  }
+
+  prove is_window(best, f, g, 0, to)
+  prove every t: Tick {
+    if t.n >= 1 { is_greatest(best.value(t.n), f, g, t.n) }
+  } by {
+    window_is_enough(f, g, t.n, to)
   }
 
   from_zero(best)
@@ -46,22 +62,35 @@ pub fn deconvolution(f: Repeating, g: Repeating) -> Repeating fails Overflow {
 fn window(f: Repeating, g: Repeating, from: Int, to: Int) -> Repeating fails Overflow {
   require 0 <= from < to <= g.line.end
   decreases to - from
+  claim terminates
+  claim if succeeds { result.is_in_step(f) and is_window(result, f, g, from, to) }
 
   first = g.line.corner_before(from)
   last = g.line.corner_before(to - 1)
   if first == last {
-    return repeated(f.after(from), to - from, 1, g.line.corners[first].slope)
+    proof polyline.run_is_straight(g.line, first)
+    one_wait = f.after(from)
+    all_waits = repeated(one_wait, to - from, 1, g.line.corners[first].slope)
+    proof run_makes_a_window(all_waits, one_wait, f, g, first, from, to)
+    return all_waits
   }
 
   middle = g.line.corners[(first + last + 1) / 2].tick
+  proof convolution.middle_is_inside(g, from, to, first, last, (first + last + 1) / 2)
 
   // allow(deep-input): each call has half the corners, so the depth is the log of their number.
-  maximum(window(f, g, from, middle), window(f, g, middle, to), lead_gained(f, g, from, middle))
+  (early, late) = (window(f, g, from, middle), window(f, g, middle, to))
+  both = maximum(early, late, lead_gained(f, g, from, middle))
+  proof windows_join(both, early, late, f, g, from, middle, to)
+  both
 }
 
 fn lead_gained(f: Repeating, g: Repeating, from: Int, to: Int) -> Int fails Overflow {
-  require from >= 0, to >= 0
+  require 0 <= from <= to
+  claim if succeeds { result == excess(f, g, 0, to) - excess(f, g, 0, from) }
 
+  proof repeating.never_falls(f, from, to)
+  proof repeating.never_falls(g, from, to)
   narrow((f.at(to) - f.at(from)) - (g.at(to) - g.at(from)))
 }
 
@@ -69,16 +98,53 @@ fn lead_gained(f: Repeating, g: Repeating, from: Int, to: Int) -> Int fails Over
 // lower than the one before it.
 fn repeated(curve: Repeating, count: Int, ticks: Int, work: Int) -> Repeating fails Overflow {
   require count >= 1, ticks >= 1, work >= 0
+  claim if succeeds {
+    result.is_in_step(curve) and is_highest(result, curve, count, ticks, work)
+  }
 
   var best = curve, done = 1
   while done < count {
+    // `best` is the maximum of the first `done` copies.
+    invariant 1 <= done <= count and is_highest(best, curve, done, ticks, work)
+    invariant best.is_in_step(curve)
+
     more = min(done, count - done)
     shift = narrow(i128(more) * ticks)
     earlier = best.after(shift)
     drop = narrow(i128(more) * work - best.at(shift))
+    prove every t: Tick {
+      if t.n >= 0 {
+        earlier.value(t.n) - drop == best.value(t.n + more * ticks) - more * work
+      }
+    }
 
     // If these copies raise nothing, then neither will any that come after them.
-    if first_above(earlier, best, 0, margin: drop) is none { return best }
+    if first_above(earlier, best, 0, margin: drop) is none {
+      prove every t: Tick {
+        if t.n >= 0 {
+          best.value(t.n + more * ticks) - more * work <= best.value(t.n)
+        }
+      } by {
+        prove earlier.value(t.n) <= best.value(t.n) + drop
+      }
+
+      prove every t: Tick {
+        if t.n >= 0 { best.value(t.n) == highest(curve, count, ticks, work, t.n) }
+      } by {
+        no_later_copy_is_higher(best, curve, done, more, count, ticks, work, t.n)
+      }
+
+      return best
+    }
+
+    prove every t: Tick {
+      if t.n >= 0 {
+        highest(curve, done + more, ticks, work, t.n)
+          == max(best.value(t.n), earlier.value(t.n) - drop)
+      }
+    } by {
+      copies_join(best, curve, done, more, ticks, work, t.n)
+    }
 
     best = maximum(best, earlier, narrow(-i128(drop)))
     done += more
@@ -89,6 +155,13 @@ fn repeated(curve: Repeating, count: Int, ticks: Int, work: Int) -> Repeating fa
 
 // Returns the same curve, except that it's 0 at tick 0.
 fn from_zero(take curve: Repeating) -> Repeating fails Overflow {
+  claim if succeeds { result.value(0) == 0 }
+  claim if succeeds {
+    every t: Tick {
+      if t.n >= 1 { result.value(t.n) == (old curve).value(t.n) }
+    }
+  }
+
   if curve.line.base == 0 { return curve }
 
   var line = Polyline.starting_at(0)

@@ -2,7 +2,7 @@
 
 part proofs/pointwise
 
-import ./crossing { first_above }
+import ./crossing { always_under, first_above }
 import ./overflow { Overflow, narrow }
 import ./polyline { Polyline }
 import ./repeating { Repeating, Tick }
@@ -101,18 +101,35 @@ pub fn maximum(f: Repeating, g: Repeating, lift: Int) -> Repeating fails Overflo
   var line = Polyline.starting_at(narrow(max(f.at(0), g.at(0) + lift)))
   var is_f_higher = line.base == f.line.base
   loop {
+    decreases end - line.end
+    invariant line.end <= end
+    invariant every t in 0..=line.end { line.value(t) == max(f.value(t), g.value(t) + lift) }
+    invariant line.top == if is_f_higher { f.value(line.end) } else { g.value(line.end) + lift }
+
     high = if is_f_higher { f } else { g }
     low = if is_f_higher { g } else { f }
     crossing = first_above(low, high, line.end, margin: if is_f_higher { drop } else { lift })
     if crossing is some(tick) and tick <= end {
       high.copy_onto(edit line, tick - 1)
+      proof repeating.never_falls(high, tick - 1, tick)
       line.extend(1, narrow(max(f.at(tick), g.at(tick) + lift) - line.top))
       is_f_higher = not is_f_higher
     } else {
       // If `high` stays on top for good, the other's opening doesn't matter, however long it is.
       last = if crossing is none { i128(max(line.end, high.start)) + f.period } else { end }
       high.copy_onto(edit line, Int(min(last, end)))
-      return Repeating(line, f.period)
+      higher = Repeating(line, f.period)
+      prove settles_by(f, g, lift, higher.start)
+      prove every t in 0..=higher.line.end {
+        higher.line.value(t) == max(f.value(t), g.value(t) + lift)
+      }
+
+      proof maximum_repeats(higher, f, g, lift, 0)
+      prove every t: Tick { higher.value(t.n) == max(f.value(t.n), g.value(t.n) + lift) } by {
+        maximum_repeats(higher, f, g, lift, t.n)
+      }
+
+      return higher
     }
   }
 }

@@ -156,11 +156,18 @@ pub fn Repeating.after(self, ticks: Int) -> Repeating fails Overflow {
   end = max(@start - ticks, 0) + @period
   var line = Polyline.starting_at(0), hint: Size = 0
   while line.end < end {
+    decreases end - line.end
+    invariant line.end <= end
+    invariant every t in 0..=line.end { line.value(t) == @value(ticks + t) - @value(ticks) }
+
     stretch = @stretch_near(line.end, edit hint, ahead: ticks)
     line.extend(min(stretch.ticks, end - line.end), stretch.slope)
   }
 
-  Repeating(line, @period)
+  rest = Repeating(line, @period)
+  proof many_laps(self, ticks + rest.start, 1)
+  proof follows_forever(rest, self, 0, -ticks, -@value(ticks))
+  rest
 }
 
 pub spec fn Repeating.is_in_step(self, other: Repeating) -> Bool {

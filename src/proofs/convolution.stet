@@ -191,7 +191,14 @@ proof fn laps_make_a_window(
   }
 }
 
-proof fn middle_is_inside(f: Repeating, from: Int, to: Int, first: Int, last: Int, middle: Int) {
+pub proof fn middle_is_inside(
+  f: Repeating,
+  from: Int,
+  to: Int,
+  first: Int,
+  last: Int,
+  middle: Int,
+) {
   require from < to, f.line.run_has(first, from), f.line.run_has(last, to - 1), first != last
   require middle == (first + last + 1) / 2
   claim first < middle <= last and from < f.line.corners[middle].tick < to

@@ -54,3 +54,38 @@ proof fn minimum_repeats(lower: Repeating, f: Repeating, g: Repeating, tick: Int
     lap_of_all(lower, f, g, tick - lower.period)
   }
 }
+
+// A line that has followed the higher curve for a period of its tail follows it from then on.
+proof fn maximum_repeats(higher: Repeating, f: Repeating, g: Repeating, lift: Int, tick: Int) {
+  require f.is_in_step(g), higher.period == f.period, settles_by(f, g, lift, higher.start)
+  require every t in 0..=higher.line.end {
+    higher.line.value(t) == max(f.value(t), g.value(t) + lift)
+  }
+
+  claim higher.gain == f.gain and higher.value(tick) == max(f.value(tick), g.value(tick) + lift)
+  decreases max(tick, 0)
+
+  prove higher.value(0) == max(f.value(0), g.value(0) + lift)
+
+  maximum_laps(f, g, lift, higher.start, higher.start)
+  if tick > higher.line.end {
+    maximum_repeats(higher, f, g, lift, tick - f.period)
+    maximum_laps(f, g, lift, higher.start, tick - f.period)
+  }
+}
+
+// From tick `start` on, each curve either is in its tail, or stays under the other one's.
+spec fn settles_by(f: Repeating, g: Repeating, lift: Int, start: Int) -> Bool {
+  start >= max(f.start, g.start)
+    or (start >= f.start and always_under(g, f, -lift, 0, start))
+    or (start >= g.start and always_under(f, g, lift, 0, start))
+}
+
+proof fn maximum_laps(f: Repeating, g: Repeating, lift: Int, start: Int, t: Int) {
+  require f.is_in_step(g), settles_by(f, g, lift, start), t >= start
+  claim max(f.value(t + f.period), g.value(t + f.period) + lift)
+    == max(f.value(t), g.value(t) + lift) + f.gain
+
+  if t >= f.start { repeating.many_laps(f, t, 1) }
+  if t >= g.start { repeating.many_laps(g, t, 1) }
+}

@@ -1,0 +1,260 @@
+part of deconvolution
+
+// A wait in from..to that gives no less than any other there.
+spec fn worst_wait(f: Repeating, g: Repeating, t: Int, from: Int, to: Int) -> Int {
+  opaque
+
+  decreases max(to - from, 0)
+  claim if from < to { from <= result < to }
+  claim every u in from..to { excess(f, g, t, result) >= excess(f, g, t, u) }
+
+  if to <= from + 1 { return from }
+  earlier = worst_wait(f, g, t, from, to - 1)
+  if excess(f, g, t, earlier) >= excess(f, g, t, to - 1) { earlier } else { to - 1 }
+}
+
+spec fn most_excess(f: Repeating, g: Repeating, t: Int, from: Int, to: Int) -> Int {
+  excess(f, g, t, worst_wait(f, g, t, from, to))
+}
+
+spec fn is_window(curve: Repeating, f: Repeating, g: Repeating, from: Int, to: Int) -> Bool {
+  every t: Tick {
+    if t.n >= 0 {
+      curve.value(t.n) + excess(f, g, 0, from) == most_excess(f, g, t.n, from, to)
+    }
+  }
+}
+
+// The most that any of the first `count` copies of a curve comes to at tick t.
+spec fn highest(curve: Repeating, count: Int, ticks: Int, work: Int, t: Int) -> Int {
+  decreases max(count, 0)
+
+  if count <= 1 { return curve.value(t) }
+  max(curve.value(t), highest(curve, count - 1, ticks, work, t + ticks) - work)
+}
+
+spec fn is_highest(best: Repeating, curve: Repeating, count: Int, ticks: Int, work: Int) -> Bool {
+  every t: Tick {
+    if t.n >= 0 { best.value(t.n) == highest(curve, count, ticks, work, t.n) }
+  }
+}
+
+proof fn copies_split(curve: Repeating, first: Int, rest: Int, ticks: Int, work: Int, t: Int) {
+  require first >= 1, rest >= 1
+  claim highest(curve, first + rest, ticks, work, t) == max(
+    highest(curve, first, ticks, work, t),
+    highest(curve, rest, ticks, work, t + first * ticks) - first * work,
+  )
+  decreases first
+
+  if first > 1 { copies_split(curve, first - 1, rest, ticks, work, t + ticks) }
+}
+
+// The first `done` copies and the same again, `more` copies on, make up `done + more` of them.
+proof fn copies_join(
+  best: Repeating,
+  curve: Repeating,
+  done: Int,
+  more: Int,
+  ticks: Int,
+  work: Int,
+  tick: Int,
+) {
+  require 1 <= more <= done, ticks >= 1, tick >= 0, is_highest(best, curve, done, ticks, work)
+  claim highest(curve, done + more, ticks, work, tick)
+    == max(best.value(tick), best.value(tick + more * ticks) - more * work)
+
+  copies_split(curve, more, done, ticks, work, tick)
+  if more < done { copies_split(curve, more, done - more, ticks, work, tick) }
+  copies_split(curve, done, more, ticks, work, tick)
+}
+
+proof fn no_later_copy_is_higher(
+  best: Repeating,
+  curve: Repeating,
+  done: Int,
+  more: Int,
+  count: Int,
+  ticks: Int,
+  work: Int,
+  tick: Int,
+) {
+  require 1 <= more <= done, count >= 1, ticks >= 1, tick >= 0
+  require is_highest(best, curve, done, ticks, work)
+  require every t: Tick {
+    if t.n >= 0 {
+      best.value(t.n + more * ticks) - more * work <= best.value(t.n)
+    }
+  }
+
+  claim highest(curve, count, ticks, work, tick) <= best.value(tick)
+  claim if count >= done { highest(curve, count, ticks, work, tick) == best.value(tick) }
+  decreases count
+
+  if count < done {
+    copies_split(curve, count, done - count, ticks, work, tick)
+  } else if count > done {
+    copies_split(curve, done, count - done, ticks, work, tick)
+    copies_split(curve, more, count - more, ticks, work, tick)
+    if more < done { copies_split(curve, more, done - more, ticks, work, tick) }
+    no_later_copy_is_higher(best, curve, done, more, count - more, ticks, work, tick + more * ticks)
+  }
+}
+
+proof fn windows_join(
+  both: Repeating,
+  early: Repeating,
+  late: Repeating,
+  f: Repeating,
+  g: Repeating,
+  from: Int,
+  middle: Int,
+  to: Int,
+) {
+  require from < middle < to,
+    is_window(early, f, g, from, middle),
+    is_window(late, f, g, middle, to)
+  require is_higher_of(both, early, late, excess(f, g, 0, middle) - excess(f, g, 0, from))
+  claim is_window(both, f, g, from, to)
+
+  prove every t: Tick {
+    most_excess(f, g, t.n, from, to)
+      == max(most_excess(f, g, t.n, from, middle), most_excess(f, g, t.n, middle, to))
+  } by {
+    ranges_join(f, g, t.n, from, middle, to)
+  }
+}
+
+proof fn ranges_join(f: Repeating, g: Repeating, t: Int, from: Int, middle: Int, to: Int) {
+  require from < middle < to
+  claim most_excess(f, g, t, from, to)
+    == max(most_excess(f, g, t, from, middle), most_excess(f, g, t, middle, to))
+}
+
+// Over from..to, g grows by `work` in every `ticks` ticks.
+spec fn is_even(g: Repeating, from: Int, to: Int, ticks: Int, work: Int) -> Bool {
+  every u in from..to - ticks { g.value(u + ticks) == g.value(u) + work }
+}
+
+proof fn range_moves(
+  f: Repeating,
+  g: Repeating,
+  t: Int,
+  from: Int,
+  to: Int,
+  ticks: Int,
+  work: Int,
+) {
+  require ticks >= 1, from + ticks < to, is_even(g, from, to, ticks, work)
+  claim most_excess(f, g, t, from + ticks, to)
+    == most_excess(f, g, t + ticks, from, to - ticks) - work
+
+  late = worst_wait(f, g, t, from + ticks, to)
+  early = worst_wait(f, g, t + ticks, from, to - ticks)
+  prove excess(f, g, t, late) == excess(f, g, t + ticks, late - ticks) - work
+  prove excess(f, g, t, early + ticks) == excess(f, g, t + ticks, early) - work
+}
+
+proof fn copies_make_a_window(
+  first: Repeating,
+  f: Repeating,
+  g: Repeating,
+  from: Int,
+  to: Int,
+  count: Int,
+  ticks: Int,
+  work: Int,
+  t: Int,
+) {
+  require count >= 1, ticks >= 1, to == from + count * ticks, t >= 0
+  require is_window(first, f, g, from, from + ticks), is_even(g, from, to, ticks, work)
+  claim highest(first, count, ticks, work, t) + excess(f, g, 0, from)
+    == most_excess(f, g, t, from, to)
+  decreases count
+
+  if count > 1 {
+    copies_make_a_window(first, f, g, from, to - ticks, count - 1, ticks, work, t + ticks)
+    ranges_join(f, g, t, from, from + ticks, to)
+    range_moves(f, g, t, from, to, ticks, work)
+  }
+}
+
+proof fn run_makes_a_window(
+  all: Repeating,
+  one: Repeating,
+  f: Repeating,
+  g: Repeating,
+  index: Int,
+  from: Int,
+  to: Int,
+) {
+  require from < to, g.line.run_has(index, from), g.line.run_has(index, to - 1)
+  require every t: Tick {
+    if t.n >= 0 { one.value(t.n) == f.value(from + t.n) - f.value(from) }
+  }
+
+  require is_highest(all, one, to - from, 1, g.line.corners[index].slope)
+  claim is_window(all, f, g, from, to)
+
+  polyline.run_is_straight(g.line, index)
+  prove is_window(one, f, g, from, from + 1)
+  prove every t: Tick {
+    if t.n >= 0 {
+      all.value(t.n) + excess(f, g, 0, from) == most_excess(f, g, t.n, from, to)
+    }
+  } by {
+    copies_make_a_window(one, f, g, from, to, to - from, 1, g.line.corners[index].slope, t.n)
+  }
+}
+
+proof fn laps_make_a_window(all: Repeating, one: Repeating, f: Repeating, g: Repeating, laps: Int) {
+  require laps >= 1, is_window(one, f, g, g.start, g.line.end)
+  require is_highest(all, one, laps, g.period, g.gain)
+  claim is_window(all, f, g, g.start, g.start + laps * g.period)
+
+  to = g.start + laps * g.period
+  prove every t: Tick {
+    if t.n >= 0 {
+      all.value(t.n) + excess(f, g, 0, g.start) == most_excess(f, g, t.n, g.start, to)
+    }
+  } by {
+    copies_make_a_window(one, f, g, g.start, to, laps, g.period, g.gain, t.n)
+  }
+}
+
+// Once a wait is in both tails, it gives no more than it would a common period sooner.
+proof fn wait_moves_into_the_window(f: Repeating, g: Repeating, t: Int, to: Int, u: Int) {
+  require not f.is_faster(g), to >= max(f.start, g.start) + f.period * g.period, t >= 0, u >= 0
+  claim excess(f, g, t, u) <= most_excess(f, g, t, 0, to)
+  decreases u
+
+  if u >= to {
+    sooner = u - f.period * g.period
+    wait_moves_into_the_window(f, g, t, to, sooner)
+    repeating.many_laps(f, t + sooner, g.period)
+    repeating.many_laps(g, sooner, f.period)
+  }
+}
+
+proof fn window_is_enough(f: Repeating, g: Repeating, t: Int, to: Int) {
+  require not f.is_faster(g), to == g.start + (f.start + f.period) * g.period, t >= 0
+  claim is_greatest(most_excess(f, g, t, 0, to), f, g, t)
+
+  prove to >= max(f.start, g.start) + f.period * g.period
+  prove every u: Tick {
+    if u.n >= 0 { excess(f, g, t, u.n) <= most_excess(f, g, t, 0, to) }
+  } by {
+    wait_moves_into_the_window(f, g, t, to, u.n)
+  }
+
+  wait_is_worst(f, g, t, Tick { n: worst_wait(f, g, t, 0, to) })
+}
+
+proof fn wait_is_worst(f: Repeating, g: Repeating, t: Int, wait: Tick) {
+  require wait.n >= 0,
+    every u: Tick {
+      if u.n >= 0 { excess(f, g, t, u.n) <= excess(f, g, t, wait.n) }
+    }
+
+  claim is_greatest(excess(f, g, t, wait.n), f, g, t)
+}
