@@ -367,16 +367,7 @@ pub fn backlog_bound(arrivals: Curve, service: Curve) -> Bound fails Overflow {
     any work: Tick { work.n >= 0 and keeps_up(arrivals, service, 0, work.n) }
   }
 
-  claim if succeeds {
-    match result {
-      :at_most(work) => work >= 0
-        and keeps_up(arrivals, service, 0, work)
-        and every less in 0..work { not keeps_up(arrivals, service, 0, less) }
-      :unbounded(rates) => rates.arrivals == arrivals.rate()
-        and rates.service == service.rate()
-        and every work: Tick { work.n < 0 or not keeps_up(arrivals, service, 0, work.n) }
-    }
-  }
+  claim if succeeds { is_backlog(result, arrivals, service) }
 
   bound(:backlog, arrivals, service)
 }
@@ -392,16 +383,7 @@ pub fn delay_bound(arrivals: Curve, service: Curve) -> Bound fails Overflow {
     any ticks: Tick { ticks.n >= 0 and keeps_up(arrivals, service, ticks.n, 0) }
   }
 
-  claim if succeeds {
-    match result {
-      :at_most(ticks) => ticks >= 0
-        and keeps_up(arrivals, service, ticks, 0)
-        and every fewer in 0..ticks { not keeps_up(arrivals, service, fewer, 0) }
-      :unbounded(rates) => rates.arrivals == arrivals.rate()
-        and rates.service == service.rate()
-        and every ticks: Tick { ticks.n < 0 or not keeps_up(arrivals, service, ticks.n, 0) }
-    }
-  }
+  claim if succeeds { is_delay(result, arrivals, service) }
 
   bound(:delay, arrivals, service)
 }
@@ -564,6 +546,29 @@ pub spec fn is_worst_wait(left: Curve, arrivals: Curve, service: Curve) -> Bool 
           u.n >= 0 and left.value(t.n) == arrivals.value(t.n + u.n) - service.value(u.n)
         }
     }
+  }
+}
+
+// The bound is the least that's enough, and it's unbounded just when none is.
+pub spec fn is_backlog(bound: Bound, arrivals: Curve, service: Curve) -> Bool {
+  match bound {
+    :at_most(work) => work >= 0
+      and keeps_up(arrivals, service, 0, work)
+      and every less in 0..work { not keeps_up(arrivals, service, 0, less) }
+    :unbounded(rates) => rates.arrivals == arrivals.rate()
+      and rates.service == service.rate()
+      and every work: Tick { work.n < 0 or not keeps_up(arrivals, service, 0, work.n) }
+  }
+}
+
+pub spec fn is_delay(bound: Bound, arrivals: Curve, service: Curve) -> Bool {
+  match bound {
+    :at_most(ticks) => ticks >= 0
+      and keeps_up(arrivals, service, ticks, 0)
+      and every fewer in 0..ticks { not keeps_up(arrivals, service, fewer, 0) }
+    :unbounded(rates) => rates.arrivals == arrivals.rate()
+      and rates.service == service.rate()
+      and every ticks: Tick { ticks.n < 0 or not keeps_up(arrivals, service, ticks.n, 0) }
   }
 }
 

@@ -1,11 +1,20 @@
 // Follows flows through a network of shared stages.
 
-import ../minplus { Bound, Curve, Rates, Traffic, backlog_bound, chain, delay_bound }
+part proofs/network
+
+import ../minplus {
+  Bound, Curve, Rates, Traffic, backlog_bound, chain, delay_bound, is_backlog, is_cheapest_sharing,
+  is_delay,
+}
 import ./invalid { Invalid }
 import ./overflow { Overflow }
 import ./rate { Rate, in_lowest_terms, sum_of }
-import ./routes { Flow, InvalidNetwork, Layout, Stage, Visit, layout_of }
-import ./sharing { Hop, hop_through, services, total }
+import ./repeating { Tick }
+import ./routes {
+  Flow, InvalidNetwork, Layout, Stage, Visit, are_routed, has_visits, is_in_order, is_visit_to,
+  layout_of, visits_to,
+}
+import ./sharing { Hop, hop_through, is_hop, is_left_for, services, total, work_of_all }
 
 // All that has been worked out for some stages and flows, in the order that they were listed.
 pub type Network { pub readonly flows: List<FlowBounds>, pub readonly stages: List<StageBounds> }
@@ -28,41 +37,124 @@ pub data StageBounds {
 }
 
 pub fn Network.new(stages: [Stage], flows: [Flow]) -> Network fails InvalidNetwork | Overflow {
+  claim if succeeds { follows_the_rules(result, stages, flows) }
+
   layout = layout_of(stages, flows)
   hops = follow(stages, flows, layout)
 
   var stage_bounds = List<StageBounds>(), flow_bounds = List<FlowBounds>()
   for at, stage in stages {
+    invariant stage_bounds.size == at
+    invariant every done in 0..at {
+      are_stage_bounds(stage_bounds[done], stages[done], visits_to(flows, stages[done].name), hops)
+    }
+
+    proof routes.visits_are_listed(flows, stage.name)
     stage_bounds.push(bounds_of_stage(stage, layout.visits[at], flows, hops))
   }
 
-  for at, flow in flows { flow_bounds.push(bounds_of_flow(flow, hops[at])) }
+  for at, flow in flows {
+    invariant flow_bounds.size == at
+    invariant every done in 0..at {
+      flow_bounds[done].hops == hops[done] and are_flow_bounds(flow_bounds[done], flows[done])
+    }
 
+    flow_bounds.push(bounds_of_flow(flow, hops[at]))
+  }
+
+  prove flow_bounds.map(flow => flow.hops) == hops
+  proof order_is_found(Order { turns: layout.order }, stages, flows)
   Network { flows: flow_bounds, stages: stage_bounds }
 }
 
 // Returns each flow's hops. A stage's turn comes once all of its flows have been followed up to it.
 fn follow(stages: [Stage], flows: [Flow], layout: Layout) -> List<List<Hop>> fails Overflow {
+  proved require has_visits(layout.visits, stages, flows), are_routed(stages, flows)
+  proved require is_in_order(layout.order, stages, flows)
+  claim if succeeds { are_trails(result, flows) }
+  claim if succeeds {
+    every at, flow in flows { result[at].size == flow.route.size }
+  }
+
+  claim if succeeds {
+    every stage in stages {
+      is_shared_out(stage.service, visits_to(flows, stage.name), result)
+    }
+  }
+
   var hops = List.filled(flows.size, List<Hop>())
-  for at in layout.order { pass(stages[at], layout.visits[at], flows, edit hops) }
+  for turn, at in layout.order {
+    invariant are_trails(hops, flows)
+    invariant every done in layout.order[..turn] {
+      is_shared_out(stages[done].service, layout.visits[done], hops)
+    }
+
+    spec before = hops
+    proof routes.visits_are_listed(flows, stages[at].name)
+    pass(stages[at], layout.visits[at], flows, edit hops)
+    prove every done in layout.order[..turn] {
+      is_shared_out(stages[done].service, layout.visits[done], hops)
+    } by {
+      sharing_lasts(stages[done].service, layout.visits[done], before, hops)
+    }
+  }
+
+  prove every at in 0..stages.size { is_shared_out(stages[at].service, layout.visits[at], hops) }
+  prove every stage in stages {
+    is_shared_out(stage.service, visits_to(flows, stage.name), hops)
+  }
+
+  prove every at, flow in flows { hops[at].size == flow.route.size } by {
+    trail_is_whole(stages, flows, hops, at)
+  }
+
   hops
 }
 
 // Takes each flow that visits a stage through it.
 fn pass(stage: Stage, visits: [Visit], flows: [Flow], edit hops: List<List<Hop>>) fails Overflow {
+  proved require are_trails(hops, flows),
+    every visit in visits { is_visit_to(flows, stage.name, visit) }
+  claim if succeeds { are_trails(hops, flows) and extends(hops, old hops) }
+  claim if succeeds { is_shared_out(stage.service, visits, hops) }
+
   arrivals = visits.map(visit => arriving(flows[visit.flow], hops[visit.flow], visit.step))
-  left = services(stage.service, arrivals)
-  for at, visit in visits {
-    hops[visit.flow].push(hop_through(stage.name, arrivals[at], left[at]))
+  curves = arrivals.map(traffic => curve_of(traffic))
+  left = services(stage.service, curves)
+  prove every at, visit in visits {
+    is_arriving(arrivals[at], flows[visit.flow], hops[visit.flow], visit.step)
   }
+
+  for at, visit in visits {
+    invariant are_trails(hops, flows) and extends(hops, old hops)
+    invariant every done in 0..at { has_hop(hops, visits[done], arrivals[done], left[done]) }
+
+    if hops[visit.flow].size != visit.step { panic("a flow passes each stage once, and in turn") }
+    hop = hop_through(stage.name, arrivals[at], left[at])
+    prove is_arriving(arrivals[at], flows[visit.flow], hops[visit.flow], visit.step)
+    proof trail_grows(flows[visit.flow], hops[visit.flow], hop)
+    hops[visit.flow].push(hop)
+  }
+
+  prove curves_at(visits, hops) == curves
 }
 
 // Returns a flow's curve after it has passed `step` stages.
 fn arriving(flow: Flow, hops: [Hop], step: Size) -> Traffic {
-  if step == 0 { :curve(flow.arrivals) } else { hops[step - 1].departures }
+  claim is_arriving(result, flow, hops, step)
+
+  if step == 0 { return :curve(flow.arrivals) }
+  hops.get(step - 1)?.departures else panic("the stages that feed a stage come before it")
+}
+
+fn curve_of(traffic: Traffic) -> Curve? {
+  if traffic is :curve(curve) { curve } else { none }
 }
 
 fn bounds_of_flow(flow: Flow, hops: [Hop]) -> FlowBounds fails Overflow {
+  proved require is_trail(hops, flow), hops.size == flow.route.size
+  claim if succeeds { result.hops == hops and are_flow_bounds(result, flow) }
+
   service = chain(hops.map(hop => hop.service)) catch Invalid(_) { panic("no route is empty") }
   FlowBounds {
     name: flow.name,
@@ -76,16 +168,20 @@ fn bounds_of_flow(flow: Flow, hops: [Hop]) -> FlowBounds fails Overflow {
 
 fn bounds_of_stage(stage: Stage, visits: [Visit], flows: [Flow], hops: [List<Hop>]) -> StageBounds
     fails Overflow {
-  arrivals = visits.map(visit => hops[visit.flow][visit.step].arrivals)
+  proved require hops.size == flows.size, is_shared_out(stage.service, visits, hops)
+  claim if succeeds { are_stage_bounds(result, stage, visits, hops) }
+
+  curves = visits.map(visit => curve_of(hops[visit.flow][visit.step].arrivals))
+  prove curves == curves_at(visits, hops)
   var load = in_lowest_terms(0, 1), flows_with_no_curve = List<Text>()
   for at, visit in visits {
     load = sum_of(load, flows[visit.flow].arrivals.rate())
-    if arrivals[at] is :unbounded(_) { flows_with_no_curve.push(flows[visit.flow].name) }
+    if curves[at] is none { flows_with_no_curve.push(flows[visit.flow].name) }
   }
 
   // A flow keeps its rate from stage to stage, so an overload shows without adding up the curves.
   rate = stage.service.rate()
-  buffer: Bound = if not is_above(load, rate) and total(arrivals) is some(all) {
+  buffer: Bound = if not is_above(load, rate) and total(curves) is some(all) {
     backlog_bound(all, stage.service)
   } else {
     :unbounded(Rates { arrivals: load, service: rate })
@@ -134,5 +230,97 @@ StageBounds is Shown {
     }
 
     line
+  }
+}
+
+// The claims above are written in terms of these definitions, which are never compiled.
+
+pub spec fn follows_the_rules(network: Network, stages: [Stage], flows: [Flow]) -> Bool {
+  hops = network.flows.map(flow => flow.hops)
+  network.flows.size == flows.size
+    and network.stages.size == stages.size
+    and are_routed(stages, flows)
+    and has_no_loop(stages, flows)
+    and (every at, flow in flows { are_flow_bounds(network.flows[at], flow) })
+    and every at, stage in stages {
+      is_shared_out(stage.service, visits_to(flows, stage.name), hops)
+        and are_stage_bounds(network.stages[at], stage, visits_to(flows, stage.name), hops)
+    }
+}
+
+pub spec data Order { turns: List<Size> }
+
+pub spec fn has_no_loop(stages: [Stage], flows: [Flow]) -> Bool {
+  any order: Order { is_in_order(order.turns, stages, flows) }
+}
+
+pub spec fn are_flow_bounds(bounds: FlowBounds, flow: Flow) -> Bool {
+  bounds.name == flow.name
+    and bounds.hops.size == flow.route.size
+    and is_trail(bounds.hops, flow)
+    and is_arriving(bounds.departures, flow, bounds.hops, flow.route.size)
+    and is_cheapest_sharing(bounds.service, bounds.hops.map(hop => hop.service))
+    and is_backlog(bounds.backlog, flow.arrivals, bounds.service)
+    and is_delay(bounds.delay, flow.arrivals, bounds.service)
+}
+
+// The hops follow the start of the flow's route, and what leaves each is what reaches the next.
+pub spec fn is_trail(hops: [Hop], flow: Flow) -> Bool {
+  hops.size <= flow.route.size and every step, hop in hops {
+    is_hop(hop, flow.route[step]) and is_arriving(hop.arrivals, flow, hops, step)
+  }
+}
+
+pub spec fn is_arriving(traffic: Traffic, flow: Flow, hops: [Hop], step: Int) -> Bool {
+  if step == 0 { return traffic is :curve(curve) and curve == flow.arrivals }
+  0 < step <= hops.size and traffic == hops[step - 1].departures
+}
+
+// Each visitor has a hop at the stage, with the service that the others leave it.
+pub spec fn is_shared_out(service: Curve, visits: [Visit], hops: [List<Hop>]) -> Bool {
+  every at, visit in visits {
+    is_reached(hops, visit)
+      and is_left_for(hops[visit.flow][visit.step].service, service, curves_at(visits, hops), at)
+  }
+}
+
+pub spec fn is_reached(hops: [List<Hop>], visit: Visit) -> Bool {
+  visit.flow < hops.size and visit.step < hops[visit.flow].size
+}
+
+pub spec fn curves_at(visits: [Visit], hops: [List<Hop>]) -> [Curve?] {
+  visits.map(visit => curve_at(visit, hops))
+}
+
+pub spec fn curve_at(visit: Visit, hops: [List<Hop>]) -> Curve? {
+  if is_reached(hops, visit) and hops[visit.flow][visit.step].arrivals is :curve(curve) {
+    curve
+  } else {
+    none
+  }
+}
+
+// The buffer is the least that's enough, unless the stage is overloaded or no buffer would be.
+pub spec fn are_stage_bounds(
+  bounds: StageBounds,
+  stage: Stage,
+  visits: [Visit],
+  hops: [List<Hop>],
+) -> Bool {
+  curves = curves_at(visits, hops)
+  bounds.name == stage.name and match bounds.buffer {
+    :at_most(room) => room >= 0
+      and is_room_enough(room, stage.service, curves)
+      and every less in 0..room { not is_room_enough(less, stage.service, curves) }
+    :unbounded(_) => bounds.load.work * bounds.rate.ticks > bounds.rate.work * bounds.load.ticks
+      or every room: Tick {
+        room.n < 0 or not is_room_enough(room.n, stage.service, curves)
+      }
+  }
+}
+
+pub spec fn is_room_enough(room: Int, service: Curve, curves: [Curve?]) -> Bool {
+  (every curve in curves { curve is not none }) and every t: Tick {
+    if t.n >= 0 { work_of_all(curves, t.n) <= service.value(t.n) + room }
   }
 }

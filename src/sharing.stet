@@ -1,12 +1,20 @@
-// One stage that several flows share, given their curves as they reach it.
+// One stage that several flows share, given their curves as they reach it. A flow that reaches it
+// with no curve is given as none.
 
-import ../minplus { Curve, Traffic, departures, leftover }
+part proofs/sharing
+
+import ../minplus { Curve, Traffic, are_departures, departures, leftover }
 import ./overflow { Overflow }
+import ./repeating { Tick }
 
 // A flow at one stage of its route: its curve there, the service that it gets, and what leaves.
 pub data Hop { stage: Text, arrivals: Traffic, service: Curve, departures: Traffic }
 
-pub fn hop_through(stage: Str, arrivals: Traffic, service: Curve) -> Hop fails Overflow {
+pub fn hop_through(stage: Text, arrivals: Traffic, service: Curve) -> Hop fails Overflow {
+  claim if succeeds {
+    is_hop(result, stage) and result.arrivals == arrivals and result.service == service
+  }
+
   left = match arrivals {
     :curve(curve) => departures(curve, service)
     :unbounded(_) => arrivals
@@ -16,48 +24,115 @@ pub fn hop_through(stage: Str, arrivals: Traffic, service: Curve) -> Hop fails O
 }
 
 // Returns each flow's service, which is the stage's leftover after all the other flows.
-pub fn services(stage: Curve, flows: [Traffic]) -> List<Curve> fails Overflow {
+pub fn services(stage: Curve, flows: [Curve?]) -> List<Curve> fails Overflow {
+  claim if succeeds {
+    result.size == flows.size and every at, left in result { is_left_for(left, stage, flows, at) }
+  }
+
   // Two flows with no curve leave nothing for anyone, so no sum has to fit.
-  if flows.count(flow => flow is :unbounded(_)) >= 2 { return flows.map(_ => Curve.zero()) }
+  if flows.find_where(flow => flow is none) != flows.find_last_where(flow => flow is none) {
+    return List.filled(flows.size, Curve.zero())
+  }
 
   // A flow's others are those before it and those after it, so this takes three sums for each flow.
   before = sums_before(flows)
   after = sums_before(flows.reversed())
   var left = List<Curve>()
   for at in 0..flows.size {
-    left.push(match together(before[at], after[flows.size - 1 - at]) {
-      :curve(others) => leftover(stage, others)
-      :unbounded(_) => Curve.zero()
-    })
+    invariant left.size == at
+      and every done in 0..at { is_left_for(left[done], stage, flows, done) }
+
+    others = together(before[at], after[flows.size - 1 - at])
+    proof others_add_up(others, before[at], after[flows.size - 1 - at], flows, at)
+    service = if others is some(traffic) { leftover(stage, traffic) } else { Curve.zero() }
+    prove is_left_for(service, stage, flows, at)
+    left.push(service)
   }
 
   left
 }
 
 // Returns, for each flow, the sum of those that come before it in the list.
-fn sums_before(flows: [Traffic]) -> List<Traffic> fails Overflow {
-  var sums = List<Traffic>()
+fn sums_before(flows: [Curve?]) -> List<Curve?> fails Overflow {
+  claim if succeeds {
+    result.size == flows.size and every at, sum in result { is_sum(sum, flows[..at]) }
+  }
+
+  var sums = List<Curve?>()
   for at in 0..flows.size {
-    sums.push(if at == 0 { :curve(Curve.zero()) } else { together(sums[at - 1], flows[at - 1]) })
+    invariant sums.size == at and every done in 0..at { is_sum(sums[done], flows[..done]) }
+
+    sum: Curve? = if at == 0 { Curve.zero() } else { together(sums[at - 1], flows[at - 1]) }
+    proof if at > 0 { one_more_flow(sum, sums[at - 1], flows, at - 1) }
+    prove is_sum(sum, flows[..at])
+    sums.push(sum)
   }
 
   sums
 }
 
 // Returns the sum of all the flows' curves, unless one of them has none.
-pub fn total(flows: [Traffic]) -> Curve? fails Overflow {
-  if flows.any(flow => flow is :unbounded(_)) { return none }
+pub fn total(flows: [Curve?]) -> Curve? fails Overflow {
+  claim if succeeds { is_sum(result, flows) }
 
-  var sum = Curve.zero()
-  for flow in flows {
-    if flow is :curve(curve) { sum = sum.plus(curve) }
+  if flows.any(flow => flow is none) { return none }
+
+  var sum: Curve? = Curve.zero()
+  for at, flow in flows {
+    invariant is_sum(sum, flows[..at])
+
+    more = together(sum, flow)
+    proof one_more_flow(more, sum, flows, at)
+    sum = more
   }
 
   sum
 }
 
-fn together(a: Traffic, b: Traffic) -> Traffic fails Overflow {
-  :curve(first) = a else return a
-  :curve(second) = b else return b
-  :curve(first.plus(second))
+fn together(a: Curve?, b: Curve?) -> Curve? fails Overflow {
+  claim if succeeds { is_sum_of_two(result, a, b) }
+
+  (try a).plus(try b)
+}
+
+pub spec fn is_hop(hop: Hop, stage: Text) -> Bool {
+  hop.stage == stage and match hop.arrivals {
+    :curve(curve) => are_departures(hop.departures, curve, hop.service)
+    :unbounded(_) => hop.departures == hop.arrivals
+  }
+}
+
+pub spec fn work_of(flow: Curve?, t: Int) -> Int {
+  if flow is some(curve) { curve.value(t) } else { 0 }
+}
+
+pub spec fn work_of_all(flows: [Curve?], t: Int) -> Int { flows.sum(flow => work_of(flow, t)) }
+
+pub spec fn is_sum(sum: Curve?, flows: [Curve?]) -> Bool {
+  match sum {
+    some(curve) => (every flow in flows { flow is not none })
+      and every t: Tick { curve.value(t.n) == work_of_all(flows, t.n) }
+    none => any flow in flows { flow is none }
+  }
+}
+
+// How far the stage leads all the flows but one, after t ticks.
+pub spec fn lead_for(stage: Curve, flows: [Curve?], at: Int, t: Int) -> Int {
+  own = if 0 <= at < flows.size { work_of(flows[at], t) } else { 0 }
+  stage.value(t) - (work_of_all(flows, t) - own)
+}
+
+// A flow's service is the most by which the stage has led the others so far, or 0 if any of those
+// has no curve.
+pub spec fn is_left_for(left: Curve, stage: Curve, flows: [Curve?], at: Int) -> Bool {
+  if any other in 0..flows.size { other != at and flows[other] is none } {
+    return every t: Tick { left.value(t.n) == 0 }
+  }
+
+  every t: Tick {
+    if t.n >= 0 {
+      (every s in 0..=t.n { left.value(t.n) >= lead_for(stage, flows, at, s) })
+        and any s in 0..=t.n { left.value(t.n) == lead_for(stage, flows, at, s) }
+    }
+  }
 }
