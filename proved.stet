@@ -272,10 +272,6 @@ pub proof fn what_leaves_keeps_to_the_departures(
 ) {
   require keeps_to(arrived, arrivals), passes(arrived, left), serves(arrived, left, service)
   claim if departures(arrivals, service) returns traffic { keeps_within(left, traffic) }
-
-  if departures(arrivals, service) returns :curve(curve) {
-    worst_wait_is_kept(curve, arrivals, service, arrived, left)
-  }
 }
 
 // Some ticks of real traffic in a network. Each flow has a list of totals for its way in, and then

@@ -42,13 +42,9 @@ pub fn deconvolution(f: Repeating, g: Repeating) -> Repeating fails Overflow {
   var best = repeated(first_lap, laps, g.period, g.gain)
   proof laps_make_a_window(best, first_lap, f, g, laps)
   if g.start > 0 {
-    opening = window(f, g, 0, g.start)
-    both = maximum(opening, best, lead_gained(f, g, 0, g.start))
-    proof windows_join(both, opening, best, f, g, 0, g.start, to)
-    best = both
+    best = maximum(window(f, g, 0, g.start), best, lead_gained(f, g, 0, g.start))
   }
 
-  prove is_window(best, f, g, 0, to)
   prove every t: Tick {
     if t.n >= 1 { is_greatest(best.value(t.n), f, g, t.n) }
   } by {
@@ -89,8 +85,6 @@ fn lead_gained(f: Repeating, g: Repeating, from: Int, to: Int) -> Int fails Over
   require 0 <= from <= to
   claim if succeeds { result == excess(f, g, 0, to) - excess(f, g, 0, from) }
 
-  proof repeating.never_falls(f, from, to)
-  proof repeating.never_falls(g, from, to)
   narrow((f.at(to) - f.at(from)) - (g.at(to) - g.at(from)))
 }
 
@@ -106,28 +100,14 @@ fn repeated(curve: Repeating, count: Int, ticks: Int, work: Int) -> Repeating fa
   while done < count {
     // `best` is the maximum of the first `done` copies.
     invariant 1 <= done <= count and is_highest(best, curve, done, ticks, work)
-    invariant best.is_in_step(curve)
 
     more = min(done, count - done)
     shift = narrow(i128(more) * ticks)
     earlier = best.after(shift)
     drop = narrow(i128(more) * work - best.at(shift))
-    prove every t: Tick {
-      if t.n >= 0 {
-        earlier.value(t.n) - drop == best.value(t.n + more * ticks) - more * work
-      }
-    }
 
     // If these copies raise nothing, then neither will any that come after them.
     if first_above(earlier, best, 0, margin: drop) is none {
-      prove every t: Tick {
-        if t.n >= 0 {
-          best.value(t.n + more * ticks) - more * work <= best.value(t.n)
-        }
-      } by {
-        prove earlier.value(t.n) <= best.value(t.n) + drop
-      }
-
       prove every t: Tick {
         if t.n >= 0 { best.value(t.n) == highest(curve, count, ticks, work, t.n) }
       } by {

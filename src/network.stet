@@ -49,7 +49,6 @@ pub fn Network.new(stages: [Stage], flows: [Flow]) -> Network fails InvalidNetwo
       are_stage_bounds(stage_bounds[done], stages[done], visits_to(flows, stages[done].name), hops)
     }
 
-    proof routes.visits_are_listed(flows, stage.name)
     stage_bounds.push(bounds_of_stage(stage, layout.visits[at], flows, hops))
   }
 
@@ -63,7 +62,6 @@ pub fn Network.new(stages: [Stage], flows: [Flow]) -> Network fails InvalidNetwo
   }
 
   prove flow_bounds.map(flow => flow.hops) == hops
-  proof order_is_found(Order { turns: layout.order }, stages, flows)
   Network { flows: flow_bounds, stages: stage_bounds }
 }
 
@@ -100,9 +98,6 @@ fn follow(stages: [Stage], flows: [Flow], layout: Layout) -> List<List<Hop>> fai
   }
 
   prove every at in 0..stages.size { is_shared_out(stages[at].service, layout.visits[at], hops) }
-  prove every stage in stages {
-    is_shared_out(stage.service, visits_to(flows, stage.name), hops)
-  }
 
   prove every at, flow in flows { hops[at].size == flow.route.size } by {
     trail_is_whole(stages, flows, hops, at)
@@ -121,19 +116,12 @@ fn pass(stage: Stage, visits: [Visit], flows: [Flow], edit hops: List<List<Hop>>
   arrivals = visits.map(visit => arriving(flows[visit.flow], hops[visit.flow], visit.step))
   curves = arrivals.map(traffic => curve_of(traffic))
   left = services(stage.service, curves)
-  prove every at, visit in visits {
-    is_arriving(arrivals[at], flows[visit.flow], hops[visit.flow], visit.step)
-  }
 
   for at, visit in visits {
-    invariant are_trails(hops, flows) and extends(hops, old hops)
     invariant every done in 0..at { has_hop(hops, visits[done], arrivals[done], left[done]) }
 
     if hops[visit.flow].size != visit.step { panic("a flow passes each stage once, and in turn") }
-    hop = hop_through(stage.name, arrivals[at], left[at])
-    prove is_arriving(arrivals[at], flows[visit.flow], hops[visit.flow], visit.step)
-    proof trail_grows(flows[visit.flow], hops[visit.flow], hop)
-    hops[visit.flow].push(hop)
+    hops[visit.flow].push(hop_through(stage.name, arrivals[at], left[at]))
   }
 
   prove curves_at(visits, hops) == curves

@@ -157,8 +157,6 @@ pub fn Repeating.after(self, ticks: Int) -> Repeating fails Overflow {
   var line = Polyline.starting_at(0), hint: Size = 0
   while line.end < end {
     decreases end - line.end
-    invariant line.end <= end
-    invariant every t in 0..=line.end { line.value(t) == @value(ticks + t) - @value(ticks) }
 
     stretch = @stretch_near(line.end, edit hint, ahead: ticks)
     line.extend(min(stretch.ticks, end - line.end), stretch.slope)

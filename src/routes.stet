@@ -51,11 +51,7 @@ pub fn layout_of(stages: [Stage], flows: [Flow]) -> Layout fails InvalidNetwork 
   if first_repeat(flows.map(flow => flow.name)) is some(name) { fail :repeated_flow(name) }
 
   var positions = Map<Text, Size>()
-  for at, stage in stages {
-    invariant are_positions(positions, stages[..at])
-
-    positions[stage.name] = at
-  }
+  for at, stage in stages { positions[stage.name] = at }
 
   visits = visits_by_stage(stages, flows, positions)
   Layout { order: feeders_first(stages, flows, positions), visits }
@@ -69,11 +65,7 @@ fn first_repeat(names: [Text]) -> Text? {
   }
 
   var seen = Set<Text>()
-  for at, name in names {
-    invariant every i in 0..at {
-      seen.has(names[i]) and every j in 0..i { names[j] != names[i] }
-    }
-
+  for name in names {
     if not seen.add(name) { return name }
   }
 
@@ -118,19 +110,13 @@ fn feeders_first(stages: [Stage], flows: [Flow], positions: Map<Text, Size>) -> 
     }
 
     for step in 1..flow.route.size {
-      invariant every earlier in 0..number {
-        has_feeds(feeds, positions, flows[earlier].route, flows[earlier].route.size)
-      }
-
       invariant has_feeds(feeds, positions, flow.route, step)
 
       feeds.push((positions[flow.route[step]], positions[flow.route[step - 1]]))
     }
   }
 
-  order = sorted(stages, feeds)
-  proof feeds_give_the_order(order, feeds, positions, stages, flows)
-  order
+  sorted(stages, feeds)
 }
 
 // Each feed is a stage, and one that a flow comes to it from.

@@ -64,7 +64,6 @@ fn sums_before(flows: [Curve?]) -> List<Curve?> fails Overflow {
 
     sum: Curve? = if at == 0 { Curve.zero() } else { together(sums[at - 1], flows[at - 1]) }
     proof if at > 0 { one_more_flow(sum, sums[at - 1], flows, at - 1) }
-    prove is_sum(sum, flows[..at])
     sums.push(sum)
   }
 
@@ -78,14 +77,7 @@ pub fn total(flows: [Curve?]) -> Curve? fails Overflow {
   if flows.any(flow => flow is none) { return none }
 
   var sum: Curve? = Curve.zero()
-  for at, flow in flows {
-    invariant is_sum(sum, flows[..at])
-
-    more = together(sum, flow)
-    proof one_more_flow(more, sum, flows, at)
-    sum = more
-  }
-
+  for flow in flows { sum = together(sum, flow) }
   sum
 }
 

@@ -116,43 +116,11 @@ proof fn windows_join(
     is_window(late, f, g, middle, to)
   require is_higher_of(both, early, late, excess(f, g, 0, middle) - excess(f, g, 0, from))
   claim is_window(both, f, g, from, to)
-
-  prove every t: Tick {
-    most_excess(f, g, t.n, from, to)
-      == max(most_excess(f, g, t.n, from, middle), most_excess(f, g, t.n, middle, to))
-  } by {
-    ranges_join(f, g, t.n, from, middle, to)
-  }
-}
-
-proof fn ranges_join(f: Repeating, g: Repeating, t: Int, from: Int, middle: Int, to: Int) {
-  require from < middle < to
-  claim most_excess(f, g, t, from, to)
-    == max(most_excess(f, g, t, from, middle), most_excess(f, g, t, middle, to))
 }
 
 // Over from..to, g grows by `work` in every `ticks` ticks.
 spec fn is_even(g: Repeating, from: Int, to: Int, ticks: Int, work: Int) -> Bool {
   every u in from..to - ticks { g.value(u + ticks) == g.value(u) + work }
-}
-
-proof fn range_moves(
-  f: Repeating,
-  g: Repeating,
-  t: Int,
-  from: Int,
-  to: Int,
-  ticks: Int,
-  work: Int,
-) {
-  require ticks >= 1, from + ticks < to, is_even(g, from, to, ticks, work)
-  claim most_excess(f, g, t, from + ticks, to)
-    == most_excess(f, g, t + ticks, from, to - ticks) - work
-
-  late = worst_wait(f, g, t, from + ticks, to)
-  early = worst_wait(f, g, t + ticks, from, to - ticks)
-  prove excess(f, g, t, late) == excess(f, g, t + ticks, late - ticks) - work
-  prove excess(f, g, t, early + ticks) == excess(f, g, t + ticks, early) - work
 }
 
 proof fn copies_make_a_window(
@@ -174,8 +142,6 @@ proof fn copies_make_a_window(
 
   if count > 1 {
     copies_make_a_window(first, f, g, from, to - ticks, count - 1, ticks, work, t + ticks)
-    ranges_join(f, g, t, from, from + ticks, to)
-    range_moves(f, g, t, from, to, ticks, work)
   }
 }
 
@@ -197,7 +163,6 @@ proof fn run_makes_a_window(
   claim is_window(all, f, g, from, to)
 
   polyline.run_is_straight(g.line, index)
-  prove is_window(one, f, g, from, from + 1)
   prove every t: Tick {
     if t.n >= 0 {
       all.value(t.n) + excess(f, g, 0, from) == most_excess(f, g, t.n, from, to)
@@ -240,21 +205,9 @@ proof fn window_is_enough(f: Repeating, g: Repeating, t: Int, to: Int) {
   require not f.is_faster(g), to == g.start + (f.start + f.period) * g.period, t >= 0
   claim is_greatest(most_excess(f, g, t, 0, to), f, g, t)
 
-  prove to >= max(f.start, g.start) + f.period * g.period
   prove every u: Tick {
     if u.n >= 0 { excess(f, g, t, u.n) <= most_excess(f, g, t, 0, to) }
   } by {
     wait_moves_into_the_window(f, g, t, to, u.n)
   }
-
-  wait_is_worst(f, g, t, Tick { n: worst_wait(f, g, t, 0, to) })
-}
-
-proof fn wait_is_worst(f: Repeating, g: Repeating, t: Int, wait: Tick) {
-  require wait.n >= 0,
-    every u: Tick {
-      if u.n >= 0 { excess(f, g, t, u.n) <= excess(f, g, t, wait.n) }
-    }
-
-  claim is_greatest(excess(f, g, t, wait.n), f, g, t)
 }

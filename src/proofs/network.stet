@@ -17,18 +17,11 @@ spec fn has_hop(hops: [List<Hop>], visit: Visit, arrivals: Traffic, service: Cur
     and hops[visit.flow][visit.step].service == service
 }
 
-proof fn trail_grows(flow: Flow, hops: [Hop], hop: Hop) {
-  require is_trail(hops, flow), hops.size < flow.route.size, is_hop(hop, flow.route[hops.size])
-  require is_arriving(hop.arrivals, flow, hops, hops.size)
-  claim is_trail(hops + [hop], flow)
-}
-
 proof fn sharing_lasts(service: Curve, visits: [Visit], before: [List<Hop>], hops: [List<Hop>]) {
   require is_shared_out(service, visits, before), extends(hops, before)
   claim is_shared_out(service, visits, hops)
 
   prove every visit in visits { curve_at(visit, hops) == curve_at(visit, before) }
-  prove curves_at(visits, hops) == curves_at(visits, before)
 }
 
 proof fn trail_is_whole(stages: [Stage], flows: [Flow], hops: [List<Hop>], at: Int) {
@@ -41,9 +34,4 @@ proof fn trail_is_whole(stages: [Stage], flows: [Flow], hops: [List<Hop>], at: I
 
   route = flows[at].route
   routes.visits_are_listed(flows, route[route.size - 1])
-}
-
-proof fn order_is_found(order: Order, stages: [Stage], flows: [Flow]) {
-  require is_in_order(order.turns, stages, flows)
-  claim has_no_loop(stages, flows)
 }

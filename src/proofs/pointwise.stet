@@ -68,10 +68,7 @@ proof fn maximum_repeats(higher: Repeating, f: Repeating, g: Repeating, lift: In
   prove higher.value(0) == max(f.value(0), g.value(0) + lift)
 
   maximum_laps(f, g, lift, higher.start, higher.start)
-  if tick > higher.line.end {
-    maximum_repeats(higher, f, g, lift, tick - f.period)
-    maximum_laps(f, g, lift, higher.start, tick - f.period)
-  }
+  if tick > higher.line.end { maximum_repeats(higher, f, g, lift, tick - f.period) }
 }
 
 // From tick `start` on, each curve either is in its tail, or stays under the other one's.
@@ -85,7 +82,4 @@ proof fn maximum_laps(f: Repeating, g: Repeating, lift: Int, start: Int, t: Int)
   require f.is_in_step(g), settles_by(f, g, lift, start), t >= start
   claim max(f.value(t + f.period), g.value(t + f.period) + lift)
     == max(f.value(t), g.value(t) + lift) + f.gain
-
-  if t >= f.start { repeating.many_laps(f, t, 1) }
-  if t >= g.start { repeating.many_laps(g, t, 1) }
 }

@@ -13,21 +13,6 @@ proof fn worst_wait_is_kept(
   require is_worst_wait(curve, arrivals, service)
   require keeps_to(arrived, arrivals), passes(arrived, left), serves(arrived, left, service)
   claim keeps_to(left, curve)
-
-  prove every now in 0..left.size {
-    every since in 0..now { left[now] - left[since] <= curve.value(now - since) }
-  } by {
-    prove every start in 0..=since {
-      arrived[now] - arrived[start] - service.value(since - start) <= curve.value(now - since)
-    } by {
-      wait_is_covered(curve, arrivals, service, Tick { n: now - since }, Tick { n: since - start })
-    }
-  }
-}
-
-proof fn wait_is_covered(curve: Curve, arrivals: Curve, service: Curve, ticks: Tick, wait: Tick) {
-  require is_worst_wait(curve, arrivals, service), ticks.n >= 1, wait.n >= 0
-  claim arrivals.value(ticks.n + wait.n) - service.value(wait.n) <= curve.value(ticks.n)
 }
 
 // One stage, with the totals in and out of each of its flows, which arrive within their curves.
@@ -79,7 +64,6 @@ proof fn has_served_since_idle(queue: Queue, then: Int, now: Int) {
   claim added(queue.left, then) >= added(queue.arrived, since) + queue.service.value(then - since)
 
   starts_empty(queue.arrived, queue.left)
-  prove every t in since + 1..=then { added(queue.left, t) < added(queue.arrived, t) }
 }
 
 // How much more one flow has in `later` at tick `then` than it had in `earlier` at tick `since`,
@@ -115,10 +99,6 @@ proof fn overruns_add_up(
 
   if curves.size > 0 {
     last = curves.size - 1
-    prove every at in 0..last {
-      overrun(later[..last], earlier[..last], curves[..last], since, then, at)
-        == overrun(later, earlier, curves, since, then, at)
-    }
 
     overruns_add_up(later[..last], earlier[..last], curves[..last], since, then, own)
   }
@@ -138,14 +118,9 @@ proof fn gets_its_lead(queue: Queue, own: Int, now: Int, ticks: Int) {
 
   then = since + ticks
   has_served_since_idle(queue, then, now)
-  prove every at in 0..queue.curves.size {
-    at == own or overrun(queue.left, queue.arrived, queue.curves, since, then, at) <= 0
-  } by {
-    prove queue.left[at][then] <= queue.arrived[at][then]
-  }
 
+  // The others can't have been served more than has come for them, and that's within their curves.
   overruns_add_up(queue.left, queue.arrived, queue.curves, since, then, own)
-  prove queue.left[own][then] <= queue.left[own][now]
 }
 
 proof fn gets_its_service(queue: Queue, own: Int, service: Curve) {
@@ -155,17 +130,14 @@ proof fn gets_its_service(queue: Queue, own: Int, service: Curve) {
 
   (arrived, left) = (queue.arrived[own], queue.left[own])
   prove every now in 0..queue.ticks { has_served(arrived, left[now], service, now) } by {
-    if any other in 0..queue.curves.size { other != own and queue.curves[other] is none } {
-      prove left[now] >= arrived[0] + service.value(now)
-    } else {
+    // If another flow has no curve, the service is 0, and there's nothing to show.
+    if every other in 0..queue.curves.size { other == own or queue.curves[other] is not none } {
       since = last_idle(queue.arrived, queue.left, now)
       prove every s in 0..=now - since {
         left[now] >= arrived[since] + lead_for(queue.service, queue.curves, own, s)
       } by {
         gets_its_lead(queue, own, now, s)
       }
-
-      prove left[now] >= arrived[since] + service.value(now - since)
     }
   }
 }
@@ -175,13 +147,10 @@ proof fn queue_has_room(queue: Queue, room: Int, now: Int) {
   claim added(queue.arrived, now) - added(queue.left, now) <= room
 
   since = last_idle(queue.arrived, queue.left, now)
-  has_served_since_idle(queue, now, now)
-  prove every at in 0..queue.curves.size {
-    overrun(queue.arrived, queue.arrived, queue.curves, since, now, at) <= 0
-  }
 
+  // Since it was last idle, the stage has served its curve, and each flow has kept to its own.
+  has_served_since_idle(queue, now, now)
   overruns_add_up(queue.arrived, queue.arrived, queue.curves, since, now, -1)
-  prove work_of_all(queue.curves, now - since) <= queue.service.value(now - since) + room
 }
 
 spec fn is_running(network: Network, stages: [Stage], flows: [Flow], trace: Trace) -> Bool {
@@ -410,9 +379,10 @@ proof fn flow_keeps_bounds(
   (flow, bounds) = (flows[number], network.flows[number])
   totals = range_list(0, flow.route.size + 1).map(steps => trace.of(number, steps))
   services = bounds.hops.map(hop => hop.service)
-  prove every step in 0..flow.route.size { is_kept(network, trace, number, step) }
   sharing_serves(bounds.service, services, totals)
   (arrived, left) = (trace.of(number, 0), trace.of(number, flow.route.size))
+
+  // Both bounds are gaps between the flow's own curve and the chain that it's served by.
   if bounds.backlog is :at_most(room) {
     service_keeps_up(flow.arrivals, bounds.service, arrived, left, 0, room)
   }

@@ -40,23 +40,6 @@ spec fn follows_feeds(order: [Size], feeds: [(Int, Int)]) -> Bool {
   }
 }
 
-proof fn feeds_give_the_order(
-  order: [Size],
-  feeds: [(Int, Int)],
-  positions: Map<Text, Size>,
-  stages: [Stage],
-  flows: [Flow],
-) {
-  require are_positions(positions, stages),
-    has_each(order, stages.size),
-    follows_feeds(order, feeds)
-  require every number in 0..flows.size {
-    has_feeds(feeds, positions, flows[number].route, flows[number].route.size)
-  }
-
-  claim is_in_order(order, stages, flows)
-}
-
 // The list has every visit to the stage, and nothing else.
 pub proof fn visits_are_listed(flows: [Flow], stage: Text) {
   require flows.size <= 1 << 56

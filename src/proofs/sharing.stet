@@ -8,10 +8,6 @@ spec fn is_sum_of_two(sum: Curve?, a: Curve?, b: Curve?) -> Bool {
 proof fn one_more_flow(more: Curve?, sum: Curve?, flows: [Curve?], at: Int) {
   require 0 <= at < flows.size, is_sum(sum, flows[..at]), is_sum_of_two(more, sum, flows[at])
   claim is_sum(more, flows[..at + 1])
-
-  prove every t: Tick {
-    work_of_all(flows[..at + 1], t.n) == work_of_all(flows[..at], t.n) + work_of(flows[at], t.n)
-  }
 }
 
 proof fn work_splits(flows: [Curve?], at: Int, t: Int) {
@@ -32,9 +28,5 @@ proof fn others_add_up(others: Curve?, before: Curve?, after: Curve?, flows: [Cu
     others is none or work_of(others, t.n) == work_of_all(flows, t.n) - work_of(flows[at], t.n)
   } by {
     work_splits(flows, at, t.n)
-  }
-
-  prove every other in at + 1..flows.size {
-    flows[other] == flows.reversed()[..flows.size - 1 - at][flows.size - 1 - other]
   }
 }
