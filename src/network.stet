@@ -296,7 +296,7 @@ pub spec fn are_stage_bounds(
   hops: [List<Hop>],
 ) -> Bool {
   curves = curves_at(visits, hops)
-  bounds.name == stage.name and match bounds.buffer {
+  bounds.name == stage.name and bounds.rate == stage.service.rate() and match bounds.buffer {
     :at_most(room) => room >= 0
       and is_room_enough(room, stage.service, curves)
       and every less in 0..room { not is_room_enough(less, stage.service, curves) }

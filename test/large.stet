@@ -1,6 +1,8 @@
 // Runs each operation on large curves, and checks the answers against plain lists.
 
-import minplus { Curve, Rate, backlog_bound, delay_bound, leftover }
+import minplus {
+  Curve, Flow, Network, Rate, Stage, backlog_bound, delay_bound, departures, leftover,
+}
 import random
 import tasks
 
@@ -50,6 +52,17 @@ fn long_traces() {
   }
 
   check("a million ticks chained with a steady rate", is_right)
+
+  // A wait of one more tick is worth a tick of arrivals, less 7.
+  :curve(out) = departures(arrivals, Curve.rate_latency(Rate(7), latency: 0))
+    else fail Wrong { what: "7 a tick is enough" }
+  var most = 0
+  for tick in reverse 1..2 * ticks {
+    most = max(arrivals.at(tick), most - 7)
+    is_right = is_right and (tick > ticks or out.at(tick) == most)
+  }
+
+  check("departures of a million ticks", is_right)
 }
 
 fn two_jagged_stages() {
@@ -66,6 +79,42 @@ fn two_jagged_stages() {
   check("two stages of 2,000 jagged ticks", is_right)
 }
 
+fn jagged_departures() {
+  f = Curve.from_totals(trace(5, 2000, 10), period: 1000)
+  g = Curve.from_totals(trace(6, 2000, 11), period: 1001)
+  :curve(out) = departures(f, g) else fail Wrong { what: "the service is faster" }
+  var is_right = true
+  for tick in 1..5000 by 499 {
+    var most = 0
+    for wait in 0..1_002_000 { most = max(most, f.at(tick + wait) - g.at(wait)) }
+    is_right = is_right and out.at(tick) == most
+  }
+
+  check("departures of 2,000 jagged ticks from as many", is_right)
+}
+
+// Token buckets at rate-latency servers have textbook answers.
+fn large_networks() {
+  count = 100_000
+  bucket = Curve.token_bucket(3, Rate(1))
+  hub = Stage { name: "hub", service: Curve.rate_latency(Rate(count), latency: 2) }
+  crowd = Network([hub], List.filled_by(count, at => Flow {
+    name: "{at}",
+    arrivals: bucket,
+    route: ["hub"],
+  }))
+
+  is_right = crowd.flows.all(flow => flow.delay == :at_most(5 * count))
+  check("100,000 flows at one stage", is_right and crowd.stages[0].buffer == :at_most(5 * count))
+
+  server = Curve.rate_latency(Rate(1), latency: 2)
+  stages = List.filled_by(count, at => Stage { name: "{at}", service: server })
+  route = stages.map(stage => stage.name).reversed()
+  line = Network(stages, [Flow { name: "x", arrivals: bucket, route }])
+  check("one flow through 100,000 stages", line.flows[0].delay == :at_most(3 + 2 * count))
+  check("a line of the report for each", "{line}".lines().size == count + 1)
+}
+
 // The exact curve of these two has billions of runs. README.md says to guard such work this way.
 fn too_many_runs() {
   (a, b) = (Curve.batch_service(100_003, 100_003), Curve.batch_service(99_991, 99_991))
@@ -80,5 +129,7 @@ fn too_many_runs() {
 fn main() {
   long_traces()
   two_jagged_stages()
+  jagged_departures()
+  large_networks()
   too_many_runs()
 }

@@ -35,6 +35,34 @@ test "routes that part and meet again aren't a loop" {
   expect refusal(abcd, [flow("x", "D B A"), flow("y", "D C A"), flow("z", "C B")]) is none
 }
 
+type Route = List<StageNumber> where 1 <= it.size <= 3
+type StageNumber = Int where 0 <= it <= 5
+type Routes = List<Route> where it.size <= 4
+
+test "any routes are refused just when they loop, naming a stage that does" (routes: Routes) {
+  // leads[a][b] says whether some steps lead from stage a to stage b.
+  var leads = List.filled(6, List.filled(6, false)), flows = List<Flow>()
+  for number, route in routes {
+    flows.push(flow("{number}", route.map(stage => "{stage}").join(" ")))
+    for step in 1..route.size { leads[route[step - 1]][route[step]] = true }
+  }
+
+  for via in 0..6 {
+    for a in 0..6 {
+      for b in 0..6 {
+        leads[a][b] = leads[a][b] or (leads[a][via] and leads[via][b])
+      }
+    }
+  }
+
+  names = ["0", "1", "2", "3", "4", "5"]
+  looping = List.filled_by(6, at => at).filter(at => leads[at][at]).map(at => "{at}")
+  match refusal(names, flows) {
+    some(why) => expect why is :loop_through(stage) and looping.has(stage)
+    none => expect looping.is_empty()
+  }
+}
+
 test "bad names and routes are refused, saying which" {
   expect refusal(abcd, [flow("x", "A E")]) == :unknown_stage(UnknownStage { flow: "x", stage: "E" })
   expect refusal(abcd, [flow("x", "A"), flow("y", "")]) == :empty_route("y")
