@@ -1,5 +1,5 @@
 // Arrival and service curves, which give the exact worst-case delay and backlog of anything that
-// flows through a chain of servers.
+// flows through a chain or a network of servers.
 
 pub module
 
@@ -330,7 +330,8 @@ pub fn chain(stages: [Curve]) -> Curve fails Invalid | Overflow {
 //
 // The stage has to serve at least `service` in every stretch of ticks in which it has work waiting.
 // A chain needn't do that even if its stages do, so call this for each stage, and chain the
-// results. `traffic` is the curve of the other traffic as it reaches this stage.
+// results. `traffic` is the curve of the other traffic as it reaches this stage, which
+// `departures` gives. A `Network` does all of this for you.
 pub fn leftover(service: Curve, traffic: Curve) -> Curve fails Overflow {
   claim if succeeds { is_best_lead(result, service, traffic) }
 
