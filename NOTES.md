@@ -1,7 +1,7 @@
 # Notes
 
 ## Open questions
-- **Should one number that's too large refuse a whole network?** Today it does: `Network(stages, flows)` fails with `Overflow`, as every other call does. The alternative is to mark just the flows and stages that depend on that number. A stage's curves and rates are added in the order that the flows are listed, so a sum on the way may overflow in one order and not in another, as a chain may. Two orders that give numbers give the same ones.
+- **Should copies whose routes part and then meet again count once where they meet?** The ticket says that a flow and its copies count once at a stage, however many take it. But if x takes A, B, D and its copy takes A, C, D, the work was copied after A, and D gets it twice, at different times. Counted once, D's buffer would overflow, against rules 1 and 7. So today each way of getting there counts, at D and at every later stage, and they're other traffic to one another. The alternatives are to refuse such routes, or to be told which stages drop duplicates.
 
 ## Rules that must always hold
 1. No buffer overflows, and nothing is late: traffic and stages that keep to their curves never pass a bound.
@@ -12,20 +12,25 @@
 6. A number that's too large is reported, and never wrapped, rounded or cut off.
 7. In a network, if each source and each stage keeps to its curve, then no flow exceeds its curve at any stage, no buffer overflows, and nothing is late. I vouch for no traffic past its source.
 8. The departures' curve is exact at every tick.
+9. A network with no copies has all the numbers that it had before there were copies.
+10. It changes no number which of a flow and its copies I call the original.
 
 ## Other rules
-The owner has settled these five:
+The owner has settled these six:
 - "Exact" means the curves as written, so real traffic needn't reach a bound.
 - A shared stage keeps its curve in every stretch of ticks in which it has work waiting. A chain needn't, so take the leftover of each shared stage, and then chain.
 - If both curves level off, and the service stops short of the arrivals, the delay is unbounded with both rates 0. The backlog is finite.
 - There's no limit on work, so a call that needs billions of runs is tried.
 - A chain may overflow on the way, even if its curve would fit.
+- One number that's too large fails the whole network, even if another order of the flows would have fitted.
 
 And we chose these:
 - Time is counted in whole ticks, and work is measured between them. Work that's served in the tick in which it arrives has no delay and needs no buffer.
 - A delay bound assumes that a flow's own work is served in the order in which it arrived.
 - A chain of no stages is refused, since it would serve any amount at once, and no curve of whole numbers says that.
 - Where a flow has no curve, it shows the two rates of the stage at which it first outpaced its service.
-- A flow with no curve still gets the leftover of a stage, unless another flow there has none either.
+- A flow with no curve still gets the leftover of a stage, unless other traffic there has none either.
 - Names are compared exactly, and may be any text. A stage and a flow may have the same name.
-- A network with several faults is refused for one of them: a repeated name first, then a bad route, and then a loop.
+- A network with several faults is refused for one of them: a repeated name first, then a bad route, then a bad copy, and then a loop.
+- Until their routes part, a flow and its copies count once in a stage's load, its buffer and the service left for others, and aren't other traffic to one another.
+- A copy always has its original's curve, whatever its own `arrivals` field holds.
