@@ -12,7 +12,7 @@ import ./minplus {
 import ./src/network as networks { Order, curves_at, follows_the_rules, is_room_enough }
 import ./src/rate { fewest_ticks }
 import ./src/repeating { Tick }
-import ./src/routes { Visit, is_in_order, is_visit_to, visits_to }
+import ./src/routes { Visit, is_in_order, is_visit_to, source_curve, visits_to }
 import ./src/sharing { is_left_for, lead_for, work_of, work_of_all }
 
 pub proof fn opening_and_cycle_make_the_curve(curve: Curve) {
@@ -283,7 +283,7 @@ pub spec data Trace { ticks: Int, totals: List<List<List<Int>>> }
 spec fn is_real(trace: Trace, stages: [Stage], flows: [Flow]) -> Bool {
   (every number, flow in flows {
     trace.of(number, 0).size == trace.ticks
-      and keeps_to(trace.of(number, 0), flow.arrivals)
+      and keeps_to(trace.of(number, 0), source_curve(flows, flow))
       and every step in 0..flow.route.size {
         passes(trace.of(number, step), trace.of(number, step + 1))
       }

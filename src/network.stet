@@ -12,7 +12,7 @@ import ./rate { Rate, in_lowest_terms, sum_of }
 import ./repeating { Tick }
 import ./routes {
   Flow, InvalidNetwork, Layout, Stage, Visit, are_routed, has_visits, is_in_order, is_visit_to,
-  layout_of, visits_to,
+  layout_of, source_curve, visits_to,
 }
 import ./sharing { Hop, hop_through, is_hop, is_left_for, services, total, work_of_all }
 
@@ -49,16 +49,17 @@ pub fn Network.new(stages: [Stage], flows: [Flow]) -> Network fails InvalidNetwo
       are_stage_bounds(stage_bounds[done], stages[done], visits_to(flows, stages[done].name), hops)
     }
 
-    stage_bounds.push(bounds_of_stage(stage, layout.visits[at], flows, hops))
+    stage_bounds.push(bounds_of_stage(stage, layout.visits[at], flows, layout, hops))
   }
 
   for at, flow in flows {
     invariant flow_bounds.size == at
     invariant every done in 0..at {
-      flow_bounds[done].hops == hops[done] and are_flow_bounds(flow_bounds[done], flows[done])
+      flow_bounds[done].hops == hops[done]
+        and are_flow_bounds(flow_bounds[done], flows[done], source_curve(flows, flows[done]))
     }
 
-    flow_bounds.push(bounds_of_flow(flow, hops[at]))
+    flow_bounds.push(bounds_of_flow(flow, flows[layout.sources[at]].arrivals, hops[at]))
   }
 
   prove flow_bounds.map(flow => flow.hops) == hops
@@ -89,7 +90,7 @@ fn follow(stages: [Stage], flows: [Flow], layout: Layout) -> List<List<Hop>> fai
 
     spec before = hops
     proof routes.visits_are_listed(flows, stages[at].name)
-    pass(stages[at], layout.visits[at], flows, edit hops)
+    pass(stages[at], layout.visits[at], flows, layout, edit hops)
     prove every done in layout.order[..turn] {
       is_shared_out(stages[done].service, layout.visits[done], hops)
     } by {
@@ -107,13 +108,16 @@ fn follow(stages: [Stage], flows: [Flow], layout: Layout) -> List<List<Hop>> fai
 }
 
 // Takes each flow that visits a stage through it.
-fn pass(stage: Stage, visits: [Visit], flows: [Flow], edit hops: List<List<Hop>>) fails Overflow {
+fn pass(stage: Stage, visits: [Visit], flows: [Flow], layout: Layout, edit hops: List<List<Hop>>)
+    fails Overflow {
   proved require are_trails(hops, flows),
     every visit in visits { is_visit_to(flows, stage.name, visit) }
   claim if succeeds { are_trails(hops, flows) and extends(hops, old hops) }
   claim if succeeds { is_shared_out(stage.service, visits, hops) }
 
-  arrivals = visits.map(visit => arriving(flows[visit.flow], hops[visit.flow], visit.step))
+  arrivals = visits.map(
+    visit => arriving(flows[layout.sources[visit.flow]].arrivals, hops[visit.flow], visit.step)
+  )
   curves = arrivals.map(traffic => curve_of(traffic))
   left = services(stage.service, curves)
 
@@ -128,10 +132,10 @@ fn pass(stage: Stage, visits: [Visit], flows: [Flow], edit hops: List<List<Hop>>
 }
 
 // Returns a flow's curve after it has passed `step` stages.
-fn arriving(flow: Flow, hops: [Hop], step: Size) -> Traffic {
-  claim is_arriving(result, flow, hops, step)
+fn arriving(sent: Curve, hops: [Hop], step: Size) -> Traffic {
+  claim is_arriving(result, sent, hops, step)
 
-  if step == 0 { return :curve(flow.arrivals) }
+  if step == 0 { return :curve(sent) }
   hops.get(step - 1)?.departures else panic("the stages that feed a stage come before it")
 }
 
@@ -139,23 +143,28 @@ fn curve_of(traffic: Traffic) -> Curve? {
   if traffic is :curve(curve) { curve } else { none }
 }
 
-fn bounds_of_flow(flow: Flow, hops: [Hop]) -> FlowBounds fails Overflow {
-  proved require is_trail(hops, flow), hops.size == flow.route.size
-  claim if succeeds { result.hops == hops and are_flow_bounds(result, flow) }
+fn bounds_of_flow(flow: Flow, sent: Curve, hops: [Hop]) -> FlowBounds fails Overflow {
+  proved require is_trail(hops, flow, sent), hops.size == flow.route.size
+  claim if succeeds { result.hops == hops and are_flow_bounds(result, flow, sent) }
 
   service = chain(hops.map(hop => hop.service)) catch Invalid(_) { panic("no route is empty") }
   FlowBounds {
     name: flow.name,
     hops,
-    departures: arriving(flow, hops, hops.size),
-    backlog: backlog_bound(flow.arrivals, service),
-    delay: delay_bound(flow.arrivals, service),
+    departures: arriving(sent, hops, hops.size),
+    backlog: backlog_bound(sent, service),
+    delay: delay_bound(sent, service),
     service,
   }
 }
 
-fn bounds_of_stage(stage: Stage, visits: [Visit], flows: [Flow], hops: [List<Hop>]) -> StageBounds
-    fails Overflow {
+fn bounds_of_stage(
+  stage: Stage,
+  visits: [Visit],
+  flows: [Flow],
+  layout: Layout,
+  hops: [List<Hop>],
+) -> StageBounds fails Overflow {
   proved require hops.size == flows.size, is_shared_out(stage.service, visits, hops)
   claim if succeeds { are_stage_bounds(result, stage, visits, hops) }
 
@@ -163,7 +172,7 @@ fn bounds_of_stage(stage: Stage, visits: [Visit], flows: [Flow], hops: [List<Hop
   prove curves == curves_at(visits, hops)
   var load = in_lowest_terms(0, 1), flows_with_no_curve = List<Text>()
   for at, visit in visits {
-    load = sum_of(load, flows[visit.flow].arrivals.rate())
+    load = sum_of(load, flows[layout.sources[visit.flow]].arrivals.rate())
     if curves[at] is none { flows_with_no_curve.push(flows[visit.flow].name) }
   }
 
@@ -229,7 +238,9 @@ pub spec fn follows_the_rules(network: Network, stages: [Stage], flows: [Flow]) 
     and network.stages.size == stages.size
     and are_routed(stages, flows)
     and has_no_loop(stages, flows)
-    and (every at, flow in flows { are_flow_bounds(network.flows[at], flow) })
+    and (every at, flow in flows {
+      are_flow_bounds(network.flows[at], flow, source_curve(flows, flow))
+    })
     and every at, stage in stages {
       is_shared_out(stage.service, visits_to(flows, stage.name), hops)
         and are_stage_bounds(network.stages[at], stage, visits_to(flows, stage.name), hops)
@@ -242,25 +253,25 @@ pub spec fn has_no_loop(stages: [Stage], flows: [Flow]) -> Bool {
   any order: Order { is_in_order(order.turns, stages, flows) }
 }
 
-pub spec fn are_flow_bounds(bounds: FlowBounds, flow: Flow) -> Bool {
+pub spec fn are_flow_bounds(bounds: FlowBounds, flow: Flow, sent: Curve) -> Bool {
   bounds.name == flow.name
     and bounds.hops.size == flow.route.size
-    and is_trail(bounds.hops, flow)
-    and is_arriving(bounds.departures, flow, bounds.hops, flow.route.size)
+    and is_trail(bounds.hops, flow, sent)
+    and is_arriving(bounds.departures, sent, bounds.hops, flow.route.size)
     and is_cheapest_sharing(bounds.service, bounds.hops.map(hop => hop.service))
-    and is_backlog(bounds.backlog, flow.arrivals, bounds.service)
-    and is_delay(bounds.delay, flow.arrivals, bounds.service)
+    and is_backlog(bounds.backlog, sent, bounds.service)
+    and is_delay(bounds.delay, sent, bounds.service)
 }
 
 // The hops follow the start of the flow's route, and what leaves each is what reaches the next.
-pub spec fn is_trail(hops: [Hop], flow: Flow) -> Bool {
+pub spec fn is_trail(hops: [Hop], flow: Flow, sent: Curve) -> Bool {
   hops.size <= flow.route.size and every step, hop in hops {
-    is_hop(hop, flow.route[step]) and is_arriving(hop.arrivals, flow, hops, step)
+    is_hop(hop, flow.route[step]) and is_arriving(hop.arrivals, sent, hops, step)
   }
 }
 
-pub spec fn is_arriving(traffic: Traffic, flow: Flow, hops: [Hop], step: Int) -> Bool {
-  if step == 0 { return traffic is :curve(curve) and curve == flow.arrivals }
+pub spec fn is_arriving(traffic: Traffic, sent: Curve, hops: [Hop], step: Int) -> Bool {
+  if step == 0 { return traffic is :curve(curve) and curve == sent }
   0 < step <= hops.size and traffic == hops[step - 1].departures
 }
 

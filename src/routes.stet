@@ -9,7 +9,18 @@ import ../minplus { Curve }
 pub data Stage { name: Text, service: Curve }
 
 // `arrivals` is the flow's curve at its source, and `route` names the stages that it takes in turn.
-pub data Flow { name: Text, arrivals: Curve, route: List<Text> }
+// If it names an `original`, it's a copy of that flow, and its own `arrivals` aren't read.
+pub data Flow { name: Text, arrivals: Curve, route: List<Text>, original: Text? = none }
+
+// A flow that's sent as one with its original, and copied where their routes part. It has the
+// original's curve, and has to begin at the same stage.
+pub fn Flow.copy_of(original: Str, name: Str, route: [Text]) -> Flow {
+  arrivals = Curve.zero() catch _ { panic("a curve of no work fits") }
+  Flow { name, arrivals, route, original }
+}
+
+// The name of the flow that's sent: this one, or else its original.
+pub fn Flow.source(self) -> Str { @original else @name }
 
 // Why some stages and flows don't make a network.
 pub type InvalidNetwork =
@@ -18,6 +29,9 @@ pub type InvalidNetwork =
   | empty_route(Text)
   | unknown_stage(UnknownStage)
   | loop_through(Text)
+  | unknown_original(Text)
+  | copy_of_copy(Text)
+  | begins_elsewhere(Text)
 
 pub data UnknownStage { flow: Text, stage: Text }
 
@@ -29,6 +43,9 @@ InvalidNetwork is Shown {
       :empty_route(flow) => "flow {flow} has an empty route"
       :unknown_stage(step) => "flow {step.flow} takes stage {step.stage}, which isn't listed"
       :loop_through(stage) => "the routes lead from stage {stage} back to itself"
+      :unknown_original(flow) => "flow {flow} is a copy of a flow that isn't listed"
+      :copy_of_copy(flow) => "flow {flow} is a copy of a copy, or of itself"
+      :begins_elsewhere(flow) => "flow {flow} begins at another stage than its original"
     }
   }
 }
@@ -37,8 +54,8 @@ InvalidNetwork is Shown {
 pub data Visit { flow: Size, step: Size }
 
 // Stages go by their positions in the caller's list. Each has its visits, and comes in `order`
-// after every stage that feeds it.
-pub data Layout { visits: List<List<Visit>>, order: List<Size> }
+// after every stage that feeds it. `sources` has, for each flow, the position of its source.
+pub data Layout { visits: List<List<Visit>>, order: List<Size>, sources: List<Size> }
 
 pub fn layout_of(stages: [Stage], flows: [Flow]) -> Layout fails InvalidNetwork {
   claim if succeeds {
@@ -54,7 +71,23 @@ pub fn layout_of(stages: [Stage], flows: [Flow]) -> Layout fails InvalidNetwork 
   for at, stage in stages { positions[stage.name] = at }
 
   visits = visits_by_stage(stages, flows, positions)
-  Layout { order: feeders_first(stages, flows, positions), visits }
+  sources = sources_of(flows)
+  Layout { order: feeders_first(stages, flows, positions), visits, sources }
+}
+
+fn sources_of(flows: [Flow]) -> List<Size> fails InvalidNetwork {
+  var positions = Map<Str, Size>()
+  for number, flow in flows { positions[flow.name] = number }
+
+  var sources = List<Size>()
+  for flow in flows {
+    source = positions.get(flow.source()) else fail :unknown_original(flow.name)
+    if flows[source].original is not none { fail :copy_of_copy(flow.name) }
+    if flows[source].route.first() != flow.route.first() { fail :begins_elsewhere(flow.name) }
+    sources.push(source)
+  }
+
+  sources
 }
 
 fn first_repeat(names: [Text]) -> Text? {
@@ -132,6 +165,12 @@ fn sorted(stages: [Stage], feeds: [(Int, Int)]) -> List<Size> fails InvalidNetwo
   }
 
   order.map(at => Size(at))
+}
+
+// A flow's curve at its source, which for a copy is its original's.
+pub spec fn source_curve(flows: [Flow], flow: Flow) -> Curve {
+  original = flow.original else return flow.arrivals
+  flows.first_where(other => other.name == original)?.arrivals else flow.arrivals
 }
 
 // Every visit to a stage, in the order that the flows are listed.

@@ -71,6 +71,54 @@ test "bad names and routes are refused, saying which" {
   expect refusal(["A", "a"], [flow("A", "A a")]) is none
 }
 
+fn copy_of(original: Str, name: Str, route: Str) -> Flow {
+  Flow.copy_of(original, name, route.words().map(stage => Text(stage)))
+}
+
+// The refusal of some copies that are listed before or after x, which takes A and B.
+fn refusal_beside_x(copies: [Flow]) -> InvalidNetwork? {
+  flows = [flow("x", "A B")] + copies
+  refusal(["A", "B"], if each(false, true) { flows.reversed() } else { flows })
+}
+
+test "a copy needs a listed original that isn't a copy, and has to begin where that does" {
+  (why, copies) = each(
+    (InvalidNetwork.unknown_original("y"), [copy_of("w", "y", "A B")]),
+    (InvalidNetwork.copy_of_copy("y"), [copy_of("y", "y", "A B")]),
+    (InvalidNetwork.begins_elsewhere("y"), [copy_of("x", "y", "B")]),
+    (InvalidNetwork.begins_elsewhere("y"), [copy_of("x", "y", "B A")]),
+  )
+
+  expect refusal_beside_x(copies) == why
+}
+
+test "a copy of a copy is refused, and not the copy that it names" {
+  expect refusal_beside_x([copy_of("z", "y", "A B"), copy_of("x", "z", "A")]) == :copy_of_copy("y")
+}
+
+test "a copy's name and route are checked like any flow's" {
+  expect refusal_beside_x([copy_of("x", "y", "")]) == :empty_route("y")
+  expect refusal_beside_x([copy_of("x", "x", "A")]) == :repeated_flow("x")
+  expect refusal_beside_x([copy_of("x", "y", "A B A")]) is some(:loop_through("A" | "B"))
+  expect refusal_beside_x([copy_of("x", "y", "A E")])
+    == :unknown_stage(UnknownStage { flow: "y", stage: "E" })
+}
+
+test "a copy isn't blamed for its original's route" {
+  y = copy_of("x", "y", "A")
+  expect refusal(abcd, [y, flow("x", "")]) == :empty_route("x")
+  expect refusal(abcd, [y, flow("x", "E")])
+    == :unknown_stage(UnknownStage { flow: "x", stage: "E" })
+}
+
+test "a copy has its original's curve, whichever is listed first" {
+  x = flow("x", "A B")
+  y = each(copy_of("x", "y", "A C"), Flow { ..flow("y", "A C", Rate(5)), original: "x" })
+  network = Network(stages(abcd), each([x, y], [y, x]))
+  expect network.flow("y")?.at("A")?.arrivals == :curve(x.arrivals)
+  expect network.stage("C")?.load == x.arrivals.rate()
+}
+
 test "a refusal reads as a sentence" {
   reasons: List<InvalidNetwork> = [
     :repeated_stage("A"),
@@ -78,6 +126,9 @@ test "a refusal reads as a sentence" {
     :empty_route("x"),
     :unknown_stage(UnknownStage { flow: "x", stage: "E" }),
     :loop_through("A"),
+    :unknown_original("y"),
+    :copy_of_copy("y"),
+    :begins_elsewhere("y"),
   ]
 
   expect reasons.map(why => "{why}") == [
@@ -86,6 +137,9 @@ test "a refusal reads as a sentence" {
     "flow x has an empty route",
     "flow x takes stage E, which isn't listed",
     "the routes lead from stage A back to itself",
+    "flow y is a copy of a flow that isn't listed",
+    "flow y is a copy of a copy, or of itself",
+    "flow y begins at another stage than its original",
   ]
 }
 

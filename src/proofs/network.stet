@@ -1,7 +1,8 @@
 part of network
 
 spec fn are_trails(hops: [List<Hop>], flows: [Flow]) -> Bool {
-  hops.size == flows.size and every at, flow in flows { is_trail(hops[at], flow) }
+  hops.size == flows.size
+    and every at, flow in flows { is_trail(hops[at], flow, source_curve(flows, flow)) }
 }
 
 // Hops are only ever added.

@@ -384,10 +384,10 @@ proof fn flow_keeps_bounds(
 
   // Both bounds are gaps between the flow's own curve and the chain that it's served by.
   if bounds.backlog is :at_most(room) {
-    service_keeps_up(flow.arrivals, bounds.service, arrived, left, 0, room)
+    service_keeps_up(source_curve(flows, flow), bounds.service, arrived, left, 0, room)
   }
 
   if bounds.delay is :at_most(delay) {
-    service_keeps_up(flow.arrivals, bounds.service, arrived, left, delay, 0)
+    service_keeps_up(source_curve(flows, flow), bounds.service, arrived, left, delay, 0)
   }
 }
