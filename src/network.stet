@@ -15,6 +15,7 @@ import ./routes {
   layout_of, source_curve, visits_to,
 }
 import ./sharing { Hop, hop_through, is_hop, is_left_for, services, total, work_of_all }
+import ./streams { Carriers, streams_at }
 
 // All that has been worked out for some stages and flows, in the order that they were listed.
 pub type Network { pub readonly flows: List<FlowBounds>, pub readonly stages: List<StageBounds> }
@@ -30,7 +31,7 @@ pub data FlowBounds {
 
 pub data StageBounds {
   name: Text,
-  load: Rate,  // This is the sum of its flows' long-run rates at their sources.
+  load: Rate,  // This is the sum of its flows' long-run rates, with copies counted once.
   rate: Rate,
   buffer: Bound,
   flows_with_no_curve: List<Text>,
@@ -46,7 +47,7 @@ pub fn Network.new(stages: [Stage], flows: [Flow]) -> Network fails InvalidNetwo
   for at, stage in stages {
     invariant stage_bounds.size == at
     invariant every done in 0..at {
-      are_stage_bounds(stage_bounds[done], stages[done], visits_to(flows, stages[done].name), hops)
+      are_stage_bounds(stage_bounds[done], stages[done], streams_at(flows, stages[done].name), hops)
     }
 
     stage_bounds.push(bounds_of_stage(stage, layout.visits[at], flows, layout, hops))
@@ -77,7 +78,7 @@ fn follow(stages: [Stage], flows: [Flow], layout: Layout) -> List<List<Hop>> fai
 
   claim if succeeds {
     every stage in stages {
-      is_shared_out(stage.service, visits_to(flows, stage.name), result)
+      is_shared_out(stage.service, streams_at(flows, stage.name), result)
     }
   }
 
@@ -90,7 +91,8 @@ fn follow(stages: [Stage], flows: [Flow], layout: Layout) -> List<List<Hop>> fai
 
     spec before = hops
     proof routes.visits_are_listed(flows, stages[at].name)
-    pass(stages[at], layout.visits[at], flows, layout, edit hops)
+    pass(stages[at], layout.carriers.streams(layout.visits[at]), flows, layout, edit hops)
+    ride_along(layout.visits[at], layout.carriers, edit hops)
     prove every done in layout.order[..turn] {
       is_shared_out(stages[done].service, layout.visits[done], hops)
     } by {
@@ -107,7 +109,7 @@ fn follow(stages: [Stage], flows: [Flow], layout: Layout) -> List<List<Hop>> fai
   hops
 }
 
-// Takes each flow that visits a stage through it.
+// Takes the carrier of each of a stage's streams through it.
 fn pass(stage: Stage, visits: [Visit], flows: [Flow], layout: Layout, edit hops: List<List<Hop>>)
     fails Overflow {
   proved require are_trails(hops, flows),
@@ -129,6 +131,16 @@ fn pass(stage: Stage, visits: [Visit], flows: [Flow], layout: Layout, edit hops:
   }
 
   prove curves_at(visits, hops) == curves
+}
+
+// Gives the other flows of each stream the hop that their carrier has made.
+fn ride_along(visits: [Visit], carriers: Carriers, edit hops: List<List<Hop>>) {
+  for visit in visits {
+    carrier = carriers.of(visit)
+    if carrier == visit.flow { continue }
+    if hops[visit.flow].size != visit.step { panic("a flow passes each stage once, and in turn") }
+    hops[visit.flow].push(hops[carrier][visit.step])
+  }
 }
 
 // Returns a flow's curve after it has passed `step` stages.
@@ -165,16 +177,23 @@ fn bounds_of_stage(
   layout: Layout,
   hops: [List<Hop>],
 ) -> StageBounds fails Overflow {
-  proved require hops.size == flows.size, is_shared_out(stage.service, visits, hops)
-  claim if succeeds { are_stage_bounds(result, stage, visits, hops) }
-
-  curves = visits.map(visit => curve_of(hops[visit.flow][visit.step].arrivals))
-  prove curves == curves_at(visits, hops)
-  var load = in_lowest_terms(0, 1), flows_with_no_curve = List<Text>()
-  for at, visit in visits {
-    load = sum_of(load, flows[layout.sources[visit.flow]].arrivals.rate())
-    if curves[at] is none { flows_with_no_curve.push(flows[visit.flow].name) }
+  proved require hops.size == flows.size,
+    is_shared_out(stage.service, streams_at(flows, stage.name), hops)
+  claim if succeeds {
+    are_stage_bounds(result, stage, streams_at(flows, stage.name), hops)
   }
+
+  streams = layout.carriers.streams(visits)
+  curves = streams.map(visit => curve_of(hops[visit.flow][visit.step].arrivals))
+  prove curves == curves_at(streams, hops)
+  var load = in_lowest_terms(0, 1)
+  for visit in streams {
+    load = sum_of(load, flows[layout.sources[visit.flow]].arrivals.rate())
+  }
+
+  flows_with_no_curve = visits
+    .filter(visit => hops[visit.flow][visit.step].arrivals is :unbounded(_))
+    .map(visit => flows[visit.flow].name)
 
   // A flow keeps its rate from stage to stage, so an overload shows without adding up the curves.
   rate = stage.service.rate()
@@ -242,8 +261,8 @@ pub spec fn follows_the_rules(network: Network, stages: [Stage], flows: [Flow]) 
       are_flow_bounds(network.flows[at], flow, source_curve(flows, flow))
     })
     and every at, stage in stages {
-      is_shared_out(stage.service, visits_to(flows, stage.name), hops)
-        and are_stage_bounds(network.stages[at], stage, visits_to(flows, stage.name), hops)
+      is_shared_out(stage.service, streams_at(flows, stage.name), hops)
+        and are_stage_bounds(network.stages[at], stage, streams_at(flows, stage.name), hops)
     }
 }
 

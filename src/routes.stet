@@ -5,6 +5,7 @@ part proofs/routes
 
 import graph { Graph }
 import ../minplus { Curve }
+import ./streams { Carriers }
 
 pub data Stage { name: Text, service: Curve }
 
@@ -54,8 +55,13 @@ InvalidNetwork is Shown {
 pub data Visit { flow: Size, step: Size }
 
 // Stages go by their positions in the caller's list. Each has its visits, and comes in `order`
-// after every stage that feeds it. `sources` has, for each flow, the position of its source.
-pub data Layout { visits: List<List<Visit>>, order: List<Size>, sources: List<Size> }
+// after every stage that feeds it.
+pub data Layout {
+  visits: List<List<Visit>>,
+  order: List<Size>,
+  sources: List<Size>,  // This has, for each flow, its original's position, or else its own.
+  carriers: Carriers,
+}
 
 pub fn layout_of(stages: [Stage], flows: [Flow]) -> Layout fails InvalidNetwork {
   claim if succeeds {
@@ -72,7 +78,8 @@ pub fn layout_of(stages: [Stage], flows: [Flow]) -> Layout fails InvalidNetwork 
 
   visits = visits_by_stage(stages, flows, positions)
   sources = sources_of(flows)
-  Layout { order: feeders_first(stages, flows, positions), visits, sources }
+  order = feeders_first(stages, flows, positions)
+  Layout { visits, order, carriers: Carriers(flows, sources), sources }
 }
 
 fn sources_of(flows: [Flow]) -> List<Size> fails InvalidNetwork {

@@ -93,8 +93,10 @@ type StageSet = Int where 1 <= it <= 15
 // Stages are made faster than flows, or most networks would have no bounds.
 type Speed = Int where 0 <= it <= 5
 
-pub fn FlowSketch.route(self) -> List<Int> {
-  List.filled_by(4, stage => stage).filter(stage => (@stages >> stage) % 2 == 1)
+pub fn FlowSketch.route(self) -> List<Int> { stages_in(@stages) }
+
+fn stages_in(set: StageSet) -> List<Int> {
+  List.filled_by(4, stage => stage).filter(stage => (set >> stage) % 2 == 1)
 }
 
 pub fn NetworkSketch.stage_list(self) -> List<Stage> {
@@ -103,6 +105,22 @@ pub fn NetworkSketch.stage_list(self) -> List<Stage> {
     var service = sketch.curve()
     for _ in 0..5 - speed { service = service.plus(sketch.curve()) }
     Stage { name: "s{at}", service }
+  })
+}
+
+// A copy of one of a network's flows. After that flow's first stage, it takes each whose bit is
+// set.
+pub data CopySketch { original: u8, stages: StageSet }
+
+pub type FewCopies = List<CopySketch> where it.size <= 4
+
+// The network's flows, and then the copies.
+pub fn NetworkSketch.flows_with(self, copies: FewCopies) -> List<Flow> {
+  @flow_list() + List.filled_by(copies.size, at => {
+    number = Int(copies[at].original) % @flows.size
+    first = @flows[number].route()[0]
+    later = stages_in(copies[at].stages).filter(stage => stage > first)
+    Flow.copy_of("f{number}", "c{at}", ["s{first}"] + later.map(stage => "s{stage}"))
   })
 }
 

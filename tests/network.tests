@@ -1,4 +1,4 @@
-import minplus { Bound, Curve, Flow, Network, Overflow, Rate, Rates, Stage, Traffic }
+import minplus { Bound, Curve, Flow, Network, Overflow, Rate, Rates, Stage, Traffic, leftover }
 
 fn server(name: Str, rate: Int, latency: Int) -> Stage {
   Stage { name, service: Curve.rate_latency(Rate(rate), latency) }
@@ -27,19 +27,25 @@ fn buffers_of(network: Network, names: Str) -> List<Bound> {
   names.words().map(name => network.stage(name)?.buffer else panic("the stage is listed"))
 }
 
-test "a flow that an earlier stage has bunched up holds the others up for longer" {
-  stages = [
+fn parcel_stages() -> List<Stage> {
+  [
     Stage { name: "sorter", service: Curve.batch_service(40, period: 120) },
     server("scanner", 1, latency: 2),
     server("belt", 2, latency: 45),
     Stage { name: "lift", service: Curve.batch_service(12, period: 20) },
   ]
+}
 
-  network = Network(stages, [
+fn parcel_flows() -> List<Flow> {
+  [
     flow("express", bucket(5, 1, per: 4), "sorter scanner"),
     flow("vans", Curve.batch_arrivals(30, period: 60), "scanner belt lift"),
-  ])
+  ]
+}
 
+test "a flow that an earlier stage has bunched up holds the others up for longer" {
+  stages = parcel_stages()
+  network = Network(stages, parcel_flows())
   express = network.flow("express") else panic("it's listed")
   expect express.at("sorter")?.arrivals == :curve(bucket(5, 1, per: 4))
   expect express.at("sorter")?.service == stages[0].service
@@ -171,4 +177,128 @@ test "a curve that grows too large on its way is reported" {
   stages = [server("A", 2, latency: 1 << 60), server("B", 2, latency: 1 << 60)]
   expect Network(stages, [flow("x", bucket(1 << 62, 2), "A")]).flows[0].backlog == :at_most(3 << 61)
   expect Network(stages, [flow("x", bucket(1 << 62, 2), "A B")]) fails Overflow {}
+}
+
+fn copy_of(original: Str, name: Str, route: Str) -> Flow {
+  Flow.copy_of(original, name, route.words().map(stage => Text(stage)))
+}
+
+fn loads_of(network: Network) -> List<Rate> { network.stages.map(stage => stage.load) }
+
+fn studio(more: [Flow]) -> Network {
+  stages = [server("uplink", 10, 1), server("east", 8, 2), server("west", 7, 4)]
+  Network(stages, [flow("screen", Curve.batch_arrivals(60, period: 10), "uplink east")] + more)
+}
+
+test "a flow and its copy count once at a stage" {
+  network = studio([copy_of("screen", "tape", "uplink west")])
+  expect bounds_of(network, "screen") == at_most([60, 10])
+  expect bounds_of(network, "tape") == at_most([78, 13])
+  expect buffers_of(network, "uplink east west") == at_most([60, 60, 78])
+  expect loads_of(network) == [Rate(6), Rate(6), Rate(6)] and network.overloaded().is_empty()
+}
+
+test "an ordinary flow with the same curve still counts twice" {
+  network = studio([flow("tape", Curve.batch_arrivals(60, period: 10), "uplink west")])
+  expect network.overloaded().map(stage => (stage.name, stage.load, stage.rate))
+    == [("uplink", Rate(12), Rate(10))]
+}
+
+test "a flow and its copy are one flow to others, and no traffic to each other" {
+  (uplink, alarm) = (server("uplink", 10, 1).service, bucket(5, 1))
+  network = studio([copy_of("screen", "tape", "uplink west"), flow("alarm", alarm, "uplink west")])
+  expect network.flow(each("screen", "tape"))?.at("uplink")?.service == leftover(uplink, alarm)
+  expect network.flow("alarm")?.at("uplink")?.service
+    == leftover(uplink, Curve.batch_arrivals(60, period: 10))
+
+  expect bounds_of(network, "screen") == at_most([61, 11])
+  expect bounds_of(network, "tape") == at_most([103, 18])
+  expect bounds_of(network, "alarm") == at_most([93, 93])
+  expect buffers_of(network, "uplink east west") == at_most([66, 61, 103])
+  expect loads_of(network) == [Rate(7), Rate(6), Rate(7)]
+}
+
+test "copies that part twice have the same numbers in either order, whichever is the original" {
+  stages = [
+    server("A", 6, latency: 1),
+    server("B", 5, latency: 2),
+    server("C", 4, latency: 0),
+    Stage { name: "D", service: Curve.batch_service(12, period: 3) },
+    server("E", 3, latency: 3),
+  ]
+
+  s = flow("s", Curve.batch_arrivals(6, period: 6), "B E")
+  flows = each(
+    [flow("p", bucket(4, 2), "A C"), copy_of("p", "q", "A B D"), copy_of("p", "r", "A B E"), s],
+    [copy_of("r", "p", "A C"), copy_of("r", "q", "A B D"), flow("r", bucket(4, 2), "A B E"), s],
+  )
+
+  for network in [Network(stages, flows), Network(stages.reversed(), flows.reversed())] {
+    expect bounds_of(network, "p") == at_most([6, 2])
+    expect bounds_of(network, "q") == at_most([16, 7])
+    expect bounds_of(network, "r") == at_most([31, 16])
+    expect bounds_of(network, "s") == at_most([31, 31])
+    expect buffers_of(network, "A B C D E") == at_most([6, 16, 4, 16, 31])
+    expect network.stage("B")?.load == Rate(3)
+    expect network.flow("q")?.departures == :curve(bucket(16, 2))
+  }
+}
+
+test "a copy that stops early, or goes all the way, changes nothing for anyone else" {
+  network = Network(
+    parcel_stages(),
+    parcel_flows()
+      + [copy_of("vans", "tally", "scanner"), copy_of("vans", "twin", "scanner belt lift")],
+  )
+
+  expect bounds_of(network, "tally") == at_most([51, 88])
+  expect bounds_of(network, each("vans", "twin")) == at_most([84, 160])
+  expect bounds_of(network, "express") == at_most([43, 156])
+  expect buffers_of(network, "sorter scanner belt lift") == at_most([35, 66, 70, 84])
+}
+
+test "copies that overload a stage are each named after it, and don't starve each other" {
+  stages = [server("A", 10, 1), server("B", 1, 0), server("C", 10, 1), server("D", 10, 1)]
+  network = Network(stages, [
+    copy_of("x", "y", "A B C"),
+    flow("x", bucket(1, 2), "A D"),
+    copy_of("x", "z", "A B C"),
+  ])
+
+  expect "{network}".lines() == [
+    "flow y: backlog {unbounded(2, 1)}, delay {unbounded(2, 1)}",
+    "flow x: backlog at most 5, delay at most 2",
+    "flow z: backlog {unbounded(2, 1)}, delay {unbounded(2, 1)}",
+    "stage A: buffer at most 3",
+    "stage B: buffer {unbounded(2, 1)}, overloaded with 2 per tick against 1 per tick",
+    "stage C: buffer {unbounded(2, 10)}, reached with no curve by y, z",
+    "stage D: buffer at most 5",
+  ]
+
+  expect network.overloaded().map(stage => stage.name) == ["B"]
+  expect network.flow(each("y", "z"))?.at("C")?.service == stages[2].service
+}
+
+test "one flow goes through a hub to 1,000 ports" {
+  var stages: List<Stage> = [server("hub", 10, latency: 1)]
+  var flows: List<Flow> = [flow("to 1", Curve.batch_arrivals(60, period: 10), "hub 1")]
+  for number in 1..=1000 { stages.push(server("{number}", 8, latency: 2)) }
+  for number in 2..=1000 { flows.push(copy_of("to 1", "to {number}", "hub {number}")) }
+
+  network = Network(stages, flows)
+  expect network.flows.count(found => [found.backlog, found.delay] == at_most([60, 10])) == 1000
+  expect network.stages.count(stage => stage.buffer == :at_most(60)) == 1001
+  expect network.stage("hub")?.load == Rate(6)
+}
+
+test "copies that part and meet again count twice from there on" {
+  stages = ["A", "B", "C", "D", "E"].map(name => server(name, 10, latency: 1))
+  route = each("A C D E", "A D E")
+  network = Network(stages, [flow("x", bucket(4, 2), "A B D E"), copy_of("x", "y", route)])
+  expect ["A", "B", "D", "E"].map(name => network.stage(name)?.load else Rate(0))
+    == [Rate(2), Rate(2), Rate(4), Rate(4)]
+
+  // Each has become bucket 6 after one stage, and bucket 8 after two.
+  expect network.flow("y")?.at("D")?.service == leftover(stages[3].service, bucket(8, 2))
+  expect buffers_of(network, "D") == at_most([if route == "A D E" { 18 } else { 20 }])
 }

@@ -6,15 +6,35 @@ import minplus {
   departures, leftover,
 }
 import random
-import ./model { NetworkSketch }
+import ./model { FewCopies, NetworkSketch }
 
 data Rules { stages: List<Stage>, flows: List<Flow> }
 
 fn nothing() -> Curve { Curve.token_bucket(0, Rate(0)) }
 
+fn Rules.original(self, flow: Flow) -> Flow {
+  name = flow.original else return flow
+  @flows.first_where(other => other.name == name) else panic("the original is listed")
+}
+
+// The work that a flow brings to a stage, as who sent it and the way that it came.
+fn Rules.work(self, flow: Flow, stage: Text) -> List<Text>? {
+  [@original(flow).name] + flow.route[..try flow.route.find(stage)]
+}
+
+// Those of the flows that take a stage, with any that bring the same work counted once.
+fn Rules.counted(self, flows: [Flow], stage: Text) -> List<Flow> {
+  var by_work = Map<List<Text>, Flow>()
+  for flow in flows {
+    if @work(flow, stage) is some(work) { by_work[work] = flow }
+  }
+
+  by_work.values()
+}
+
 // A flow's curve after it has passed `step` stages.
 fn Rules.curve(self, flow: Flow, step: Int) -> Traffic {
-  if step == 0 { return :curve(flow.arrivals) }
+  if step == 0 { return :curve(@original(flow).arrivals) }
   before = @curve(flow, step - 1)
   :curve(curve) = before else return before
   departures(curve, @service(flow, flow.route[step - 1]))
@@ -22,14 +42,14 @@ fn Rules.curve(self, flow: Flow, step: Int) -> Traffic {
 
 fn Rules.service(self, flow: Flow, name: Str) -> Curve {
   stage = @stages.first_where(stage => stage.name == name) else panic("routes take listed stages")
-  others = @sum(@flows.filter(other => other.name != flow.name), name) else return nothing()
-  leftover(stage.service, others)
+  others = @flows.filter(other => @work(other, name) != @work(flow, name))
+  leftover(stage.service, @sum(others, name) else return nothing())
 }
 
 // The sum of these flows' curves at a stage, or none if one of them reaches it with no curve.
 fn Rules.sum(self, flows: [Flow], stage: Text) -> Curve? {
   var sum = nothing()
-  for flow in flows {
+  for flow in @counted(flows, stage) {
     step = flow.route.find(stage) else continue
     :curve(curve) = @curve(flow, step) else return none
     sum = sum.plus(curve)
@@ -48,16 +68,16 @@ fn Rules.check_flow(self, network: Network, flow: Flow) {
   }
 
   expect found.departures == @curve(flow, flow.route.size) and found.service == chain(services)
-  expect found.backlog == backlog_bound(flow.arrivals, chain(services))
-  expect found.delay == delay_bound(flow.arrivals, chain(services))
+  expect found.backlog == backlog_bound(@original(flow).arrivals, chain(services))
+  expect found.delay == delay_bound(@original(flow).arrivals, chain(services))
 }
 
 fn Rules.check_stage(self, network: Network, stage: Stage) {
   found = network.stage(stage.name) else panic("the stage is listed")
   var sources = nothing(), without_curve = List<Text>()
+  for flow in @counted(@flows, stage.name) { sources = sources.plus(@original(flow).arrivals) }
   for flow in @flows {
     step = flow.route.find(stage.name) else continue
-    sources = sources.plus(flow.arrivals)
     if @curve(flow, step) is :unbounded(_) { without_curve.push(flow.name) }
   }
 
@@ -70,8 +90,8 @@ fn Rules.check_stage(self, network: Network, stage: Stage) {
   }
 }
 
-test "a network's numbers follow its rules, in any order" (sketch: NetworkSketch, seed: u64) {
-  var stages = sketch.stage_list(), flows = sketch.flow_list(), rng = random.new(seed)
+fn check_shuffled(take stages: List<Stage>, take flows: List<Flow>, seed: u64) {
+  var rng = random.new(seed)
   rng.shuffle(edit stages)
   rng.shuffle(edit flows)
   network = Network(stages, flows)
@@ -81,4 +101,12 @@ test "a network's numbers follow its rules, in any order" (sketch: NetworkSketch
   rules = Rules { stages, flows }
   for flow in flows { rules.check_flow(network, flow) }
   for stage in stages { rules.check_stage(network, stage) }
+}
+
+test "a network's numbers follow its rules, in any order" (sketch: NetworkSketch, seed: u64) {
+  check_shuffled(sketch.stage_list(), sketch.flow_list(), seed)
+}
+
+test "so do those of a network with copies" (sketch: NetworkSketch, copies: FewCopies, seed: u64) {
+  check_shuffled(sketch.stage_list(), sketch.flows_with(copies), seed)
 }
