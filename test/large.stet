@@ -115,6 +115,25 @@ fn large_networks() {
   check("a line of the report for each", "{line}".lines().size == count + 1)
 }
 
+fn many_copies() {
+  count = 100_000
+  (bucket, server) = (Curve.token_bucket(3, Rate(1)), Curve.rate_latency(Rate(1), latency: 2))
+  ports = List.filled_by(count, at => Stage { name: "{at}", service: server })
+  copies = List.filled_by(count, at => Flow.copy_of("x", name: "{at}", route: ["hub", "{at}"]))
+  star = Network(
+    ports + [Stage { name: "hub", service: server }],
+    copies + [Flow { name: "x", arrivals: bucket, route: ["hub"] }],
+  )
+
+  is_right = star.flows[..count].all(flow => flow.delay == :at_most(7))
+  check("100,000 copies through one hub", is_right and star.stages[count].buffer == :at_most(5))
+
+  route = ports.map(stage => stage.name)
+  x = Flow { name: "x", arrivals: bucket, route }
+  line = Network(ports, [Flow.copy_of("x", name: "y", route), x])
+  check("a copy through 100,000 stages", line.flows[0].delay == :at_most(3 + 2 * count))
+}
+
 // The exact curve of these two has billions of runs. README.md says to guard such work this way.
 fn too_many_runs() {
   (a, b) = (Curve.batch_service(100_003, 100_003), Curve.batch_service(99_991, 99_991))
@@ -131,5 +150,6 @@ fn main() {
   two_jagged_stages()
   jagged_departures()
   large_networks()
+  many_copies()
   too_many_runs()
 }

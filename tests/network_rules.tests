@@ -110,3 +110,41 @@ test "a network's numbers follow its rules, in any order" (sketch: NetworkSketch
 test "so do those of a network with copies" (sketch: NetworkSketch, copies: FewCopies, seed: u64) {
   check_shuffled(sketch.stage_list(), sketch.flows_with(copies), seed)
 }
+
+// Drawn routes seldom part and meet again, so this tries every way to.
+test "and those of three flows from one source, on any routes from the first stage" {
+  stages = List.filled_by(4, at => Stage {
+    name: "{at}",
+    service: Curve.rate_latency(Rate(if at == 1 { 2 } else { 7 }), latency: at),
+  })
+
+  routes = ["0", "0 1", "0 2", "0 3", "0 1 2", "0 1 3", "0 2 3", "0 1 2 3"].map(
+    route => route.words().map(stage => Text(stage))
+  )
+  check_shuffled(
+    stages,
+    [
+      Flow { name: "x", arrivals: Curve.batch_arrivals(4, period: 2), route: each(routes) },
+      Flow.copy_of("x", name: "y", route: each(routes)),
+      Flow.copy_of("x", name: "z", route: each(routes)),
+      Flow { name: "other", arrivals: Curve.token_bucket(3, Rate(1)), route: ["1", "3"] },
+    ],
+    seed: 1,
+  )
+}
+
+test "any copy could as well be the original" (sketch: NetworkSketch, copies: FewCopies) {
+  rules = Rules { stages: sketch.stage_list(), flows: sketch.flows_with(copies) }
+  network = Network(rules.stages, rules.flows)
+  for heir in rules.flows {
+    original = rules.original(heir)
+    flows = rules.flows.map(flow => {
+      if rules.original(flow) != original { return flow }
+      if flow != heir { return Flow.copy_of(heir.name, flow.name, flow.route) }
+      Flow { name: heir.name, arrivals: original.arrivals, route: heir.route }
+    })
+
+    again = Network(rules.stages, flows)
+    expect again.flows == network.flows and again.stages == network.stages
+  }
+}

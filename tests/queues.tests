@@ -5,7 +5,7 @@ import minplus {
   Bound, Curve, Flow, Network, Rate, Stage, Traffic, backlog_bound, chain, delay_bound, leftover,
 }
 import random
-import ./model { NetworkSketch, Sketch, totals_of }
+import ./model { FewCopies, NetworkSketch, Sketch, totals_of }
 
 const ticks = 60
 
@@ -208,16 +208,22 @@ fn added(lists: [List<Int>]) -> List<Int> {
 fn check_network(stages: [Stage], flows: [Flow], sent: [List<Int>], edit rng: random.Rng) {
   network = Network(stages, flows)
   var totals = copy sent
+
+  // A wire carries one source's work into a stage, once, for all the flows that are on it.
+  var wires = flows.map(flow => flow.original else flow.name)
   for at, stage in stages {
     here =
       List.filled_by(flows.size, flow => flow).filter(flow => flows[flow].route.has(stage.name))
-    arrived = here.map(flow => totals[flow])
+    inputs = Map.of(here, flow => (wires[flow], totals[flow]))
+    arrived = inputs.values()
     left = laziest_stage_of_many(totals_of(stage.service, ticks), arrived, edit rng)
     expect allows(network.stages[at].buffer, most_waiting(added(arrived), added(left)))
-    for place, flow in here {
+    for flow in here {
+      place = inputs.keys().find(wires[flow]) else panic("its wire comes to the stage")
       hop = network.flows[flow].at(stage.name) else panic("the stage is on its route")
       expect keeps_to(arrived[place], hop.arrivals) and keeps_to(left[place], hop.departures)
       totals[flow] = left[place]
+      wires[flow].add(" via {stage.name}")
     }
   }
 
@@ -227,7 +233,7 @@ fn check_network(stages: [Stage], flows: [Flow], sent: [List<Int>], edit rng: ra
   }
 }
 
-test "no traffic passes a curve or a bound of a network" (sketch: NetworkSketch, seed: u64) {
+fn check_sketch(sketch: NetworkSketch, copies: FewCopies, seed: u64) {
   // Each source is quiet for a while, and then sends all that it may.
   var rng = random.new(seed), sent = List<List<Int>>()
   for flow in sketch.flows {
@@ -235,7 +241,34 @@ test "no traffic passes a curve or a bound of a network" (sketch: NetworkSketch,
     sent.push(source(flow.arrivals.totals(ticks), wishes))
   }
 
-  check_network(sketch.stage_list(), sketch.flow_list(), sent, edit rng)
+  for twin in copies { sent.push(sent[Int(twin.original) % sketch.flows.size]) }
+  check_network(sketch.stage_list(), sketch.flows_with(copies), sent, edit rng)
+}
+
+test "no traffic passes a curve or a bound of a network" (sketch: NetworkSketch, seed: u64) {
+  check_sketch(sketch, [], seed)
+}
+
+test "nor of a network with copies" (sketch: NetworkSketch, copies: FewCopies, seed: u64) {
+  check_sketch(sketch, copies, seed)
+}
+
+test "copies that part and meet again need more room than either would alone" {
+  (batches, fast) = (Curve.batch_arrivals(8, period: 20), Curve.rate_latency(Rate(8), latency: 0))
+  slow = Curve.rate_latency(Rate(1), latency: 2)
+  stages = ["A", "B", "C"].map(name => Stage { name, service: fast })
+    + [Stage { name: "D", service: slow }]
+  x = Flow { name: "x", arrivals: batches, route: ["A", "B", "D"] }
+  flows = [x, Flow.copy_of("x", name: "y", route: ["A", "C", "D"])]
+
+  // The fast stages pass each batch on at once, so D gets it from both B and C.
+  var rng = random.new(1)
+  sent = source(totals_of(batches, ticks), [9])
+  left = laziest_stage_of_many(totals_of(slow, ticks), [sent, sent], edit rng)
+  waiting = most_waiting(added([sent, sent]), added(left))
+  expect not allows(Network(stages, [x]).stages[3].buffer, waiting)
+  expect Network(stages, flows).stages[3].buffer == :at_most(waiting)
+  check_network(stages, flows, [sent, sent], edit rng)
 }
 
 test "a flow that has been bunched up delays another by more than its source's curve says" {
