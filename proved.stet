@@ -13,6 +13,7 @@ import ./src/network as networks { Order, curves_at, follows_the_rules, is_room_
 import ./src/rate { fewest_ticks }
 import ./src/repeating { Tick }
 import ./src/routes { Visit, is_in_order, is_visit_to, source_curve, visits_to }
+import ./src/streams { are_together, carrier_of, streams_at }
 import ./src/sharing { is_left_for, lead_for, work_of, work_of_all }
 
 pub proof fn opening_and_cycle_make_the_curve(curve: Curve) {
@@ -279,13 +280,20 @@ pub proof fn what_leaves_keeps_to_the_departures(
 pub spec data Trace { ticks: Int, totals: List<List<List<Int>>> }
 
 // Each source and each stage keeps to its curve. Nothing is said about a flow's shape past its
-// source, or about which flow a stage serves.
+// source, or about which flow a stage serves. A flow and its copies are the same work until their
+// routes part, which a stage serves once. From then on nothing ties them, even if they meet again.
 spec fn is_real(trace: Trace, stages: [Stage], flows: [Flow]) -> Bool {
   (every number, flow in flows {
     trace.of(number, 0).size == trace.ticks
       and keeps_to(trace.of(number, 0), source_curve(flows, flow))
       and every step in 0..flow.route.size {
         passes(trace.of(number, step), trace.of(number, step + 1))
+          and every other in 0..flows.size {
+            if are_together(flows, other, number, step) {
+              trace.of(other, step) == trace.of(number, step)
+                and trace.of(other, step + 1) == trace.of(number, step + 1)
+            }
+          }
       }
   })
     and every stage in stages {
@@ -308,11 +316,11 @@ spec fn Trace.of(self, flow: Int, steps: Int) -> [Int] {
 }
 
 spec fn Trace.into(self, stage: Stage, flows: [Flow]) -> [[Int]] {
-  visits_to(flows, stage.name).map(visit => @of(visit.flow, visit.step))
+  streams_at(flows, stage.name).map(visit => @of(visit.flow, visit.step))
 }
 
 spec fn Trace.out_of(self, stage: Stage, flows: [Flow]) -> [[Int]] {
-  visits_to(flows, stage.name).map(visit => @of(visit.flow, visit.step + 1))
+  streams_at(flows, stage.name).map(visit => @of(visit.flow, visit.step + 1))
 }
 
 spec fn added(lists: [[Int]], now: Int) -> Int { lists.sum(totals => totals.get(now) else 0) }

@@ -11,11 +11,11 @@ import ./overflow { Overflow }
 import ./rate { Rate, in_lowest_terms, sum_of }
 import ./repeating { Tick }
 import ./routes {
-  Flow, InvalidNetwork, Layout, Stage, Visit, are_routed, has_visits, is_in_order, is_visit_to,
-  layout_of, source_curve, visits_to,
+  Flow, InvalidNetwork, Layout, Stage, Visit, are_routed, are_sources, has_visits, is_in_order,
+  is_visit_to, layout_of, source_curve, visits_to,
 }
 import ./sharing { Hop, hop_through, is_hop, is_left_for, services, total, work_of_all }
-import ./streams { Carriers, streams_at }
+import ./streams { Carriers, are_carriers, are_together, carrier_of, streams_at }
 
 // All that has been worked out for some stages and flows, in the order that they were listed.
 pub type Network { pub readonly flows: List<FlowBounds>, pub readonly stages: List<StageBounds> }
@@ -70,37 +70,36 @@ pub fn Network.new(stages: [Stage], flows: [Flow]) -> Network fails InvalidNetwo
 // Returns each flow's hops. A stage's turn comes once all of its flows have been followed up to it.
 fn follow(stages: [Stage], flows: [Flow], layout: Layout) -> List<List<Hop>> fails Overflow {
   proved require has_visits(layout.visits, stages, flows), are_routed(stages, flows)
-  proved require is_in_order(layout.order, stages, flows)
-  claim if succeeds { are_trails(result, flows) }
+  proved require is_in_order(layout.order, stages, flows), knows_copies(layout, flows)
+  claim if succeeds { are_trails(result, flows) and are_carried(result, flows) }
   claim if succeeds {
     every at, flow in flows { result[at].size == flow.route.size }
   }
 
   claim if succeeds {
-    every stage in stages {
-      is_shared_out(stage.service, streams_at(flows, stage.name), result)
-    }
+    every stage in stages { is_passed(stage, flows, result) }
   }
 
   var hops = List.filled(flows.size, List<Hop>())
   for turn, at in layout.order {
-    invariant are_trails(hops, flows)
-    invariant every done in layout.order[..turn] {
-      is_shared_out(stages[done].service, layout.visits[done], hops)
-    }
+    invariant are_trails(hops, flows) and are_carried(hops, flows)
+    invariant every done in layout.order[..turn] { is_passed(stages[done], flows, hops) }
 
     spec before = hops
     proof routes.visits_are_listed(flows, stages[at].name)
+    proof streams.streams_are_listed(flows, stages[at].name)
+    proof streams.streams_are_found(layout.carriers, flows, stages[at].name, layout.visits[at])
     pass(stages[at], layout.carriers.streams(layout.visits[at]), flows, layout, edit hops)
-    ride_along(layout.visits[at], layout.carriers, edit hops)
-    prove every done in layout.order[..turn] {
-      is_shared_out(stages[done].service, layout.visits[done], hops)
-    } by {
-      sharing_lasts(stages[done].service, layout.visits[done], before, hops)
+    spec passed = hops
+    ride_along(layout.visits[at], flows, layout, edit hops)
+    proof sharing_lasts(stages[at].service, streams_at(flows, stages[at].name), passed, hops)
+    prove is_passed(stages[at], flows, hops) and extends(hops, before)
+    prove every done in layout.order[..turn] { is_passed(stages[done], flows, hops) } by {
+      sharing_lasts(stages[done].service, streams_at(flows, stages[done].name), before, hops)
     }
   }
 
-  prove every at in 0..stages.size { is_shared_out(stages[at].service, layout.visits[at], hops) }
+  prove every at in 0..stages.size { is_passed(stages[at], flows, hops) }
 
   prove every at, flow in flows { hops[at].size == flow.route.size } by {
     trail_is_whole(stages, flows, hops, at)
@@ -112,9 +111,16 @@ fn follow(stages: [Stage], flows: [Flow], layout: Layout) -> List<List<Hop>> fai
 // Takes the carrier of each of a stage's streams through it.
 fn pass(stage: Stage, visits: [Visit], flows: [Flow], layout: Layout, edit hops: List<List<Hop>>)
     fails Overflow {
-  proved require are_trails(hops, flows),
-    every visit in visits { is_visit_to(flows, stage.name, visit) }
-  claim if succeeds { are_trails(hops, flows) and extends(hops, old hops) }
+  proved require knows_copies(layout, flows), are_trails(hops, flows), are_carried(hops, flows)
+  proved require every visit in visits {
+    is_visit_to(flows, stage.name, visit)
+      and carrier_of(flows, visit.flow, visit.step) == visit.flow
+  }
+
+  claim if succeeds {
+    are_trails(hops, flows) and are_carried(hops, flows) and extends(hops, old hops)
+  }
+
   claim if succeeds { is_shared_out(stage.service, visits, hops) }
 
   arrivals = visits.map(
@@ -124,6 +130,7 @@ fn pass(stage: Stage, visits: [Visit], flows: [Flow], layout: Layout, edit hops:
   left = services(stage.service, curves)
 
   for at, visit in visits {
+    invariant are_trails(hops, flows) and are_carried(hops, flows) and extends(hops, old hops)
     invariant every done in 0..at { has_hop(hops, visits[done], arrivals[done], left[done]) }
 
     if hops[visit.flow].size != visit.step { panic("a flow passes each stage once, and in turn") }
@@ -134,11 +141,25 @@ fn pass(stage: Stage, visits: [Visit], flows: [Flow], layout: Layout, edit hops:
 }
 
 // Gives the other flows of each stream the hop that their carrier has made.
-fn ride_along(visits: [Visit], carriers: Carriers, edit hops: List<List<Hop>>) {
-  for visit in visits {
-    carrier = carriers.of(visit)
+fn ride_along(visits: [Visit], flows: [Flow], layout: Layout, edit hops: List<List<Hop>>) {
+  proved require knows_copies(layout, flows), are_trails(hops, flows), are_carried(hops, flows)
+  proved require every visit in visits {
+    visit.flow < flows.size
+      and visit.step < flows[visit.flow].route.size
+      and has_carrier_passed(hops, flows, visit.flow, visit.step)
+  }
+
+  claim are_trails(hops, flows) and are_carried(hops, flows) and extends(hops, old hops)
+  claim every visit in visits { is_reached(hops, visit) }
+
+  for at, visit in visits {
+    invariant are_trails(hops, flows) and are_carried(hops, flows) and extends(hops, old hops)
+    invariant every done in visits[..at] { is_reached(hops, done) }
+
+    carrier = layout.carriers.of(visit)
     if carrier == visit.flow { continue }
     if hops[visit.flow].size != visit.step { panic("a flow passes each stage once, and in turn") }
+    proof carriers_hop_fits(hops, flows, layout.sources, visit)
     hops[visit.flow].push(hops[carrier][visit.step])
   }
 }
@@ -177,17 +198,19 @@ fn bounds_of_stage(
   layout: Layout,
   hops: [List<Hop>],
 ) -> StageBounds fails Overflow {
-  proved require hops.size == flows.size,
-    is_shared_out(stage.service, streams_at(flows, stage.name), hops)
+  proved require knows_copies(layout, flows), hops.size == flows.size
+  proved require visits == visits_to(flows, stage.name), is_passed(stage, flows, hops)
   claim if succeeds {
     are_stage_bounds(result, stage, streams_at(flows, stage.name), hops)
   }
 
-  streams = layout.carriers.streams(visits)
-  curves = streams.map(visit => curve_of(hops[visit.flow][visit.step].arrivals))
-  prove curves == curves_at(streams, hops)
+  proof routes.visits_are_listed(flows, stage.name)
+  proof streams.streams_are_found(layout.carriers, flows, stage.name, visits)
+  counted = layout.carriers.streams(visits)
+  curves = counted.map(visit => curve_of(hops[visit.flow][visit.step].arrivals))
+  prove curves == curves_at(counted, hops)
   var load = in_lowest_terms(0, 1)
-  for visit in streams {
+  for visit in counted {
     load = sum_of(load, flows[layout.sources[visit.flow]].arrivals.rate())
   }
 
@@ -257,6 +280,7 @@ pub spec fn follows_the_rules(network: Network, stages: [Stage], flows: [Flow]) 
     and network.stages.size == stages.size
     and are_routed(stages, flows)
     and has_no_loop(stages, flows)
+    and are_carried(hops, flows)
     and (every at, flow in flows {
       are_flow_bounds(network.flows[at], flow, source_curve(flows, flow))
     })
@@ -264,6 +288,21 @@ pub spec fn follows_the_rules(network: Network, stages: [Stage], flows: [Flow]) 
       is_shared_out(stage.service, streams_at(flows, stage.name), hops)
         and are_stage_bounds(network.stages[at], stage, streams_at(flows, stage.name), hops)
     }
+}
+
+// Until their routes part, a flow and its copies have the same hops.
+pub spec fn are_carried(hops: [List<Hop>], flows: [Flow]) -> Bool {
+  every number, trail in hops {
+    every step, hop in trail {
+      has_carrier_passed(hops, flows, number, step)
+        and hop == hops[carrier_of(flows, number, step)][step]
+    }
+  }
+}
+
+pub spec fn has_carrier_passed(hops: [List<Hop>], flows: [Flow], number: Int, step: Int) -> Bool {
+  carrier = carrier_of(flows, number, step)
+  0 <= carrier < hops.size and 0 <= step < hops[carrier].size
 }
 
 pub spec data Order { turns: List<Size> }

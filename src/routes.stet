@@ -5,7 +5,7 @@ part proofs/routes
 
 import graph { Graph }
 import ../minplus { Curve }
-import ./streams { Carriers }
+import ./streams { Carriers, are_carriers }
 
 pub data Stage { name: Text, service: Curve }
 
@@ -69,6 +69,9 @@ pub fn layout_of(stages: [Stage], flows: [Flow]) -> Layout fails InvalidNetwork 
   }
 
   claim if succeeds { is_in_order(result.order, stages, flows) }
+  claim if succeeds {
+    are_sources(result.sources, flows) and are_carriers(result.carriers, flows)
+  }
 
   if first_repeat(stages.map(stage => stage.name)) is some(name) { fail :repeated_stage(name) }
   if first_repeat(flows.map(flow => flow.name)) is some(name) { fail :repeated_flow(name) }
@@ -83,14 +86,22 @@ pub fn layout_of(stages: [Stage], flows: [Flow]) -> Layout fails InvalidNetwork 
 }
 
 fn sources_of(flows: [Flow]) -> List<Size> fails InvalidNetwork {
+  proved require have_own_names(flows)
+  claim if succeeds { are_sources(result, flows) }
+
   var positions = Map<Str, Size>()
   for number, flow in flows { positions[flow.name] = number }
 
   var sources = List<Size>()
-  for flow in flows {
+  prove every name, at in positions { at < flows.size and flows[at].name == name }
+  for number, flow in flows {
+    invariant sources.size == number
+      and every done, source in sources { is_source(flows, source, flows[done]) }
+
     source = positions.get(flow.source()) else fail :unknown_original(flow.name)
     if flows[source].original is not none { fail :copy_of_copy(flow.name) }
     if flows[source].route.first() != flow.route.first() { fail :begins_elsewhere(flow.name) }
+    prove is_source(flows, source, flow)
     sources.push(source)
   }
 
@@ -178,6 +189,24 @@ fn sorted(stages: [Stage], feeds: [(Int, Int)]) -> List<Size> fails InvalidNetwo
 pub spec fn source_curve(flows: [Flow], flow: Flow) -> Curve {
   original = flow.original else return flow.arrivals
   flows.first_where(other => other.name == original)?.arrivals else flow.arrivals
+}
+
+pub spec fn have_own_names(flows: [Flow]) -> Bool {
+  every a in 0..flows.size {
+    every b in 0..a { flows[a].name != flows[b].name }
+  }
+}
+
+pub spec fn are_sources(sources: [Size], flows: [Flow]) -> Bool {
+  have_own_names(flows)
+    and sources.size == flows.size
+    and every number, source in sources { is_source(flows, source, flows[number]) }
+}
+
+spec fn is_source(flows: [Flow], source: Size, flow: Flow) -> Bool {
+  source < flows.size
+    and flows[source].name == flow.source()
+    and flows[source].arrivals == source_curve(flows, flow)
 }
 
 // Every visit to a stage, in the order that the flows are listed.

@@ -5,6 +5,38 @@ spec fn are_trails(hops: [List<Hop>], flows: [Flow]) -> Bool {
     and every at, flow in flows { is_trail(hops[at], flow, source_curve(flows, flow)) }
 }
 
+spec fn knows_copies(layout: Layout, flows: [Flow]) -> Bool {
+  are_sources(layout.sources, flows) and are_carriers(layout.carriers, flows)
+}
+
+spec fn is_passed(stage: Stage, flows: [Flow], hops: [List<Hop>]) -> Bool {
+  is_shared_out(stage.service, streams_at(flows, stage.name), hops)
+    and every visit in visits_to(flows, stage.name) { is_reached(hops, visit) }
+}
+
+// A flow and its carrier were together at the step before too, so they arrive with the same curve.
+proof fn carriers_hop_fits(hops: [List<Hop>], flows: [Flow], sources: [Size], visit: Visit) {
+  require are_sources(sources, flows), are_trails(hops, flows), are_carried(hops, flows)
+  require visit.flow < flows.size,
+    hops[visit.flow].size == visit.step,
+    visit.step < flows[visit.flow].route.size
+  require has_carrier_passed(hops, flows, visit.flow, visit.step)
+
+  spec carrier = carrier_of(flows, visit.flow, visit.step)
+  spec flow = flows[visit.flow]
+  claim is_hop(hops[carrier][visit.step], flow.route[visit.step])
+  claim is_arriving(
+    hops[carrier][visit.step].arrivals,
+    source_curve(flows, flow),
+    hops[visit.flow],
+    visit.step,
+  )
+
+  if visit.step > 0 {
+    streams.together_have_one_carrier(flows, carrier, visit.flow, visit.step - 1)
+  }
+}
+
 // Hops are only ever added.
 spec fn extends(hops: [List<Hop>], before: [List<Hop>]) -> Bool {
   hops.size == before.size and every at, trail in before {
@@ -27,9 +59,7 @@ proof fn sharing_lasts(service: Curve, visits: [Visit], before: [List<Hop>], hop
 
 proof fn trail_is_whole(stages: [Stage], flows: [Flow], hops: [List<Hop>], at: Int) {
   require 0 <= at < flows.size <= 1 << 56, are_routed(stages, flows), are_trails(hops, flows)
-  require every stage in stages {
-    is_shared_out(stage.service, visits_to(flows, stage.name), hops)
-  }
+  require every stage in stages { is_passed(stage, flows, hops) }
 
   claim hops[at].size == flows[at].route.size
 

@@ -186,7 +186,7 @@ spec fn is_fed(network: Network, flows: [Flow], trace: Trace, stage: Text) -> Bo
 spec fn queue_at(network: Network, flows: [Flow], trace: Trace, stage: Stage) -> Queue {
   Queue {
     service: stage.service,
-    curves: curves_at(visits_to(flows, stage.name), network.flows.map(flow => flow.hops)),
+    curves: curves_at(streams_at(flows, stage.name), network.flows.map(flow => flow.hops)),
     arrived: trace.into(stage, flows),
     left: trace.out_of(stage, flows),
     ticks: trace.ticks,
@@ -215,8 +215,8 @@ proof fn queue_is_real(network: Network, stages: [Stage], flows: [Flow], trace: 
   claim queue_at(network, flows, trace, stages[at]).is_real()
 
   queue = queue_at(network, flows, trace, stages[at])
-  visits = visits_to(flows, stages[at].name)
-  routes.visits_are_listed(flows, stages[at].name)
+  visits = streams_at(flows, stages[at].name)
+  streams.streams_are_listed(flows, stages[at].name)
   prove every place in 0..visits.size {
     queue.arrived[place].size == queue.ticks
       and passes(queue.arrived[place], queue.left[place])
@@ -241,14 +241,14 @@ proof fn visit_is_kept(
   require is_running(network, stages, flows, trace), 0 <= at < stages.size
   require is_fed(network, flows, trace, stages[at].name)
 
-  spec visits = visits_to(flows, stages[at].name)
+  spec visits = streams_at(flows, stages[at].name)
 
   require 0 <= place < visits.size
 
   claim is_kept(network, trace, visits[place].flow, visits[place].step)
 
   visit = visits[place]
-  routes.visits_are_listed(flows, stages[at].name)
+  streams.streams_are_listed(flows, stages[at].name)
   arrives_within(network, stages, flows, trace, visit.flow, visit.step)
   hop = network.flows[visit.flow].hops[visit.step]
   queue_is_real(network, stages, flows, trace, at)
@@ -277,12 +277,36 @@ proof fn stage_is_kept(network: Network, stages: [Stage], flows: [Flow], trace: 
   require is_fed(network, flows, trace, stages[at].name)
   claim is_kept_at(network, flows, trace, stages[at].name)
 
-  routes.visits_are_listed(flows, stages[at].name)
-  prove every place, visit in visits_to(flows, stages[at].name) {
+  streams.streams_are_listed(flows, stages[at].name)
+  prove every place, visit in streams_at(flows, stages[at].name) {
     is_kept(network, trace, visit.flow, visit.step)
   } by {
     visit_is_kept(network, stages, flows, trace, at, place)
   }
+
+  prove every number, flow in flows {
+    every step, name in flow.route {
+      if name == stages[at].name { is_kept(network, trace, number, step) }
+    }
+  } by {
+    if name == stages[at].name {
+      kept_with_its_carrier(network, stages, flows, trace, number, step)
+    }
+  }
+}
+
+proof fn kept_with_its_carrier(
+  network: Network,
+  stages: [Stage],
+  flows: [Flow],
+  trace: Trace,
+  number: Int,
+  step: Int,
+) {
+  require is_running(network, stages, flows, trace)
+  require 0 <= number < flows.size, 0 <= step < flows[number].route.size
+  require is_kept(network, trace, carrier_of(flows, number, step), step)
+  claim is_kept(network, trace, number, step)
 }
 
 proof fn kept_in_turn(
