@@ -8,13 +8,13 @@ import ../minplus {
 }
 import ./invalid { Invalid }
 import ./overflow { Overflow }
-import ./rate { Rate, in_lowest_terms, sum_of }
+import ./rate { Rate, in_lowest_terms, is_sum_of, sum_of_all }
 import ./repeating { Tick }
 import ./routes {
   Flow, InvalidNetwork, Layout, Stage, Visit, are_routed, are_sources, has_visits, is_in_order,
   is_visit_to, layout_of, source_curve, visits_to,
 }
-import ./sharing { Hop, hop_through, is_hop, is_left_for, services, total, work_of_all }
+import ./sharing { Hop, hop_through, is_hop, is_left_for, is_sum, services, total, work_of_all }
 import ./streams { Carriers, are_carriers, are_together, carrier_of, streams_at }
 
 // All that has been worked out for some stages and flows, in the order that they were listed.
@@ -47,7 +47,7 @@ pub fn Network.new(stages: [Stage], flows: [Flow]) -> Network fails InvalidNetwo
   for at, stage in stages {
     invariant stage_bounds.size == at
     invariant every done in 0..at {
-      are_stage_bounds(stage_bounds[done], stages[done], streams_at(flows, stages[done].name), hops)
+      are_stage_bounds(stage_bounds[done], stages[done], flows, hops)
     }
 
     stage_bounds.push(bounds_of_stage(stage, layout.visits[at], flows, layout, hops))
@@ -200,20 +200,16 @@ fn bounds_of_stage(
 ) -> StageBounds fails Overflow {
   proved require knows_copies(layout, flows), hops.size == flows.size
   proved require visits == visits_to(flows, stage.name), is_passed(stage, flows, hops)
-  claim if succeeds {
-    are_stage_bounds(result, stage, streams_at(flows, stage.name), hops)
-  }
+  claim if succeeds { are_stage_bounds(result, stage, flows, hops) }
 
   proof routes.visits_are_listed(flows, stage.name)
   proof streams.streams_are_found(layout.carriers, flows, stage.name, visits)
   counted = layout.carriers.streams(visits)
   curves = counted.map(visit => curve_of(hops[visit.flow][visit.step].arrivals))
   prove curves == curves_at(counted, hops)
-  var load = in_lowest_terms(0, 1)
-  for visit in counted {
-    load = sum_of(load, flows[layout.sources[visit.flow]].arrivals.rate())
-  }
-
+  rates = counted.map(visit => flows[layout.sources[visit.flow]].arrivals.rate())
+  prove rates == rates_at(flows, stage.name)
+  load = sum_of_all(rates)
   flows_with_no_curve = visits
     .filter(visit => hops[visit.flow][visit.step].arrivals is :unbounded(_))
     .map(visit => flows[visit.flow].name)
@@ -286,7 +282,7 @@ pub spec fn follows_the_rules(network: Network, stages: [Stage], flows: [Flow]) 
     })
     and every at, stage in stages {
       is_shared_out(stage.service, streams_at(flows, stage.name), hops)
-        and are_stage_bounds(network.stages[at], stage, streams_at(flows, stage.name), hops)
+        and are_stage_bounds(network.stages[at], stage, flows, hops)
     }
 }
 
@@ -357,23 +353,43 @@ pub spec fn curve_at(visit: Visit, hops: [List<Hop>]) -> Curve? {
   }
 }
 
+// The rate of each stream that comes to a stage, at its source.
+pub spec fn rates_at(flows: [Flow], stage: Text) -> [Rate] {
+  streams_at(flows, stage).map(visit => rate_of(flows, visit))
+}
+
+pub spec fn rate_of(flows: [Flow], visit: Visit) -> Rate {
+  flow = flows.get(visit.flow) else return in_lowest_terms(0, 1)
+  source_curve(flows, flow).rate()
+}
+
 // The buffer is the least that's enough, unless the stage is overloaded or no buffer would be.
 pub spec fn are_stage_bounds(
   bounds: StageBounds,
   stage: Stage,
-  visits: [Visit],
+  flows: [Flow],
   hops: [List<Hop>],
 ) -> Bool {
-  curves = curves_at(visits, hops)
-  bounds.name == stage.name and bounds.rate == stage.service.rate() and match bounds.buffer {
-    :at_most(room) => room >= 0
-      and is_room_enough(room, stage.service, curves)
-      and every less in 0..room { not is_room_enough(less, stage.service, curves) }
-    :unbounded(_) => bounds.load.work * bounds.rate.ticks > bounds.rate.work * bounds.load.ticks
-      or every room: Tick {
-        room.n < 0 or not is_room_enough(room.n, stage.service, curves)
-      }
-  }
+  curves = curves_at(streams_at(flows, stage.name), hops)
+  is_overloaded = bounds.load.work * bounds.rate.ticks > bounds.rate.work * bounds.load.ticks
+  bounds.name == stage.name
+    and bounds.rate == stage.service.rate()
+    and is_sum_of(bounds.load, rates_at(flows, stage.name))
+    and match bounds.buffer {
+      :at_most(room) => room >= 0
+        and not is_overloaded
+        and is_room_enough(room, stage.service, curves)
+        and every less in 0..room { not is_room_enough(less, stage.service, curves) }
+      :unbounded(rates) => rates.service == bounds.rate
+        and (if is_overloaded or is_sum(none, curves) {
+          rates.arrivals == bounds.load
+        } else {
+          any sum: Curve { is_sum(sum, curves) and rates.arrivals == sum.rate() }
+        })
+        and (is_overloaded or every room: Tick {
+          room.n < 0 or not is_room_enough(room.n, stage.service, curves)
+        })
+    }
 }
 
 pub spec fn is_room_enough(room: Int, service: Curve, curves: [Curve?]) -> Bool {

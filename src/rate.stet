@@ -37,9 +37,45 @@ pub fn in_lowest_terms(work: Int, ticks: Int) -> Rate {
 }
 
 // Common factors are taken out first, so it only overflows if the sum's lowest terms don't fit.
-pub fn sum_of(a: Rate, b: Rate) -> Rate fails Overflow {
+fn sum_of(a: Rate, b: Rate) -> Rate fails Overflow {
+  claim if succeeds { is_sum_of_two(result, a, b) }
+
   common = a.ticks.gcd(b.ticks)
   work = i128(a.work) * (b.ticks / common) + i128(b.work) * (a.ticks / common)
   divisor = common.gcd(Int(work % common))
-  in_lowest_terms(narrow(work / divisor), narrow(i128(a.ticks / common) * (b.ticks / divisor)))
+  sum = in_lowest_terms(
+    narrow(work / divisor),
+    narrow(i128(a.ticks / common) * (b.ticks / divisor)),
+  )
+  proof factors_cancel(sum, a, b, common, work, divisor)
+  sum
+}
+
+pub fn sum_of_all(rates: [Rate]) -> Rate fails Overflow {
+  claim if succeeds { is_sum_of(result, rates) }
+
+  var sum = in_lowest_terms(0, 1)
+  for at, rate in rates {
+    invariant is_sum_of(sum, rates[..at])
+
+    more = sum_of(sum, rate)
+    proof one_more_rate(more, sum, rates, at)
+    sum = more
+  }
+
+  sum
+}
+
+spec data Fraction { work: Int, ticks: Int }
+
+spec fn exact_sum(rates: [Rate]) -> Fraction {
+  claim result.ticks >= 1
+
+  last = rates.last() else return Fraction { work: 0, ticks: 1 }
+  rest = exact_sum(rates[..rates.size - 1])
+  Fraction { work: rest.work * last.ticks + last.work * rest.ticks, ticks: rest.ticks * last.ticks }
+}
+
+pub spec fn is_sum_of(sum: Rate, rates: [Rate]) -> Bool {
+  sum.work * exact_sum(rates).ticks == exact_sum(rates).work * sum.ticks
 }

@@ -20,3 +20,39 @@ pub proof fn fewest_ticks(a: Rate, b: Rate) {
 
   divisors.coprimes_cancel(a.ticks, a.work, a.ticks, b.ticks)
 }
+
+spec fn is_sum_of_two(sum: Rate, a: Rate, b: Rate) -> Bool {
+  sum.work * (a.ticks * b.ticks) == (a.work * b.ticks + b.work * a.ticks) * sum.ticks
+}
+
+proof fn factors_cancel(sum: Rate, a: Rate, b: Rate, common: Int, work: Int, divisor: Int) {
+  require common == a.ticks.gcd(b.ticks)
+  require work == a.work * (b.ticks / common) + b.work * (a.ticks / common)
+  require divisor == common.gcd(work % common)
+  require sum.work * (a.ticks / common * (b.ticks / divisor)) == work / divisor * sum.ticks
+  claim is_sum_of_two(sum, a, b)
+
+  divisors.gcd_is_greatest(a.ticks, b.ticks, 1)
+  divisors.gcd_is_greatest(common, work % common, 1)
+  divisors.is_multiple(common, work / common, work - work % common)
+  divisors.quotients_divide(divisor, common, work - work % common)
+  divisors.divides_sum(divisor, work - work % common, work % common)
+  divisors.quotients_divide(divisor, common, b.ticks)
+  prove work / divisor * divisor == work and b.ticks / divisor * divisor == b.ticks
+  prove a.ticks / common * common == a.ticks and b.ticks / common * common == b.ticks
+  prove sum.work * (a.ticks / common * b.ticks) == work * sum.ticks
+  prove work * common == a.work * b.ticks + b.work * a.ticks
+}
+
+proof fn one_more_rate(more: Rate, sum: Rate, rates: [Rate], at: Int) {
+  require 0 <= at < rates.size, is_sum_of(sum, rates[..at])
+  require is_sum_of_two(more, sum, rates[at])
+  claim is_sum_of(more, rates[..at + 1])
+
+  prove rates[..at + 1][..at] == rates[..at]
+
+  (rest, whole) = (exact_sum(rates[..at]), exact_sum(rates[..at + 1]))
+  prove whole.work == rest.work * rates[at].ticks + rates[at].work * rest.ticks
+  prove whole.ticks == rest.ticks * rates[at].ticks
+  prove sum.ticks * (more.work * whole.ticks) == sum.ticks * (whole.work * more.ticks)
+}
