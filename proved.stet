@@ -1,20 +1,23 @@
 // Laws about several calls, and about real queues. This file is only here for its proofs, and the
 // package's users can't import it.
 
-part src/proofs/proved, src/proofs/real_network
+part src/proofs/proved, src/proofs/real_network, src/proofs/same_numbers
 
 import ./minplus {
   Curve, Rate, Run, Shares, is_best_lead, ticks_in, work_in, backlog_bound, chain, delay_bound,
   equal_just_when_they_agree, is_cheapest_sharing, is_cheapest_split, is_sharing, leftover,
   no_sharing_is_cheaper, total_cost, Flow, FlowBounds, Network, Stage, Traffic, are_departures,
-  departures, is_worst_wait, keeps_up,
+  departures, is_worst_wait, keeps_up, Bound, is_backlog, is_delay,
 }
-import ./src/network as networks { Order, curves_at, follows_the_rules, is_room_enough }
+import ./src/network as networks {
+  Order, are_flow_bounds, are_stage_bounds, curves_at, follows_the_rules, is_room_enough,
+  is_shared_out, rates_at, StageBounds,
+}
 import ./src/rate { fewest_ticks }
 import ./src/repeating { Tick }
-import ./src/routes { Visit, is_in_order, is_visit_to, source_curve, visits_to }
-import ./src/streams { are_together, carrier_of, streams_at }
-import ./src/sharing { is_left_for, lead_for, work_of, work_of_all }
+import ./src/routes { Visit, is_in_order, is_visit_to, source_curve, visits_before, visits_to }
+import ./src/streams { are_together, carrier_of, streams_among, streams_at }
+import ./src/sharing { Hop, is_hop, is_left_for, is_sum, lead_for, work_of, work_of_all }
 
 pub proof fn opening_and_cycle_make_the_curve(curve: Curve) {
   claim if curve.opening() returns opening and curve.cycle() returns cycle {
@@ -93,6 +96,58 @@ pub proof fn chains_ignore_grouping(front: [Curve], back: [Curve], all: [Curve])
       grouped_is_no_dearer(whole, grouped, a, b, front, back)
       equal_just_when_they_agree(grouped, whole)
     }
+  }
+}
+
+// With no copies, each flow has its own curve, and each visit to a stage counts.
+pub proof fn with_no_copies_every_flow_counts(stages: [Stage], flows: [Flow]) {
+  require every flow in flows { flow.original is none }
+  claim if Network(stages, flows) returns network {
+    follows_the_rules(network, stages, flows)
+      and (every flow in flows { source_curve(flows, flow) == flow.arrivals })
+      and every stage in stages {
+        streams_at(flows, stage.name) == visits_to(flows, stage.name)
+      }
+  }
+
+  if Network(stages, flows) returns _ {
+    prove every stage in stages {
+      streams_at(flows, stage.name) == visits_to(flows, stage.name)
+    } by {
+      prove every visit in visits_to(flows, stage.name) {
+        carrier_of(flows, visit.flow, visit.step) == visit.flow
+      }
+    }
+  }
+}
+
+// The lists differ at most in which of a flow and its copies is called the original.
+spec fn differ_in_originals(a: [Flow], b: [Flow]) -> Bool {
+  a.size == b.size and every number in 0..a.size {
+    a[number].name == b[number].name
+      and a[number].route == b[number].route
+      and source_curve(a, a[number]) == source_curve(b, b[number])
+      and every other in 0..a.size {
+        (a[other].source() == a[number].source()) == (b[other].source() == b[number].source())
+      }
+  }
+}
+
+pub proof fn the_original_changes_no_number(stages: [Stage], a: [Flow], b: [Flow]) {
+  require differ_in_originals(a, b)
+  claim if Network(stages, a) returns x and Network(stages, b) returns y { have_same_numbers(x, y) }
+
+  if Network(stages, a) returns x and Network(stages, b) returns y {
+    rules_ignore_originals(y, stages, a, b)
+    rules_fix_the_numbers(x, y, stages, a)
+  }
+}
+
+spec fn have_same_numbers(x: Network, y: Network) -> Bool {
+  x.flows == y.flows and x.stages.size == y.stages.size and every at, stage in x.stages {
+    stage.load == y.stages[at].load
+      and stage.rate == y.stages[at].rate
+      and stage.buffer == y.stages[at].buffer
   }
 }
 

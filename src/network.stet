@@ -11,8 +11,8 @@ import ./overflow { Overflow }
 import ./rate { Rate, in_lowest_terms, is_sum_of, sum_of_all }
 import ./repeating { Tick }
 import ./routes {
-  Flow, InvalidNetwork, Layout, Stage, Visit, are_routed, are_sources, has_visits, is_in_order,
-  is_visit_to, layout_of, source_curve, visits_to,
+  Flow, InvalidNetwork, Layout, Stage, Visit, are_routed, are_sources, has_visits, have_own_names,
+  is_in_order, is_visit_to, layout_of, source_curve, visits_to,
 }
 import ./sharing { Hop, hop_through, is_hop, is_left_for, is_sum, services, total, work_of_all }
 import ./streams { Carriers, are_carriers, are_together, carrier_of, streams_at }
@@ -274,6 +274,7 @@ pub spec fn follows_the_rules(network: Network, stages: [Stage], flows: [Flow]) 
   hops = network.flows.map(flow => flow.hops)
   network.flows.size == flows.size
     and network.stages.size == stages.size
+    and have_own_names(flows)
     and are_routed(stages, flows)
     and has_no_loop(stages, flows)
     and are_carried(hops, flows)

@@ -216,7 +216,7 @@ pub spec fn visits_to(flows: [Flow], stage: Text) -> [Visit] {
 }
 
 // The visits of the flows before `number`, and then those of its own first `steps` steps.
-spec fn visits_before(flows: [Flow], stage: Text, number: Size, steps: Size) -> [Visit] {
+pub spec fn visits_before(flows: [Flow], stage: Text, number: Size, steps: Size) -> [Visit] {
   decreases (number, steps)
 
   if steps == 0 {

@@ -78,5 +78,9 @@ spec fn has_carriers(carriers: [Size], flows: [Flow], number: Int, steps: Int) -
 
 // One visit for each stream that comes to a stage.
 pub spec fn streams_at(flows: [Flow], stage: Text) -> [Visit] {
-  visits_to(flows, stage).filter(visit => carrier_of(flows, visit.flow, visit.step) == visit.flow)
+  streams_among(flows, visits_to(flows, stage))
+}
+
+pub spec fn streams_among(flows: [Flow], visits: [Visit]) -> [Visit] {
+  visits.filter(visit => carrier_of(flows, visit.flow, visit.step) == visit.flow)
 }

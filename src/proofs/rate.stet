@@ -56,3 +56,10 @@ proof fn one_more_rate(more: Rate, sum: Rate, rates: [Rate], at: Int) {
   prove whole.ticks == rest.ticks * rates[at].ticks
   prove sum.ticks * (more.work * whole.ticks) == sum.ticks * (whole.work * more.ticks)
 }
+
+pub proof fn one_sum(a: Rate, b: Rate, rates: [Rate]) {
+  require is_sum_of(a, rates), is_sum_of(b, rates)
+  claim a.work * b.ticks == b.work * a.ticks
+
+  prove exact_sum(rates).ticks * (a.work * b.ticks) == exact_sum(rates).ticks * (b.work * a.ticks)
+}
