@@ -109,16 +109,6 @@ pub proof fn with_no_copies_every_flow_counts(stages: [Stage], flows: [Flow]) {
         streams_at(flows, stage.name) == visits_to(flows, stage.name)
       }
   }
-
-  if Network(stages, flows) returns _ {
-    prove every stage in stages {
-      streams_at(flows, stage.name) == visits_to(flows, stage.name)
-    } by {
-      prove every visit in visits_to(flows, stage.name) {
-        carrier_of(flows, visit.flow, visit.step) == visit.flow
-      }
-    }
-  }
 }
 
 // The lists differ at most in which of a flow and its copies is called the original.

@@ -63,7 +63,6 @@ pub fn Network.new(stages: [Stage], flows: [Flow]) -> Network fails InvalidNetwo
     flow_bounds.push(bounds_of_flow(flow, flows[layout.sources[at]].arrivals, hops[at]))
   }
 
-  prove flow_bounds.map(flow => flow.hops) == hops
   Network { flows: flow_bounds, stages: stage_bounds }
 }
 
@@ -82,6 +81,7 @@ fn follow(stages: [Stage], flows: [Flow], layout: Layout) -> List<List<Hop>> fai
 
   var hops = List.filled(flows.size, List<Hop>())
   for turn, at in layout.order {
+    // Each flow has been followed some way, in step with its carrier, and past all earlier stages.
     invariant are_trails(hops, flows) and are_carried(hops, flows)
     invariant every done in layout.order[..turn] { is_passed(stages[done], flows, hops) }
 
@@ -94,9 +94,6 @@ fn follow(stages: [Stage], flows: [Flow], layout: Layout) -> List<List<Hop>> fai
     ride_along(layout.visits[at], flows, layout, edit hops)
     proof sharing_lasts(stages[at].service, streams_at(flows, stages[at].name), passed, hops)
     prove is_passed(stages[at], flows, hops) and extends(hops, before)
-    prove every done in layout.order[..turn] { is_passed(stages[done], flows, hops) } by {
-      sharing_lasts(stages[done].service, streams_at(flows, stages[done].name), before, hops)
-    }
   }
 
   prove every at in 0..stages.size { is_passed(stages[at], flows, hops) }
@@ -130,7 +127,6 @@ fn pass(stage: Stage, visits: [Visit], flows: [Flow], layout: Layout, edit hops:
   left = services(stage.service, curves)
 
   for at, visit in visits {
-    invariant are_trails(hops, flows) and are_carried(hops, flows) and extends(hops, old hops)
     invariant every done in 0..at { has_hop(hops, visits[done], arrivals[done], left[done]) }
 
     if hops[visit.flow].size != visit.step { panic("a flow passes each stage once, and in turn") }
@@ -152,9 +148,8 @@ fn ride_along(visits: [Visit], flows: [Flow], layout: Layout, edit hops: List<Li
   claim are_trails(hops, flows) and are_carried(hops, flows) and extends(hops, old hops)
   claim every visit in visits { is_reached(hops, visit) }
 
-  for at, visit in visits {
+  for visit in visits {
     invariant are_trails(hops, flows) and are_carried(hops, flows) and extends(hops, old hops)
-    invariant every done in visits[..at] { is_reached(hops, done) }
 
     carrier = layout.carriers.of(visit)
     if carrier == visit.flow { continue }
@@ -202,7 +197,6 @@ fn bounds_of_stage(
   proved require visits == visits_to(flows, stage.name), is_passed(stage, flows, hops)
   claim if succeeds { are_stage_bounds(result, stage, flows, hops) }
 
-  proof routes.visits_are_listed(flows, stage.name)
   proof streams.streams_are_found(layout.carriers, flows, stage.name, visits)
   counted = layout.carriers.streams(visits)
   curves = counted.map(visit => curve_of(hops[visit.flow][visit.step].arrivals))

@@ -55,14 +55,7 @@ pub fn sum_of_all(rates: [Rate]) -> Rate fails Overflow {
   claim if succeeds { is_sum_of(result, rates) }
 
   var sum = in_lowest_terms(0, 1)
-  for at, rate in rates {
-    invariant is_sum_of(sum, rates[..at])
-
-    more = sum_of(sum, rate)
-    proof one_more_rate(more, sum, rates, at)
-    sum = more
-  }
-
+  for rate in rates { sum = sum_of(sum, rate) }
   sum
 }
 

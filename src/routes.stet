@@ -101,7 +101,6 @@ fn sources_of(flows: [Flow]) -> List<Size> fails InvalidNetwork {
     source = positions.get(flow.source()) else fail :unknown_original(flow.name)
     if flows[source].original is not none { fail :copy_of_copy(flow.name) }
     if flows[source].route.first() != flow.route.first() { fail :begins_elsewhere(flow.name) }
-    prove is_source(flows, source, flow)
     sources.push(source)
   }
 

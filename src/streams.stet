@@ -18,9 +18,6 @@ pub fn Carriers.new(flows: [Flow], sources: [Size]) -> Carriers {
   var firsts = Map<(Size, Size, Str), Size>(), by_flow = List<List<Size>>()
   for number, flow in flows {
     invariant by_flow.size == number and has_firsts(firsts, flows, sources, number, 0)
-    invariant every done in 0..number {
-      has_carriers(by_flow[done], flows, done, flows[done].route.size)
-    }
 
     var carriers = List<Size>()
     for step, stage in flow.route {

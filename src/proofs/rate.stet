@@ -35,31 +35,12 @@ proof fn factors_cancel(sum: Rate, a: Rate, b: Rate, common: Int, work: Int, div
   divisors.gcd_is_greatest(a.ticks, b.ticks, 1)
   divisors.gcd_is_greatest(common, work % common, 1)
   divisors.is_multiple(common, work / common, work - work % common)
-  divisors.quotients_divide(divisor, common, work - work % common)
   divisors.divides_sum(divisor, work - work % common, work % common)
   divisors.quotients_divide(divisor, common, b.ticks)
   prove work / divisor * divisor == work and b.ticks / divisor * divisor == b.ticks
-  prove a.ticks / common * common == a.ticks and b.ticks / common * common == b.ticks
-  prove sum.work * (a.ticks / common * b.ticks) == work * sum.ticks
-  prove work * common == a.work * b.ticks + b.work * a.ticks
-}
-
-proof fn one_more_rate(more: Rate, sum: Rate, rates: [Rate], at: Int) {
-  require 0 <= at < rates.size, is_sum_of(sum, rates[..at])
-  require is_sum_of_two(more, sum, rates[at])
-  claim is_sum_of(more, rates[..at + 1])
-
-  prove rates[..at + 1][..at] == rates[..at]
-
-  (rest, whole) = (exact_sum(rates[..at]), exact_sum(rates[..at + 1]))
-  prove whole.work == rest.work * rates[at].ticks + rates[at].work * rest.ticks
-  prove whole.ticks == rest.ticks * rates[at].ticks
-  prove sum.ticks * (more.work * whole.ticks) == sum.ticks * (whole.work * more.ticks)
 }
 
 pub proof fn one_sum(a: Rate, b: Rate, rates: [Rate]) {
   require is_sum_of(a, rates), is_sum_of(b, rates)
   claim a.work * b.ticks == b.work * a.ticks
-
-  prove exact_sum(rates).ticks * (a.work * b.ticks) == exact_sum(rates).ticks * (b.work * a.ticks)
 }

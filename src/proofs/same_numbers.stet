@@ -18,10 +18,6 @@ proof fn same_visits(a: [Flow], b: [Flow], stage: Text, number: Size, steps: Siz
 proof fn same_carrier(a: [Flow], b: [Flow], number: Int, step: Int) {
   require differ_in_originals(a, b)
   claim carrier_of(a, number, step) == carrier_of(b, number, step)
-
-  prove every other in 0..number {
-    are_together(a, other, number, step) == are_together(b, other, number, step)
-  }
 }
 
 proof fn same_carried(a: [Flow], b: [Flow], visits: [Visit]) {
@@ -41,7 +37,6 @@ proof fn same_streams(a: [Flow], b: [Flow], stage: Text) {
 
   same_visits(a, b, stage, a.size, 0)
   same_carried(a, b, visits_to(a, stage))
-  prove streams_at(a, stage) == streams_at(b, stage)
 }
 
 proof fn rules_ignore_originals(network: Network, stages: [Stage], a: [Flow], b: [Flow]) {
@@ -59,10 +54,6 @@ proof fn rules_ignore_originals(network: Network, stages: [Stage], a: [Flow], b:
       and rates_at(a, stage.name) == rates_at(b, stage.name)
   } by {
     same_streams(a, b, stage.name)
-  }
-
-  prove every order: Order {
-    is_in_order(order.turns, stages, a) == is_in_order(order.turns, stages, b)
   }
 }
 
@@ -165,8 +156,6 @@ proof fn hops_agree(x: Network, y: Network, stages: [Stage], flows: [Flow]) {
     prove every number, flow in flows {
       every step in 0..flow.route.size { is_same_hop(x, y, number, step) }
     }
-
-    prove every number in 0..flows.size { x.flows[number].hops == y.flows[number].hops }
   }
 }
 
@@ -175,9 +164,6 @@ proof fn one_flow_bounds(p: FlowBounds, q: FlowBounds, flow: Flow, sent: Curve) 
   claim p == q
 
   equal_just_when_they_agree(p.service, q.service)
-  prove p.service == q.service
-  prove p.backlog == q.backlog
-  prove p.delay == q.delay
 }
 
 proof fn one_stage_bounds(
@@ -208,7 +194,6 @@ proof fn rules_fix_the_numbers(x: Network, y: Network, stages: [Stage], flows: [
 
   hops_agree(x, y, stages, flows)
   prove every number, flow in flows { x.flows[number] == y.flows[number] } by {
-    prove hops_of(x)[number] == hops_of(y)[number]
     one_flow_bounds(x.flows[number], y.flows[number], flow, source_curve(flows, flow))
   }
 

@@ -3,9 +3,6 @@ part of streams
 pub proof fn together_have_one_carrier(flows: [Flow], a: Int, b: Int, step: Int) {
   require are_together(flows, a, b, step)
   claim carrier_of(flows, a, step) == carrier_of(flows, b, step)
-
-  prove are_together(flows, carrier_of(flows, a, step), b, step)
-  prove are_together(flows, carrier_of(flows, b, step), a, step)
 }
 
 // What a flow looks up at a step: its source or its last carrier, the step, and the stage.
@@ -54,10 +51,6 @@ proof fn one_key_if_together(
 ) {
   require are_sources(sources, flows), is_key(key, flows, sources, a, step)
   claim is_key(key, flows, sources, b, step) == are_together(flows, a, b, step)
-
-  if step > 0 and are_together(flows, a, b, step) {
-    together_have_one_carrier(flows, a, b, step - 1)
-  }
 }
 
 proof fn first_is_carrier(
@@ -102,8 +95,6 @@ pub proof fn streams_are_listed(flows: [Flow], stage: Text) {
     routes.visits_are_listed(flows, stage)
     together_have_one_carrier(flows, carrier_of(flows, number, step), number, step)
   }
-
-  routes.visits_are_listed(flows, stage)
 }
 
 pub proof fn streams_are_found(carriers: Carriers, flows: [Flow], stage: Text, visits: [Visit]) {
