@@ -84,6 +84,39 @@ stage B: buffer unbounded (arrivals 3 per tick, service 10 per tick), reached wi
 ```
 `Network` fails with `InvalidNetwork`, which names the stage or the flow, for two stages or two flows of one name, an empty route, an unknown stage, or routes that lead from a stage back to itself.
 
+### One flow to several receivers
+A feed that goes to several receivers is sent once, and copied where their routes part. List one route as a flow, and each other as a copy of it, before or after it. A copy has its original's curve, and its own name, route and bounds.
+
+```stet
+import local/minplus { Curve, Flow, Network, Rate, Stage }
+
+fn main() {
+  stages = [
+    Stage { name: "uplink", service: Curve.rate_latency(Rate(10), latency: 1) },
+    Stage { name: "east", service: Curve.rate_latency(Rate(8), latency: 2) },
+    Stage { name: "west", service: Curve.rate_latency(Rate(7), latency: 4) },
+  ]
+
+  frames = Curve.batch_arrivals(60, period: 10)
+  network = Network(stages, [
+    Flow { name: "screen", arrivals: frames, route: ["uplink", "east"] },
+    Flow.copy_of("screen", name: "tape", route: ["uplink", "west"]),
+  ])
+
+  Console.print("{network}")
+}
+```
+```text
+flow screen: backlog at most 60, delay at most 10
+flow tape: backlog at most 78, delay at most 13
+stage uplink: buffer at most 60
+stage east: buffer at most 60
+stage west: buffer at most 78
+```
+That's demo/studio.stet. The two count once in the uplink's load, its buffer and the service that it has left for others, and they aren't other traffic to one another. **Copies that part and then meet again count separately from there on,** since that stage really gets the work twice.
+
+A copy is a `Flow` whose `original` is set, and its own `arrivals` field isn't read. `Network` refuses it, by name, if its original isn't listed, is a copy or is itself, or begins at another stage.
+
 ## Calls
 | To make a curve | Its work in t ticks |
 |-|-|
@@ -120,7 +153,7 @@ A curve begins at 0 and never falls. Numbers that don't make one fail with `Inva
 | `Network` | When a stage's load doesn't fit, or when any of the calls above would, for any flow or stage. The whole network then fails |
 
 ## Cost
-A curve is stored as runs of one slope, at 24 bytes each, so a latency or a burst of a trillion usually costs little more than one of ten. Bounds for curves of a million runs took under 0.1 s, and chaining two of 3,000 runs took 1 s. That grows with the product of their sizes, and so does the time for departures. A network takes a few calls for each step of each route: 100,000 token buckets at one stage took 1 s, and so did one through 100,000 stages.
+A curve is stored as runs of one slope, at 24 bytes each, so a latency or a burst of a trillion usually costs little more than one of ten. Bounds for curves of a million runs took under 0.1 s, and chaining two of 3,000 runs took 1 s. That grows with the product of their sizes, and so does the time for departures. A network takes a few calls for each step of each route: 100,000 token buckets at one stage took 1 s, and so did one through 100,000 stages. A hub with 100,000 copies took under 1 s.
 
 Small numbers can still ask for a lot of time or memory:
 - **A rate with many digits.** Whole units aside, a in b ticks takes about 2 × min(a, b − a) runs, so `Rate(333_333_333, per: 1_000_000_000)` needs 16 GB, where `Rate(1, per: 3)` takes two runs. Round arrivals up and service down, and the bounds stay safe.
@@ -144,8 +177,11 @@ These hold at every tick, however far into the tails, whenever the calls give an
 - **In a network, no flow exceeds its curve at any stage, no buffer overflows, and nothing is late,** whichever flow each stage serves first. Nothing is assumed about a flow's shape past its source. That takes these as given:
   - Each source keeps to its curve, and each flow's own work stays in order.
   - Each stage begins empty, and serves its curve in every stretch of ticks in which it has work waiting.
+  - Until their routes part, a flow and its copies are the same work, which each stage holds and serves once.
 - **The departures' curve is exact.** It's 0 in no ticks, and from then on the greatest arrivals(t + u) − service(u). The answer is unbounded, with both rates, just when the arrivals outpace the service.
-- **A network's curves, services, and flows' bounds are the ones that its rules give.** A buffer that's a number is the least that covers the sum of the curves there. It's unbounded only if no number would do, or if the load that was found is above the stage's rate. Adding up the load is only tested.
+- **A network's curves, services, loads and flows' bounds are the ones that its rules give,** with a flow and its copies counted once until their routes part. A buffer that's a number is the least that covers the sum of the curves there. It's unbounded just when no number would do, or the load is above the stage's rate.
+- **With no copies, every flow counts at each stage that it takes, with its own curve.**
+- **It changes no number which of a flow and its copies is the original,** with the lists in the same order.
 - **A bound is exact.** It covers the gap between the two curves, and no smaller number does. The answer is unbounded, with both curves' rates, just when no number would do, and is then never an `Overflow`. That's always so if arrivals outpace service.
 - **A convolution or a chain is the cheapest way to split the ticks between its stages.** The same stages in any order give curves that are `==`, and so does chaining the chains of two parts of a line.
 - **The leftover is the most by which the service has led the traffic so far.**
@@ -157,11 +193,11 @@ The compiler also proves that every index and conversion is in range. A few 128-
 
 ## What's only tested
 - That `min`, `convolve`, `chain`, `leftover` and `departures` give a curve, since their proofs would allow an `Overflow` on any input. They're tried on small curves, on those curves with ticks and work magnified by up to 2^40 (2^32 for three stages), on batches at unrelated periods up to 2^58, and on a few others. Nothing checks how near the limit they can go.
-- That a good network is accepted, and that a bad one is refused for the right reason.
-- A network's loads, its overloaded stages, the rates shown with an unbounded buffer, which flows are named as having no curve, and reading by name.
+- That a good network is accepted, whichever flow is the original, and that a bad network or copy is refused for the right reason.
+- A network's list of overloaded stages, that an unbounded buffer always shows the stage's load, which flows are named as having no curve, and reading by name.
 - That the order of a network's lists changes no number, and that passing two stages in turn gives the departures of their chain.
 - That a long run beside a cycle, or two cycles that close slowly, are passed without a visit to each cycle.
 - That some real traffic reaches a bound, for a few token buckets. It needn't for every curve, or in a network.
 - Which failure bad input gets, and all text.
 
-The tests compare the operations with plain lists, networks with their rules followed word for word, and the bounds with lines and networks that run tick by tick. test/large.stet does a million ticks, and networks of 100,000 flows or stages. NOTES.md has the package's rules, and any open questions.
+The tests compare the operations with plain lists, networks with their rules followed word for word, and the bounds with lines and networks that run tick by tick. test/large.stet does a million ticks, and networks of 100,000 flows, copies or stages. NOTES.md has the package's rules, and any open questions.
