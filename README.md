@@ -170,6 +170,8 @@ joined = tasks.isolated(limits: limits, () => a.convolve(b))
 
 ## What's proved
 These hold at every tick, however far into the tails, whenever the calls give an answer. The laws about several calls are in proved.stet.
+
+The first two are about real traffic. In them, work is *waiting* at a stage from the tick in which it arrives until it leaves, and it takes no time between stages. So work that's riding a belt or a long cable counts as waiting. A lightly used belt can always have work on it, yet deliver less than its rate, so the proofs cover it only as an unshared stage of a line, and not in a `Network`.
 - **No buffer overflows, and nothing is late, on a line of any length.** Take the `leftover` of each shared stage, `chain` the stages, and the bounds hold for the real line, whichever flow each shared stage serves first. That takes these as given:
   - Your flow and each unshared stage keep to their curves, and your flow's own work stays in order.
   - A shared stage begins empty, and serves its curve in every stretch of ticks in which it has work waiting.
@@ -179,9 +181,13 @@ These hold at every tick, however far into the tails, whenever the calls give an
   - Each stage begins empty, and serves its curve in every stretch of ticks in which it has work waiting.
   - Until their routes part, a flow and its copies are the same work, which each stage holds and serves once.
 - **The departures' curve is exact.** It's 0 in no ticks, and from then on the greatest arrivals(t + u) − service(u). The answer is unbounded, with both rates, just when the arrivals outpace the service.
-- **A network's curves, services, loads and flows' bounds are the ones that its rules give,** with a flow and its copies counted once until their routes part. A buffer that's a number is the least that covers the sum of the curves there. It's unbounded just when no number would do, or the load is above the stage's rate.
-- **With no copies, every flow counts at each stage that it takes, with its own curve.**
-- **It changes no number which of a flow and its copies is the original,** with the lists in the same order.
+- **A network's numbers follow these rules:**
+  - Every flow counts at each stage that it takes, except that a flow and its copies count once until their routes part.
+  - A flow's service at a stage is the leftover after the other flows, or 0 if one of them has no curve. Its departures are its arrivals at the next stage.
+  - A flow's bounds are for its curve at its source and the chain of its services.
+  - A stage's load is the sum of its flows' rates at their sources.
+  - A stage's buffer is the least that covers the sum of the curves there. It's unbounded just when no number would do, or the load is above the stage's rate.
+- **Any of a flow and its copies can be called the original, and the numbers stay the same,** if the lists keep their order.
 - **A bound is exact.** It covers the gap between the two curves, and no smaller number does. The answer is unbounded, with both curves' rates, just when no number would do, and is then never an `Overflow`. That's always so if arrivals outpace service.
 - **A convolution or a chain is the cheapest way to split the ticks between its stages.** The same stages in any order give curves that are `==`, and so does chaining the chains of two parts of a line.
 - **The leftover is the most by which the service has led the traffic so far.**
@@ -189,10 +195,11 @@ These hold at every tick, however far into the tails, whenever the calls give an
 - **Each way to make a curve makes the one in the table,** and sums, minimums and `at` are exact. `opening` and `cycle` make the curve again, no runs that make it take fewer ticks, and `rate` is the cycle's.
 - **Good input gets an answer** from each way to make a curve, from `at` and from `plus`, except as the table of overflows says. A bound that fits is given, if the lap fits too or the service pulls away.
 
-The compiler also proves that every index and conversion is in range. A few 128-bit sums, the depth of two recursions, and that a network takes each flow through its stages once and in turn, are checked at run time. Nothing is proved about time or memory.
+The compiler also proves that every index and conversion is in range. Some things are only checked at run time, and would panic: a few 128-bit sums, the depth of two recursions, a few lookups in a network, and that a network takes each flow through its stages once and in turn. Nothing is proved about time or memory.
 
 ## What's only tested
 - That `min`, `convolve`, `chain`, `leftover` and `departures` give a curve, since their proofs would allow an `Overflow` on any input. They're tried on small curves, on those curves with ticks and work magnified by up to 2^40 (2^32 for three stages), on batches at unrelated periods up to 2^58, and on a few others. Nothing checks how near the limit they can go.
+- That `Flow.copy_of` makes a flow with the name, route and original that you gave. The proofs begin from the `Flow` that it returns.
 - That a good network is accepted, whichever flow is the original, and that a bad network or copy is refused for the right reason.
 - A network's list of overloaded stages, that an unbounded buffer always shows the stage's load, which flows are named as having no curve, and reading by name.
 - That the order of a network's lists changes no number, and that passing two stages in turn gives the departures of their chain.
