@@ -29,6 +29,7 @@ README.md or NOTES.md names each of these, but each could hurt a user.
    - One flow of 4 GB an hour (batches of 4,000,000,000 per 3,600,000,000), on one of the bug's links. `backlog_bound` and `delay_bound` answer for the same two curves at once.
 4. **A pure delay written with `Rate(Int.max_value())` fails the network with `Overflow`,** even as its only stage (latency 5, with a bucket of 5 and 1 per tick). The two bounds by themselves give 10 and 5. A rate of 10^12 works.
 5. **A name with a line break adds a line to the report,** which can begin like a stage's line. That matters only if names come from outside.
+6. **The network's proofs don't cover a stage whose latency is travel time,** which is how a reader may take the belt in README.md. They assume that a stage serves its curve whenever it holds work. A belt of 45 ticks that carries 1 per tick always holds some, and never delivers its 2 per tick. I found this by reading the claims, and know of no bound that such a belt breaks.
 
 ### What I tried
 All of it was through a separate program that imports the package.
