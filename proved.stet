@@ -99,6 +99,20 @@ pub proof fn chains_ignore_grouping(front: [Curve], back: [Curve], all: [Curve])
   }
 }
 
+// Each flow is worked out for the curve that its source was given, and it holds no other.
+pub proof fn no_flow_gets_another_curve(stages: [Stage], flows: [Flow]) {
+  claim if Network(stages, flows) returns network {
+    every at, flow in flows {
+      any source in flows {
+        source.name == flow.source()
+          and source.original is none
+          and are_flow_bounds(network.flows[at], flow, source.arrivals)
+          and flow.arrivals == source.arrivals
+      }
+    }
+  }
+}
+
 // With no copies, each flow has its own curve, and each visit to a stage counts.
 pub proof fn with_no_copies_every_flow_counts(stages: [Stage], flows: [Flow]) {
   require every flow in flows { flow.original is none }
