@@ -1,7 +1,7 @@
 # Notes
 
 ## Open questions
-- **Should copies whose routes part and then meet again count once where they meet?** The ticket says that a flow and its copies count once at a stage, however many take it. But if x takes A, B, D and its copy takes A, C, D, the work was copied after A, and D gets it twice, at different times. Counted once, D's buffer would overflow, against rules 1 and 7. So today each way of getting there counts, at D and at every later stage, and they're other traffic to one another. The alternatives are to refuse such routes, or to be told which stages drop duplicates.
+None.
 
 ## Rules that must always hold
 1. No buffer overflows, and nothing is late: traffic and stages that keep to their curves never pass a bound.
@@ -14,15 +14,17 @@
 8. The departures' curve is exact at every tick.
 9. A network with no copies has all the numbers that it had before there were copies.
 10. It changes no number which of a flow and its copies I call the original.
+11. No flow is given numbers for a curve other than the one that I gave it, or gave its original.
 
 ## Other rules
-The owner has settled these six:
+The owner has settled these seven:
 - "Exact" means the curves as written, so real traffic needn't reach a bound.
 - A shared stage keeps its curve in every stretch of ticks in which it has work waiting. A chain needn't, so take the leftover of each shared stage, and then chain.
 - If both curves level off, and the service stops short of the arrivals, the delay is unbounded with both rates 0. The backlog is finite.
 - There's no limit on work, so a call that needs billions of runs is tried.
 - A chain may overflow on the way, even if its curve would fit.
 - One number that's too large fails the whole network, even if another order of the flows would have fitted.
+- Copies that part and meet again count separately from there on, and are other traffic to one another.
 
 And we chose these:
 - Time is counted in whole ticks, and work is measured between them. Work that's served in the tick in which it arrives has no delay and needs no buffer.
@@ -31,6 +33,6 @@ And we chose these:
 - Where a flow has no curve, it shows the two rates of the stage at which it first outpaced its service.
 - A flow with no curve still gets the leftover of a stage, unless other traffic there has none either.
 - Names are compared exactly, and may be any text. A stage and a flow may have the same name.
-- A network with several faults is refused for one of them: a repeated name first, then a bad route, then a bad copy, and then a loop.
+- A network with several faults is refused for one of them: a repeated name first, then a bad route, then a bad copy or a missing curve, and then a loop.
 - Until their routes part, a flow and its copies count once in a stage's load, its buffer and the service left for others, and aren't other traffic to one another.
-- A copy always has its original's curve, whatever its own `arrivals` field holds.
+- A copy may hold a curve if it's equal to its original's. If an original has no curve, the refusal names it, and not its copies.

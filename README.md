@@ -115,7 +115,7 @@ stage west: buffer at most 78
 ```
 That's demo/studio.stet. The two count once in the uplink's load, its buffer and the service that it has left for others, and they aren't other traffic to one another. **Copies that part and then meet again count separately from there on,** since that stage really gets the work twice.
 
-A copy is a `Flow` whose `original` is set, and its own `arrivals` field isn't read. `Network` refuses it, by name, if its original isn't listed, is a copy or is itself, or begins at another stage.
+A copy is a `Flow` whose `original` is set. It has no curve of its own, so a flow's `arrivals` field is a `Curve?`, which `copy_of` leaves as none. `Network` refuses a copy, by name, if its original isn't listed, is a copy or is itself, or begins at another stage, or if it holds a curve that isn't its original's. It also refuses a flow that has neither a curve nor an original.
 
 ## Calls
 | To make a curve | Its work in t ticks |
@@ -187,6 +187,7 @@ The first two are about real traffic. In them, work is *waiting* at a stage from
   - A flow's bounds are for its curve at its source and the chain of its services.
   - A stage's load is the sum of its flows' rates at their sources.
   - A stage's buffer is the least that covers the sum of the curves there. It's unbounded just when no number would do, or the load is above the stage's rate.
+- **No flow is given numbers for another curve** than the one that you gave it, or gave its original. `Flow.copy_of` makes a flow with no curve, and with the name, route and original that you gave.
 - **Any of a flow and its copies can be called the original, and the numbers stay the same,** if the lists keep their order.
 - **A bound is exact.** It covers the gap between the two curves, and no smaller number does. The answer is unbounded, with both curves' rates, just when no number would do, and is then never an `Overflow`. That's always so if arrivals outpace service.
 - **A convolution or a chain is the cheapest way to split the ticks between its stages.** The same stages in any order give curves that are `==`, and so does chaining the chains of two parts of a line.
@@ -199,7 +200,6 @@ The compiler also proves that every index and conversion is in range. Some thing
 
 ## What's only tested
 - That `min`, `convolve`, `chain`, `leftover` and `departures` give a curve, since their proofs would allow an `Overflow` on any input. They're tried on small curves, on those curves with ticks and work magnified by up to 2^40 (2^32 for three stages), on batches at unrelated periods up to 2^58, and on a few others. Nothing checks how near the limit they can go.
-- That `Flow.copy_of` makes a flow with the name, route and original that you gave. The proofs begin from the `Flow` that it returns.
 - That a good network is accepted, whichever flow is the original, and that a bad network or copy is refused for the right reason.
 - A network's list of overloaded stages, that an unbounded buffer always shows the stage's load, which flows are named as having no curve, and reading by name.
 - That the order of a network's lists changes no number, and that passing two stages in turn gives the departures of their chain.

@@ -106,8 +106,9 @@ pub proof fn no_flow_gets_another_curve(stages: [Stage], flows: [Flow]) {
       any source in flows {
         source.name == flow.source()
           and source.original is none
-          and are_flow_bounds(network.flows[at], flow, source.arrivals)
-          and flow.arrivals == source.arrivals
+          and source.arrivals is some(sent)
+          and are_flow_bounds(network.flows[at], flow, sent)
+          and (flow.arrivals is none or flow.arrivals == sent)
       }
     }
   }
@@ -344,7 +345,8 @@ pub spec data Trace { ticks: Int, totals: List<List<List<Int>>> }
 spec fn is_real(trace: Trace, stages: [Stage], flows: [Flow]) -> Bool {
   (every number, flow in flows {
     trace.of(number, 0).size == trace.ticks
-      and keeps_to(trace.of(number, 0), source_curve(flows, flow))
+      and source_curve(flows, flow) is some(sent)
+      and keeps_to(trace.of(number, 0), sent)
       and every step in 0..flow.route.size {
         passes(trace.of(number, step), trace.of(number, step + 1))
           and every other in 0..flows.size {

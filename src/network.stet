@@ -12,7 +12,7 @@ import ./rate { Rate, in_lowest_terms, is_sum_of, sum_of_all }
 import ./repeating { Tick }
 import ./routes {
   Flow, InvalidNetwork, Layout, Stage, Visit, are_routed, are_sources, has_visits, have_own_names,
-  is_in_order, is_visit_to, layout_of, source_curve, visits_to,
+  is_in_order, is_source, is_visit_to, layout_of, source_curve, visits_to,
 }
 import ./sharing { Hop, hop_through, is_hop, is_left_for, is_sum, services, total, work_of_all }
 import ./streams { Carriers, are_carriers, are_together, carrier_of, streams_at }
@@ -39,6 +39,11 @@ pub data StageBounds {
 
 pub fn Network.new(stages: [Stage], flows: [Flow]) -> Network fails InvalidNetwork | Overflow {
   claim if succeeds { follows_the_rules(result, stages, flows) }
+  claim if succeeds {
+    every flow in flows {
+      any source in 0..flows.size { is_source(flows, source, flow) }
+    }
+  }
 
   layout = layout_of(stages, flows)
   hops = follow(stages, flows, layout)
@@ -57,10 +62,11 @@ pub fn Network.new(stages: [Stage], flows: [Flow]) -> Network fails InvalidNetwo
     invariant flow_bounds.size == at
     invariant every done in 0..at {
       flow_bounds[done].hops == hops[done]
-        and are_flow_bounds(flow_bounds[done], flows[done], source_curve(flows, flows[done]))
+        and source_curve(flows, flows[done]) is some(sent)
+        and are_flow_bounds(flow_bounds[done], flows[done], sent)
     }
 
-    flow_bounds.push(bounds_of_flow(flow, flows[layout.sources[at]].arrivals, hops[at]))
+    flow_bounds.push(bounds_of_flow(flow, layout.sent(flows, at), hops[at]))
   }
 
   Network { flows: flow_bounds, stages: stage_bounds }
@@ -120,9 +126,8 @@ fn pass(stage: Stage, visits: [Visit], flows: [Flow], layout: Layout, edit hops:
 
   claim if succeeds { is_shared_out(stage.service, visits, hops) }
 
-  arrivals = visits.map(
-    visit => arriving(flows[layout.sources[visit.flow]].arrivals, hops[visit.flow], visit.step)
-  )
+  arrivals =
+    visits.map(visit => arriving(layout.sent(flows, visit.flow), hops[visit.flow], visit.step))
   curves = arrivals.map(traffic => curve_of(traffic))
   left = services(stage.service, curves)
 
@@ -201,7 +206,7 @@ fn bounds_of_stage(
   counted = layout.carriers.streams(visits)
   curves = counted.map(visit => curve_of(hops[visit.flow][visit.step].arrivals))
   prove curves == curves_at(counted, hops)
-  rates = counted.map(visit => flows[layout.sources[visit.flow]].arrivals.rate())
+  rates = counted.map(visit => layout.sent(flows, visit.flow).rate())
   prove rates == rates_at(flows, stage.name)
   load = sum_of_all(rates)
   flows_with_no_curve = visits
@@ -273,7 +278,7 @@ pub spec fn follows_the_rules(network: Network, stages: [Stage], flows: [Flow]) 
     and has_no_loop(stages, flows)
     and are_carried(hops, flows)
     and (every at, flow in flows {
-      are_flow_bounds(network.flows[at], flow, source_curve(flows, flow))
+      source_curve(flows, flow) is some(sent) and are_flow_bounds(network.flows[at], flow, sent)
     })
     and every at, stage in stages {
       is_shared_out(stage.service, streams_at(flows, stage.name), hops)
@@ -313,13 +318,13 @@ pub spec fn are_flow_bounds(bounds: FlowBounds, flow: Flow, sent: Curve) -> Bool
 }
 
 // The hops follow the start of the flow's route, and what leaves each is what reaches the next.
-pub spec fn is_trail(hops: [Hop], flow: Flow, sent: Curve) -> Bool {
+pub spec fn is_trail(hops: [Hop], flow: Flow, sent: Curve?) -> Bool {
   hops.size <= flow.route.size and every step, hop in hops {
     is_hop(hop, flow.route[step]) and is_arriving(hop.arrivals, sent, hops, step)
   }
 }
 
-pub spec fn is_arriving(traffic: Traffic, sent: Curve, hops: [Hop], step: Int) -> Bool {
+pub spec fn is_arriving(traffic: Traffic, sent: Curve?, hops: [Hop], step: Int) -> Bool {
   if step == 0 { return traffic is :curve(curve) and curve == sent }
   0 < step <= hops.size and traffic == hops[step - 1].departures
 }
@@ -355,7 +360,7 @@ pub spec fn rates_at(flows: [Flow], stage: Text) -> [Rate] {
 
 pub spec fn rate_of(flows: [Flow], visit: Visit) -> Rate {
   flow = flows.get(visit.flow) else return in_lowest_terms(0, 1)
-  source_curve(flows, flow).rate()
+  source_curve(flows, flow)?.rate() else in_lowest_terms(0, 1)
 }
 
 // The buffer is the least that's enough, unless the stage is overloaded or no buffer would be.

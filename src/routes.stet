@@ -10,14 +10,16 @@ import ./streams { Carriers, are_carriers }
 pub data Stage { name: Text, service: Curve }
 
 // `arrivals` is the flow's curve at its source, and `route` names the stages that it takes in turn.
-// If it names an `original`, it's a copy of that flow, and its own `arrivals` aren't read.
-pub data Flow { name: Text, arrivals: Curve, route: List<Text>, original: Text? = none }
+// If it names an `original`, it's a copy of that flow, and needs no curve. It can't have another.
+pub data Flow { name: Text, arrivals: Curve?, route: List<Text>, original: Text? = none }
 
 // A flow that's sent as one with its original, and copied where their routes part. It has the
 // original's curve, and has to begin at the same stage.
 pub fn Flow.copy_of(original: Str, name: Str, route: [Text]) -> Flow {
-  arrivals = Curve.zero() catch _ { panic("a curve of no work fits") }
-  Flow { name, arrivals, route, original }
+  claim result.name == name and result.route == route
+  claim result.original == original and result.arrivals is none
+
+  Flow { name, arrivals: none, route, original }
 }
 
 // The name of the flow that's sent: this one, or else its original.
@@ -33,6 +35,8 @@ pub type InvalidNetwork =
   | unknown_original(Text)
   | copy_of_copy(Text)
   | begins_elsewhere(Text)
+  | no_curve(Text)
+  | other_curve(Text)
 
 pub data UnknownStage { flow: Text, stage: Text }
 
@@ -47,6 +51,8 @@ InvalidNetwork is Shown {
       :unknown_original(flow) => "flow {flow} is a copy of a flow that isn't listed"
       :copy_of_copy(flow) => "flow {flow} is a copy of a copy, or of itself"
       :begins_elsewhere(flow) => "flow {flow} begins at another stage than its original"
+      :no_curve(flow) => "flow {flow} has neither a curve nor an original"
+      :other_curve(flow) => "flow {flow} has a curve that isn't its original's"
     }
   }
 }
@@ -61,6 +67,14 @@ pub data Layout {
   order: List<Size>,
   sources: List<Size>,  // This has, for each flow, its original's position, or else its own.
   carriers: Carriers,
+}
+
+// Returns the curve with which the flow at some position is sent.
+pub fn Layout.sent(self, flows: [Flow], number: Size) -> read Curve {
+  proved require are_sources(@sources, flows), number < flows.size
+  claim result == source_curve(flows, flows[number])
+
+  flows[@sources[number]].arrivals else panic("a source has a curve")
 }
 
 pub fn layout_of(stages: [Stage], flows: [Flow]) -> Layout fails InvalidNetwork {
@@ -101,6 +115,11 @@ fn sources_of(flows: [Flow]) -> List<Size> fails InvalidNetwork {
     source = positions.get(flow.source()) else fail :unknown_original(flow.name)
     if flows[source].original is not none { fail :copy_of_copy(flow.name) }
     if flows[source].route.first() != flow.route.first() { fail :begins_elsewhere(flow.name) }
+    if flows[source].arrivals is none { fail :no_curve(flows[source].name) }
+    if flow.arrivals is not none and flow.arrivals != flows[source].arrivals {
+      fail :other_curve(flow.name)
+    }
+
     sources.push(source)
   }
 
@@ -185,9 +204,9 @@ fn sorted(stages: [Stage], feeds: [(Int, Int)]) -> List<Size> fails InvalidNetwo
 }
 
 // A flow's curve at its source, which for a copy is its original's.
-pub spec fn source_curve(flows: [Flow], flow: Flow) -> Curve {
+pub spec fn source_curve(flows: [Flow], flow: Flow) -> Curve? {
   original = flow.original else return flow.arrivals
-  flows.first_where(other => other.name == original)?.arrivals else flow.arrivals
+  flows.first_where(other => other.name == original)?.arrivals
 }
 
 pub spec fn have_own_names(flows: [Flow]) -> Bool {
@@ -202,10 +221,13 @@ pub spec fn are_sources(sources: [Size], flows: [Flow]) -> Bool {
     and every number, source in sources { is_source(flows, source, flows[number]) }
 }
 
-spec fn is_source(flows: [Flow], source: Size, flow: Flow) -> Bool {
+pub spec fn is_source(flows: [Flow], source: Size, flow: Flow) -> Bool {
   source < flows.size
     and flows[source].name == flow.source()
+    and flows[source].original is none
+    and flows[source].arrivals is not none
     and flows[source].arrivals == source_curve(flows, flow)
+    and (flow.arrivals is none or flow.arrivals == flows[source].arrivals)
 }
 
 // Every visit to a stage, in the order that the flows are listed.

@@ -27,8 +27,7 @@ test "a copy reaches a stage with its original's curve, and shows no other" {
   ]
 
   expect network.flow("y")?.at("a")?.arrivals == :curve(batches(60))
-  listed: Curve? = copy_y().arrivals
-  expect listed is none
+  expect copy_y().arrivals is none
 }
 
 test "a flow with an original and another curve is refused" {

@@ -17,6 +17,10 @@ fn Rules.original(self, flow: Flow) -> Flow {
   @flows.first_where(other => other.name == name) else panic("the original is listed")
 }
 
+fn Rules.sent(self, flow: Flow) -> Curve {
+  @original(flow).arrivals else panic("an original has a curve")
+}
+
 // The work that a flow brings to a stage, as who sent it and the way that it came.
 fn Rules.work(self, flow: Flow, stage: Text) -> List<Text>? {
   [@original(flow).name] + flow.route[..try flow.route.find(stage)]
@@ -34,7 +38,7 @@ fn Rules.counted(self, flows: [Flow], stage: Text) -> List<Flow> {
 
 // A flow's curve after it has passed `step` stages.
 fn Rules.curve(self, flow: Flow, step: Int) -> Traffic {
-  if step == 0 { return :curve(@original(flow).arrivals) }
+  if step == 0 { return :curve(@sent(flow)) }
   before = @curve(flow, step - 1)
   :curve(curve) = before else return before
   departures(curve, @service(flow, flow.route[step - 1]))
@@ -68,14 +72,14 @@ fn Rules.check_flow(self, network: Network, flow: Flow) {
   }
 
   expect found.departures == @curve(flow, flow.route.size) and found.service == chain(services)
-  expect found.backlog == backlog_bound(@original(flow).arrivals, chain(services))
-  expect found.delay == delay_bound(@original(flow).arrivals, chain(services))
+  expect found.backlog == backlog_bound(@sent(flow), chain(services))
+  expect found.delay == delay_bound(@sent(flow), chain(services))
 }
 
 fn Rules.check_stage(self, network: Network, stage: Stage) {
   found = network.stage(stage.name) else panic("the stage is listed")
   var sources = nothing(), without_curve = List<Text>()
-  for flow in @counted(@flows, stage.name) { sources = sources.plus(@original(flow).arrivals) }
+  for flow in @counted(@flows, stage.name) { sources = sources.plus(@sent(flow)) }
   for flow in @flows {
     step = flow.route.find(stage.name) else continue
     if @curve(flow, step) is :unbounded(_) { without_curve.push(flow.name) }

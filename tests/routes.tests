@@ -111,12 +111,17 @@ test "a copy isn't blamed for its original's route" {
     == :unknown_stage(UnknownStage { flow: "x", stage: "E" })
 }
 
+test "nor for its having no curve" {
+  y = each(copy_of("x", "y", "A"), Flow { ..flow("y", "A"), original: "x" })
+  expect refusal(abcd, [y, Flow { ..flow("x", "A"), arrivals: none }]) == :no_curve("x")
+}
+
 test "a copy has its original's curve, whichever is listed first" {
   x = flow("x", "A B")
-  y = each(copy_of("x", "y", "A C"), Flow { ..flow("y", "A C", Rate(5)), original: "x" })
+  y = each(copy_of("x", "y", "A C"), Flow { ..flow("y", "A C"), original: "x" })
   network = Network(stages(abcd), each([x, y], [y, x]))
-  expect network.flow("y")?.at("A")?.arrivals == :curve(x.arrivals)
-  expect network.stage("C")?.load == x.arrivals.rate()
+  expect network.flow("y")?.at("A")?.arrivals == :curve(Curve.token_bucket(1, Rate(1, per: 9)))
+  expect network.stage("C")?.load == Rate(1, per: 9)
 }
 
 test "a refusal reads as a sentence" {

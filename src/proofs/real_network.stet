@@ -407,11 +407,13 @@ proof fn flow_keeps_bounds(
   (arrived, left) = (trace.of(number, 0), trace.of(number, flow.route.size))
 
   // Both bounds are gaps between the flow's own curve and the chain that it's served by.
-  if bounds.backlog is :at_most(room) {
-    service_keeps_up(source_curve(flows, flow), bounds.service, arrived, left, 0, room)
-  }
+  if source_curve(flows, flow) is some(sent) {
+    if bounds.backlog is :at_most(room) {
+      service_keeps_up(sent, bounds.service, arrived, left, 0, room)
+    }
 
-  if bounds.delay is :at_most(delay) {
-    service_keeps_up(source_curve(flows, flow), bounds.service, arrived, left, delay, 0)
+    if bounds.delay is :at_most(delay) {
+      service_keeps_up(sent, bounds.service, arrived, left, delay, 0)
+    }
   }
 }

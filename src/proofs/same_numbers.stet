@@ -194,7 +194,9 @@ proof fn rules_fix_the_numbers(x: Network, y: Network, stages: [Stage], flows: [
 
   hops_agree(x, y, stages, flows)
   prove every number, flow in flows { x.flows[number] == y.flows[number] } by {
-    one_flow_bounds(x.flows[number], y.flows[number], flow, source_curve(flows, flow))
+    if source_curve(flows, flow) is some(sent) {
+      one_flow_bounds(x.flows[number], y.flows[number], flow, sent)
+    }
   }
 
   prove every at, stage in x.stages {
