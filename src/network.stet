@@ -7,6 +7,7 @@ import ../minplus {
   is_delay,
 }
 import ./invalid { Invalid }
+import ./lines { is_one_line }
 import ./overflow { Overflow }
 import ./rate { Rate, in_lowest_terms, is_sum_of, sum_of_all }
 import ./repeating { Tick }
@@ -252,11 +253,17 @@ Network is Shown {
 }
 
 FlowBounds is Shown {
-  fn text(self) -> Text { "flow {@name}: backlog {@backlog}, delay {@delay}" }
+  fn text(self) -> Text {
+    claim is_one_line(result)
+
+    "flow {@name}: backlog {@backlog}, delay {@delay}"
+  }
 }
 
 StageBounds is Shown {
   fn text(self) -> Text {
+    claim is_one_line(result)
+
     var line = "stage {@name}: buffer {@buffer}"
     if @is_overloaded() { line.add(", overloaded with {@load} against {@rate}") }
     if not @flows_with_no_curve.is_empty() {

@@ -5,6 +5,7 @@ part proofs/routes
 
 import graph { Graph }
 import ../minplus { Curve }
+import ./lines { is_one_line }
 import ./streams { Carriers, are_carriers }
 
 pub data Stage { name: Text, service: Curve }
@@ -42,6 +43,8 @@ pub data UnknownStage { flow: Text, stage: Text }
 
 InvalidNetwork is Shown {
   fn text(self) -> Text {
+    claim is_one_line(result)
+
     match self {
       :repeated_stage(name) => "two stages are called {name}"
       :repeated_flow(name) => "two flows are called {name}"

@@ -1,6 +1,6 @@
 // A name may be any text, and never breaks a line of the report or of a refusal.
 
-import minplus { Curve, Flow, InvalidNetwork, Network, Rate, Stage }
+import minplus { Curve, Flow, InvalidNetwork, Network, Rate, Stage, UnknownStage }
 
 fn server(name: Str, rate: Int) -> Stage {
   Stage { name, service: Curve.rate_latency(Rate(rate), latency: 1) }
@@ -25,4 +25,44 @@ test "a name can't add a line to the report" {
 
   expect network.flow(x.name)?.name == x.name
   expect refusal([server("a", 10)], [x, x]) == `two flows are called x\nstage a: buffer at most 0`
+}
+
+type Picks = List<u8> where it.size <= 6
+
+// Returns a name, and how it should be shown.
+fn name_of(first: Str, picks: Picks) -> (Text, Text) {
+  pieces = [("\n", `\n`), ("\r", `\r`), (`\`, `\`), ("n", "n"), ("\t", "\t"), ("é", "é")]
+  picked = picks.map(pick => pieces[Int(pick) % pieces.size])
+  (first + picked.map(piece => piece.0).join(""), first + picked.map(piece => piece.1).join(""))
+}
+
+test "the report has one line for each flow and stage" (p: Picks, q: Picks, r: Picks) {
+  ((x, shown_x), (a, shown_a), (b, shown_b)) = (name_of("x", p), name_of("a", q), name_of("b", r))
+  network = Network([server(a, 1), server(b, 10)], [flow(x, [a, b])])
+  plain = Network([server("<a>", 1), server("<b>", 10)], [flow("<x>", ["<a>", "<b>"])])
+  expect "{network}"
+    == "{plain}".replace("<x>", shown_x).replace("<a>", shown_a).replace("<b>", shown_b)
+  expect "{network}".lines().size == 3
+  expect network.flow(x)?.at(b)?.stage == b and network.stage(b)?.flows_with_no_curve == [x]
+}
+
+fn refusals_of(name: Text) -> List<InvalidNetwork> {
+  [
+    :repeated_stage(name),
+    :repeated_flow(name),
+    :empty_route(name),
+    :unknown_stage(UnknownStage { flow: name, stage: name }),
+    :loop_through(name),
+    :unknown_original(name),
+    :copy_of_copy(name),
+    :begins_elsewhere(name),
+    :no_curve(name),
+    :other_curve(name),
+  ]
+}
+
+test "each refusal is one line" (picks: Picks) {
+  (name, shown) = name_of("", picks)
+  expect refusals_of(name).map(why => "{why}")
+    == refusals_of("<x>").map(why => "{why}".replace("<x>", shown))
 }
