@@ -15,6 +15,7 @@ None.
 9. A network with no copies has all the numbers that it had before there were copies.
 10. It changes no number which of a flow and its copies I call the original.
 11. No flow is given numbers for a curve other than the one that I gave it, or gave its original.
+12. The report has exactly one line for each flow and each stage.
 
 ## Other rules
 The owner has settled these seven:
@@ -32,7 +33,7 @@ And we chose these:
 - A chain of no stages is refused, since it would serve any amount at once, and no curve of whole numbers says that.
 - Where a flow has no curve, it shows the two rates of the stage at which it first outpaced its service.
 - A flow with no curve still gets the leftover of a stage, unless other traffic there has none either.
-- Names are compared exactly, and may be any text. A stage and a flow may have the same name.
+- Names are compared exactly, and may be any text. A stage and a flow may have the same name. A backslash in a name is shown as it is, so two names can look alike in the report.
 - A network with several faults is refused for one of them: a repeated name first, then a bad route, then a bad copy or a missing curve, and then a loop.
 - Until their routes part, a flow and its copies count once in a stage's load, its buffer and the service left for others, and aren't other traffic to one another.
 - A copy may hold a curve if it's equal to its original's. If an original has no curve, the refusal names it, and not its copies.

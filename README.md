@@ -84,6 +84,8 @@ stage B: buffer unbounded (arrivals 3 per tick, service 10 per tick), reached wi
 ```
 `Network` fails with `InvalidNetwork`, which names the stage or the flow, for two stages or two flows of one name, an empty route, an unknown stage, or routes that lead from a stage back to itself.
 
+A name may be any text, and you read results by the name as you gave it. The report and the refusals show a line feed in it as `\n`, and a carriage return as `\r`.
+
 ### One flow to several receivers
 A feed that goes to several receivers is sent once, and copied where their routes part. List one route as a flow, and each other as a copy of it, before or after it. A copy has its original's curve, and its own name, route and bounds.
 
@@ -189,6 +191,7 @@ The first two are about real traffic. In them, work is *waiting* at a stage from
   - A stage's buffer is the least that covers the sum of the curves there. It's unbounded just when no number would do, or the load is above the stage's rate.
 - **No flow is given numbers for another curve** than the one that you gave it, or gave its original. `Flow.copy_of` makes a flow with no curve, and with the name, route and original that you gave.
 - **Any of a flow and its copies can be called the original, and the numbers stay the same,** if the lists keep their order.
+- **The text of a flow, of a stage and of a network's refusal is one line,** whatever the names. That the report joins one of those for each flow and stage is only tested.
 - **A bound is exact.** It covers the gap between the two curves, and no smaller number does. The answer is unbounded, with both curves' rates, just when no number would do, and is then never an `Overflow`. That's always so if arrivals outpace service.
 - **A convolution or a chain is the cheapest way to split the ticks between its stages.** The same stages in any order give curves that are `==`, and so does chaining the chains of two parts of a line.
 - **The leftover is the most by which the service has led the traffic so far.**
@@ -205,6 +208,6 @@ The compiler also proves that every index and conversion is in range. Some thing
 - That the order of a network's lists changes no number, and that passing two stages in turn gives the departures of their chain.
 - That a long run beside a cycle, or two cycles that close slowly, are passed without a visit to each cycle.
 - That some real traffic reaches a bound, for a few token buckets. It needn't for every curve, or in a network.
-- Which failure bad input gets, and all text.
+- Which failure bad input gets, and the words of all text.
 
 The tests compare the operations with plain lists, networks with their rules followed word for word, and the bounds with lines and networks that run tick by tick. test/large.stet does a million ticks, and networks of 100,000 flows, copies or stages. NOTES.md has the package's rules, and any open questions.

@@ -7,7 +7,7 @@ import ../minplus {
   is_delay,
 }
 import ./invalid { Invalid }
-import ./lines { is_one_line }
+import ./lines { is_one_line, on_one_line }
 import ./overflow { Overflow }
 import ./rate { Rate, in_lowest_terms, is_sum_of, sum_of_all }
 import ./repeating { Tick }
@@ -256,7 +256,7 @@ FlowBounds is Shown {
   fn text(self) -> Text {
     claim is_one_line(result)
 
-    "flow {@name}: backlog {@backlog}, delay {@delay}"
+    on_one_line("flow {@name}: backlog {@backlog}, delay {@delay}")
   }
 }
 
@@ -270,7 +270,7 @@ StageBounds is Shown {
       line.add(", reached with no curve by {@flows_with_no_curve.join(", ")}")
     }
 
-    line
+    on_one_line(line)
   }
 }
 

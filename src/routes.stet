@@ -5,7 +5,7 @@ part proofs/routes
 
 import graph { Graph }
 import ../minplus { Curve }
-import ./lines { is_one_line }
+import ./lines { is_one_line, on_one_line }
 import ./streams { Carriers, are_carriers }
 
 pub data Stage { name: Text, service: Curve }
@@ -45,7 +45,7 @@ InvalidNetwork is Shown {
   fn text(self) -> Text {
     claim is_one_line(result)
 
-    match self {
+    sentence = match self {
       :repeated_stage(name) => "two stages are called {name}"
       :repeated_flow(name) => "two flows are called {name}"
       :empty_route(flow) => "flow {flow} has an empty route"
@@ -57,6 +57,8 @@ InvalidNetwork is Shown {
       :no_curve(flow) => "flow {flow} has neither a curve nor an original"
       :other_curve(flow) => "flow {flow} has a curve that isn't its original's"
     }
+
+    on_one_line(sentence)
   }
 }
 
