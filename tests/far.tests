@@ -108,3 +108,11 @@ test "batches at any two periods leave as they came" (work: Magnitude, a: Magnit
   slow = Curve.batch_arrivals(size, period)
   expect departures(slow, Curve.batch_arrivals(2 * batches * size, other_period)) == :curve(slow)
 }
+
+test "a store that's almost full has a leftover of three runs" {
+  link = Curve.rate_latency(Rate(2_000_000_000), latency: 60)
+  :curve(backup) = departures(Curve.batch_arrivals(2_000_000_000, period: 3600), link)
+    else panic("the link is faster")
+  expect leftover(Curve.batch_service(2_000_000_001, period: 3600), backup)
+    == Curve.rate_latency(Rate(1, per: 3600), latency: 7_200_000_000_000)
+}

@@ -302,3 +302,26 @@ test "copies that part and meet again count twice from there on" {
   expect network.flow("y")?.at("D")?.service == leftover(stages[3].service, bucket(8, 2))
   expect buffers_of(network, "D") == at_most([if route == "A D E" { 18 } else { 20 }])
 }
+
+test "a log overloads a store that a backup almost fills" {
+  store = Stage { name: "store", service: Curve.batch_service(2_000_000_001, period: 3600) }
+  network = Network(
+    [server("link", 2_000_000_000, latency: 60), store],
+    [
+      flow("backup", Curve.batch_arrivals(2_000_000_000, period: 3600), "link store"),
+      flow("log", bucket(0, 1), "store"),
+    ],
+  )
+
+  backup: Bound =
+    :unbounded(Rates { arrivals: Rate(5_000_000, per: 9), service: Rate(666_665_467, per: 1200) })
+  log: Bound = :unbounded(Rates { arrivals: Rate(1), service: Rate(1, per: 3600) })
+  expect bounds_of(network, "backup") == [backup, backup]
+  expect bounds_of(network, "log") == [log, log]
+
+  (load, rate) = (Rate(5_000_009, per: 9), Rate(666_666_667, per: 1200))
+  expect network.overloaded().map(stage => (stage.name, stage.load, stage.rate))
+    == [("store", load, rate)]
+  expect buffers_of(network, "link store")
+    == [:at_most(2_000_000_000), :unbounded(Rates { arrivals: load, service: rate })]
+}
