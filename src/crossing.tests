@@ -112,3 +112,25 @@ test "so is the way to where two cycles of close rates cross" (a: Runs, b: Runs,
   expected = solved(f, g, margin, wait, f.period * g.period, Int.max_value())
   expect first_above(f, g, 0, margin, wait) == expected
 }
+
+// A curve that repeats these runs at `scale` times their work per period in each tick, and has
+// `hair` more in each tick of its first run.
+fn swinging(runs: Runs, scale: Int, hair: Int) -> Repeating {
+  period = runs.sum(((ticks, _)) => Int(ticks))
+  scaled = List.filled_by(runs.size, at => {
+    (Int(runs[at].0), runs[at].1 * period * scale + if at == 0 { hair } else { 0 })
+  })
+
+  curve_of(scaled, period)
+}
+
+test "however wide they swing, and however they're out of step" (a: Runs, b: Runs, bits: Bits) {
+  work_in = (a.sum(((ticks, slope)) => ticks * slope), b.sum(((ticks, slope)) => ticks * slope))
+  scale = 1 << (44 - bits)
+  f = swinging(a, scale * work_in.1, hair: each(1, 1000))
+  g = swinging(b, scale * work_in.0, hair: 0)
+  (lap, wait) = (f.period * g.period, each(0, 1, 5))
+  widest = List.filled_by(lap, t => Int(f.at(t) - g.at(t + wait))).max() else 0
+  margin = widest + each(0, 1, scale / 3)
+  expect first_above(f, g, 0, margin, wait) == solved(f, g, margin, wait, lap, Int.max_value())
+}
