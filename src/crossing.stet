@@ -56,7 +56,7 @@ pub fn first_above(f: Repeating, g: Repeating, from: Int, margin: Int = 0, wait:
   if search(f, g, margin, wait, from, near) is some(tick) { return tick }
 
   if f.outpaces(g) {
-    tick = search(f, g, margin, wait, near, Int.max_value()) else fail Overflow {}
+    tick = search_by_laps(f, g, margin, wait, near) else fail Overflow {}
     return tick
   }
 
@@ -66,6 +66,39 @@ pub fn first_above(f: Repeating, g: Repeating, from: Int, margin: Int = 0, wait:
   if lap_end <= near { return none }
   if lap_end > Int.max_value() and not have_parted(f, g, margin, wait) { fail Overflow {} }
   search(f, g, margin, wait, near, Int(min(lap_end, Int.max_value())))
+}
+
+// The same as first_above, up to the last Int, where both curves are in their tails and f is the
+// faster. It's closer in each lap than in the one before, so a lap with no crossing clears all the
+// earlier ones, and most laps needn't be looked at.
+fn search_by_laps(f: Repeating, g: Repeating, margin: Int, wait: Int, from: Int) -> Int? {
+  require from >= 0, wait >= 0
+  proved require f.is_faster(g), from >= max(f.start, g.start - wait)
+  claim if result is some(tick) {
+    tick >= from
+      and f.value(tick) > g.value(tick + wait) + margin
+      and stays_under(f, g, margin, wait, from, tick)
+  }
+
+  lap = f.common_period(g)
+  var tick = from, leap: i128 = 0
+  loop {
+    invariant tick >= from and leap >= 0 and stays_under(f, g, margin, wait, from, tick)
+    decreases (Int.max_value() - tick, leap)
+
+    // Only a whole lap clears what was leapt over, so a leap leaves room for one.
+    skipped = Int(max(min(leap, Int.max_value() - tick - lap), 0))
+    start = tick + skipped
+    end = Int(min(start + lap, Int.max_value()))
+    if search(f, g, margin, wait, start, end) is some(crossing) {
+      if skipped == 0 { return crossing }
+      leap = if skipped > lap { skipped / 2 } else { 0 }
+    } else {
+      if end == Int.max_value() { return none }
+      proof earlier_laps_are_clear(f, g, margin, wait, tick, start, lap)
+      (tick, leap) = (end, 2 * i128(skipped) + lap)
+    }
+  }
 }
 
 // The same as first_above, for the ticks in from..=last.

@@ -101,6 +101,28 @@ proof fn under_after_laps(
   }
 }
 
+proof fn earlier_laps_are_clear(
+  f: Repeating,
+  g: Repeating,
+  margin: Int,
+  wait: Int,
+  from: Int,
+  start: Int,
+  lap: Int,
+) {
+  require f.is_faster(g), start >= from >= max(f.start, g.start - wait)
+  require f.has_period(lap), g.has_period(lap), stays_under(f, g, margin, wait, start, start + lap)
+  claim stays_under(f, g, margin, wait, from, start + lap)
+  decreases start - from
+
+  if start > from {
+    repeating.whole_laps(f, start - 1, lap)
+    repeating.whole_laps(g, start - 1 + wait, lap)
+    repeating.slower_gains_less(f, g, lap)
+    earlier_laps_are_clear(f, g, margin, wait, from, start - 1, lap)
+  }
+}
+
 proof fn parted_for_good(
   f: Repeating,
   g: Repeating,
