@@ -7,6 +7,7 @@
 part proofs/convolution
 
 import ./crossing { always_under, first_above }
+import ./growth { always_adds_more, outgrows }
 import ./overflow { Overflow, narrow }
 import ./pointwise { minimum }
 import ./polyline
@@ -93,6 +94,16 @@ fn window(f: Repeating, g: Repeating, from: Int, to: Int) -> Repeating fails Ove
   // Merging halves keeps most of the minimums short.
   middle = f.line.corners[(first + last + 1) / 2].tick
   proof middle_is_inside(f, from, to, first, last, (first + last + 1) / 2)
+
+  // allow(deep-input): each call has half the corners, so the depth is the log of their number.
+  early = window(f, g, from, middle)
+
+  // If f always adds more than g in that many ticks, it never costs more to give them to g.
+  if outgrows(f, from, to, middle - from, g, since: 0) {
+    proof early_splits_are_enough(early, f, g, from, middle, to)
+    return early
+  }
+
   prove every t: Tick {
     least_cost(f, g, t.n, from, to)
       == min(least_cost(f, g, t.n, from, middle), least_cost(f, g, t.n, middle, to))
@@ -100,8 +111,7 @@ fn window(f: Repeating, g: Repeating, from: Int, to: Int) -> Repeating fails Ove
     windows_join(f, g, t.n, from, middle, to)
   }
 
-  // allow(deep-input): each call has half the corners, so the depth is the log of their number.
-  minimum(window(f, g, from, middle), window(f, g, middle, to))
+  minimum(early, window(f, g, middle, to))
 }
 
 // Returns the minimum of `count` copies of a curve, each of which is `ticks` later and `work`

@@ -8,6 +8,7 @@ part proofs/deconvolution
 
 import ./convolution
 import ./crossing { first_above }
+import ./growth { always_adds_more, outgrows }
 import ./overflow { Overflow, narrow }
 import ./pointwise { is_higher_of, maximum, with_tail_of }
 import ./polyline { Polyline }
@@ -75,7 +76,15 @@ fn window(f: Repeating, g: Repeating, from: Int, to: Int) -> Repeating fails Ove
   proof convolution.middle_is_inside(g, from, to, first, last, (first + last + 1) / 2)
 
   // allow(deep-input): each call has half the corners, so the depth is the log of their number.
-  (early, late) = (window(f, g, from, middle), window(f, g, middle, to))
+  early = window(f, g, from, middle)
+
+  // If g always adds more than f in that many ticks, it never gives more to wait them too.
+  if outgrows(g, from, to, middle - from, f, since: from) {
+    proof early_waits_are_enough(early, f, g, from, middle, to)
+    return early
+  }
+
+  late = window(f, g, middle, to)
   both = maximum(early, late, lead_gained(f, g, from, middle))
   proof windows_join(both, early, late, f, g, from, middle, to)
   both

@@ -124,6 +124,44 @@ proof fn windows_join(f: Repeating, g: Repeating, t: Int, from: Int, middle: Int
     == min(least_cost(f, g, t, from, middle), least_cost(f, g, t, middle, to))
 }
 
+proof fn early_splits_are_enough(
+  early: Repeating,
+  f: Repeating,
+  g: Repeating,
+  from: Int,
+  middle: Int,
+  to: Int,
+) {
+  require from < middle < to, is_window(early, f, g, from, middle)
+  require always_adds_more(f, from, to, middle - from, g, 0)
+  claim is_window(early, f, g, from, to)
+
+  prove every t: Tick { early.value(t.n) == least_cost(f, g, t.n, from, to) } by {
+    split_moves_earlier(f, g, t.n, from, middle, to, best_split(f, g, t.n, from, to))
+  }
+}
+
+proof fn split_moves_earlier(
+  f: Repeating,
+  g: Repeating,
+  t: Int,
+  from: Int,
+  middle: Int,
+  to: Int,
+  s: Int,
+) {
+  require from < middle < to, from <= s < to, always_adds_more(f, from, to, middle - from, g, 0)
+  claim least_cost(f, g, t, from, middle) <= cost(f, g, t, s)
+  decreases s - from
+
+  if s >= middle {
+    (ticks, rest) = (middle - from, max(t - s, 0))
+    split_moves_earlier(f, g, t, from, middle, to, s - ticks)
+    prove growth.added(g, ticks, rest) <= growth.added(f, ticks, s - ticks)
+    repeating.never_falls(g, t - s + ticks, rest + ticks)
+  }
+}
+
 // Over from..to, f grows by `work` in every `ticks` ticks.
 spec fn is_even(f: Repeating, from: Int, to: Int, ticks: Int, work: Int) -> Bool {
   every s in from..to - ticks { f.value(s + ticks) == f.value(s) + work }

@@ -118,6 +118,48 @@ proof fn windows_join(
   claim is_window(both, f, g, from, to)
 }
 
+proof fn early_waits_are_enough(
+  early: Repeating,
+  f: Repeating,
+  g: Repeating,
+  from: Int,
+  middle: Int,
+  to: Int,
+) {
+  require from < middle < to, is_window(early, f, g, from, middle)
+  require always_adds_more(g, from, to, middle - from, f, from)
+  claim is_window(early, f, g, from, to)
+
+  prove every t: Tick {
+    if t.n >= 0 {
+      most_excess(f, g, t.n, from, middle) == most_excess(f, g, t.n, from, to)
+    }
+  } by {
+    wait_moves_earlier(f, g, t.n, from, middle, to, worst_wait(f, g, t.n, from, to))
+  }
+}
+
+proof fn wait_moves_earlier(
+  f: Repeating,
+  g: Repeating,
+  t: Int,
+  from: Int,
+  middle: Int,
+  to: Int,
+  u: Int,
+) {
+  require from < middle < to, from <= u < to, t >= 0
+  require always_adds_more(g, from, to, middle - from, f, from)
+  claim excess(f, g, t, u) <= most_excess(f, g, t, from, middle)
+  decreases u - from
+
+  if u >= middle {
+    ticks = middle - from
+    wait_moves_earlier(f, g, t, from, middle, to, u - ticks)
+    prove growth.added(f, ticks, t + u - ticks) <= growth.added(g, ticks, u - ticks)
+  }
+}
+
 // Over from..to, g grows by `work` in every `ticks` ticks.
 spec fn is_even(g: Repeating, from: Int, to: Int, ticks: Int, work: Int) -> Bool {
   every u in from..to - ticks { g.value(u + ticks) == g.value(u) + work }

@@ -1,0 +1,42 @@
+part of growth
+
+// Where the curve is straight at both ends of the ticks, what they add is at its extremes at the
+// first and the last step.
+proof fn changes_evenly(
+  curve: Repeating,
+  ticks: Int,
+  tick: Int,
+  now: Stretch,
+  later: Stretch,
+  step: Int,
+) {
+  require curve.has_stretch(tick, now), curve.has_stretch(tick + ticks, later)
+  require 1 <= step <= min(now.ticks, later.ticks)
+
+  spec first = added(curve, ticks, tick)
+  spec last = added(curve, ticks, tick + step)
+  claim last == later.work - now.work + (later.slope - now.slope) * step
+  claim every t in tick..=tick + step {
+    min(first, last) <= added(curve, ticks, t) <= max(first, last)
+  } by {
+    prove added(curve, ticks, t) == first + (later.slope - now.slope) * (t - tick)
+    if later.slope >= now.slope {
+      mul_monotonic(t - tick, step, later.slope - now.slope)
+    } else {
+      mul_monotonic(t - tick, step, now.slope - later.slope)
+    }
+  }
+}
+
+proof fn one_period_is_enough(curve: Repeating, ticks: Int, from: Int, most: Int, tick: Int) {
+  require ticks >= 0, from <= curve.start, from <= tick
+  require every t in from..=curve.line.end { added(curve, ticks, t) <= most }
+  claim added(curve, ticks, tick) <= most
+  decreases tick - from
+
+  if tick > curve.line.end {
+    one_period_is_enough(curve, ticks, from, most, tick - curve.period)
+    repeating.many_laps(curve, tick - curve.period, 1)
+    repeating.many_laps(curve, tick - curve.period + ticks, 1)
+  }
+}
