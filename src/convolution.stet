@@ -2,13 +2,15 @@
 //
 // One split gives a shifted copy of g, and so the convolution is the minimum of such copies. The
 // minimum for a range of splits is called a window here. Where f is straight, or repeats, the next
-// window is a shifted copy of the last, so that n splits take only log n minimums.
+// window is a shifted copy of the last, so that n splits take only log n minimums. So is the window
+// of any part of f that has come before, which plan.stet finds.
 
 part proofs/convolution
 
 import ./crossing { always_under, first_above }
-import ./growth { always_adds_more, outgrows }
+import ./growth { added, always_adds_more, is_even, outgrows }
 import ./overflow { Overflow, narrow }
+import ./plan { Known, Plan, comes_again }
 import ./pointwise { minimum }
 import ./polyline
 import ./repeating { Repeating, Tick }
@@ -75,9 +77,22 @@ fn convolve_by_rate(fast: Repeating, slow: Repeating) -> Repeating fails Overflo
 // Returns the cheapest of the splits that give f at least `from` ticks, and fewer than `to`.
 fn window(f: Repeating, g: Repeating, from: Int, to: Int) -> Repeating fails Overflow {
   require 0 <= from < to <= f.line.end
-  decreases to - from
   claim terminates
   claim if succeeds { is_window(result, f, g, from, to) }
+
+  var plan = Plan(f, from, to)
+  planned_window(f, g, from, to, edit plan)
+}
+
+fn planned_window(f: Repeating, g: Repeating, from: Int, to: Int, edit plan: Plan) -> Repeating
+    fails Overflow {
+  require 0 <= from < to <= f.line.end
+  proved require keeps_windows(plan, f, g)
+  decreases to - from
+  claim terminates
+  claim if succeeds {
+    is_window(result, f, g, from, to) and keeps_windows(plan, f, g)
+  }
 
   first = f.line.corner_before(from)
   last = f.line.corner_before(to - 1)
@@ -91,27 +106,39 @@ fn window(f: Repeating, g: Repeating, from: Int, to: Int) -> Repeating fails Ove
     return all_splits
   }
 
-  // Merging halves keeps most of the minimums short.
-  middle = f.line.corners[(first + last + 1) / 2].tick
-  proof middle_is_inside(f, from, to, first, last, (first + last + 1) / 2)
-
-  // allow(deep-input): each call has half the corners, so the depth is the log of their number.
-  early = window(f, g, from, middle)
-
-  // If f always adds more than g in that many ticks, it never costs more to give them to g.
-  if outgrows(f, from, to, middle - from, g, since: 0) {
-    proof early_splits_are_enough(early, f, g, from, middle, to)
-    return early
+  cut = plan.cut(f, from, to, first, last)
+  if plan.recall(f, from, to, cut) is some(known) {
+    again = known.window.shifted(from - known.from, f.work_between(known.from, from))
+    proof window_comes_again(again, known, f, g, from, to)
+    return again
   }
 
-  prove every t: Tick {
-    least_cost(f, g, t.n, from, to)
-      == min(least_cost(f, g, t.n, from, middle), least_cost(f, g, t.n, middle, to))
-  } by {
-    windows_join(f, g, t.n, from, middle, to)
+  // allow(deep-input): the depth is a few times the log of the corners, plus the plan's rounds.
+  early = planned_window(f, g, from, cut.tick, edit plan)
+  ticks = cut.tick - from
+  whole = if outgrows(f, from, to, ticks, g, since: 0) {
+    // f always adds more than g in that many ticks, so it never costs more to give them to g.
+    proof early_splits_are_enough(early, f, g, from, cut.tick, to)
+    early
+  } else if cut.copies > 1 {
+    all = repeated(early, cut.copies, ticks, f.work_between(from, cut.tick))
+    prove every t: Tick { all.value(t.n) == least_cost(f, g, t.n, from, to) } by {
+      copies_make_a_window(early, f, g, from, to, cut.copies, ticks, added(f, ticks, from), t.n)
+    }
+
+    all
+  } else {
+    late = planned_window(f, g, cut.tick, to, edit plan)
+    both = minimum(early, late)
+    prove every t: Tick { both.value(t.n) == least_cost(f, g, t.n, from, to) } by {
+      windows_join(f, g, t.n, from, cut.tick, to)
+    }
+
+    both
   }
 
-  minimum(early, window(f, g, middle, to))
+  plan.keep(from, to, cut, whole)
+  whole
 }
 
 // Returns the minimum of `count` copies of a curve, each of which is `ticks` later and `work`

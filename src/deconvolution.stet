@@ -6,10 +6,10 @@
 
 part proofs/deconvolution
 
-import ./convolution
 import ./crossing { first_above }
-import ./growth { always_adds_more, outgrows }
+import ./growth { added, always_adds_more, is_even, outgrows }
 import ./overflow { Overflow, narrow }
+import ./plan { Known, Plan, comes_again }
 import ./pointwise { is_higher_of, maximum, with_tail_of }
 import ./polyline { Polyline }
 import ./repeating { Repeating, Tick }
@@ -58,9 +58,21 @@ pub fn deconvolution(f: Repeating, g: Repeating) -> Repeating fails Overflow {
 // Returns the most that f leads by at the waits in from..to, less its lead at `from`.
 fn window(f: Repeating, g: Repeating, from: Int, to: Int) -> Repeating fails Overflow {
   require 0 <= from < to <= g.line.end
+  claim terminates
+  claim if succeeds { result.is_in_step(f) and is_window(result, f, g, from, to) }
+
+  var plan = Plan(g, from, to)
+  planned_window(f, g, from, to, edit plan)
+}
+
+fn planned_window(f: Repeating, g: Repeating, from: Int, to: Int, edit plan: Plan) -> Repeating
+    fails Overflow {
+  require 0 <= from < to <= g.line.end
+  proved require keeps_windows(plan, f, g)
   decreases to - from
   claim terminates
   claim if succeeds { result.is_in_step(f) and is_window(result, f, g, from, to) }
+  claim if succeeds { keeps_windows(plan, f, g) }
 
   first = g.line.corner_before(from)
   last = g.line.corner_before(to - 1)
@@ -72,22 +84,60 @@ fn window(f: Repeating, g: Repeating, from: Int, to: Int) -> Repeating fails Ove
     return all_waits
   }
 
-  middle = g.line.corners[(first + last + 1) / 2].tick
-  proof convolution.middle_is_inside(g, from, to, first, last, (first + last + 1) / 2)
+  cut = plan.cut(g, from, to, first, last)
+  if plan.recall(g, from, to, cut) is some(known) { return moved(known, f, g, from, to) }
 
-  // allow(deep-input): each call has half the corners, so the depth is the log of their number.
-  early = window(f, g, from, middle)
+  // allow(deep-input): the depth is a few times the log of the corners, plus the plan's rounds.
+  early = planned_window(f, g, from, cut.tick, edit plan)
+  ticks = cut.tick - from
+  whole = if outgrows(g, from, to, ticks, f, since: from) {
+    // g always adds more than f in that many ticks, so it never gives more to wait them too.
+    proof early_waits_are_enough(early, f, g, from, cut.tick, to)
+    early
+  } else if cut.copies > 1 {
+    all = repeated(early, cut.copies, ticks, g.work_between(from, cut.tick))
+    prove every t: Tick {
+      if t.n >= 0 {
+        all.value(t.n) + excess(f, g, 0, from) == most_excess(f, g, t.n, from, to)
+      }
+    } by {
+      copies_make_a_window(early, f, g, from, to, cut.copies, ticks, added(g, ticks, from), t.n)
+    }
 
-  // If g always adds more than f in that many ticks, it never gives more to wait them too.
-  if outgrows(g, from, to, middle - from, f, since: from) {
-    proof early_waits_are_enough(early, f, g, from, middle, to)
-    return early
+    all
+  } else {
+    late = planned_window(f, g, cut.tick, to, edit plan)
+    both = maximum(early, late, lead_gained(f, g, from, cut.tick))
+    proof windows_join(both, early, late, f, g, from, cut.tick, to)
+    both
   }
 
-  late = window(f, g, middle, to)
-  both = maximum(early, late, lead_gained(f, g, from, middle))
-  proof windows_join(both, early, late, f, g, from, middle, to)
-  both
+  plan.keep(from, to, cut, whole)
+  whole
+}
+
+// Returns the window of from..to, given that of an earlier part of g with the same slopes.
+fn moved(known: Known, f: Repeating, g: Repeating, from: Int, to: Int) -> Repeating fails Overflow {
+  proved require from < to, comes_again(g, known, from, to)
+  proved require is_window(known.window, f, g, known.from, known.to)
+  claim terminates
+  claim if succeeds {
+    result.is_in_step(known.window) and is_window(result, f, g, from, to)
+  }
+
+  shift = from - known.from
+  prove excess(f, g, shift, known.from) <= most_excess(f, g, shift, known.from, known.to)
+  base = narrow(known.window.at(shift) - (f.at(from) - f.at(known.from)))
+  again = known.window.after(shift).shifted(0, base)
+  prove every t: Tick {
+    if t.n >= 0 {
+      again.value(t.n) + excess(f, g, 0, from) == most_excess(f, g, t.n, from, to)
+    }
+  } by {
+    excess_comes_again(f, g, t.n, from, to, shift, added(g, shift, known.from))
+  }
+
+  again
 }
 
 fn lead_gained(f: Repeating, g: Repeating, from: Int, to: Int) -> Int fails Overflow {

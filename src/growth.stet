@@ -54,6 +54,19 @@ pub fn outgrows(
   growth(f, ticks, from, to - ticks - 1) is some(own) and own.least >= most
 }
 
+// Over from..to, the curve grows by `work` in every `ticks` ticks.
+pub spec fn is_even(curve: Repeating, from: Int, to: Int, ticks: Int, work: Int) -> Bool {
+  every t in from..to - ticks { curve.value(t + ticks) == curve.value(t) + work }
+}
+
+pub fn repeats_in(curve: Repeating, from: Int, to: Int, ticks: Int) -> Bool {
+  require 0 <= from < to, 1 <= ticks < to - from
+  claim terminates
+  claim if result { is_even(curve, from, to, ticks, added(curve, ticks, from)) }
+
+  growth(curve, ticks, from, to - ticks - 1) is some(found) and found.least == found.most
+}
+
 // Returns the least and the most that `ticks` ticks add, if they begin in from..=last. It gives up
 // where a long run lines up with many laps of the tail, as that would take a visit to each.
 fn growth(curve: Repeating, ticks: Int, from: Int, last: Int) -> Growth? {

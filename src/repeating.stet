@@ -60,6 +60,16 @@ pub fn Repeating.at(self, tick: Int) -> i128 {
   @stretch_at(tick).work
 }
 
+// Returns the work that's added between two ticks of the line.
+pub fn Repeating.work_between(self, from: Int, to: Int) -> Int {
+  require 0 <= from <= to <= @line.end
+  claim result == @value(to) - @value(from) and result >= 0
+
+  proof never_falls(self, from, to)
+  proof polyline.stays_in_range(@line, to)
+  Int(@at(to) - @at(from))
+}
+
 pub fn Repeating.stretch_at(self, tick: Int) -> Stretch {
   require tick >= 0
   claim @has_stretch(tick, result)
@@ -131,6 +141,7 @@ pub fn Repeating.copy_onto(self, edit line: Polyline, end: Int, delay: Int = 0) 
 // Returns this curve moved `ticks` later and `work` higher. It's flat until it begins.
 pub fn Repeating.shifted(self, ticks: Int, work: Int) -> Repeating fails Overflow {
   require ticks >= 0, work >= 0
+  claim if succeeds { result.is_in_step(self) }
   claim if succeeds {
     every t: Tick { result.value(t.n) == @value(t.n - ticks) + work }
   } by {

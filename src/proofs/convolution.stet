@@ -124,6 +124,51 @@ proof fn windows_join(f: Repeating, g: Repeating, t: Int, from: Int, middle: Int
     == min(least_cost(f, g, t, from, middle), least_cost(f, g, t, middle, to))
 }
 
+spec fn keeps_windows(plan: Plan, f: Repeating, g: Repeating) -> Bool {
+  every _, known in plan.kept { is_window(known.window, f, g, known.from, known.to) }
+}
+
+proof fn window_comes_again(
+  again: Repeating,
+  known: Known,
+  f: Repeating,
+  g: Repeating,
+  from: Int,
+  to: Int,
+) {
+  spec shift = from - known.from
+  spec work = added(f, shift, known.from)
+
+  require from < to, comes_again(f, known, from, to)
+  require is_window(known.window, f, g, known.from, known.to)
+  require every t: Tick { again.value(t.n) == known.window.value(t.n - shift) + work }
+
+  claim is_window(again, f, g, from, to)
+
+  prove every t: Tick { again.value(t.n) == least_cost(f, g, t.n, from, to) } by {
+    costs_come_again(f, g, t.n, from, to, shift, work)
+  }
+}
+
+proof fn costs_come_again(
+  f: Repeating,
+  g: Repeating,
+  t: Int,
+  from: Int,
+  to: Int,
+  shift: Int,
+  work: Int,
+) {
+  require from < to, is_even(f, from - shift, to, shift, work)
+  claim least_cost(f, g, t, from, to)
+    == least_cost(f, g, t - shift, from - shift, to - shift) + work
+
+  late = best_split(f, g, t, from, to)
+  early = best_split(f, g, t - shift, from - shift, to - shift)
+  prove cost(f, g, t, late) == cost(f, g, t - shift, late - shift) + work
+  prove cost(f, g, t, early + shift) == cost(f, g, t - shift, early) + work
+}
+
 proof fn early_splits_are_enough(
   early: Repeating,
   f: Repeating,
@@ -160,11 +205,6 @@ proof fn split_moves_earlier(
     prove growth.added(g, ticks, rest) <= growth.added(f, ticks, s - ticks)
     repeating.never_falls(g, t - s + ticks, rest + ticks)
   }
-}
-
-// Over from..to, f grows by `work` in every `ticks` ticks.
-spec fn is_even(f: Repeating, from: Int, to: Int, ticks: Int, work: Int) -> Bool {
-  every s in from..to - ticks { f.value(s + ticks) == f.value(s) + work }
 }
 
 proof fn copies_make_a_window(
@@ -227,24 +267,6 @@ proof fn laps_make_a_window(
   } by {
     copies_make_a_window(one, f, g, f.start, f.start + period, laps, f.period, f.gain, t.n)
   }
-}
-
-pub proof fn middle_is_inside(
-  f: Repeating,
-  from: Int,
-  to: Int,
-  first: Int,
-  last: Int,
-  middle: Int,
-) {
-  require from < to, f.line.run_has(first, from), f.line.run_has(last, to - 1), first != last
-  require middle == (first + last + 1) / 2
-  claim first < middle <= last and from < f.line.corners[middle].tick < to
-
-  if last < first { polyline.corners_are_in_order(f.line, last, first) }
-  polyline.corners_are_in_order(f.line, first, middle)
-  polyline.run_is_straight(f.line, middle)
-  if middle < last { polyline.corners_are_in_order(f.line, middle, last) }
 }
 
 // Giving f more than all the ticks is never cheaper than giving it all of them.

@@ -118,6 +118,31 @@ proof fn windows_join(
   claim is_window(both, f, g, from, to)
 }
 
+spec fn keeps_windows(plan: Plan, f: Repeating, g: Repeating) -> Bool {
+  every _, known in plan.kept {
+    known.window.is_in_step(f) and is_window(known.window, f, g, known.from, known.to)
+  }
+}
+
+proof fn excess_comes_again(
+  f: Repeating,
+  g: Repeating,
+  t: Int,
+  from: Int,
+  to: Int,
+  shift: Int,
+  work: Int,
+) {
+  require from < to, is_even(g, from - shift, to, shift, work)
+  claim most_excess(f, g, t, from, to)
+    == most_excess(f, g, t + shift, from - shift, to - shift) - work
+
+  late = worst_wait(f, g, t, from, to)
+  early = worst_wait(f, g, t + shift, from - shift, to - shift)
+  prove excess(f, g, t, late) == excess(f, g, t + shift, late - shift) - work
+  prove excess(f, g, t, early + shift) == excess(f, g, t + shift, early) - work
+}
+
 proof fn early_waits_are_enough(
   early: Repeating,
   f: Repeating,
@@ -158,11 +183,6 @@ proof fn wait_moves_earlier(
     wait_moves_earlier(f, g, t, from, middle, to, u - ticks)
     prove growth.added(f, ticks, t + u - ticks) <= growth.added(g, ticks, u - ticks)
   }
-}
-
-// Over from..to, g grows by `work` in every `ticks` ticks.
-spec fn is_even(g: Repeating, from: Int, to: Int, ticks: Int, work: Int) -> Bool {
-  every u in from..to - ticks { g.value(u + ticks) == g.value(u) + work }
 }
 
 proof fn copies_make_a_window(
