@@ -61,7 +61,7 @@ fn window(f: Repeating, g: Repeating, from: Int, to: Int) -> Repeating fails Ove
   claim terminates
   claim if succeeds { result.is_in_step(f) and is_window(result, f, g, from, to) }
 
-  var plan = Plan(g, from, to)
+  var plan = Plan(g, from, to, other: f)
   planned_window(f, g, from, to, edit plan)
 }
 

@@ -13,9 +13,12 @@ import ./repeating { Repeating }
 // With fewer runs than this, planning costs more than it saves.
 const few_runs = 32
 
-// A round has to remove at least one piece in this many. That keeps the rounds few, and so both the
-// time for planning and the number of windows that are kept.
-const least_share = 64
+// Making a window takes about as long as looking at this many pieces, and one more for each of the
+// other curve's runs.
+const window_cost = 64
+
+// A kept window takes memory, so among many pieces, a pair has to come more often than this.
+const few_pairs = 8
 
 // The round of a corner that no round has joined, and of a piece that's a single run.
 const no_round = Int.max_value()
@@ -39,7 +42,8 @@ pub type Plan {
 }
 
 // Each run begins as a piece, and each round joins the commonest pair of neighbors wherever it is.
-pub fn Plan.new(f: Repeating, from: Int, to: Int) -> Plan {
+// The windows will be made of copies of the `other` curve.
+pub fn Plan.new(f: Repeating, from: Int, to: Int, other: Repeating) -> Plan {
   require 0 <= from < to <= f.line.end
   claim terminates
   claim result.kept.is_empty()
@@ -58,7 +62,7 @@ pub fn Plan.new(f: Repeating, from: Int, to: Int) -> Plan {
 
   plan.rounds = List.filled(pieces.size, no_round)
   for round in 0..plan.rounds.size {
-    pair = commonest_pair(pieces) else break
+    pair = pair_to_join(pieces, other.line.corners.size) else break
     pieces = plan.join(pieces, pair, round)
   }
 
@@ -66,11 +70,14 @@ pub fn Plan.new(f: Repeating, from: Int, to: Int) -> Plan {
   plan
 }
 
-fn commonest_pair(pieces: [Piece]) -> (Kind, Kind)? {
+// Returns the commonest pair of neighbors, if joining it is worth the time and the memory.
+fn pair_to_join(pieces: [Piece], other_runs: Size) -> (Kind, Kind)? {
   var counts = Map<(Kind, Kind), Int>()
   for at in 1..pieces.size { counts.increment((pieces[at - 1].kind, pieces[at].kind)) }
   commonest = try counts.entry_list().max_by(entry => entry.value)
-  if commonest.value > pieces.size.ceil_div(least_share) { commonest.key } else { none }
+  is_common = commonest.value > min(pieces.size / window_cost, few_pairs)
+  saves_time = commonest.value > pieces.size.ceil_div(window_cost + other_runs)
+  if is_common and saves_time { commonest.key } else { none }
 }
 
 // If the pair is of one kind, then all the pieces of that kind in a row become one.

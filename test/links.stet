@@ -28,6 +28,13 @@ fn measured(edit rng: Rng) -> Curve {
   Curve.token_bucket(rng.below(3000), Rate(10_000 + rng.below(90_000), per: 100_000))
 }
 
+// A link whose service was measured, and so has a long cycle with no pattern inside it.
+fn traced(edit rng: Rng) -> List<Stage> {
+  var totals: List<Int> = [0]
+  for tick in 0..100 { totals.push(totals[tick] + rng.below(26)) }
+  ["a", "b"].map(name => Stage { name, service: Curve.from_totals(totals, period: 100) })
+}
+
 fn check(what: Str, stages: [Stage], curves: [Curve]) {
   route = stages.map(stage => stage.name)
   flows = List.filled_by(curves.size, at => Flow { name: "{at}", arrivals: curves[at], route })
@@ -52,5 +59,8 @@ fn main() {
     check("two buckets on two links, {seed}", links(edit rng, 2), [p, q])
     check("batches and a bucket on two links, {seed}", links(edit rng, 2), [x, p])
     check("batches and three buckets on a link, {seed}", links(edit rng, 1), [y, p, q, r])
+    if seed == 0 {
+      check("two flows of batches on measured links", traced(edit rng), [x, y])
+    }
   }
 }
