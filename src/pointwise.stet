@@ -48,9 +48,10 @@ pub fn minimum(f: Repeating, g: Repeating) -> Repeating fails Overflow {
 
   have_same_rate = not f.outpaces(g) and not g.outpaces(f)
   period = f.common_period(g)
+  lap_end = max(f.start, g.start) + period
   var line = Polyline.starting_at(min(f.line.base, g.line.base))
   var is_f_lower = f.line.base <= g.line.base
-  while not (have_same_rate and line.end - period >= max(f.start, g.start)) {
+  while not (have_same_rate and line.end >= lap_end) {
     decreases Int.max_value() - line.end
     invariant every t in 0..=line.end { line.value(t) == min(f.value(t), g.value(t)) }
     invariant line.top == if is_f_lower { f.value(line.end) } else { g.value(line.end) }
@@ -58,6 +59,11 @@ pub fn minimum(f: Repeating, g: Repeating) -> Repeating fails Overflow {
     low = if is_f_lower { f } else { g }
     high = if is_f_lower { g } else { f }
     crossing = first_above(low, high, line.end) else return with_tail_of(low, line)
+    if have_same_rate and crossing > lap_end {
+      low.copy_onto(edit line, Int(lap_end))
+      break
+    }
+
     low.copy_onto(edit line, crossing - 1)
     proof repeating.never_falls(high, crossing - 1, crossing)
     line.extend(1, narrow(high.at(crossing) - line.top))
