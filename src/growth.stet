@@ -1,5 +1,6 @@
 // How much a curve grows in some number of ticks, wherever those begin. A convolution or a
-// deconvolution can leave out the part of one curve that always grows by more than the other.
+// deconvolution can leave out the part of one curve that always grows by more than the other, and
+// reuse its work on a part that repeats.
 
 part proofs/growth
 

@@ -17,8 +17,10 @@ const few_runs = 32
 // other curve's runs.
 const window_cost = 64
 
-// A kept window takes memory, so among many pieces, a pair has to come more often than this.
+// A kept window takes memory. So a pair is only joined if it comes more than `few_pairs` times, or
+// more than once in `few_pieces`.
 const few_pairs = 8
+const few_pieces = 512
 
 // The round of a corner that no round has joined, and of a piece that's a single run.
 const no_round = Int.max_value()
@@ -75,7 +77,7 @@ fn pair_to_join(pieces: [Piece], other_runs: Size) -> (Kind, Kind)? {
   var counts = Map<(Kind, Kind), Int>()
   for at in 1..pieces.size { counts.increment((pieces[at - 1].kind, pieces[at].kind)) }
   commonest = try counts.entry_list().max_by(entry => entry.value)
-  is_common = commonest.value > min(pieces.size / window_cost, few_pairs)
+  is_common = commonest.value > min(pieces.size / few_pieces, few_pairs)
   saves_time = commonest.value > pieces.size.ceil_div(window_cost + other_runs)
   if is_common and saves_time { commonest.key } else { none }
 }
@@ -105,8 +107,7 @@ fn Plan.join(edit self, pieces: [Piece], pair: (Kind, Kind), round: Int) -> List
   joined
 }
 
-// Cuts a range where it was joined last. `first` and `last` are the runs that it begins and ends
-// in.
+// Cuts a range where it was joined last. It begins in run `first`, and ends in run `last`.
 pub fn Plan.cut(self, f: Repeating, from: Int, to: Int, first: Size, last: Size) -> Cut {
   require 0 <= from < to <= f.line.end
   proved require f.line.run_has(first, from), f.line.run_has(last, to - 1), first != last
