@@ -80,7 +80,7 @@ fn window(f: Repeating, g: Repeating, from: Int, to: Int) -> Repeating fails Ove
   claim terminates
   claim if succeeds { is_window(result, f, g, from, to) }
 
-  var plan = Plan(f, from, to, other: g)
+  var plan = Plan(f, from, to, other_runs: g.line.corners.size)
   planned_window(f, g, from, to, edit plan)
 }
 

@@ -61,7 +61,9 @@ fn window(f: Repeating, g: Repeating, from: Int, to: Int) -> Repeating fails Ove
   claim terminates
   claim if succeeds { result.is_in_step(f) and is_window(result, f, g, from, to) }
 
-  var plan = Plan(g, from, to, other: f)
+  // A wait may pass all of f's opening, so a window need only have the runs of its cycle.
+  cycle_runs = f.line.corners[f.line.corner_before(f.start)..].size
+  var plan = Plan(g, from, to, other_runs: cycle_runs)
   planned_window(f, g, from, to, edit plan)
 }
 

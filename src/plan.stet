@@ -44,8 +44,8 @@ pub type Plan {
 }
 
 // Each run begins as a piece, and each round joins the commonest pair of neighbors wherever it is.
-// The windows will be made of copies of the `other` curve.
-pub fn Plan.new(f: Repeating, from: Int, to: Int, other: Repeating) -> Plan {
+// Each window will take a pass over at least `other_runs` runs of the other curve.
+pub fn Plan.new(f: Repeating, from: Int, to: Int, other_runs: Size) -> Plan {
   require 0 <= from < to <= f.line.end
   claim terminates
   claim result.kept.is_empty()
@@ -64,7 +64,7 @@ pub fn Plan.new(f: Repeating, from: Int, to: Int, other: Repeating) -> Plan {
 
   plan.rounds = List.filled(pieces.size, no_round)
   for round in 0..plan.rounds.size {
-    pair = pair_to_join(pieces, other.line.corners.size) else break
+    pair = pair_to_join(pieces, other_runs) else break
     pieces = plan.join(pieces, pair, round)
   }
 
