@@ -155,13 +155,18 @@ A curve begins at 0 and never falls. Numbers that don't make one fail with `Inva
 | `Network` | When a stage's load doesn't fit, or when any of the calls above would, for any flow or stage. The whole network then fails |
 
 ## Cost
-A curve is stored as runs of one slope, at 24 bytes each, so a latency or a burst of a trillion usually costs little more than one of ten. Bounds for curves of a million runs took under 0.1 s, and chaining two of 3,000 runs took 1 s. That grows with the product of their sizes, and so does the time for departures. A network takes a few calls for each step of each route: 100,000 token buckets at one stage took 1 s, and so did one through 100,000 stages. A hub with 100,000 copies took under 1 s.
+A curve is stored as runs of one slope, at 24 bytes each, so a latency or a burst of a trillion usually costs little more than one of ten. Bounds for curves of a million runs took under 0.1 s.
+
+A chain or departures take one pass over one curve for each different part of the other, leaving out parts that can't hold the worst case. What a link has left after batches or a token bucket may have a run for almost every tick, but has few different parts. So two sensors that each send every 100,000 ticks, over two links of 25 per 2, took 0.2 s, and two token buckets with rates of five digits took 0.1 s on one link. Ten times the period, or one more digit, takes ten times as long.
+
+A network takes a few calls for each step of each route: 100,000 token buckets at one stage took 1 s, and so did one through 100,000 stages. A hub with 100,000 copies took under 1 s.
 
 Small numbers can still ask for a lot of time or memory:
+- **Two long curves with little pattern, at equal or close rates.** The time to chain them, or for departures, grows with the product of their sizes. Two random curves of 3,000 runs took 0.5 s. A line of equal links that three or more flows share comes near that, if their rates have many digits or their periods share few factors. Three token buckets of five digits took 8 s and 550 MB on two links, where they take 0.2 s on one, and other such networks took 20 s.
 - **A rate with many digits.** Whole units aside, a in b ticks takes about 2 × min(a, b − a) runs, so `Rate(333_333_333, per: 1_000_000_000)` needs 16 GB, where `Rate(1, per: 3)` takes two runs. Round arrivals up and service down, and the bounds stay safe.
-- **A large result.** A sum or a leftover may repeat only after the least common multiple of the two periods, and a chain of stages with equal or close rates may take that long to settle. Batch services of 1,009 per 1,009 ticks and 1,013 per 1,013 chain to half a million runs, and periods near 100,000 would need billions. A network adds up all the flows at each stage, so their periods had better share factors. Departures have a run for each cycle that a stage takes to clear a large batch.
+- **A large result.** A sum or a leftover may repeat only after the least common multiple of the two periods, and a chain of stages with equal or close rates may take that long to settle. Batch services of 1,009 per 1,009 ticks and 1,013 per 1,013 chain to half a million runs, and periods near 100,000 would need billions. A network adds up all the flows at each stage, so their periods had better share factors: a camera every 16,667 ticks and a sensor every 100,000 needed over 3 GB on two links. A link's own cycle counts too: what one of 25 per 2 has left after a flow with a period of a billion ticks has a billion runs. Departures have a run for each cycle that a stage takes to clear a large batch.
 - **A large step on the way to a chain or to departures.** Where a large batch meets a stage with a short cycle, such as 3 per 2 ticks, there can be a run for each cycle that the batch takes, even if the result has only a few.
-- **Equal or very close rates, at long periods.** Bounds need no more memory than their curves, but may then have to visit each run of the lap, and so may a minimum, a leftover or departures. A bound for batches of 1,000,003 and 999,983 took 0.1 s, and that grows in step with the periods.
+- **Equal or very close rates, at long periods.** Bounds need no more memory than their curves, but may then have to visit each run of the lap, and so may a minimum, a leftover or departures. A bound for batches of 1,000,003 and 999,983 took 0.1 s, and that grows in step with the periods. However slowly two cycles close, they take a number of laps that grows only with the digits of the answer, so the leftover of a stage that's almost full is quick if its lap is short.
 
 The package sets no limit, so billions of runs use up the memory. Choose ticks so that the periods are small or share factors, and limit work on curves from outside:
 
@@ -199,7 +204,7 @@ The first two are about real traffic. In them, work is *waiting* at a stage from
 - **Each way to make a curve makes the one in the table,** and sums, minimums and `at` are exact. `opening` and `cycle` make the curve again, no runs that make it take fewer ticks, and `rate` is the cycle's.
 - **Good input gets an answer** from each way to make a curve, from `at` and from `plus`, except as the table of overflows says. A bound that fits is given, if the lap fits too or the service pulls away.
 
-The compiler also proves that every index and conversion is in range. Some things are only checked at run time, and would panic: a few 128-bit sums, the depth of two recursions, a few lookups in a network, and that a network takes each flow through its stages once and in turn. Nothing is proved about time or memory.
+The compiler also proves that every index and conversion is in range. Some things are only checked at run time, and would panic: a few 128-bit sums, the depth of two recursions, a sum and a lookup in their plan, a few lookups in a network, and that a network takes each flow through its stages once and in turn. Nothing is proved about time or memory.
 
 ## What's only tested
 - That `min`, `convolve`, `chain`, `leftover` and `departures` give a curve, since their proofs would allow an `Overflow` on any input. They're tried on small curves, on those curves with ticks and work magnified by up to 2^40 (2^32 for three stages), on batches at unrelated periods up to 2^58, and on a few others. Nothing checks how near the limit they can go.
@@ -207,6 +212,7 @@ The compiler also proves that every index and conversion is in range. Some thing
 - A network's list of overloaded stages, that an unbounded buffer always shows the stage's load, which flows are named as having no curve, and reading by name.
 - That the order of a network's lists changes no number, and that passing two stages in turn gives the departures of their chain.
 - That a long run beside a cycle, or two cycles that close slowly, are passed without a visit to each cycle.
+- That small networks of batches and token buckets take seconds at most, which test/links.stet tries on 25 drawn ones.
 - That some real traffic reaches a bound, for a few token buckets. It needn't for every curve, or in a network.
 - Which failure bad input gets, and the words of all text.
 
