@@ -83,6 +83,7 @@ fn search_by_laps(f: Repeating, g: Repeating, margin: Int, wait: Int, from: Int)
   lap = f.common_period(g)
   var tick = from, leap: i128 = 0
   loop {
+    // Nothing crosses before `tick`.
     invariant tick >= from and leap >= 0 and stays_under(f, g, margin, wait, from, tick)
     decreases (Int.max_value() - tick, leap)
 

@@ -128,15 +128,12 @@ fn moved(known: Known, f: Repeating, g: Repeating, from: Int, to: Int) -> Repeat
   }
 
   shift = from - known.from
-  prove excess(f, g, shift, known.from) <= most_excess(f, g, shift, known.from, known.to)
   base = narrow(known.window.at(shift) - (f.at(from) - f.at(known.from)))
   again = known.window.after(shift).shifted(0, base)
   prove every t: Tick {
     if t.n >= 0 {
       again.value(t.n) + excess(f, g, 0, from) == most_excess(f, g, t.n, from, to)
     }
-  } by {
-    excess_comes_again(f, g, t.n, from, to, shift, added(g, shift, known.from))
   }
 
   again

@@ -66,7 +66,6 @@ pub fn Repeating.work_between(self, from: Int, to: Int) -> Int {
   claim result == @value(to) - @value(from) and result >= 0
 
   proof never_falls(self, from, to)
-  proof polyline.stays_in_range(@line, to)
   Int(@at(to) - @at(from))
 }
 

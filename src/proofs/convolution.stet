@@ -145,28 +145,7 @@ proof fn window_comes_again(
 
   claim is_window(again, f, g, from, to)
 
-  prove every t: Tick { again.value(t.n) == least_cost(f, g, t.n, from, to) } by {
-    costs_come_again(f, g, t.n, from, to, shift, work)
-  }
-}
-
-proof fn costs_come_again(
-  f: Repeating,
-  g: Repeating,
-  t: Int,
-  from: Int,
-  to: Int,
-  shift: Int,
-  work: Int,
-) {
-  require from < to, is_even(f, from - shift, to, shift, work)
-  claim least_cost(f, g, t, from, to)
-    == least_cost(f, g, t - shift, from - shift, to - shift) + work
-
-  late = best_split(f, g, t, from, to)
-  early = best_split(f, g, t - shift, from - shift, to - shift)
-  prove cost(f, g, t, late) == cost(f, g, t - shift, late - shift) + work
-  prove cost(f, g, t, early + shift) == cost(f, g, t - shift, early) + work
+  prove every t: Tick { again.value(t.n) == least_cost(f, g, t.n, from, to) }
 }
 
 proof fn early_splits_are_enough(
@@ -202,7 +181,6 @@ proof fn split_moves_earlier(
   if s >= middle {
     (ticks, rest) = (middle - from, max(t - s, 0))
     split_moves_earlier(f, g, t, from, middle, to, s - ticks)
-    prove growth.added(g, ticks, rest) <= growth.added(f, ticks, s - ticks)
     repeating.never_falls(g, t - s + ticks, rest + ticks)
   }
 }

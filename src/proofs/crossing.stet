@@ -117,7 +117,6 @@ proof fn earlier_laps_are_clear(
 
   if start > from {
     repeating.whole_laps(f, start - 1, lap)
-    repeating.whole_laps(g, start - 1 + wait, lap)
     repeating.slower_gains_less(f, g, lap)
     earlier_laps_are_clear(f, g, margin, wait, from, start - 1, lap)
   }

@@ -124,25 +124,6 @@ spec fn keeps_windows(plan: Plan, f: Repeating, g: Repeating) -> Bool {
   }
 }
 
-proof fn excess_comes_again(
-  f: Repeating,
-  g: Repeating,
-  t: Int,
-  from: Int,
-  to: Int,
-  shift: Int,
-  work: Int,
-) {
-  require from < to, is_even(g, from - shift, to, shift, work)
-  claim most_excess(f, g, t, from, to)
-    == most_excess(f, g, t + shift, from - shift, to - shift) - work
-
-  late = worst_wait(f, g, t, from, to)
-  early = worst_wait(f, g, t + shift, from - shift, to - shift)
-  prove excess(f, g, t, late) == excess(f, g, t + shift, late - shift) - work
-  prove excess(f, g, t, early + shift) == excess(f, g, t + shift, early) - work
-}
-
 proof fn early_waits_are_enough(
   early: Repeating,
   f: Repeating,
@@ -181,7 +162,6 @@ proof fn wait_moves_earlier(
   if u >= middle {
     ticks = middle - from
     wait_moves_earlier(f, g, t, from, middle, to, u - ticks)
-    prove growth.added(f, ticks, t + u - ticks) <= growth.added(g, ticks, u - ticks)
   }
 }
 

@@ -20,11 +20,6 @@ proof fn changes_evenly(
     min(first, last) <= added(curve, ticks, t) <= max(first, last)
   } by {
     prove added(curve, ticks, t) == first + (later.slope - now.slope) * (t - tick)
-    if later.slope >= now.slope {
-      mul_monotonic(t - tick, step, later.slope - now.slope)
-    } else {
-      mul_monotonic(t - tick, step, now.slope - later.slope)
-    }
   }
 }
 
@@ -36,7 +31,5 @@ proof fn one_period_is_enough(curve: Repeating, ticks: Int, from: Int, most: Int
 
   if tick > curve.line.end {
     one_period_is_enough(curve, ticks, from, most, tick - curve.period)
-    repeating.many_laps(curve, tick - curve.period, 1)
-    repeating.many_laps(curve, tick - curve.period + ticks, 1)
   }
 }
