@@ -166,7 +166,7 @@ Small numbers can still ask for a lot of time or memory:
 - **A rate with many digits.** Whole units aside, a in b ticks takes about 2 × min(a, b − a) runs, so `Rate(333_333_333, per: 1_000_000_000)` needs 16 GB, where `Rate(1, per: 3)` takes two runs. Round arrivals up and service down, and the bounds stay safe.
 - **A large result.** A sum or a leftover may repeat only after the least common multiple of the two periods, and a chain of stages with equal or close rates may take that long to settle. Batch services of 1,009 per 1,009 ticks and 1,013 per 1,013 chain to half a million runs, and periods near 100,000 would need billions. A network adds up all the flows at each stage, so their periods had better share factors: a camera every 16,667 ticks and a sensor every 100,000 needed over 3 GB on two links. A link's own cycle counts too: what one of 25 per 2 has left after a flow with a period of a billion ticks has a billion runs. Departures have a run for each cycle that a stage takes to clear a large batch.
 - **A large step on the way to a chain or to departures.** Where a large batch meets a stage with a short cycle, such as 3 per 2 ticks, there can be a run for each cycle that the batch takes, even if the result has only a few.
-- **Equal or very close rates, at long periods.** Bounds need no more memory than their curves, but may then have to visit each run of the lap, and so may a minimum, a leftover or departures. A bound for batches of 1,000,003 and 999,983 took 0.1 s, and that grows in step with the periods. However slowly two cycles close, they take a number of laps that grows only with the digits of the answer, so the leftover of a stage that's almost full is quick if its lap is short.
+- **Equal or very close rates, at long periods.** Bounds need no more memory than their curves, but may then have to visit each run of the lap, and so may a minimum, a leftover or departures. A bound for batches of 1,000,003 and 999,983 took 0.1 s, and that grows in step with the periods. However slowly two cycles close, only a few laps are visited for each digit of the tick at which they cross, so the leftover of a stage that's almost full is quick if its lap is short.
 
 The package sets no limit, so billions of runs use up the memory. Choose ticks so that the periods are small or share factors, and limit work on curves from outside:
 
