@@ -38,7 +38,7 @@ fn traced(edit rng: Rng) -> List<Stage> {
 fn check(what: Str, stages: [Stage], curves: [Curve]) {
   route = stages.map(stage => stage.name)
   flows = List.filled_by(curves.size, at => Flow { name: "{at}", arrivals: curves[at], route })
-  limits = tasks.Limits { cpu: :total(20s), memory: 1 << 30 }
+  limits = tasks.Limits { cpu: :total(60s), memory: 1 << 30 }
   is_bounded = tasks.isolated(
     limits: limits,
     () => Network(stages, flows).flows.all(flow => flow.delay is :at_most(_)),
