@@ -1,30 +1,19 @@
 // A name may be any text, and never breaks a line of the report or of a refusal.
 
-import minplus { Curve, Flow, InvalidNetwork, Network, Rate, Stage, UnknownStage }
-
-fn server(name: Str, rate: Int) -> Stage {
-  Stage { name, service: Curve.rate_latency(Rate(rate), latency: 1) }
-}
-
-fn flow(name: Str, route: [Text]) -> Flow {
-  Flow { name, arrivals: Curve.batch_arrivals(60, period: 10), route }
-}
-
-fn refusal(stages: [Stage], flows: [Flow]) -> Text? {
-  _ = Network(stages, flows) catch InvalidNetwork(why) { return "{why}" }
-  none
-}
+import minplus { Flow, InvalidNetwork, Network, UnknownStage }
+import ./helpers { batches, flow, refusal, sentence, server }
 
 test "a name can't add a line to the report" {
-  x = flow("x\nstage a: buffer at most 0", ["a"])
-  network = Network([server("a", 10)], [x])
+  x = flow("x\nstage a: buffer at most 0", batches(60, per: 10), "a")
+  network = Network([server("a", 10, 1)], [x])
   expect "{network}".lines() == [
     `flow x\nstage a: buffer at most 0: backlog at most 60, delay at most 6`,
     "stage a: buffer at most 60",
   ]
 
   expect network.flow(x.name)?.name == x.name
-  expect refusal([server("a", 10)], [x, x]) == `two flows are called x\nstage a: buffer at most 0`
+  expect sentence(refusal([server("a", 10, 1)], [x, x]))
+    == `two flows are called x\nstage a: buffer at most 0`
 }
 
 type Picks = List<u8> where it.size <= 6
@@ -38,8 +27,10 @@ fn name_of(first: Str, picks: Picks) -> (Text, Text) {
 
 test "the report has one line for each flow and stage" (p: Picks, q: Picks, r: Picks) {
   ((x, shown_x), (a, shown_a), (b, shown_b)) = (name_of("x", p), name_of("a", q), name_of("b", r))
-  network = Network([server(a, 1), server(b, 10)], [flow(x, [a, b])])
-  plain = Network([server("<a>", 1), server("<b>", 10)], [flow("<x>", ["<a>", "<b>"])])
+  arrivals = batches(60, per: 10)
+  network =
+    Network([server(a, 1, 1), server(b, 10, 1)], [Flow { name: x, arrivals, route: [a, b] }])
+  plain = Network([server("<a>", 1, 1), server("<b>", 10, 1)], [flow("<x>", arrivals, "<a> <b>")])
   expect "{network}"
     == "{plain}".replace("<x>", shown_x).replace("<a>", shown_a).replace("<b>", shown_b)
   expect "{network}".lines().size == 3

@@ -1,30 +1,7 @@
-import minplus { Bound, Curve, Flow, Network, Overflow, Rate, Rates, Stage, Traffic, leftover }
-
-fn server(name: Str, rate: Int, latency: Int) -> Stage {
-  Stage { name, service: Curve.rate_latency(Rate(rate), latency) }
-}
-
-fn flow(name: Str, arrivals: Curve, route: Str) -> Flow {
-  Flow { name, arrivals, route: route.words().map(stage => Text(stage)) }
-}
-
-fn bucket(burst: Int, work: Int, per: Int = 1) -> Curve {
-  Curve.token_bucket(burst, Rate(work, per))
-}
-
-fn rates(arrivals: Int, service: Int) -> Rates {
-  Rates { arrivals: Rate(arrivals), service: Rate(service) }
-}
-
-fn at_most(amounts: [Int]) -> List<Bound> { amounts.map(amount => Bound.at_most(amount)) }
-
-fn bounds_of(network: Network, name: Str) -> List<Bound> {
-  found = network.flow(name) else panic("the flow is listed")
-  [found.backlog, found.delay]
-}
-
-fn buffers_of(network: Network, names: Str) -> List<Bound> {
-  names.words().map(name => network.stage(name)?.buffer else panic("the stage is listed"))
+import minplus { Bound, Curve, Flow, Network, Overflow, Rate, Rates, Stage, leftover }
+import ./helpers {
+  at_most, batches, bounds_of, bucket, buffers_of, copy_of, flow, loads_of, overloads_of, rates,
+  server, unbounded,
 }
 
 fn parcel_stages() -> List<Stage> {
@@ -39,7 +16,7 @@ fn parcel_stages() -> List<Stage> {
 fn parcel_flows() -> List<Flow> {
   [
     flow("express", bucket(5, 1, per: 4), "sorter scanner"),
-    flow("vans", Curve.batch_arrivals(30, period: 60), "scanner belt lift"),
+    flow("vans", batches(30, per: 60), "scanner belt lift"),
   ]
 }
 
@@ -67,7 +44,7 @@ test "flows that part and meet again have the same numbers in either order" {
 
   flows = [
     flow("x", bucket(4, 1), "A B C"),
-    flow("y", Curve.batch_arrivals(6, period: 6), "A C"),
+    flow("y", batches(6, per: 6), "A C"),
     flow("z", bucket(2, 1, per: 2), "B C"),
   ]
 
@@ -92,8 +69,7 @@ fn overloaded_network() -> Network {
 
 test "an overload spreads along the routes, and no further" {
   network = overloaded_network()
-  expect network.overloaded().map(stage => (stage.name, stage.load, stage.rate))
-    == [("A", Rate(2), Rate(1))]
+  expect overloads_of(network) == [("A", Rate(2), Rate(1))]
 
   expect bounds_of(network, "x") == [:unbounded(rates(2, 1)), :unbounded(rates(2, 1))]
   expect bounds_of(network, "y") == [:unbounded(rates(1, 0)), :unbounded(rates(1, 0))]
@@ -122,10 +98,6 @@ test "the report has a line for each flow and each stage, in the order listed" {
   ]
 }
 
-fn unbounded(arrivals: Int, service: Int) -> Text {
-  "unbounded (arrivals {arrivals} per tick, service {service} per tick)"
-}
-
 test "a stage can be overloaded, and also be reached by flows with no curve" {
   flows = [flow("y", bucket(1, 1), "A B"), flow("x", bucket(1, 1), "A B")]
   network = Network([server("B", 1, 0), server("A", 1, 0)], flows)
@@ -146,8 +118,8 @@ test "a stage that two flows reach with no curve adds up nobody's curves" {
   network = Network(
     [server("A", 1, 0), server("B", 10, 1)],
     [
-      flow("p", Curve.batch_arrivals(p, period: p), "B"),
-      flow("q", Curve.batch_arrivals(q, period: q), "B"),
+      flow("p", batches(p, per: p), "B"),
+      flow("q", batches(q, per: q), "B"),
       flow("x", bucket(1, 1), "A B"),
       flow("y", bucket(1, 1), "A B"),
     ],
@@ -163,7 +135,7 @@ test "a flow crosses 40 stages, and meets others that have crossed up to three" 
   for first in 1..=37 {
     route = "{first} {first + 1} {first + 2} {first + 3}"
     for letter in ["a", "b", "c"] {
-      flows.push(flow("{first}{letter}", Curve.batch_arrivals(3, period: 20), route))
+      flows.push(flow("{first}{letter}", batches(3, per: 20), route))
     }
   }
 
@@ -179,15 +151,9 @@ test "a curve that grows too large on its way is reported" {
   expect Network(stages, [flow("x", bucket(1 << 62, 2), "A B")]) fails Overflow {}
 }
 
-fn copy_of(original: Str, name: Str, route: Str) -> Flow {
-  Flow.copy_of(original, name, route.words().map(stage => Text(stage)))
-}
-
-fn loads_of(network: Network) -> List<Rate> { network.stages.map(stage => stage.load) }
-
 fn studio(more: [Flow]) -> Network {
   stages = [server("uplink", 10, 1), server("east", 8, 2), server("west", 7, 4)]
-  Network(stages, [flow("screen", Curve.batch_arrivals(60, period: 10), "uplink east")] + more)
+  Network(stages, [flow("screen", batches(60, per: 10), "uplink east")] + more)
 }
 
 test "a flow and its copy count once at a stage" {
@@ -199,17 +165,15 @@ test "a flow and its copy count once at a stage" {
 }
 
 test "an ordinary flow with the same curve still counts twice" {
-  network = studio([flow("tape", Curve.batch_arrivals(60, period: 10), "uplink west")])
-  expect network.overloaded().map(stage => (stage.name, stage.load, stage.rate))
-    == [("uplink", Rate(12), Rate(10))]
+  network = studio([flow("tape", batches(60, per: 10), "uplink west")])
+  expect overloads_of(network) == [("uplink", Rate(12), Rate(10))]
 }
 
 test "a flow and its copy are one flow to others, and no traffic to each other" {
   (uplink, alarm) = (server("uplink", 10, 1).service, bucket(5, 1))
   network = studio([copy_of("screen", "tape", "uplink west"), flow("alarm", alarm, "uplink west")])
   expect network.flow(each("screen", "tape"))?.at("uplink")?.service == leftover(uplink, alarm)
-  expect network.flow("alarm")?.at("uplink")?.service
-    == leftover(uplink, Curve.batch_arrivals(60, period: 10))
+  expect network.flow("alarm")?.at("uplink")?.service == leftover(uplink, batches(60, per: 10))
 
   expect bounds_of(network, "screen") == at_most([61, 11])
   expect bounds_of(network, "tape") == at_most([103, 18])
@@ -227,7 +191,7 @@ test "copies that part twice have the same numbers in either order, whichever is
     server("E", 3, latency: 3),
   ]
 
-  s = flow("s", Curve.batch_arrivals(6, period: 6), "B E")
+  s = flow("s", batches(6, per: 6), "B E")
   flows = each(
     [flow("p", bucket(4, 2), "A C"), copy_of("p", "q", "A B D"), copy_of("p", "r", "A B E"), s],
     [copy_of("r", "p", "A C"), copy_of("r", "q", "A B D"), flow("r", bucket(4, 2), "A B E"), s],
@@ -281,7 +245,7 @@ test "copies that overload a stage are each named after it, and don't starve eac
 
 test "one flow goes through a hub to 1,000 ports" {
   var stages: List<Stage> = [server("hub", 10, latency: 1)]
-  var flows: List<Flow> = [flow("to 1", Curve.batch_arrivals(60, period: 10), "hub 1")]
+  var flows: List<Flow> = [flow("to 1", batches(60, per: 10), "hub 1")]
   for number in 1..=1000 { stages.push(server("{number}", 8, latency: 2)) }
   for number in 2..=1000 { flows.push(copy_of("to 1", "to {number}", "hub {number}")) }
 
@@ -308,7 +272,7 @@ test "a log overloads a store that a backup almost fills" {
   network = Network(
     [server("link", 2_000_000_000, latency: 60), store],
     [
-      flow("backup", Curve.batch_arrivals(2_000_000_000, period: 3600), "link store"),
+      flow("backup", batches(2_000_000_000, per: 3600), "link store"),
       flow("log", bucket(0, 1), "store"),
     ],
   )
@@ -320,8 +284,7 @@ test "a log overloads a store that a backup almost fills" {
   expect bounds_of(network, "log") == [log, log]
 
   (load, rate) = (Rate(5_000_009, per: 9), Rate(666_666_667, per: 1200))
-  expect network.overloaded().map(stage => (stage.name, stage.load, stage.rate))
-    == [("store", load, rate)]
+  expect overloads_of(network) == [("store", load, rate)]
   expect buffers_of(network, "link store")
     == [:at_most(2_000_000_000), :unbounded(Rates { arrivals: load, service: rate })]
 }
@@ -332,7 +295,7 @@ fn link(name: Str) -> Stage {
 }
 
 test "two sensors share two links" {
-  message = Curve.batch_arrivals(100, period: 100_000)
+  message = batches(100, per: 100_000)
   network = Network([link("a"), link("b")], [flow("x", message, "a b"), flow("y", message, "a b")])
   expect bounds_of(network, "x") == at_most([100, 44])
   expect bounds_of(network, "y") == at_most([100, 44])
@@ -343,8 +306,8 @@ test "two flows of different periods share three links" {
   network = Network(
     [link("a"), link("b"), link("c")],
     [
-      flow("x", Curve.batch_arrivals(100, period: 100_000), "a b c"),
-      flow("y", Curve.batch_arrivals(1500, period: 50_000), "a b c"),
+      flow("x", batches(100, per: 100_000), "a b c"),
+      flow("y", batches(1500, per: 50_000), "a b c"),
     ],
   )
 
@@ -356,10 +319,7 @@ test "two flows of different periods share three links" {
 test "a camera shares two links with a small flow" {
   network = Network(
     [link("a"), link("b")],
-    [
-      flow("x", Curve.batch_arrivals(100_000, period: 40_000), "a b"),
-      flow("y", bucket(1500, 1), "a b"),
-    ],
+    [flow("x", batches(100_000, per: 40_000), "a b"), flow("y", bucket(1500, 1), "a b")],
   )
 
   expect bounds_of(network, "x") == at_most([100_000, 9674])

@@ -6,6 +6,7 @@ import minplus {
   departures, leftover,
 }
 import random
+import ./helpers { batches, bucket, copy_of, flow, server }
 import ./model { FewCopies, NetworkSketch }
 
 data Rules { stages: List<Stage>, flows: List<Flow> }
@@ -117,24 +118,16 @@ test "so do those of a network with copies" (sketch: NetworkSketch, copies: FewC
 
 // Drawn routes seldom part and meet again, so this tries every way to.
 test "and those of three flows from one source, on any routes from the first stage" {
-  stages = List.filled_by(4, at => Stage {
-    name: "{at}",
-    service: Curve.rate_latency(Rate(if at == 1 { 2 } else { 7 }), latency: at),
-  })
+  stages = List.filled_by(4, at => server("{at}", if at == 1 { 2 } else { 7 }, latency: at))
+  routes = ["0", "0 1", "0 2", "0 3", "0 1 2", "0 1 3", "0 2 3", "0 1 2 3"]
+  flows: List<Flow> = [
+    flow("x", batches(4, per: 2), each(routes)),
+    copy_of("x", "y", each(routes)),
+    copy_of("x", "z", each(routes)),
+    flow("other", bucket(3, 1), "1 3"),
+  ]
 
-  routes = ["0", "0 1", "0 2", "0 3", "0 1 2", "0 1 3", "0 2 3", "0 1 2 3"].map(
-    route => route.words().map(stage => Text(stage))
-  )
-  check_shuffled(
-    stages,
-    [
-      Flow { name: "x", arrivals: Curve.batch_arrivals(4, period: 2), route: each(routes) },
-      Flow.copy_of("x", name: "y", route: each(routes)),
-      Flow.copy_of("x", name: "z", route: each(routes)),
-      Flow { name: "other", arrivals: Curve.token_bucket(3, Rate(1)), route: ["1", "3"] },
-    ],
-    seed: 1,
-  )
+  check_shuffled(stages, flows, seed: 1)
 }
 
 test "any copy could as well be the original" (sketch: NetworkSketch, copies: FewCopies) {

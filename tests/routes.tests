@@ -1,38 +1,24 @@
-import minplus { Curve, Flow, InvalidNetwork, Network, Overflow, Rate, Stage, UnknownStage }
-
-fn stages(names: [Str]) -> List<Stage> {
-  names.map(name => Stage { name, service: Curve.rate_latency(Rate(1), latency: 1) })
+import minplus { Flow, InvalidNetwork, Network, Overflow, Rate, UnknownStage }
+import ./helpers {
+  bucket, copy_of, flow, in_either_order, loads_of, overloads_of, refusal, slow_stages, trickle,
 }
-
-fn flow(name: Str, route: Str, rate: Rate = Rate(1, per: 9)) -> Flow {
-  Flow {
-    name,
-    arrivals: Curve.token_bucket(1, rate),
-    route: route.words().map(stage => Text(stage)),
-  }
-}
-
-fn refusal(names: [Str], flows: [Flow]) -> InvalidNetwork? {
-  _ = Network(stages(names), flows) catch InvalidNetwork(why) { return why }
-  none
-}
-
-const abcd = ["A", "B", "C", "D"]
 
 test "routes that together lead back to a stage are refused, naming one on the loop" {
-  ring = [flow("x", "A B"), flow("y", "B C"), flow("z", "C A D")]
-  why = refusal(each(abcd, ["D", "C", "B", "A"]), ring)
+  ring = [trickle("x", "A B"), trickle("y", "B C"), trickle("z", "C A D")]
+  why = refusal(slow_stages(each("A B C D", "D C B A")), ring)
   expect why is some(:loop_through("A" | "B" | "C"))
-  expect refusal(abcd, [flow("x", "A B C D"), flow("y", "C B")]) is some(:loop_through("B" | "C"))
+  expect refusal(slow_stages(), [trickle("x", "A B C D"), trickle("y", "C B")])
+    is some(:loop_through("B" | "C"))
 }
 
 test "so is one route that comes back" {
-  expect refusal(abcd, [flow("x", "A B A")]) is some(:loop_through("A" | "B"))
-  expect refusal(abcd, [flow("x", "A A")]) == :loop_through("A")
+  expect refusal(slow_stages(), [trickle("x", "A B A")]) is some(:loop_through("A" | "B"))
+  expect refusal(slow_stages(), [trickle("x", "A A")]) == :loop_through("A")
 }
 
 test "routes that part and meet again aren't a loop" {
-  expect refusal(abcd, [flow("x", "D B A"), flow("y", "D C A"), flow("z", "C B")]) is none
+  expect refusal(slow_stages(), [trickle("x", "D B A"), trickle("y", "D C A"), trickle("z", "C B")])
+    is none
 }
 
 type Route = List<StageNumber> where 1 <= it.size <= 3
@@ -43,7 +29,7 @@ test "any routes are refused just when they loop, naming a stage that does" (rou
   // leads[a][b] says whether some steps lead from stage a to stage b.
   var leads = List.filled(6, List.filled(6, false)), flows = List<Flow>()
   for number, route in routes {
-    flows.push(flow("{number}", route.map(stage => "{stage}").join(" ")))
+    flows.push(trickle("{number}", route.map(stage => "{stage}").join(" ")))
     for step in 1..route.size { leads[route[step - 1]][route[step]] = true }
   }
 
@@ -55,30 +41,26 @@ test "any routes are refused just when they loop, naming a stage that does" (rou
     }
   }
 
-  names = ["0", "1", "2", "3", "4", "5"]
   looping = List.filled_by(6, at => at).filter(at => leads[at][at]).map(at => "{at}")
-  match refusal(names, flows) {
+  match refusal(slow_stages("0 1 2 3 4 5"), flows) {
     some(why) => expect why is :loop_through(stage) and looping.has(stage)
     none => expect looping.is_empty()
   }
 }
 
 test "bad names and routes are refused, saying which" {
-  expect refusal(abcd, [flow("x", "A E")]) == :unknown_stage(UnknownStage { flow: "x", stage: "E" })
-  expect refusal(abcd, [flow("x", "A"), flow("y", "")]) == :empty_route("y")
-  expect refusal(["B", "A", "C", "A"], []) == :repeated_stage("A")
-  expect refusal(abcd, [flow("y", "A"), flow("x", "A"), flow("x", "B")]) == :repeated_flow("x")
-  expect refusal(["A", "a"], [flow("A", "A a")]) is none
-}
-
-fn copy_of(original: Str, name: Str, route: Str) -> Flow {
-  Flow.copy_of(original, name, route.words().map(stage => Text(stage)))
+  expect refusal(slow_stages(), [trickle("x", "A E")])
+    == :unknown_stage(UnknownStage { flow: "x", stage: "E" })
+  expect refusal(slow_stages(), [trickle("x", "A"), trickle("y", "")]) == :empty_route("y")
+  expect refusal(slow_stages("B A C A"), []) == :repeated_stage("A")
+  expect refusal(slow_stages(), [trickle("y", "A"), trickle("x", "A"), trickle("x", "B")])
+    == :repeated_flow("x")
+  expect refusal(slow_stages("A a"), [trickle("A", "A a")]) is none
 }
 
 // The refusal of some copies that are listed before or after x, which takes A and B.
 fn refusal_beside_x(copies: [Flow]) -> InvalidNetwork? {
-  flows = [flow("x", "A B")] + copies
-  refusal(["A", "B"], if each(false, true) { flows.reversed() } else { flows })
+  refusal(slow_stages("A B"), in_either_order([trickle("x", "A B")] + copies))
 }
 
 test "a copy needs a listed original that isn't a copy, and has to begin where that does" {
@@ -106,21 +88,21 @@ test "a copy's name and route are checked like any flow's" {
 
 test "a copy isn't blamed for its original's route" {
   y = copy_of("x", "y", "A")
-  expect refusal(abcd, [y, flow("x", "")]) == :empty_route("x")
-  expect refusal(abcd, [y, flow("x", "E")])
+  expect refusal(slow_stages(), [y, trickle("x", "")]) == :empty_route("x")
+  expect refusal(slow_stages(), [y, trickle("x", "E")])
     == :unknown_stage(UnknownStage { flow: "x", stage: "E" })
 }
 
 test "nor for its having no curve" {
-  y = each(copy_of("x", "y", "A"), Flow { ..flow("y", "A"), original: "x" })
-  expect refusal(abcd, [y, Flow { ..flow("x", "A"), arrivals: none }]) == :no_curve("x")
+  y = each(copy_of("x", "y", "A"), Flow { ..trickle("y", "A"), original: "x" })
+  expect refusal(slow_stages(), [y, Flow { ..trickle("x", "A"), arrivals: none }]) == :no_curve("x")
 }
 
 test "a copy has its original's curve, whichever is listed first" {
-  x = flow("x", "A B")
-  y = each(copy_of("x", "y", "A C"), Flow { ..flow("y", "A C"), original: "x" })
-  network = Network(stages(abcd), each([x, y], [y, x]))
-  expect network.flow("y")?.at("A")?.arrivals == :curve(Curve.token_bucket(1, Rate(1, per: 9)))
+  x = trickle("x", "A B")
+  y = each(copy_of("x", "y", "A C"), Flow { ..trickle("y", "A C"), original: "x" })
+  network = Network(slow_stages(), each([x, y], [y, x]))
+  expect network.flow("y")?.at("A")?.arrivals == :curve(bucket(1, 1, per: 9))
   expect network.stage("C")?.load == Rate(1, per: 9)
 }
 
@@ -150,24 +132,22 @@ test "a refusal reads as a sentence" {
 
 test "a stage is overloaded only if its flows' rates add up to more than its own" {
   flows = [
-    flow("x", "A B C", Rate(1, per: 6)),
-    flow("y", "A B", Rate(5, per: 6)),
-    flow("z", "B", Rate(1, per: 10)),
+    flow("x", bucket(1, 1, per: 6), "A B C"),
+    flow("y", bucket(1, 5, per: 6), "A B"),
+    flow("z", bucket(1, 1, per: 10), "B"),
   ]
 
-  network = Network(stages(abcd), flows)
-  expect network.stages.map(stage => stage.load)
-    == [Rate(1), Rate(11, per: 10), Rate(1, per: 6), Rate(0)]
-  expect network.overloaded().map(stage => (stage.name, stage.load, stage.rate))
-    == [("B", Rate(11, per: 10), Rate(1))]
+  network = Network(slow_stages(), flows)
+  expect loads_of(network) == [Rate(1), Rate(11, per: 10), Rate(1, per: 6), Rate(0)]
+  expect overloads_of(network) == [("B", Rate(11, per: 10), Rate(1))]
   expect network.stage("C")?.load == Rate(1, per: 6) and network.stage("E") is none
 }
 
 test "a load that's too large is reported" {
-  (slow, slower) = (Rate(1, per: 4_000_000_007), Rate(1, per: 4_000_000_009))
-  expect Network(stages(abcd), [flow("x", "A", slow), flow("y", "A", slower)]) fails Overflow {}
+  (slow, slower) = (bucket(1, 1, per: 4_000_000_007), bucket(1, 1, per: 4_000_000_009))
+  expect Network(slow_stages(), [flow("x", slow, "A"), flow("y", slower, "A")]) fails Overflow {}
 
   // The product of these periods doesn't fit either, but their sum's does.
-  network = Network(stages(abcd), [flow("x", "A", slow), flow("y", "A", slow)])
+  network = Network(slow_stages(), [flow("x", slow, "A"), flow("y", slow, "A")])
   expect network.stage("A")?.load == Rate(2, per: 4_000_000_007)
 }
