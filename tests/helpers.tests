@@ -68,3 +68,31 @@ pub fn rates(arrivals: Int, service: Int) -> Rates {
 pub fn unbounded(arrivals: Int, service: Int) -> Text {
   "unbounded (arrivals {arrivals} per tick, service {service} per tick)"
 }
+
+// The parcel line of README.md.
+pub fn parcel_stages() -> List<Stage> {
+  [
+    Stage { name: "sorter", service: Curve.batch_service(40, period: 120) },
+    server("scanner", 1, latency: 2),
+    server("belt", 2, latency: 45),
+    Stage { name: "lift", service: Curve.batch_service(12, period: 20) },
+  ]
+}
+
+pub fn parcel_flows() -> List<Flow> {
+  [
+    flow("express", bucket(5, 1, per: 4), "sorter scanner"),
+    flow("vans", batches(30, per: 60), "scanner belt lift"),
+  ]
+}
+
+// Flow x overloads A, and then starves y at B, which starves z at C. Flow w is out of their way.
+pub fn overloaded_network() -> Network {
+  stages = [server("A", 1, 0), server("B", 10, 1), server("C", 10, 1), server("D", 2, 3)]
+  Network(stages, [
+    flow("x", bucket(1, 2), "A B"),
+    flow("y", bucket(3, 1), "D B C"),
+    flow("z", bucket(7, 0), "C"),
+    flow("w", bucket(2, 1, per: 2), "D"),
+  ])
+}
