@@ -181,6 +181,11 @@ test "a copy of a copy is refused, and not the copy that it names" {
   expect refusal_beside_x([copy_of("z", "y", "A B"), copy_of("x", "z", "A")]) == :copy_of_copy("y")
 }
 
+test "of two flows that are copies of each other, the first is refused" {
+  why = refusal([server("a", 10, 1)], [copy_of("y", "x", "a"), copy_of("x", "y", "a")])
+  expect sentence(why) == "flow x is a copy of a copy, or of itself"
+}
+
 test "a copy's name and route are checked like any flow's" {
   expect refusal_beside_x([copy_of("x", "y", "")]) == :empty_route("y")
   expect refusal_beside_x([copy_of("x", "x", "A")]) == :repeated_flow("x")

@@ -19,6 +19,21 @@ test "a stage is overloaded only if its flows' rates add up to more than its own
   expect network.stage("C")?.load == Rate(1, per: 6) and network.stage("E") is none
 }
 
+test "a stage that's exactly full isn't overloaded, and its flows have bounds" {
+  flows = [flow("x", bucket(4, 1), "a"), flow("y", bucket(2, 2), "a")]
+  network = Network([server("a", 3, latency: 2)], flows)
+  expect network.overloaded().is_empty() and buffers_of(network, "a") == at_most([12])
+  expect bounds_of(network, "x") == at_most([12, 12])
+  expect bounds_of(network, "y") == at_most([12, 6])
+}
+
+test "a stage that stops short of a burst isn't overloaded, though the delay is unbounded" {
+  stage = Stage { name: "a", service: Curve.from_totals([0, 0, 4, 4], period: 1) }
+  network = Network([stage], [flow("x", bucket(9, 0), "a")])
+  expect bounds_of(network, "x") == [:at_most(9), :unbounded(rates(0, 0))]
+  expect network.overloaded().is_empty() and buffers_of(network, "a") == at_most([9])
+}
+
 test "a load that's too large is reported" {
   (slow, slower) = (bucket(1, 1, per: 4_000_000_007), bucket(1, 1, per: 4_000_000_009))
   expect Network(slow_stages(), [flow("x", slow, "A"), flow("y", slower, "A")]) fails Overflow {}

@@ -1,8 +1,9 @@
 // The curves, bounds and buffers of networks whose stages keep up with their flows.
 
-import minplus { Curve, Flow, Network, Overflow, Stage }
+import minplus { Curve, Flow, Network, Overflow, Stage, backlog_bound, chain }
 import ./helpers {
   at_most, batches, bounds_of, bucket, buffers_of, flow, parcel_flows, parcel_stages, server,
+  servers,
 }
 
 test "a flow that an earlier stage has bunched up holds the others up for longer" {
@@ -62,4 +63,22 @@ test "a curve that grows too large on its way is reported" {
   stages = [server("A", 2, latency: 1 << 60), server("B", 2, latency: 1 << 60)]
   expect Network(stages, [flow("x", bucket(1 << 62, 2), "A")]).flows[0].backlog == :at_most(3 << 61)
   expect Network(stages, [flow("x", bucket(1 << 62, 2), "A B")]) fails Overflow {}
+}
+
+test "where flows share a long route, the bounds grow by a factor at each stage" {
+  (stages, arrivals) = (servers("a b c d e", 10, latency: 1), bucket(5, 3))
+  network = Network(stages, ["x", "y", "z"].map(name => flow(name, arrivals, "a b c d e")))
+  expect bounds_of(network, each("x", "y", "z")) == at_most([962, 321])
+  expect buffers_of(network, "a b c d e") == at_most([24, 69, 180, 459, 1155])
+
+  line = chain(stages.map(stage => stage.service))
+  expect backlog_bound(arrivals.plus(arrivals).plus(arrivals), line) == :at_most(60)
+}
+
+test "a plain delay in a network can have a rate of 10^12, but the largest rate overflows" {
+  (b, x) = (server("b", 2, latency: 3), flow("x", bucket(5, 1), "a b"))
+  network = Network([server("a", 1_000_000_000_000, latency: 5), b], [x])
+  expect bounds_of(network, "x") == at_most([13, 10])
+  expect buffers_of(network, "a b") == at_most([10, 13])
+  expect Network([server("a", Int.max_value(), latency: 5), b], [x]) fails Overflow {}
 }

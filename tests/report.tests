@@ -34,6 +34,16 @@ test "a name can't add a line to the report" {
     == `two flows are called x\nstage a: buffer at most 0`
 }
 
+test "two names that look alike in the report are still two flows" {
+  flows = [flow("x\ny", batches(30, per: 10), "a"), flow(`x\ny`, batches(20, per: 10), "a")]
+  network = Network([server("a", 10, 1)], flows)
+  expect "{network}".lines() == [
+    `flow x\ny: backlog at most 30, delay at most 5`,
+    `flow x\ny: backlog at most 20, delay at most 5`,
+    "stage a: buffer at most 50",
+  ]
+}
+
 type Picks = List<u8> where it.size <= 6
 
 // Returns a name, and how it should be shown.

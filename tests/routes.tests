@@ -1,7 +1,7 @@
 // Which names and routes make a network, and which are refused.
 
 import minplus { Flow, UnknownStage }
-import ./helpers { refusal, slow_stages, trickle }
+import ./helpers { bucket, copy_of, flow, refusal, sentence, servers, slow_stages, trickle }
 
 test "routes that together lead back to a stage are refused, naming one on the loop" {
   ring = [trickle("x", "A B"), trickle("y", "B C"), trickle("z", "C A D")]
@@ -56,4 +56,14 @@ test "bad names and routes are refused, saying which" {
   expect refusal(slow_stages(), [trickle("y", "A"), trickle("x", "A"), trickle("x", "B")])
     == :repeated_flow("x")
   expect refusal(slow_stages("A a"), [trickle("A", "A a")]) is none
+}
+
+test "of several faults, a name is refused first, then a route, then a copy, and then a loop" {
+  (stages, arrivals) = (servers("a b", 10, latency: 1), bucket(1, 1))
+  (p, q) = (flow("p", arrivals, "a b a"), copy_of("w", "q", "a"))
+  (r, s) = (flow("r", arrivals, "e"), flow("s", arrivals, "a"))
+  expect sentence(refusal(stages, [p, q, r, s, s])) == "two flows are called s"
+  expect sentence(refusal(stages, [p, q, r])) == "flow r takes stage e, which isn't listed"
+  expect sentence(refusal(stages, [p, q])) == "flow q is a copy of a flow that isn't listed"
+  expect sentence(refusal(stages, [p])) == "the routes lead from stage a back to itself"
 }
