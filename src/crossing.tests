@@ -12,7 +12,7 @@ fn curve_of(runs: [(Int, Int)], period: Int) -> Repeating {
   Repeating(line, min(period, line.end))
 }
 
-test "it finds the tick that a scan finds" (a: Runs, b: Runs, from: Small, margin: Margin) {
+test "a crossing is where a scan finds it" (a: Runs, b: Runs, from: Small, margin: Margin) {
   f = curve_of(a.map(((ticks, slope)) => (Int(ticks), Int(slope))), each(3, 7))
   g = curve_of(b.map(((ticks, slope)) => (Int(ticks), Int(slope))), each(3, 5))
   wait = each(0, 2, 19)
@@ -104,7 +104,7 @@ test "a long run beside a cycle is passed quickly, at any margin" (runs: Runs, b
   }
 }
 
-test "so is the way to where two cycles of close rates cross" (a: Runs, b: Runs, bits: Bits) {
+test "the crossing of two cycles of close rates is found quickly" (a: Runs, b: Runs, bits: Bits) {
   steady = 256 + (1 << bits)
   g = cycling(b, steady)
   f = cycling(a, g.gain / g.period + 1 - cycling(a, 0).gain / cycling(a, 0).period)
@@ -124,7 +124,11 @@ fn swinging(runs: Runs, scale: Int, hair: Int) -> Repeating {
   curve_of(scaled, period)
 }
 
-test "however wide they swing, and however they're out of step" (a: Runs, b: Runs, bits: Bits) {
+test "close cycles' crossing is found quickly, at any swing or offset" (
+  a: Runs,
+  b: Runs,
+  bits: Bits,
+) {
   work_in = (a.sum(((ticks, slope)) => ticks * slope), b.sum(((ticks, slope)) => ticks * slope))
   scale = 1 << (44 - bits)
   f = swinging(a, scale * work_in.1, hair: each(1, 1000))

@@ -32,7 +32,7 @@ test "a run that overflows is refused, and changes nothing" {
   expect line == before
 }
 
-test "a hint doesn't change the answer" (runs: List<(Few, Few)>, hint: Size) {
+test "a hint doesn't change the stretch that's found" (runs: List<(Few, Few)>, hint: Size) {
   var line = Polyline.starting_at(0), kept = hint
   for (ticks, slope) in runs { line.extend(ticks, slope) }
   for tick in reverse 0..line.end {

@@ -14,7 +14,7 @@ test "the bounds are the widest gaps between two plain lists" (a: Sketch, s: Ske
   check_against_lists(a, s)
 }
 
-test "that holds for equal rates and level tails too" {
+test "the bounds match plain lists at equal rates and level tails" {
   for a in awkward_sketches() {
     for s in awkward_sketches() { check_against_lists(a, s) }
   }

@@ -15,7 +15,7 @@ test "a convolution is the cheapest split of two plain lists" (f: Sketch, g: Ske
   check_against_lists(f, g)
 }
 
-test "that holds for equal rates and level tails too" {
+test "a convolution matches plain lists at equal rates and level tails" {
   for f in awkward_sketches() {
     for g in awkward_sketches() { check_against_lists(f, g) }
   }
@@ -37,7 +37,7 @@ fn check_against_lists(f: Sketch, g: Sketch) {
   expect joined.rate() == Rate(slower.gain(), slower.period())
 }
 
-test "any order or grouping gives the same curve" (x: Sketch, y: Sketch, z: Sketch) {
+test "a chain is the same in any order or grouping" (x: Sketch, y: Sketch, z: Sketch) {
   (a, b, c) = (x.curve(), y.curve(), z.curve())
   joined = chain([a, b, c])
   expect chain([a, c, b]) == joined and chain([b, a, c]) == joined and chain([b, c, a]) == joined

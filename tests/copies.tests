@@ -150,7 +150,7 @@ test "a flow with an original and another curve is refused" {
   expect sentence(why) == "flow y has a curve that isn't its original's"
 }
 
-test "so is a copy whose original has been cleared" {
+test "a copy whose original has been cleared is refused" {
   y = Flow { ..copy_of("x", "y", "a"), original: none }
   why = refusal([server("a", 10, 1)], in_either_order([flow("x", batches(60, per: 10), "a"), y]))
   expect sentence(why) == "flow y has neither a curve nor an original"
@@ -201,7 +201,7 @@ test "a copy isn't blamed for its original's route" {
     == :unknown_stage(UnknownStage { flow: "x", stage: "E" })
 }
 
-test "nor for its having no curve" {
+test "a copy isn't blamed when its original has no curve" {
   y = each(copy_of("x", "y", "A"), Flow { ..trickle("y", "A"), original: "x" })
   expect refusal(slow_stages(), [y, Flow { ..trickle("x", "A"), arrivals: none }]) == :no_curve("x")
 }

@@ -34,7 +34,7 @@ test "the departures are the worst wait of two plain lists" (a: Sketch, b: Sketc
   check_against_lists(b, a)
 }
 
-test "that holds for equal rates and level tails too" {
+test "the departures match plain lists at equal rates and level tails" {
   for a in awkward_sketches() {
     for b in awkward_sketches() { check_against_lists(a, b) }
   }
@@ -82,7 +82,7 @@ test "departures that don't fit in an Int overflow, and those that just fit don'
   expect departures(batches, Curve.rate_latency(Rate(most), latency: 0)) == :curve(batches)
 }
 
-test "a pure delay may be written with the highest rate" {
+test "outside a network, `departures` takes a plain delay with the largest rate" {
   delay = Curve.rate_latency(Rate(Int.max_value()), latency: 20)
   expect departures(Curve.token_bucket(5, Rate(1, per: 4)), delay)
     == :curve(Curve.token_bucket(10, Rate(1, per: 4)))

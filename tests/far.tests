@@ -26,7 +26,12 @@ test "a service that's faster by a hair has its worst case at the start" {
   expect delay_bound(arrivals, service) == :at_most(10 + 6 * 1_000_000_001 - 1)
 }
 
-test "so does any such service" (period: Magnitude, hair: u8, burst: u8, latency: Magnitude) {
+test "any service that's faster by a hair has its worst case at the start" (
+  period: Magnitude,
+  hair: u8,
+  burst: u8,
+  latency: Magnitude,
+) {
   (per, wait) = (period.under(31), latency.under(40))
   arrivals = Curve.token_bucket(burst, Rate(1, per + hair))
   service = Curve.rate_latency(Rate(1, per), wait)
@@ -43,7 +48,7 @@ test "long periods that share no factor have bounds, if the service pulls away" 
   expect delay_bound(arrivals, service) == :at_most(period - 2)
 }
 
-test "they have a minimum, a chain and a leftover too" {
+test "long periods that share no factor have a minimum, a chain and a leftover" {
   slow = Curve.batch_service(10 * trillion, period: 10 * trillion + 1)
   fast = Curve.batch_service(40 * trillion, period: 10 * trillion - 1)
   expect slow.min(fast) == slow
@@ -53,7 +58,11 @@ test "they have a minimum, a chain and a leftover too" {
 }
 
 // The larger batch holds twice all the smaller ones of its period, so it's never behind them.
-test "so do batches of any size, at any two periods" (work: Magnitude, a: Magnitude, b: Magnitude) {
+test "batches at any two periods have bounds, a minimum, a chain and a leftover" (
+  work: Magnitude,
+  a: Magnitude,
+  b: Magnitude,
+) {
   (period, other_period) = (a.under(58), b.under(58))
   batches = other_period.ceil_div(period)
   size = work.under(58).ceil_div(batches)
@@ -71,7 +80,7 @@ test "a long transfer leaves a stage without a visit to each cycle" {
     == :curve(Curve.token_bucket(1, Rate(1)).min(Curve.token_bucket(trillion, Rate(0))))
 }
 
-test "so does a flow whose peak is above the stage's rate for a long time" {
+test "a long peak above a stage's rate leaves it without a visit to each cycle" {
   // The peak of 2 a tick ends after 4 trillion ticks, and its queue then leaves at 1 a tick.
   peaked = Curve.token_bucket(0, Rate(2)).min(Curve.token_bucket(7 * trillion, Rate(1, per: 4)))
   draining = Curve.token_bucket(4 * trillion + 20, Rate(1))

@@ -10,7 +10,7 @@ test "the leftover is the best lead so far of two plain lists" (service: Sketch,
   check_against_lists(service, traffic)
 }
 
-test "that holds for equal rates and level tails too" {
+test "the leftover matches plain lists at equal rates and level tails" {
   for service in awkward_sketches() {
     for traffic in awkward_sketches() { check_against_lists(service, traffic) }
   }

@@ -36,7 +36,7 @@ test "magnified curves give magnified curves" (f: Sketch, g: Sketch, factors: Fa
   check_curves(f.curve(), g.curve(), scale_under(40, factors))
 }
 
-test "so do three stages, in any order" (x: Sketch, y: Sketch, z: Sketch, factors: Factors) {
+test "magnified stages chain in any order" (x: Sketch, y: Sketch, z: Sketch, factors: Factors) {
   scale = scale_under(32, factors)
   joined = scale.of(chain([x.curve(), y.curve(), z.curve()]))
   (a, b, c) = (scale.of(x.curve()), scale.of(y.curve()), scale.of(z.curve()))
@@ -48,7 +48,7 @@ test "magnified curves have magnified bounds" (a: Sketch, s: Sketch, factors: Fa
   check_bounds(a.curve(), s.curve(), scale_under(55, factors))
 }
 
-test "that holds for equal rates and level tails too" {
+test "magnified curves give magnified answers at equal rates and level tails" {
   for f in awkward_sketches() {
     for g in awkward_sketches() {
       check_curves(f.curve(), g.curve(), Scale { ticks: (1 << 40) - 3, work: (1 << 40) - 1 })

@@ -112,12 +112,16 @@ test "a network's numbers follow its rules, in any order" (sketch: NetworkSketch
   check_shuffled(sketch.stage_list(), sketch.flow_list(), seed)
 }
 
-test "so do those of a network with copies" (sketch: NetworkSketch, copies: FewCopies, seed: u64) {
+test "a network with copies follows its rules, in any order" (
+  sketch: NetworkSketch,
+  copies: FewCopies,
+  seed: u64,
+) {
   check_shuffled(sketch.stage_list(), sketch.flows_with(copies), seed)
 }
 
 // Drawn routes seldom part and meet again, so this tries every way to.
-test "and those of three flows from one source, on any routes from the first stage" {
+test "three flows from one source follow the rules, on any routes from the first stage" {
   stages = List.filled_by(4, at => server("{at}", if at == 1 { 2 } else { 7 }, latency: at))
   routes = ["0", "0 1", "0 2", "0 3", "0 1 2", "0 1 3", "0 2 3", "0 1 2 3"]
   flows: List<Flow> = [

@@ -54,7 +54,7 @@ test "chains and departures of two patterns are those of plain lists" (p: Patter
 }
 
 // At equal rates, few of the splits or waits can be left out.
-test "and so are those of a pattern and its own reverse" (p: Pattern) {
+test "chains and departures of a pattern and its reverse are those of plain lists" (p: Pattern) {
   (steps, period) = (p.steps(), 30 + p.period)
   check_against_lists(steps, period, steps[..p.opening] + steps[p.opening..].reversed(), period)
 }

@@ -3,7 +3,7 @@ import ./model { Sketch, awkward_sketches, horizon, totals_of }
 
 test "sums and minimums match two plain lists" (f: Sketch, g: Sketch) { check_against_lists(f, g) }
 
-test "that holds for equal rates and level tails too" {
+test "sums and minimums match plain lists at equal rates and level tails" {
   for f in awkward_sketches() {
     for g in awkward_sketches() { check_against_lists(f, g) }
   }

@@ -249,7 +249,11 @@ test "no traffic passes a curve or a bound of a network" (sketch: NetworkSketch,
   check_sketch(sketch, [], seed)
 }
 
-test "nor of a network with copies" (sketch: NetworkSketch, copies: FewCopies, seed: u64) {
+test "no traffic passes a curve or a bound of a network with copies" (
+  sketch: NetworkSketch,
+  copies: FewCopies,
+  seed: u64,
+) {
   check_sketch(sketch, copies, seed)
 }
 

@@ -11,7 +11,7 @@ test "routes that together lead back to a stage are refused, naming one on the l
     is some(:loop_through("B" | "C"))
 }
 
-test "so is one route that comes back" {
+test "one route that comes back to a stage is refused" {
   expect refusal(slow_stages(), [trickle("x", "A B A")]) is some(:loop_through("A" | "B"))
   expect refusal(slow_stages(), [trickle("x", "A A")]) == :loop_through("A")
 }
