@@ -5,24 +5,12 @@ import minplus {
 }
 import random
 import tasks
-
-data Wrong { what: Text }
-
-fn check(what: Str, is_right: Bool) {
-  if not is_right { fail Wrong { what } }
-  Console.print("ok: {what}")
-}
-
-// Random totals, such as a measured trace would have, with a corner at almost every tick.
-fn trace(seed: u64, ticks: Int, most_per_tick: Int) -> List<Int> {
-  var rng = random.new(seed), totals: List<Int> = [0]
-  for tick in 0..ticks { totals.push(totals[tick] + rng.below(most_per_tick + 1)) }
-  totals
-}
+import ./common/helpers { Wrong, check, random_totals }
 
 fn long_traces() {
   ticks = 1_000_000
-  (arrived, served) = (trace(1, ticks, 10), trace(2, ticks, 11))
+  (arrived, served) =
+    (random_totals(random.new(1), ticks, 10), random_totals(random.new(2), ticks, 11))
   arrivals = Curve.from_totals(arrived, period: 500_000)
   service = Curve.from_totals(served, period: 500_000)
   (both, lower) = (arrivals.plus(service), arrivals.min(service))
@@ -66,8 +54,8 @@ fn long_traces() {
 }
 
 fn two_jagged_stages() {
-  f = Curve.from_totals(trace(3, 2000, 10), period: 1000)
-  g = Curve.from_totals(trace(4, 2000, 10), period: 1001)
+  f = Curve.from_totals(random_totals(random.new(3), 2000, 10), period: 1000)
+  g = Curve.from_totals(random_totals(random.new(4), 2000, 10), period: 1001)
   joined = f.convolve(g)
   var is_right = true
   for tick in 0..2_000_000 by 99_991 {
@@ -80,8 +68,8 @@ fn two_jagged_stages() {
 }
 
 fn jagged_departures() {
-  f = Curve.from_totals(trace(5, 2000, 10), period: 1000)
-  g = Curve.from_totals(trace(6, 2000, 11), period: 1001)
+  f = Curve.from_totals(random_totals(random.new(5), 2000, 10), period: 1000)
+  g = Curve.from_totals(random_totals(random.new(6), 2000, 11), period: 1001)
   :curve(out) = departures(f, g) else fail Wrong { what: "the service is faster" }
   var is_right = true
   for tick in 1..5000 by 499 {

@@ -4,8 +4,7 @@
 import minplus { Curve, Flow, Network, Rate, Stage }
 import random { Rng }
 import tasks
-
-data Wrong { what: Text }
+import ./common/helpers { Wrong, check, random_totals }
 
 fn one_of(edit rng: Rng, choices: [Int]) -> Int { choices[rng.below(choices.size)] }
 
@@ -29,13 +28,12 @@ fn measured(edit rng: Rng) -> Curve {
 }
 
 // A link whose service was measured, and so has a long cycle with no pattern inside it.
-fn traced(edit rng: Rng) -> List<Stage> {
-  var totals: List<Int> = [0]
-  for tick in 0..100 { totals.push(totals[tick] + rng.below(26)) }
+fn traced(take rng: Rng) -> List<Stage> {
+  totals = random_totals(rng, ticks: 100, most_per_tick: 25)
   ["a", "b"].map(name => Stage { name, service: Curve.from_totals(totals, period: 100) })
 }
 
-fn check(what: Str, stages: [Stage], curves: [Curve]) {
+fn check_line(what: Str, stages: [Stage], curves: [Curve]) {
   route = stages.map(stage => stage.name)
   flows = List.filled_by(curves.size, at => Flow { name: "{at}", arrivals: curves[at], route })
   limits = tasks.Limits { cpu: :total(60s), memory: 1 << 30 }
@@ -46,8 +44,7 @@ fn check(what: Str, stages: [Stage], curves: [Curve]) {
     fail Wrong { what: "{what} took too much time or memory" }
   }
 
-  if not is_bounded { fail Wrong { what: "{what} had no bound" } }
-  Console.print("ok: {what}")
+  check("the bounds of {what}", is_bounded)
 }
 
 fn main() {
@@ -55,12 +52,12 @@ fn main() {
     var rng = random.new(u64(seed))
     (x, y) = (messages(edit rng), messages(edit rng))
     (p, q, r) = (measured(edit rng), measured(edit rng), measured(edit rng))
-    check("two flows of batches on a line, {seed}", links(edit rng, 2 + seed % 2), [x, y])
-    check("two buckets on two links, {seed}", links(edit rng, 2), [p, q])
-    check("batches and a bucket on two links, {seed}", links(edit rng, 2), [x, p])
-    check("batches and three buckets on a link, {seed}", links(edit rng, 1), [y, p, q, r])
+    check_line("two flows of batches on a line, {seed}", links(edit rng, 2 + seed % 2), [x, y])
+    check_line("two buckets on two links, {seed}", links(edit rng, 2), [p, q])
+    check_line("batches and a bucket on two links, {seed}", links(edit rng, 2), [x, p])
+    check_line("batches and three buckets on a link, {seed}", links(edit rng, 1), [y, p, q, r])
     if seed == 0 {
-      check("two flows of batches on measured links", traced(edit rng), [x, y])
+      check_line("two flows of batches on measured links", traced(rng), [x, y])
     }
   }
 }
