@@ -11,6 +11,7 @@ part src/proofs/minplus, src/proofs/runs
 import ./src/convolution as splits { convolution }
 import ./src/deconvolution { deconvolution }
 import ./src/gaps { Gap, widest }
+import ./src/inputs
 import ./src/invalid { check_count, check_period }
 import ./src/network
 import ./src/overflow { narrow }
@@ -18,7 +19,6 @@ import ./src/pointwise { minimum, sum }
 import ./src/polyline { Polyline }
 import ./src/rate { in_lowest_terms }
 import ./src/repeating { Repeating, Tick }
-import ./src/routes
 import ./src/sharing
 import ./src/shortest { is_shortest, shortest_form }
 import ./src/spare { best_lead }
@@ -30,13 +30,13 @@ pub type Rate = rate.Rate
 
 // `Network(stages, flows)` follows flows through stages that they share.
 pub type Network = network.Network
-pub type Stage = routes.Stage
-pub type Flow = routes.Flow
+pub type Stage = inputs.Stage
+pub type Flow = inputs.Flow
 pub type Hop = sharing.Hop
 pub type FlowBounds = network.FlowBounds
 pub type StageBounds = network.StageBounds
-pub type InvalidNetwork = routes.InvalidNetwork
-pub type UnknownStage = routes.UnknownStage
+pub type InvalidNetwork = inputs.InvalidNetwork
+pub type UnknownStage = inputs.UnknownStage
 
 // The most work that can arrive, or the least that a stage will serve, in each number of ticks. It
 // begins at 0, never falls, and eventually repeats. Two curves are `==` if they agree at every

@@ -15,7 +15,8 @@ import ./src/network as networks {
 }
 import ./src/rate { fewest_ticks }
 import ./src/repeating { Tick }
-import ./src/routes { Visit, is_in_order, is_visit_to, source_curve, visits_before, visits_to }
+import ./src/routes { Visit, is_in_order, is_visit_to, visits_before, visits_to }
+import ./src/sources { source_curve }
 import ./src/streams { are_together, carrier_of, streams_among, streams_at }
 import ./src/sharing { Hop, is_hop, is_left_for, is_sum, lead_for, work_of, work_of_all }
 

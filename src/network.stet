@@ -6,16 +6,18 @@ import ../minplus {
   Bound, Curve, Rates, Traffic, backlog_bound, chain, delay_bound, is_backlog, is_cheapest_sharing,
   is_delay,
 }
+import ./inputs { Flow, InvalidNetwork, Stage }
 import ./invalid { Invalid }
+import ./layout { Layout, layout_of }
 import ./lines { is_one_line, on_one_line }
 import ./overflow { Overflow }
 import ./rate { Rate, in_lowest_terms, is_sum_of, sum_of_all }
 import ./repeating { Tick }
 import ./routes {
-  Flow, InvalidNetwork, Layout, Stage, Visit, are_routed, are_sources, has_visits, have_own_names,
-  is_in_order, is_source, is_visit_to, layout_of, source_curve, visits_to,
+  Visit, are_routed, has_visits, have_own_names, is_in_order, is_visit_to, visits_to,
 }
 import ./sharing { Hop, hop_through, is_hop, is_left_for, is_sum, services, total, work_of_all }
+import ./sources { are_sources, is_source, source_curve }
 import ./streams { Carriers, are_carriers, are_together, carrier_of, streams_at }
 
 // All that has been worked out for some stages and flows, in the order that they were listed.

@@ -3,7 +3,9 @@
 
 part proofs/streams
 
-import ./routes { Flow, Visit, are_sources, is_visit_to, visits_to }
+import ./inputs { Flow }
+import ./routes { Visit, is_visit_to, visits_to }
+import ./sources { are_sources }
 
 // A stream's carrier is the first of its flows in the list, and stands for them all at a stage.
 // This has the carrier's position for each step of each flow.
