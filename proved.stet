@@ -11,7 +11,7 @@ import ./minplus {
 }
 import ./src/network as networks {
   Order, are_flow_bounds, are_stage_bounds, curves_at, follows_the_rules, is_room_enough,
-  is_shared_out, rates_at, StageBounds,
+  is_shared_out, are_source_rates, is_load, StageBounds,
 }
 import ./src/rate { fewest_ticks }
 import ./src/repeating { Tick }

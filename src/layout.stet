@@ -1,11 +1,10 @@
 // Checks a network, and gathers what has to be known of its shape before any curve is worked out.
 
-import ../minplus { Curve }
 import ./inputs { Flow, InvalidNetwork, Stage }
 import ./routes {
   Visit, are_routed, feeders_first, first_repeat, has_visits, is_in_order, visits_by_stage,
 }
-import ./sources { are_sources, source_curve, sources_of }
+import ./sources { Source, are_sources, sources_of }
 import ./streams { Carriers, are_carriers }
 
 // Stages go by their positions in the caller's list. Each has its visits, and comes in `order`
@@ -13,16 +12,8 @@ import ./streams { Carriers, are_carriers }
 pub data Layout {
   visits: List<List<Visit>>,
   order: List<Size>,
-  sources: List<Size>,  // This has, for each flow, its original's position, or else its own.
+  sources: List<Source>,  // It has one for each flow.
   carriers: Carriers,
-}
-
-// Returns the curve with which the flow at some position is sent.
-pub fn Layout.sent(self, flows: [Flow], number: Size) -> read Curve {
-  proved require are_sources(@sources, flows), number < flows.size
-  claim result == source_curve(flows, flows[number])
-
-  flows[@sources[number]].arrivals else panic("a source has a curve")
 }
 
 // The order of these checks decides which of several faults is reported, and is a rule in NOTES.md.

@@ -11,13 +11,13 @@ import ./invalid { Invalid }
 import ./layout { Layout, layout_of }
 import ./lines { is_one_line, on_one_line }
 import ./overflow { Overflow }
-import ./rate { Rate, in_lowest_terms, is_sum_of, sum_of_all }
+import ./rate { Rate, is_sum_of, sum_of_all }
 import ./repeating { Tick }
 import ./routes {
   Visit, are_routed, has_visits, have_own_names, is_in_order, is_visit_to, visits_to,
 }
 import ./sharing { Hop, hop_through, is_hop, is_left_for, is_sum, services, total, work_of_all }
-import ./sources { are_sources, is_source, source_curve }
+import ./sources { Source, are_sources, is_source, source_curve }
 import ./streams { Carriers, are_carriers, are_together, carrier_of, streams_at }
 
 // All that has been worked out for some stages and flows, in the order that they were listed.
@@ -69,7 +69,7 @@ pub fn Network.new(stages: [Stage], flows: [Flow]) -> Network fails InvalidNetwo
         and are_flow_bounds(flow_bounds[done], flows[done], sent)
     }
 
-    flow_bounds.push(bounds_of_flow(flow, layout.sent(flows, at), hops[at]))
+    flow_bounds.push(bounds_of_flow(flow, layout.sources[at].sent, hops[at]))
   }
 
   Network { flows: flow_bounds, stages: stage_bounds }
@@ -130,7 +130,7 @@ fn pass(stage: Stage, visits: [Visit], flows: [Flow], layout: Layout, edit hops:
   claim if succeeds { is_shared_out(stage.service, visits, hops) }
 
   arrivals =
-    visits.map(visit => arriving(layout.sent(flows, visit.flow), hops[visit.flow], visit.step))
+    visits.map(visit => arriving(layout.sources[visit.flow].sent, hops[visit.flow], visit.step))
   curves = arrivals.map(traffic => curve_of(traffic))
   left = services(stage.service, curves)
 
@@ -209,8 +209,8 @@ fn bounds_of_stage(
   counted = layout.carriers.streams(visits)
   curves = counted.map(visit => curve_of(hops[visit.flow][visit.step].arrivals))
   prove curves == curves_at(counted, hops)
-  rates = counted.map(visit => layout.sent(flows, visit.flow).rate())
-  prove rates == rates_at(flows, stage.name)
+  rates = counted.map(visit => layout.sources[visit.flow].sent.rate())
+  prove are_source_rates(rates, flows, counted)
   load = sum_of_all(rates)
   flows_with_no_curve = visits
     .filter(visit => hops[visit.flow][visit.step].arrivals is :unbounded(_))
@@ -327,13 +327,13 @@ pub spec fn are_flow_bounds(bounds: FlowBounds, flow: Flow, sent: Curve) -> Bool
 }
 
 // The hops follow the start of the flow's route, and what leaves each is what reaches the next.
-pub spec fn is_trail(hops: [Hop], flow: Flow, sent: Curve?) -> Bool {
+pub spec fn is_trail(hops: [Hop], flow: Flow, sent: Curve) -> Bool {
   hops.size <= flow.route.size and every step, hop in hops {
     is_hop(hop, flow.route[step]) and is_arriving(hop.arrivals, sent, hops, step)
   }
 }
 
-pub spec fn is_arriving(traffic: Traffic, sent: Curve?, hops: [Hop], step: Int) -> Bool {
+pub spec fn is_arriving(traffic: Traffic, sent: Curve, hops: [Hop], step: Int) -> Bool {
   if step == 0 { return traffic is :curve(curve) and curve == sent }
   0 < step <= hops.size and traffic == hops[step - 1].departures
 }
@@ -362,14 +362,19 @@ pub spec fn curve_at(visit: Visit, hops: [List<Hop>]) -> Curve? {
   }
 }
 
-// The rate of each stream that comes to a stage, at its source.
-pub spec fn rates_at(flows: [Flow], stage: Text) -> [Rate] {
-  streams_at(flows, stage).map(visit => rate_of(flows, visit))
+// The load is the sum of the streams' rates at their sources.
+pub spec fn is_load(load: Rate, flows: [Flow], streams: [Visit]) -> Bool {
+  any rates: List<Rate> {
+    are_source_rates(rates, flows, streams) and is_sum_of(load, rates)
+  }
 }
 
-pub spec fn rate_of(flows: [Flow], visit: Visit) -> Rate {
-  flow = flows.get(visit.flow) else return in_lowest_terms(0, 1)
-  source_curve(flows, flow)?.rate() else in_lowest_terms(0, 1)
+pub spec fn are_source_rates(rates: [Rate], flows: [Flow], streams: [Visit]) -> Bool {
+  rates.size == streams.size and every at, stream in streams {
+    stream.flow < flows.size
+      and source_curve(flows, flows[stream.flow]) is some(sent)
+      and rates[at] == sent.rate()
+  }
 }
 
 // The buffer is the least that's enough, unless the stage is overloaded or no buffer would be.
@@ -383,7 +388,7 @@ pub spec fn are_stage_bounds(
   is_overloaded = bounds.load.work * bounds.rate.ticks > bounds.rate.work * bounds.load.ticks
   bounds.name == stage.name
     and bounds.rate == stage.service.rate()
-    and is_sum_of(bounds.load, rates_at(flows, stage.name))
+    and is_load(bounds.load, flows, streams_at(flows, stage.name))
     and match bounds.buffer {
       :at_most(room) => room >= 0
         and not is_overloaded

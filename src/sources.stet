@@ -5,31 +5,41 @@ import ../minplus { Curve }
 import ./inputs { Flow, InvalidNetwork }
 import ./routes { have_own_names }
 
-pub fn sources_of(flows: [Flow]) -> List<Size> fails InvalidNetwork {
+// A source's position in the list of flows, and the curve that it's sent with.
+pub data Source { flow: Size, sent: read Curve }
+
+pub fn sources_of(flows: [Flow]) -> List<Source> fails InvalidNetwork {
   proved require have_own_names(flows)
   claim if succeeds { are_sources(result, flows) }
 
   var positions = Map<Str, Size>()
   for number, flow in flows { positions[flow.name] = number }
 
-  var sources = List<Size>()
+  var sources = List<Source>()
   prove every name, at in positions { at < flows.size and flows[at].name == name }
   for number, flow in flows {
     invariant sources.size == number
-      and every done, source in sources { is_source(flows, source, flows[done]) }
+      and every done, source in sources { source.sends(flows, flows[done]) }
 
-    source = positions.get(flow.source()) else fail :unknown_original(flow.name)
-    if flows[source].original is not none { fail :copy_of_copy(flow.name) }
-    if flows[source].route.first() != flow.route.first() { fail :begins_elsewhere(flow.name) }
-    if flows[source].arrivals is none { fail :no_curve(flows[source].name) }
-    if flow.arrivals is not none and flow.arrivals != flows[source].arrivals {
-      fail :other_curve(flow.name)
-    }
-
-    sources.push(source)
+    at = positions.get(flow.source()) else fail :unknown_original(flow.name)
+    check_copy(flow, flows[at])
+    sources.push(Source { flow: at, sent: checked_curve(flow, flows[at]) })
   }
 
   sources
+}
+
+// A flow that isn't a copy is its own source, and so it passes.
+fn check_copy(flow: Flow, source: Flow) fails InvalidNetwork {
+  if source.original is not none { fail :copy_of_copy(flow.name) }
+  if source.route.first() != flow.route.first() { fail :begins_elsewhere(flow.name) }
+}
+
+// Returns the source's curve, which is the only one that the flow may hold.
+fn checked_curve(flow: Flow, source: Flow) -> read Curve fails InvalidNetwork {
+  sent = source.arrivals else fail :no_curve(source.name)
+  if flow.arrivals is some(own) and own != sent { fail :other_curve(flow.name) }
+  sent
 }
 
 // A flow's curve at its source, which for a copy is its original's.
@@ -38,10 +48,14 @@ pub spec fn source_curve(flows: [Flow], flow: Flow) -> Curve? {
   flows.first_where(other => other.name == original)?.arrivals
 }
 
-pub spec fn are_sources(sources: [Size], flows: [Flow]) -> Bool {
+pub spec fn are_sources(sources: [Source], flows: [Flow]) -> Bool {
   have_own_names(flows)
     and sources.size == flows.size
-    and every number, source in sources { is_source(flows, source, flows[number]) }
+    and every number, source in sources { source.sends(flows, flows[number]) }
+}
+
+spec fn Source.sends(self, flows: [Flow], flow: Flow) -> Bool {
+  is_source(flows, @flow, flow) and source_curve(flows, flow) == @sent
 }
 
 pub spec fn is_source(flows: [Flow], source: Size, flow: Flow) -> Bool {

@@ -5,14 +5,13 @@ part proofs/streams
 
 import ./inputs { Flow }
 import ./routes { Visit, is_visit_to, visits_to }
-import ./sources { are_sources }
+import ./sources { Source, are_sources }
 
 // A stream's carrier is the first of its flows in the list, and stands for them all at a stage.
 // This has the carrier's position for each step of each flow.
 pub data Carriers { by_flow: List<List<Size>> }
 
-// `sources` has, for each flow, the position of its source.
-pub fn Carriers.new(flows: [Flow], sources: [Size]) -> Carriers {
+pub fn Carriers.new(flows: [Flow], sources: [Source]) -> Carriers {
   proved require are_sources(sources, flows)
   claim are_carriers(result, flows)
 
@@ -27,7 +26,7 @@ pub fn Carriers.new(flows: [Flow], sources: [Size]) -> Carriers {
       invariant has_firsts(firsts, flows, sources, number, step)
 
       proof first_is_carrier(firsts, flows, sources, number, step)
-      before = if step == 0 { sources[number] } else { carriers[step - 1] }
+      before = if step == 0 { sources[number].flow } else { carriers[step - 1] }
       carriers.push(firsts.get_or_insert((before, step, stage), number))
     }
 

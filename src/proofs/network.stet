@@ -1,8 +1,9 @@
 part of network
 
 spec fn are_trails(hops: [List<Hop>], flows: [Flow]) -> Bool {
-  hops.size == flows.size
-    and every at, flow in flows { is_trail(hops[at], flow, source_curve(flows, flow)) }
+  hops.size == flows.size and every at, flow in flows {
+    source_curve(flows, flow) is some(sent) and is_trail(hops[at], flow, sent)
+  }
 }
 
 spec fn knows_copies(layout: Layout, flows: [Flow]) -> Bool {
@@ -15,7 +16,7 @@ spec fn is_passed(stage: Stage, flows: [Flow], hops: [List<Hop>]) -> Bool {
 }
 
 // A flow and its carrier were together at the step before too, so they arrive with the same curve.
-proof fn carriers_hop_fits(hops: [List<Hop>], flows: [Flow], sources: [Size], visit: Visit) {
+proof fn carriers_hop_fits(hops: [List<Hop>], flows: [Flow], sources: [Source], visit: Visit) {
   require are_sources(sources, flows), are_trails(hops, flows), are_carried(hops, flows)
   require visit.flow < flows.size,
     hops[visit.flow].size == visit.step,
@@ -27,7 +28,7 @@ proof fn carriers_hop_fits(hops: [List<Hop>], flows: [Flow], sources: [Size], vi
   claim is_hop(hops[carrier][visit.step], flow.route[visit.step])
   claim is_arriving(
     hops[carrier][visit.step].arrivals,
-    source_curve(flows, flow),
+    sources[visit.flow].sent,
     hops[visit.flow],
     visit.step,
   )

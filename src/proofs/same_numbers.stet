@@ -33,7 +33,7 @@ proof fn same_carried(a: [Flow], b: [Flow], visits: [Visit]) {
 
 proof fn same_streams(a: [Flow], b: [Flow], stage: Text) {
   require differ_in_originals(a, b), a.size <= 1 << 56
-  claim streams_at(a, stage) == streams_at(b, stage) and rates_at(a, stage) == rates_at(b, stage)
+  claim streams_at(a, stage) == streams_at(b, stage)
 
   same_visits(a, b, stage, a.size, 0)
   same_carried(a, b, visits_to(a, stage))
@@ -49,10 +49,7 @@ proof fn rules_ignore_originals(network: Network, stages: [Stage], a: [Flow], b:
     same_carrier(a, b, number, step)
   }
 
-  prove every stage in stages {
-    streams_at(a, stage.name) == streams_at(b, stage.name)
-      and rates_at(a, stage.name) == rates_at(b, stage.name)
-  } by {
+  prove every stage in stages { streams_at(a, stage.name) == streams_at(b, stage.name) } by {
     same_streams(a, b, stage.name)
   }
 }
@@ -166,6 +163,24 @@ proof fn one_flow_bounds(p: FlowBounds, q: FlowBounds, flow: Flow, sent: Curve) 
   equal_just_when_they_agree(p.service, q.service)
 }
 
+proof fn one_load(p: Rate, q: Rate, flows: [Flow], streams: [Visit]) {
+  require is_load(p, flows, streams), is_load(q, flows, streams)
+  claim p == q
+
+  prove every a: List<Rate> {
+    every b: List<Rate> {
+      if are_source_rates(a, flows, streams) and are_source_rates(b, flows, streams) { a == b }
+    }
+  }
+
+  prove every rates: List<Rate> {
+    if rate.is_sum_of(p, rates) and rate.is_sum_of(q, rates) { p == q }
+  } by {
+    rate.one_sum(p, q, rates)
+    equal_rates_are_equal(p, q)
+  }
+}
+
 proof fn one_stage_bounds(
   p: StageBounds,
   q: StageBounds,
@@ -176,8 +191,7 @@ proof fn one_stage_bounds(
   require are_stage_bounds(p, stage, flows, hops), are_stage_bounds(q, stage, flows, hops)
   claim p.load == q.load and p.rate == q.rate and p.buffer == q.buffer
 
-  rate.one_sum(p.load, q.load, rates_at(flows, stage.name))
-  equal_rates_are_equal(p.load, q.load)
+  one_load(p.load, q.load, flows, streams_at(flows, stage.name))
   curves = curves_at(streams_at(flows, stage.name), hops)
   prove every f: Curve {
     every g: Curve {

@@ -9,14 +9,14 @@ pub proof fn together_have_one_carrier(flows: [Flow], a: Int, b: Int, step: Int)
 spec fn is_key(
   key: (Size, Size, Str),
   flows: [Flow],
-  sources: [Size],
+  sources: [Source],
   number: Int,
   step: Int,
 ) -> Bool {
   0 <= number < min(flows.size, sources.size)
     and 0 <= step < flows[number].route.size
     and key.0
-      == (if step == 0 { Int(sources[number]) } else { carrier_of(flows, number, step - 1) })
+      == (if step == 0 { Int(sources[number].flow) } else { carrier_of(flows, number, step - 1) })
     and key.1 == step
     and key.2 == flows[number].route[step]
 }
@@ -25,7 +25,7 @@ spec fn is_key(
 spec fn has_firsts(
   firsts: Map<(Size, Size, Str), Size>,
   flows: [Flow],
-  sources: [Size],
+  sources: [Source],
   number: Int,
   steps: Int,
 ) -> Bool {
@@ -44,7 +44,7 @@ spec fn has_firsts(
 proof fn one_key_if_together(
   key: (Size, Size, Str),
   flows: [Flow],
-  sources: [Size],
+  sources: [Source],
   a: Int,
   b: Int,
   step: Int,
@@ -56,7 +56,7 @@ proof fn one_key_if_together(
 proof fn first_is_carrier(
   firsts: Map<(Size, Size, Str), Size>,
   flows: [Flow],
-  sources: [Size],
+  sources: [Source],
   number: Int,
   step: Int,
 ) {
