@@ -9,8 +9,8 @@ import ./common/helpers { Wrong, check, random_totals }
 
 fn long_traces() {
   ticks = 1_000_000
-  (arrived, served) =
-    (random_totals(random.new(1), ticks, 10), random_totals(random.new(2), ticks, 11))
+  var first = random.new(1), second = random.new(2)
+  (arrived, served) = (random_totals(edit first, ticks, 10), random_totals(edit second, ticks, 11))
   arrivals = Curve.from_totals(arrived, period: 500_000)
   service = Curve.from_totals(served, period: 500_000)
   (both, lower) = (arrivals.plus(service), arrivals.min(service))
@@ -54,8 +54,9 @@ fn long_traces() {
 }
 
 fn two_jagged_stages() {
-  f = Curve.from_totals(random_totals(random.new(3), 2000, 10), period: 1000)
-  g = Curve.from_totals(random_totals(random.new(4), 2000, 10), period: 1001)
+  var first = random.new(3), second = random.new(4)
+  f = Curve.from_totals(random_totals(edit first, 2000, 10), period: 1000)
+  g = Curve.from_totals(random_totals(edit second, 2000, 10), period: 1001)
   joined = f.convolve(g)
   var is_right = true
   for tick in 0..2_000_000 by 99_991 {
@@ -68,8 +69,9 @@ fn two_jagged_stages() {
 }
 
 fn jagged_departures() {
-  f = Curve.from_totals(random_totals(random.new(5), 2000, 10), period: 1000)
-  g = Curve.from_totals(random_totals(random.new(6), 2000, 11), period: 1001)
+  var first = random.new(5), second = random.new(6)
+  f = Curve.from_totals(random_totals(edit first, 2000, 10), period: 1000)
+  g = Curve.from_totals(random_totals(edit second, 2000, 11), period: 1001)
   :curve(out) = departures(f, g) else fail Wrong { what: "the service is faster" }
   var is_right = true
   for tick in 1..5000 by 499 {

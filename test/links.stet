@@ -28,8 +28,8 @@ fn measured(edit rng: Rng) -> Curve {
 }
 
 // A link whose service was measured, and so has a long cycle with no pattern inside it.
-fn traced(take rng: Rng) -> List<Stage> {
-  totals = random_totals(rng, ticks: 100, most_per_tick: 25)
+fn traced(edit rng: Rng) -> List<Stage> {
+  totals = random_totals(edit rng, ticks: 100, most_per_tick: 25)
   ["a", "b"].map(name => Stage { name, service: Curve.from_totals(totals, period: 100) })
 }
 
@@ -57,7 +57,7 @@ fn main() {
     check_line("batches and a bucket on two links, {seed}", links(edit rng, 2), [x, p])
     check_line("batches and three buckets on a link, {seed}", links(edit rng, 1), [y, p, q, r])
     if seed == 0 {
-      check_line("two flows of batches on measured links", traced(rng), [x, y])
+      check_line("two flows of batches on measured links", traced(edit rng), [x, y])
     }
   }
 }

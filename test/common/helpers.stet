@@ -10,7 +10,7 @@ pub fn check(what: Str, is_right: Bool) {
 }
 
 // Random totals, such as a measured trace would have, with a corner at almost every tick.
-pub fn random_totals(take rng: Rng, ticks: Int, most_per_tick: Int) -> List<Int> {
+pub fn random_totals(edit rng: Rng, ticks: Int, most_per_tick: Int) -> List<Int> {
   var totals: List<Int> = [0]
   for tick in 0..ticks { totals.push(totals[tick] + rng.below(most_per_tick + 1)) }
   totals
