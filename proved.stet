@@ -17,7 +17,7 @@ import ./src/rate { fewest_ticks }
 import ./src/repeating { Tick }
 import ./src/routes { Visit, is_in_order, is_visit_to, visits_before, visits_to }
 import ./src/sources { source_curve }
-import ./src/streams { are_together, carrier_of, streams_among, streams_at }
+import ./src/streams { are_together, carrier_of, streams_among, streams_are_listed, streams_at }
 import ./src/sharing { Hop, is_hop, is_left_for, is_sum, lead_for, work_of, work_of_all }
 
 pub proof fn opening_and_cycle_make_the_curve(curve: Curve) {

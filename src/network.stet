@@ -18,7 +18,10 @@ import ./routes {
 }
 import ./sharing { Hop, hop_through, is_hop, is_left_for, is_sum, services, total, work_of_all }
 import ./sources { Source, are_sources, is_source, source_curve }
-import ./streams { Carriers, are_carriers, are_together, carrier_of, streams_at }
+import ./streams {
+  Carriers, are_carriers, are_together, carrier_of, streams_are_found, streams_are_listed,
+  streams_at,
+}
 
 // All that has been worked out for some stages and flows, in the order that they were listed.
 pub type Network { pub readonly flows: List<FlowBounds>, pub readonly stages: List<StageBounds> }
@@ -96,8 +99,8 @@ fn follow(stages: [Stage], flows: [Flow], layout: Layout) -> List<List<Hop>> fai
 
     spec before = hops
     proof routes.visits_are_listed(flows, stages[at].name)
-    proof streams.streams_are_listed(flows, stages[at].name)
-    proof streams.streams_are_found(layout.carriers, flows, stages[at].name, layout.visits[at])
+    proof streams_are_listed(flows, stages[at].name)
+    proof streams_are_found(layout.carriers, flows, stages[at].name, layout.visits[at])
     pass(stages[at], layout.carriers.streams(layout.visits[at]), flows, layout, edit hops)
     spec passed = hops
     ride_along(layout.visits[at], flows, layout, edit hops)
@@ -114,37 +117,38 @@ fn follow(stages: [Stage], flows: [Flow], layout: Layout) -> List<List<Hop>> fai
   hops
 }
 
-// Takes the carrier of each of a stage's streams through it.
-fn pass(stage: Stage, visits: [Visit], flows: [Flow], layout: Layout, edit hops: List<List<Hop>>)
+// Takes each of a stage's streams through it. A stream is given as its carrier's visit.
+fn pass(stage: Stage, streams: [Visit], flows: [Flow], layout: Layout, edit hops: List<List<Hop>>)
     fails Overflow {
   proved require knows_copies(layout, flows), are_trails(hops, flows), are_carried(hops, flows)
-  proved require every visit in visits {
-    is_visit_to(flows, stage.name, visit)
-      and carrier_of(flows, visit.flow, visit.step) == visit.flow
+  proved require every stream in streams {
+    is_visit_to(flows, stage.name, stream)
+      and carrier_of(flows, stream.flow, stream.step) == stream.flow
   }
 
   claim if succeeds {
     are_trails(hops, flows) and are_carried(hops, flows) and extends(hops, old hops)
   }
 
-  claim if succeeds { is_shared_out(stage.service, visits, hops) }
+  claim if succeeds { is_shared_out(stage.service, streams, hops) }
 
-  arrivals =
-    visits.map(visit => arriving(layout.sources[visit.flow].sent, hops[visit.flow], visit.step))
+  arrivals = streams.map(
+    stream => arriving(layout.sources[stream.flow].sent, hops[stream.flow], stream.step)
+  )
   curves = arrivals.map(traffic => curve_of(traffic))
   left = services(stage.service, curves)
 
-  for at, visit in visits {
-    invariant every done in 0..at { has_hop(hops, visits[done], arrivals[done], left[done]) }
+  for at, stream in streams {
+    invariant every done in 0..at { has_hop(hops, streams[done], arrivals[done], left[done]) }
 
-    if hops[visit.flow].size != visit.step { panic("a flow passes each stage once, and in turn") }
-    hops[visit.flow].push(hop_through(stage.name, arrivals[at], left[at]))
+    if hops[stream.flow].size != stream.step { panic("a flow passes each stage once, and in turn") }
+    hops[stream.flow].push(hop_through(stage.name, arrivals[at], left[at]))
   }
 
-  prove curves_at(visits, hops) == curves
+  prove curves_at(streams, hops) == curves
 }
 
-// Gives the other flows of each stream the hop that their carrier has made.
+// `visits` has every flow at a stage. Each that isn't a carrier gets the hop that its carrier made.
 fn ride_along(visits: [Visit], flows: [Flow], layout: Layout, edit hops: List<List<Hop>>) {
   proved require knows_copies(layout, flows), are_trails(hops, flows), are_carried(hops, flows)
   proved require every visit in visits {
@@ -205,12 +209,12 @@ fn bounds_of_stage(
   proved require visits == visits_to(flows, stage.name), is_passed(stage, flows, hops)
   claim if succeeds { are_stage_bounds(result, stage, flows, hops) }
 
-  proof streams.streams_are_found(layout.carriers, flows, stage.name, visits)
-  counted = layout.carriers.streams(visits)
-  curves = counted.map(visit => curve_of(hops[visit.flow][visit.step].arrivals))
-  prove curves == curves_at(counted, hops)
-  rates = counted.map(visit => layout.sources[visit.flow].sent.rate())
-  prove are_source_rates(rates, flows, counted)
+  proof streams_are_found(layout.carriers, flows, stage.name, visits)
+  streams = layout.carriers.streams(visits)
+  curves = streams.map(stream => curve_of(hops[stream.flow][stream.step].arrivals))
+  prove curves == curves_at(streams, hops)
+  rates = streams.map(stream => layout.sources[stream.flow].sent.rate())
+  prove are_source_rates(rates, flows, streams)
   load = sum_of_all(rates)
   flows_with_no_curve = visits
     .filter(visit => hops[visit.flow][visit.step].arrivals is :unbounded(_))
@@ -338,11 +342,11 @@ pub spec fn is_arriving(traffic: Traffic, sent: Curve, hops: [Hop], step: Int) -
   0 < step <= hops.size and traffic == hops[step - 1].departures
 }
 
-// Each visitor has a hop at the stage, with the service that the others leave it.
-pub spec fn is_shared_out(service: Curve, visits: [Visit], hops: [List<Hop>]) -> Bool {
-  every at, visit in visits {
-    is_reached(hops, visit)
-      and is_left_for(hops[visit.flow][visit.step].service, service, curves_at(visits, hops), at)
+// Each stream has a hop at the stage, with the service that the others leave it.
+pub spec fn is_shared_out(service: Curve, streams: [Visit], hops: [List<Hop>]) -> Bool {
+  every at, stream in streams {
+    is_reached(hops, stream)
+      and is_left_for(hops[stream.flow][stream.step].service, service, curves_at(streams, hops), at)
   }
 }
 
@@ -350,12 +354,12 @@ pub spec fn is_reached(hops: [List<Hop>], visit: Visit) -> Bool {
   visit.flow < hops.size and visit.step < hops[visit.flow].size
 }
 
-pub spec fn curves_at(visits: [Visit], hops: [List<Hop>]) -> [Curve?] {
-  visits.map(visit => curve_at(visit, hops))
+pub spec fn curves_at(streams: [Visit], hops: [List<Hop>]) -> [Curve?] {
+  streams.map(stream => curve_at(stream, hops))
 }
 
-pub spec fn curve_at(visit: Visit, hops: [List<Hop>]) -> Curve? {
-  if is_reached(hops, visit) and hops[visit.flow][visit.step].arrivals is :curve(curve) {
+pub spec fn curve_at(stream: Visit, hops: [List<Hop>]) -> Curve? {
+  if is_reached(hops, stream) and hops[stream.flow][stream.step].arrivals is :curve(curve) {
     curve
   } else {
     none

@@ -51,11 +51,11 @@ spec fn has_hop(hops: [List<Hop>], visit: Visit, arrivals: Traffic, service: Cur
     and hops[visit.flow][visit.step].service == service
 }
 
-proof fn sharing_lasts(service: Curve, visits: [Visit], before: [List<Hop>], hops: [List<Hop>]) {
-  require is_shared_out(service, visits, before), extends(hops, before)
-  claim is_shared_out(service, visits, hops)
+proof fn sharing_lasts(service: Curve, streams: [Visit], before: [List<Hop>], hops: [List<Hop>]) {
+  require is_shared_out(service, streams, before), extends(hops, before)
+  claim is_shared_out(service, streams, hops)
 
-  prove every visit in visits { curve_at(visit, hops) == curve_at(visit, before) }
+  prove every stream in streams { curve_at(stream, hops) == curve_at(stream, before) }
 }
 
 proof fn trail_is_whole(stages: [Stage], flows: [Flow], hops: [List<Hop>], at: Int) {

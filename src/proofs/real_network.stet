@@ -215,9 +215,9 @@ proof fn queue_is_real(network: Network, stages: [Stage], flows: [Flow], trace: 
   claim queue_at(network, flows, trace, stages[at]).is_real()
 
   queue = queue_at(network, flows, trace, stages[at])
-  visits = streams_at(flows, stages[at].name)
-  streams.streams_are_listed(flows, stages[at].name)
-  prove every place in 0..visits.size {
+  streams = streams_at(flows, stages[at].name)
+  streams_are_listed(flows, stages[at].name)
+  prove every place in 0..streams.size {
     queue.arrived[place].size == queue.ticks
       and passes(queue.arrived[place], queue.left[place])
       and (if queue.curves[place] is some(curve) {
@@ -226,11 +226,11 @@ proof fn queue_is_real(network: Network, stages: [Stage], flows: [Flow], trace: 
         true
       })
   } by {
-    arrives_within(network, stages, flows, trace, visits[place].flow, visits[place].step)
+    arrives_within(network, stages, flows, trace, streams[place].flow, streams[place].step)
   }
 }
 
-proof fn visit_is_kept(
+proof fn stream_is_kept(
   network: Network,
   stages: [Stage],
   flows: [Flow],
@@ -241,16 +241,16 @@ proof fn visit_is_kept(
   require is_running(network, stages, flows, trace), 0 <= at < stages.size
   require is_fed(network, flows, trace, stages[at].name)
 
-  spec visits = streams_at(flows, stages[at].name)
+  spec streams = streams_at(flows, stages[at].name)
 
-  require 0 <= place < visits.size
+  require 0 <= place < streams.size
 
-  claim is_kept(network, trace, visits[place].flow, visits[place].step)
+  claim is_kept(network, trace, streams[place].flow, streams[place].step)
 
-  visit = visits[place]
-  streams.streams_are_listed(flows, stages[at].name)
-  arrives_within(network, stages, flows, trace, visit.flow, visit.step)
-  hop = network.flows[visit.flow].hops[visit.step]
+  stream = streams[place]
+  streams_are_listed(flows, stages[at].name)
+  arrives_within(network, stages, flows, trace, stream.flow, stream.step)
+  hop = network.flows[stream.flow].hops[stream.step]
   queue_is_real(network, stages, flows, trace, at)
   gets_its_service(queue_at(network, flows, trace, stages[at]), place, hop.service)
   if hop.arrivals is :curve(arrivals) and hop.departures is :curve(curve) {
@@ -258,8 +258,8 @@ proof fn visit_is_kept(
       curve,
       arrivals,
       hop.service,
-      trace.of(visit.flow, visit.step),
-      trace.of(visit.flow, visit.step + 1),
+      trace.of(stream.flow, stream.step),
+      trace.of(stream.flow, stream.step + 1),
     )
   }
 }
@@ -277,11 +277,11 @@ proof fn stage_is_kept(network: Network, stages: [Stage], flows: [Flow], trace: 
   require is_fed(network, flows, trace, stages[at].name)
   claim is_kept_at(network, flows, trace, stages[at].name)
 
-  streams.streams_are_listed(flows, stages[at].name)
+  streams_are_listed(flows, stages[at].name)
   prove every place, visit in streams_at(flows, stages[at].name) {
     is_kept(network, trace, visit.flow, visit.step)
   } by {
-    visit_is_kept(network, stages, flows, trace, at, place)
+    stream_is_kept(network, stages, flows, trace, at, place)
   }
 
   prove every number, flow in flows {

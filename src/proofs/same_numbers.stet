@@ -93,16 +93,16 @@ proof fn one_hop(p: Hop, q: Hop, stage: Text) {
 
 proof fn arrivals_agree(x: Network, y: Network, stages: [Stage], flows: [Flow], stage: Text) {
   require both_follow(x, y, stages, flows), agree_at(x, y, flows, stage, 1)
-  claim every visit in streams_at(flows, stage) {
-    is_visit_to(flows, stage, visit)
-      and x.flows[visit.flow].hops[visit.step].arrivals
-        == y.flows[visit.flow].hops[visit.step].arrivals
+  claim every stream in streams_at(flows, stage) {
+    is_visit_to(flows, stage, stream)
+      and x.flows[stream.flow].hops[stream.step].arrivals
+        == y.flows[stream.flow].hops[stream.step].arrivals
   }
 
   claim curves_at(streams_at(flows, stage), hops_of(x))
     == curves_at(streams_at(flows, stage), hops_of(y))
 
-  streams.streams_are_listed(flows, stage)
+  streams_are_listed(flows, stage)
 }
 
 proof fn stage_agrees(x: Network, y: Network, stages: [Stage], flows: [Flow], at: Int) {
@@ -111,12 +111,12 @@ proof fn stage_agrees(x: Network, y: Network, stages: [Stage], flows: [Flow], at
   claim agree_at(x, y, flows, stages[at].name, 0)
 
   stage = stages[at]
-  visits = streams_at(flows, stage.name)
-  streams.streams_are_listed(flows, stage.name)
+  streams = streams_at(flows, stage.name)
+  streams_are_listed(flows, stage.name)
   arrivals_agree(x, y, stages, flows, stage.name)
-  prove every place, visit in visits { is_same_hop(x, y, visit.flow, visit.step) } by {
-    (p, q) = (x.flows[visit.flow].hops[visit.step], y.flows[visit.flow].hops[visit.step])
-    one_service(p.service, q.service, stage.service, curves_at(visits, hops_of(x)), place)
+  prove every place, stream in streams { is_same_hop(x, y, stream.flow, stream.step) } by {
+    (p, q) = (x.flows[stream.flow].hops[stream.step], y.flows[stream.flow].hops[stream.step])
+    one_service(p.service, q.service, stage.service, curves_at(streams, hops_of(x)), place)
     one_hop(p, q, stage.name)
   }
 }
