@@ -107,7 +107,7 @@ fn planned_window(f: Repeating, g: Repeating, from: Int, to: Int, edit plan: Pla
   }
 
   cut = plan.cut(f, from, to, first, last)
-  if plan.recall(f, from, to, cut) is some(known) {
+  if plan.spend_use(f, from, to, cut) is some(known) {
     again = known.window.shifted(from - known.from, f.work_between(known.from, from))
     proof window_comes_again(again, known, f, g, from, to)
     return again

@@ -87,7 +87,7 @@ fn planned_window(f: Repeating, g: Repeating, from: Int, to: Int, edit plan: Pla
   }
 
   cut = plan.cut(g, from, to, first, last)
-  if plan.recall(g, from, to, cut) is some(known) { return moved(known, f, g, from, to) }
+  if plan.spend_use(g, from, to, cut) is some(known) { return moved(known, f, g, from, to) }
 
   // allow(deep-input): the depth is a few times the log of the corners, plus the plan's rounds.
   early = planned_window(f, g, from, cut.tick, edit plan)

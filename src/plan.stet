@@ -1,6 +1,11 @@
-// Plans where to cut a range of a curve's runs in two, again and again, so that a part that comes
-// many times is cut the same way each time, and its window is only worked out once. What a link has
-// left after a flow has a run for almost every tick, but only a few dozen different parts.
+// A convolution or a deconvolution tries every tick of one curve against the whole of the other.
+// The window of a range of those ticks is the curve that they give by themselves: the cheapest of
+// their splits, or the worst of their waits. It's made by cutting the range in two, and merging the
+// windows of the parts. Ranges with the same slopes have the same window, apart from a shift.
+//
+// This plans the cuts, so that a part that comes many times is cut the same way each time, and its
+// window is only worked out once. What a link has left after a flow has a run for almost every
+// tick, but only a few dozen different parts.
 //
 // The plan only guides. A part is checked against the curve before it's taken for another.
 
@@ -22,23 +27,32 @@ const window_cost = 64
 const few_pairs = 8
 const few_pieces = 512
 
-// The round of a corner that no round has joined, and of a piece that's a single run.
-const no_round = Int.max_value()
+// Pieces of one kind have the same slopes. Each is a single run, or else was joined in some round.
+pub type Kind = single(Single) | joined(Joined)
 
-// Pieces of one kind have the same slopes. Only a single run has a `slope` of its own.
-pub data Kind { round: Int, ticks: Int, slope: Int = 0 }
+pub data Single { ticks: Int, slope: Int }
+pub data Joined { ticks: Int, round: Int }
 
+fn Kind.ticks(self) -> Int {
+  match self {
+    :single(run) => run.ticks
+    :joined(runs) => runs.ticks
+  }
+}
+
+// Some runs in a row, which begin at `corner`.
 data Piece { corner: Size, kind: Kind }
 
 // A range is cut at `tick`. If it has more than one copy, it's that many of what comes before that.
-pub data Cut { tick: Int, copies: Int, kind: Kind }
+// It has a kind only if the plan joined all of it.
+pub data Cut { tick: Int, copies: Int, kind: Kind? }
 
 // The window that was worked out for from..to.
 pub data Known { from: Int, to: Int, window: Repeating }
 
 pub type Plan {
   first: Size,
-  rounds: List<Int> = [],                   // This has the round of each corner from `first` on.
+  rounds: List<Int?> = [],                  // The round that joined each corner from `first` on.
   uses: Map<Kind, Int> = Map<Kind, Int>(),  // How many more times each window will be asked for.
   pub readonly kept: Map<Kind, Known> = Map<Kind, Known>(),
 }
@@ -59,10 +73,10 @@ pub fn Plan.new(f: Repeating, from: Int, to: Int, other_runs: Size) -> Plan {
     proof polyline.run_is_straight(f.line, corner)
     run = f.line.corners[corner]
     ticks = min(f.line.run_end(corner), to) - max(run.tick, from)
-    pieces.push(Piece { corner, kind: Kind { round: no_round, ticks, slope: run.slope } })
+    pieces.push(Piece { corner, kind: :single(Single { ticks, slope: run.slope }) })
   }
 
-  plan.rounds = List.filled(pieces.size, no_round)
+  plan.rounds = List<Int?>.filled(pieces.size, none)
   for round in 0..plan.rounds.size {
     pair = pair_to_join(pieces, other_runs) else break
     pieces = plan.join(pieces, pair, round)
@@ -91,15 +105,17 @@ fn Plan.join(edit self, pieces: [Piece], pair: (Kind, Kind), round: Int) -> List
     if at > 0 and (pieces[at - 1].kind, piece.kind) == pair and joined.pop() is some(before) {
       edit joined_in = @rounds.get(piece.corner - @first) else panic("pieces are in the range")
       joined_in = round
-      ticks = before.kind.ticks.checked_add(piece.kind.ticks) else panic("the range's ticks fit")
-      joined.push(Piece { ..before, kind: Kind { round, ticks } })
+      ticks =
+        before.kind.ticks().checked_add(piece.kind.ticks()) else panic("the range's ticks fit")
+      joined.push(Piece { ..before, kind: :joined(Joined { ticks, round }) })
     } else {
       joined.push(piece)
     }
   }
 
   // Each new kind is worked out once, from the windows of the pair.
-  for _ in Set.of(joined.filter(piece => piece.kind.round == round).map(piece => piece.kind)) {
+  made = joined.filter(piece => piece.kind is :joined(kind) and kind.round == round)
+  for _ in Set.of(made.map(piece => piece.kind)) {
     @uses.increment(pair.0)
     if pair.1 != pair.0 { @uses.increment(pair.1) }
   }
@@ -107,7 +123,8 @@ fn Plan.join(edit self, pieces: [Piece], pair: (Kind, Kind), round: Int) -> List
   joined
 }
 
-// Cuts a range where it was joined last. It begins in run `first`, and ends in run `last`.
+// Cuts a range that begins in run `first`, and ends in run `last`. If the plan joined all of it,
+// it's cut where it was joined last. Any other range is cut between pieces, near its middle.
 pub fn Plan.cut(self, f: Repeating, from: Int, to: Int, first: Size, last: Size) -> Cut {
   require 0 <= from < to <= f.line.end
   proved require f.line.run_has(first, from), f.line.run_has(last, to - 1), first != last
@@ -119,40 +136,70 @@ pub fn Plan.cut(self, f: Repeating, from: Int, to: Int, first: Size, last: Size)
     to == from + result.copies * lap and is_even(f, from, to, lap, added(f, lap, from))
   }
 
-  middle = (first + last + 1) / 2
-  proof corner_is_inside(f, from, to, first, last, middle)
-  var best = first + 1
-  for corner in first + 2..last + 1 {
-    invariant first < best <= last
-
-    // Merging halves keeps most of the windows short.
-    is_nearer = (corner - middle).abs() < (best - middle).abs()
-    round = @round_of(corner)
-    if round > @round_of(best) or (round == no_round and is_nearer) { best = corner }
+  proof corner_is_inside(f, from, to, first, last, last)
+  (corner, round) = @last_join(first, last) else {
+    middle = @unjoined_near_middle(first, last)
+    proof corner_is_inside(f, from, to, first, last, middle)
+    return Cut { tick: f.line.corners[middle].tick, copies: 1, kind: none }
   }
 
-  proof corner_is_inside(f, from, to, first, last, best)
-  tick = f.line.corners[best].tick
-  (kind, ticks) = (Kind { round: @round_of(best), ticks: to - from }, tick - from)
-  is_repeated =
-    kind.round != no_round and kind.ticks % ticks == 0 and repeats_in(f, from, to, ticks)
-  Cut { tick, copies: if is_repeated { kind.ticks / ticks } else { 1 }, kind }
+  proof corner_is_inside(f, from, to, first, last, corner)
+  tick = f.line.corners[corner].tick
+  (ticks, early) = (to - from, tick - from)
+  is_repeated = ticks % early == 0 and repeats_in(f, from, to, early)
+  copies = if is_repeated { ticks / early } else { 1 }
+  Cut { tick, copies, kind: :joined(Joined { ticks, round }) }
 }
 
-fn Plan.round_of(self, corner: Size) -> Int { @rounds.get(corner - @first) else no_round }
+// Returns the corner between these runs that was joined last, and its round, unless one of them
+// never was. Of a row that was joined at once, it's the first, so that one piece comes before it.
+fn Plan.last_join(self, first: Size, last: Size) -> (Size, Int)? {
+  proved require first < last
+  claim if result is some((corner, _)) { first < corner <= last }
 
-// Returns the window of an earlier range that has the same slopes as from..to, if one was kept.
-pub fn Plan.recall(edit self, f: Repeating, from: Int, to: Int, cut: Cut) -> Known? {
+  var best: Size = first + 1, latest = try @round_of(first + 1)
+  for corner in first + 2..last + 1 {
+    round = try @round_of(corner)
+    if round > latest { (best, latest) = (corner, round) }
+  }
+
+  (best, latest)
+}
+
+// Merging halves keeps most of the windows short, and cutting between pieces keeps those whole.
+fn Plan.unjoined_near_middle(self, first: Size, last: Size) -> Size {
+  proved require first < last
+  claim first < result <= last
+
+  middle = (first + last + 1) / 2
+  var best: Size = first + 1
+  for corner in first + 2..last + 1 {
+    is_nearer = (corner - middle).abs() < (best - middle).abs()
+    if not @is_joined(corner) and (is_nearer or @is_joined(best)) { best = corner }
+  }
+
+  best
+}
+
+// It's none if no round joined the corner. A range with few runs had no rounds, so has no list.
+fn Plan.round_of(self, corner: Size) -> Int? { try @rounds.get(corner - @first) }
+
+fn Plan.is_joined(self, corner: Size) -> Bool { @round_of(corner) is not none }
+
+// Counts one use of the range's kind, and drops its window at the last, to free the memory. Returns
+// that window, if one was kept and its range really has the same slopes as from..to.
+pub fn Plan.spend_use(edit self, f: Repeating, from: Int, to: Int, cut: Cut) -> Known? {
   require 0 <= from < to
   claim terminates
   claim every kind, known in @kept { (old @kept).get(kind) == known }
   claim if result is some(known) {
-    (old @kept).get(cut.kind) == known and comes_again(f, known, from, to)
+    cut.kind is some(kind) and (old @kept).get(kind) == known and comes_again(f, known, from, to)
   }
 
-  edit uses = try @uses.get(cut.kind)
-  uses = max(uses, 1) - 1
-  known = try if uses > 0 { @kept.get(cut.kind) } else { @kept.swap_remove(cut.kind) }
+  kind = try cut.kind
+  edit uses = try @uses.get(kind)
+  uses = max(uses, 1) - 1  // The count is only a forecast, so it may have run out already.
+  known = try if uses > 0 { @kept.get(kind) } else { @kept.swap_remove(kind) }
   is_same = 0 <= known.from < from
     and known.to == known.from + (to - from)
     and repeats_in(f, known.from, to, from - known.from)
@@ -172,5 +219,7 @@ pub fn Plan.keep(edit self, from: Int, to: Int, cut: Cut, window: Repeating) {
     (old @kept).get(kind) == known or known == Known { from, to, window }
   }
 
-  if (@uses.get(cut.kind) else 0) > 0 { @kept[cut.kind] = Known { from, to, window } }
+  if cut.kind is some(kind) and (@uses.get(kind) else 0) > 0 {
+    @kept[kind] = Known { from, to, window }
+  }
 }
