@@ -8,7 +8,7 @@
 part proofs/convolution
 
 import ./crossing { always_under, first_above }
-import ./growth { added, always_adds_more, is_even, outgrows }
+import ./growth { cycles_in, growth, never_grows_less, plainly_never_grows_less }
 import ./overflow { Overflow, narrow }
 import ./plan { Known, Plan, comes_again }
 import ./pointwise { minimum }
@@ -116,14 +116,14 @@ fn planned_window(f: Repeating, g: Repeating, from: Int, to: Int, edit plan: Pla
   // allow(deep-input): the depth is a few times the log of the corners, plus the plan's rounds.
   early = planned_window(f, g, from, cut.tick, edit plan)
   ticks = cut.tick - from
-  whole = if outgrows(f, from, to, ticks, g, since: 0) {
-    // f always adds more than g in that many ticks, so it never costs more to give them to g.
+  whole = if plainly_never_grows_less(f, from, to, ticks, g, since: 0) {
+    // f never grows less than g in that many ticks, so it never costs more to give them to g.
     proof early_splits_are_enough(early, f, g, from, cut.tick, to)
     early
   } else if cut.copies > 1 {
     all = repeated(early, cut.copies, ticks, f.work_between(from, cut.tick))
     prove every t: Tick { all.value(t.n) == least_cost(f, g, t.n, from, to) } by {
-      copies_make_a_window(early, f, g, from, to, cut.copies, ticks, added(f, ticks, from), t.n)
+      copies_make_a_window(early, f, g, from, to, cut.copies, ticks, growth(f, ticks, from), t.n)
     }
 
     all

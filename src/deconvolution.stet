@@ -7,7 +7,7 @@
 part proofs/deconvolution
 
 import ./crossing { first_above }
-import ./growth { added, always_adds_more, is_even, outgrows }
+import ./growth { cycles_in, growth, never_grows_less, plainly_never_grows_less }
 import ./overflow { Overflow, narrow }
 import ./plan { Known, Plan, comes_again }
 import ./pointwise { is_higher_of, maximum, with_tail_of }
@@ -92,8 +92,8 @@ fn planned_window(f: Repeating, g: Repeating, from: Int, to: Int, edit plan: Pla
   // allow(deep-input): the depth is a few times the log of the corners, plus the plan's rounds.
   early = planned_window(f, g, from, cut.tick, edit plan)
   ticks = cut.tick - from
-  whole = if outgrows(g, from, to, ticks, f, since: from) {
-    // g always adds more than f in that many ticks, so it never gives more to wait them too.
+  whole = if plainly_never_grows_less(g, from, to, ticks, f, since: from) {
+    // g never grows less than f in that many ticks, so it never gives more to wait them too.
     proof early_waits_are_enough(early, f, g, from, cut.tick, to)
     early
   } else if cut.copies > 1 {
@@ -103,7 +103,7 @@ fn planned_window(f: Repeating, g: Repeating, from: Int, to: Int, edit plan: Pla
         all.value(t.n) + excess(f, g, 0, from) == most_excess(f, g, t.n, from, to)
       }
     } by {
-      copies_make_a_window(early, f, g, from, to, cut.copies, ticks, added(g, ticks, from), t.n)
+      copies_make_a_window(early, f, g, from, to, cut.copies, ticks, growth(g, ticks, from), t.n)
     }
 
     all

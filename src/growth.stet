@@ -7,16 +7,16 @@ part proofs/growth
 import ./polyline { Stretch }
 import ./repeating { Repeating, Tick }
 
-data Growth { least: i128, most: i128 }
+data GrowthRange { least: i128, most: i128 }
 
 // The work that the `ticks` ticks after tick t add.
-pub spec fn added(curve: Repeating, ticks: Int, t: Int) -> Int {
+pub spec fn growth(curve: Repeating, ticks: Int, t: Int) -> Int {
   curve.value(t + ticks) - curve.value(t)
 }
 
 // The `ticks` ticks that lead up to any tick of f in from + ticks..to add at least as much as any
 // that the other curve has from tick `since` on.
-pub spec fn always_adds_more(
+pub spec fn never_grows_less(
   f: Repeating,
   from: Int,
   to: Int,
@@ -26,13 +26,13 @@ pub spec fn always_adds_more(
 ) -> Bool {
   every s in from..to - ticks {
     every t: Tick {
-      if t.n >= since { added(other, ticks, t.n) <= added(f, ticks, s) }
+      if t.n >= since { growth(other, ticks, t.n) <= growth(f, ticks, s) }
     }
   }
 }
 
 // Whether that's plain from one pass over each curve.
-pub fn outgrows(
+pub fn plainly_never_grows_less(
   f: Repeating,
   from: Int,
   to: Int,
@@ -42,39 +42,40 @@ pub fn outgrows(
 ) -> Bool {
   require 0 <= from < to, 1 <= ticks < to - from, since >= 0
   claim terminates
-  claim if result { always_adds_more(f, from, to, ticks, other, since) }
+  claim if result { never_grows_less(f, from, to, ticks, other, since) }
 
   first = min(since, other.start)
-  most = growth(other, ticks, first, other.line.end)?.most else return false
+  most = growth_range(other, ticks, first, other.line.end)?.most else return false
   prove every t: Tick {
-    if t.n >= first { added(other, ticks, t.n) <= most }
+    if t.n >= first { growth(other, ticks, t.n) <= most }
   } by {
     one_period_is_enough(other, ticks, first, most, t.n)
   }
 
-  growth(f, ticks, from, to - ticks - 1) is some(own) and own.least >= most
+  growth_range(f, ticks, from, to - ticks - 1) is some(own) and own.least >= most
 }
 
-// Over from..to, the curve grows by `work` in every `ticks` ticks.
-pub spec fn is_even(curve: Repeating, from: Int, to: Int, ticks: Int, work: Int) -> Bool {
-  every t in from..to - ticks { curve.value(t + ticks) == curve.value(t) + work }
+// Each stretch of `period` ticks that begins in from..=last adds the same work.
+pub spec fn cycles_in(curve: Repeating, period: Int, from: Int, last: Int) -> Bool {
+  every t in from..=last { growth(curve, period, t) == growth(curve, period, last) }
 }
 
-pub fn repeats_in(curve: Repeating, from: Int, to: Int, ticks: Int) -> Bool {
-  require 0 <= from < to, 1 <= ticks < to - from
+// Whether that's plain from one pass over the curve.
+pub fn plainly_cycles_in(curve: Repeating, period: Int, from: Int, last: Int) -> Bool {
+  require period >= 1, 0 <= from <= last
   claim terminates
-  claim if result { is_even(curve, from, to, ticks, added(curve, ticks, from)) }
+  claim if result { cycles_in(curve, period, from, last) }
 
-  growth(curve, ticks, from, to - ticks - 1) is some(found) and found.least == found.most
+  growth_range(curve, period, from, last) is some(found) and found.least == found.most
 }
 
 // Returns the least and the most that `ticks` ticks add, if they begin in from..=last. It gives up
 // where a long run lines up with many laps of the tail, as that would take a visit to each.
-fn growth(curve: Repeating, ticks: Int, from: Int, last: Int) -> Growth? {
+fn growth_range(curve: Repeating, ticks: Int, from: Int, last: Int) -> GrowthRange? {
   require ticks >= 0, 0 <= from <= last
   claim terminates
   claim if result is some(found) {
-    every t in from..=last { found.least <= added(curve, ticks, t) <= found.most }
+    every t in from..=last { found.least <= growth(curve, ticks, t) <= found.most }
   }
 
   var hint: Size = 0, later_hint: Size = 0
@@ -82,9 +83,9 @@ fn growth(curve: Repeating, ticks: Int, from: Int, last: Int) -> Growth? {
   var tick = from, least = first, most = first
   for _ in 0..=4 * curve.line.corners.size {
     invariant from <= tick <= last
-    invariant every t in from..=tick { least <= added(curve, ticks, t) <= most }
+    invariant every t in from..=tick { least <= growth(curve, ticks, t) <= most }
 
-    if tick == last { return Growth { least, most } }
+    if tick == last { return GrowthRange { least, most } }
     now = curve.stretch_near(tick, edit hint)
     later = curve.stretch_near(tick, edit later_hint, ahead: ticks)
     step = min(min(now.ticks, later.ticks), last - tick)

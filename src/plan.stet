@@ -11,7 +11,7 @@
 
 part proofs/plan
 
-import ./growth { added, is_even, repeats_in }
+import ./growth { cycles_in, plainly_cycles_in }
 import ./polyline
 import ./repeating { Repeating }
 
@@ -133,7 +133,7 @@ pub fn Plan.cut(self, f: Repeating, from: Int, to: Int, first: Size, last: Size)
 
   spec lap = result.tick - from
   claim if result.copies > 1 {
-    to == from + result.copies * lap and is_even(f, from, to, lap, added(f, lap, from))
+    to == from + result.copies * lap and cycles_in(f, lap, from, to - lap - 1)
   }
 
   proof corner_is_inside(f, from, to, first, last, last)
@@ -146,7 +146,7 @@ pub fn Plan.cut(self, f: Repeating, from: Int, to: Int, first: Size, last: Size)
   proof corner_is_inside(f, from, to, first, last, corner)
   tick = f.line.corners[corner].tick
   (ticks, early) = (to - from, tick - from)
-  is_repeated = ticks % early == 0 and repeats_in(f, from, to, early)
+  is_repeated = ticks % early == 0 and plainly_cycles_in(f, early, from, to - early - 1)
   copies = if is_repeated { ticks / early } else { 1 }
   Cut { tick, copies, kind: :joined(Joined { ticks, round }) }
 }
@@ -202,7 +202,7 @@ pub fn Plan.spend_use(edit self, f: Repeating, from: Int, to: Int, cut: Cut) -> 
   known = try if uses > 0 { @kept.get(kind) } else { @kept.swap_remove(kind) }
   is_same = 0 <= known.from < from
     and known.to == known.from + (to - from)
-    and repeats_in(f, known.from, to, from - known.from)
+    and plainly_cycles_in(f, from - known.from, known.from, known.to - 1)
   if is_same { known } else { none }
 }
 
@@ -210,7 +210,7 @@ pub spec fn comes_again(f: Repeating, known: Known, from: Int, to: Int) -> Bool 
   shift = from - known.from
   0 <= known.from < from
     and known.to + shift == to
-    and is_even(f, known.from, to, shift, added(f, shift, known.from))
+    and cycles_in(f, shift, known.from, known.to - 1)
 }
 
 // Keeps the window of from..to, if it will be asked for again.

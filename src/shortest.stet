@@ -4,6 +4,7 @@
 part proofs/shortest, proofs/least_period
 
 import ./divisors { are_coprime, divides }
+import ./growth { cycles_in, growth }
 import ./overflow { Overflow }
 import ./polyline { Polyline, Stretch }
 import ./repeating { Repeating, Tick }
@@ -13,12 +14,6 @@ pub spec fn cycles_from(curve: Repeating, period: Int, from: Int) -> Bool {
   every t: Tick {
     if t.n >= from { growth(curve, period, t.n) == growth(curve, period, from) }
   }
-}
-
-pub spec fn growth(curve: Repeating, period: Int, t: Int) -> Int {
-  opaque
-
-  curve.value(t + period) - curve.value(t)
 }
 
 pub spec data Cycle { start: Int, period: Int }

@@ -137,7 +137,7 @@ proof fn window_comes_again(
   to: Int,
 ) {
   spec shift = from - known.from
-  spec work = added(f, shift, known.from)
+  spec work = growth(f, shift, known.from)
 
   require from < to, comes_again(f, known, from, to)
   require is_window(known.window, f, g, known.from, known.to)
@@ -157,7 +157,7 @@ proof fn early_splits_are_enough(
   to: Int,
 ) {
   require from < middle < to, is_window(early, f, g, from, middle)
-  require always_adds_more(f, from, to, middle - from, g, 0)
+  require never_grows_less(f, from, to, middle - from, g, 0)
   claim is_window(early, f, g, from, to)
 
   prove every t: Tick { early.value(t.n) == least_cost(f, g, t.n, from, to) } by {
@@ -174,7 +174,7 @@ proof fn split_moves_earlier(
   to: Int,
   s: Int,
 ) {
-  require from < middle < to, from <= s < to, always_adds_more(f, from, to, middle - from, g, 0)
+  require from < middle < to, from <= s < to, never_grows_less(f, from, to, middle - from, g, 0)
   claim least_cost(f, g, t, from, middle) <= cost(f, g, t, s)
   decreases s - from
 
@@ -197,7 +197,8 @@ proof fn copies_make_a_window(
   t: Int,
 ) {
   require count >= 1, ticks >= 1, to == from + count * ticks
-  require is_window(first, f, g, from, from + ticks), is_even(f, from, to, ticks, work)
+  require is_window(first, f, g, from, from + ticks)
+  require cycles_in(f, ticks, from, to - ticks - 1), work == growth(f, ticks, from)
   claim lowest(first, count, ticks, work, t) == least_cost(f, g, t, from, to)
   decreases count
 

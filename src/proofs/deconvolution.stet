@@ -133,7 +133,7 @@ proof fn early_waits_are_enough(
   to: Int,
 ) {
   require from < middle < to, is_window(early, f, g, from, middle)
-  require always_adds_more(g, from, to, middle - from, f, from)
+  require never_grows_less(g, from, to, middle - from, f, from)
   claim is_window(early, f, g, from, to)
 
   prove every t: Tick {
@@ -155,7 +155,7 @@ proof fn wait_moves_earlier(
   u: Int,
 ) {
   require from < middle < to, from <= u < to, t >= 0
-  require always_adds_more(g, from, to, middle - from, f, from)
+  require never_grows_less(g, from, to, middle - from, f, from)
   claim excess(f, g, t, u) <= most_excess(f, g, t, from, middle)
   decreases u - from
 
@@ -177,7 +177,8 @@ proof fn copies_make_a_window(
   t: Int,
 ) {
   require count >= 1, ticks >= 1, to == from + count * ticks, t >= 0
-  require is_window(first, f, g, from, from + ticks), is_even(g, from, to, ticks, work)
+  require is_window(first, f, g, from, from + ticks)
+  require cycles_in(g, ticks, from, to - ticks - 1), work == growth(g, ticks, from)
   claim highest(first, count, ticks, work, t) + excess(f, g, 0, from)
     == most_excess(f, g, t, from, to)
   decreases count

@@ -13,20 +13,20 @@ proof fn changes_evenly(
   require curve.has_stretch(tick, now), curve.has_stretch(tick + ticks, later)
   require 1 <= step <= min(now.ticks, later.ticks)
 
-  spec first = added(curve, ticks, tick)
-  spec last = added(curve, ticks, tick + step)
+  spec first = growth(curve, ticks, tick)
+  spec last = growth(curve, ticks, tick + step)
   claim last == later.work - now.work + (later.slope - now.slope) * step
   claim every t in tick..=tick + step {
-    min(first, last) <= added(curve, ticks, t) <= max(first, last)
+    min(first, last) <= growth(curve, ticks, t) <= max(first, last)
   } by {
-    prove added(curve, ticks, t) == first + (later.slope - now.slope) * (t - tick)
+    prove growth(curve, ticks, t) == first + (later.slope - now.slope) * (t - tick)
   }
 }
 
 proof fn one_period_is_enough(curve: Repeating, ticks: Int, from: Int, most: Int, tick: Int) {
   require ticks >= 0, from <= curve.start, from <= tick
-  require every t in from..=curve.line.end { added(curve, ticks, t) <= most }
-  claim added(curve, ticks, tick) <= most
+  require every t in from..=curve.line.end { growth(curve, ticks, t) <= most }
+  claim growth(curve, ticks, tick) <= most
   decreases tick - from
 
   if tick > curve.line.end {

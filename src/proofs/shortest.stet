@@ -1,10 +1,5 @@
 part of shortest
 
-// Each stretch of `period` ticks that begins in from..=to adds the same work.
-spec fn cycles_in(curve: Repeating, period: Int, from: Int, to: Int) -> Bool {
-  every t in from..=to { growth(curve, period, t) == growth(curve, period, to) }
-}
-
 proof fn same_slopes_cycle(curve: Repeating, period: Int, tick: Int, now: Stretch, later: Stretch) {
   require curve.has_stretch(tick, now), curve.has_stretch(tick + period, later)
   claim if now.slope == later.slope {
