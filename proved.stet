@@ -18,7 +18,7 @@ import ./src/repeating { Tick }
 import ./src/routes { Visit, is_in_order, is_visit_to, visits_before, visits_to }
 import ./src/sources { source_curve }
 import ./src/streams { are_together, carrier_of, streams_among, streams_are_listed, streams_at }
-import ./src/sharing { Hop, is_hop, is_left_for, is_sum, lead_for, work_of, work_of_all }
+import ./src/sharing { Hop, is_hop, is_left_for, is_sum, lead_for, flow_work, total_work }
 
 pub proof fn opening_and_cycle_make_the_curve(curve: Curve) {
   claim if curve.opening() returns opening and curve.cycle() returns cycle {
@@ -385,14 +385,14 @@ spec fn Trace.out_of(self, stage: Stage, flows: [Flow]) -> [[Int]] {
   streams_at(flows, stage.name).map(visit => @of(visit.flow, visit.step + 1))
 }
 
-spec fn added(lists: [[Int]], now: Int) -> Int { lists.sum(totals => totals.get(now) else 0) }
+spec fn sum_at(lists: [[Int]], now: Int) -> Int { lists.sum(totals => totals.get(now) else 0) }
 
 // The stage serves its curve in every stretch of ticks that each end with work waiting.
 spec fn serves_when_busy(service: Curve, arrived: [[Int]], left: [[Int]], ticks: Int) -> Bool {
   every now in 0..ticks {
     every since in 0..=now {
-      if every t in since + 1..=now { added(left, t) < added(arrived, t) } {
-        added(left, now) - added(left, since) >= service.value(now - since)
+      if every t in since + 1..=now { sum_at(left, t) < sum_at(arrived, t) } {
+        sum_at(left, now) - sum_at(left, since) >= service.value(now - since)
       }
     }
   }
@@ -420,7 +420,7 @@ pub proof fn no_stage_overflows(stages: [Stage], flows: [Flow], trace: Trace) {
     network.stages.size == stages.size and every at, stage in stages {
       if network.stages[at].buffer is :at_most(room) {
         every now in 0..trace.ticks {
-          added(trace.into(stage, flows), now) - added(trace.out_of(stage, flows), now) <= room
+          sum_at(trace.into(stage, flows), now) - sum_at(trace.out_of(stage, flows), now) <= room
         }
       }
     }
@@ -431,7 +431,7 @@ pub proof fn no_stage_overflows(stages: [Stage], flows: [Flow], trace: Trace) {
     prove every at, stage in stages {
       if network.stages[at].buffer is :at_most(room) {
         every now in 0..trace.ticks {
-          added(trace.into(stage, flows), now) - added(trace.out_of(stage, flows), now) <= room
+          sum_at(trace.into(stage, flows), now) - sum_at(trace.out_of(stage, flows), now) <= room
         }
       }
     } by {

@@ -1,9 +1,9 @@
 // Min-plus convolution: at each tick t, the least f(s) + g(t - s) over all the splits s.
 //
-// One split gives a shifted copy of g, and so the convolution is the minimum of such copies. The
-// minimum for a range of splits is called a window here. Where f is straight, or repeats, the next
-// window is a shifted copy of the last, so that n splits take only log n minimums. So is the window
-// of any part of f that has come before, which plan.stet finds.
+// One split gives g, shifted later and higher, and the convolution is the minimum of those curves.
+// The minimum for a range of splits is called a window. Where f is straight, or repeats, the next
+// window is the last one shifted, so that n splits take only log n minimums. The same goes for any
+// part of f that has come before, which plan.stet finds.
 
 part proofs/convolution
 
@@ -120,10 +120,10 @@ fn planned_window(f: Repeating, g: Repeating, from: Int, to: Int, edit plan: Pla
     // f never grows less than g in that many ticks, so it never costs more to give them to g.
     proof early_splits_are_enough(early, f, g, from, cut.tick, to)
     early
-  } else if cut.copies > 1 {
-    all = repeated(early, cut.copies, ticks, f.work_between(from, cut.tick))
+  } else if cut.repeats > 1 {
+    all = repeated(early, cut.repeats, ticks, f.work_between(from, cut.tick))
     prove every t: Tick { all.value(t.n) == least_cost(f, g, t.n, from, to) } by {
-      copies_make_a_window(early, f, g, from, to, cut.copies, ticks, growth(f, ticks, from), t.n)
+      repeats_make_a_window(early, f, g, from, to, cut.repeats, ticks, growth(f, ticks, from), t.n)
     }
 
     all
@@ -141,36 +141,36 @@ fn planned_window(f: Repeating, g: Repeating, from: Int, to: Int, edit plan: Pla
   whole
 }
 
-// Returns the minimum of `count` copies of a curve, each of which is `ticks` later and `work`
+// Returns the minimum of `count` repeats of a curve, each of which is `ticks` later and `work`
 // higher than the one before it.
 fn repeated(curve: Repeating, count: Int, ticks: Int, work: Int) -> Repeating fails Overflow {
   require count >= 1, ticks >= 1, work >= 0
   claim if succeeds { is_lowest(result, curve, count, ticks, work) }
 
-  // A curve never falls, so if the copies don't rise, the last of them is the lowest.
+  // A curve never falls, so if the repeats don't rise, the last of them is the lowest.
   if work == 0 {
-    proof last_copy_is_lowest(curve, count, ticks)
+    proof last_repeat_is_lowest(curve, count, ticks)
     return curve.shifted(narrow(i128(count - 1) * ticks), 0)
   }
 
   var best = curve, done = 1
   while done < count {
-    // `best` is the minimum of the first `done` copies.
+    // `best` is the minimum of the first `done` repeats.
     invariant 1 <= done <= count and is_lowest(best, curve, done, ticks, work)
 
     more = min(done, count - done)
     later = best.shifted(narrow(i128(more) * ticks), narrow(i128(more) * work))
 
-    // If these copies lower nothing, then neither will any that come after them.
+    // If these repeats lower nothing, then neither will any that come after them.
     if first_above(best, later, 0) is none {
-      proof no_later_copy_is_lower(best, later, curve, done, more, count, ticks, work)
+      proof no_later_repeat_is_lower(best, later, curve, done, more, count, ticks, work)
       return best
     }
 
     prove every t: Tick {
       lowest(curve, done + more, ticks, work, t.n) == min(best.value(t.n), later.value(t.n))
     } by {
-      copies_join(curve, done, more, ticks, work, t.n)
+      repeats_join(curve, done, more, ticks, work, t.n)
     }
 
     best = minimum(best, later)

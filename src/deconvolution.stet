@@ -1,8 +1,8 @@
 // Min-plus deconvolution: at each tick t, the greatest f(t + u) - g(u) over all the waits u.
 //
-// One wait gives a copy of f that's earlier and lower, and so the deconvolution is the maximum of
-// such copies. The maximum for a range of waits is called a window, as in convolution.stet. It's
-// stored less the lead that f has at its first wait, which keeps it small, and never negative.
+// One wait gives f, shifted earlier and lower, and the deconvolution is the maximum of those
+// curves. The maximum for a range of waits is called a window, as in convolution.stet. It's stored
+// less the lead that f has at its first wait, which keeps it small, and never negative.
 
 part proofs/deconvolution
 
@@ -96,14 +96,14 @@ fn planned_window(f: Repeating, g: Repeating, from: Int, to: Int, edit plan: Pla
     // g never grows less than f in that many ticks, so it never gives more to wait them too.
     proof early_waits_are_enough(early, f, g, from, cut.tick, to)
     early
-  } else if cut.copies > 1 {
-    all = repeated(early, cut.copies, ticks, g.work_between(from, cut.tick))
+  } else if cut.repeats > 1 {
+    all = repeated(early, cut.repeats, ticks, g.work_between(from, cut.tick))
     prove every t: Tick {
       if t.n >= 0 {
         all.value(t.n) + excess(f, g, 0, from) == most_excess(f, g, t.n, from, to)
       }
     } by {
-      copies_make_a_window(early, f, g, from, to, cut.copies, ticks, growth(g, ticks, from), t.n)
+      repeats_make_a_window(early, f, g, from, to, cut.repeats, ticks, growth(g, ticks, from), t.n)
     }
 
     all
@@ -146,7 +146,7 @@ fn lead_gained(f: Repeating, g: Repeating, from: Int, to: Int) -> Int fails Over
   narrow((f.at(to) - f.at(from)) - (g.at(to) - g.at(from)))
 }
 
-// Returns the maximum of `count` copies of a curve, each of which is `ticks` earlier and `work`
+// Returns the maximum of `count` repeats of a curve, each of which is `ticks` earlier and `work`
 // lower than the one before it.
 fn repeated(curve: Repeating, count: Int, ticks: Int, work: Int) -> Repeating fails Overflow {
   require count >= 1, ticks >= 1, work >= 0
@@ -156,7 +156,7 @@ fn repeated(curve: Repeating, count: Int, ticks: Int, work: Int) -> Repeating fa
 
   var best = curve, done = 1
   while done < count {
-    // `best` is the maximum of the first `done` copies.
+    // `best` is the maximum of the first `done` repeats.
     invariant 1 <= done <= count and is_highest(best, curve, done, ticks, work)
 
     more = min(done, count - done)
@@ -164,12 +164,12 @@ fn repeated(curve: Repeating, count: Int, ticks: Int, work: Int) -> Repeating fa
     earlier = best.after(shift)
     drop = narrow(i128(more) * work - best.at(shift))
 
-    // If these copies raise nothing, then neither will any that come after them.
+    // If these repeats raise nothing, then neither will any that come after them.
     if first_above(earlier, best, 0, margin: drop) is none {
       prove every t: Tick {
         if t.n >= 0 { best.value(t.n) == highest(curve, count, ticks, work, t.n) }
       } by {
-        no_later_copy_is_higher(best, curve, done, more, count, ticks, work, t.n)
+        no_later_repeat_is_higher(best, curve, done, more, count, ticks, work, t.n)
       }
 
       return best
@@ -181,7 +181,7 @@ fn repeated(curve: Repeating, count: Int, ticks: Int, work: Int) -> Repeating fa
           == max(best.value(t.n), earlier.value(t.n) - drop)
       }
     } by {
-      copies_join(best, curve, done, more, ticks, work, t.n)
+      repeats_join(best, curve, done, more, ticks, work, t.n)
     }
 
     best = maximum(best, earlier, narrow(-i128(drop)))

@@ -16,7 +16,7 @@ import ./repeating { Tick }
 import ./routes {
   Visit, are_routed, has_visits, have_own_names, is_in_order, is_visit_to, visits_to,
 }
-import ./sharing { Hop, hop_through, is_hop, is_left_for, is_sum, services, total, work_of_all }
+import ./sharing { Hop, hop_through, is_hop, is_left_for, is_sum, services, total, total_work }
 import ./sources { Source, are_sources, is_source, source_curve }
 import ./streams {
   Carriers, are_carriers, are_together, carrier_of, streams_are_found, streams_are_listed,
@@ -412,6 +412,6 @@ pub spec fn are_stage_bounds(
 
 pub spec fn is_room_enough(room: Int, service: Curve, curves: [Curve?]) -> Bool {
   (every curve in curves { curve is not none }) and every t: Tick {
-    if t.n >= 0 { work_of_all(curves, t.n) <= service.value(t.n) + room }
+    if t.n >= 0 { total_work(curves, t.n) <= service.value(t.n) + room }
   }
 }

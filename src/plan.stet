@@ -43,9 +43,9 @@ fn Kind.ticks(self) -> Int {
 // Some runs in a row, which begin at `corner`.
 data Piece { corner: Size, kind: Kind }
 
-// A range is cut at `tick`. If it has more than one copy, it's that many of what comes before that.
+// A range is cut at `tick`. If `repeats` is over 1, the range is its first part that many times.
 // It has a kind only if the plan joined all of it.
-pub data Cut { tick: Int, copies: Int, kind: Kind? }
+pub data Cut { tick: Int, repeats: Int, kind: Kind? }
 
 // The window that was worked out for from..to.
 pub data Known { from: Int, to: Int, window: Repeating }
@@ -132,23 +132,23 @@ pub fn Plan.cut(self, f: Repeating, from: Int, to: Int, first: Size, last: Size)
   claim from < result.tick < to
 
   spec lap = result.tick - from
-  claim if result.copies > 1 {
-    to == from + result.copies * lap and cycles_in(f, lap, from, to - lap - 1)
+  claim if result.repeats > 1 {
+    to == from + result.repeats * lap and cycles_in(f, lap, from, to - lap - 1)
   }
 
   proof corner_is_inside(f, from, to, first, last, last)
   (corner, round) = @last_join(first, last) else {
     middle = @unjoined_near_middle(first, last)
     proof corner_is_inside(f, from, to, first, last, middle)
-    return Cut { tick: f.line.corners[middle].tick, copies: 1, kind: none }
+    return Cut { tick: f.line.corners[middle].tick, repeats: 1, kind: none }
   }
 
   proof corner_is_inside(f, from, to, first, last, corner)
   tick = f.line.corners[corner].tick
   (ticks, early) = (to - from, tick - from)
   is_repeated = ticks % early == 0 and plainly_cycles_in(f, early, from, to - early - 1)
-  copies = if is_repeated { ticks / early } else { 1 }
-  Cut { tick, copies, kind: :joined(Joined { ticks, round }) }
+  repeats = if is_repeated { ticks / early } else { 1 }
+  Cut { tick, repeats, kind: :joined(Joined { ticks, round }) }
 }
 
 // Returns the corner between these runs that was joined last, and its round, unless one of them

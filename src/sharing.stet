@@ -94,24 +94,24 @@ pub spec fn is_hop(hop: Hop, stage: Text) -> Bool {
   }
 }
 
-pub spec fn work_of(flow: Curve?, t: Int) -> Int {
+pub spec fn flow_work(flow: Curve?, t: Int) -> Int {
   if flow is some(curve) { curve.value(t) } else { 0 }
 }
 
-pub spec fn work_of_all(flows: [Curve?], t: Int) -> Int { flows.sum(flow => work_of(flow, t)) }
+pub spec fn total_work(flows: [Curve?], t: Int) -> Int { flows.sum(flow => flow_work(flow, t)) }
 
 pub spec fn is_sum(sum: Curve?, flows: [Curve?]) -> Bool {
   match sum {
     some(curve) => (every flow in flows { flow is not none })
-      and every t: Tick { curve.value(t.n) == work_of_all(flows, t.n) }
+      and every t: Tick { curve.value(t.n) == total_work(flows, t.n) }
     none => any flow in flows { flow is none }
   }
 }
 
 // How far the stage leads all the flows but one, after t ticks.
 pub spec fn lead_for(stage: Curve, flows: [Curve?], at: Int, t: Int) -> Int {
-  own = if 0 <= at < flows.size { work_of(flows[at], t) } else { 0 }
-  stage.value(t) - (work_of_all(flows, t) - own)
+  own = if 0 <= at < flows.size { flow_work(flows[at], t) } else { 0 }
+  stage.value(t) - (total_work(flows, t) - own)
 }
 
 // A flow's service is the most by which the stage has led the others so far, or 0 if any of those

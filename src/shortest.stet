@@ -37,7 +37,7 @@ pub fn shortest_form(curve: Repeating) -> Repeating fails Overflow {
   period = shortest_period(curve)
   start = repeats_from(curve, period)
 
-  // Neither is longer than the curve's own, so the copy can't overflow.
+  // Neither is longer than the curve's own, so the new line can't overflow.
   proof repeating.never_falls(curve, start + period, curve.line.end)
   var line = Polyline.starting_at(curve.line.base)
   curve.copy_onto(edit line, start + period)
@@ -50,8 +50,8 @@ pub fn shortest_form(curve: Repeating) -> Repeating fails Overflow {
   shorter
 }
 
-// If a cycle is some number of copies of a shorter one, that number divides both its ticks and its
-// work. Each copy has a corner too, unless the tail is straight.
+// If a cycle is some number of repeats of a shorter one, that number divides both its ticks and its
+// work. Each repeat has a corner too, unless the tail is straight.
 fn shortest_period(curve: Repeating) -> Int {
   claim result == least_period(curve)
   claim terminates
@@ -60,22 +60,22 @@ fn shortest_period(curve: Repeating) -> Int {
   if curve.has_straight_tail() { return 1 }
 
   var period = curve.period, untried = curve.period.gcd(curve.gain)
-  proof copies_divide_both(curve, untried)
-  for copies in 2..curve.line.corners.size + 1 {
-    invariant is_narrowed(curve, period, untried) and has_no_factor_under(untried, copies)
+  proof repeats_divide_both(curve, untried)
+  for repeats in 2..curve.line.corners.size + 1 {
+    invariant is_narrowed(curve, period, untried) and has_no_factor_under(untried, repeats)
 
-    while untried % copies == 0 {
-      invariant is_narrowed(curve, period, untried) and has_no_factor_under(untried, copies)
+    while untried % repeats == 0 {
+      invariant is_narrowed(curve, period, untried) and has_no_factor_under(untried, repeats)
       decreases untried
 
-      proof one_factor_is_tried(curve, period, untried, copies)
-      untried /= copies
-      shorter = period / copies
+      proof one_factor_is_tried(curve, period, untried, repeats)
+      untried /= repeats
+      shorter = period / repeats
       if is_period(curve, shorter) { period = shorter }
     }
   }
 
-  proof no_copies_are_left(curve, period, untried)
+  proof no_repeats_are_left(curve, period, untried)
   period
 }
 

@@ -2,9 +2,9 @@ import minplus { Curve, Run }
 import ./model { Magnitude, Sketch, totals_of }
 
 type Extra = Int where 0 <= it <= 20
-type Copies = Int where 1 <= it <= 12
+type Repeats = Int where 1 <= it <= 12
 
-test "a longer way to write a curve is the same curve" (sketch: Sketch, extra: Extra, n: Copies) {
+test "a longer way to write a curve is the same curve" (sketch: Sketch, extra: Extra, n: Repeats) {
   period = sketch.period() * n
   expect Curve.from_totals(sketch.totals(sketch.start() + extra + period), period) == sketch.curve()
 }
@@ -35,15 +35,18 @@ test "curves of up to 8 steps of 0 or 1 are equal just when their totals are" {
   }
 }
 
-// The numbers of copies are primes, their powers, and numbers with many factors. A unit's ticks and
-// work share those factors too, so most of the shorter periods that are tried have to be refused.
-test "a cycle of thousands of copies shrinks to one, unless one of them differs" (size: Magnitude) {
+// The numbers of repeats are primes, their powers, and numbers with many factors. A unit's ticks
+// and work share those factors too, so most of the shorter periods that are tried have to be
+// refused.
+test "a cycle of thousands of repeats shrinks to one, unless one of them differs" (
+  size: Magnitude,
+) {
   set_time_limit(120s)
-  copies = each(1024, 2187, 2310, 47 * 47, 2003, 5040)
+  repeats = each(1024, 2187, 2310, 47 * 47, 2003, 5040)
   scale = 30 * size.under(40)
   unit = [Run { ticks: 1, work_per_tick: scale }, Run { ticks: scale - 1, work_per_tick: 0 }]
-  cycle = List.filled_by(2 * copies, at => unit[at % 2])
-  curve = Curve.from_runs(cycle[..2 * (copies / 3) + 1], cycle[1..] + cycle[..1])
+  cycle = List.filled_by(2 * repeats, at => unit[at % 2])
+  curve = Curve.from_runs(cycle[..2 * (repeats / 3) + 1], cycle[1..] + cycle[..1])
   expect curve == Curve.from_runs([], unit)
   expect curve.opening().is_empty() and curve.cycle() == unit
 
@@ -51,7 +54,7 @@ test "a cycle of thousands of copies shrinks to one, unless one of them differs"
   late = [Run { ticks: 1, work_per_tick: 0 }, unit[0], Run { ticks: scale - 2, work_per_tick: 0 }]
   uneven = Curve.from_runs([], cycle[2..] + late)
   expect uneven != curve and uneven.rate() == curve.rate()
-  expect uneven.opening().is_empty() and uneven.cycle().sum(run => run.ticks) == copies * scale
+  expect uneven.opening().is_empty() and uneven.cycle().sum(run => run.ticks) == repeats * scale
 }
 
 test "a long straight cycle shrinks to one tick" {

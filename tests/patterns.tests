@@ -4,16 +4,16 @@ import minplus { Curve, departures }
 
 type Slope = Int where 0 <= it <= 3
 type Part = List<Slope> where 1 <= it.size <= 3
-type Copies = Int where 1 <= it <= 4
+type Repeats = Int where 1 <= it <= 4
 type Count = Int where 0 <= it <= 60
 
-// The work of each tick, built up from two parts: some copies of one, followed by the other.
-data Pattern { a: Part, b: Part, copies: [Copies; 4], opening: Count, period: Count }
+// The work of each tick, built up from two parts: some repeats of one, followed by the other.
+data Pattern { a: Part, b: Part, repeats: [Repeats; 4], opening: Count, period: Count }
 
 fn Pattern.steps(self) -> List<Int> {
   var a: List<Int> = [0] + @a.map(slope => Int(slope)), b = @b.map(slope => Int(slope))
   while a.size < 150 {
-    (a, b) = (List.filled(@copies[a.size % 4], a).join([]) + b, a)
+    (a, b) = (List.filled(@repeats[a.size % 4], a).join([]) + b, a)
   }
 
   copy a[..@opening + 30 + @period]

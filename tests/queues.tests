@@ -200,7 +200,7 @@ fn keeps_to(totals: [Int], traffic: Traffic) -> Bool {
   }
 }
 
-fn added(lists: [List<Int>]) -> List<Int> {
+fn summed(lists: [List<Int>]) -> List<Int> {
   List.filled_by(ticks + 1, now => lists.sum(totals => totals[now]))
 }
 
@@ -217,7 +217,7 @@ fn check_network(stages: [Stage], flows: [Flow], sent: [List<Int>], edit rng: ra
     inputs = Map.of(here, flow => (wires[flow], totals[flow]))
     arrived = inputs.values()
     left = laziest_stage_of_many(totals_of(stage.service, ticks), arrived, edit rng)
-    expect allows(network.stages[at].buffer, most_waiting(added(arrived), added(left)))
+    expect allows(network.stages[at].buffer, most_waiting(summed(arrived), summed(left)))
     for flow in here {
       place = inputs.keys().find(wires[flow]) else panic("its wire comes to the stage")
       hop = network.flows[flow].at(stage.name) else panic("the stage is on its route")
@@ -269,7 +269,7 @@ test "copies that part and meet again need more room than either would alone" {
   var rng = random.new(1)
   sent = source(totals_of(batches, ticks), [9])
   left = laziest_stage_of_many(totals_of(slow, ticks), [sent, sent], edit rng)
-  waiting = most_waiting(added([sent, sent]), added(left))
+  waiting = most_waiting(summed([sent, sent]), summed(left))
   expect not allows(Network(stages, [x]).stages[3].buffer, waiting)
   expect Network(stages, flows).stages[3].buffer == :at_most(waiting)
   check_network(stages, flows, [sent, sent], edit rng)

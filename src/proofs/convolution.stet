@@ -1,6 +1,6 @@
 part of convolution
 
-// The least that any of the first `count` copies of a curve comes to at tick t.
+// The least that any of the first `count` repeats of a curve comes to at tick t.
 spec fn lowest(curve: Repeating, count: Int, ticks: Int, work: Int, t: Int) -> Int {
   decreases max(count, 0)
 
@@ -12,18 +12,18 @@ spec fn is_lowest(best: Repeating, curve: Repeating, count: Int, ticks: Int, wor
   every t: Tick { best.value(t.n) == lowest(curve, count, ticks, work, t.n) }
 }
 
-// The first `done` copies and the same again, `more` copies later, make up `done + more` of them.
-proof fn copies_join(curve: Repeating, done: Int, more: Int, ticks: Int, work: Int, t: Int) {
+// The first `done` repeats and the same again, `more` repeats later, make up `done + more` of them.
+proof fn repeats_join(curve: Repeating, done: Int, more: Int, ticks: Int, work: Int, t: Int) {
   require 1 <= more <= done
   claim lowest(curve, done + more, ticks, work, t) == min(
     lowest(curve, done, ticks, work, t),
     more * work + lowest(curve, done, ticks, work, t - more * ticks),
   )
 
-  copies_split(curve, more, done, ticks, work, t)
+  repeats_split(curve, more, done, ticks, work, t)
 }
 
-proof fn copies_split(curve: Repeating, first: Int, rest: Int, ticks: Int, work: Int, t: Int) {
+proof fn repeats_split(curve: Repeating, first: Int, rest: Int, ticks: Int, work: Int, t: Int) {
   require first >= 1, rest >= 1
   claim lowest(curve, first + rest, ticks, work, t) == min(
     lowest(curve, first, ticks, work, t),
@@ -31,30 +31,32 @@ proof fn copies_split(curve: Repeating, first: Int, rest: Int, ticks: Int, work:
   )
   decreases first
 
-  if first > 1 { copies_split(curve, first - 1, rest, ticks, work, t - ticks) }
+  if first > 1 {
+    repeats_split(curve, first - 1, rest, ticks, work, t - ticks)
+  }
 }
 
-proof fn last_copy_is_lowest(curve: Repeating, count: Int, ticks: Int) {
+proof fn last_repeat_is_lowest(curve: Repeating, count: Int, ticks: Int) {
   require count >= 1, ticks >= 1
   claim every t: Tick {
     lowest(curve, count, ticks, 0, t.n) == curve.value(t.n - (count - 1) * ticks)
   } by {
-    last_copy_is_lowest_at(curve, count, ticks, t.n)
+    last_repeat_is_lowest_at(curve, count, ticks, t.n)
   }
 }
 
-proof fn last_copy_is_lowest_at(curve: Repeating, count: Int, ticks: Int, t: Int) {
+proof fn last_repeat_is_lowest_at(curve: Repeating, count: Int, ticks: Int, t: Int) {
   require count >= 1, ticks >= 1
   claim lowest(curve, count, ticks, 0, t) == curve.value(t - (count - 1) * ticks)
   decreases count
 
   if count > 1 {
-    last_copy_is_lowest_at(curve, count - 1, ticks, t - ticks)
+    last_repeat_is_lowest_at(curve, count - 1, ticks, t - ticks)
     repeating.never_falls(curve, t - (count - 1) * ticks, t)
   }
 }
 
-proof fn no_later_copy_is_lower(
+proof fn no_later_repeat_is_lower(
   best: Repeating,
   later: Repeating,
   curve: Repeating,
@@ -75,7 +77,7 @@ proof fn no_later_copy_is_lower(
   prove best.value(0) <= later.value(0)
   prove every t: Tick { best.value(t.n) == lowest(curve, count, ticks, work, t.n) } by {
     best_is_under_all(best, later, curve, done, more, count, ticks, work, t.n)
-    if done < count { copies_split(curve, done, count - done, ticks, work, t.n) }
+    if done < count { repeats_split(curve, done, count - done, ticks, work, t.n) }
   }
 }
 
@@ -100,10 +102,10 @@ proof fn best_is_under_all(
   decreases count
 
   if count < done {
-    copies_split(curve, count, done - count, ticks, work, tick)
+    repeats_split(curve, count, done - count, ticks, work, tick)
   } else if count > done {
-    copies_split(curve, more, count - more, ticks, work, tick)
-    if more < done { copies_split(curve, more, done - more, ticks, work, tick) }
+    repeats_split(curve, more, count - more, ticks, work, tick)
+    if more < done { repeats_split(curve, more, done - more, ticks, work, tick) }
     best_is_under_all(
       best,
       later,
@@ -185,7 +187,7 @@ proof fn split_moves_earlier(
   }
 }
 
-proof fn copies_make_a_window(
+proof fn repeats_make_a_window(
   first: Repeating,
   f: Repeating,
   g: Repeating,
@@ -203,7 +205,7 @@ proof fn copies_make_a_window(
   decreases count
 
   if count > 1 {
-    copies_make_a_window(first, f, g, from, to - ticks, count - 1, ticks, work, t - ticks)
+    repeats_make_a_window(first, f, g, from, to - ticks, count - 1, ticks, work, t - ticks)
   }
 }
 
@@ -225,7 +227,7 @@ proof fn run_makes_a_window(
   polyline.run_is_straight(f.line, index)
 
   prove every t: Tick { all.value(t.n) == least_cost(f, g, t.n, from, to) } by {
-    copies_make_a_window(one, f, g, from, to, to - from, 1, corner.slope, t.n)
+    repeats_make_a_window(one, f, g, from, to, to - from, 1, corner.slope, t.n)
   }
 }
 
@@ -244,7 +246,7 @@ proof fn laps_make_a_window(
   prove every t: Tick {
     all.value(t.n) == least_cost(f, g, t.n, f.start, f.start + period)
   } by {
-    copies_make_a_window(one, f, g, f.start, f.start + period, laps, f.period, f.gain, t.n)
+    repeats_make_a_window(one, f, g, f.start, f.start + period, laps, f.period, f.gain, t.n)
   }
 }
 

@@ -25,7 +25,7 @@ spec fn is_window(curve: Repeating, f: Repeating, g: Repeating, from: Int, to: I
   }
 }
 
-// The most that any of the first `count` copies of a curve comes to at tick t.
+// The most that any of the first `count` repeats of a curve comes to at tick t.
 spec fn highest(curve: Repeating, count: Int, ticks: Int, work: Int, t: Int) -> Int {
   decreases max(count, 0)
 
@@ -39,7 +39,7 @@ spec fn is_highest(best: Repeating, curve: Repeating, count: Int, ticks: Int, wo
   }
 }
 
-proof fn copies_split(curve: Repeating, first: Int, rest: Int, ticks: Int, work: Int, t: Int) {
+proof fn repeats_split(curve: Repeating, first: Int, rest: Int, ticks: Int, work: Int, t: Int) {
   require first >= 1, rest >= 1
   claim highest(curve, first + rest, ticks, work, t) == max(
     highest(curve, first, ticks, work, t),
@@ -47,11 +47,13 @@ proof fn copies_split(curve: Repeating, first: Int, rest: Int, ticks: Int, work:
   )
   decreases first
 
-  if first > 1 { copies_split(curve, first - 1, rest, ticks, work, t + ticks) }
+  if first > 1 {
+    repeats_split(curve, first - 1, rest, ticks, work, t + ticks)
+  }
 }
 
-// The first `done` copies and the same again, `more` copies on, make up `done + more` of them.
-proof fn copies_join(
+// The first `done` repeats and the same again, `more` repeats on, make up `done + more` of them.
+proof fn repeats_join(
   best: Repeating,
   curve: Repeating,
   done: Int,
@@ -64,12 +66,12 @@ proof fn copies_join(
   claim highest(curve, done + more, ticks, work, tick)
     == max(best.value(tick), best.value(tick + more * ticks) - more * work)
 
-  copies_split(curve, more, done, ticks, work, tick)
-  if more < done { copies_split(curve, more, done - more, ticks, work, tick) }
-  copies_split(curve, done, more, ticks, work, tick)
+  repeats_split(curve, more, done, ticks, work, tick)
+  if more < done { repeats_split(curve, more, done - more, ticks, work, tick) }
+  repeats_split(curve, done, more, ticks, work, tick)
 }
 
-proof fn no_later_copy_is_higher(
+proof fn no_later_repeat_is_higher(
   best: Repeating,
   curve: Repeating,
   done: Int,
@@ -92,12 +94,21 @@ proof fn no_later_copy_is_higher(
   decreases count
 
   if count < done {
-    copies_split(curve, count, done - count, ticks, work, tick)
+    repeats_split(curve, count, done - count, ticks, work, tick)
   } else if count > done {
-    copies_split(curve, done, count - done, ticks, work, tick)
-    copies_split(curve, more, count - more, ticks, work, tick)
-    if more < done { copies_split(curve, more, done - more, ticks, work, tick) }
-    no_later_copy_is_higher(best, curve, done, more, count - more, ticks, work, tick + more * ticks)
+    repeats_split(curve, done, count - done, ticks, work, tick)
+    repeats_split(curve, more, count - more, ticks, work, tick)
+    if more < done { repeats_split(curve, more, done - more, ticks, work, tick) }
+    no_later_repeat_is_higher(
+      best,
+      curve,
+      done,
+      more,
+      count - more,
+      ticks,
+      work,
+      tick + more * ticks,
+    )
   }
 }
 
@@ -165,7 +176,7 @@ proof fn wait_moves_earlier(
   }
 }
 
-proof fn copies_make_a_window(
+proof fn repeats_make_a_window(
   first: Repeating,
   f: Repeating,
   g: Repeating,
@@ -184,7 +195,7 @@ proof fn copies_make_a_window(
   decreases count
 
   if count > 1 {
-    copies_make_a_window(first, f, g, from, to - ticks, count - 1, ticks, work, t + ticks)
+    repeats_make_a_window(first, f, g, from, to - ticks, count - 1, ticks, work, t + ticks)
   }
 }
 
@@ -211,7 +222,7 @@ proof fn run_makes_a_window(
       all.value(t.n) + excess(f, g, 0, from) == most_excess(f, g, t.n, from, to)
     }
   } by {
-    copies_make_a_window(one, f, g, from, to, to - from, 1, g.line.corners[index].slope, t.n)
+    repeats_make_a_window(one, f, g, from, to, to - from, 1, g.line.corners[index].slope, t.n)
   }
 }
 
@@ -226,7 +237,7 @@ proof fn laps_make_a_window(all: Repeating, one: Repeating, f: Repeating, g: Rep
       all.value(t.n) + excess(f, g, 0, g.start) == most_excess(f, g, t.n, g.start, to)
     }
   } by {
-    copies_make_a_window(one, f, g, g.start, to, laps, g.period, g.gain, t.n)
+    repeats_make_a_window(one, f, g, g.start, to, laps, g.period, g.gain, t.n)
   }
 }
 

@@ -1,4 +1,4 @@
-// Why `shortest_period` finds the least period. Every period is some number of copies of that one,
+// Why `shortest_period` finds the least period. Every period is some number of repeats of that one,
 // and the search takes each prime factor out of that number.
 
 part of shortest
@@ -47,12 +47,12 @@ proof fn periods_are_multiples(curve: Repeating, period: Int) {
   }
 }
 
-proof fn copies_add_up(curve: Repeating, period: Int, copies: Int) {
-  require period >= 1, copies >= 1, cycles_from(curve, period, curve.start)
-  claim growth(curve, copies * period, curve.start) == copies * growth(curve, period, curve.start)
-  decreases copies
+proof fn repeats_add_up(curve: Repeating, period: Int, repeats: Int) {
+  require period >= 1, repeats >= 1, cycles_from(curve, period, curve.start)
+  claim growth(curve, repeats * period, curve.start) == repeats * growth(curve, period, curve.start)
+  decreases repeats
 
-  if copies > 1 { copies_add_up(curve, period, copies - 1) }
+  if repeats > 1 { repeats_add_up(curve, period, repeats - 1) }
 }
 
 proof fn straight_tail_has_period_one(curve: Repeating) {
@@ -94,28 +94,28 @@ proof fn slope_repeats(curve: Repeating, period: Int, from: Int, slope: Int, tic
   if tick >= from + period { slope_repeats(curve, period, from, slope, tick - period) }
 }
 
-proof fn each_copy_has_a_corner(curve: Repeating, copies: Int, index: Int) {
+proof fn each_repeat_has_a_corner(curve: Repeating, repeats: Int, index: Int) {
   spec least = least_period(curve)
 
   require least > 1, 0 <= index < curve.line.corners.size
-  require curve.start + copies * least <= curve.line.run_end(index)
+  require curve.start + repeats * least <= curve.line.run_end(index)
 
-  claim copies <= index
+  claim repeats <= index
 
   decreases index
 
   polyline.run_is_straight(curve.line, index)
-  from = curve.start + (copies - 1) * least
-  if copies >= 1 {
+  from = curve.start + (repeats - 1) * least
+  if repeats >= 1 {
     if curve.line.corners[index].tick <= from {
       straight_lap_is_endless(curve, least, from, index)
     } else {
-      each_copy_has_a_corner(curve, copies - 1, index - 1)
+      each_repeat_has_a_corner(curve, repeats - 1, index - 1)
     }
   }
 }
 
-// `period` is some copies of the least period, and their number divides `untried`.
+// `period` is some repeats of the least period, and their number divides `untried`.
 spec fn is_narrowed(curve: Repeating, period: Int, untried: Int) -> Bool {
   1 <= untried <= period <= curve.period
     and divides(least_period(curve), period)
@@ -127,16 +127,16 @@ spec fn has_no_factor_under(number: Int, limit: Int) -> Bool {
   every factor in 2..limit { not divides(factor, number) }
 }
 
-proof fn copies_divide_both(curve: Repeating, common: Int) {
+proof fn repeats_divide_both(curve: Repeating, common: Int) {
   require common == curve.period.gcd(curve.gain)
   claim is_narrowed(curve, curve.period, common)
 
   least = least_period(curve)
   own_period_cycles(curve)
   periods_are_multiples(curve, curve.period)
-  copies = curve.period / least
-  copies_add_up(curve, least, copies)
-  divisors.is_multiple(copies, least, curve.period)
+  repeats = curve.period / least
+  repeats_add_up(curve, least, repeats)
+  divisors.is_multiple(repeats, least, curve.period)
 }
 
 proof fn one_factor_is_tried(curve: Repeating, period: Int, untried: Int, factor: Int) {
@@ -156,29 +156,33 @@ proof fn one_factor_is_tried(curve: Repeating, period: Int, untried: Int, factor
 
   divisors.quotients_divide(factor, untried, period)
   periods_are_multiples(curve, shorter)
-  factor_leaves_copies(least, period / least, period, untried, factor)
+  factor_leaves_repeats(least, period / least, period, untried, factor)
 }
 
-// The factor is prime, so either it divides the number of copies, or they don't need it.
-proof fn factor_leaves_copies(least: Int, copies: Int, period: Int, untried: Int, factor: Int) {
-  require least >= 1, copies >= 1, untried >= 1, factor >= 2, period == copies * least
-  require divides(copies, untried), divides(factor, untried), divides(factor, period)
+// The factor is prime, so either it divides the number of repeats, or they don't need it.
+proof fn factor_leaves_repeats(least: Int, repeats: Int, period: Int, untried: Int, factor: Int) {
+  require least >= 1, repeats >= 1, untried >= 1, factor >= 2, period == repeats * least
+  require divides(repeats, untried), divides(factor, untried), divides(factor, period)
   require has_no_factor_under(untried, factor)
 
   spec (shorter, rest) = (period / factor, untried / factor)
-  claim if divides(least, shorter) { divides(shorter / least, rest) } else { divides(copies, rest) }
+  claim if divides(least, shorter) {
+    divides(shorter / least, rest)
+  } else {
+    divides(repeats, rest)
+  }
 
   if divides(least, shorter) {
-    divisors.is_multiple(factor, shorter / least, copies)
-    divisors.quotients_divide(factor, copies, untried)
-  } else if divides(factor, copies) {
-    divisors.is_multiple(least, copies / factor, shorter)
+    divisors.is_multiple(factor, shorter / least, repeats)
+    divisors.quotients_divide(factor, repeats, untried)
+  } else if divides(factor, repeats) {
+    divisors.is_multiple(least, repeats / factor, shorter)
   } else {
-    divisors.coprimes_cancel(copies, factor, copies, rest)
+    divisors.coprimes_cancel(repeats, factor, repeats, rest)
   }
 }
 
-proof fn no_copies_are_left(curve: Repeating, period: Int, untried: Int) {
+proof fn no_repeats_are_left(curve: Repeating, period: Int, untried: Int) {
   spec least = least_period(curve)
 
   require least > 1, is_narrowed(curve, period, untried)
@@ -186,5 +190,5 @@ proof fn no_copies_are_left(curve: Repeating, period: Int, untried: Int) {
 
   claim period == least
 
-  each_copy_has_a_corner(curve, period / least, curve.line.corners.size - 1)
+  each_repeat_has_a_corner(curve, period / least, curve.line.corners.size - 1)
 }

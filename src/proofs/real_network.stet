@@ -39,16 +39,16 @@ spec fn Queue.is_real(self) -> Bool {
 spec fn last_idle(arrived: [[Int]], left: [[Int]], now: Int) -> Int {
   decreases max(now, 0)
   claim if now >= 0 { 0 <= result <= now }
-  claim result == 0 or added(left, result) >= added(arrived, result)
-  claim every t in result + 1..=now { added(left, t) < added(arrived, t) }
+  claim result == 0 or sum_at(left, result) >= sum_at(arrived, result)
+  claim every t in result + 1..=now { sum_at(left, t) < sum_at(arrived, t) }
 
   if now <= 0 { return 0 }
-  if added(left, now) >= added(arrived, now) { now } else { last_idle(arrived, left, now - 1) }
+  if sum_at(left, now) >= sum_at(arrived, now) { now } else { last_idle(arrived, left, now - 1) }
 }
 
 proof fn starts_empty(arrived: [[Int]], left: [[Int]]) {
   require arrived.size == left.size, every at in 0..left.size { passes(arrived[at], left[at]) }
-  claim added(left, 0) == added(arrived, 0)
+  claim sum_at(left, 0) == sum_at(arrived, 0)
   decreases left.size
 
   if left.size > 0 {
@@ -61,7 +61,7 @@ proof fn has_served_since_idle(queue: Queue, then: Int, now: Int) {
 
   require queue.is_real(), 0 <= now < queue.ticks, since <= then <= now
 
-  claim added(queue.left, then) >= added(queue.arrived, since) + queue.service.value(then - since)
+  claim sum_at(queue.left, then) >= sum_at(queue.arrived, since) + queue.service.value(then - since)
 
   starts_empty(queue.arrived, queue.left)
 }
@@ -77,7 +77,9 @@ spec fn overrun(
   at: Int,
 ) -> Int {
   if not (0 <= at < min(curves.size, min(later.size, earlier.size))) { return 0 }
-  (later[at].get(then) else 0) - (earlier[at].get(since) else 0) - work_of(curves[at], then - since)
+  (later[at].get(then) else 0)
+    - (earlier[at].get(since) else 0)
+    - flow_work(curves[at], then - since)
 }
 
 proof fn overruns_add_up(
@@ -93,7 +95,7 @@ proof fn overruns_add_up(
     at == own or overrun(later, earlier, curves, since, then, at) <= 0
   }
 
-  claim added(later, then) - added(earlier, since) - work_of_all(curves, then - since)
+  claim sum_at(later, then) - sum_at(earlier, since) - total_work(curves, then - since)
     <= overrun(later, earlier, curves, since, then, own)
   decreases curves.size
 
@@ -144,7 +146,7 @@ proof fn gets_its_service(queue: Queue, own: Int, service: Curve) {
 
 proof fn queue_has_room(queue: Queue, room: Int, now: Int) {
   require queue.is_real(), is_room_enough(room, queue.service, queue.curves), 0 <= now < queue.ticks
-  claim added(queue.arrived, now) - added(queue.left, now) <= room
+  claim sum_at(queue.arrived, now) - sum_at(queue.left, now) <= room
 
   since = last_idle(queue.arrived, queue.left, now)
 
@@ -358,7 +360,8 @@ proof fn stage_has_room(
   require is_running(network, stages, flows, trace), is_all_kept(network, flows, trace)
   require 0 <= at < stages.size, network.stages[at].buffer is :at_most(most) and most == room
   claim every now in 0..trace.ticks {
-    added(trace.into(stages[at], flows), now) - added(trace.out_of(stages[at], flows), now) <= room
+    sum_at(trace.into(stages[at], flows), now) - sum_at(trace.out_of(stages[at], flows), now)
+      <= room
   } by {
     queue_is_real(network, stages, flows, trace, at)
     queue_has_room(queue_at(network, flows, trace, stages[at]), room, now)

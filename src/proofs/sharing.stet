@@ -2,7 +2,8 @@ part of sharing
 
 spec fn is_sum_of_two(sum: Curve?, a: Curve?, b: Curve?) -> Bool {
   (sum is none) == (a is none or b is none)
-    and (sum is none or every t: Tick { work_of(sum, t.n) == work_of(a, t.n) + work_of(b, t.n) })
+    and (sum is none
+      or every t: Tick { flow_work(sum, t.n) == flow_work(a, t.n) + flow_work(b, t.n) })
 }
 
 proof fn one_more_flow(more: Curve?, sum: Curve?, flows: [Curve?], at: Int) {
@@ -12,10 +13,10 @@ proof fn one_more_flow(more: Curve?, sum: Curve?, flows: [Curve?], at: Int) {
 
 proof fn work_splits(flows: [Curve?], at: Int, t: Int) {
   require 0 <= at < flows.size
-  claim work_of_all(flows, t)
-    == work_of_all(flows[..at], t)
-      + work_of(flows[at], t)
-      + work_of_all(flows.reversed()[..flows.size - 1 - at], t)
+  claim total_work(flows, t)
+    == total_work(flows[..at], t)
+      + flow_work(flows[at], t)
+      + total_work(flows.reversed()[..flows.size - 1 - at], t)
 
   prove flows.reversed()[..flows.size - 1 - at] == flows[at + 1..].reversed()
 }
@@ -25,7 +26,7 @@ proof fn others_add_up(others: Curve?, before: Curve?, after: Curve?, flows: [Cu
   require is_sum(before, flows[..at]), is_sum(after, flows.reversed()[..flows.size - 1 - at])
   claim (others is none) == any other in 0..flows.size { other != at and flows[other] is none }
   claim every t: Tick {
-    others is none or work_of(others, t.n) == work_of_all(flows, t.n) - work_of(flows[at], t.n)
+    others is none or flow_work(others, t.n) == total_work(flows, t.n) - flow_work(flows[at], t.n)
   } by {
     work_splits(flows, at, t.n)
   }
