@@ -27,18 +27,10 @@ const window_cost = 64
 const few_pairs = 8
 const few_pieces = 512
 
-// Pieces of one kind have the same slopes. Each is a single run, or else was joined in some round.
-pub type Kind = single(Single) | joined(Joined)
+// Pieces of one kind have the same slopes.
+pub data Kind { ticks: Int, shape: Shape }
 
-pub data Single { ticks: Int, slope: Int }
-pub data Joined { ticks: Int, round: Int }
-
-fn Kind.ticks(self) -> Int {
-  match self {
-    :single(run) => run.ticks
-    :joined(runs) => runs.ticks
-  }
-}
+pub type Shape = run_of_slope(Int) | joined_in_round(Int)
 
 // Some runs in a row, which begin at `corner`.
 data Piece { corner: Size, kind: Kind }
@@ -73,7 +65,7 @@ pub fn Plan.new(f: Repeating, from: Int, to: Int, other_runs: Size) -> Plan {
     proof polyline.run_is_straight(f.line, corner)
     run = f.line.corners[corner]
     ticks = min(f.line.run_end(corner), to) - max(run.tick, from)
-    pieces.push(Piece { corner, kind: :single(Single { ticks, slope: run.slope }) })
+    pieces.push(Piece { corner, kind: Kind { ticks, shape: :run_of_slope(run.slope) } })
   }
 
   plan.rounds = List<Int?>.filled(pieces.size, none)
@@ -105,16 +97,15 @@ fn Plan.join(edit self, pieces: [Piece], pair: (Kind, Kind), round: Int) -> List
     if at > 0 and (pieces[at - 1].kind, piece.kind) == pair and joined.pop() is some(before) {
       edit joined_in = @rounds.get(piece.corner - @first) else panic("pieces are in the range")
       joined_in = round
-      ticks =
-        before.kind.ticks().checked_add(piece.kind.ticks()) else panic("the range's ticks fit")
-      joined.push(Piece { ..before, kind: :joined(Joined { ticks, round }) })
+      ticks = before.kind.ticks.checked_add(piece.kind.ticks) else panic("the range's ticks fit")
+      joined.push(Piece { ..before, kind: Kind { ticks, shape: :joined_in_round(round) } })
     } else {
       joined.push(piece)
     }
   }
 
   // Each new kind is worked out once, from the windows of the pair.
-  made = joined.filter(piece => piece.kind is :joined(kind) and kind.round == round)
+  made = joined.filter(piece => piece.kind.shape == :joined_in_round(round))
   for _ in Set.of(made.map(piece => piece.kind)) {
     @uses.increment(pair.0)
     if pair.1 != pair.0 { @uses.increment(pair.1) }
@@ -148,7 +139,7 @@ pub fn Plan.cut(self, f: Repeating, from: Int, to: Int, first: Size, last: Size)
   (ticks, early) = (to - from, tick - from)
   is_repeated = ticks % early == 0 and plainly_cycles_in(f, early, from, to - early - 1)
   repeats = if is_repeated { ticks / early } else { 1 }
-  Cut { tick, repeats, kind: :joined(Joined { ticks, round }) }
+  Cut { tick, repeats, kind: Kind { ticks, shape: :joined_in_round(round) } }
 }
 
 // Returns the corner between these runs that was joined last, and its round, unless one of them
