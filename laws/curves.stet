@@ -29,32 +29,6 @@ pub proof fn equal_rates_are_equal(a: Rate, b: Rate) {
   }
 }
 
-pub proof fn order_is_ignored(a: Curve, b: Curve) {
-  claim if a.convolve(b) returns ab and b.convolve(a) returns ba { ab == ba }
-
-  if a.convolve(b) returns ab and b.convolve(a) returns ba { equal_just_when_they_agree(ab, ba) }
-}
-
-pub proof fn grouping_is_ignored(a: Curve, b: Curve, c: Curve) {
-  claim if a.convolve(b) returns ab and b.convolve(c) returns bc {
-    if ab.convolve(c) returns left and a.convolve(bc) returns right { left == right }
-  }
-
-  if a.convolve(b) returns ab and b.convolve(c) returns bc {
-    if ab.convolve(c) returns left and a.convolve(bc) returns right {
-      prove every t: Tick {
-        if t.n >= 0 { right.value(t.n) <= left.value(t.n) }
-      }
-
-      prove every t: Tick {
-        if t.n >= 0 { left.value(t.n) <= right.value(t.n) }
-      }
-
-      equal_just_when_they_agree(left, right)
-    }
-  }
-}
-
 pub proof fn chains_ignore_order(stages: [Curve], shuffled: [Curve]) {
   require is_permutation(stages, shuffled)
   claim if chain(stages) returns a and chain(shuffled) returns b { a == b }
@@ -78,6 +52,35 @@ pub proof fn chains_ignore_grouping(front: [Curve], back: [Curve], all: [Curve])
       whole_is_no_dearer(whole, grouped, a, b, front, back)
       grouped_is_no_dearer(whole, grouped, a, b, front, back)
       equal_just_when_they_agree(grouped, whole)
+    }
+  }
+}
+
+// The laws above speak only of `chain`. These two are for callers of `convolve`, and don't follow
+// from them, since no law says that `chain` answers whenever `convolve` does.
+
+pub proof fn convolutions_ignore_order(a: Curve, b: Curve) {
+  claim if a.convolve(b) returns ab and b.convolve(a) returns ba { ab == ba }
+
+  if a.convolve(b) returns ab and b.convolve(a) returns ba { equal_just_when_they_agree(ab, ba) }
+}
+
+pub proof fn convolutions_ignore_grouping(a: Curve, b: Curve, c: Curve) {
+  claim if a.convolve(b) returns ab and b.convolve(c) returns bc {
+    if ab.convolve(c) returns left and a.convolve(bc) returns right { left == right }
+  }
+
+  if a.convolve(b) returns ab and b.convolve(c) returns bc {
+    if ab.convolve(c) returns left and a.convolve(bc) returns right {
+      prove every t: Tick {
+        if t.n >= 0 { right.value(t.n) <= left.value(t.n) }
+      }
+
+      prove every t: Tick {
+        if t.n >= 0 { left.value(t.n) <= right.value(t.n) }
+      }
+
+      equal_just_when_they_agree(left, right)
     }
   }
 }

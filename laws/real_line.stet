@@ -47,6 +47,16 @@ pub proof fn nothing_is_late(arrivals: Curve, service: Curve, arrived: [Int], le
   }
 }
 
+// `totals` has a list for the way in, and then one for the way out of each stage.
+pub proof fn stages_serve_their_chain(stages: [Curve], totals: [List<Int>]) {
+  require totals.size == stages.size + 1
+  require every at, stage in stages { serves(totals[at], totals[at + 1], stage) }
+  claim if chain(stages) returns line { serves(totals[0], totals[stages.size], line) }
+
+  if chain(stages) returns line { sharing_serves(line, stages, totals) }
+}
+
+// The same for callers of `convolve`, which the law above doesn't speak of.
 pub proof fn two_stages_serve_their_convolution(
   a: Curve,
   b: Curve,
@@ -56,31 +66,6 @@ pub proof fn two_stages_serve_their_convolution(
 ) {
   require serves(arrived, between, a), serves(between, left, b)
   claim if a.convolve(b) returns both { serves(arrived, left, both) }
-}
-
-// The lists are what a stage has served of the first traffic and of the rest, since it became busy.
-pub proof fn others_get_the_leftover(service: Curve, traffic: Curve, first: [Int], rest: [Int]) {
-  require first.size == rest.size
-  require every now in 0..rest.size {
-    first[now] <= traffic.value(now) and first[now] + rest[now] >= service.value(now)
-  }
-
-  require every now in 0..rest.size {
-    every since in 0..now { rest[since] <= rest[now] }
-  }
-
-  claim if leftover(service, traffic) returns left {
-    every now in 0..rest.size { rest[now] >= left.value(now) }
-  }
-}
-
-// `totals` has a list for the way in, and then one for the way out of each stage.
-pub proof fn stages_serve_their_chain(stages: [Curve], totals: [List<Int>]) {
-  require totals.size == stages.size + 1
-  require every at, stage in stages { serves(totals[at], totals[at + 1], stage) }
-  claim if chain(stages) returns line { serves(totals[0], totals[stages.size], line) }
-
-  if chain(stages) returns line { sharing_serves(line, stages, totals) }
 }
 
 // A stage that our flow shares with other traffic: its curve, that traffic's curve, and that
@@ -119,6 +104,23 @@ pub proof fn a_shared_stage_serves_its_leftover(stage: Shared, arrived: [Int], l
 
   if leftover(stage.service, stage.traffic) returns spare {
     best_lead_serves(stage, arrived, left, spare)
+  }
+}
+
+// Unlike the law above, this counts from a given tick, and asks nothing about when work arrives.
+// The lists are what a stage has served of the first traffic and of the rest, since it became busy.
+pub proof fn others_get_the_leftover(service: Curve, traffic: Curve, first: [Int], rest: [Int]) {
+  require first.size == rest.size
+  require every now in 0..rest.size {
+    first[now] <= traffic.value(now) and first[now] + rest[now] >= service.value(now)
+  }
+
+  require every now in 0..rest.size {
+    every since in 0..now { rest[since] <= rest[now] }
+  }
+
+  claim if leftover(service, traffic) returns left {
+    every now in 0..rest.size { rest[now] >= left.value(now) }
   }
 }
 
