@@ -81,21 +81,27 @@ spec fn passes(arrived: [Int], left: [Int]) -> Bool {
     }
 }
 
-// The other traffic keeps to its curve, and the stage serves its own in every stretch of ticks that
-// each end with work waiting. Nothing is said about which flow it serves.
+spec fn sum_at(lists: [[Int]], now: Int) -> Int { lists.sum(totals => totals.get(now) else 0) }
+
+// The stage serves its curve in every stretch of ticks that each end with work waiting. It has
+// a list in and a list out for each flow, and nothing is said about which of them it serves.
+spec fn serves_when_busy(service: Curve, arrived: [[Int]], left: [[Int]], ticks: Int) -> Bool {
+  every now in 0..ticks {
+    every since in 0..=now {
+      if every t in since + 1..=now { sum_at(left, t) < sum_at(arrived, t) } {
+        sum_at(left, now) - sum_at(left, since) >= service.value(now - since)
+      }
+    }
+  }
+}
+
+// The other traffic keeps to its curve, and the stage keeps to its own for the two flows together.
 spec fn is_shared(stage: Shared, arrived: [Int], left: [Int]) -> Bool {
   stage.arrived.size == arrived.size
     and passes(arrived, left)
     and passes(stage.arrived, stage.left)
     and keeps_to(stage.arrived, stage.traffic)
-    and every now in 0..left.size {
-      every since in 0..=now {
-        if every t in since + 1..=now { left[t] + stage.left[t] < arrived[t] + stage.arrived[t] } {
-          left[now] - left[since] + stage.left[now] - stage.left[since]
-            >= stage.service.value(now - since)
-        }
-      }
-    }
+    and serves_when_busy(stage.service, [arrived, stage.arrived], [left, stage.left], left.size)
 }
 
 pub proof fn a_shared_stage_serves_its_leftover(stage: Shared, arrived: [Int], left: [Int]) {

@@ -66,19 +66,6 @@ spec fn Trace.out_of(self, stage: Stage, flows: [Flow]) -> [[Int]] {
   streams_at(flows, stage.name).map(visit => @of(visit.flow, visit.step + 1))
 }
 
-spec fn sum_at(lists: [[Int]], now: Int) -> Int { lists.sum(totals => totals.get(now) else 0) }
-
-// The stage serves its curve in every stretch of ticks that each end with work waiting.
-spec fn serves_when_busy(service: Curve, arrived: [[Int]], left: [[Int]], ticks: Int) -> Bool {
-  every now in 0..ticks {
-    every since in 0..=now {
-      if every t in since + 1..=now { sum_at(left, t) < sum_at(arrived, t) } {
-        sum_at(left, now) - sum_at(left, since) >= service.value(now - since)
-      }
-    }
-  }
-}
-
 pub proof fn no_flow_exceeds_its_curves(stages: [Stage], flows: [Flow], trace: Trace) {
   require is_real(trace, stages, flows)
   claim if Network(stages, flows) returns network {
