@@ -21,3 +21,11 @@
 - Names are compared exactly, and a stage and a flow may have the same name. A backslash in a name is shown as it is, so two names can look alike in the report.
 - A network with several faults is refused for one of them: a repeated name first, then a bad route, then a bad copy or a missing curve, and then a loop.
 - If an original has no curve, the refusal names it, and not its copies.
+
+In the rules on overflow, a number *fits* if it's at most 2^63 − 1. The *lap* of two curves is the longer opening plus the least common multiple of their periods.
+- `from_totals` and the batch curves never overflow, and nor do the bounds or `departures` where the answer is "unbounded".
+- `from_runs` overflows just when the ticks or the work of all its runs don't fit.
+- `token_bucket` overflows just when `1 + rate.ticks`, or the work in that many ticks, doesn't fit, and `rate_latency` just when `latency + rate.ticks` doesn't.
+- `at` overflows just when its answer doesn't fit, and `plus` just when the lap, or the sum at its end, doesn't.
+- A bound that fits is given if the lap fits too, or if by tick 2^63 − 1 the service leads by the work of both cycles.
+- `min`, `convolve`, `chain`, `leftover` and `departures` may overflow though their result would fit, if the lap or the work in it is near the limit or past it. So a chain may overflow in one order and not in another. `departures` also may if its result's work is near the limit.
