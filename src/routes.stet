@@ -42,7 +42,6 @@ pub fn visits_by_stage(
     if flow.route.is_empty() { fail :empty_route(flow.name) }
     for step, name in flow.route {
       invariant has_visits_before(visits, stages, flows, number, step)
-      invariant every passed in 0..step { is_listed(stages, flow.route[passed]) }
 
       at = positions.get(name)
         else fail :unknown_stage(UnknownStage { flow: flow.name, stage: name })

@@ -42,9 +42,7 @@ pub fn shortest_form(curve: Repeating) -> Repeating fails Overflow {
   var line = Polyline.starting_at(curve.line.base)
   curve.copy_onto(edit line, start + period)
   shorter = Repeating(line, period)
-  prove every t: Tick { shorter.value(t.n) == curve.value(t.n) } by {
-    shorter_is_the_same(shorter, curve, t.n)
-  }
+  prove every t: Tick { shorter.value(t.n) == curve.value(t.n) }
 
   proof nothing_is_shorter(shorter, curve)
   shorter
@@ -104,7 +102,6 @@ fn repeats_from(curve: Repeating, period: Int) -> Int {
 
     now = curve.stretch_near(tick, edit hint)
     later = curve.stretch_near(tick, edit later_hint, ahead: period)
-    proof same_slopes_cycle(curve, period, tick, now, later)
     tick += min(min(now.ticks, later.ticks), curve.line.end - tick)
     if now.slope != later.slope { start = tick }
   }

@@ -25,13 +25,6 @@ spec fn least_period_from(curve: Repeating, period: Int) -> Int {
   least_period_from(curve, period + 1)
 }
 
-proof fn periods_add(curve: Repeating, a: Int, b: Int) {
-  require a >= 1, b >= 1, cycles_from(curve, a, curve.start)
-  claim cycles_from(curve, a + b, curve.start) == cycles_from(curve, b, curve.start)
-  claim growth(curve, a + b, curve.start)
-    == growth(curve, a, curve.start) + growth(curve, b, curve.start)
-}
-
 proof fn periods_are_multiples(curve: Repeating, period: Int) {
   spec least = least_period(curve)
 
@@ -41,10 +34,7 @@ proof fn periods_are_multiples(curve: Repeating, period: Int) {
 
   decreases period
 
-  if period > least {
-    periods_are_multiples(curve, period - least)
-    periods_add(curve, least, period - least)
-  }
+  if period > least { periods_are_multiples(curve, period - least) }
 }
 
 proof fn repeats_add_up(curve: Repeating, period: Int, repeats: Int) {

@@ -167,6 +167,7 @@ proof fn one_load(p: Rate, q: Rate, flows: [Flow], streams: [Visit]) {
   require is_load(p, flows, streams), is_load(q, flows, streams)
   claim p == q
 
+  // The streams have just one list of rates, and a list has just one sum.
   prove every a: List<Rate> {
     every b: List<Rate> {
       if are_source_rates(a, flows, streams) and are_source_rates(b, flows, streams) { a == b }

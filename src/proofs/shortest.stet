@@ -1,17 +1,5 @@
 part of shortest
 
-proof fn same_slopes_cycle(curve: Repeating, period: Int, tick: Int, now: Stretch, later: Stretch) {
-  require curve.has_stretch(tick, now), curve.has_stretch(tick + period, later)
-  claim if now.slope == later.slope {
-    every t in tick..=tick + min(now.ticks, later.ticks) {
-      growth(curve, period, t) == growth(curve, period, tick)
-    }
-  }
-
-  spec end = tick + min(now.ticks, later.ticks)
-  claim if now.slope != later.slope { growth(curve, period, end - 1) != growth(curve, period, end) }
-}
-
 proof fn one_lap_shows_a_cycle(curve: Repeating, period: Int) {
   require period >= 1, cycles_in(curve, period, curve.start, curve.line.end)
   claim cycles_from(curve, period, curve.start)
@@ -31,15 +19,6 @@ proof fn growth_repeats(curve: Repeating, period: Int, t: Int) {
   decreases t
 
   if t > curve.line.end { growth_repeats(curve, period, t - curve.period) }
-}
-
-proof fn shorter_is_the_same(shorter: Repeating, curve: Repeating, tick: Int) {
-  require cycles_from(curve, shorter.period, shorter.start)
-  require every t in 0..=shorter.line.end { shorter.line.value(t) == curve.value(t) }
-  claim shorter.value(tick) == curve.value(tick)
-  decreases max(tick, 0)
-
-  if tick > shorter.line.end { shorter_is_the_same(shorter, curve, tick - shorter.period) }
 }
 
 // If a curve repeats with two periods, each holds from where the other begins.
