@@ -74,7 +74,7 @@ To try that in this folder, run `stet run demo/sorter.stet`. The report keeps th
 
 A flow that outpaces its service has no curve from then on. At each later stage that it takes, the other flows get no service, and the buffer is unbounded, with that stage's load and rate.
 
-To send one feed to several receivers, list one route as a flow, and each other as a copy, such as `Flow.copy_of("screen", name: "tape", route: ["uplink", "west"])` in demo/studio.stet. A copy takes its original's curve. Until their routes part, they count once and aren't other traffic to one another. From then on they count separately, even if they meet again.
+To send one feed to several receivers, list one route as a flow, and each other as a copy, such as `Flow.copy_of("screen", name: "tape", route: ["uplink", "west"])` in demo/studio.stet. A copy takes its original's curve, and its own `arrivals` is none. Until their routes part, they count once and aren't other traffic to one another. From then on they count separately, even if they meet again.
 
 `Network` fails with `InvalidNetwork` for a repeated name, an empty route, an unknown stage, routes that loop, or a flow with neither a curve nor an original. It also refuses a copy whose original isn't listed, is a copy, begins at another stage or has a different curve. Each refusal names the flow or the stage. Names may be any text, and reports and refusals show their line breaks as `\n` and `\r`.
 
@@ -101,7 +101,7 @@ To send one feed to several receivers, list one route as a flow, and each other 
 A curve begins at 0 and never falls, and numbers that don't make one fail with `Invalid`. A call fails with `Overflow` if its answer, or a step on the way, needs a number beyond 2^63 − 1. One such number fails a whole network.
 
 ## Advice
-**Where flows share a long route, a network's bounds grow by a factor at each stage.** Send three token buckets (burst 5, rate 3) through five servers (rate 10, latency 1), and the last buffer is 1,155. Yet `backlog_bound` of the flows' sum against the stages' chain shows that the whole line holds at most 60. With 20 stages it's over a billion against 195, and 45 stages overflow. So check such a route that way too, and use the lower number.
+**Where flows share a long route, a network's bounds grow by a factor at each stage.** Send three token buckets (burst 5, rate 3) through five servers (rate 10, latency 1), and the last buffer is 1,155. Yet `backlog_bound` of the flows' sum against the stages' chain shows that the whole line holds at most 60. With 20 stages it's over a billion against 195, and 45 stages overflow. So if those flows have the route to themselves, check it that way too, and use the lower number.
 
 **Write a plain delay as a server with a rate such as 10^12,** as in `Curve.rate_latency(Rate(1_000_000_000_000), latency: 5)`. The largest rate overflows in a network.
 
@@ -138,7 +138,7 @@ These hold at every tick, whenever the calls give an answer. The claims are in m
 - Each way to make a curve makes the one in the table, and `plus`, `min`, `at` and `rate` are exact. `opening` and `cycle` make the curve again, in the fewest ticks. Curves are `==` just when they agree at every tick, and rates just when they're the same fraction.
 
 **A network's numbers follow its rules:**
-- A flow's service at a stage is the leftover after the others, and its departures are its arrivals at the next. Its bounds are for the chain of its services and the curve that you gave it, or gave its original.
+- A flow's service at a stage is the leftover after the others, or 0 if one of them has no curve. Its departures are its arrivals at the next stage. Its bounds are for the chain of its services and the curve that you gave it, or gave its original.
 - A stage's load is as described above. Its buffer is the least that covers the curves there, and is unbounded just when no number would do or the stage is overloaded.
 - It changes no number which of a flow and its copies is the original, if the lists keep their order.
 - The text of each flow, stage and refusal is one line.
